@@ -1,0 +1,60 @@
+// An effect's keyframes, and the look that they give at each point of the effect.
+import ./look { Easing, Look, Percent, Pose, Share, whole }
+
+pub data Keyframe { at: Percent, pose: Pose }
+
+// There's always a keyframe at each end, and no two are out of order or in the same place.
+pub type Track { pub readonly keyframes: List<Keyframe> }
+  claim @keyframes.size >= 2
+  claim @keyframes[0].at == 0 and @keyframes[@keyframes.size - 1].at == 100
+  claim every later in 0..@keyframes.size {
+    every earlier in 0..later { @keyframes[earlier].at < @keyframes[later].at }
+  }
+
+pub fn Track.new(from: Pose, to: Pose) -> Track {
+  Track { keyframes: [Keyframe { at: 0, pose: from }, Keyframe { at: 100, pose: to }] }
+}
+
+pub fn Track.last_pose(self) -> Pose { @keyframes[@keyframes.size - 1].pose }
+
+// Only the keyframes between the two ends can be moved or removed.
+pub fn Track.is_inner(self, index: Int) -> Bool { 0 < index < @keyframes.size - 1 }
+
+pub fn Track.look_at(self, progress: Share, easing: Easing) -> Look {
+  claim every keyframe in @keyframes {
+    if progress == keyframe.at * 100 { result == keyframe.pose.look() }
+  }
+
+  next = @keyframes.find_where(keyframe => keyframe.at * 100 >= progress)
+    else panic("the last keyframe is at the end")
+  to = @keyframes[next]
+  if to.at * 100 == progress { return to.pose.look() }
+
+  from = @keyframes[next - 1]
+  share = (progress - from.at * 100) * whole / ((to.at - from.at) * 100)
+  from.pose.look().toward(to.pose.look(), easing.apply(share))
+}
+
+// Returns the new keyframe's index. If there's one in that place already, it's left as it is.
+pub fn Track.add(edit self, added: Keyframe) -> Size {
+  claim result < @keyframes.size and @keyframes[result].at == added.at
+
+  index = @keyframes.find_where(keyframe => keyframe.at >= added.at)
+    else panic("the last keyframe is at the end")
+  if @keyframes[index].at != added.at { @keyframes.insert(index, added) }
+  index
+}
+
+// A keyframe stops just short of its neighbors.
+pub fn Track.move(edit self, index: Int, to: Int) {
+  if not @is_inner(index) { return }
+  @keyframes[index].at = to.clamp(@keyframes[index - 1].at + 1, @keyframes[index + 1].at - 1)
+}
+
+pub fn Track.remove(edit self, index: Int) {
+  if @is_inner(index) { _ = @keyframes.remove(index) }
+}
+
+pub fn Track.set_pose(edit self, index: Size, pose: Pose) {
+  if index < @keyframes.size { @keyframes[index].pose = pose }
+}
