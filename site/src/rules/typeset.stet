@@ -1,0 +1,80 @@
+// Breaks text into lines for a screen.
+import ./fonts { Font }
+import ./screens { Screen, percent_of }
+import ./stacking { Pixels }
+
+// A style's size grows from `small` on a phone to `large` on a desktop. Its `leading` is a
+// percentage of that size, and its `measure` is the longest line, in multiples of it.
+pub table Style | label: Str  | font: Font | small: Int | large: Int | leading: Int | measure: Int {
+  heading       | "Heading"   | :serif     | 54         | 124        | 102          | 9
+  paragraph     | "Paragraph" | :sans      | 20         | 30         | 150          | 28
+  quote         | "Quote"     | :serif     | 38         | 62         | 118          | 17
+}
+
+// `width` is the longest line's, and `left` is how far that line is from the screen's left edge.
+pub data Setting {
+  lines: List<Text>,
+  font_size: Pixels,
+  line_height: Pixels,
+  left: Int,
+  width: Pixels,
+}
+
+const phone_width = 375
+const desktop_width = 1440
+
+// A size that's `small` up to a phone's width, `large` from a desktop's, and grows in between.
+pub fn fluid(small: Int, large: Int, screen: Screen) -> Int {
+  extra = screen.width.clamp(phone_width, desktop_width) - phone_width
+  small + (large - small) * extra / (desktop_width - phone_width)
+}
+
+// What's left of the screen's width between its margins.
+pub fn content_width(screen: Screen) -> Int { screen.width - 2 * fluid(24, 96, screen) }
+
+pub fn Style.is_centered(self) -> Bool { self != :paragraph }
+
+pub fn set(text: Str, style: Style, screen: Screen) -> Setting {
+  font_size = fluid(style.small, style.large, screen)
+  column = min(content_width(screen), font_size * style.measure)
+  lines = wrap(text, style.font, column * 1000 / font_size)
+  longest = lines.map(line => style.font.width_of(line)).max() else 0
+  width = (longest * font_size).ceil_div(1000)
+  left = (screen.width - if style.is_centered() { width } else { column }) / 2
+  Setting { lines, font_size, line_height: percent_of(font_size, style.leading), left, width }
+}
+
+// `room` is in the font's own units. The text's own line breaks are kept.
+fn wrap(text: Str, font: Font, room: Int) -> List<Text> {
+  text.trim().split('\n').list().flat_map(passage => wrap_passage(passage, font, room))
+}
+
+fn wrap_passage(passage: Str, font: Font, room: Int) -> List<Text> {
+  var lines = List<Text>(), line = ""
+  for word in passage.words().list().flat_map(word => break_word(word, font, room)) {
+    if line.is_empty() {
+      line = word
+    } else if font.width_of("{line} {word}") <= room {
+      line.add(" {word}")
+    } else {
+      lines.push(replace(edit line, word))
+    }
+  }
+
+  lines.push(line)
+  lines
+}
+
+// A word that's too long for a line is cut into parts that fit.
+fn break_word(word: Str, font: Font, room: Int) -> List<Text> {
+  if font.width_of(word) <= room { return [word] }
+
+  var parts = List<Text>(), part = ""
+  for letter in word.chars {
+    if font.width_of("{part}{letter}") > room { parts.push(replace(edit part, "")) }
+    part.push_char(letter)
+  }
+
+  parts.push(part)
+  parts
+}

@@ -1,0 +1,27 @@
+const phone = Screen { width: 375, height: 667 }
+const desktop = Screen { width: 1440, height: 900 }
+
+// In Helvetica a digit is 556 wide, and a space is 278.
+expect wrap("12 34 5", :sans, 2502) == ["12 34", "5"]
+expect wrap("12 34 5", :sans, 2501) == ["12", "34 5"]
+expect wrap("1234567", :sans, 1700) == ["123", "456", "7"]
+expect wrap("1\n\n2\n", :sans, 9000) == ["1", "", "2"]
+expect wrap("", :sans, 9000) == [""]
+
+test "the same words take more lines on a phone" {
+  expect set("The Last Lighthouse", :heading, desktop).lines == ["The Last Lighthouse"]
+  expect set("The Last Lighthouse", :heading, phone).lines == ["The Last", "Lighthouse"]
+}
+
+test "a heading is centered, and a paragraph starts at its column's edge" {
+  expect set("1000", :heading, phone)
+    is Setting { font_size: 54, line_height: 55, width: 108, left: 133, .. }
+  expect set("1000", :paragraph, desktop)
+    is Setting { font_size: 30, line_height: 45, width: 67, left: 300, .. }
+}
+
+test "no letter is lost, and no line leaves the screen" (text: Text, style: Style, screen: Screen) {
+  setting = set(text.repeat(5), style, screen)
+  expect setting.lines.join("").words().list().join("") == text.repeat(5).words().list().join("")
+  expect 0 <= setting.left and setting.left + setting.width <= screen.width
+}
