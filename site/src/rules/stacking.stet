@@ -5,11 +5,12 @@ pub type Pixels = Int where it >= 0
 
 pub type Edge = top | middle | bottom
 
-// How far this edge is from the top of something that's `height` tall.
+// How far this edge is from the top of something that's `height` tall. The middle rounds as an
+// anchor's line at 50% does, or a block pinned there would miss that line by a pixel.
 pub fn Edge.depth(self, height: Pixels) -> Pixels {
   match self {
     :top => 0
-    :middle => height / 2
+    :middle => (height + 1) / 2
     :bottom => height
   }
 }

@@ -1,0 +1,54 @@
+// Turns an effect's anchors into the scroll positions between which it plays.
+import ./look { Share, whole }
+import ./screens { Screen, percent_of }
+import ./stacking { Pixels, Slot }
+import ./story { Anchor, Effect }
+
+// Either end may lie outside the page.
+pub data Range { start: Int, end: Int } where start <= end
+
+pub fn Range.length(self) -> Int { @end - @start }
+
+pub fn Range.progress(self, scroll: Int) -> Share {
+  claim (result == whole) == (scroll >= @end)
+  claim if scroll < @start { result == 0 }
+
+  if scroll >= @end { return whole }
+  if scroll <= @start { return 0 }
+  (scroll - @start) * whole / @length()
+}
+
+// What anchors are measured against. `ids` has the id of the block in each slot.
+pub data Ground { screen: Screen, ids: List<Int>, slots: List<Slot>, max_scroll: Pixels }
+
+// An effect whose anchors come in the wrong order has no length, and happens at once at its start.
+pub fn Ground.range_of(self, effect: Effect, own: Slot) -> Range {
+  claim result.start == @scroll_at(effect.start, own)
+  claim if effect.end is :at(anchor) { result.end == max(result.start, @scroll_at(anchor, own)) }
+
+  start = @scroll_at(effect.start, own)
+  end = match effect.end {
+    :at(anchor) => @scroll_at(anchor, own)
+    :after(distance) => start + distance.pixels(@screen)
+  }
+
+  Range { start, end: max(start, end) }
+}
+
+fn Ground.scroll_at(self, anchor: Anchor, own: Slot) -> Int {
+  slot = @slot_of(anchor.block) else own
+  line = percent_of(@screen.height, anchor.line)
+  moment = match anchor.event {
+    :top_reaches => slot.reaches(:top, line)
+    :middle_reaches => slot.reaches(:middle, line)
+    :bottom_reaches => slot.reaches(:bottom, line)
+    :pin_starts => slot.pin_start
+    :pin_ends => slot.pin_end()
+    :page_top => 0
+    :page_bottom => @max_scroll
+  }
+
+  moment + anchor.offset.pixels(@screen)
+}
+
+fn Ground.slot_of(self, block: Int?) -> Slot? { @slots[try @ids.find(try block)] }

@@ -1,0 +1,96 @@
+// A story laid out on one screen, and how it looks at each scroll position.
+import ./anchors { Ground, Range }
+import ./look { Look, whole }
+import ./screens { Screen }
+import ./sizing { Extent, measure }
+import ./stacking { Piece, Pixels, Slot, stack }
+import ./story { Block, Content, Effect }
+import ./typeset { fluid }
+
+pub data Layout { screen: Screen, blocks: List<Placed>, height: Int, max_scroll: Pixels }
+
+pub data Placed { key id: Int, content: Content, extent: Extent, slot: Slot, effects: List<Timed> }
+
+pub data Timed { effect: Effect, range: Range }
+
+pub fn lay_out(blocks: [Block], screen: Screen) -> Layout {
+  claim result.screen == screen and result.max_scroll == max(result.height - screen.height, 0)
+
+  // No block or effect is left out.
+  claim result.blocks.size == blocks.size
+  claim every i, placed in result.blocks {
+    placed.id == blocks[i].id
+      and placed.content == blocks[i].content
+      and placed.effects.map(timed => timed.effect) == blocks[i].effects
+  }
+
+  page = stack(blocks.map(block => piece_of(block, screen)), gap_on(screen), screen.height)
+  max_scroll = max(page.height - screen.height, 0)
+  ground = Ground { screen, ids: blocks.map(block => block.id), slots: page.slots, max_scroll }
+  placed = List.filled_by(blocks.size, i => place(blocks[i], page.slots[i], ground))
+  Layout { screen, blocks: placed, height: page.height, max_scroll }
+}
+
+pub fn gap_on(screen: Screen) -> Pixels { fluid(56, 112, screen) }
+
+fn piece_of(block: Block, screen: Screen) -> Piece {
+  height = measure(block.content, screen).height
+  pin = block.pin else return Piece { height }
+  Piece { height, pin_edge: pin.edge, pin_distance: pin.distance.pixels(screen) }
+}
+
+fn place(block: Block, slot: Slot, ground: Ground) -> Placed {
+  Placed {
+    id: block.id,
+    content: block.content,
+    extent: measure(block.content, ground.screen),
+    slot,
+    effects: block.effects.map(effect => Timed { effect, range: ground.range_of(effect, slot) }),
+  }
+}
+
+// Pinning a block pushes each later one down by exactly the pinned distance, and makes the page
+// that much longer. It moves no other block, and changes no block's height.
+pub proof fn pinning_pushes_down(
+  plain: [Block],
+  pinned: [Block],
+  index: Size,
+  pin: story.Pin,
+  screen: Screen,
+) {
+  require index < plain.size and pinned.size == plain.size and plain[index].pin is none
+  require every i, block in plain {
+    pinned[i] == if i == index { Block { ..block, pin } } else { block }
+  }
+
+  spec before = lay_out(plain, screen)
+  spec after = lay_out(pinned, screen)
+  spec distance = pin.distance.pixels(screen)
+  claim after.height == before.height + distance
+  claim after.blocks[index].slot.pin_distance == distance
+  claim every i, placed in before.blocks {
+    after.blocks[i].slot.height == placed.slot.height
+      and after.blocks[i].slot.top == placed.slot.top + if i > index { distance } else { 0 }
+  }
+}
+
+// All that changes about a block as the page scrolls. `left` and `top` are its corner's place on
+// the screen, before it's scaled about its center.
+pub data Appearance { left: Int, top: Int, scale: Int, opacity: Int, cover: Int }
+
+pub fn Placed.appearance(self, screen: Screen, scroll: Int) -> Appearance {
+  var look = Look {}
+  for timed in @effects { look = look.combined(timed.look_at(scroll)) }
+
+  Appearance {
+    left: @extent.left + look.x * screen.width / whole,
+    top: @slot.top_at(scroll) + look.y * screen.height / whole,
+    scale: look.scale,
+    opacity: look.opacity,
+    cover: look.cover,
+  }
+}
+
+pub fn Timed.look_at(self, scroll: Int) -> Look {
+  @effect.track.look_at(@range.progress(scroll), @effect.easing)
+}

@@ -1,0 +1,60 @@
+// A story as its designer describes it. Nothing here depends on a screen's size.
+import ./look { Easing, Percent }
+import ./screens { Length, Screens }
+import ./stacking { Edge }
+import ./track { Track }
+import ./typeset { Style }
+
+pub data Story { blocks: List<Block> = [], screens: Screens = Screens {} }
+
+pub data Block { key id: Int, content: Content, pin: Pin? = none, effects: List<Effect> = [] }
+
+pub type Distance = Length where it.amount >= 0
+
+pub type Content = words(Words) | picture(Picture) | space(Distance)
+
+pub data Words { text: Text, style: Style }
+
+pub data Picture { name: Text, scene: Scene, shape: Shape = :wide }
+
+// The drawings that come with the page.
+pub table Scene | label: Str {
+  lighthouse    | "Lighthouse"
+  storm         | "Storm"
+  dawn          | "Dawn"
+}
+
+pub table Shape | label: Str {
+  wide          | "Wide"
+  square        | "Square"
+  tall          | "Tall"
+  full          | "Full screen"
+}
+
+// The block stands still for `distance` of scrolling, once its `edge` meets the screen's.
+pub data Pin { edge: Edge = :middle, distance: Distance }
+
+pub data Effect {
+  key id: Int,
+  name: Text,
+  start: Anchor,
+  end: Ending,
+  track: Track,
+  easing: Easing = :ease_out,
+}
+
+pub table Event  | label: Str {
+  top_reaches    | "Top reaches a line"
+  middle_reaches | "Middle reaches a line"
+  bottom_reaches | "Bottom reaches a line"
+  pin_starts     | "Pin starts"
+  pin_ends       | "Pin ends"
+  page_top       | "Page is at its top"
+  page_bottom    | "Page is at its bottom"
+}
+
+// A moment in the scroll. The event happens to `block`, or to the effect's own block if that's
+// none. `line` is how far down the screen an edge has to come.
+pub data Anchor { event: Event, block: Int? = none, line: Percent = 50, offset: Length = Length {} }
+
+pub type Ending = at(Anchor) | after(Distance)
