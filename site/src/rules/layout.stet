@@ -13,8 +13,28 @@ pub data Placed { key id: Int, content: Content, extent: Extent, slot: Slot, eff
 
 pub data Timed { effect: Effect, range: Range }
 
+spec fn pinned_distance(block: Block, screen: Screen) -> Int {
+  if block.pin is some(pin) { pin.distance.pixels(screen) } else { 0 }
+}
+
+// Where whatever follows these blocks would begin, if none of them were pinned.
+spec fn unpinned_end(blocks: [Block], screen: Screen) -> Int {
+  gap_on(screen) + blocks.sum(block => measure(block.content, screen).height + gap_on(screen))
+}
+
+spec fn all_pinned(blocks: [Block], screen: Screen) -> Int {
+  blocks.sum(block => pinned_distance(block, screen))
+}
+
 pub fn lay_out(blocks: [Block], screen: Screen) -> Layout {
   claim result.screen == screen and result.max_scroll == max(result.height - screen.height, 0)
+
+  // Pins push each later block, and the end of the page, down by exactly their distances.
+  claim result.height == unpinned_end(blocks, screen) + all_pinned(blocks, screen)
+  claim every i, placed in result.blocks {
+    placed.slot.top == unpinned_end(blocks[..i], screen) + all_pinned(blocks[..i], screen)
+      and placed.slot.pin_distance == pinned_distance(blocks[i], screen)
+  }
 
   // No block or effect is left out.
   claim result.blocks.size == blocks.size
@@ -46,31 +66,6 @@ fn place(block: Block, slot: Slot, ground: Ground) -> Placed {
     extent: measure(block.content, ground.screen),
     slot,
     effects: block.effects.map(effect => Timed { effect, range: ground.range_of(effect, slot) }),
-  }
-}
-
-// Pinning a block pushes each later one down by exactly the pinned distance, and makes the page
-// that much longer. It moves no other block, and changes no block's height.
-pub proof fn pinning_pushes_down(
-  plain: [Block],
-  pinned: [Block],
-  index: Size,
-  pin: story.Pin,
-  screen: Screen,
-) {
-  require index < plain.size and pinned.size == plain.size and plain[index].pin is none
-  require every i, block in plain {
-    pinned[i] == if i == index { Block { ..block, pin } } else { block }
-  }
-
-  spec before = lay_out(plain, screen)
-  spec after = lay_out(pinned, screen)
-  spec distance = pin.distance.pixels(screen)
-  claim after.height == before.height + distance
-  claim after.blocks[index].slot.pin_distance == distance
-  claim every i, placed in before.blocks {
-    after.blocks[i].slot.height == placed.slot.height
-      and after.blocks[i].slot.top == placed.slot.top + if i > index { distance } else { 0 }
   }
 }
 
