@@ -2,7 +2,7 @@
 // `small` and 112 on `large`.
 import ./look { Pose }
 import ./screens { Amount, Screen, px }
-import ./story { Anchor, Block, Effect, Ending }
+import ./story { Anchor, Block, Effect, Ending, Words }
 import ./track { Track }
 
 pub const small = Screen { width: 375, height: 600 }
@@ -19,4 +19,9 @@ pub fn fade(id: Int, start: Anchor, end: Ending) -> Effect {
     track: Track(Pose { opacity: 0 }, Pose {}),
     easing: :linear,
   }
+}
+
+// Each line is 30 pixels tall on the small screen, where it's 45 wide and 24 from the left edge.
+pub fn paragraph(id: Int, lines: Size) -> Block {
+  Block { id, content: :words(Words { text: "1000\n".repeat(lines), style: :paragraph }) }
 }

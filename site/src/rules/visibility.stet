@@ -1,0 +1,70 @@
+// When all of a block can be seen.
+import ./anchors { Range }
+import ./layout { Layout, Placed }
+import ./look { whole }
+
+// The block is opaque, none of it is wiped away, and it's wholly on the screen.
+pub fn is_fully_visible(layout: Layout, placed: Placed, scroll: Int) -> Bool {
+  seen = placed.appearance(layout.screen, scroll)
+  seen.opacity == whole and seen.cover == 0 and is_on_screen(layout, placed, scroll)
+}
+
+pub fn is_on_screen(layout: Layout, placed: Placed, scroll: Int) -> Bool {
+  seen = placed.appearance(layout.screen, scroll)
+  fits(seen.left, placed.extent.width, seen.scale, layout.screen.width)
+    and fits(seen.top, placed.extent.height, seen.scale, layout.screen.height)
+}
+
+// Whether a stretch lies within `room`, once it's scaled about its center. Everything is doubled
+// and counted in parts of `whole`, so that nothing is rounded.
+fn fits(from: Int, length: Int, scale: Int, room: Int) -> Bool {
+  claim if scale == whole { result == (from >= 0 and from + length <= room) }
+
+  center = (2 * from + length) * whole
+  center - length * scale >= 0 and center + length * scale <= 2 * room * whole
+}
+
+pub fn is_ever_fully_visible(layout: Layout, placed: Placed) -> Bool {
+  claim result == any scroll in 0..=layout.max_scroll { is_fully_visible(layout, placed, scroll) }
+
+  // Most blocks can be seen when they're centered, so the search begins there.
+  centered = centering_scroll(layout, placed)
+  for scroll in centered..=layout.max_scroll {
+    if is_fully_visible(layout, placed, scroll) { return true }
+  }
+
+  for scroll in reverse 0..centered {
+    if is_fully_visible(layout, placed, scroll) { return true }
+  }
+
+  false
+}
+
+// The scroll position that brings a block nearest to the middle of the screen.
+pub fn centering_scroll(layout: Layout, placed: Placed) -> Int {
+  placed.slot.reaches(:middle, (layout.screen.height + 1) / 2).clamp(0, layout.max_scroll)
+}
+
+// From when a block comes onto the screen until it has left, if no effect moves it.
+pub fn passage(layout: Layout, placed: Placed) -> Range {
+  Range {
+    start: placed.slot.reaches(:top, layout.screen.height).clamp(0, layout.max_scroll),
+    end: placed.slot.reaches(:bottom, 0).clamp(0, layout.max_scroll),
+  }
+}
+
+// The parts of a block's passage in which it's fully visible. Each includes both of its ends.
+pub fn visible_spans(layout: Layout, placed: Placed) -> List<Range> {
+  var spans = List<Range>()
+  within = passage(layout, placed)
+  for scroll in within.start..=within.end {
+    if not is_fully_visible(layout, placed, scroll) { continue }
+    if edit spans.last() is some(span) and span.end == scroll - 1 {
+      span.end = scroll
+    } else {
+      spans.push(Range { start: scroll, end: scroll })
+    }
+  }
+
+  spans
+}

@@ -1,0 +1,42 @@
+import ./fixtures { fade, paragraph, small, space }
+import ./layout { lay_out }
+import ./look { Pose }
+import ./screens { px }
+import ./story { Anchor, Block, Effect }
+import ./track { Track }
+
+const fade_in = fade(9, Anchor { event: :page_top }, :after(px(1000)))
+
+// The text is 60 pixels tall, and is at 1112.
+fn spans_with(effects: List<Effect>) -> List<(Int, Int)> {
+  page = lay_out([space(1, 1000), Block { ..paragraph(2, 2), effects }, space(3, 1000)], small)
+  spans = visible_spans(page, page.blocks[1])
+  expect is_ever_fully_visible(page, page.blocks[1]) == not spans.is_empty()
+  spans.map(span => (span.start, span.end))
+}
+
+fn holding(pose: Pose) -> Effect { Effect { ..fade_in, track: Track(pose, pose) } }
+
+test "text is fully visible from when its last line arrives until its first line leaves" {
+  expect spans_with([]) == [(572, 1112)]
+}
+
+test "a fade has to be over first, and one pixel of scrolling is enough" {
+  expect spans_with([fade_in]) == [(1000, 1112)]
+  expect spans_with([Effect { ..fade_in, end: :after(px(1112)) }]) == [(1112, 1112)]
+  expect spans_with([Effect { ..fade_in, end: :after(px(1113)) }]) == []
+}
+
+test "text that fades out early is found before the middle" {
+  early = fade(9, Anchor { event: :page_top, offset: px(600) }, :after(px(10)))
+  expect spans_with([Effect { ..early, track: Track(Pose {}, Pose { opacity: 0 }) }])
+    == [(572, 600)]
+}
+
+test "text that's wiped, pushed aside or enlarged past an edge isn't fully visible" {
+  expect spans_with([holding(Pose { cover: 1 })]) == []
+  expect spans_with([holding(Pose { x: -6 })]) == [(572, 1112)]
+  expect spans_with([holding(Pose { x: -7 })]) == []
+  expect spans_with([holding(Pose { scale: 200 })]) == [(602, 1082)]
+  expect spans_with([holding(Pose { scale: 210 })]) == []
+}
