@@ -1,0 +1,135 @@
+// Finds what goes wrong with a story on each screen.
+import ./layout { Layout, Placed, Timed, lay_out }
+import ./screens { Device }
+import ./story { Story }
+import ./visibility { is_ever_fully_visible, is_fully_visible, is_on_screen }
+
+pub type Subject = block(id: Int) | effect(id: Int)
+
+pub type Problem =
+  | unfinished(excess: Int)  // An effect ends this far beyond the bottom.
+  | already_over             // An effect has ended when the page opens.
+  | instant                  // An effect has no distance to play in.
+  | stuck(excess: Int)       // A pin ends this far beyond the bottom.
+  | unreadable(Obstacle)     // Text is never fully visible.
+
+pub type Obstacle = too_tall(excess: Int) | faded | cut_off
+
+pub data Finding { subject: Subject, problem: Problem }
+
+// A story as it turns out on one device.
+pub data Outcome { key device: Device, layout: Layout, findings: List<Finding> }
+
+// The outcomes are in the order of `Device.all`.
+pub fn try_everywhere(story: Story) -> List<Outcome> {
+  claim result.map(outcome => outcome.device) == Device.all
+  claim every outcome in result {
+    outcome.layout == lay_out(story.blocks, story.screens.of(outcome.device))
+      and outcome.findings == inspect(outcome.layout)
+  }
+
+  Device.all.map(device => {
+    page = lay_out(story.blocks, story.screens.of(device))
+    Outcome { device, findings: inspect(page), layout: page }
+  })
+}
+
+pub fn inspect(page: Layout) -> List<Finding> {
+  // Every effect whose end lies beyond the bottom is reported.
+  claim every placed in page.blocks {
+    every timed in placed.effects {
+      if timed.range.end > page.max_scroll {
+        any finding in result { reports_overrun(finding, timed, page) }
+      }
+    }
+  }
+
+  // All text can be read somewhere, unless it's reported.
+  claim every placed in page.blocks {
+    if is_lost_text(page, placed) {
+      any finding in result {
+        finding.subject == :block(placed.id) and finding.problem is :unreadable(_)
+      }
+    }
+  }
+
+  // Neither kind of report is ever a false alarm.
+  claim every finding in result {
+    if finding.problem is :unfinished(_) {
+      any placed in page.blocks {
+        any timed in placed.effects { reports_overrun(finding, timed, page) }
+      }
+    }
+  }
+
+  claim every finding in result {
+    if finding.problem is :unreadable(_) {
+      any placed in page.blocks {
+        finding.subject == :block(placed.id) and is_lost_text(page, placed)
+      }
+    }
+  }
+
+  page.blocks.flat_map(placed => inspect_block(page, placed))
+}
+
+spec fn reports_overrun(finding: Finding, timed: Timed, page: Layout) -> Bool {
+  finding.subject == :effect(timed.effect.id)
+    and finding.problem is :unfinished(excess)
+    and excess > 0
+    and excess == timed.range.end - page.max_scroll
+}
+
+spec fn is_lost_text(page: Layout, placed: Placed) -> Bool {
+  placed.content is :words(_)
+    and every scroll in 0..=page.max_scroll { not is_fully_visible(page, placed, scroll) }
+}
+
+// If nothing is reported, a reader who scrolls to the bottom leaves no effect half done.
+pub proof fn a_clean_page_finishes(page: Layout) {
+  require inspect(page).is_empty()
+  claim every placed in page.blocks {
+    every timed in placed.effects {
+      timed.look_at(page.max_scroll) == timed.effect.track.last_pose().look()
+    }
+  }
+}
+
+fn inspect_block(page: Layout, placed: Placed) -> List<Finding> {
+  var found = List<Finding>()
+  subject = Subject.block(placed.id)
+  if placed.content is :words(_) and not is_ever_fully_visible(page, placed) {
+    found.push(Finding { subject, problem: :unreadable(obstacle_to(page, placed)) })
+  }
+
+  if placed.slot.pin_distance > 0 and placed.slot.pin_end() > page.max_scroll {
+    found.push(Finding { subject, problem: :stuck(placed.slot.pin_end() - page.max_scroll) })
+  }
+
+  found + placed.effects.filter_map(timed => inspect_effect(page, timed))
+}
+
+fn inspect_effect(page: Layout, timed: Timed) -> Finding? {
+  problem: Problem = if timed.range.end > page.max_scroll {
+    :unfinished(timed.range.end - page.max_scroll)
+  } else if timed.range.length() == 0 {
+    :instant
+  } else if timed.range.end <= 0 {
+    :already_over
+  } else {
+    return none
+  }
+
+  Finding { subject: :effect(timed.effect.id), problem }
+}
+
+fn obstacle_to(page: Layout, placed: Placed) -> Obstacle {
+  excess = placed.extent.height - page.screen.height
+  if excess > 0 { return :too_tall(excess) }
+
+  for scroll in 0..=page.max_scroll {
+    if is_on_screen(page, placed, scroll) { return :faded }
+  }
+
+  :cut_off
+}

@@ -1,0 +1,54 @@
+import ./fixtures { fade, large, paragraph, small, space }
+import ./look { Pose }
+import ./screens { Amount, Screen, Screens, px }
+import ./story { Anchor, Block, Effect, Pin }
+import ./track { Track }
+
+const sizes = Screens { phone: small, tablet: Screen { ..small, height: 800 }, desktop: large }
+
+fn problems(blocks: List<Block>) -> List<List<Problem>> {
+  try_everywhere(Story { blocks, screens: sizes })
+    .map(outcome => outcome.findings.map(it => it.problem))
+}
+
+fn playing(start: Amount, length: Amount) -> Effect {
+  fade(9, Anchor { event: :page_top, offset: px(start) }, :after(px(length)))
+}
+
+// This page scrolls by 1512, 1312 and 1224 pixels on the three screens.
+fn long_page(effect: Effect) -> List<Block> { [Block { ..space(1, 2000), effects: [effect] }] }
+
+test "an effect is reported on just the screens where it ends beyond the bottom" {
+  expect problems(long_page(playing(0, 1224))) == [[], [], []]
+  expect problems(long_page(playing(0, 1225))) == [[], [], [:unfinished(1)]]
+  expect problems(long_page(playing(0, 1512))) == [[], [:unfinished(200)], [:unfinished(288)]]
+  expect problems(long_page(playing(1600, 0)))
+    == [[:unfinished(88)], [:unfinished(288)], [:unfinished(376)]]
+}
+
+test "an effect that nobody sees playing is reported" {
+  expect problems(long_page(playing(-50, 50)))[0] == [:already_over]
+  expect problems(long_page(playing(-50, 51)))[0] == []
+  expect problems(long_page(playing(70, 0)))[0] == [:instant]
+}
+
+test "a pin that outlasts the page is reported" {
+  last = Block { ..space(2, 100), pin: Pin { distance: px(400) } }
+  expect problems([space(1, 2000), last]) == [[:stuck(194)], [:stuck(294)], [:stuck(338)]]
+}
+
+test "text that's taller than a screen is reported there" {
+  expect problems([paragraph(1, 20)]) == [[], [], []]
+  expect problems([paragraph(1, 21)]) == [[:unreadable(:too_tall(30))], [], []]
+}
+
+test "a report says what hides the text" {
+  late = playing(0, 100)
+  aside = Effect { ..late, track: Track(Pose { x: -50 }, Pose {}) }
+  expect problems([Block { ..paragraph(1, 1), effects: [late] }, space(2, 2000)])
+    == [[:unreadable(:faded)], [:unreadable(:faded)], []]
+  expect problems([Block { ..paragraph(1, 1), effects: [aside] }, space(2, 2000)])[0]
+    == [:unreadable(:cut_off)]
+}
+
+expect problems([]) == [[], [], []]
