@@ -1,6 +1,6 @@
 // The one scroll position that all three previews follow.
 import ./findings { Outcome }
-import ./layout { Appearance, Layout }
+import ./layout { Layout }
 import ./screens { Device }
 
 // Pages differ in length from screen to screen, so one can't copy another's pixels. They're matched
@@ -62,27 +62,19 @@ pub fn Playhead.moved(self, outcomes: [Outcome], device: Device, distance: Int) 
   Playhead.at(outcomes[Int(device)], @scroll_on(outcomes, device) + distance)
 }
 
-// How each block looks in one preview.
-pub fn Playhead.frame(self, outcomes: [Outcome], device: Device) -> List<Appearance> {
-  page = outcomes[Int(device)].layout
-  scroll = @scroll_on(outcomes, device)
-  page.blocks.map(placed => placed.appearance(page.screen, scroll))
-}
-
 // Take any two playheads, and scroll a preview any distance from each, up or down. If it ends at
-// the same position both times, then every preview looks the same both times.
+// the same position both times, the playheads are the same, and so is all that's drawn from them.
 pub proof fn direction_makes_no_difference(
   outcomes: [Outcome],
   device: Device,
   first: (Playhead, Int),
   second: (Playhead, Int),
-  shown: Device,
 ) {
   require outcomes.map(outcome => outcome.device) == Device.all
 
-  spec one = first.0.moved(outcomes, device, first.1)
-  spec other = second.0.moved(outcomes, device, second.1)
-  claim if one.scroll_on(outcomes, device) == other.scroll_on(outcomes, device) {
-    one.frame(outcomes, shown) == other.frame(outcomes, shown)
+  claim if first.0.moved(outcomes, device, first.1) returns one {
+    if second.0.moved(outcomes, device, second.1) returns other {
+      if one.scroll_on(outcomes, device) == other.scroll_on(outcomes, device) { one == other }
+    }
   }
 }
