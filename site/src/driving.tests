@@ -1,0 +1,9 @@
+// What the page tests share.
+import test_tabs { BrowserTab, css }
+
+pub fn positions(tab: BrowserTab) -> List<Text> { tab.texts(css(".position")) }
+
+// An attribute of a block, as one preview draws it.
+pub fn drawn(tab: BrowserTab, device: Str, block: Int, attribute: Str) -> Text {
+  tab.attribute(css(".preview-{device} [data-block='{block}']"), attribute) else ""
+}

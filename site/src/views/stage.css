@@ -1,0 +1,70 @@
+.stage {
+  container-type: size;
+  height: 100%;
+  overflow: auto;
+  background: radial-gradient(ellipse at 50% 35%, #20203a, var(--stage) 75%);
+}
+
+/* The screens share one height, which is the most at which they all fit. */
+.previews {
+  --glass-height: min(100cqh - 6.25rem, (100cqw - 6rem) / var(--all-aspects));
+  display: flex;
+  flex-wrap: wrap;
+  align-content: center;
+  justify-content: center;
+  gap: 0.25rem 1.5rem;
+  min-height: 100%;
+}
+
+figure {
+  display: flex;
+  flex-direction: column;
+  gap: 0.6rem;
+  width: calc(var(--glass-height) * var(--aspect));
+  margin: 0;
+}
+
+figcaption, footer {
+  display: flex;
+  align-items: center;
+  justify-content: space-between;
+  height: 1.5rem;
+  margin: 0;
+  font-size: 0.75rem;
+  white-space: nowrap;
+}
+
+strong { color: var(--foreground) }
+
+.position {
+  color: var(--muted-foreground);
+  font-variant-numeric: tabular-nums;
+}
+
+.glass {
+  position: relative;
+  height: var(--glass-height);
+  overflow: hidden;
+  border-radius: 5px;
+  box-shadow: 0 0 0 4px #05050a, 0 0 0 5px #3d4158, 0 1.25rem 2.5rem #0008;
+  outline-offset: 5px;
+  cursor: ns-resize;
+  touch-action: none;
+  user-select: none;
+}
+
+.preview-phone .glass { border-radius: 16px }
+.preview-tablet .glass { border-radius: 10px }
+
+.thumb {
+  position: absolute;
+  right: 2px;
+  width: 3px;
+  border-radius: 2px;
+  background: #8889;
+}
+
+/* On a narrow stage, the desktop goes below the other two. */
+@container (width < 34rem) {
+  .previews { --glass-height: min(50cqh - 5rem, 53cqw) }
+}
