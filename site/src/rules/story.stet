@@ -58,3 +58,50 @@ pub table Event  | label: Str {
 pub data Anchor { event: Event, block: Int? = none, line: Percent = 50, offset: Length = Length {} }
 
 pub type Ending = at(Anchor) | after(Distance)
+
+pub fn Story.block(self, id: Int) -> edit Block? { @blocks.first_where(block => block.id == id) }
+
+// The block that has this effect.
+pub fn Story.owner(self, effect_id: Int) -> edit Block? {
+  @blocks.first_where(block => block.effects.any(effect => effect.id == effect_id))
+}
+
+pub fn Story.effect(self, id: Int) -> edit Effect? {
+  (try @owner(id)).effects.first_where(effect => effect.id == id)
+}
+
+// Blocks and effects share one series of ids.
+pub fn Story.ids(self) -> List<Int> {
+  @blocks.flat_map(block => [block.id] + block.effects.map(effect => effect.id))
+}
+
+pub fn Story.next_id(self) -> Int {
+  claim not @ids().has(result)
+
+  (@ids().max() else 0) + 1
+}
+
+const title_letters = 32
+
+// What a block is called in lists and reports.
+pub fn Content.title(self) -> Text {
+  match self {
+    :words(words) => shortened(words.text, "Empty text")
+    :picture(picture) => shortened(picture.name, "Picture")
+    :space(_) => "Space"
+  }
+}
+
+pub fn Effect.title(self) -> Text { shortened(@name, "Effect") }
+
+fn shortened(text: Str, if_blank: Str) -> Text {
+  if text.is_blank() { return if_blank }
+
+  var title = ""
+  for letter in text.words().list().join(" ").chars {
+    if title.char_count() == title_letters { return "{title.trim()}…" }
+    title.push_char(letter)
+  }
+
+  title
+}

@@ -1,0 +1,75 @@
+// Everything that a designer can do to a story.
+import ./screens { Device, Screen }
+import ./story { Anchor, Block, Content, Effect, Pin, Story }
+
+pub type Change =
+  | add_block(content: Content, after: Int?)  // With none, it goes last.
+  | duplicate_block(id: Int)
+  | move_block(id: Int, before: Int?)
+  | remove_block(id: Int)
+  | set_content(id: Int, content: Content)
+  | set_pin(id: Int, pin: Pin?)
+  | add_effect(block: Int, effect: Effect)
+  | set_effect(Effect)
+  | remove_effect(id: Int)
+  | set_screen(Device, Screen)
+  | open(Story)
+
+// Whatever is added gets the story's `next_id`. A change to something that has gone does nothing.
+pub fn Change.applied_to(self, take story: Story) -> Story {
+  new_id = story.next_id()
+  match self {
+    :add_block(content, after) => insert_after(edit story, after, Block { id: new_id, content })
+    :duplicate_block(id) => duplicate_block(edit story, id)
+    :move_block(id, before) => move_block(edit story, id, before)
+    :remove_block(id) => remove_block(edit story, id)
+    :set_content(id, content) => if edit story.block(id) is some(block) { block.content = content }
+    :set_pin(id, pin) => if edit story.block(id) is some(block) { block.pin = pin }
+    :add_effect(id, effect) => if edit story.block(id) is some(block) {
+      block.effects.push(Effect { ..effect, id: new_id })
+    }
+    :set_effect(changed) => if edit story.effect(changed.id) is some(effect) { effect = changed }
+    :remove_effect(id) => if edit story.owner(id) is some(block) {
+      block.effects.retain(effect => effect.id != id)
+    }
+    :set_screen(device, screen) => story.screens.of(device) = screen
+    :open(other) => return other
+  }
+
+  story
+}
+
+fn index_of(story: Story, id: Int?) -> Size? { story.blocks.find_where(block => block.id == id) }
+
+fn insert_after(edit story: Story, id: Int?, take block: Block) {
+  index = index_of(story, id).map(found => found + 1) else story.blocks.size
+  story.blocks.insert(index, block)
+}
+
+fn duplicate_block(edit story: Story, id: Int) {
+  original = story.block(id) else return
+  var twin = Block { ..original, id: story.next_id() }
+  for i in 0..twin.effects.size { twin.effects[i].id = twin.id + 1 + i }
+  insert_after(edit story, id, twin)
+}
+
+fn move_block(edit story: Story, id: Int, before: Int?) {
+  block = story.blocks.remove(index_of(story, id) else return)
+  story.blocks.insert(index_of(story, before) else story.blocks.size, block)
+}
+
+// Effects that were anchored to the block follow their own from then on. Otherwise they'd latch on
+// to the next block that's given its id.
+fn remove_block(edit story: Story, id: Int) {
+  story.blocks.retain(block => block.id != id)
+  for edit block in story.blocks {
+    for edit effect in block.effects {
+      release(edit effect.start, id)
+      if edit effect.end is :at(anchor) { release(edit anchor, id) }
+    }
+  }
+}
+
+fn release(edit anchor: Anchor, removed: Int) {
+  if anchor.block == removed { anchor.block = none }
+}

@@ -1,0 +1,45 @@
+import ./findings { try_everywhere }
+import ./fixtures { fade, space }
+import ./screens { px }
+
+const at_first_block = Anchor { event: :pin_ends, block: 1 }
+const follower = fade(7, at_first_block, :at(at_first_block))
+
+fn after(changes: [Change]) -> Story {
+  var story = Story {
+    blocks: [space(1, 10), Block { ..space(2, 20), effects: [follower] }, space(3, 30)],
+  }
+
+  for change in changes { story = change.applied_to(story) }
+  story
+}
+
+expect after([:add_block(:space(px(5)), 1)]).ids() == [1, 8, 2, 7, 3]
+expect after([:add_block(:space(px(5)), none)]).ids() == [1, 2, 7, 3, 8]
+expect after([:duplicate_block(2)]).ids() == [1, 2, 7, 8, 9, 3]
+expect after([:move_block(3, 1)]).ids() == [3, 1, 2, 7]
+expect after([:move_block(1, none)]).ids() == [2, 7, 3, 1]
+expect after([:remove_effect(7), :set_effect(follower)]).ids() == [1, 2, 3]
+
+test "an effect follows its own block once its anchor's has gone" {
+  own = Anchor { event: :pin_ends }
+  expect after([:remove_block(1)]).effect(7) == fade(7, own, :at(own))
+  expect after([:remove_block(3)]).effect(7) == follower
+}
+
+type Step = add | duplicate | move | remove | animate
+type SmallId = Int where 1 <= it <= 10
+
+test "no id is ever used twice" (steps: List<(Step, SmallId, SmallId)>) {
+  changes: List<Change> = steps.map(((step, id, other)) => match step {
+    :add => :add_block(:space(px(5)), id)
+    :duplicate => :duplicate_block(id)
+    :move => :move_block(id, other)
+    :remove => :remove_block(id)
+    :animate => :add_effect(id, follower)
+  })
+
+  ids = after(changes).ids()
+  expect Set.of(ids).size == ids.size
+  expect try_everywhere(after(changes)).size == 3
+}
