@@ -12,7 +12,8 @@
   --line: #292c3d;
   --effect: #a395ff;
   --pin: #f5c05b;
-  --visible: #5fd4b0;
+  --passage: #3a3f57;
+  --visible: #3fae8e;
   --problem: #ff7b7b;
 }
 

@@ -1,1 +1,1 @@
-.app { height: 100dvh }
+main { height: 100dvh }

@@ -7,3 +7,10 @@ pub fn positions(tab: BrowserTab) -> List<Text> { tab.texts(css(".position")) }
 pub fn drawn(tab: BrowserTab, device: Str, block: Int, attribute: Str) -> Text {
   tab.attribute(css(".preview-{device} [data-block='{block}']"), attribute) else ""
 }
+
+// What a bar in one block's rows of the timeline says about itself.
+pub fn bar(tab: BrowserTab, block: Int, selector: Str) -> Text {
+  tab.name_of(css("[data-rows='{block}'] {selector}"))
+}
+
+pub fn row_names(tab: BrowserTab) -> List<Text> { tab.texts(css("[data-rows] .name span")) }

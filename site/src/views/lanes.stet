@@ -1,0 +1,83 @@
+// A block's rows in the timeline: one for itself, and one for each of its effects.
+import icons { Icon }
+import ../rules/axis { Axis }
+import ../rules/findings { Outcome, Subject }
+import ../rules/layout { Layout, Placed }
+import ../rules/story { Content }
+import ../rules/visibility { passage, visible_spans }
+import ../state/editor
+import ./effect_bar { EffectBar }
+import ./numbers { place_on, ratio, span_text }
+
+pub view BlockRows(placed: Placed, outcome: Outcome, axis: Axis) {
+  <div class="rows" data-rows={placed.id}>
+    <Row subject={:block(placed.id)} outcome={outcome}>
+      view name() {
+        <ContentIcon content={placed.content}/><span>{placed.content.title()}</span>
+      }
+      <BlockBars placed={placed} page={outcome.layout} axis={axis}/>
+    </Row>
+    for timed in placed.effects key timed.effect.id {
+      <Row subject={:effect(timed.effect.id)} outcome={outcome}>
+        view name() { <span>{timed.effect.title()}</span> }
+        <EffectBar timed={timed} outcome={outcome} axis={axis}/>
+      </Row>
+    }
+  </div>
+}
+
+view Row(subject: Subject, outcome: Outcome, name: view(), children: view()) {
+  live is_selected = editor.selection == subject
+
+  <div class="track" class.selected={@is_selected} class.nested={subject is :effect(_)}>
+    <button class="plain name" aria-current={@is_selected} on.click={editor.select(subject)}>
+      name()
+      if outcome.findings.any(finding => finding.subject == subject) {
+        <i class="flag" role="img" aria-label="has a problem">
+          <Icon name={icons.triangle_alert}/>
+        </i>
+      }
+    </button>
+    <div class="lane">children()</div>
+  </div>
+}
+
+view ContentIcon(content: Content) {
+  match content {
+    :words(_) => <Icon name={icons.pilcrow}/>
+    :picture(_) => <Icon name={icons.image}/>
+    :space(_) => <Icon name={icons.move_vertical}/>
+  }
+}
+
+table Bar | label: Str {
+  passage | "On screen"
+  visible | "Fully visible"
+  pin     | "Pinned"
+}
+
+view BlockBars(placed: Placed, page: Layout, axis: Axis) {
+  live on_screen = passage(page, placed)
+  live spans = visible_spans(page, placed)
+
+  <Stretch bar={:passage} start={@on_screen.start} end={@on_screen.end} axis={axis}/>
+  for i, span in @spans key i {
+    <Stretch bar={:visible} start={span.start} end={span.end} axis={axis}/>
+  }
+  if placed.slot.pin_distance > 0 {
+    <Stretch bar={:pin} start={placed.slot.pin_start} end={placed.slot.pin_end()} axis={axis}/>
+  }
+}
+
+view Stretch(bar: Bar, start: Int, end: Int, axis: Axis) {
+  live description = "{bar.label} from {span_text(start, end)}"
+
+  <div
+    class="stretch bar-{bar.name}"
+    role="img"
+    aria-label={@description}
+    data-tip={@description}
+    style.left="{place_on(axis, start)}%"
+    style.width="{ratio(100 * (end - start), axis.length())}%"
+  ></div>
+}

@@ -1,0 +1,117 @@
+// The timeline, whose ruler measures one screen's scroll position.
+import icons { Icon }
+import extra/sortable { Sortable }
+import widgets/tabs
+import ../rules/axis { Axis }
+import ../rules/findings { Outcome }
+import ../rules/screens { Device }
+import ../state/editor
+import ../state/transport
+import ./lanes { BlockRows }
+import ./numbers { nearest, place_on }
+import ./scroll_keys { scroll_by_key }
+
+var zoom = 1
+
+pub view Timeline() {
+  live outcome = editor.outcomes[Int(transport.lead)]
+  live shown = Axis.around(@outcome.layout)
+
+  <section class="timeline" aria-label="Timeline">
+    <Controls/>
+    <tabs.Panel id="lead" class="scroller">
+      <div class="sheet" style.--zoom="{@zoom}">
+        <Ruler outcome={@outcome} axis={@shown}/>
+        <Sortable
+          class="blocks"
+          label="Blocks"
+          items={@outcome.layout.blocks}
+          id={placed => placed.id}
+          name={placed => placed.content.title()}
+          by_handle_only
+          on.move={editor.make(:move_block(value.id, value.before))}
+        >
+          view row(placed) {
+            <BlockRows placed={placed} outcome={@outcome} axis={@shown}/>
+          }
+        </Sortable>
+        <div class="overlay">
+          <div class="beyond" style.left="{place_on(@shown, @outcome.layout.max_scroll)}%">
+            <span>"Past the bottom"</span>
+          </div>
+          <div
+            class="playhead"
+            style.left="{place_on(@shown, transport.scroll_on(transport.lead))}%"
+          ></div>
+        </div>
+      </div>
+    </tabs.Panel>
+  </section>
+}
+
+view Controls() {
+  <header>
+    <button class="small play" on.click={transport.play_or_pause()}>
+      if transport.is_playing {
+        <Icon name={icons.pause}/>"Pause"
+      } else {
+        <Icon name={icons.play}/>"Play"
+      }
+    </button>
+    <tabs.Tabs
+      id="lead"
+      class="devices"
+      aria-label="Screen that the timeline measures"
+      items={Device.all}
+      selected={transport.lead}
+      on.select={transport.follow(value)}
+    >
+      view label(device) { {device.label} }
+    </tabs.Tabs>
+    <div class="legend">
+      <span class="key-passage">"On screen"</span>
+      <span class="key-visible">"Fully visible"</span>
+      <span class="key-pin">"Pinned"</span>
+    </div>
+    <label class="zoom" data-tip="Zoom the timeline">
+      <Icon name={icons.zoom_in}/>
+      <input type="range" aria-label="Zoom the timeline" min="1" max="8" value={edit @zoom}/>
+    </label>
+  </header>
+}
+
+view Ruler(outcome: Outcome, axis: Axis) {
+  var is_held = false
+  live scroll = transport.scroll_on(outcome.device)
+
+  fn scrub(event: PointerEvent) {
+    if not @is_held { return }
+    transport.seek(outcome.device, axis.from + nearest(event.x / event.width * F64(axis.length())))
+  }
+
+  <div class="ruler-row">
+    <div class="readout">"Scrolled " <strong>"{@scroll.with_commas()} px"</strong></div>
+    <div
+      class="ruler"
+      role="slider"
+      tabindex="0"
+      aria-label="Playhead"
+      aria-valuemin="0"
+      aria-valuemax={outcome.layout.max_scroll}
+      aria-valuenow={@scroll}
+      on.keydown={scroll_by_key(event, outcome)}
+      on.pointerdown={
+        @is_held = event.button == 0
+        scrub(event)
+      }
+      on.pointermove={scrub(event)}
+      on.pointerup={@is_held = false}
+      on.pointercancel={@is_held = false}
+    >
+      for tick in axis.ticks(10 * @zoom) {
+        <span class="tick" style.left="{place_on(axis, tick)}%">{tick.with_commas()}</span>
+      }
+      <div class="marker" style.left="{place_on(axis, @scroll)}%"></div>
+    </div>
+  </div>
+}
