@@ -1,4 +1,4 @@
-<svg xmlns="http://www.w3.org/2000/svg" width="1600" height="1000" viewBox="0 0 1600 1000">
+<svg xmlns="http://www.w3.org/2000/svg" width="1600" height="1000" viewBox="0 0 1600 1000" preserveAspectRatio="xMidYMid slice">
   <linearGradient id="sky" x2="0" y2="1"><stop offset="0" stop-color="#7db7d1"/><stop offset="0.55" stop-color="#fbd9c0"/><stop offset="1" stop-color="#ffb06b"/></linearGradient>
   <linearGradient id="sea" x2="0" y2="1"><stop offset="0" stop-color="#f6b98e"/><stop offset="0.4" stop-color="#79a9b8"/><stop offset="1" stop-color="#2f6a86"/></linearGradient>
   <path d="M0 0h1600v640H0z" fill="url(#sky)"/>

@@ -1,4 +1,4 @@
-<svg xmlns="http://www.w3.org/2000/svg" width="1600" height="1000" viewBox="0 0 1600 1000">
+<svg xmlns="http://www.w3.org/2000/svg" width="1600" height="1000" viewBox="0 0 1600 1000" preserveAspectRatio="xMidYMid slice">
   <linearGradient id="sky" x2="0" y2="1"><stop offset="0" stop-color="#161a45"/><stop offset="0.45" stop-color="#5a3a7e"/><stop offset="0.78" stop-color="#e2677a"/><stop offset="1" stop-color="#ffb877"/></linearGradient>
   <linearGradient id="sea" x2="0" y2="1"><stop offset="0" stop-color="#6b4583"/><stop offset="1" stop-color="#141738"/></linearGradient>
   <linearGradient id="beam" x2="1" y2="0"><stop offset="0" stop-color="#ffe9a300"/><stop offset="1" stop-color="#ffe9a3cc"/></linearGradient>

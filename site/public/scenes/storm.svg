@@ -1,4 +1,4 @@
-<svg xmlns="http://www.w3.org/2000/svg" width="1600" height="1000" viewBox="0 0 1600 1000">
+<svg xmlns="http://www.w3.org/2000/svg" width="1600" height="1000" viewBox="0 0 1600 1000" preserveAspectRatio="xMidYMid slice">
   <linearGradient id="sky" x2="0" y2="1"><stop offset="0" stop-color="#081722"/><stop offset="1" stop-color="#2f6470"/></linearGradient>
   <linearGradient id="beam" x2="1" y2="0"><stop offset="0" stop-color="#ffe9a3d0"/><stop offset="1" stop-color="#ffe9a300"/></linearGradient>
   <path d="M0 0h1600v800H0z" fill="url(#sky)"/>

@@ -18,7 +18,7 @@ pub fn lighthouse() -> Story {
       },
       Block {
         id: 2,
-        content: :picture(Picture { name: "Skerry Point", scene: :lighthouse }),
+        content: :picture(Picture { name: "Skerry Point", scene: :lighthouse, shape: :square }),
         pin: Pin { distance: vh(40) },
         effects: [
           Effect {

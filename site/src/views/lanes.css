@@ -16,6 +16,7 @@
   z-index: 2;
   display: flex;
   align-items: center;
+  justify-content: start;
   gap: 0.4rem;
   min-height: 0;
   padding: 0 0.5rem 0 0.25rem;

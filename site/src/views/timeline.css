@@ -6,6 +6,7 @@
   display: grid;
   grid-template: auto minmax(0, 1fr) / minmax(0, 1fr);
   height: 100%;
+  background: var(--panel);
 }
 
 header {
@@ -81,6 +82,7 @@ header {
   width: var(--handle);
   min-width: 0;
   height: auto;
+  opacity: 1;
   min-height: 0;
   margin: 0;
   padding: 0;
