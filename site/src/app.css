@@ -1,1 +1,5 @@
-main { height: 100dvh }
+.app {
+  display: grid;
+  grid-template: auto minmax(0, 1fr) / minmax(0, 1fr);
+  height: 100dvh;
+}

@@ -1,5 +1,8 @@
 import extra/panes { Pane, Panes }
+import widgets/toasts
 import widgets/tooltips
+import ./views/toolbar { Toolbar }
+import ./state/editor
 import ./views/stage { Stage }
 import ./views/timeline { Timeline }
 
@@ -8,8 +11,19 @@ const workspace = [
   Pane { label: "Timeline", size: 340, least: 120 },
 ]
 
+task warn_of_damage {
+  run while editor.is_unreadable
+
+  toasts.show(
+    "Your saved story couldn't be read, so this is the sample.",
+    kind: :error,
+    duration: 0s,
+  )
+}
+
 view Page() {
   <div class="app dark">
+    <Toolbar/>
     <main>
       <Panes panes={workspace} is_stacked>
         view pane(index) {
@@ -18,5 +32,6 @@ view Page() {
       </Panes>
     </main>
     <tooltips.Tooltips/>
+    <toasts.ToastList/>
   </div>
 }

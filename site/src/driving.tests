@@ -1,5 +1,5 @@
 // What the page tests share.
-import test_tabs { BrowserTab, css }
+import test_tabs { BrowserTab, css, role }
 
 pub fn positions(tab: BrowserTab) -> List<Text> { tab.texts(css(".position")) }
 
@@ -14,3 +14,11 @@ pub fn bar(tab: BrowserTab, block: Int, selector: Str) -> Text {
 }
 
 pub fn row_names(tab: BrowserTab) -> List<Text> { tab.texts(css("[data-rows] .name span")) }
+
+pub fn pick(tab: BrowserTab, menu: Str, item: Str) {
+  tab.click(menu)
+  tab.click(role(:menuitem, item))
+}
+
+// Selects a block or an effect, by its row in the timeline.
+pub fn select_row(tab: BrowserTab, id: Int) { tab.click(css("#row-{id} .name")) }

@@ -9,6 +9,9 @@ pub data Range { start: Int, end: Int } where start <= end
 
 pub fn Range.length(self) -> Int { @end - @start }
 
+// The scroll position that's this far through the range.
+pub fn Range.at(self, percent: Int) -> Int { @start + percent_of(@length(), percent) }
+
 pub fn Range.progress(self, scroll: Int) -> Share {
   claim (result == whole) == (scroll >= @end)
   claim if scroll < @start { result == 0 }

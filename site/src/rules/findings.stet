@@ -6,6 +6,12 @@ import ./visibility { is_ever_fully_visible, is_fully_visible, is_on_screen }
 
 pub type Subject = block(id: Int) | effect(id: Int)
 
+pub fn Subject.id(self) -> Int {
+  match self {
+    :block(id) | :effect(id) => id
+  }
+}
+
 pub type Problem =
   | unfinished(excess: Int)  // An effect ends this far beyond the bottom.
   | already_over             // An effect has ended when the page opens.

@@ -69,6 +69,20 @@ fn place(block: Block, slot: Slot, ground: Ground) -> Placed {
   }
 }
 
+pub fn Layout.block(self, id: Int) -> read Placed? {
+  @blocks.first_where(placed => placed.id == id)
+}
+
+pub fn Layout.effect(self, id: Int) -> read Timed? {
+  for placed in @blocks {
+    for timed in placed.effects {
+      if timed.effect.id == id { return timed }
+    }
+  }
+
+  none
+}
+
 // All that changes about a block as the page scrolls. `left` and `top` are its corner's place on
 // the screen, before it's scaled about its center.
 pub data Appearance { left: Int, top: Int, scale: Int, opacity: Int, cover: Int }

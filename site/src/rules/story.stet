@@ -1,4 +1,5 @@
 // A story as its designer describes it. Nothing here depends on a screen's size.
+import json { Json }
 import ./look { Easing, Percent }
 import ./screens { Length, Screens }
 import ./stacking { Edge }
@@ -6,6 +7,7 @@ import ./track { Track }
 import ./typeset { Style }
 
 pub data Story { blocks: List<Block> = [], screens: Screens = Screens {} }
+pub Story is Json
 
 pub data Block { key id: Int, content: Content, pin: Pin? = none, effects: List<Effect> = [] }
 
@@ -79,6 +81,20 @@ pub fn Story.next_id(self) -> Int {
   claim not @ids().has(result)
 
   (@ids().max() else 0) + 1
+}
+
+// No real story comes near this, and it leaves room to count on from any id.
+const max_id = 1_000_000_000
+
+// Reading JSON checks each part of a story by its type. This checks what no one part can.
+pub fn Story.has_sound_ids(self) -> Bool {
+  ids = @ids()
+  Set.of(ids).size == ids.size and ids.all(id => 0 < id <= max_id)
+}
+
+pub fn Story.read(text: Str) -> Story? {
+  found = try json.try_decode<Story>(text)
+  if found.has_sound_ids() { found } else { none }
 }
 
 const title_letters = 32

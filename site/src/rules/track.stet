@@ -1,4 +1,5 @@
 // An effect's keyframes, and the look that they give at each point of the effect.
+import json { Json }
 import ./look { Easing, Look, Percent, Pose, Share, whole }
 
 pub data Keyframe { at: Percent, pose: Pose }
@@ -10,6 +11,8 @@ pub type Track { pub readonly keyframes: List<Keyframe> }
   claim every later in 0..@keyframes.size {
     every earlier in 0..later { @keyframes[earlier].at < @keyframes[later].at }
   }
+
+pub Track is Json
 
 pub fn Track.new(from: Pose, to: Pose) -> Track {
   Track { keyframes: [Keyframe { at: 0, pose: from }, Keyframe { at: 100, pose: to }] }

@@ -1,12 +1,80 @@
-// The story that's open, and what's selected in it.
+// The story that's open, its history, and what's selected in it.
+import storage
+import extra/undo { History }
 import ../rules/changes { Change }
 import ../rules/findings { Subject, try_everywhere }
 import ../rules/sample
+import ../rules/story { Block, Effect, Story }
 
-pub var current = sample.lighthouse()
+// Changes from one control are one step of Undo, until it has been left alone for this long.
+const burst_gap = 1s
+
+type Burst { control: Text, until: Moment }
+
+var history = History<Story>.new(max_steps: 200)
+var burst: Burst? = none
 pub var selection: Subject? = none
+
+live saved = storage.slot(
+  "story",
+  sample.lighthouse(),
+  from_text: Story.read,
+  on.outside_change: forget_history(),
+)
+
+pub live current = @saved.value
 pub live outcomes = try_everywhere(@current)
+pub live is_unreadable = @saved.is_unreadable
+pub live can_undo = @history.can_undo()
+pub live can_redo = @history.can_redo()
 
-pub fn make(change: Change) { @current = change.applied_to(@current) }
+// This is the effect's block, if an effect is selected.
+pub live selected_block: Block? = match @selection {
+  some(:block(id)) => @current.block(id)
+  some(:effect(id)) => @current.owner(id)
+  none => none
+}
 
-pub fn select(subject: Subject?) { @selection = subject }
+pub live selected_effect: Effect? = if @selection is some(:effect(id)) {
+  @current.effect(id)
+} else {
+  none
+}
+
+pub fn select(subject: Subject?) {
+  @selection = subject
+  @burst = none
+}
+
+// A field or a slider names itself as the `control`, since it makes many changes in a row.
+pub fn make(change: Change, control: Str = "") {
+  changed = change.applied_to(@saved.value)
+  if changed == @saved.value { return }
+
+  now = Clock.now()
+  is_same_step = @burst is some(burst) and burst.control == control and now < burst.until
+  if not is_same_step { @history.record(@saved.value) }
+  @burst = if control.is_empty() { none } else { Burst { control, until: now + burst_gap } }
+  @saved.set(changed)
+}
+
+pub fn step_back() {
+  var restored = copy @saved.value
+  if @history.undo(edit restored) { restore(restored) }
+}
+
+pub fn step_forward() {
+  var restored = copy @saved.value
+  if @history.redo(edit restored) { restore(restored) }
+}
+
+fn restore(restored: Story) {
+  @burst = none
+  @saved.set(restored)
+}
+
+// Once another tab has saved, Undo here would erase its work.
+fn forget_history() {
+  @history.clear()
+  @burst = none
+}

@@ -1,5 +1,6 @@
 // A block's rows in the timeline: one for itself, and one for each of its effects.
 import icons { Icon }
+import ../state/navigation
 import ../rules/axis { Axis }
 import ../rules/findings { Outcome, Subject }
 import ../rules/layout { Layout, Placed }
@@ -29,8 +30,13 @@ pub view BlockRows(placed: Placed, outcome: Outcome, axis: Axis) {
 view Row(subject: Subject, outcome: Outcome, name: view(), children: view()) {
   live is_selected = editor.selection == subject
 
-  <div class="track" class.selected={@is_selected} class.nested={subject is :effect(_)}>
-    <button class="plain name" aria-current={@is_selected} on.click={editor.select(subject)}>
+  <div
+    id="row-{subject.id()}"
+    class="track"
+    class.selected={@is_selected}
+    class.nested={subject is :effect(_)}
+  >
+    <button class="plain name" aria-current={@is_selected} on.click={navigation.go_to(subject)}>
       name()
       if outcome.findings.any(finding => finding.subject == subject) {
         <i class="flag" role="img" aria-label="has a problem">

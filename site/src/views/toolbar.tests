@@ -1,0 +1,44 @@
+import test_tabs { css, open_blank_tab, open_tab }
+import ../driving { pick, row_names, select_row }
+
+with test_tabs
+
+test "a block goes after the selected one, and survives a reload" {
+  tab = open_tab("/")
+  select_row(tab, 11)
+  pick(tab, "Add block", "Heading")
+  tab.reload()
+  expect row_names(tab)[..4]
+    == ["The Last Lighthouse", "Fade away", "A new heading", "Skerry Point"]
+}
+
+test "a change can be undone and redone" {
+  tab = open_tab("/")
+  before = row_names(tab)
+  pick(tab, "Add block", "Picture")
+  pick(tab, "Add block", "Empty space")
+  tab.click("Undo")
+  tab.click("Undo")
+  expect row_names(tab) == before and tab.is_disabled("Undo")
+  tab.click("Redo")
+  expect row_names(tab) == before + ["A new picture"]
+}
+
+test "two tabs keep each other's work" {
+  (first, second) = (open_tab("/"), open_tab("/"))
+  before = row_names(first)
+  pick(first, "Add block", "Heading")
+  pick(second, "Add block", "Picture")
+  expect row_names(first) == before + ["A new heading", "A new picture"]
+  expect first.is_disabled("Undo")
+}
+
+test "a damaged story is reported" {
+  block = `{"id":1,"content":{"space":{"amount":5}}}`
+  tab = open_blank_tab()
+  tab.store(:local, "story", "\{\"blocks\":[{block}]}")
+  tab.visit("/")
+  expect row_names(tab) == ["Space"]
+  tab.store(:local, "story", "\{\"blocks\":[{block},{block}]}")
+  expect tab.has_text(css(".toast"), "couldn't be read")
+}
