@@ -1,6 +1,7 @@
 import extra/panes { Pane, Panes }
 import widgets/toasts
 import widgets/tooltips
+import ./views/sidebar { Sidebar }
 import ./views/toolbar { Toolbar }
 import ./state/editor
 import ./views/stage { Stage }
@@ -31,6 +32,7 @@ view Page() {
         }
       </Panes>
     </main>
+    <Sidebar/>
     <tooltips.Tooltips/>
     <toasts.ToastList/>
   </div>

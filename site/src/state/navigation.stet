@@ -1,7 +1,24 @@
-import ../rules/findings { Subject }
+import ../rules/screens { Device }
+import ../rules/findings { Problem, Subject }
 import ../rules/visibility { centering_scroll }
 import ./editor
 import ./transport
+
+pub table Panel | label: Str {
+  problems      | "Problems"
+}
+
+pub var panel = Panel.problems
+
+pub fn open(chosen: Panel) { @panel = chosen }
+
+pub fn show_problem(subject: Subject, device: Device, problem: Problem) {
+  transport.follow(device)
+  go_to(subject)
+  if problem is :unfinished(_) | :stuck(_) {
+    transport.seek(device, editor.outcomes[Int(device)].layout.max_scroll)
+  }
+}
 
 // Selects a block or an effect, and brings it into view in the previews and the timeline.
 pub fn go_to(subject: Subject) {

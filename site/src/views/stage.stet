@@ -1,4 +1,5 @@
 // The three previews, any of which can be scrolled by the wheel, a drag or the keys.
+import ../state/navigation
 import ../rules/findings { Outcome }
 import ../rules/screens { Screen }
 import ../state/editor
@@ -41,6 +42,15 @@ view Preview(outcome: Outcome) {
       <span class="position">
         "{@scroll.with_commas()} / {outcome.layout.max_scroll.with_commas()}"
       </span>
+      if outcome.findings.is_empty() {
+        <span class="verdict badge success">"Works"</span>
+      } else {
+        <button class="plain" on.click={navigation.open(:problems)}>
+          <span class="verdict badge danger">
+            {outcome.findings.size.with_noun("problem", "problems")}
+          </span>
+        </button>
+      }
     </footer>
   </figure>
 }
