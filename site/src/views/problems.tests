@@ -30,3 +30,14 @@ test "picking a problem shows it on its screen" {
   expect bar(tab, 8, ".bar").ends_with("to 4,171 px")
   expect tab.texts(css(".track.selected .name")) == ["Last call"]
 }
+
+test "two fixes make the sample work everywhere" {
+  tab = open_tab("/")
+  tab.double_click(css(".report:first-child header button"))
+  expect tab.texts(css(".verdict")) == ["2 problems", "3 problems", "Works"]
+  tab.click("Fix Come and go · Then, morning")
+  expect tab.texts(css(".verdict")) == ["Works", "Works", "Works"]
+  expect tab.is_visible("It works on all three screens")
+  tab.click("Undo")
+  expect tab.texts(css("aside .badge")) == ["5"]
+}
