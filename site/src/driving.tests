@@ -22,3 +22,11 @@ pub fn pick(tab: BrowserTab, menu: Str, item: Str) {
 
 // Selects a block or an effect, by its row in the timeline.
 pub fn select_row(tab: BrowserTab, id: Int) { tab.click(css("#row-{id} .name")) }
+
+// How far each preview can scroll.
+pub fn bottoms(tab: BrowserTab) -> List<Int> {
+  ["Phone", "Tablet", "Desktop"].map(
+    device => tab.attribute("{device} preview", "aria-valuemax")?.to_int()
+      else panic("it's a number")
+  )
+}

@@ -58,6 +58,17 @@ pub fn make(change: Change, control: Str = "") {
   @saved.set(changed)
 }
 
+pub fn remove_selected() {
+  block = @selected_block?.id else return
+  if @selection is some(:effect(id)) {
+    make(:remove_effect(id))
+    select(:block(block))
+  } else {
+    make(:remove_block(block))
+    select(none)
+  }
+}
+
 pub fn step_back() {
   var restored = copy @saved.value
   if @history.undo(edit restored) { restore(restored) }

@@ -1,3 +1,4 @@
+import ../rules/changes { Change }
 import ../rules/screens { Device }
 import ../rules/findings { Problem, Subject }
 import ../rules/visibility { centering_scroll }
@@ -6,11 +7,24 @@ import ./transport
 
 pub table Panel | label: Str {
   problems      | "Problems"
+  inspector     | "Edit"
 }
 
 pub var panel = Panel.problems
 
 pub fn open(chosen: Panel) { @panel = chosen }
+
+pub fn inspect(subject: Subject) {
+  @panel = :inspector
+  go_to(subject)
+}
+
+// Makes a change that adds a block or an effect, and opens what it added.
+pub fn add(change: Change) {
+  id = editor.current.next_id()
+  editor.make(change)
+  inspect(if change is :add_effect(_, _) { :effect(id) } else { :block(id) })
+}
 
 pub fn show_problem(subject: Subject, device: Device, problem: Problem) {
   transport.follow(device)

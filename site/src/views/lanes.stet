@@ -36,7 +36,7 @@ view Row(subject: Subject, outcome: Outcome, name: view(), children: view()) {
     class.selected={@is_selected}
     class.nested={subject is :effect(_)}
   >
-    <button class="plain name" aria-current={@is_selected} on.click={navigation.go_to(subject)}>
+    <button class="plain name" aria-current={@is_selected} on.click={navigation.inspect(subject)}>
       name()
       if outcome.findings.any(finding => finding.subject == subject) {
         <i class="flag" role="img" aria-label="has a problem">

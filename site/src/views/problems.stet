@@ -30,23 +30,18 @@ pub view Problems() {
 fn fix(subject: Subject) {
   found = find_fix(editor.current, subject) else {
     toasts.show("No small change solves this on every screen.", kind: :warning)
-    return navigation.go_to(subject)
+    return navigation.inspect(subject)
   }
 
   editor.make(found.change)
   toasts.show(found.summary, kind: :success)
 }
 
-// The second click of a double click is ignored, since the next card has moved under it by then.
 view Card(report: Report) {
   <li class="report">
     <header>
       <h2>{report.title}</h2>
-      <button
-        class="small"
-        aria-label="Fix {report.title}"
-        on.click={if event.click_count < 2 { fix(report.subject) }}
-      >
+      <button class="small" aria-label="Fix {report.title}" on.click={fix(report.subject)}>
         <Icon name={icons.wand_sparkles}/>"Fix"
       </button>
     </header>

@@ -1,10 +1,12 @@
 import widgets/tabs
+import ./inspector { Inspector }
 import ../state/editor
 import ../state/navigation { Panel }
 import ./problems { Problems }
 
 pub view Sidebar() {
   live count = editor.outcomes.sum(outcome => outcome.findings.size)
+  live inspected = if navigation.panel == :inspector { editor.selection } else { none }
 
   <aside>
     <tabs.Tabs
@@ -22,9 +24,10 @@ pub view Sidebar() {
         }
       }
     </tabs.Tabs>
-    <tabs.Panel id="side" class="body" key={(navigation.panel, editor.selection)}>
+    <tabs.Panel id="side" class="body" key={@inspected}>
       match navigation.panel {
         :problems => <Problems/>
+        :inspector => <Inspector/>
       }
     </tabs.Panel>
   </aside>

@@ -87,7 +87,7 @@ header {
   margin: 0;
   padding: 0;
   border-radius: 0;
-  background: var(--panel);
+  background-color: var(--panel);
 }
 
 .ruler-row {

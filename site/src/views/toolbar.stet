@@ -53,7 +53,5 @@ view AddMenu() {
 }
 
 fn add(content: Content) {
-  id = editor.current.next_id()
-  editor.make(:add_block(content, editor.selected_block?.id))
-  navigation.go_to(:block(id))
+  navigation.add(:add_block(content, editor.selected_block?.id))
 }

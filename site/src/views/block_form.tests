@@ -1,0 +1,78 @@
+import test_tabs { BrowserTab, css, open_tab, wait }
+import ../driving { bottoms, drawn, row_names, select_row }
+
+with test_tabs
+
+fn growth(tab: BrowserTab, before: [Int]) -> List<Int> {
+  now = bottoms(tab)
+  List.filled_by(3, i => now[i] - before[i])
+}
+
+test "pinning a block pushes the next one down by exactly the pinned distance" {
+  tab = open_tab("/")
+  before = bottoms(tab)
+
+  // Above the storm are 4 gaps of 56, blocks of 110, 327 and 90, and a pin of 267.
+  expect drawn(tab, "phone", 4, "transform") == "translate(0 1018) scale(1)"
+  select_row(tab, 1)
+  tab.click("Pin in place")
+  expect growth(tab, before) == [334, 512, 450]
+  tab.type("Hold for unit", "px")
+  expect growth(tab, before) == [334, 334, 334]
+  tab.type("Hold for", "123")
+  expect growth(tab, before) == [123, 123, 123]
+  expect drawn(tab, "phone", 4, "transform") == "translate(0 1141) scale(1)"
+  tab.click("Pin in place")
+  expect bottoms(tab) == before
+}
+
+test "a distance that makes no sense is ignored" {
+  tab = open_tab("/")
+  select_row(tab, 2)
+  tab.type("Hold for", each("", "-5"))
+  expect tab.attribute("Hold for", "aria-invalid") == "true"
+  tab.focus("Name")
+  expect tab.value("Hold for") == "40" and tab.is_disabled("Undo")
+}
+
+test "a burst of typing is one step of Undo" {
+  tab = open_tab("/")
+  select_row(tab, 1)
+  tab.type("Text", "Harbor")
+  wait(2s)
+  tab.type("Text", "Harbor lights")
+  expect tab.texts(css(".preview-desktop [data-block='1'] text")) == ["Harbor lights"]
+  tab.click("Undo")
+  expect tab.value("Text") == "Harbor"
+  tab.click("Undo")
+  expect tab.value("Text") == "The Last Lighthouse"
+}
+
+test "text that grows too tall is reported as it's typed" {
+  tab = open_tab("/")
+  select_row(tab, 3)
+  tab.type("Text", "a\n".repeat(21))
+  expect tab.texts(css(".warnings .problem"))
+    == ["Desktop Never fully visible: it's 45 px taller than the screen."]
+}
+
+test "a block is duplicated and deleted with its effects" {
+  tab = open_tab("/")
+  before = row_names(tab)
+  select_row(tab, 1)
+  tab.click("Duplicate block")
+  expect row_names(tab) == before[..2] + before
+  wait(1s)
+  tab.click("Delete block")
+  expect row_names(tab) == before and tab.has_text(css("aside"), "Pick a block")
+}
+
+test "a picture takes another scene and shape" {
+  tab = open_tab("/")
+  select_row(tab, 2)
+  tab.click("Storm")
+  tab.type("Shape", "Tall")
+  image = css(".preview-phone [data-block='2'] image")
+  expect tab.attribute(image, "href") == "/scenes/storm.svg"
+    and tab.attribute(image, "height") == "436"
+}
