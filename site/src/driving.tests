@@ -30,3 +30,6 @@ pub fn bottoms(tab: BrowserTab) -> List<Int> {
       else panic("it's a number")
   )
 }
+
+// The selected effect's range on each screen.
+pub fn ranges(tab: BrowserTab) -> List<Text> { tab.texts(css(".ranges dd")) }

@@ -26,6 +26,10 @@ pub data Finding { subject: Subject, problem: Problem }
 // A story as it turns out on one device.
 pub data Outcome { key device: Device, layout: Layout, findings: List<Finding> }
 
+pub fn Outcome.is_troubled(self, subject: Subject) -> Bool {
+  @findings.any(finding => finding.subject == subject)
+}
+
 // The outcomes are in the order of `Device.all`.
 pub fn try_everywhere(story: Story) -> List<Outcome> {
   claim result.map(outcome => outcome.device) == Device.all

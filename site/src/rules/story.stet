@@ -45,14 +45,14 @@ pub data Effect {
   easing: Easing = :ease_out,
 }
 
-pub table Event  | label: Str {
-  top_reaches    | "Top reaches a line"
-  middle_reaches | "Middle reaches a line"
-  bottom_reaches | "Bottom reaches a line"
-  pin_starts     | "Pin starts"
-  pin_ends       | "Pin ends"
-  page_top       | "Page is at its top"
-  page_bottom    | "Page is at its bottom"
+pub table Event  | label: Str              | has_block: Bool | has_line: Bool {
+  top_reaches    | "Top reaches a line"    | true            | true
+  middle_reaches | "Middle reaches a line" | true            | true
+  bottom_reaches | "Bottom reaches a line" | true            | true
+  pin_starts     | "Pin starts"            | true            | false
+  pin_ends       | "Pin ends"              | true            | false
+  page_top       | "Page is at its top"    | false           | false
+  page_bottom    | "Page is at its bottom" | false           | false
 }
 
 // A moment in the scroll. The event happens to `block`, or to the effect's own block if that's

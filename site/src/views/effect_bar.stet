@@ -7,7 +7,7 @@ import ./numbers { place_on, ratio, span_text }
 pub view EffectBar(timed: Timed, outcome: Outcome, axis: Axis) {
   <div
     class="bar"
-    class.troubled={outcome.findings.any(finding => finding.subject == :effect(timed.effect.id))}
+    class.troubled={outcome.is_troubled(:effect(timed.effect.id))}
     role="img"
     aria-label="Plays from {span_text(timed.range.start, timed.range.end)}"
     style.left="{place_on(axis, timed.range.start)}%"

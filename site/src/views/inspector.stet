@@ -1,5 +1,6 @@
 // Edits whatever is selected.
 import icons { Icon }
+import ./effect_form { EffectForm }
 import ../rules/findings { Subject }
 import ../rules/reports { problems_of }
 import ../state/editor
@@ -9,7 +10,11 @@ import ./problems { ProblemLines }
 pub view Inspector() {
   if editor.selected_block is some(block) {
     <div class="inspector">
-      <BlockForm block={block}/>
+      if editor.selected_effect is some(effect) {
+        <EffectForm block={block} effect={effect}/>
+      } else {
+        <BlockForm block={block}/>
+      }
     </div>
     if editor.selection is some(subject) { <Warnings subject={subject}/> }
   } else {

@@ -38,7 +38,7 @@ view Row(subject: Subject, outcome: Outcome, name: view(), children: view()) {
   >
     <button class="plain name" aria-current={@is_selected} on.click={navigation.inspect(subject)}>
       name()
-      if outcome.findings.any(finding => finding.subject == subject) {
+      if outcome.is_troubled(subject) {
         <i class="flag" role="img" aria-label="has a problem">
           <Icon name={icons.triangle_alert}/>
         </i>

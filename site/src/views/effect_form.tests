@@ -1,0 +1,51 @@
+import test_tabs { css, open_tab }
+import ../driving { ranges, row_names, select_row }
+
+with test_tabs
+
+test "an anchor is worked out for each screen" {
+  tab = open_tab("/")
+  select_row(tab, 11)
+  expect ranges(tab) == ["23 → 166", "25 → 157", "67 → 238"]
+  tab.type("Start line", "0")
+  tab.type("Start offset", "-6")
+  tab.click("After a distance")
+  expect ranges(tab) == ["50 → 384", "70 → 582", "106 → 556"]
+  expect tab.texts(css(".sentence"))
+    == ["6 px before the top of this block reaches the top of the screen."]
+}
+
+test "an effect follows another block, until that's deleted" {
+  tab = open_tab("/")
+  select_row(tab, 11)
+  tab.type("End block", "Skerry Point")
+
+  // The picture is at 222 on the phone, 327 tall, and pinned for 267.
+  expect ranges(tab)[0] == "23 → 816"
+  select_row(tab, 2)
+  tab.click("Delete block")
+  select_row(tab, 11)
+  expect ranges(tab)[0] == "23 → 166" and tab.value("End block") == "own"
+}
+
+test "one pixel past the bottom is reported on every screen" {
+  tab = open_tab("/")
+  select_row(tab, 11)
+  tab.type("End event", "Page is at its bottom")
+  expect tab.count(css(".warnings .problem")) == 0
+  tab.type("End offset", "1")
+  expect tab.texts(css(".warnings .problem")) == ["Phone", "Tablet", "Desktop"].map(
+    device => "{device} Can't finish: it ends 1 px past the bottom."
+  )
+}
+
+test "an effect is added, renamed and deleted" {
+  tab = open_tab("/")
+  before = row_names(tab)
+  select_row(tab, 1)
+  tab.click("Add Wipe in")
+  tab.type("Effect name", "Curtain")
+  expect row_names(tab)[..3] == ["The Last Lighthouse", "Fade away", "Curtain"]
+  tab.click("Delete effect")
+  expect row_names(tab) == before and tab.value("Text") == "The Last Lighthouse"
+}
