@@ -35,6 +35,19 @@ pub fn Pose.look(self) -> Look {
   }
 }
 
+// The pose that's nearest to this look.
+pub fn Look.pose(self) -> Pose {
+  Pose {
+    opacity: in_percent(@opacity).clamp(0, 100),
+    x: in_percent(@x).clamp(-100, 100),
+    y: in_percent(@y).clamp(-100, 100),
+    scale: in_percent(@scale).clamp(10, 300),
+    cover: in_percent(@cover).clamp(0, 100),
+  }
+}
+
+pub fn in_percent(parts: Int) -> Int { (parts + 50).floor_div(100) }
+
 pub fn Look.toward(self, goal: Look, share: Share) -> Look {
   claim if share == 0 { result == self }
   claim if share == whole { result == goal }

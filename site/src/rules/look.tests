@@ -11,3 +11,5 @@ test "two effects combine" {
   second = Pose { opacity: 40, x: -30, y: 1, scale: 75, cover: 60 }.look()
   expect first.combined(second) == Pose { opacity: 20, x: -20, y: 6, scale: 150, cover: 100 }.look()
 }
+
+test "a pose survives a trip through a look" (pose: Pose) { expect pose.look().pose() == pose }

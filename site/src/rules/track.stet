@@ -38,6 +38,15 @@ pub fn Track.look_at(self, progress: Share, easing: Easing) -> Look {
   from.pose.look().toward(to.pose.look(), easing.apply(share))
 }
 
+// Gives `wanted` if it has no keyframe, and otherwise the middle of the widest gap.
+pub fn Track.free_place(self, wanted: Percent) -> Percent? {
+  if @keyframes.all(keyframe => keyframe.at != wanted) { return wanted }
+
+  gaps = List.filled_by(@keyframes.size - 1, i => (@keyframes[i].at, @keyframes[i + 1].at))
+  (from, to) = try gaps.max_by(gap => gap.1 - gap.0)
+  if to - from > 1 { (from + to) / 2 } else { none }
+}
+
 // Returns the new keyframe's index. If there's one in that place already, it's left as it is.
 pub fn Track.add(edit self, added: Keyframe) -> Size {
   claim result < @keyframes.size and @keyframes[result].at == added.at

@@ -39,3 +39,10 @@ test "the two ends stay" {
   track.remove(1)
   expect places(track) == [0, 100]
 }
+
+test "there's a free place until every percent is taken" {
+  var track = blink()
+  expect track.free_place(7) == 7 and track.free_place(20) == 60
+  while track.free_place(0) is some(at) { _ = track.add(Keyframe { at, pose: Pose {} }) }
+  expect track.keyframes.size == 101
+}

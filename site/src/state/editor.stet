@@ -14,6 +14,7 @@ type Burst { control: Text, until: Moment }
 var history = History<Story>.new(max_steps: 200)
 var burst: Burst? = none
 pub var selection: Subject? = none
+var chosen_keyframe: Size = 0
 
 live saved = storage.slot(
   "story",
@@ -41,7 +42,15 @@ pub live selected_effect: Effect? = if @selection is some(:effect(id)) {
   none
 }
 
-pub fn select(subject: Subject?) {
+// The selected effect's selected keyframe. Undo may have taken away the one that was chosen.
+pub live keyframe_index: Size = if @selected_effect is some(effect) {
+  min(@chosen_keyframe, effect.track.keyframes.size - 1)
+} else {
+  0
+}
+
+pub fn select(subject: Subject?, keyframe: Size = 0) {
+  @chosen_keyframe = keyframe
   @selection = subject
   @burst = none
 }

@@ -19,6 +19,19 @@ pub fn inspect(subject: Subject) {
   go_to(subject)
 }
 
+// Selects a keyframe, and scrolls to it so that changes to it can be seen.
+pub fn inspect_keyframe(effect: Int, index: Size) {
+  @panel = :inspector
+  editor.select(:effect(effect), keyframe: index)
+  show_keyframe(effect, index)
+}
+
+pub fn show_keyframe(effect: Int, index: Size) {
+  timed = transport.page.effect(effect) else return
+  keyframe = timed.effect.track.keyframes.get(index) else return
+  transport.seek(transport.lead, timed.range.at(keyframe.at))
+}
+
 // Makes a change that adds a block or an effect, and opens what it added.
 pub fn add(change: Change) {
   id = editor.current.next_id()
@@ -42,7 +55,7 @@ pub fn go_to(subject: Subject) {
 }
 
 fn best_scroll(subject: Subject) -> Int? {
-  page = editor.outcomes[Int(transport.lead)].layout
+  page = transport.page
   match subject {
     :block(id) => centering_scroll(page, try page.block(id))
     :effect(id) => (try page.effect(id)).range.at(50)

@@ -10,6 +10,7 @@ pub var is_playing = false
 
 // The device whose pixels the timeline measures.
 pub var lead = Device.phone
+pub live page = editor.outcomes[Int(@lead)].layout
 
 live scrolls = Device.all.map(device => @position.scroll_on(editor.outcomes, device))
 
@@ -27,7 +28,7 @@ pub fn scroll_by(device: Device, distance: Int) {
 
 pub fn follow(device: Device) { @lead = device }
 
-live is_at_bottom = scroll_on(@lead) == editor.outcomes[Int(@lead)].layout.max_scroll
+live is_at_bottom = scroll_on(@lead) == @page.max_scroll
 
 pub fn play_or_pause() {
   if not @is_playing and @is_at_bottom { seek(@lead, 0) }
@@ -44,7 +45,7 @@ task play {
     // A hidden tab gets no frames, so the gap between two is limited.
     seconds = min(now - last_frame, 100.0) / 1000.0
     last_frame = now
-    owed += seconds * screens_a_second * F64(editor.current.screens.of(@lead).height)
+    owed += seconds * screens_a_second * F64(@page.screen.height)
     step = owed.floor().to_int() else panic("a frame's distance is finite")
     owed -= F64(step)
     @position = @position.moved(editor.outcomes, @lead, step)

@@ -1,4 +1,5 @@
 import icons { Icon }
+import ./keyframe_form { KeyframeFields }
 import ../rules/look { Easing }
 import ../rules/presets { reaching }
 import ../rules/screens { vh }
@@ -29,6 +30,15 @@ pub view EffectForm(block: Block, effect: Effect) {
     <Ranges id={effect.id}/>
   </section>
   <section>
+    <KeyframeFields effect={effect}/>
+    <label class="field">
+      "Easing"
+      <select value={effect.easing} on.change={set(Effect { ..effect, easing: value })}>
+        for easing in Easing.all { <option value={easing.name}>{easing.label}</option> }
+      </select>
+    </label>
+  </section>
+  <section>
     <h2>"Starts"</h2>
     <AnchorFields
       which="Start"
@@ -42,14 +52,6 @@ pub view EffectForm(block: Block, effect: Effect) {
     own={block}
     on.change={set(Effect { ..effect, end: value }, control: "end")}
   />
-  <section>
-    <label class="field">
-      "Easing"
-      <select value={effect.easing} on.change={set(Effect { ..effect, easing: value })}>
-        for easing in Easing.all { <option value={easing.name}>{easing.label}</option> }
-      </select>
-    </label>
-  </section>
 }
 
 // Where the effect's anchors fall on each screen.
