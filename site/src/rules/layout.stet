@@ -83,6 +83,11 @@ pub fn Layout.effect(self, id: Int) -> read Timed? {
   none
 }
 
+// The id of the block that's this far down the screen, leaving aside its effects.
+pub fn Layout.block_at(self, scroll: Int, depth: Int) -> Int? {
+  @blocks.first_where(placed => 0 <= depth - placed.slot.top_at(scroll) <= placed.slot.height)?.id
+}
+
 // All that changes about a block as the page scrolls. `left` and `top` are its corner's place on
 // the screen, before it's scaled about its center.
 pub data Appearance { left: Int, top: Int, scale: Int, opacity: Int, cover: Int }

@@ -19,6 +19,13 @@ pub fn inspect(subject: Subject) {
   go_to(subject)
 }
 
+// The same, but the previews stay where they are.
+pub fn inspect_in_place(subject: Subject) {
+  @panel = :inspector
+  editor.select(subject)
+  Window.scroll_into_view("row-{subject.id()}")
+}
+
 // Selects a keyframe, and scrolls to it so that changes to it can be seen.
 pub fn inspect_keyframe(effect: Int, index: Size) {
   @panel = :inspector

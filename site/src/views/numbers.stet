@@ -1,6 +1,9 @@
 // Conversions between the rules' whole numbers and the browser's.
 import ../rules/axis { Axis }
 
+// A press that moves by fewer pixels than this is a click, and not a drag.
+pub const click_slack = 4.0
+
 pub fn ratio(part: Int, total: Int) -> F64 { F64(part) / F64(total) }
 
 // The bounds only matter if an element had no size to divide by.

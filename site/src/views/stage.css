@@ -41,29 +41,6 @@ strong { color: var(--foreground) }
   font-variant-numeric: tabular-nums;
 }
 
-.glass {
-  position: relative;
-  height: var(--glass-height);
-  overflow: hidden;
-  border-radius: 5px;
-  box-shadow: 0 0 0 4px #05050a, 0 0 0 5px #3d4158, 0 1.25rem 2.5rem #0008;
-  outline-offset: 5px;
-  cursor: ns-resize;
-  touch-action: none;
-  user-select: none;
-}
-
-.preview-phone .glass { border-radius: 16px }
-.preview-tablet .glass { border-radius: 10px }
-
-.thumb {
-  position: absolute;
-  right: 2px;
-  width: 3px;
-  border-radius: 2px;
-  background: #8889;
-}
-
 /* On a narrow stage, the desktop goes below the other two. */
 @container (width < 34rem) {
   .previews { --glass-height: min(50cqh - 5rem, 53cqw) }

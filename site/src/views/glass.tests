@@ -1,0 +1,39 @@
+import test_tabs { BrowserTab, css, open_tab }
+import ../driving { select_row }
+
+with test_tabs
+
+fn phone_scroll(tab: BrowserTab) -> Int? {
+  tab.attribute("Phone preview", "aria-valuenow")?.to_int()
+}
+
+test "the wheel scrolls a preview" {
+  tab = open_tab("/")
+  tab.scroll_by("Phone preview", 0.0, 300.0)
+  tab.scroll_by("Phone preview", 0.0, -100.0)
+  expect phone_scroll(tab) == 200
+}
+
+test "the page follows a finger, and a drag selects nothing" {
+  tab = open_tab("/")
+  height = tab.bounding_box("Phone preview").height
+  tab.finger_down("Phone preview", 50.0, height * 0.7)
+  tab.finger_move("Phone preview", 50.0, height * 0.4)
+  if each(true, false) { tab.finger_up() } else { tab.cancel_touch() }
+  tab.hover("Phone preview")
+  expect phone_scroll(tab) == 200 and tab.count(css(".track.selected")) == 0
+}
+
+test "a click selects the block under it" {
+  tab = open_tab("/")
+  tab.click("Phone preview")
+  expect tab.texts(css(".track.selected .name")) == ["Skerry Point"] and phone_scroll(tab) == 0
+}
+
+test "an anchor's line is drawn across the screen" {
+  tab = open_tab("/")
+  select_row(tab, 18)
+  (screen, line) =
+    (tab.bounding_box("Phone preview"), tab.bounding_box(css(".preview-phone .guide-end")))
+  expect (line.y + line.height / 2.0 - screen.y - screen.height * 0.88).abs() < 1.0
+}
