@@ -33,6 +33,8 @@
   font-weight: 400;
 }
 
+.inspector :global(.field > *) { grid-area: auto }
+
 .inspector :global(.hint) {
   margin: 0;
   color: var(--muted-foreground);

@@ -87,7 +87,16 @@ header {
   margin: 0;
   padding: 0;
   border-radius: 0;
-  background-color: var(--panel);
+  background: var(--panel);
+}
+
+.blocks > :global(li > button)::after {
+  content: "";
+  position: absolute;
+  inset: 0.4rem auto auto 0.55rem;
+  width: 8px;
+  height: 12px;
+  background: radial-gradient(circle, var(--muted-foreground) 1px, transparent 1.3px) 0 0 / 4px 4px;
 }
 
 .ruler-row {
