@@ -23,7 +23,7 @@ task warn_of_damage {
 }
 
 view Page() {
-  <div class="app dark">
+  <div class="app dark" on.keydown.escape={editor.drop_draft()}>
     <Toolbar/>
     <main>
       <Panes panes={workspace} is_stacked>

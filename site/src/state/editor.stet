@@ -23,7 +23,11 @@ live saved = storage.slot(
   on.outside_change: forget_history(),
 )
 
-pub live current = @saved.value
+// A drag shows its change as a draft, which isn't saved until the drop.
+var draft: Change? = none
+
+pub live settled = @saved.value
+pub live current = if @draft is some(change) { change.applied_to(@settled) } else { @settled }
 pub live outcomes = try_everywhere(@current)
 pub live is_unreadable = @saved.is_unreadable
 pub live can_undo = @history.can_undo()
@@ -57,6 +61,7 @@ pub fn select(subject: Subject?, keyframe: Size = 0) {
 
 // A field or a slider names itself as the `control`, since it makes many changes in a row.
 pub fn make(change: Change, control: Str = "") {
+  @draft = none
   changed = change.applied_to(@saved.value)
   if changed == @saved.value { return }
 
@@ -66,6 +71,19 @@ pub fn make(change: Change, control: Str = "") {
   @burst = if control.is_empty() { none } else { Burst { control, until: now + burst_gap } }
   @saved.set(changed)
 }
+
+pub fn begin_draft(change: Change) { @draft = change }
+
+// Any other change drops the draft, and the rest of that drag does nothing.
+pub fn revise_draft(change: Change) {
+  if @draft is not none { @draft = change }
+}
+
+pub fn keep_draft() {
+  if @draft.take() is some(change) { make(change) }
+}
+
+pub fn drop_draft() { @draft = none }
 
 pub fn remove_selected() {
   block = @selected_block?.id else return
@@ -89,6 +107,7 @@ pub fn step_forward() {
 }
 
 fn restore(restored: Story) {
+  @draft = none
   @burst = none
   @saved.set(restored)
 }
@@ -96,5 +115,6 @@ fn restore(restored: Story) {
 // Once another tab has saved, Undo here would erase its work.
 fn forget_history() {
   @history.clear()
+  @draft = none
   @burst = none
 }

@@ -2,6 +2,7 @@
 import icons { Icon }
 import extra/sortable { Sortable }
 import widgets/tabs
+import ../rules/layout { lay_out }
 import ../rules/axis { Axis }
 import ../rules/findings { Outcome }
 import ../rules/screens { Device }
@@ -15,7 +16,10 @@ var zoom = 1
 
 pub view Timeline() {
   live outcome = editor.outcomes[Int(transport.lead)]
-  live shown = Axis.around(@outcome.layout)
+
+  // The axis ignores a drag until the drop, or it would stretch under the pointer.
+  live shown =
+    Axis.around(lay_out(editor.settled.blocks, editor.settled.screens.of(transport.lead)))
 
   <section class="timeline" aria-label="Timeline">
     <Controls/>
