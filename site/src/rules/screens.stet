@@ -7,7 +7,9 @@ pub table Device | label: Str {
 }
 
 // These limits run from a small phone to a 4K monitor.
-pub type ScreenSide = Int where 240 <= it <= 3840, "Use 240 to 3,840 pixels."
+pub const min_side = 240
+pub const max_side = 3840
+pub type ScreenSide = Int where min_side <= it <= max_side
 
 pub data Screen { width: ScreenSide, height: ScreenSide }
 
@@ -29,7 +31,7 @@ pub fn Screens.of(self, device: Device) -> edit Screen {
 pub type Unit = px | vh
 
 pub const max_amount = 20_000
-pub type Amount = Int where -max_amount <= it <= max_amount, "Use -20,000 to 20,000."
+pub type Amount = Int where -max_amount <= it <= max_amount
 
 pub data Length { amount: Amount = 0, unit: Unit = :px }
 

@@ -1,4 +1,5 @@
 // The three previews, side by side.
+import ./screen_picker { ScreenPicker }
 import ../state/navigation
 import ../rules/findings { Outcome }
 import ../rules/screens { Screen }
@@ -34,7 +35,7 @@ view Preview(outcome: Outcome) {
   <figure class="preview-{outcome.device.name}" style.--aspect="{aspect(@screen)}">
     <figcaption>
       <strong>{outcome.device.label}</strong>
-      <span class="muted">"{@screen.width} × {@screen.height}"</span>
+      <ScreenPicker device={outcome.device} screen={@screen}/>
     </figcaption>
     <Glass outcome={outcome} scroll={@scroll}/>
     <footer>
