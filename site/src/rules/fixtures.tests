@@ -1,8 +1,8 @@
 // Small stories whose numbers are easy to work out by hand. The gap between blocks is 56 pixels on
 // `small` and 112 on `large`.
 import ./look { Pose }
-import ./screens { Amount, Screen, px }
-import ./story { Anchor, Block, Effect, Ending, Words }
+import ./screens { Amount, Screen, Screens, px, vh }
+import ./story { Anchor, Block, Effect, Ending, Pin, Story, Words }
 import ./track { Track }
 
 pub const small = Screen { width: 375, height: 600 }
@@ -24,4 +24,16 @@ pub fn fade(id: Int, start: Anchor, end: Ending) -> Effect {
 // Each line is 30 pixels tall on the small screen, where it's 45 wide and 24 from the left edge.
 pub fn paragraph(id: Int, lines: Size) -> Block {
   Block { id, content: :words(Words { text: "1000\n".repeat(lines), style: :paragraph }) }
+}
+
+// The middle block fades in from when it's pinned, for 1,300 pixels. It's pinned from 912 to 1212
+// of 2124 on the small screen, and from 824 to 1324 of 2148 on the large one, which the tablet has
+// too.
+pub fn pinned_story() -> Story {
+  effects: List<Effect> = [fade(9, Anchor { event: :pin_starts }, :after(px(1300)))]
+  pinned = Block { ..space(2, 200), pin: Pin { distance: vh(50) }, effects }
+  Story {
+    blocks: [space(1, 1000), pinned, space(3, 1000)],
+    screens: Screens { phone: small, tablet: large, desktop: large },
+  }
 }

@@ -29,6 +29,7 @@ var draft: Change? = none
 pub live settled = @saved.value
 pub live current = if @draft is some(change) { change.applied_to(@settled) } else { @settled }
 pub live outcomes = try_everywhere(@current)
+pub live problem_count = @outcomes.sum(outcome => outcome.findings.size)
 pub live is_unreadable = @saved.is_unreadable
 pub live can_undo = @history.can_undo()
 pub live can_redo = @history.can_redo()

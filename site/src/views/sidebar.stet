@@ -5,7 +5,6 @@ import ../state/navigation { Panel }
 import ./problems { Problems }
 
 pub view Sidebar() {
-  live count = editor.outcomes.sum(outcome => outcome.findings.size)
   live inspected = if navigation.panel == :inspector { editor.selection } else { none }
 
   <aside>
@@ -20,7 +19,10 @@ pub view Sidebar() {
       view label(panel) {
         {panel.label}
         if panel == :problems {
-          " " <span class="badge" class.danger={@count > 0}>"{@count}"</span>
+          " "
+          <span class="badge" class.danger={editor.problem_count > 0}>
+            "{editor.problem_count}"
+          </span>
         }
       }
     </tabs.Tabs>

@@ -1,5 +1,6 @@
 import icons { Icon }
 import widgets/menus
+import ./export_dialog { ExportDialog }
 import ../rules/screens { vh }
 import ../rules/story { Content, Picture, Words }
 import ../rules/typeset { Style }
@@ -7,6 +8,8 @@ import ../state/editor
 import ../state/navigation
 
 pub view Toolbar() {
+  var is_exporting = false
+
   <header>
     <h1><Icon name={icons.gallery_vertical}/><span>"Scroll Story Timeline"</span></h1>
     <button
@@ -28,7 +31,9 @@ pub view Toolbar() {
       <Icon name={icons.redo_2}/>
     </button>
     <AddMenu/>
+    <button class="primary" on.click={@is_exporting = true}>"Export"</button>
   </header>
+  if @is_exporting { <ExportDialog on.close={@is_exporting = false}/> }
 }
 
 table placeholder(style: Style) -> Str {
