@@ -4,18 +4,21 @@ import extra/code_view
 import extra/data_table { DataTable, column }
 import widgets/dialog
 import widgets/tabs
+import ../rules/stylesheet { to_css }
 import ../rules/ranges { RangeRow, range_rows, to_csv, to_json }
 import ../state/editor
 
 table Format | label: Str | hint: Str {
   csv        | "Table"    | "Each pin and effect, in pixels scrolled from the top of the page."
   json       | "JSON"     | "The same ranges for a script, with each effect's keyframes in percent."
+  css        | "CSS"      | "Scroll-driven animations and sticky pins, with a media query for each screen."
 }
 
 fn exported(format: Format) -> Text {
   match format {
     :csv => to_csv(editor.outcomes)
     :json => to_json(editor.current, editor.outcomes)
+    :css => to_css(editor.current, editor.outcomes)
   }
 }
 

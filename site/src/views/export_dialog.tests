@@ -21,3 +21,11 @@ test "the table and the downloads have the same ranges as the timeline" {
   expect files[0].text().lines()[21] == "Desktop,1,The Last Lighthouse,11,Fade away,67,238,0"
   expect files[1].text().contains(`"past_bottom": 47`)
 }
+
+test "the stylesheet is downloaded" {
+  tab = open_tab("/")
+  tab.click("Export")
+  tab.click(role(:tab, "CSS"))
+  tab.click("Download CSS")
+  expect tab.downloads()[0].text().contains("animation-range: 23px 166px;")
+}

@@ -1,0 +1,29 @@
+import ./findings { try_everywhere }
+import ./fixtures { pinned_story }
+import ./screens { Screen }
+
+fn on_one_line(story: Story) -> Text {
+  to_css(story, try_everywhere(story)).words().list().join(" ")
+}
+
+test "a pin is sticky inside a taller wrapper, and an effect has its range" {
+  sheet = on_one_line(pinned_story())
+  expect sheet.contains(`@media (min-width: 0px) { /* Space */ .block-2-pin { height: 500px; }`)
+  expect sheet.contains(
+    `{ position: sticky; top: 200px; } .block-2 { animation-range: 912px 2212px; }`
+  )
+  expect sheet.contains(`@keyframes effect-9 { 0% { filter: opacity(0%);`)
+}
+
+test "the screens go from narrow to wide, whatever they're called" {
+  var rotated = pinned_story()
+  rotated.screens.tablet = Screen { width: 301, height: 900 }
+  sheet = on_one_line(rotated)
+  expect sheet.contains("Tablet, 301 by 900 */ @media (min-width: 0px)")
+  expect sheet.contains("Phone, 375 by 600 */ @media (min-width: 338px)")
+}
+
+expect declarations(Pose { opacity: 1, x: 2, y: 3, scale: 40, cover: 5 }).join(" ")
+  == "filter: opacity(1%); translate: 2vw 3vh; scale: 40%; clip-path: inset(0 5% 0 0);"
+
+expect comment("a */ </style>") == "/* a *  < style> */\n"
