@@ -1,5 +1,6 @@
 // What the page tests share.
-import test_tabs { BrowserTab, css, role }
+import codec
+import test_tabs { BrowserTab, becomes_true, css, role }
 
 pub fn positions(tab: BrowserTab) -> List<Text> { tab.texts(css(".position")) }
 
@@ -33,3 +34,16 @@ pub fn bottoms(tab: BrowserTab) -> List<Int> {
 
 // The selected effect's range on each screen.
 pub fn ranges(tab: BrowserTab) -> List<Text> { tab.texts(css(".ranges dd")) }
+
+// Gives the first picture a photo, which is a GIF of one pixel.
+pub fn drop_photo(tab: BrowserTab) {
+  gif = codec.from_base64("R0lGODlhAQABAIAAAP8AAAAAACwAAAAAAQABAAACAkQBADs=")
+    else panic("it's base64")
+  tab.add_file("red.gif", "image/gif", gif)
+  select_row(tab, 2)
+  tab.drop_files(css(".drop"), ["red.gif"])
+}
+
+pub fn comes_to_show_photo(tab: BrowserTab) -> Bool {
+  becomes_true(5s, () => tab.count(css("[data-block='2'] image[href^='data:image/']")) == 3)
+}

@@ -56,7 +56,7 @@ test "an effect moves its block by shares of the screen" {
 test "pictures keep their shapes" {
   blocks = Shape.all.map(shape => Block {
     id: 1,
-    content: :picture(Picture { name: "", scene: :dawn, shape }),
+    content: :picture(Picture { name: "", source: :scene(:dawn), shape }),
   })
 
   sizes = lay_out(blocks, small).blocks.map(placed => (placed.extent.width, placed.extent.height))

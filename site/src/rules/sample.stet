@@ -18,7 +18,11 @@ pub fn lighthouse() -> Story {
       },
       Block {
         id: 2,
-        content: :picture(Picture { name: "Skerry Point", scene: :lighthouse, shape: :square }),
+        content: :picture(Picture {
+          name: "Skerry Point",
+          source: :scene(:lighthouse),
+          shape: :square,
+        }),
         pin: Pin { distance: vh(40) },
         effects: [
           Effect {
@@ -31,7 +35,11 @@ pub fn lighthouse() -> Story {
       Block { id: 3, content: words(:paragraph, opening), effects: [Preset.fade_up.effect(13)] },
       Block {
         id: 4,
-        content: :picture(Picture { name: "The great storm", scene: :storm, shape: :full }),
+        content: :picture(Picture {
+          name: "The great storm",
+          source: :scene(:storm),
+          shape: :full,
+        }),
         pin: Pin { distance: vh(60) },
         effects: [Preset.wipe_in.effect(14)],
       },
@@ -49,7 +57,11 @@ pub fn lighthouse() -> Story {
       },
       Block {
         id: 7,
-        content: :picture(Picture { name: "The boats at dawn", scene: :dawn, shape: :square }),
+        content: :picture(Picture {
+          name: "The boats at dawn",
+          source: :scene(:dawn),
+          shape: :square,
+        }),
       },
       // Only a desktop has enough room below this for it to rise so far.
       Block {

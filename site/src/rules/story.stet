@@ -17,7 +17,10 @@ pub type Content = words(Words) | picture(Picture) | space(Distance)
 
 pub data Words { text: Text, style: Style }
 
-pub data Picture { name: Text, scene: Scene, shape: Shape = :wide }
+pub data Picture { name: Text, source: Source, shape: Shape = :wide }
+
+// A photo is kept apart from the story, under its key.
+pub type Source = scene(Scene) | photo(key: Text)
 
 // The drawings that come with the page.
 pub table Scene | label: Str {

@@ -1,4 +1,8 @@
 // The fields for what's in a block.
+import icons { Icon }
+import uploads
+import widgets/toasts
+import ../state/photos
 import ../rules/story { Content, Picture, Scene, Shape, Words }
 import ../rules/typeset { Style }
 import ../state/editor
@@ -56,11 +60,37 @@ view PictureFields(id: Int, picture: Picture) {
     for scene in Scene.all {
       <button
         class="plain"
-        aria-pressed={picture.scene == scene}
-        on.click={set(Picture { ..picture, scene })}
+        aria-pressed={picture.source == :scene(scene)}
+        on.click={set(Picture { ..picture, source: :scene(scene) })}
       >
         <img src="/scenes/{scene.name}.svg" alt={scene.label}/>
       </button>
     }
   </div>
+  <uploads.DropZone class="empty drop" on.files={use_photo(id, value)}>
+    <uploads.FileButton
+      class="small"
+      accept="image/*"
+      multiple={false}
+      on.files={use_photo(id, value)}
+    >
+      <Icon name={icons.image_up}/>"Use your own"
+    </uploads.FileButton>
+    <span class="hint">"or drop a picture here"</span>
+  </uploads.DropZone>
+}
+
+action use_photo(id: Int, files: List<File>) {
+  queue if running
+
+  file = files.first() else return
+  source = await photos.add(file) else return toasts.show(
+    "That couldn't be read as a picture. Try a JPEG, a PNG or a WebP.",
+    kind: :error,
+  )
+
+  // The block may have changed or gone while the file was being read.
+  if editor.current.block(id)?.content is some(:picture(picture)) {
+    editor.make(:set_content(id, :picture(Picture { ..picture, source })))
+  }
 }

@@ -50,7 +50,9 @@ view AddMenu() {
         {kind.label}
       </menus.MenuItem>
     }
-    <menus.MenuItem on.click={add(:picture(Picture { name: "A new picture", scene: :dawn }))}>
+    <menus.MenuItem
+      on.click={add(:picture(Picture { name: "A new picture", source: :scene(:dawn) }))}
+    >
       "Picture"
     </menus.MenuItem>
     <menus.MenuItem on.click={add(:space(vh(50)))}>"Empty space"</menus.MenuItem>

@@ -1,5 +1,6 @@
 // Draws what one screen shows at a scroll position. It has no state and no transitions, so the way
 // to that position can't show.
+import ../state/photos
 import ../rules/layout { Appearance, Layout, Placed }
 import ../rules/look { whole }
 import ../rules/sizing { Extent }
@@ -51,10 +52,16 @@ view Lines(setting: Setting, kind: Style) {
 }
 
 view Image(picture: Picture, extent: Extent) {
-  <image
-    href="/scenes/{picture.scene.name}.svg"
-    width={extent.width}
-    height={extent.height}
-    preserveAspectRatio="xMidYMid slice"
-  />
+  live address = photos.url_of(picture.source)
+
+  if @address is some(url) {
+    <image
+      href={url}
+      width={extent.width}
+      height={extent.height}
+      preserveAspectRatio="xMidYMid slice"
+    />
+  } else {
+    <rect width={extent.width} height={extent.height} fill="#d9d2c5"/>
+  }
 }
