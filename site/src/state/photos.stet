@@ -3,7 +3,7 @@ import browser
 import codec
 import page
 import storage
-import ../rules/story { Source }
+import ../rules/story { Source, Story }
 
 // This is plenty for a preview, and keeps a story's file small.
 const longest_side = 1400
@@ -38,4 +38,22 @@ fn shrunk(bitmap: ImageBitmap) -> Text {
   // A browser that can't write WebP gives a PNG.
   blob = await canvas.convert_to_blob(type: "image/webp", quality: 0.85)
   "data:{blob.type};base64,{codec.base64((await blob.array_buffer()).list())}"
+}
+
+// The photos that a story shows, by their keys.
+pub fn used_in(story: Story) -> Map<Text, Text> {
+  var used = Map<Text, Text>()
+  for block in story.blocks {
+    if block.content is :picture(picture) and picture.source is :photo(key) {
+      used[key] = @stored.all.get(key) else continue
+    }
+  }
+
+  used
+}
+
+pub fn add_missing(photos: Map<Text, Text>) {
+  for key, photo in photos {
+    if not @stored.all.has(key) { @stored.set(key, photo) }
+  }
 }

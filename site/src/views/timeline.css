@@ -147,6 +147,8 @@ header {
   translate: -50%;
 }
 
+.nothing { max-width: none; padding: 3rem 1rem; text-align: center }
+
 .overlay {
   position: absolute;
   inset: 0 0 0 var(--names);

@@ -39,7 +39,10 @@ pub view Timeline() {
             <BlockRows placed={placed} outcome={@outcome} axis={@shown}/>
           }
         </Sortable>
-        <div class="overlay">
+        if @outcome.layout.blocks.is_empty() {
+          <p class="nothing muted">"This story is empty. Begin with “Add block”."</p>
+        }
+        <div class="overlay" hidden={@outcome.layout.blocks.is_empty()}>
           <div class="beyond" style.left="{place_on(@shown, @outcome.layout.max_scroll)}%">
             <span>"Past the bottom"</span>
           </div>

@@ -1,5 +1,6 @@
 import icons { Icon }
 import widgets/menus
+import ./story_menu { StoryMenu }
 import ./export_dialog { ExportDialog }
 import ../rules/screens { vh }
 import ../rules/story { Content, Picture, Words }
@@ -30,6 +31,7 @@ pub view Toolbar() {
     >
       <Icon name={icons.redo_2}/>
     </button>
+    <StoryMenu/>
     <AddMenu/>
     <button class="primary" on.click={@is_exporting = true}>"Export"</button>
   </header>

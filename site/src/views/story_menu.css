@@ -1,0 +1,2 @@
+.choices { display: grid }
+.choice { justify-content: start }

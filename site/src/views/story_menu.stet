@@ -1,0 +1,48 @@
+import icons { Icon }
+import uploads
+import widgets/menus
+import ../rules/sample
+import ../rules/story { Story }
+import ../state/editor
+import ../state/story_files
+
+// This is a popover and not a menu, since a menu can't hold a file's button.
+pub view StoryMenu() {
+  <menus.Popover class="ghost" popup_label="Story">
+    view label() { "Story"<Icon name={icons.chevron_down}/> }
+    <div class="choices">
+      <button class="ghost choice" on.click={start(Story { screens: editor.current.screens })}>
+        <Icon name={icons.file_plus}/>"Start an empty story"
+      </button>
+      <button class="ghost choice" on.click={start(sample.lighthouse())}>
+        <Icon name={icons.book_open}/>"Load the sample"
+      </button>
+      <uploads.FileButton
+        class="ghost choice"
+        accept=".json"
+        multiple={false}
+        on.files={open(value)}
+      >
+        <Icon name={icons.folder_open}/>"Open a file…"
+      </uploads.FileButton>
+      <button class="ghost choice" on.click={save()}>
+        <Icon name={icons.save}/>"Save to a file"
+      </button>
+    </div>
+  </menus.Popover>
+}
+
+fn start(other: Story) {
+  menus.close_popover()
+  story_files.switch_to(other)
+}
+
+fn open(files: [File]) {
+  menus.close_popover()
+  for file in files { story_files.open(file) }
+}
+
+fn save() {
+  menus.close_popover()
+  story_files.save()
+}

@@ -1,0 +1,47 @@
+import test_tabs { BrowserTab, becomes_true, css, open_tab, wait }
+import ../driving { comes_to_show_photo, drop_photo, positions, row_names }
+
+with test_tabs
+
+fn open_file(tab: BrowserTab, contents: [u8]) {
+  tab.add_file("story.json", "application/json", contents)
+  tab.click("Story")
+  tab.type(css(".choices input[type=file]"), "story.json")
+}
+
+test "a story goes to another browser in a file, with its photo" {
+  tab = open_tab("/")
+  drop_photo(tab)
+  expect comes_to_show_photo(tab)
+  tab.type("Name", "My photo")
+  tab.click("Story")
+  tab.click("Save to a file")
+
+  other = open_tab("/", browser: "laptop")
+  open_file(other, tab.downloads()[0].body)
+  expect comes_to_show_photo(other) and row_names(other) == row_names(tab)
+}
+
+test "a file that isn't a story changes nothing" {
+  tab = open_tab("/")
+  negative_space = `{"story":{"blocks":[{"id":1,"content":{"space":{"amount":-5}}}]}}`
+  open_file(tab, each("", "\{}", negative_space))
+  expect becomes_true(5s, () => tab.has_text(css(".toast"), "That isn't a story"))
+  expect tab.is_disabled("Undo")
+}
+
+test "an empty story can be played and exported, and Undo brings back the last one" {
+  tab = open_tab("/")
+  before = row_names(tab)
+  tab.click("Story")
+  tab.click("Start an empty story")
+  tab.click("Play")
+  wait(100ms)
+  expect positions(tab) == ["0 / 0", "0 / 0", "0 / 0"] and tab.is_visible("Play")
+  expect tab.has_text(css(".timeline"), "This story is empty.")
+  tab.click("Export")
+  expect tab.is_visible("There are no pins or effects to show.")
+  tab.press("escape")
+  tab.click("Undo")
+  expect row_names(tab) == before
+}
