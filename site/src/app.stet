@@ -1,6 +1,7 @@
 import extra/panes { Pane, Panes }
 import widgets/toasts
 import widgets/tooltips
+import ./views/commands
 import ./views/sidebar { Sidebar }
 import ./views/toolbar { Toolbar }
 import ./state/editor
@@ -23,7 +24,7 @@ task warn_of_damage {
 }
 
 view Page() {
-  <div class="app dark" on.keydown.escape={editor.drop_draft()}>
+  <div class="app dark" on.keydown={commands.press(event)}>
     <Toolbar/>
     <main>
       <Panes panes={workspace} is_stacked>

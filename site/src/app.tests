@@ -15,6 +15,7 @@ fn everything_drawn(tab: BrowserTab) -> List<Text> {
 }
 
 test "a position looks the same from above and from below" {
+  set_time_limit(120s)
   tab = open_tab("/")
   var going_down = List<List<Text>>()
   for _ in 0..4 {

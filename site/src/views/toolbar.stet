@@ -1,5 +1,6 @@
 import icons { Icon }
 import widgets/menus
+import ./commands { Help }
 import ./story_menu { StoryMenu }
 import ./export_dialog { ExportDialog }
 import ../rules/screens { vh }
@@ -31,6 +32,7 @@ pub view Toolbar() {
     >
       <Icon name={icons.redo_2}/>
     </button>
+    <Help/>
     <StoryMenu/>
     <AddMenu/>
     <button class="primary" on.click={@is_exporting = true}>"Export"</button>

@@ -1,0 +1,1 @@
+.help { white-space: normal }
