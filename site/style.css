@@ -18,3 +18,4 @@
 }
 
 body { background: var(--panel) }
+dialog, .floating-panel { background: #1d2030 }

@@ -12,3 +12,7 @@
     height: auto;
   }
 }
+
+@media (width < 30rem) {
+  .app { grid-template-rows: auto 54rem auto }
+}

@@ -1,5 +1,5 @@
 import test_tabs { BrowserTab, css, open_tab }
-import ./driving { drawn, positions }
+import ./driving { drawn, positions, select_row }
 
 with test_tabs
 
@@ -44,4 +44,23 @@ test "the previews reach the bottom together" {
     (scroll, bottom) = position.cut_text(" / ")
     expect bottom == scroll
   }
+}
+
+test "the editor fits a phone, a tablet and a small laptop" {
+  tab = open_tab("/")
+  tab.resize(each(390, 768, 1024), 700)
+  expect not tab.overflows_horizontally(css("html, .stage, figcaption, figure footer"))
+}
+
+test "the browser draws a line as wide as the rules measured it" {
+  tab = open_tab("/")
+  block = each(3, 5)
+  select_row(tab, block)
+  lines = tab.bounding_box(css(".preview-desktop [data-block='{block}']"))
+  expect (lines.width - tab.bounding_box(css(".preview-desktop .outline")).width).abs() < 3.0
+}
+
+test "nothing that's done at random breaks the page" {
+  set_time_limit(120s)
+  open_tab("/").run_random_steps(60)
 }

@@ -3,7 +3,7 @@
 header { display: flex; align-items: center; gap: 0.75rem }
 
 .output {
-  --code-max-height: 42dvh;
+  --code-max-height: calc(58dvh - 5.5rem);
   height: 58dvh;
   overflow: auto;
 }

@@ -64,7 +64,7 @@ pub view ExportDialog(on.close) {
 view RangeTable() {
   live columns = [
     column("name", "Range"),
-    column("block", "Block"),
+    column("block", "Block", width: 270),
     column("screen", "Screen", filter: true),
     column("start", "Start", numeric: true),
     column("end", "End", numeric: true),

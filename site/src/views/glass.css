@@ -1,5 +1,7 @@
 .glass {
   position: relative;
+  align-self: center;
+  width: calc(var(--glass-height) * var(--aspect));
   height: var(--glass-height);
   overflow: hidden;
   border-radius: 5px;

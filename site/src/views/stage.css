@@ -9,9 +9,8 @@
 .previews {
   --glass-height: min(100cqh - 6.25rem, (100cqw - 6rem) / var(--all-aspects));
   display: flex;
-  flex-wrap: wrap;
-  align-content: center;
-  justify-content: center;
+  align-items: center;
+  justify-content: safe center;
   gap: 0.25rem 1.5rem;
   min-height: 100%;
 }
@@ -21,6 +20,7 @@ figure {
   flex-direction: column;
   gap: 0.6rem;
   width: calc(var(--glass-height) * var(--aspect));
+  min-width: 5rem;
   margin: 0;
 }
 
@@ -41,7 +41,22 @@ strong { color: var(--foreground) }
   font-variant-numeric: tabular-nums;
 }
 
-/* On a narrow stage, the desktop goes below the other two. */
-@container (width < 34rem) {
-  .previews { --glass-height: min(50cqh - 5rem, 53cqw) }
+/* Small previews need two lines for their captions. */
+@container (width >= 30rem) and ((width < 58rem) or (height < 24rem)) {
+  .previews { --glass-height: min(100cqh - 8rem, (100cqw - 7rem) / var(--all-aspects)) }
+
+  figcaption, footer {
+    flex-direction: column;
+    height: 2.6rem;
+  }
+}
+
+/* On a phone, the desktop goes below the other two. */
+@container (width < 30rem) {
+  .previews {
+    --glass-height: min(50cqh - 5rem, 53cqw);
+    flex-wrap: wrap;
+  }
+
+  figure { min-width: 42cqw }
 }
