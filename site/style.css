@@ -9,6 +9,7 @@
 
   --stage: #0c0d14;
   --panel: #151722;
+  --popover: #1d2030;
   --line: #292c3d;
   --effect: #a395ff;
   --pin: #f5c05b;
@@ -18,4 +19,3 @@
 }
 
 body { background: var(--panel) }
-dialog, .floating-panel { background: #1d2030 }

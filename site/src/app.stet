@@ -8,9 +8,10 @@ import ./state/editor
 import ./views/stage { Stage }
 import ./views/timeline { Timeline }
 
-const workspace = [
+// The timeline starts with two fifths of the window.
+var workspace = [
   Pane { label: "Previews", least: 200 },
-  Pane { label: "Timeline", size: 340, least: 120 },
+  Pane { label: "Timeline", size: Window.size().1 * 2 / 5, least: 120 },
 ]
 
 task warn_of_damage {
@@ -27,7 +28,7 @@ view Page() {
   <div class="app dark" on.keydown={commands.press(event)}>
     <Toolbar/>
     <main>
-      <Panes panes={workspace} is_stacked>
+      <Panes panes={@workspace} is_stacked>
         view pane(index) {
           if index == 0 { <Stage/> } else { <Timeline/> }
         }

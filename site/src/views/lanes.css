@@ -4,6 +4,7 @@
   display: grid;
   grid-template-columns: calc(var(--names) - var(--handle)) 1fr;
   height: var(--row);
+  scroll-margin-block: 2rem;
   background: var(--panel);
 }
 

@@ -50,7 +50,7 @@ header {
   margin: 0;
   padding: 0;
   overflow: auto;
-  scroll-padding-top: 2rem;
+  scroll-padding-left: var(--names);
 }
 
 .sheet {
@@ -140,6 +140,7 @@ header {
 .marker {
   position: absolute;
   bottom: 0;
+  scroll-margin-inline: 3rem;
   width: 13px;
   height: 14px;
   background: white;

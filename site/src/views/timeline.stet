@@ -14,6 +14,13 @@ import ./scroll_keys { scroll_by_key }
 
 var zoom = 1
 
+task keep_playhead_in_view {
+  run while @zoom > 1
+  restart on @zoom, transport.scroll_on(transport.lead)
+
+  Window.scroll_into_view("marker")
+}
+
 pub view Timeline() {
   live outcome = editor.outcomes[Int(transport.lead)]
 
@@ -118,7 +125,7 @@ view Ruler(outcome: Outcome, axis: Axis) {
       for tick in axis.ticks(10 * @zoom) {
         <span class="tick" style.left="{place_on(axis, tick)}%">{tick.with_commas()}</span>
       }
-      <div class="marker" style.left="{place_on(axis, @scroll)}%"></div>
+      <div id="marker" class="marker" style.left="{place_on(axis, @scroll)}%"></div>
     </div>
   </div>
 }

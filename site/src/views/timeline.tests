@@ -54,3 +54,10 @@ test "a block is moved by its handle, with its effects" {
   tab.press("space")
   expect row_names(tab)[..4] == ["Skerry Point", "Zoom in", "The Last Lighthouse", "Fade away"]
 }
+
+test "a zoomed timeline keeps the playhead in view" {
+  tab = open_tab("/")
+  tab.type("Zoom the timeline", "4")
+  tab.press_in("Phone preview", "end")
+  expect tab.bounding_box(css(".playhead")).overlaps(tab.bounding_box(css(".scroller")))
+}
