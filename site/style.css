@@ -9,7 +9,7 @@
 
   --stage: #0c0d14;
   --panel: #151722;
-  --popover: #1d2030;
+  --popover: light-dark(#fff, #1d2030);
   --line: #292c3d;
   --effect: #a395ff;
   --pin: #f5c05b;
