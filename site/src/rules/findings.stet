@@ -138,7 +138,7 @@ fn obstacle_to(page: Layout, placed: Placed) -> Obstacle {
   if excess > 0 { return :too_tall(excess) }
 
   for scroll in 0..=page.max_scroll {
-    if is_on_screen(page, placed, scroll) { return :faded }
+    if is_on_screen(page, placed, placed.appearance(page.screen, scroll)) { return :faded }
   }
 
   :cut_off

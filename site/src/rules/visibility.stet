@@ -1,16 +1,15 @@
 // When all of a block can be seen.
 import ./anchors { Range }
-import ./layout { Layout, Placed }
+import ./layout { Appearance, Layout, Placed }
 import ./look { whole }
 
 // The block is opaque, none of it is wiped away, and it's wholly on the screen.
 pub fn is_fully_visible(layout: Layout, placed: Placed, scroll: Int) -> Bool {
   seen = placed.appearance(layout.screen, scroll)
-  seen.opacity == whole and seen.cover == 0 and is_on_screen(layout, placed, scroll)
+  seen.opacity == whole and seen.cover == 0 and is_on_screen(layout, placed, seen)
 }
 
-pub fn is_on_screen(layout: Layout, placed: Placed, scroll: Int) -> Bool {
-  seen = placed.appearance(layout.screen, scroll)
+pub fn is_on_screen(layout: Layout, placed: Placed, seen: Appearance) -> Bool {
   fits(seen.left, placed.extent.width, seen.scale, layout.screen.width)
     and fits(seen.top, placed.extent.height, seen.scale, layout.screen.height)
 }
