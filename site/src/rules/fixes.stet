@@ -10,8 +10,9 @@ pub data Fix { summary: Text, change: Change }
 
 pub fn find_fix(story: Story, subject: Subject) -> Fix? {
   before = try_everywhere(story)
-  guesses(story, subject, before)
-    .first_where(guess => solves(subject, before, try_everywhere(guess.change.applied_to(story))))
+  guesses(story, subject, before).first_where(
+    guess => solves(subject, before, try_everywhere(guess.change.applied_to(copy story)))
+  )
 }
 
 // The subject has no problem left on any screen, and nothing has one where it had none.

@@ -8,9 +8,7 @@ pub data Keyframe { at: Percent, pose: Pose }
 pub type Track { pub readonly keyframes: List<Keyframe> }
   claim @keyframes.size >= 2
   claim @keyframes[0].at == 0 and @keyframes[@keyframes.size - 1].at == 100
-  claim every later in 0..@keyframes.size {
-    every earlier in 0..later { @keyframes[earlier].at < @keyframes[later].at }
-  }
+  claim every i in 1..@keyframes.size { @keyframes[i - 1].at < @keyframes[i].at }
 
 pub Track is Json
 
