@@ -1,5 +1,5 @@
 import test_tabs { BrowserTab, css, open_tab, wait }
-import ../driving { bottoms, drawn, row_names, select_row }
+import ../driving { bar, bottoms, drawn, row_names, select_row }
 
 with test_tabs
 
@@ -75,4 +75,21 @@ test "a picture takes another scene and shape" {
   image = css(".preview-phone [data-block='2'] image")
   expect tab.attribute(image, "href") == "/scenes/storm.svg"
     and tab.attribute(image, "height") == "436"
+}
+
+test "a block is held at the top of the screen" {
+  tab = open_tab("/")
+  select_row(tab, 2)
+  tab.type("Hold at", "The top of the screen")
+  tab.press_in("Phone preview", "home")
+  for _ in 0..each(6, 12) { tab.press("down") }
+  expect bar(tab, 2, ".bar-pin") == "Pinned from 222 to 489 px"
+  expect tab.attribute(css(".preview-phone .outline"), "style")?.contains("top: 0%") == true
+}
+
+test "text takes another style" {
+  tab = open_tab("/")
+  select_row(tab, 1)
+  tab.type("Style", "Paragraph")
+  expect tab.attribute(css(".preview-phone [data-block='1'] text"), "font-size") == "20"
 }

@@ -1,5 +1,5 @@
 import test_tabs { css, open_tab }
-import ../driving { ranges, row_names, select_row }
+import ../driving { drawn, ranges, row_names, select_row }
 
 with test_tabs
 
@@ -48,4 +48,14 @@ test "an effect is added, renamed and deleted" {
   expect row_names(tab)[..3] == ["The Last Lighthouse", "Fade away", "Curtain"]
   tab.click("Delete effect")
   expect row_names(tab) == before and tab.value("Text") == "The Last Lighthouse"
+}
+
+test "the easing shapes a fade" {
+  tab = open_tab("/")
+
+  // Selecting an effect scrolls halfway through it.
+  select_row(tab, 13)
+  expect drawn(tab, "phone", 3, "opacity") == "0.75"
+  tab.type("Easing", "Slow start")
+  expect drawn(tab, "phone", 3, "opacity") == "0.25"
 }

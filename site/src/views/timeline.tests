@@ -61,3 +61,11 @@ test "a zoomed timeline keeps the playhead in view" {
   tab.press_in("Phone preview", "end")
   expect tab.bounding_box(css(".playhead")).overlaps(tab.bounding_box(css(".scroller")))
 }
+
+test "pins, problems and the bottom of the page are marked" {
+  tab = open_tab("/")
+  expect bar(tab, 2, ".bar-pin") == "Pinned from 52 to 319 px"
+  expect tab.count(css(".flag")) == 3 and tab.count(css("#row-18 .flag")) == 1
+  tab.press_in("Playhead", "end")
+  expect (tab.bounding_box(css(".beyond")).x - tab.bounding_box(css(".playhead")).x).abs() <= 1.0
+}
