@@ -34,6 +34,9 @@ pub view EffectBar(timed: Timed, outcome: Outcome, axis: Axis) {
       keyframe: if handle is :keyframe(index) { index } else { 0 },
     )
     editor.begin_draft(:set_effect(timed.effect))
+
+    // The move that lifts a handle isn't reported again, and it may be the only one.
+    follow()
   }
 
   fn follow() {

@@ -1,5 +1,5 @@
 import test_tabs { BrowserTab, css, open_tab, wait }
-import ../driving { bar, pick, ranges }
+import ../driving { bar, pick, ranges, select_row }
 
 with test_tabs
 
@@ -48,4 +48,17 @@ test "the arrow keys move a keyframe" {
   tab.press_in(css("#row-11 [aria-label='Keyframe at 100%']"), "right")
   tab.press("right")
   expect bar(tab, 1, ".bar") == "Plays from 23 to 186 px"
+}
+
+test "a keyframe is drawn where it's dragged to" {
+  tab = open_tab("/")
+  select_row(tab, 16)
+  (lane, effect) = (css("#row-16 .lane"), tab.bounding_box(css("#row-16 .bar")))
+  left = effect.x - tab.bounding_box(lane).x
+  tab.point_at(lane, left + effect.width * 0.35, 12.0)
+  tab.pointer_down()
+  tab.point_at(lane, left + effect.width * 0.505, 12.0)
+  tab.pointer_up()
+  diamond = tab.bounding_box("Keyframe at 50%")
+  expect (diamond.x + diamond.width / 2.0 - effect.x - effect.width / 2.0).abs() < 1.0
 }
