@@ -3,7 +3,7 @@ import ./anchors { Ground, Range }
 import ./look { Look, whole }
 import ./screens { Screen }
 import ./sizing { Extent, measure }
-import ./stacking { Piece, Pixels, Slot, stack }
+import ./stacking { Piece, Pixels, Slot, room_for, stack }
 import ./story { Block, Content, Effect }
 import ./typeset { fluid }
 
@@ -36,6 +36,13 @@ pub fn lay_out(blocks: [Block], screen: Screen) -> Layout {
       and placed.slot.pin_distance == pinned_distance(blocks[i], screen)
   }
 
+  // A slot is as tall as what's drawn in it. With no pin, `pin_start` is where it's centered.
+  claim every i, placed in result.blocks {
+    placed.extent == measure(blocks[i].content, screen)
+      and placed.slot.height == placed.extent.height
+      and placed.slot.is_held_at(blocks[i].pin?.edge else :middle, screen.height)
+  }
+
   // No block or effect is left out.
   claim result.blocks.size == blocks.size
   claim every i, placed in result.blocks {
@@ -44,11 +51,27 @@ pub fn lay_out(blocks: [Block], screen: Screen) -> Layout {
       and placed.effects.map(timed => timed.effect) == blocks[i].effects
   }
 
-  page = stack(blocks.map(block => piece_of(block, screen)), gap_on(screen), screen.height)
+  pieces = blocks.map(block => piece_of(block, screen))
+  prove every count in 0..=blocks.size {
+    room_for(pieces[..count], gap_on(screen))
+      == unpinned_end(blocks[..count], screen) + all_pinned(blocks[..count], screen)
+  }
+
+  page = stack(pieces, gap_on(screen), screen.height)
   max_scroll = max(page.height - screen.height, 0)
   ground = Ground { screen, ids: blocks.map(block => block.id), slots: page.slots, max_scroll }
   placed = List.filled_by(blocks.size, i => place(blocks[i], page.slots[i], ground))
   Layout { screen, blocks: placed, height: page.height, max_scroll }
+}
+
+// However blocks are pinned, one never runs into the next, unless an effect moves it.
+pub proof fn blocks_never_collide(blocks: [Block], screen: Screen, i: Size, scroll: Int) {
+  require i + 1 < blocks.size
+
+  claim if lay_out(blocks, screen) returns page {
+    page.blocks[i].slot.top_at(scroll) + page.blocks[i].extent.height + gap_on(screen)
+      <= page.blocks[i + 1].slot.top_at(scroll)
+  }
 }
 
 pub fn gap_on(screen: Screen) -> Pixels { fluid(56, 112, screen) }

@@ -8,6 +8,10 @@ pub type Edge = top | middle | bottom
 // How far this edge is from the top of something that's `height` tall. The middle rounds as an
 // anchor's line at 50% does, or a block pinned there would miss that line by a pixel.
 pub fn Edge.depth(self, height: Pixels) -> Pixels {
+  claim if self == :top { result == 0 }
+  claim if self == :middle { height <= 2 * result <= height + 1 }
+  claim if self == :bottom { result == height }
+
   match self {
     :top => 0
     :middle => (height + 1) / 2
@@ -29,12 +33,19 @@ pub spec fn room_for(pieces: [Piece], gap: Int) -> Int {
   gap + pieces.sum(piece => piece.height + piece.pin_distance + gap)
 }
 
+// The pin begins as this edge meets the screen's, or at once if the page opens with it past there.
+pub spec fn Slot.is_held_at(self, edge: Edge, screen_height: Pixels) -> Bool {
+  left_to_rise = @top - @pin_start + edge.depth(@height) - edge.depth(screen_height)
+  left_to_rise == 0 or (left_to_rise < 0 and @pin_start == 0)
+}
+
 pub fn stack(pieces: [Piece], gap: Pixels, screen_height: Pixels) -> Stack {
   claim result.slots.size == pieces.size and result.height == room_for(pieces, gap)
   claim every i, slot in result.slots {
     slot.top == room_for(pieces[..i], gap)
       and slot.height == pieces[i].height
       and slot.pin_distance == pieces[i].pin_distance
+      and slot.is_held_at(pieces[i].pin_edge, screen_height)
   }
 
   var slots = List<Slot>(), top: Int = gap
@@ -50,10 +61,16 @@ pub fn stack(pieces: [Piece], gap: Pixels, screen_height: Pixels) -> Stack {
   Stack { slots, height: top }
 }
 
-pub fn Slot.pin_end(self) -> Int { @pin_start + @pin_distance }
+pub fn Slot.pin_end(self) -> Int {
+  claim result - @pin_start == @pin_distance
+
+  @pin_start + @pin_distance
+}
 
 // How far the piece's top is below the top of the screen.
 pub fn Slot.top_at(self, scroll: Int) -> Int {
+  claim if scroll <= @pin_start { result == @top - scroll }
+
   @top - scroll + (scroll - @pin_start).clamp(0, @pin_distance)
 }
 
