@@ -1,7 +1,7 @@
 // Turns an effect's anchors into the scroll positions between which it plays.
 import ./look { Share, whole }
 import ./screens { Screen, percent_of }
-import ./stacking { Pixels, Slot }
+import ./stacking { Edge, Pixels, Slot }
 import ./story { Anchor, Effect }
 
 // Either end may lie outside the page.
@@ -23,9 +23,41 @@ pub fn Range.progress(self, scroll: Int) -> Share {
 
 // What anchors are measured against. `ids` has the id of the block in each slot.
 pub data Ground { screen: Screen, ids: List<Int>, slots: List<Slot>, max_scroll: Pixels }
+  where ids.size == slots.size
+
+// The range starts and ends where the effect's anchors say.
+pub spec fn Ground.is_range_of(self, effect: Effect, own: Slot, range: Range) -> Bool {
+  @happens_at(effect.start, own, range.start) and match effect.end {
+    :after(distance) => range.end - range.start == distance.pixels(@screen)
+    :at(anchor) => any end: Int {
+      @happens_at(anchor, own, end) and range.end == max(range.start, end)
+    }
+  }
+}
+
+// At this scroll position, less the anchor's offset, its event has just happened.
+spec fn Ground.happens_at(self, anchor: Anchor, own: Slot, position: Int) -> Bool {
+  slot = if anchor.block is some(id) and @ids.find(id) is some(i) { @slots[i] } else { own }
+  line = percent_of(@screen.height, anchor.line)
+  scroll = position - anchor.offset.pixels(@screen)
+  match anchor.event {
+    :top_reaches => has_just_reached(slot, :top, line, scroll)
+    :middle_reaches => has_just_reached(slot, :middle, line, scroll)
+    :bottom_reaches => has_just_reached(slot, :bottom, line, scroll)
+    :pin_starts => scroll == slot.pin_start
+    :pin_ends => scroll == slot.pin_start + slot.pin_distance
+    :page_top => scroll == 0
+    :page_bottom => scroll == @max_scroll
+  }
+}
+
+spec fn has_just_reached(slot: Slot, edge: Edge, line: Int, scroll: Int) -> Bool {
+  slot.edge_at(edge, scroll) == line and slot.edge_at(edge, scroll - 1) > line
+}
 
 // An effect whose anchors come in the wrong order has no length, and happens at once at its start.
 pub fn Ground.range_of(self, effect: Effect, own: Slot) -> Range {
+  claim @is_range_of(effect, own, result)
   claim result.start == @scroll_at(effect.start, own)
   claim if effect.end is :at(anchor) { result.end == max(result.start, @scroll_at(anchor, own)) }
 
@@ -39,6 +71,8 @@ pub fn Ground.range_of(self, effect: Effect, own: Slot) -> Range {
 }
 
 fn Ground.scroll_at(self, anchor: Anchor, own: Slot) -> Int {
+  claim @happens_at(anchor, own, result)
+
   slot = @slot_of(anchor.block) else own
   line = percent_of(@screen.height, anchor.line)
   moment = match anchor.event {

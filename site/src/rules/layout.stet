@@ -4,7 +4,7 @@ import ./look { Look, whole }
 import ./screens { Screen }
 import ./sizing { Extent, measure }
 import ./stacking { Piece, Pixels, Slot, room_for, stack }
-import ./story { Block, Content, Effect }
+import ./story { Anchor, Block, Content, Effect }
 import ./typeset { fluid }
 
 pub data Layout { screen: Screen, blocks: List<Placed>, height: Int, max_scroll: Pixels }
@@ -24,6 +24,15 @@ spec fn unpinned_end(blocks: [Block], screen: Screen) -> Int {
 
 spec fn all_pinned(blocks: [Block], screen: Screen) -> Int {
   blocks.sum(block => pinned_distance(block, screen))
+}
+
+spec fn Layout.ground(self) -> Ground {
+  Ground {
+    screen: @screen,
+    ids: @blocks.map(placed => placed.id),
+    slots: @blocks.map(placed => placed.slot),
+    max_scroll: @max_scroll,
+  }
 }
 
 pub fn lay_out(blocks: [Block], screen: Screen) -> Layout {
@@ -51,6 +60,13 @@ pub fn lay_out(blocks: [Block], screen: Screen) -> Layout {
       and placed.effects.map(timed => timed.effect) == blocks[i].effects
   }
 
+  // Each effect starts and ends where its anchors say, on this screen.
+  claim every placed in result.blocks {
+    every timed in placed.effects {
+      result.ground().is_range_of(timed.effect, placed.slot, timed.range)
+    }
+  }
+
   pieces = blocks.map(block => piece_of(block, screen))
   prove every count in 0..=blocks.size {
     room_for(pieces[..count], gap_on(screen))
@@ -61,7 +77,25 @@ pub fn lay_out(blocks: [Block], screen: Screen) -> Layout {
   max_scroll = max(page.height - screen.height, 0)
   ground = Ground { screen, ids: blocks.map(block => block.id), slots: page.slots, max_scroll }
   placed = List.filled_by(blocks.size, i => place(blocks[i], page.slots[i], ground))
+  prove placed.map(block => block.id) == ground.ids
+  prove placed.map(block => block.slot) == ground.slots
   Layout { screen, blocks: placed, height: page.height, max_scroll }
+}
+
+// An effect that starts when its block's middle reaches the middle of the screen does start with
+// as much room above the block as below it, to within an odd pixel.
+pub proof fn a_middle_anchor_centers_its_block(blocks: [Block], screen: Screen) {
+  claim if lay_out(blocks, screen) returns page {
+    every placed in page.blocks {
+      every timed in placed.effects {
+        if timed.effect.start == (Anchor { event: :middle_reaches, line: 50 }) {
+          above = placed.slot.top_at(timed.range.start)
+          below = screen.height - above - placed.extent.height
+          -1 <= above - below <= 1
+        }
+      }
+    }
+  }
 }
 
 // However blocks are pinned, one never runs into the next, unless an effect moves it.
@@ -83,6 +117,8 @@ fn piece_of(block: Block, screen: Screen) -> Piece {
 }
 
 fn place(block: Block, slot: Slot, ground: Ground) -> Placed {
+  claim every timed in result.effects { ground.is_range_of(timed.effect, slot, timed.range) }
+
   Placed {
     id: block.id,
     content: block.content,

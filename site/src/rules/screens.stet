@@ -59,4 +59,8 @@ pub fn length_of(pixels: Int, unit: Unit, screen: Screen) -> Length {
 }
 
 // This rounds to the nearest whole number.
-pub fn percent_of(whole: Int, percent: Int) -> Int { (whole * percent + 50).floor_div(100) }
+pub fn percent_of(whole: Int, percent: Int) -> Int {
+  claim -50 < 100 * result - whole * percent <= 50
+
+  (whole * percent + 50).floor_div(100)
+}

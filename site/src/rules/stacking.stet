@@ -69,7 +69,7 @@ pub fn Slot.pin_end(self) -> Int {
 
 // How far the piece's top is below the top of the screen.
 pub fn Slot.top_at(self, scroll: Int) -> Int {
-  claim if scroll <= @pin_start { result == @top - scroll }
+  claim result == @edge_at(:top, scroll)
 
   @top - scroll + (scroll - @pin_start).clamp(0, @pin_distance)
 }
@@ -81,6 +81,12 @@ pub proof fn moves_smoothly(slot: Slot, scroll: Int, next: Int) {
 
   spec is_pinned = slot.pin_start <= scroll < slot.pin_start + slot.pin_distance
   claim slot.top_at(scroll) - slot.top_at(next) == if is_pinned { 0 } else { 1 }
+}
+
+// How far an edge is below the top of the screen: before the pin, during it and after it.
+pub spec fn Slot.edge_at(self, edge: Edge, scroll: Int) -> Int {
+  risen = if scroll <= @pin_start { scroll } else { max(@pin_start, scroll - @pin_distance) }
+  @top + edge.depth(@height) - risen
 }
 
 // The first scroll position at which an edge is `line` pixels below the top of the screen. It's
