@@ -1,47 +1,8 @@
 // The one scroll position that all three previews follow.
 import ./findings { Outcome }
-import ./layout { Layout }
+import ./matching { is_one_story, keeps_its_turn, pin_at, route_through }
+import ./route { Scrolls, stays_in_step }
 import ./screens { Device }
-
-// Pages differ in length from screen to screen, so one can't copy another's pixels. They're matched
-// at each block's arrival and each pin's end, and move in proportion between those.
-pub fn matching_scroll(from: Layout, scroll: Int, to: Layout) -> Int {
-  claim 0 <= result <= to.max_scroll
-  claim if scroll <= 0 { result == 0 } else if scroll >= from.max_scroll { result == to.max_scroll }
-
-  if scroll <= 0 { return 0 }
-  if scroll >= from.max_scroll { return to.max_scroll }
-
-  bottom = Match { here: from.max_scroll, there: to.max_scroll }
-  var previous = Match { here: 0, there: 0 }
-  for next in landmarks(from, to) {
-    if not (previous.is_before(next) and next.is_before(bottom)) { continue }
-    if scroll <= next.here { return between(previous, next, scroll) }
-    previous = next
-  }
-
-  between(previous, bottom, scroll)
-}
-
-// The same moment of a story, on two screens.
-type Match { here: Int, there: Int }
-
-fn Match.is_before(self, other: Match) -> Bool { @here < other.here and @there < other.there }
-
-fn landmarks(from: Layout, to: Layout) -> List<Match> {
-  var found = List<Match>()
-  for i, placed in from.blocks {
-    other = to.blocks[i].slot
-    found.push(Match { here: placed.slot.pin_start, there: other.pin_start })
-    found.push(Match { here: placed.slot.pin_end(), there: other.pin_end() })
-  }
-
-  found
-}
-
-fn between(low: Match, high: Match, scroll: Int) -> Int {
-  low.there + (high.there - low.there) * (scroll - low.here) / (high.here - low.here)
-}
 
 // A scroll position on the screen that was moved last. It keeps nothing of the way there.
 pub data Playhead { device: Device = :phone, scroll: Int = 0 }
@@ -50,12 +11,26 @@ pub fn Playhead.at(outcome: Outcome, scroll: Int) -> Playhead {
   Playhead { device: outcome.device, scroll: scroll.clamp(0, outcome.layout.max_scroll) }
 }
 
+pub fn Playhead.scrolls(self, outcomes: [Outcome]) -> Scrolls {
+  claim result.on(@device) == @scroll.clamp(0, outcomes[Int(@device)].layout.max_scroll)
+
+  // The previews are at the top together, and at the bottom together.
+  claim if @scroll <= 0 {
+    result == Scrolls {}
+  } else if @scroll >= outcomes[Int(@device)].layout.max_scroll {
+    every device: Device { result.on(device) == outcomes[Int(device)].layout.max_scroll }
+  }
+
+  route_through(outcomes).at(@device, @scroll)
+}
+
 pub fn Playhead.scroll_on(self, outcomes: [Outcome], device: Device) -> Int {
   claim 0 <= result <= outcomes[Int(device)].layout.max_scroll
+  claim if device == @device {
+    result == @scroll.clamp(0, outcomes[Int(device)].layout.max_scroll)
+  }
 
-  page = outcomes[Int(device)].layout
-  if device == @device { return @scroll.clamp(0, page.max_scroll) }
-  matching_scroll(outcomes[Int(@device)].layout, @scroll, page)
+  @scrolls(outcomes).on(device)
 }
 
 pub fn Playhead.moved(self, outcomes: [Outcome], device: Device, distance: Int) -> Playhead {
@@ -74,7 +49,52 @@ pub proof fn direction_makes_no_difference(
 
   claim if first.0.moved(outcomes, device, first.1) returns one {
     if second.0.moved(outcomes, device, second.1) returns other {
-      if one.scroll_on(outcomes, device) == other.scroll_on(outcomes, device) { one == other }
+      if one.scroll_on(outcomes, device) returns position {
+        if other.scroll_on(outcomes, device) returns other_position {
+          if position == other_position { one == other }
+        }
+      }
+    }
+  }
+}
+
+// Between any two playheads, no preview goes up while another goes down. That holds even as one
+// preview takes over from another.
+pub proof fn previews_move_one_way(
+  outcomes: [Outcome],
+  from: Playhead,
+  to: Playhead,
+  one: Device,
+  other: Device,
+) {
+  claim if from.scrolls(outcomes) returns before {
+    if to.scrolls(outcomes) returns after {
+      if after.on(one) > before.on(one) { after.on(other) >= before.on(other) }
+    }
+  }
+
+  if route_through(outcomes) returns way {
+    stays_in_step(way, from.device, from.scroll, to.device, to.scroll)
+  }
+}
+
+// While one preview is partway through a pin, every other is in that pin too, or at its bottom if
+// its page ends before the pin starts.
+pub proof fn previews_share_each_pin(
+  outcomes: [Outcome],
+  playhead: Playhead,
+  i: Size,
+  one: Device,
+  other: Device,
+) {
+  require is_one_story(outcomes) and i < outcomes[0].layout.blocks.size
+  require keeps_its_turn(outcomes, i)
+
+  spec here = outcomes[Int(one)].layout
+  spec there = outcomes[Int(other)].layout
+  claim if playhead.scrolls(outcomes) returns shown {
+    if pin_at(here, i, :start) < shown.on(one) < pin_at(here, i, :end) {
+      pin_at(there, i, :start) <= shown.on(other) <= pin_at(there, i, :end)
     }
   }
 }

@@ -1,15 +1,13 @@
 import ./findings { try_everywhere }
 import ./fixtures { large, small, space }
-import ./layout { lay_out }
 import ./screens { Screen, Screens, px, vh }
 import ./stacking { Edge }
 import ./story { Block, Pin, Story }
 
 // The pin runs from 912 to 1212 of 2124 on the phone, and from 824 to 1324 of 2148 on the desktop.
 fn pinned_page() -> List<Outcome> {
-  pinned = Block { ..space(2, 200), pin: Pin { distance: vh(50) } }
   try_everywhere(Story {
-    blocks: [space(1, 1000), pinned, space(3, 1000)],
+    blocks: [space(1, 1000), pinned(space(2, 200), :middle), space(3, 1000)],
     screens: Screens { phone: small, desktop: large },
   })
 }
@@ -43,8 +41,98 @@ test "a preview never goes up while another goes down" (
     pin: Pin { edge, distance: vh(held) },
   })
 
-  (from, to) = (lay_out(blocks, one), lay_out(blocks, other))
-  for scroll in landmarks(from, to).map(it => it.here) + [Int(at) % (from.max_scroll + 1)] {
-    expect matching_scroll(from, scroll, to) <= matching_scroll(from, scroll + 1, to)
+  outcomes = try_everywhere(Story { blocks, screens: Screens { phone: one, tablet: other } })
+  way = route_through(outcomes)
+  for scroll in way.stops.map(stop => stop.phone) + [Int(at) % (way.bottom().phone + 1)] {
+    expect way.at(:phone, scroll).is_up_to(way.at(:phone, scroll + 1))
   }
+}
+
+fn scrolls(playhead: Playhead, outcomes: [Outcome]) -> List<Int> {
+  Device.all.map(device => playhead.scroll_on(outcomes, device))
+}
+
+fn pinned(block: Block, edge: Edge) -> Block {
+  Block { ..block, pin: Pin { edge, distance: vh(50) } }
+}
+
+// Whichever preview is scrolled through this block's pin, the others show it pinned too.
+fn expect_pinned_together(blocks: List<Block>, index: Size) {
+  outcomes = try_everywhere(Story { blocks })
+  slots = outcomes.map(outcome => outcome.layout.blocks[index].slot)
+  for device in Device.all {
+    for scroll in slots[Int(device)].pin_start + 1..slots[Int(device)].pin_end() {
+      for i, shown in scrolls(Playhead { device, scroll }, outcomes) {
+        expect slots[i].pin_start <= shown <= slots[i].pin_end()
+      }
+    }
+  }
+}
+
+test "a pin is shared though it starts before the block above is centered" {
+  expect_pinned_together(
+    [space(1, 1500), space(2, 50), pinned(space(3, 50), :bottom), space(4, 1500)],
+    2,
+  )
+}
+
+// The pin starts at 78 on the phone, at 0 on the tablet and at 74 on the desktop.
+const opens_pinned: List<Block> = [space(1, 200), pinned(space(2, 200), :middle), space(3, 1500)]
+
+test "a pin is shared though one screen opens with it already held" {
+  expect_pinned_together(opens_pinned, 1)
+}
+
+type Parts = List<(u8, (Edge, u8)?)> where it.size <= 8
+
+fn outcomes_of(parts: Parts, screens: Screens) -> List<Outcome> {
+  blocks = parts.map(((height, held)) => Block {
+    ..space(1, Int(height) * 5),
+    pin: held.map(((edge, distance)) => Pin { edge, distance: vh(distance) }),
+  })
+
+  try_everywhere(Story { blocks, screens })
+}
+
+test "no preview goes back as another takes over" (
+  parts: Parts,
+  screens: Screens,
+  device: Device,
+  other: Device,
+) {
+  outcomes = outcomes_of(parts, screens)
+  for scroll in 0..outcomes[Int(device)].layout.max_scroll by 37 {
+    before = Playhead { device, scroll }
+    (was, now) = (scrolls(before, outcomes), scrolls(before.moved(outcomes, other, 1), outcomes))
+    if now[Int(other)] > was[Int(other)] {
+      for i in 0..3 { expect was[i] <= now[i] }
+    }
+  }
+}
+
+test "the tablet doesn't go up when the desktop takes over and goes down" {
+  outcomes = try_everywhere(Story { blocks: opens_pinned })
+  before = Playhead { device: :phone, scroll: 78 }
+  expect scrolls(before, outcomes) == [78, 0, 74]
+  expect scrolls(before.moved(outcomes, :desktop, 1), outcomes) == [78, 1, 75]
+}
+
+test "a block with no pin is centered on every screen at once" {
+  outcomes = try_everywhere(Story {
+    blocks: [space(1, 1000), space(2, 200), space(3, 3000)],
+    screens: Screens { phone: small, tablet: small, desktop: large },
+  })
+
+  expect scrolls(Playhead { device: :desktop, scroll: 824 }, outcomes) == [912, 912, 824]
+}
+
+test "if two pins come in different orders on two screens, the upper one is shared" {
+  // The lower pin starts after the upper one on the phone, and before it on the tablet.
+  blocks = [
+    space(1, 1500), pinned(space(2, 175), :top), pinned(space(3, 175), :bottom), space(4, 1500),
+  ]
+  starts = try_everywhere(Story { blocks })
+    .map(it => it.layout.blocks.map(placed => placed.slot.pin_start))
+  expect starts[0][1] < starts[0][2] and starts[1][1] > starts[1][2]
+  expect_pinned_together(blocks, 1)
 }

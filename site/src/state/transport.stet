@@ -12,9 +12,9 @@ pub var is_playing = false
 pub var lead = Device.phone
 pub live page = editor.outcomes[Int(@lead)].layout
 
-live scrolls = Device.all.map(device => @position.scroll_on(editor.outcomes, device))
+live scrolls = @position.scrolls(editor.outcomes)
 
-pub fn scroll_on(device: Device) -> Int { @scrolls[Int(device)] }
+pub fn scroll_on(device: Device) -> Int { @scrolls.on(device) }
 
 pub fn seek(device: Device, scroll: Int) {
   @is_playing = false
