@@ -152,8 +152,37 @@ pub fn Layout.block_at(self, scroll: Int, depth: Int) -> Int? {
 pub data Appearance { left: Int, top: Int, scale: Int, opacity: Int, cover: Int }
 
 pub fn Placed.appearance(self, screen: Screen, scroll: Int) -> Appearance {
+  // A block is opaque, or unwiped, exactly when every one of its effects leaves it so.
+  claim (result.opacity == whole)
+    == every timed in @effects { timed.look_at(scroll).opacity == whole }
+  claim (result.cover == 0) == every timed in @effects { timed.look_at(scroll).cover == 0 }
+  claim result.scale >= 0
+
+  // Its effects' moves add up, as shares of the screen.
+  claim result.left - @extent.left
+    == @effects.sum(timed => timed.look_at(scroll).x) * screen.width / whole
+  claim result.top - @slot.top_at(scroll)
+    == @effects.sum(timed => timed.look_at(scroll).y) * screen.height / whole
+
+  // While its effects are at rest, it's in its slot at its own size.
+  claim if every timed in @effects { timed.look_at(scroll) == Look {} } {
+    result.left == @extent.left and result.top == @slot.top_at(scroll) and result.scale == whole
+  }
+
   var look = Look {}
-  for timed in @effects { look = look.combined(timed.look_at(scroll)) }
+  for at, timed in @effects {
+    invariant look.is_possible()
+    invariant look.x == @effects[..at].sum(done => done.look_at(scroll).x)
+    invariant look.y == @effects[..at].sum(done => done.look_at(scroll).y)
+    invariant (look.opacity == whole)
+      == every done in @effects[..at] { done.look_at(scroll).opacity == whole }
+    invariant (look.cover == 0) == every done in @effects[..at] { done.look_at(scroll).cover == 0 }
+    invariant if every done in @effects[..at] { done.look_at(scroll) == Look {} } {
+      look == Look {}
+    }
+
+    look = look.combined(timed.look_at(scroll))
+  }
 
   Appearance {
     left: @extent.left + look.x * screen.width / whole,

@@ -25,6 +25,10 @@ const max_scale = 100 * whole
 // The same fields as a Pose has, in parts of `whole`.
 pub data Look { opacity: Int = whole, x: Int = 0, y: Int = 0, scale: Int = whole, cover: Int = 0 }
 
+pub spec fn Look.is_possible(self) -> Bool {
+  0 <= @opacity <= whole and 0 <= @cover <= whole and 0 <= @scale <= max_scale
+}
+
 pub fn Pose.look(self) -> Look {
   Look {
     opacity: @opacity * 100,
@@ -51,6 +55,7 @@ pub fn in_percent(parts: Int) -> Int { (parts + 50).floor_div(100) }
 pub fn Look.toward(self, goal: Look, share: Share) -> Look {
   claim if share == 0 { result == self }
   claim if share == whole { result == goal }
+  claim if @is_possible() and goal.is_possible() { result.is_possible() }
 
   Look {
     opacity: blend(@opacity, goal.opacity, share),
@@ -69,6 +74,16 @@ fn blend(from: Int, to: Int, share: Share) -> Int {
 
 // Two effects on one block multiply their opacities and scales, and add the rest.
 pub fn Look.combined(self, other: Look) -> Look {
+  // Neither effect can bring back what the other has faded or wiped.
+  claim if @is_possible() and other.is_possible() {
+    result.is_possible()
+      and result.opacity <= min(@opacity, other.opacity)
+      and result.cover >= max(@cover, other.cover)
+  }
+
+  claim if @is_possible() and other == (Look {}) { result == self }
+  claim if other.is_possible() and self == (Look {}) { result == other }
+
   Look {
     opacity: @opacity * other.opacity / whole,
     x: @x + other.x,

@@ -22,6 +22,7 @@ pub fn Track.last_pose(self) -> Pose { @keyframes[@keyframes.size - 1].pose }
 pub fn Track.is_inner(self, index: Int) -> Bool { 0 < index < @keyframes.size - 1 }
 
 pub fn Track.look_at(self, progress: Share, easing: Easing) -> Look {
+  claim result.is_possible()
   claim every keyframe in @keyframes {
     if progress == keyframe.at * 100 { result == keyframe.pose.look() }
   }

@@ -1,12 +1,35 @@
 // When all of a block can be seen.
 import ./anchors { Range }
 import ./layout { Appearance, Layout, Placed }
-import ./look { whole }
+import ./look { Look, whole }
 
 // The block is opaque, none of it is wiped away, and it's wholly on the screen.
 pub fn is_fully_visible(layout: Layout, placed: Placed, scroll: Int) -> Bool {
+  spec is_clear = every timed in placed.effects {
+    timed.look_at(scroll).opacity == whole and timed.look_at(scroll).cover == 0
+  }
+
+  claim result
+    == (is_clear
+      and has_every_edge_on_screen(layout, placed, placed.appearance(layout.screen, scroll)))
+
+  // The same in plain pixels, for a block whose effects are at rest.
+  claim if every timed in placed.effects { timed.look_at(scroll) == Look {} } {
+    result
+      == (0 <= placed.slot.top_at(scroll) <= layout.screen.height - placed.extent.height
+        and 0 <= placed.extent.left <= layout.screen.width - placed.extent.width)
+  }
+
   seen = placed.appearance(layout.screen, scroll)
   seen.opacity == whole and seen.cover == 0 and is_on_screen(layout, placed, seen)
+}
+
+// Scaling moves each edge out by half of what the block grows, and each has that much room.
+spec fn has_every_edge_on_screen(layout: Layout, placed: Placed, seen: Appearance) -> Bool {
+  right = layout.screen.width - seen.left - placed.extent.width
+  below = layout.screen.height - seen.top - placed.extent.height
+  placed.extent.width * (seen.scale - whole) <= 2 * whole * min(seen.left, right)
+    and placed.extent.height * (seen.scale - whole) <= 2 * whole * min(seen.top, below)
 }
 
 pub fn is_on_screen(layout: Layout, placed: Placed, seen: Appearance) -> Bool {
@@ -54,6 +77,11 @@ pub fn passage(layout: Layout, placed: Placed) -> Range {
 
 // The parts of a block's passage in which it's fully visible. Each includes both of its ends.
 pub fn visible_spans(layout: Layout, placed: Placed) -> List<Range> {
+  // The timeline never marks a position at which the block isn't fully visible.
+  claim every span in result {
+    every scroll in span.start..=span.end { is_fully_visible(layout, placed, scroll) }
+  }
+
   var spans = List<Range>()
   within = passage(layout, placed)
   for scroll in within.start..=within.end {
