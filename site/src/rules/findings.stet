@@ -12,6 +12,12 @@ pub fn Subject.id(self) -> Int {
   }
 }
 
+pub spec fn is_part_of(story: Story, subject: Subject) -> Bool {
+  any block in story.blocks {
+    subject == :block(block.id) or any effect in block.effects { subject == :effect(effect.id) }
+  }
+}
+
 pub type Problem =
   | unfinished(excess: Int)  // An effect ends this far beyond the bottom.
   | already_over             // An effect has ended when the page opens.
@@ -38,10 +44,27 @@ pub fn try_everywhere(story: Story) -> List<Outcome> {
       and outcome.findings == inspect(outcome.layout)
   }
 
-  Device.all.map(device => {
-    page = lay_out(story.blocks, story.screens.of(device))
-    Outcome { device, findings: inspect(page), layout: page }
-  })
+  claim every outcome in result {
+    every finding in outcome.findings { is_part_of(story, finding.subject) }
+  }
+
+  Device.all.map(device => try_on(story, device))
+}
+
+fn try_on(story: Story, device: Device) -> Outcome {
+  claim every finding in result.findings { is_part_of(story, finding.subject) }
+
+  page = lay_out(story.blocks, story.screens.of(device))
+  prove every i, placed in page.blocks {
+    every j, timed in placed.effects { story.blocks[i].effects.get(j) == timed.effect }
+  }
+
+  prove every placed in page.blocks {
+    is_part_of(story, :block(placed.id))
+      and every timed in placed.effects { is_part_of(story, :effect(timed.effect.id)) }
+  }
+
+  Outcome { device, findings: inspect(page), layout: page }
 }
 
 pub fn inspect(page: Layout) -> List<Finding> {
@@ -77,6 +100,14 @@ pub fn inspect(page: Layout) -> List<Finding> {
       any placed in page.blocks {
         finding.subject == :block(placed.id) and is_lost_text(page, placed)
       }
+    }
+  }
+
+  // Every finding is about something on the page.
+  claim every finding in result {
+    any placed in page.blocks {
+      finding.subject == :block(placed.id)
+        or any timed in placed.effects { finding.subject == :effect(timed.effect.id) }
     }
   }
 
