@@ -24,14 +24,61 @@ pub data RangeRow {
 pub RangeRow is fields.Fields
 RangeRow is csv.Csv
 
+// Each pin and effect on this screen has a row, with the numbers that its preview plays.
+spec fn has_every_range(rows: [RangeRow], outcome: Outcome) -> Bool {
+  every placed in outcome.layout.blocks { has_ranges_of(rows, outcome, placed) }
+}
+
+spec fn has_ranges_of(rows: [RangeRow], outcome: Outcome, placed: Placed) -> Bool {
+  slot = placed.slot
+  (slot.pin_distance == 0 or any it in rows {
+    says(it, outcome, placed, none, slot.pin_start, slot.pin_start + slot.pin_distance)
+  })
+    and every timed in placed.effects {
+      any it in rows {
+        says(it, outcome, placed, timed.effect.id, timed.range.start, timed.range.end)
+      }
+    }
+}
+
+spec fn says(
+  it: RangeRow,
+  outcome: Outcome,
+  placed: Placed,
+  effect_id: Int?,
+  start: Int,
+  end: Int,
+) -> Bool {
+  it.screen == outcome.device.label
+    and it.block_id == placed.id
+    and it.effect_id == effect_id
+    and it.start == start
+    and it.end == end
+    and it.past_bottom
+      == if end > outcome.layout.max_scroll { end - outcome.layout.max_scroll } else { 0 }
+}
+
+spec fn range_count(placed: Placed) -> Int {
+  placed.effects.size + if placed.slot.pin_distance > 0 { 1 } else { 0 }
+}
+
 // There's a row for each pin and each effect, on each screen. A pin has no `effect_id`.
-pub fn range_rows(outcomes: [Outcome]) -> List<RangeRow> { outcomes.flat_map(rows_on) }
+pub fn range_rows(outcomes: [Outcome]) -> List<RangeRow> {
+  claim every outcome in outcomes { has_every_range(result, outcome) }
+  claim result.size == outcomes.sum(outcome => outcome.layout.blocks.sum(range_count))
+
+  outcomes.flat_map(rows_on)
+}
 
 fn rows_on(outcome: Outcome) -> List<RangeRow> {
+  claim has_every_range(result, outcome) and result.size == outcome.layout.blocks.sum(range_count)
+
   outcome.layout.blocks.flat_map(placed => rows_of(outcome, placed))
 }
 
 fn rows_of(outcome: Outcome, placed: Placed) -> List<RangeRow> {
+  claim has_ranges_of(result, outcome, placed) and result.size == range_count(placed)
+
   var rows = List<RangeRow>()
   if placed.slot.pin_distance > 0 {
     rows.push(row(outcome, placed, none, "Pin", placed.slot.pin_start, placed.slot.pin_end()))
@@ -97,6 +144,20 @@ data ScreenRanges {
 data Motion { id: Int, easing: Easing, keyframes: List<Keyframe> }
 
 pub fn to_json(story: Story, outcomes: [Outcome]) -> Text {
+  json.pretty(json.encode(export_of(story, outcomes)))
+}
+
+fn export_of(story: Story, outcomes: [Outcome]) -> Export {
+  claim result.screens.size == outcomes.size
+  claim every i, outcome in outcomes {
+    (it, page) = (result.screens[i], outcome.layout)
+    it.device == outcome.device
+      and (it.width, it.height, it.max_scroll)
+        == (page.screen.width, page.screen.height, page.max_scroll)
+      and has_every_range(it.ranges, outcome)
+      and it.ranges.size == page.blocks.sum(range_count)
+  }
+
   measured = outcomes.map(outcome => ScreenRanges {
     device: outcome.device,
     width: outcome.layout.screen.width,
@@ -111,5 +172,5 @@ pub fn to_json(story: Story, outcomes: [Outcome]) -> Text {
     keyframes: effect.track.keyframes,
   })
 
-  json.pretty(json.encode(Export { screens: measured, effects }))
+  Export { screens: measured, effects }
 }

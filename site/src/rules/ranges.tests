@@ -1,6 +1,7 @@
 import ./findings { try_everywhere }
 import ./fixtures { pinned_story }
 import ./screens { px }
+import ./sketches { Sketch, story_of }
 
 test "the CSV has each pin and effect on each screen" {
   expect to_csv(try_everywhere(pinned_story())).lines() == [
@@ -28,4 +29,30 @@ test "the JSON has the screens, the ranges and the keyframes" {
     is ScreenRanges { device: :phone, width: 375, height: 600, max_scroll: 2124, .. }
   expect read.screens.map(screen => screen.ranges[1].end) == [2212, 2124, 2124]
   expect read.effects[0].keyframes.map(keyframe => keyframe.pose.opacity) == [0, 100]
+}
+
+// A title that a spreadsheet would take for a number or a formula is written with a ' before it.
+fn rows_in(sheet: Str) -> List<RangeRow> {
+  csv.decode<RangeRow>(sheet, ',', records: csv.RecordOptions { unescape_formulas: true })
+}
+
+test "the CSV and the JSON read back as the rows that are proved" (sketch: Sketch) {
+  story = story_of(sketch)
+  outcomes = try_everywhere(story)
+  expect rows_in(to_csv(outcomes)) == range_rows(outcomes)
+
+  read = json.decode<Export>(to_json(story, outcomes))
+  expect read.screens.flat_map(screen => screen.ranges) == range_rows(outcomes)
+  expect read.effects.map(motion => motion.id) == story.ids().filter(id => story.block(id) is none)
+  for motion in read.effects {
+    effect = story.effect(motion.id) else panic("it's in the story")
+    expect motion.easing == effect.easing and motion.keyframes == effect.track.keyframes
+  }
+}
+
+test "a comma or a quote in a name shifts no column" {
+  var odd = pinned_story()
+  odd.blocks[1].effects[0].name = `Now, "fade"`
+  outcomes = try_everywhere(odd)
+  expect rows_in(to_csv(outcomes)) == range_rows(outcomes)
 }
