@@ -1,29 +1,96 @@
 // Looks for one small change that solves a problem. The guesses needn't be good, since each is
 // tried on all three screens before it's offered.
 import ./changes { Change }
-import ./findings { Outcome, Subject, try_everywhere }
+import ./findings { Finding, Outcome, Problem, Subject, try_everywhere }
 import ./presets { reaching }
-import ./screens { max_amount, vh }
+import ./screens { Device, max_amount, vh }
 import ./story { Anchor, Effect, Story }
 
 pub data Fix { summary: Text, change: Change }
 
 pub fn find_fix(story: Story, subject: Subject) -> Fix? {
+  claim if result is some(fix) {
+    is_cure(subject, try_everywhere(story), try_everywhere(fix.change.applied_to(story)))
+  }
+
+  // No problem is solved by deleting what had it.
+  claim if result is some(fix) { is_small(fix.change, story) }
+
+  // It only gives up once every guess has failed.
+  claim if result is none {
+    every guess in guesses(story, subject, try_everywhere(story)) {
+      not is_cure(subject, try_everywhere(story), try_everywhere(guess.change.applied_to(story)))
+    }
+  }
+
   before = try_everywhere(story)
   guesses(story, subject, before).first_where(
     guess => solves(subject, before, try_everywhere(guess.change.applied_to(copy story)))
   )
 }
 
-// The subject has no problem left on any screen, and nothing has one where it had none.
+// The subject has no problem left on any screen. On each, a pin that ended still ends, text that
+// could be read still can, and an effect that played still does.
+spec fn is_cure(subject: Subject, before: [Outcome], after: [Outcome]) -> Bool {
+  every outcome in after {
+    every finding in outcome.findings {
+      finding.subject != subject and any earlier in before {
+        earlier.device == outcome.device and any known in earlier.findings {
+          known.subject == finding.subject
+            and (known.problem is :stuck(_)) == (finding.problem is :stuck(_))
+            and (known.problem is :unreadable(_)) == (finding.problem is :unreadable(_))
+        }
+      }
+    }
+  }
+}
+
+// The change adds space at the end, or moves one effect's start and end.
+spec fn is_small(change: Change, story: Story) -> Bool {
+  change is :add_block(:space(_), none) or any block in story.blocks {
+    any effect in block.effects { retimes(change, effect) }
+  }
+}
+
+spec fn retimes(change: Change, effect: Effect) -> Bool {
+  change is :set_effect(changed)
+    and Effect { ..changed, start: effect.start, end: effect.end } == effect
+}
+
 fn solves(subject: Subject, before: [Outcome], after: [Outcome]) -> Bool {
-  after.all(outcome => {
-    troubled = before[Int(outcome.device)].findings.map(finding => finding.subject)
-    outcome.findings.all(finding => finding.subject != subject and troubled.has(finding.subject))
-  })
+  claim result == is_cure(subject, before, after)
+
+  after.all(
+    outcome => outcome.findings.all(
+      finding => finding.subject != subject and was_troubled(before, outcome.device, finding)
+    )
+  )
+}
+
+fn was_troubled(before: [Outcome], device: Device, finding: Finding) -> Bool {
+  before.any(
+    outcome => outcome.device == device
+      and outcome.findings.any(
+        known => known.subject == finding.subject
+          and part_with(known.problem) == part_with(finding.problem)
+      )
+  )
+}
+
+// A block's pin may fail while its text works, or the other way round.
+type Part = pin | text | effect
+
+fn part_with(problem: Problem) -> Part {
+  match problem {
+    :stuck(_) => :pin
+    :unreadable(_) => :text
+    :unfinished(_) | :already_over | :instant => :effect
+  }
 }
 
 fn guesses(story: Story, subject: Subject, outcomes: [Outcome]) -> List<Fix> {
+  claim every guess in result { is_small(guess.change, story) }
+
   suspects = story.blocks.flat_map(
     block => block.effects.filter(
       effect => subject == :block(block.id) or subject == :effect(effect.id)
@@ -59,6 +126,8 @@ fn room_needed(subjects: [Subject], outcomes: [Outcome]) -> Int {
 }
 
 fn retimings(effect: Effect) -> List<Fix> {
+  claim every guess in result { retimes(guess.change, effect) }
+
   name = "“{effect.title()}”"
   [
     Fix {

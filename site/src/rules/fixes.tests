@@ -1,7 +1,8 @@
-import ./fixtures { fade, paragraph }
+import ./fixtures { fade, paragraph, space }
 import ./sample
 import ./screens { px }
-import ./story { Block }
+import ./sketches { Sketch, story_of }
+import ./story { Block, Pin }
 
 test "an effect that runs out of page gets room for its worst screen" {
   // The tablet is 47 pixels short, which is 4.6% of its height.
@@ -19,4 +20,49 @@ test "nothing is offered that doesn't work" {
   late = fade(9, Anchor { event: :page_bottom }, :after(px(20)))
   tall = Story { blocks: [Block { ..paragraph(1, 40), effects: [late] }] }
   expect find_fix(tall, :block(1)) is none
+}
+
+test "a fix doesn't hide text just because its pin had a problem" {
+  // The text's pin outlasts the page, so it's still there when its fade ends at the bottom. With
+  // room for the long effect, it would be gone by then.
+  late = fade(8, Anchor { event: :page_top }, :at(Anchor { event: :page_bottom }))
+  long = fade(9, Anchor { event: :page_top }, :after(px(4000)))
+  page = Story {
+    blocks: [
+      Block { ..space(1, 2000), effects: [long] },
+      Block { ..paragraph(2, 1), pin: Pin { distance: px(100) }, effects: [late] },
+    ],
+  }
+
+  fix = find_fix(page, :effect(9)) else panic("there's a fix")
+  for outcome in try_everywhere(fix.change.applied_to(page)) {
+    expect outcome.findings.map(finding => finding.problem) is [:stuck(_)]
+  }
+}
+
+test "each retiming says what it does" {
+  start = Anchor { event: :pin_ends }
+  offered = retimings(fade(9, start, :after(px(1))))
+  expect offered.map(fix => fix.summary) == [
+    "“Fade” now ends when its block is in the middle of the screen.",
+    "“Fade” now lasts for a quarter of a screen.",
+    "“Fade” now plays in the page's first quarter of a screen.",
+  ]
+  expect offered.map(fix => fix.change) == [
+    Change.set_effect(fade(9, start, :at(Anchor { event: :middle_reaches, line: 50 }))),
+    :set_effect(fade(9, start, :after(vh(25)))),
+    :set_effect(fade(9, Anchor { event: :page_top }, :after(vh(25)))),
+  ]
+}
+
+test "a fix keeps every block, pin and keyframe" (sketch: Sketch) {
+  before = story_of(sketch)
+  for finding in try_everywhere(before)[0].findings {
+    fix = find_fix(before, finding.subject) else continue
+    after = fix.change.applied_to(before)
+    for i, block in before.blocks {
+      expect Block { ..after.blocks[i], effects: block.effects } == block
+      expect after.blocks[i].effects.map(it => it.track) == block.effects.map(it => it.track)
+    }
+  }
 }
