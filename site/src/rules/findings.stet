@@ -103,12 +103,24 @@ pub fn inspect(page: Layout) -> List<Finding> {
     }
   }
 
-  // Every finding is about something on the page.
-  claim every finding in result {
-    any placed in page.blocks {
-      finding.subject == :block(placed.id)
-        or any timed in placed.effects { finding.subject == :effect(timed.effect.id) }
+  // Every pin that outlasts the page is reported, and every effect that nobody sees playing.
+  claim every placed in page.blocks {
+    if is_stuck(page, placed) {
+      any finding in result { reports_stuck(finding, placed, page) }
     }
+  }
+
+  claim every placed in page.blocks {
+    every timed in placed.effects {
+      if not plays(page, timed) {
+        any finding in result { finding.subject == :effect(timed.effect.id) }
+      }
+    }
+  }
+
+  // Every finding is about something on the page that doesn't work.
+  claim every finding in result {
+    any placed in page.blocks { is_about_a_fault(finding, placed, page) }
   }
 
   page.blocks.flat_map(placed => inspect_block(page, placed))
@@ -119,6 +131,34 @@ spec fn reports_overrun(finding: Finding, timed: Timed, page: Layout) -> Bool {
     and finding.problem is :unfinished(excess)
     and excess > 0
     and excess == timed.range.end - page.max_scroll
+}
+
+spec fn is_stuck(page: Layout, placed: Placed) -> Bool {
+  placed.slot.pin_distance > 0
+    and placed.slot.pin_start + placed.slot.pin_distance > page.max_scroll
+}
+
+spec fn reports_stuck(finding: Finding, placed: Placed, page: Layout) -> Bool {
+  finding.subject == :block(placed.id)
+    and finding.problem is :stuck(excess)
+    and page.max_scroll + excess == placed.slot.pin_start + placed.slot.pin_distance
+}
+
+// A reader who scrolls down sees the effect move, and sees it end.
+spec fn plays(page: Layout, timed: Timed) -> Bool {
+  max(timed.range.start, 0) < timed.range.end <= page.max_scroll
+}
+
+spec fn is_about_a_fault(finding: Finding, placed: Placed, page: Layout) -> Bool {
+  match finding.subject {
+    :block(id) => id == placed.id
+      and if finding.problem is :stuck(_) {
+        is_stuck(page, placed)
+      } else {
+        finding.problem is :unreadable(_)
+      }
+    :effect(id) => any timed in placed.effects { id == timed.effect.id and not plays(page, timed) }
+  }
 }
 
 spec fn is_lost_text(page: Layout, placed: Placed) -> Bool {
