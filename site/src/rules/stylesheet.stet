@@ -2,6 +2,7 @@
 import ./findings { Outcome }
 import ./layout { Placed }
 import ./look { Easing, Pose }
+import ./screens { Screen }
 import ./story { Block, Effect, Story }
 
 const preamble = """
@@ -17,19 +18,57 @@ pub fn to_css(story: Story, outcomes: [Outcome]) -> Text {
     parts.append(block.effects.map(keyframes_rule))
   }
 
-  // Each screen's ranges take over halfway from the next narrower one.
-  by_width = outcomes.sorted_by(outcome => outcome.layout.screen.width)
-  for i, outcome in by_width {
-    from = if i == 0 {
-      0
-    } else {
-      (by_width[i - 1].layout.screen.width + outcome.layout.screen.width + 1) / 2
-    }
+  parts.append(sections_for(outcomes).map(media_rule))
+  parts.join("\n\n") + "\n"
+}
 
-    parts.push(media_rule(outcome, from))
+// One screen's ranges, and the smallest window that they apply to.
+type Section { outcome: Outcome, least_width: Int, least_height: Int }
+
+spec fn Section.applies_to(self, screen: Screen) -> Bool {
+  screen.width >= @least_width and screen.height >= @least_height
+}
+
+fn sections_for(outcomes: [Outcome]) -> List<Section> {
+  claim is_permutation(result.map(section => section.outcome), outcomes)
+
+  // A window of a preview's size gets that preview's ranges, and no other size's override them.
+  claim every i, section in result {
+    screen = section.outcome.layout.screen
+    section.applies_to(screen) and every j in i + 1..result.size {
+      if result[j].applies_to(screen) { result[j].outcome.layout.screen == screen }
+    }
   }
 
-  parts.join("\n\n") + "\n"
+  by_size =
+    outcomes.sorted_by(outcome => (outcome.layout.screen.width, outcome.layout.screen.height))
+  sections = by_size.map(outcome => section_for(outcome, by_size))
+  prove sections.map(section => section.outcome) == by_size
+  sections
+}
+
+// A screen's ranges take over halfway from the next narrower one. Screens of one width are told
+// apart by their heights.
+fn section_for(outcome: Outcome, all: [Outcome]) -> Section {
+  spec own = outcome.layout.screen
+  claim result.outcome == outcome and result.applies_to(own)
+  claim every other in all {
+    it = other.layout.screen
+    if (it.width, it.height) < (own.width, own.height) { not result.applies_to(it) }
+  }
+
+  screen = outcome.layout.screen
+  var least_width = 0, least_height = 0
+  for other in all {
+    it = other.layout.screen
+    if it.width < screen.width {
+      least_width = max(least_width, (it.width + screen.width + 1) / 2)
+    } else if it.width == screen.width and it.height < screen.height {
+      least_height = max(least_height, (it.height + screen.height + 1) / 2)
+    }
+  }
+
+  Section { outcome, least_width, least_height }
 }
 
 // Adding animations up is what makes several effects combine as `Look.combined` has them do. It's
@@ -67,10 +106,12 @@ fn declarations(pose: Pose) -> List<Text> {
   ]
 }
 
-fn media_rule(outcome: Outcome, least_width: Int) -> Text {
-  screen = outcome.layout.screen
+fn media_rule(section: Section) -> Text {
+  (outcome, screen) = (section.outcome, section.outcome.layout.screen)
+  var query = "@media (min-width: {section.least_width}px)"
+  if section.least_height > 0 { query.add(" and (min-height: {section.least_height}px)") }
   comment("{outcome.device.label}, {screen.width} by {screen.height}")
-    + rule("@media (min-width: {least_width}px)", outcome.layout.blocks.flat_map(range_rules))
+    + rule(query, outcome.layout.blocks.flat_map(range_rules))
 }
 
 fn range_rules(placed: Placed) -> List<Text> {

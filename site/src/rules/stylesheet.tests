@@ -23,6 +23,16 @@ test "the screens go from narrow to wide, whatever they're called" {
   expect sheet.contains("Phone, 375 by 600 */ @media (min-width: 338px)")
 }
 
+test "two screens of one width are told apart by their heights" {
+  var twins = pinned_story()
+  twins.screens.tablet = Screen { width: 1440, height: 1200 }
+  sheet = on_one_line(twins)
+  expect sheet.contains(`Desktop, 1440 by 1000 */ @media (min-width: 908px) {`)
+  expect sheet.contains(
+    `Tablet, 1440 by 1200 */ @media (min-width: 908px) and (min-height: 1100px) {`
+  )
+}
+
 expect declarations(Pose { opacity: 1, x: 2, y: 3, scale: 40, cover: 5 }).join(" ")
   == "filter: opacity(1%); translate: 2vw 3vh; scale: 40%; clip-path: inset(0 5% 0 0);"
 
