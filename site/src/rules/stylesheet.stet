@@ -5,9 +5,14 @@ import ./look { Easing, Pose }
 import ./screens { Screen }
 import ./story { Block, Effect, Story }
 
+// Without the clip, a block that an effect has moved past the page's end would lengthen the page.
 const preamble = """
   /* Give each block its class, and put each pinned block inside an element with its -pin class.
+     Put them all inside an element with the class story.
      The ranges hold for a page that's laid out as the previews are, at their sizes. */
+  .story \{
+    overflow: clip;
+  }
   """
 
 pub fn to_css(story: Story, outcomes: [Outcome]) -> Text {

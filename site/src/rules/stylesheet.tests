@@ -1,6 +1,6 @@
 import ./findings { try_everywhere }
 import ./fixtures { pinned_story }
-import ./screens { Screen }
+import ./sketches { Sketch, story_of }
 
 fn on_one_line(story: Story) -> Text {
   to_css(story, try_everywhere(story)).words().list().join(" ")
@@ -31,6 +31,27 @@ test "two screens of one width are told apart by their heights" {
   expect sheet.contains(
     `Tablet, 1440 by 1200 */ @media (min-width: 908px) and (min-height: 1100px) {`
   )
+}
+
+test "each screen's section has each pin and effect once" (sketch: Sketch) {
+  story = story_of(sketch)
+  outcomes = try_everywhere(story)
+  parts = to_css(story, outcomes).split_text("\n\n")
+  for outcome in outcomes {
+    sections = parts.filter(part => part.starts_with("/* {outcome.device.label}, "))
+    expect sections.size == 1
+
+    lines = sections[0].lines().map(line => "{line.trim()}")
+    pinned = outcome.layout.blocks.filter(placed => placed.slot.pin_distance > 0)
+    expect lines.filter(line => line.starts_with("height: "))
+      == pinned.map(placed => "height: {placed.extent.height + placed.slot.pin_distance}px;")
+
+    ranges = outcome.layout.blocks.flat_map(placed => placed.effects.map(timed => timed.range))
+    expect lines
+        .filter_map(line => line.strip_prefix("animation-range: ")?.strip_suffix(";"))
+        .join(", ")
+      == ranges.map(range => "{range.start}px {range.end}px").join(", ")
+  }
 }
 
 expect declarations(Pose { opacity: 1, x: 2, y: 3, scale: 40, cover: 5 }).join(" ")

@@ -1,0 +1,192 @@
+#!/usr/bin/env node
+// Exports each story's CSS from the built editor, and plays it on a page of plain boxes at each
+// screen's size. At every position tried, each box has to look as the editor's preview drew it.
+import assert from "node:assert/strict"
+import { once } from "node:events"
+import { readFile } from "node:fs/promises"
+import { createServer } from "node:http"
+import { extname, join } from "node:path"
+import { withChromium } from "./chromium.mjs"
+import { stories } from "./stories.mjs"
+
+// The previews cut a move to a whole pixel, and the CSS gives its curves to three places.
+const tolerances = { left: 1.5, top: 1.5, scale: 0.002, opacity: 0.002, cover: 0.002 }
+
+const types = { ".html": "text/html", ".js": "text/javascript", ".css": "text/css" }
+
+const server = createServer((request, response) => {
+  const path = new URL(request.url, "http://127.0.0.1").pathname.replace(/\/$/, "/index.html")
+  const headers = { "content-type": types[extname(path)] ?? "text/plain" }
+  readFile(join(process.env.SITE, path)).then(
+    body => response.writeHead(200, headers).end(body),
+    () => response.writeHead(404).end(),
+  )
+})
+
+await once(server.listen(0, "127.0.0.1").unref(), "listening")
+await withChromium(async tab => {
+  for (const [name, story] of Object.entries(stories)) {
+    await openEditor(tab, story)
+    const css = await tab.run(downloadCss)
+    const previews = []
+    for (const device of ["Phone", "Tablet", "Desktop"]) {
+      previews.push(await tab.run(watchPreview, device))
+    }
+
+    for (const preview of previews) {
+      if (story) assert.equal(preview.boxes.length, story.blocks.length, `${name} didn't open`)
+      await tab.visit("about:blank")
+      await tab.resize(preview.width, preview.height)
+      const faults = differences(preview, await tab.run(play, css, preview))
+      const summary = `${preview.frames.length} positions, ${faults.length} faults`
+      console.log(`${name}, ${preview.device}: ${summary}`)
+      for (const fault of faults.slice(0, 5)) console.log(`  ${fault}`)
+      if (faults.length > 0) process.exitCode = 1
+    }
+  }
+})
+
+async function openEditor(tab, story) {
+  const load = async () => {
+    await tab.visit(`http://127.0.0.1:${server.address().port}/`)
+    await tab.run(async () => {
+      while (!document.querySelector(".glass")) await new Promise(requestAnimationFrame)
+    })
+  }
+
+  await tab.resize(1280, 800)
+  await load()
+  await tab.run(() => localStorage.clear())
+  if (story) await tab.run(saved => localStorage.setItem("story", saved), JSON.stringify(story))
+  await load()
+}
+
+function differences(preview, played) {
+  const faults = []
+  if (played.bottom !== preview.bottom) {
+    faults.push(`it scrolls to ${played.bottom}, not ${preview.bottom}`)
+  }
+
+  for (const [i, { scroll, looks }] of preview.frames.entries()) {
+    for (const [j, { id, left, top }] of preview.boxes.entries()) {
+      // A browser turns scroll-driven animations off on a page that can't scroll.
+      const look = preview.bottom > 0 ? looks[j] : { left, top, scale: 1, opacity: 1, cover: 0 }
+      for (const [field, tolerance] of Object.entries(tolerances)) {
+        const [wanted, found] = [look[field], played.frames[i][j][field]]
+        if (Math.abs(wanted - found) <= tolerance) continue
+        faults.push(`at ${scroll}, block ${id}'s ${field} is ${found}, not ${wanted}`)
+      }
+    }
+  }
+
+  return faults
+}
+
+// The rest of these run in the browser.
+
+async function downloadCss() {
+  const click = async text => {
+    const controls = Array.from(document.querySelectorAll("button, [role=tab]"))
+    controls.find(it => it.textContent === text).click()
+    await new Promise(requestAnimationFrame)
+  }
+
+  const file = new Promise(resolve => {
+    const create = URL.createObjectURL
+    URL.createObjectURL = blob => (resolve(blob), create(blob))
+  })
+
+  for (const text of ["Export", "CSS", "Download CSS", "Close"]) await click(text)
+  return (await file).text()
+}
+
+async function watchPreview(device) {
+  const all = (selector, within = document) => Array.from(within.querySelectorAll(selector))
+  const numbers = text => text.replaceAll(",", "").match(/-?[\d.]+/g).map(Number)
+  const drawn = () => new Promise(resolve => setTimeout(resolve))
+  const glass = document.querySelector(`[aria-label="${device} preview"]`)
+  async function scrollTo(scroll) {
+    const deltaY = scroll - glass.ariaValueNow
+    glass.dispatchEvent(new WheelEvent("wheel", { deltaY, bubbles: true, cancelable: true }))
+    await drawn()
+    if (Number(glass.ariaValueNow) !== scroll) throw new Error(`It didn't scroll to ${scroll}.`)
+  }
+
+  all("[role=tab]").find(it => it.textContent === device).click()
+  const [, , width, height] = numbers(glass.querySelector("svg").getAttribute("viewBox"))
+  const boxes = []
+  for (const rows of all("[data-rows]")) {
+    rows.querySelector(".name").click()
+    await drawn()
+    await scrollTo(0)
+    const outline = glass.querySelector(".outline").style
+    const pixels = (side, whole) => Math.round((parseFloat(outline[side]) * whole) / 100)
+    boxes.push({
+      id: Number(rows.dataset.rows),
+      isPinned: rows.querySelector(".bar-pin") !== null,
+      left: pixels("left", width),
+      top: pixels("top", height),
+      width: pixels("width", width),
+      height: pixels("height", height),
+    })
+  }
+
+  // It tries even steps down the page, and the pixels around each end of a pin or an effect.
+  const bottom = Number(glass.ariaValueMax)
+  const steps = Array.from({ length: 41 }, (_, i) => Math.round((bottom * i) / 40))
+  const ends = all(".bar, .bar-pin").flatMap(bar => numbers(bar.ariaLabel))
+  const frames = []
+  for (const scroll of new Set([...steps, ...ends.flatMap(end => [end - 1, end, end + 1])])) {
+    if (scroll < 0 || scroll > bottom) continue
+    await scrollTo(scroll)
+    const looks = all("[data-block]", glass).map(block => {
+      const [left, top, scale] = numbers(block.getAttribute("transform"))
+      const cover = numbers(block.style.clipPath)[1] / 100
+      return { left, top, scale, opacity: Number(block.getAttribute("opacity")), cover }
+    })
+
+    frames.push({ scroll, looks })
+  }
+
+  return { device, width, height, bottom, boxes, frames }
+}
+
+// The page gets only the blocks' sizes and the gap between them. The browser stacks them.
+async function play(css, { boxes, frames }) {
+  const markup = boxes.map(({ id, isPinned, left, width, height }) => {
+    const style = `margin-left: ${left}px; width: ${width}px; height: ${height}px`
+    const box = `<div class="block-${id}" style="${style}"></div>`
+    return isPinned ? `<div class="block-${id}-pin">${box}</div>` : box
+  })
+
+  const gap = boxes[0].top
+  document.write(`<!doctype html><style>${css}</style><body style="margin: 0">
+    <main class="story" style="display: grid; gap: ${gap}px; padding: ${gap}px 0">
+      ${markup.join("")}
+    </main>`)
+  document.close()
+
+  const played = []
+  let bottom = 0
+  for (const { scroll } of frames) {
+    scrollTo(0, scroll)
+    await new Promise(requestAnimationFrame)
+    await new Promise(resolve => setTimeout(resolve))
+    bottom = Math.max(bottom, document.documentElement.scrollHeight - innerHeight)
+    played.push(boxes.map(({ id, width }) => {
+      const block = document.querySelector(`.block-${id}`)
+      const [rect, style] = [block.getBoundingClientRect(), getComputedStyle(block)]
+      const opacities = Array.from(style.filter.matchAll(/opacity\((.*?)\)/g), it => Number(it[1]))
+      const wiped = Number(style.clipPath.match(/^inset\(0px (\S+)% 0px 0px\)$/)?.[1] ?? 0)
+      return {
+        left: rect.left,
+        top: rect.top,
+        scale: rect.width / width,
+        opacity: opacities.reduce((product, each) => product * each, 1),
+        cover: Math.min(wiped / 100, 1),
+      }
+    }))
+  }
+
+  return { bottom, frames: played }
+}
