@@ -1,6 +1,28 @@
 // What the page tests share.
 import codec
-import test_tabs { BrowserTab, becomes_true, css, role }
+import json
+import test_tabs { BrowserTab, becomes_true, css, open_blank_tab, role }
+import ./rules/screens { Screen }
+import ./rules/story { Story }
+
+pub fn open_story(saved: Story) -> BrowserTab {
+  tab = open_blank_tab()
+  tab.store(:local, "story", json.encode(saved))
+  tab.visit("/")
+  tab
+}
+
+// Layout gives fractions of a pixel, and a border may take up one.
+pub fn is_near(measured: F64, wanted: F64) -> Bool { (measured - wanted).abs() <= 1.0 }
+
+// Checks where something is in a preview, given its left, top, width and height on that screen.
+pub fn expect_box(tab: BrowserTab, device: Str, screen: Screen, selector: Str, wanted: [Int]) {
+  glass = tab.bounding_box(css(".glass-{device}"))
+  found = tab.bounding_box(css(".glass-{device} {selector}"))
+  for i, measured in [found.x - glass.x, found.y - glass.y, found.width, found.height] {
+    expect is_near(measured, F64(wanted[i]) * glass.height / F64(screen.height))
+  }
+}
 
 pub fn positions(tab: BrowserTab) -> List<Text> { tab.texts(css(".position")) }
 
@@ -25,9 +47,13 @@ pub fn pick(tab: BrowserTab, menu: Str, item: Str) {
 pub fn select_row(tab: BrowserTab, id: Int) { tab.click(css("#row-{id} .name")) }
 
 // How far each preview can scroll.
-pub fn bottoms(tab: BrowserTab) -> List<Int> {
+pub fn bottoms(tab: BrowserTab) -> List<Int> { of_each_preview(tab, "aria-valuemax") }
+
+pub fn scrolls(tab: BrowserTab) -> List<Int> { of_each_preview(tab, "aria-valuenow") }
+
+fn of_each_preview(tab: BrowserTab, attribute: Str) -> List<Int> {
   ["Phone", "Tablet", "Desktop"].map(
-    device => tab.attribute("{device} preview", "aria-valuemax")?.to_int()
+    device => tab.attribute("{device} preview", attribute)?.to_int()
       else panic("it's a number")
   )
 }

@@ -16,3 +16,10 @@ test "a screen is resized, and its anchors follow" {
   tab.click("Rotate")
   expect phone_box(tab) == "0 0 568 320" and tab.value("Screen width") == "568"
 }
+
+test "only the chosen screen takes a new width" {
+  tab = open_tab("/")
+  tab.click("Tablet size")
+  tab.type("Screen width", "800")
+  expect tab.texts(css("figcaption .size")) == ["375 × 667", "800 × 1024", "1440 × 900"]
+}

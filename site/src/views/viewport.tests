@@ -1,0 +1,25 @@
+import test_tabs { css, open_tab }
+import ../driving { expect_box, open_story }
+import ../rules/screens { Screens }
+import ../rules/story { Block, Picture, Story }
+
+with test_tabs
+
+test "each line of a heading is centered in its share of the block" {
+  tab = open_tab("/")
+
+  // The title is 243 wide, in two lines of 55.
+  for (words, y) in [("The Last", "27"), ("Lighthouse", "82")] {
+    line = css(".preview-phone text", text: words)
+    expect tab.attribute(line, "x") == "121" and tab.attribute(line, "y") == y
+    expect tab.attribute(line, "text-anchor") == "middle"
+  }
+}
+
+test "a picture fills its slot, and so does a photo that's missing" {
+  source = each(story.Source.scene(:dawn), story.Source.photo("gone"))
+  picture = Block { id: 1, content: :picture(Picture { name: "", source }) }
+  tab = open_story(Story { blocks: [picture] })
+  expect_box(tab, "phone", Screens {}.phone, "[data-block] > *", [24, 56, 327, 183])
+  expect_box(tab, "desktop", Screens {}.desktop, "[data-block] > *", [200, 112, 1040, 585])
+}
