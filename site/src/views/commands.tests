@@ -23,3 +23,13 @@ test "typing in a field sets off no shortcut" {
   tab.press("delete")
   expect row_names(tab)[0] == "p?" and tab.is_visible("Play")
 }
+
+test "the keys redo, show the tablet and play" {
+  tab = open_tab("/")
+  before = row_names(tab)
+  select_row(tab, 8)
+  for keys in ["delete", "ctrl+z", "ctrl+shift+z", "2", "p"] { tab.press(keys) }
+  expect row_names(tab) == before[..before.size - 2]
+  expect bar(tab, 1, ".bar") == "Plays from 25 to 157 px"
+  expect tab.is_visible("Pause")
+}

@@ -1,5 +1,5 @@
 import test_tabs { BrowserTab, css, open_tab, wait }
-import ../driving { bar, pick, ranges, select_row }
+import ../driving { bar, pick, ranges, scrolls, select_row }
 
 with test_tabs
 
@@ -61,4 +61,29 @@ test "a keyframe is drawn where it's dragged to" {
   tab.pointer_up()
   diamond = tab.bounding_box("Keyframe at 50%")
   expect (diamond.x + diamond.width / 2.0 - effect.x - effect.width / 2.0).abs() < 1.0
+}
+
+test "the left arrow moves a whole effect, or just the keyframe that has the focus" {
+  tab = open_tab("/")
+  tab.press_in(css("#row-11 .bar"), "left")
+  expect bar(tab, 1, ".bar") == "Plays from 13 to 156 px"
+  tab.press_in(css("#row-11 [aria-label='Keyframe at 100%']"), "left")
+  expect bar(tab, 1, ".bar") == "Plays from 13 to 146 px"
+}
+
+test "a click on a keyframe scrolls to it, and one on its bar doesn't scroll" {
+  tab = open_tab("/")
+  tab.click(css("#row-12 .bar"))
+  expect tab.value("Effect name") == "Zoom in" and scrolls(tab) == [0, 0, 0]
+  tab.click(css("#row-12 [aria-label='Keyframe at 100%']"))
+  expect scrolls(tab)[0] == 319
+  expect tab.count(css(".diamond[aria-pressed='true']")) == 1
+  expect tab.name_of(css("#row-12 [aria-pressed='true']")) == "Keyframe at 100%"
+}
+
+test "a bar is marked on just the screens where its effect fails" {
+  tab = open_tab("/")
+  expect tab.count(css(".effect.troubled")) == 1 and tab.count(css("#row-18 .troubled")) == 1
+  tab.press("3")
+  expect tab.count(css(".effect.troubled")) == 0
 }

@@ -1,5 +1,6 @@
-import test_tabs { css, open_tab, role, wait }
-import ../driving { bar, positions, row_names }
+import test_tabs { BrowserTab, css, open_tab, role, wait }
+import ../driving { bar, is_near, open_story, positions, row_names, scrolls }
+import ../rules/fixtures { pinned_story }
 
 with test_tabs
 
@@ -68,4 +69,56 @@ test "pins, problems and the bottom of the page are marked" {
   expect tab.count(css(".flag")) == 3 and tab.count(css("#row-18 .flag")) == 1
   tab.press_in("Playhead", "end")
   expect (tab.bounding_box(css(".beyond")).x - tab.bounding_box(css(".playhead")).x).abs() <= 1.0
+}
+
+// Where the ruler's labels put a scroll position.
+fn on_ruler(tab: BrowserTab, scroll: Int) -> F64 {
+  zero = tab.bounding_box(css(".tick", text: "0")).x
+  zero + (tab.bounding_box(css(".tick", text: "2,000")).x - zero) * F64(scroll) / 2000.0
+}
+
+test "every kind of bar lies under the ruler's numbers for it" {
+  tab = open_story(pinned_story())
+  tab.click(role(:tab, "Desktop"))
+  expect tab.count(css(".bar-pin")) == 1
+  for (kind, start, end) in [
+    (".bar-passage", 224, 1924), (".bar-pin", 824, 1324), (".effect", 824, 2124),
+  ] {
+    found = tab.bounding_box(css("[data-rows='2'] {kind}"))
+    expect is_near(found.x, on_ruler(tab, start))
+    expect is_near(found.x + found.width, on_ruler(tab, end))
+  }
+}
+
+test "the ruler and the playhead measure the chosen screen" {
+  tab = open_story(pinned_story())
+  tab.click(role(:tab, "Desktop"))
+  tab.point_at("Playhead", on_ruler(tab, 1800) - tab.bounding_box("Playhead").x, 10.0)
+  tab.pointer_down()
+  tab.pointer_up()
+
+  // One of the ruler's pixels is about 3 of the page's.
+  scroll = scrolls(tab)[2]
+  expect (scroll - 1800).abs() <= 4
+  expect tab.texts(css(".readout")) == ["Scrolled {scroll.with_commas()} px"]
+  for found in tab.bounding_boxes(css(".playhead, .marker")) {
+    expect is_near(found.x + found.width / 2.0, on_ruler(tab, scroll))
+  }
+}
+
+test "the ruler is as long as the chosen screen's page" {
+  tab = open_tab("/")
+  expect tab.texts(css(".tick")).last() == "3,000"
+  tab.click(role(:tab, "Tablet"))
+  expect tab.texts(css(".tick")).last() == "4,000"
+}
+
+test "playing covers 0.45 of the chosen screen in a second" {
+  tab = open_story(pinned_story())
+  tab.click(role(:tab, "Desktop"))
+  tab.click("Play")
+  wait(1s)
+
+  // A frame may be missed at each end, and each is under 8 pixels.
+  expect 434 <= scrolls(tab)[2] <= 450
 }
