@@ -1,4 +1,9 @@
 import test_tabs { css, open_tab, role }
+import ../driving { open_story }
+import ../rules/findings { try_everywhere }
+import ../rules/fixtures { pinned_story }
+import ../rules/ranges { to_csv, to_json }
+import ../rules/stylesheet { to_css }
 
 with test_tabs
 
@@ -28,4 +33,34 @@ test "the stylesheet is downloaded" {
   tab.click(role(:tab, "CSS"))
   tab.click("Download CSS")
   expect tab.downloads()[0].text().contains("animation-range: 23px 166px;")
+}
+
+test "the table has each pin and effect once for each screen" {
+  tab = open_story(pinned_story())
+  tab.click("Export")
+  expect tab.is_visible("1 problem left")
+  expect tab.texts(css("thead th"))
+    == ["Range", "Block", "Screen", "Start", "End", "Past the bottom"]
+  expect tab.texts(css("tbody tr")) == [
+    "Pin Space Phone 912 1212 0",
+    "Fade Space Phone 912 2212 88",
+    "Pin Space Tablet 824 1324 0",
+    "Fade Space Tablet 824 2124 0",
+    "Pin Space Desktop 824 1324 0",
+    "Fade Space Desktop 824 2124 0",
+  ]
+}
+
+test "each download is the whole export of the open story" {
+  tab = open_story(pinned_story())
+  tab.click("Export")
+  tab.click("Download CSV")
+  for format in ["JSON", "CSS"] {
+    tab.click(role(:tab, format))
+    tab.click("Download {format}")
+  }
+
+  outcomes = try_everywhere(pinned_story())
+  expect tab.downloads().map(file => file.text())
+    == [to_csv(outcomes), to_json(pinned_story(), outcomes), to_css(pinned_story(), outcomes)]
 }

@@ -1,5 +1,8 @@
 import test_tabs { css, open_tab }
-import ../driving { bar, positions }
+import ../driving { bar, bottoms, open_story, positions, scrolls }
+import ../rules/fixtures { fade, large, paragraph, pinned_story, small, space }
+import ../rules/screens { Screens, px }
+import ../rules/story { Anchor, Block, Pin, Story }
 
 with test_tabs
 
@@ -40,4 +43,52 @@ test "two fixes make the sample work everywhere" {
   expect tab.is_visible("It works on all three screens")
   tab.click("Undo")
   expect tab.texts(css("aside .badge")) == ["5"]
+}
+
+test "a problem on the desktop alone is listed, counted and fixed" {
+  tab = open_story(Story {
+    ..pinned_story(),
+    screens: Screens { phone: large, tablet: large, desktop: small },
+  })
+
+  expect tab.texts(css(".problem")) == ["Desktop Can't finish: it ends 88 px past the bottom."]
+  expect tab.texts(css(".verdict")) == ["Works", "Works", "1 problem"]
+  expect tab.texts(css("aside .badge.danger")) == ["1"]
+  tab.click("Fix Fade · Space")
+  expect tab.has_text(css(".toast"), "Added 15 vh of space at the end.")
+  expect tab.texts(css("aside .badge:not(.danger)")) == ["0"]
+}
+
+test "a block's two problems and its effects' are each listed for every screen" {
+  tall = Block {
+    ..paragraph(1, 40),
+    effects: [fade(8, Anchor { event: :page_top, offset: px(-9) }, :after(px(9)))],
+  }
+
+  last = Block {
+    ..paragraph(2, 1),
+    pin: Pin { edge: :top, distance: px(10) },
+    effects: [fade(9, Anchor { event: :page_bottom }, :after(px(5)))],
+  }
+
+  tab = open_story(Story { blocks: [tall, last] })
+  kinds = ["Never plays", "Never fully visible", "Can't finish"]
+  devices = ["Phone", "Tablet", "Desktop"]
+  expect tab.texts(css(".problem")).map(line => "{line.cut(':').0}")
+    == kinds.flat_map(kind => devices.map(device => "{device} {kind}"))
+      + devices.flat_map(device => ["{device} Never fully visible", "{device} Stays pinned"])
+}
+
+test "picking a stuck pin scrolls to the bottom" {
+  last = Block { ..space(2, 100), pin: Pin { distance: px(900) } }
+  tab = open_story(Story { blocks: [space(1, 2000), last] })
+  tab.click(css(".problem", showing: "Desktop"))
+  expect scrolls(tab) == bottoms(tab)
+}
+
+test "when nothing fixes a problem, Fix says so and changes nothing" {
+  tab = open_story(Story { blocks: [paragraph(1, 40)] })
+  tab.click(css(".report header button"))
+  expect tab.has_text(css(".toast"), "No small change solves this")
+  expect tab.is_disabled("Undo") and tab.value("Style") == "paragraph"
 }
