@@ -1,5 +1,5 @@
-import test_tabs { BrowserTab, css, open_tab, wait }
-import ../driving { bar, bottoms, drawn, row_names, select_row }
+import test_tabs { BrowserTab, css, open_tab, role, wait }
+import ../driving { bar, bottoms, drawn, pick, row_names, select_row }
 
 with test_tabs
 
@@ -92,4 +92,44 @@ test "text takes another style" {
   select_row(tab, 1)
   tab.type("Style", "Paragraph")
   expect tab.attribute(css(".preview-phone [data-block='1'] text"), "font-size") == "20"
+}
+
+test "a new unit keeps a length as it is on the timeline's screen" {
+  tab = open_tab("/")
+  tab.click(role(:tab, "Desktop"))
+  select_row(tab, 2)
+  tab.type("Hold for unit", "px")
+  expect tab.value("Hold for") == "360"
+}
+
+test "a pin keeps its edge when its distance changes" {
+  tab = open_tab("/")
+  select_row(tab, 2)
+  tab.type("Hold at", "The top of the screen")
+  tab.type("Hold for", "100")
+  expect bar(tab, 2, ".bar-pin") == "Pinned from 222 to 889 px"
+}
+
+test "typing in two fields is two steps of Undo" {
+  tab = open_tab("/")
+  select_row(tab, 2)
+  tab.type("Name", "Rocks")
+  tab.type("Hold for", "7")
+  tab.click("Undo")
+  expect tab.value("Name") == "Rocks" and tab.value("Hold for") == "40"
+}
+
+test "a space can have no height, and still takes a gap" {
+  tab = open_tab("/")
+  before = bottoms(tab)
+  pick(tab, "Add block", "Empty space")
+  tab.type("Height", "0")
+  expect growth(tab, before) == [56, 76, 112]
+}
+
+test "a block gets the effect that was asked for" {
+  tab = open_tab("/")
+  select_row(tab, 7)
+  tab.click("Add Wipe in")
+  expect tab.value("Effect name") == "Wipe in" and tab.value("Wiped") == "100"
 }

@@ -1,5 +1,6 @@
 import test_tabs { css, open_tab }
-import ../driving { drawn, ranges, row_names, select_row }
+import ../driving { drawn, open_story, ranges, row_names, select_row }
+import ../rules/fixtures { pinned_story }
 
 with test_tabs
 
@@ -58,4 +59,26 @@ test "the easing shapes a fade" {
   expect drawn(tab, "phone", 3, "opacity") == "0.75"
   tab.type("Easing", "Slow start")
   expect drawn(tab, "phone", 3, "opacity") == "0.25"
+}
+
+test "an end follows its distance or its event, and a range that fails is marked" {
+  tab = open_story(pinned_story())
+  select_row(tab, 9)
+  expect tab.texts(css(".ranges dt")) == ["Phone", "Tablet", "Desktop"]
+  expect tab.texts(css(".ranges .troubled dd")) == ["912 → 2,212"]
+  tab.type("Distance", "50")
+  expect ranges(tab) == ["912 → 962", "824 → 874", "824 → 874"]
+  tab.type("Start offset", "-200")
+  tab.click("At an event")
+  expect ranges(tab) == ["712 → 912", "624 → 824", "624 → 824"]
+}
+
+test "an anchor keeps its block and its offset when its event changes" {
+  tab = open_tab("/")
+  select_row(tab, 13)
+  tab.type("Start block", "Skerry Point")
+  tab.type("Start offset", "5")
+  tab.type("Start event", "Pin ends")
+  expect tab.value("Start block") == "2" and ranges(tab)[0].starts_with("324 →")
+  expect tab.texts(css(".sentence"))[0] == "5 px after “Skerry Point” is let go."
 }

@@ -1,5 +1,5 @@
 import test_tabs { css, open_tab }
-import ../driving { drawn, select_row }
+import ../driving { drawn, scrolls, select_row }
 
 with test_tabs
 
@@ -37,4 +37,24 @@ test "only an inner keyframe can be removed, and Redo can take the selected one 
   tab.click(css(chips, text: "100%"))
   tab.click("Redo")
   expect tab.value("Scale") == "130"
+}
+
+test "the sliders show a keyframe's pose, and moving one scrolls to that keyframe" {
+  tab = open_tab("/")
+  select_row(tab, 13)
+  expect tab.texts(css(".percent"))[..5] == ["0%", "0%", "8%", "100%", "0%"]
+  tab.type("Opacity", "10")
+
+  // The paragraph is at 872, and starts to fade as it comes onto a screen of 667.
+  expect scrolls(tab)[0] == 205 and drawn(tab, "phone", 3, "opacity") == "0.1"
+}
+
+test "a keyframe is offered at the playhead of the timeline's screen" {
+  tab = open_tab("/")
+  tab.press("3")
+  select_row(tab, 16)
+  tab.press_in("Desktop preview", "down")
+
+  // The effect is 1,476 pixels long there, so 40 more is nearly 3% of it.
+  expect tab.is_visible("Add at 53%")
 }

@@ -1,5 +1,6 @@
 import test_tabs { BrowserTab, becomes_true, css, open_tab, wait }
-import ../driving { comes_to_show_photo, drop_photo, positions, row_names }
+import ../driving { comes_to_show_photo, drop_photo, open_story, positions, row_names }
+import ../rules/fixtures { pinned_story }
 
 with test_tabs
 
@@ -44,4 +45,14 @@ test "an empty story can be played and exported, and Undo brings back the last o
   tab.press("escape")
   tab.click("Undo")
   expect row_names(tab) == before
+}
+
+test "an empty story keeps the screens' sizes, and the sample comes back with its own" {
+  tab = open_story(pinned_story())
+  tab.click("Story")
+  tab.click("Start an empty story")
+  expect tab.texts(css("figcaption .size"))[0] == "375 × 600"
+  tab.click("Story")
+  tab.click("Load the sample")
+  expect tab.texts(css("figcaption .size"))[0] == "375 × 667" and row_names(tab).size == 15
 }

@@ -42,3 +42,9 @@ test "a damaged story is reported" {
   tab.store(:local, "story", "\{\"blocks\":[{block},{block}]}")
   expect tab.has_text(css(".toast"), "couldn't be read")
 }
+
+test "new text has the style that was picked" {
+  tab = open_tab("/")
+  pick(tab, "Add block", "Quote")
+  expect tab.value("Style") == "quote"
+}
