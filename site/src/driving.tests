@@ -53,8 +53,7 @@ pub fn scrolls(tab: BrowserTab) -> List<Int> { of_each_preview(tab, "aria-valuen
 
 fn of_each_preview(tab: BrowserTab, attribute: Str) -> List<Int> {
   ["Phone", "Tablet", "Desktop"].map(
-    device => tab.attribute("{device} preview", attribute)?.to_int()
-      else panic("it's a number")
+    device => tab.attribute("{device} preview", attribute)?.to_int() else panic("it's a number")
   )
 }
 

@@ -27,6 +27,12 @@ pub fn Screens.of(self, device: Device) -> edit Screen {
   }
 }
 
+pub proof fn each_device_has_its_own_screen(all: Screens) {
+  claim all.of(:phone) == all.phone
+    and all.of(:tablet) == all.tablet
+    and all.of(:desktop) == all.desktop
+}
+
 // As in CSS, a vh is a hundredth of the screen's height.
 pub type Unit = px | vh
 

@@ -76,11 +76,9 @@ pub fn Slot.top_at(self, scroll: Int) -> Int {
 
 // A piece stands still while it's pinned. At all other times it moves with the page, so it never
 // jumps.
-pub proof fn moves_smoothly(slot: Slot, scroll: Int, next: Int) {
-  require next == scroll + 1
-
+pub proof fn moves_smoothly(slot: Slot, scroll: Int) {
   spec is_pinned = slot.pin_start <= scroll < slot.pin_start + slot.pin_distance
-  claim slot.top_at(scroll) - slot.top_at(next) == if is_pinned { 0 } else { 1 }
+  claim slot.edge_at(:top, scroll) - slot.edge_at(:top, scroll + 1) == if is_pinned { 0 } else { 1 }
 }
 
 // How far an edge is below the top of the screen: before the pin, during it and after it.
