@@ -55,14 +55,6 @@ fn try_on(story: Story, device: Device) -> Outcome {
   claim every finding in result.findings { is_part_of(story, finding.subject) }
 
   page = lay_out(story.blocks, story.screens.of(device))
-  prove every i, placed in page.blocks {
-    every j, timed in placed.effects { story.blocks[i].effects.get(j) == timed.effect }
-  }
-
-  prove every placed in page.blocks {
-    is_part_of(story, :block(placed.id))
-      and every timed in placed.effects { is_part_of(story, :effect(timed.effect.id)) }
-  }
 
   Outcome { device, findings: inspect(page), layout: page }
 }

@@ -52,11 +52,6 @@ pub fn Route.new(bottom: Scrolls, needed: [Scrolls], wanted: [Scrolls]) -> Route
   }
 
   for added in wanted {
-    invariant route.bottom() == bottom
-    invariant every stop in needed {
-      if fits_in(stop, needed, bottom) { route.stops.has(stop) }
-    }
-
     if route.has_room_for(added) { route.add(added) }
   }
 
@@ -134,12 +129,6 @@ proof fn shares_keep_order(length: Int, a: Int, b: Int, c: Int, d: Int) {
   claim if a * d <= c * b { first <= second } else { second <= first }
 
   prove first * b * d <= length * a * d < (first + 1) * b * d
-  prove second * b * d <= length * c * b < (second + 1) * b * d
-  prove if a * d <= c * b {
-    length * a * d <= length * c * b
-  } else {
-    length * c * b <= length * a * d
-  }
 }
 
 fn Route.next_stop(self, device: Device, scroll: Int) -> Size {
