@@ -1,3 +1,4 @@
+import json
 import ./findings { try_everywhere }
 import ./fixtures { fade, space }
 import ./screens { px }
@@ -42,4 +43,11 @@ test "no id is ever used twice" (steps: List<(Step, SmallId, SmallId)>) {
   ids = after(changes).ids()
   expect Set.of(ids).size == ids.size
   expect try_everywhere(after(changes)).size == 3
+}
+
+test "a story with the highest id is still read after a block is added" {
+  opened =
+    Story.read(json.encode(Story { blocks: [space(1_000_000_000, 5)] })) else panic("it opens")
+  changed = Change.add_block(:space(px(5)), none).applied_to(opened)
+  expect Story.read(json.encode(changed)) == changed
 }
