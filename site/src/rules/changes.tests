@@ -2,6 +2,7 @@ import json
 import ./findings { try_everywhere }
 import ./fixtures { fade, space }
 import ./screens { px }
+import ./story { max_id }
 
 const at_first_block = Anchor { event: :pin_ends, block: 1 }
 const follower = fade(7, at_first_block, :at(at_first_block))
@@ -31,15 +32,18 @@ test "an effect follows its own block once its anchor's has gone" {
 type Step = add | duplicate | move | remove | animate
 type SmallId = Int where 1 <= it <= 10
 
-test "no id is ever used twice" (steps: List<(Step, SmallId, SmallId)>) {
-  changes: List<Change> = steps.map(((step, id, other)) => match step {
+fn change_for(step: Step, id: Int, other: Int) -> Change {
+  match step {
     :add => :add_block(:space(px(5)), id)
     :duplicate => :duplicate_block(id)
     :move => :move_block(id, other)
     :remove => :remove_block(id)
     :animate => :add_effect(id, follower)
-  })
+  }
+}
 
+test "no id is ever used twice" (steps: List<(Step, SmallId, SmallId)>) {
+  changes = steps.map(((step, id, other)) => change_for(step, id, other))
   ids = after(changes).ids()
   expect Set.of(ids).size == ids.size
   expect try_everywhere(after(changes)).size == 3
@@ -50,4 +54,17 @@ test "a story with the highest id is still read after a block is added" {
     Story.read(json.encode(Story { blocks: [space(1_000_000_000, 5)] })) else panic("it opens")
   changed = Change.add_block(:space(px(5)), none).applied_to(opened)
   expect Story.read(json.encode(changed)) == changed
+}
+
+test "whatever is done to a story, it's read back as it was saved" (
+  steps: List<(Step, SmallId, SmallId)>,
+  spare_ids: SmallId?,
+) {
+  last_id = spare_ids.map(spare => max_id + 1 - spare) else 8
+  var edited = after([])
+  edited.blocks.push(space(last_id, 5))
+  for (step, id, other) in steps {
+    edited = change_for(step, id, other).applied_to(edited)
+    expect Story.read(json.encode(edited)) == edited
+  }
 }

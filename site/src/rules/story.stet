@@ -81,13 +81,13 @@ pub fn Story.ids(self) -> List<Int> {
 }
 
 pub fn Story.next_id(self) -> Int {
-  claim not @ids().has(result)
+  claim not @ids().has(result) and 0 < result <= max_id
 
   (@ids().max() else 0) + 1
 }
 
 // No real story comes near this, and it leaves room to count on from any id.
-const max_id = 1_000_000_000
+pub const max_id = 1_000_000_000
 
 // Reading JSON checks each part of a story by its type. This checks what no one part can.
 pub fn Story.has_sound_ids(self) -> Bool {
