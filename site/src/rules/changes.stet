@@ -25,9 +25,7 @@ pub fn Change.applied_to(self, take story: Story) -> Story {
     :remove_block(id) => remove_block(edit story, id)
     :set_content(id, content) => if edit story.block(id) is some(block) { block.content = content }
     :set_pin(id, pin) => if edit story.block(id) is some(block) { block.pin = pin }
-    :add_effect(id, effect) => if edit story.block(id) is some(block) {
-      block.effects.push(Effect { ..effect, id: new_id })
-    }
+    :add_effect(id, effect) => add_effect(edit story, id, effect)
     :set_effect(changed) => if edit story.effect(changed.id) is some(effect) { effect = changed }
     :remove_effect(id) => if edit story.owner(id) is some(block) {
       block.effects.retain(effect => effect.id != id)
@@ -48,9 +46,14 @@ fn insert_after(edit story: Story, id: Int?, take block: Block) {
 
 fn duplicate_block(edit story: Story, id: Int) {
   original = story.block(id) else return
-  var twin = Block { ..original, id: story.next_id() }
-  for i in 0..twin.effects.size { twin.effects[i].id = twin.id + 1 + i }
-  insert_after(edit story, id, twin)
+  twin = story.next_id()
+  insert_after(edit story, id, Block { ..original, id: twin, effects: [] })
+  for effect in original.effects { add_effect(edit story, twin, effect) }
+}
+
+fn add_effect(edit story: Story, block_id: Int, effect: Effect) {
+  id = story.next_id()
+  if edit story.block(block_id) is some(block) { block.effects.push(Effect { ..effect, id }) }
 }
 
 fn move_block(edit story: Story, id: Int, before: Int?) {

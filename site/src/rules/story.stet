@@ -83,10 +83,18 @@ pub fn Story.ids(self) -> List<Int> {
 pub fn Story.next_id(self) -> Int {
   claim not @ids().has(result) and 0 < result <= max_id
 
-  (@ids().max() else 0) + 1
+  used = @ids()
+  highest = used.max() else 0
+  if 0 <= highest < max_id { return highest + 1 }
+
+  for id in 1..=max_id {
+    if not used.has(id) { return id }
+  }
+
+  panic("no story has a billion parts")
 }
 
-// No real story comes near this, and it leaves room to count on from any id.
+// Only a file that was edited by hand comes near this.
 pub const max_id = 1_000_000_000
 
 // Reading JSON checks each part of a story by its type. This checks what no one part can.
