@@ -68,3 +68,12 @@ test "whatever is done to a story, it's read back as it was saved" (
     expect Story.read(json.encode(edited)) == edited
   }
 }
+
+test "an anchor whose block is missing from a file doesn't latch on to a new block" {
+  lost = fade(2, Anchor { event: :top_reaches, block: 3 }, :after(px(500)))
+  file = json.encode(Story { blocks: [Block { ..space(1, 2000), effects: [lost] }] })
+  opened = Story.read(file) else panic("it opens")
+  changed = Change.add_block(:space(px(5)), none).applied_to(opened)
+  expect try_everywhere(changed)[0].layout.effect(2)?.range
+    == try_everywhere(opened)[0].layout.effect(2)?.range
+}
