@@ -77,3 +77,28 @@ test "an anchor whose block is missing from a file doesn't latch on to a new blo
   expect try_everywhere(changed)[0].layout.effect(2)?.range
     == try_everywhere(opened)[0].layout.effect(2)?.range
 }
+
+test "once a story is read, its anchors only ever name its blocks" (
+  start: SmallId,
+  end: SmallId,
+  steps: List<(Step, SmallId, SmallId)>,
+) {
+  anchored =
+    fade(7, Anchor { ..at_first_block, block: start }, :at(Anchor { ..at_first_block, block: end }))
+  var edited = Story.read(json.encode(after([:set_effect(anchored)]))) else panic("it opens")
+  expect named_blocks(edited) == [Int(start), end].filter(id => id <= 3)
+  for (step, id, other) in steps {
+    edited = change_for(step, id, other).applied_to(edited)
+    expect named_blocks(edited).all(named => edited.block(named) is not none)
+  }
+}
+
+fn named_blocks(story: Story) -> List<Int> {
+  var named = List<Int>()
+  for effect in story.blocks.flat_map(block => block.effects) {
+    if effect.start.block is some(id) { named.push(id) }
+    if effect.end is :at(anchor) and anchor.block is some(id) { named.push(id) }
+  }
+
+  named
+}
