@@ -1,6 +1,6 @@
 // Everything that a designer can do to a story.
 import ./screens { Device, Screen }
-import ./story { Anchor, Block, Content, Effect, Pin, Story }
+import ./story { Block, Content, Effect, Pin, Story }
 
 pub type Change =
   | add_block(content: Content, after: Int?)  // With none, it goes last.
@@ -22,7 +22,7 @@ pub fn Change.applied_to(self, take story: Story) -> Story {
     :add_block(content, after) => insert_after(edit story, after, Block { id: new_id, content })
     :duplicate_block(id) => duplicate_block(edit story, id)
     :move_block(id, before) => move_block(edit story, id, before)
-    :remove_block(id) => remove_block(edit story, id)
+    :remove_block(id) => story.blocks.retain(block => block.id != id)
     :set_content(id, content) => if edit story.block(id) is some(block) { block.content = content }
     :set_pin(id, pin) => if edit story.block(id) is some(block) { block.pin = pin }
     :add_effect(id, effect) => add_effect(edit story, id, effect)
@@ -31,9 +31,10 @@ pub fn Change.applied_to(self, take story: Story) -> Story {
       block.effects.retain(effect => effect.id != id)
     }
     :set_screen(device, screen) => story.screens.of(device) = screen
-    :open(other) => return other
+    :open(other) => story = other
   }
 
+  story.release_lost_anchors()
   story
 }
 
@@ -59,20 +60,4 @@ fn add_effect(edit story: Story, block_id: Int, effect: Effect) {
 fn move_block(edit story: Story, id: Int, before: Int?) {
   block = story.blocks.remove(index_of(story, id) else return)
   story.blocks.insert(index_of(story, before) else story.blocks.size, block)
-}
-
-// Effects that were anchored to the block follow their own from then on. Otherwise they'd latch on
-// to the next block that's given its id.
-fn remove_block(edit story: Story, id: Int) {
-  story.blocks.retain(block => block.id != id)
-  for edit block in story.blocks {
-    for edit effect in block.effects {
-      release(edit effect.start, id)
-      if edit effect.end is :at(anchor) { release(edit anchor, id) }
-    }
-  }
-}
-
-fn release(edit anchor: Anchor, removed: Int) {
-  if anchor.block == removed { anchor.block = none }
 }

@@ -2,7 +2,7 @@ import json
 import ./findings { try_everywhere }
 import ./fixtures { fade, space }
 import ./screens { px }
-import ./story { max_id }
+import ./story { Anchor, max_id }
 
 const at_first_block = Anchor { event: :pin_ends, block: 1 }
 const follower = fade(7, at_first_block, :at(at_first_block))

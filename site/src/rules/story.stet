@@ -104,8 +104,25 @@ pub fn Story.has_sound_ids(self) -> Bool {
 }
 
 pub fn Story.read(text: Str) -> Story? {
-  found = try json.try_decode<Story>(text)
+  var found = try json.try_decode<Story>(text)
+  found.release_lost_anchors()
   if found.has_sound_ids() { found } else { none }
+}
+
+// An effect that's anchored to a missing block follows its own from now on. Otherwise it would
+// latch on to the next block that's given that id.
+pub fn Story.release_lost_anchors(edit self) {
+  present = @blocks.map(block => block.id)
+  for edit block in @blocks {
+    for edit effect in block.effects {
+      release_if_lost(edit effect.start, present)
+      if edit effect.end is :at(anchor) { release_if_lost(edit anchor, present) }
+    }
+  }
+}
+
+fn release_if_lost(edit anchor: Anchor, present: [Int]) {
+  if anchor.block is some(id) and not present.has(id) { anchor.block = none }
 }
 
 const title_letters = 32
