@@ -1,14 +1,14 @@
 // What the page tests share.
 import codec
 import json
-import test_tabs { BrowserTab, becomes_true, css, open_blank_tab, role }
+import test_tabs { BrowserTab, becomes_true, css, open_tab, role }
 import ./rules/screens { Screen }
 import ./rules/story { Story }
 
 pub fn open_story(saved: Story) -> BrowserTab {
-  tab = open_blank_tab()
-  tab.store(:local, "story", json.encode(saved))
-  tab.visit("/")
+  tab = open_tab("/")
+  tab.store(:unsent, "story", json.encode(saved))
+  tab.reload()
   tab
 }
 

@@ -16,9 +16,14 @@ var burst: Burst? = none
 pub var selection: Subject? = none
 var chosen_keyframe: Size = 0
 
+// Earlier versions kept the story here. It's only read, and stands in until the first change.
+live inherited = storage.slot("story", sample.lighthouse(), from_text: Story.read)
+
+// This area outlasts a crash of the browser.
 live saved = storage.slot(
   "story",
-  sample.lighthouse(),
+  @inherited.value,
+  area: :unsent,
   from_text: Story.read,
   on.outside_change: forget_history(),
 )
@@ -30,7 +35,7 @@ pub live settled = @saved.value
 pub live current = if @draft is some(change) { change.applied_to(@settled) } else { @settled }
 pub live outcomes = try_everywhere(@current)
 pub live problem_count = @outcomes.sum(outcome => outcome.findings.size)
-pub live is_unreadable = @saved.is_unreadable
+pub live is_unreadable = @saved.is_unreadable or (@saved.found is none and @inherited.is_unreadable)
 pub live can_undo = @history.can_undo()
 pub live can_redo = @history.can_redo()
 

@@ -1,11 +1,25 @@
-import test_tabs { open_tab }
-import ../driving { pick }
+import json
+import test_tabs { open_blank_tab, open_tab }
+import ../driving { pick, row_names }
+import ../rules/fixtures { space }
 
 with test_tabs
+
+const one_space = Story { blocks: [space(1, 5)] }
 
 // A test can't kill the browser, but only this area outlasts that.
 test "the story is kept where a crash can't take it" {
   tab = open_tab("/")
   pick(tab, "Add block", "Heading")
   expect tab.stored(:unsent, "story")?.contains("A new heading") == true
+}
+
+test "a story that an earlier version kept is carried on" {
+  tab = open_blank_tab()
+  tab.store(:local, "story", json.encode(one_space))
+  tab.visit("/")
+  expect row_names(tab) == ["Space"]
+  pick(tab, "Add block", "Heading")
+  tab.reload()
+  expect row_names(tab) == ["Space", "A new heading"]
 }

@@ -1,4 +1,4 @@
-import test_tabs { css, open_blank_tab, open_tab }
+import test_tabs { TabStorageArea, css, open_tab }
 import ../driving { pick, row_names, select_row }
 
 with test_tabs
@@ -35,11 +35,12 @@ test "two tabs keep each other's work" {
 
 test "a damaged story is reported" {
   block = `{"id":1,"content":{"space":{"amount":5}}}`
-  tab = open_blank_tab()
-  tab.store(:local, "story", "\{\"blocks\":[{block}]}")
-  tab.visit("/")
+  area = each(TabStorageArea.unsent, TabStorageArea.local)
+  tab = open_tab("/")
+  tab.store(area, "story", "\{\"blocks\":[{block}]}")
+  tab.reload()
   expect row_names(tab) == ["Space"]
-  tab.store(:local, "story", "\{\"blocks\":[{block},{block}]}")
+  tab.store(area, "story", "\{\"blocks\":[{block},{block}]}")
   expect tab.has_text(css(".toast"), "couldn't be read")
 }
 
