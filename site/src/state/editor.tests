@@ -23,3 +23,21 @@ test "a story that an earlier version kept is carried on" {
   tab.reload()
   expect row_names(tab) == ["Space", "A new heading"]
 }
+
+// A tab that's frozen in the background doesn't hear what other tabs save.
+test "a tab that missed another's save doesn't erase it" {
+  tab = open_tab("/")
+  pick(tab, "Add block", "Quote")
+  tab.store(:unsent, "story", json.encode(one_space), is_heard: false)
+  if each(true, false) {
+    pick(tab, "Add block", "Heading")
+    expect row_names(tab) == ["Space", "A new heading"]
+  } else {
+    tab.click("Undo")
+    expect row_names(tab) == ["Space"]
+  }
+
+  for _ in 0..2 { tab.press("ctrl+z") }
+  tab.reload()
+  expect row_names(tab) == ["Space"]
+}
