@@ -68,14 +68,15 @@ pub fn select(subject: Subject?, keyframe: Size = 0) {
 // A field or a slider names itself as the `control`, since it makes many changes in a row.
 pub fn make(change: Change, control: Str = "") {
   @draft = none
-  changed = change.applied_to(@saved.value)
-  if changed == @saved.value { return }
+  shown = copy @saved.value
+  before = @saved.change(newest => replace(edit newest, change.applied_to(newest)))
+  if before != shown { forget_history() }
+  if before == @saved.value { return }
 
   now = Clock.now()
   is_same_step = @burst is some(burst) and burst.control == control and now < burst.until
-  if not is_same_step { @history.record(@saved.value) }
+  if not is_same_step { @history.record(before) }
   @burst = if control.is_empty() { none } else { Burst { control, until: now + burst_gap } }
-  @saved.set(changed)
 }
 
 pub fn begin_draft(change: Change) { @draft = change }
@@ -115,7 +116,9 @@ pub fn step_forward() {
 fn restore(restored: Story) {
   @draft = none
   @burst = none
-  @saved.set(restored)
+  shown = copy @saved.value
+  @saved.change(newest => if newest == shown { newest = restored })
+  if @saved.value != restored { forget_history() }
 }
 
 // Once another tab has saved, Undo here would erase its work.
