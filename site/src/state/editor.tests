@@ -41,3 +41,15 @@ test "a tab that missed another's save doesn't erase it" {
   tab.reload()
   expect row_names(tab) == ["Space"]
 }
+
+test "the browser asks before closing on changes that couldn't be saved" {
+  tab = open_tab("/")
+  tab.set_storage_full(true)
+  pick(tab, "Add block", "Heading")
+  is_still_full = each(true, false)
+  tab.set_storage_full(is_still_full)
+  pick(tab, "Add block", "Quote")
+  tab.reload()
+  expect tab.browser_messages().has("Leave site?") == is_still_full
+  expect row_names(tab).has("A new heading") == not is_still_full
+}
