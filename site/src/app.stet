@@ -1,3 +1,4 @@
+import router
 import extra/panes { Pane, Panes }
 import widgets/toasts
 import widgets/tooltips
@@ -22,6 +23,12 @@ task warn_of_damage {
     kind: :error,
     duration: 0s,
   )
+}
+
+task guard_unsaved_work {
+  run while editor.is_unsaved
+
+  await router.ask_before_leaving("Your latest changes couldn't be saved. Leave anyway?")
 }
 
 view Page() {

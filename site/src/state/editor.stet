@@ -36,6 +36,7 @@ pub live current = if @draft is some(change) { change.applied_to(@settled) } els
 pub live outcomes = try_everywhere(@current)
 pub live problem_count = @outcomes.sum(outcome => outcome.findings.size)
 pub live is_unreadable = @saved.is_unreadable or (@saved.found is none and @inherited.is_unreadable)
+pub live is_unsaved = @saved.has_failed
 pub live can_undo = @history.can_undo()
 pub live can_redo = @history.can_redo()
 
