@@ -1,6 +1,7 @@
 import test_tabs { BrowserTab, becomes_true, css, open_tab, wait }
 import ../driving { comes_to_show_photo, drop_photo, open_story, positions, row_names }
 import ../rules/fixtures { pinned_story }
+import ../rules/story { Block, Picture }
 
 with test_tabs
 
@@ -55,4 +56,28 @@ test "an empty story keeps the screens' sizes, and the sample comes back with it
   tab.click("Story")
   tab.click("Load the sample")
   expect tab.texts(css("figcaption .size"))[0] == "375 × 667" and row_names(tab).size == 15
+}
+
+test "saving says how many photos the file is missing" {
+  set_time_limit(120s)
+  missing = each(0, 1, 2)
+  var shown = sample.lighthouse()
+  for i in 0..missing {
+    shown.blocks.push(Block {
+      id: 20 + i,
+      content: :picture(Picture { name: "", source: :photo("gone {i}") }),
+    })
+  }
+
+  tab = open_story(shown)
+  drop_photo(tab)
+  expect comes_to_show_photo(tab)
+  tab.click("Story")
+  tab.click("Save to a file")
+  expect tab.downloads()[0].text().contains("data:image/")
+  if missing == 0 {
+    expect tab.count(css(".toast")) == 0
+  } else {
+    expect tab.texts(css(".toast")).any(words => words.contains("without {missing} of its photos"))
+  }
 }
