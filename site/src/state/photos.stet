@@ -40,16 +40,16 @@ fn shrunk(bitmap: ImageBitmap) -> Text {
   "data:{blob.type};base64,{codec.base64((await blob.array_buffer()).list())}"
 }
 
-// The photos that a story shows, by their keys.
-pub fn used_in(story: Story) -> Map<Text, Text> {
-  var used = Map<Text, Text>()
+// The photos that a story shows, by their keys, and the keys of those that aren't here.
+pub fn used_in(story: Story) -> (Map<Text, Text>, Set<Text>) {
+  var used = Map<Text, Text>(), missing = Set<Text>()
   for block in story.blocks {
     if block.content is :picture(picture) and picture.source is :photo(key) {
-      used[key] = @stored.all.get(key) else continue
+      if @stored.all.get(key) is some(photo) { used[key] = photo } else { missing.add(key) }
     }
   }
 
-  used
+  (used, missing)
 }
 
 pub fn add_missing(photos: Map<Text, Text>) {

@@ -11,8 +11,16 @@ data StoryFile { story: Story, photos: Map<Text, Text> = Map() }
 StoryFile is Json { is_saved = true }
 
 pub fn save() {
-  contents = StoryFile { story: editor.current, photos: photos.used_in(editor.current) }
+  (used, missing) = photos.used_in(editor.current)
+  contents = StoryFile { story: editor.current, photos: used }
   Files.download(File([json.encode(contents)], "story.json"))
+  if missing.size > 0 {
+    toasts.show(
+      "The story was saved without {missing.size} of its photos, which this browser hasn't loaded.",
+      kind: :error,
+      duration: 0s,
+    )
+  }
 }
 
 pub action open(file: File) {
