@@ -136,3 +136,15 @@ test "if two pins come in different orders on two screens, the upper one is shar
   expect starts[0][1] < starts[0][2] and starts[1][1] > starts[1][2]
   expect_pinned_together(blocks, 1)
 }
+
+test "scrolling down on a page that's too short to scroll leaves the others where they are" {
+  outcomes = try_everywhere(Story { blocks: [space(1, 750)] })
+  before = Playhead { device: :phone, scroll: 100 }
+  expect scrolls(before.moved(outcomes, :tablet, 40), outcomes) == [100, 0, 37]
+}
+
+test "a sideways swipe on a preview that's waiting moves nothing" {
+  outcomes = try_everywhere(Story { blocks: opens_pinned })
+  before = Playhead { device: :phone, scroll: 78 }
+  expect scrolls(before.moved(outcomes, :tablet, 0), outcomes) == [78, 0, 74]
+}

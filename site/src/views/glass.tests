@@ -1,6 +1,7 @@
 import test_tabs { BrowserTab, css, open_tab }
 import ../driving { is_near, open_story, scrolls, select_row }
-import ../rules/fixtures { pinned_story }
+import ../rules/fixtures { pinned_story, space }
+import ../rules/story { Story }
 
 with test_tabs
 
@@ -69,4 +70,13 @@ test "each key scrolls by its own distance" {
     tab.press_in("Phone preview", name)
     expect phone_scroll(tab) == scroll
   }
+}
+
+test "dragging a page that's too short to scroll leaves the others where they are" {
+  tab = open_story(Story { blocks: [space(1, 750)] })
+  tab.press_in("Phone preview", "end")
+  tab.finger_down("Tablet preview", 50.0, 150.0)
+  tab.finger_move("Tablet preview", 50.0, 100.0)
+  tab.finger_up()
+  expect scrolls(tab) == [195, 0, 74]
 }
