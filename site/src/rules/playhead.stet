@@ -37,6 +37,34 @@ pub fn Playhead.moved(self, outcomes: [Outcome], device: Device, distance: Int) 
   Playhead.at(outcomes[Int(device)], @scroll_on(outcomes, device) + distance)
 }
 
+// A preview moves by the distance that it's scrolled, as far as its page goes, and no other preview
+// moves the opposite way.
+pub proof fn previews_go_the_way_asked(
+  outcomes: [Outcome],
+  from: Playhead,
+  device: Device,
+  distance: Int,
+) {
+  require outcomes.map(outcome => outcome.device) == Device.all
+
+  claim if from.moved(outcomes, device, distance) returns to {
+    if from.scrolls(outcomes) returns before {
+      if to.scrolls(outcomes) returns after {
+        after.on(device)
+            == max(0, min(before.on(device) + distance, outcomes[Int(device)].layout.max_scroll))
+          and (distance < 0 or before.is_up_to(after))
+          and (distance > 0 or after.is_up_to(before))
+      }
+    }
+  }
+
+  if from.moved(outcomes, device, distance) returns to {
+    if route_through(outcomes) returns way {
+      stays_in_step(way, from.device, from.scroll, to.device, to.scroll)
+    }
+  }
+}
+
 // Take any two playheads, and scroll a preview any distance from each, up or down. If it ends at
 // the same position both times, the playheads are the same, and so is all that's drawn from them.
 pub proof fn direction_makes_no_difference(
