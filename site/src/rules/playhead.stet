@@ -34,6 +34,9 @@ pub fn Playhead.scroll_on(self, outcomes: [Outcome], device: Device) -> Int {
 }
 
 pub fn Playhead.moved(self, outcomes: [Outcome], device: Device, distance: Int) -> Playhead {
+  // Taking over here would pull the others back, with nothing having been scrolled.
+  if distance == 0 or outcomes[Int(device)].layout.max_scroll == 0 { return self }
+
   Playhead.at(outcomes[Int(device)], @scroll_on(outcomes, device) + distance)
 }
 
@@ -74,6 +77,7 @@ pub proof fn direction_makes_no_difference(
   second: (Playhead, Int),
 ) {
   require outcomes.map(outcome => outcome.device) == Device.all
+  require first.1 != 0 and second.1 != 0 and outcomes[Int(device)].layout.max_scroll > 0
 
   claim if first.0.moved(outcomes, device, first.1) returns one {
     if second.0.moved(outcomes, device, second.1) returns other {

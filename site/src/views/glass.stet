@@ -24,7 +24,8 @@ pub view Glass(outcome: Outcome, scroll: Int) {
     if held.pointer != event.id { return }
     if not held.has_moved and (held.y - event.y).abs() < click_slack { return }
     @grip = Grip { ..held, has_moved: true }
-    transport.seek(outcome.device, held.scroll + in_page_pixels(held.y - event.y, event))
+    goal = held.scroll + in_page_pixels(held.y - event.y, event)
+    transport.scroll_by(outcome.device, goal - transport.scroll_on(outcome.device))
   }
 
   fn let_go(event: PointerEvent) {
