@@ -24,3 +24,10 @@ test "an inner keyframe moves by its share of the range" {
   expect dragged(before, :keyframe(1), 50, small).track.keyframes.map(it => it.at)
     == [0, 45, 70, 100]
 }
+
+test "an end that's anchored before its start moves from where it's drawn" {
+  start = Anchor { event: :page_top, offset: px(500) }
+  before = timed(fade(9, start, :at(Anchor { event: :page_top })))
+  expect before.range == Range { start: 500, end: 500 }
+  expect timed(dragged(before, :keyframe(1), 200, small)).range == Range { start: 500, end: 700 }
+}
