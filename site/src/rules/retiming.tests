@@ -1,8 +1,10 @@
 import ./anchors { Range }
+import ./changes { Change }
 import ./fixtures { fade, small, space }
 import ./layout { lay_out }
 import ./presets { Preset }
 import ./screens { px, vh }
+import ./sketches { Sketch, story_of }
 import ./story { Anchor, Block, Ending }
 
 fn timed(effect: Effect) -> Timed {
@@ -30,4 +32,26 @@ test "an end that's anchored before its start moves from where it's drawn" {
   before = timed(fade(9, start, :at(Anchor { event: :page_top })))
   expect before.range == Range { start: 500, end: 500 }
   expect timed(dragged(before, :keyframe(1), 200, small)).range == Range { start: 500, end: 700 }
+}
+
+test "an effect's ends are drawn where they're dragged to" (sketch: Sketch, distance: i8) {
+  story = story_of(sketch)
+  screen = story.screens.phone
+  for before in lay_out(story.blocks, screen).blocks.flat_map(placed => placed.effects) {
+    (start, end) = (before.range.start, before.range.end)
+    last = before.effect.track.keyframes.size - 1
+    for (handle, wanted_start, wanted_end) in [
+      (Handle.bar, start + distance, end + distance),
+      (Handle.keyframe(0), min(start + distance, end), end),
+      (Handle.keyframe(last), start, max(end + distance, start)),
+    ] {
+      changed = Change.set_effect(dragged(before, handle, distance, screen)).applied_to(story)
+      range =
+        lay_out(changed.blocks, screen).effect(before.effect.id)?.range else panic("it's there")
+
+      // A sketch's offsets are in pixels, but its distances go to the nearest vh.
+      slack = if before.effect.end is :after(_) { screen.height / 200 + 1 } else { 0 }
+      expect range.start == wanted_start and (range.end - wanted_end).abs() <= slack
+    }
+  }
 }
