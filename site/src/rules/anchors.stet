@@ -70,6 +70,12 @@ pub fn Ground.range_of(self, effect: Effect, own: Slot) -> Range {
   Range { start, end: max(start, end) }
 }
 
+// How far the end's anchor falls before the start, or 0 if they're in order.
+pub fn Ground.shortfall_of(self, effect: Effect, own: Slot) -> Pixels {
+  :at(anchor) = effect.end else return 0
+  max(@scroll_at(effect.start, own) - @scroll_at(anchor, own), 0)
+}
+
 fn Ground.scroll_at(self, anchor: Anchor, own: Slot) -> Int {
   claim @happens_at(anchor, own, result)
 

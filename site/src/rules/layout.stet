@@ -11,7 +11,8 @@ pub data Layout { screen: Screen, blocks: List<Placed>, height: Int, max_scroll:
 
 pub data Placed { key id: Int, content: Content, extent: Extent, slot: Slot, effects: List<Timed> }
 
-pub data Timed { effect: Effect, range: Range }
+// `shortfall` is how far the range's end was moved on, so as not to come before its start.
+pub data Timed { effect: Effect, range: Range, shortfall: Pixels = 0 }
 
 spec fn pinned_distance(block: Block, screen: Screen) -> Int {
   if block.pin is some(pin) { pin.distance.pixels(screen) } else { 0 }
@@ -124,7 +125,7 @@ fn place(block: Block, slot: Slot, ground: Ground) -> Placed {
     content: block.content,
     extent: measure(block.content, ground.screen),
     slot,
-    effects: block.effects.map(effect => Timed { effect, range: ground.range_of(effect, slot) }),
+    effects: block.effects.map(effect => Timed { effect, range: ground.range_of(effect, slot), shortfall: ground.shortfall_of(effect, slot) }),
   }
 }
 

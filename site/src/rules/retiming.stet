@@ -9,18 +9,21 @@ pub type Handle = bar | keyframe(index: Size)
 pub fn dragged(timed: Timed, handle: Handle, distance: Int, screen: Screen) -> Effect {
   length = timed.range.length()
   match handle {
-    :bar => with_ends_moved(timed.effect, distance, distance, screen)
-    :keyframe(0) => with_ends_moved(timed.effect, min(distance, length), 0, screen)
+    :bar => with_ends_moved(timed, distance, distance, screen)
+    :keyframe(0) => with_ends_moved(timed, min(distance, length), 0, screen)
     :keyframe(index) if timed.effect.track.is_inner(index) =>
       with_keyframe_moved(timed.effect, index, 100 * distance / max(length, 1))
-    :keyframe(_) => with_ends_moved(timed.effect, 0, max(distance, -length), screen)
+    :keyframe(_) => with_ends_moved(timed, 0, max(distance, -length), screen)
   }
 }
 
-fn with_ends_moved(take effect: Effect, start_by: Int, end_by: Int, screen: Screen) -> Effect {
+fn with_ends_moved(timed: Timed, start_by: Int, end_by: Int, screen: Screen) -> Effect {
+  // For the range to grow, its end's anchor first has to come to where that end is drawn.
+  catch_up = if end_by > start_by { timed.shortfall } else { 0 }
+  var effect = timed.effect
   effect.start.offset = longer(effect.start.offset, start_by, screen)
   match edit effect.end {
-    :at(anchor) => anchor.offset = longer(anchor.offset, end_by, screen)
+    :at(anchor) => anchor.offset = longer(anchor.offset, catch_up + end_by, screen)
     :after(distance) => distance = at_least_zero(longer(distance, end_by - start_by, screen))
   }
 
