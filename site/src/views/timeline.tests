@@ -122,3 +122,13 @@ test "playing covers 0.45 of the chosen screen in a second" {
   // A frame may be missed at each end, and each is under 8 pixels.
   expect 434 <= scrolls(tab)[2] <= 450
 }
+
+test "the keyboard can read where a block is on screen, fully visible and pinned" {
+  tab = open_tab("/")
+  tab.press_in(css("#row-2 .name"), "enter")
+  for kind in ["passage", "visible", "pin"] {
+    tab.press("tab")
+    wait(1s)
+    expect tab.texts(role(:tooltip)) == [bar(tab, 2, ".bar-{kind}")]
+  }
+}
