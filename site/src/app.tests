@@ -1,5 +1,6 @@
 import test_tabs { BrowserTab, css, open_tab }
 import ./driving { drawn, positions, select_row }
+import ./rules/sample
 
 with test_tabs
 
@@ -63,4 +64,13 @@ test "the browser draws a line as wide as the rules measured it" {
 test "nothing that's done at random breaks the page" {
   set_time_limit(120s)
   open_tab("/").run_random_steps(60)
+}
+
+test "whatever has a tooltip can take the focus, at least once its row is picked" {
+  tab = open_tab("/")
+  mouse_only = "[data-tip]:not(button, label:has(input), [tabindex='0'])"
+  for id in sample.lighthouse().ids() {
+    select_row(tab, id)
+    expect tab.count(css(mouse_only)) == tab.count(css(".track:not(.selected) {mouse_only}"))
+  }
 }
