@@ -66,16 +66,19 @@ view BlockBars(placed: Placed, page: Layout, axis: Axis) {
   live on_screen = passage(page, placed)
   live spans = visible_spans(page, placed)
 
-  <Stretch bar={:passage} start={@on_screen.start} end={@on_screen.end} axis={axis}/>
+  // Tab stops at the selected block's bars to show their tooltips, and skips all the others'.
+  live tab_stop: Int? = if editor.selection == Subject.block(placed.id) { 0 } else { none }
+
+  <Stretch bar={:passage} start={@on_screen.start} end={@on_screen.end} axis={axis} tabindex={@tab_stop}/>
   for i, span in @spans key i {
-    <Stretch bar={:visible} start={span.start} end={span.end} axis={axis}/>
+    <Stretch bar={:visible} start={span.start} end={span.end} axis={axis} tabindex={@tab_stop}/>
   }
   if placed.slot.pin_distance > 0 {
-    <Stretch bar={:pin} start={placed.slot.pin_start} end={placed.slot.pin_end()} axis={axis}/>
+    <Stretch bar={:pin} start={placed.slot.pin_start} end={placed.slot.pin_end()} axis={axis} tabindex={@tab_stop}/>
   }
 }
 
-view Stretch(bar: Bar, start: Int, end: Int, axis: Axis) {
+view Stretch(bar: Bar, start: Int, end: Int, axis: Axis, ...div) {
   live description = "{bar.label} from {span_text(start, end)}"
 
   <div
@@ -85,5 +88,6 @@ view Stretch(bar: Bar, start: Int, end: Int, axis: Axis) {
     data-tip={@description}
     style.left="{place_on(axis, start)}%"
     style.width="{ratio(100 * (end - start), axis.length())}%"
+    ...
   ></div>
 }
