@@ -69,6 +69,8 @@ function differences(preview, played) {
 
   for (const [i, { scroll, looks }] of preview.frames.entries()) {
     for (const [j, { id, left, top }] of preview.boxes.entries()) {
+      if (played.frames[i][j].isCropped) faults.push(`at ${scroll}, block ${id}'s letters are cut`)
+
       // A browser turns scroll-driven animations off on a page that can't scroll.
       const look = preview.bottom > 0 ? looks[j] : { left, top, scale: 1, opacity: 1, cover: 0 }
       for (const [field, tolerance] of Object.entries(tolerances)) {
@@ -155,7 +157,10 @@ async function watchPreview(device) {
 async function play(css, { boxes, frames }) {
   const markup = boxes.map(({ id, isPinned, left, width, height }) => {
     const style = `margin-left: ${left}px; width: ${width}px; height: ${height}px`
-    const box = `<div class="block-${id}" style="${style}"></div>`
+
+    // This stands for a heading's accents and tails, which stick out of its lines.
+    const ink = `<div style="position: relative; top: -10px; height: ${height + 20}px"></div>`
+    const box = `<div class="block-${id}" style="${style}">${ink}</div>`
     return isPinned ? `<div class="block-${id}-pin">${box}</div>` : box
   })
 
@@ -178,7 +183,12 @@ async function play(css, { boxes, frames }) {
       const [rect, style] = [block.getBoundingClientRect(), getComputedStyle(block)]
       const opacities = Array.from(style.filter.matchAll(/opacity\((.*?)\)/g), it => Number(it[1]))
       const wiped = Number(style.clipPath.match(/^inset\(0px (\S+)% 0px 0px\)$/)?.[1] ?? 0)
+      const ink = block.firstChild.getBoundingClientRect()
+      const [x, tips] = [ink.left + 2, [ink.top + 2, ink.bottom - 2]]
+      const isOnScreen = y => 0 < x && x < innerWidth - 1 && 0 < y && y < innerHeight - 1
+      const isDrawn = y => document.elementsFromPoint(x, y).includes(block.firstChild)
       return {
+        isCropped: wiped < 90 && !tips.filter(isOnScreen).every(isDrawn),
         left: rect.left,
         top: rect.top,
         scale: rect.width / width,
