@@ -182,7 +182,7 @@ async function play(css, { boxes, frames }) {
       const block = document.querySelector(`.block-${id}`)
       const [rect, style] = [block.getBoundingClientRect(), getComputedStyle(block)]
       const opacities = Array.from(style.filter.matchAll(/opacity\((.*?)\)/g), it => Number(it[1]))
-      const wiped = Number(style.clipPath.match(/^inset\(0px (\S+)% 0px 0px\)$/)?.[1] ?? 0)
+      const wiped = Number(style.clipPath.match(/^inset\(\S+ (\S+)% \S+ 0px\)$/)?.[1] ?? 0)
       const ink = block.firstChild.getBoundingClientRect()
       const [x, tips] = [ink.left + 2, [ink.top + 2, ink.bottom - 2]]
       const isOnScreen = y => 0 < x && x < innerWidth - 1 && 0 < y && y < innerHeight - 1

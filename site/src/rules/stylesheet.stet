@@ -77,11 +77,12 @@ fn section_for(outcome: Outcome, all: [Outcome]) -> Section {
 }
 
 // Adding animations up is what makes several effects combine as `Look.combined` has them do. It's
-// also why opacity is a filter, since filters multiply where opacities would add.
+// also why opacity is a filter, since filters multiply where opacities would add. Wipes are added
+// to a clip that leaves room above and below, for the parts of letters that stick out of a line.
 fn animation_rule(block: Block) -> Text {
   animations = block.effects.map(effect => "effect-{effect.id} {curve(effect.easing)} both")
   comment(block.content.title()) + rule(".block-{block.id}", [
-    "clip-path: inset(0);",
+    "clip-path: inset(-50vh 0);",
     "animation: {animations.join(", ")};",
     "animation-composition: add;",
     "animation-timeline: scroll(root);",
