@@ -1,7 +1,7 @@
 import test_tabs { css, open_tab }
 import ../driving { expect_box, open_story }
 import ../rules/screens { Screens }
-import ../rules/story { Block, Picture, Story }
+import ../rules/story { Block, Picture, Story, Words }
 
 with test_tabs
 
@@ -22,4 +22,11 @@ test "a picture fills its slot, and so does a photo that's missing" {
   tab = open_story(Story { blocks: [picture] })
   expect_box(tab, "phone", Screens {}.phone, "[data-block] > *", [24, 56, 327, 183])
   expect_box(tab, "desktop", Screens {}.desktop, "[data-block] > *", [200, 112, 1040, 585])
+}
+
+test "Russian capitals stay on a phone's screen" {
+  quote = Words { text: "ШУМЯЩИМ ЮЖНЫМ", style: :quote }
+  tab = open_story(Story { blocks: [Block { id: 1, content: :words(quote) }] })
+  expect tab.bounding_box(css(".glass-phone [data-block]")).width
+    < tab.bounding_box("Phone preview").width
 }
