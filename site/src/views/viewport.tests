@@ -1,5 +1,5 @@
 import test_tabs { css, open_tab }
-import ../driving { expect_box, open_story }
+import ../driving { expect_box, is_near, open_story }
 import ../rules/screens { Screens }
 import ../rules/story { Block, Picture, Story, Words }
 
@@ -29,4 +29,24 @@ test "Russian capitals stay on a phone's screen" {
   tab = open_story(Story { blocks: [Block { id: 1, content: :words(quote) }] })
   expect tab.bounding_box(css(".glass-phone [data-block]")).width
     < tab.bounding_box("Phone preview").width
+}
+
+const alphabets: List<Text> = [
+  "ABCDEFGHIJKLMNOPQRSTUVWXYZ", "abcdefghijklmnopqrstuvwxyz", "ÀÂÄÅÆÇÉÈÑÖØÜàâäåæçéèñöøüß",
+  "ĄĆČĎĘĚĞİŁŃŇŐŒŘŚŞŠŤŮŰŹŻŽ", "ąćčďęěğıłńňőœřśşšťůűźżž",
+  "ΑΒΓΔΕΖΗΘΙΚΛΜΝΞΟΠΡΣΤΥΦΧΨΩ", "αβγδεζηθικλμνξοπρςστυφχψωάέήίόύώ",
+  "АБВГДЕЁЖЗИЙКЛМНОПРСТУФХЦЧШЩЪЫЬЭЮЯЄІЇЉЊ", "абвгдеёжзийклмнопрстуфхцчшщъыьэюяєіїљњ",
+  "0123456789.,;:!?–—‘’‚“”„•…",
+]
+
+test "the browser draws each alphabet as wide as the rules measure it" {
+  style = each(Style.paragraph, Style.quote)
+  words = Words { text: alphabets.join("\n"), style }
+  tab = open_story(Story { blocks: [Block { id: 1, content: :words(words) }] })
+  unit = F64(style.small) / 1000.0 * tab.bounding_box(css(".glass-phone svg")).width / 375.0
+  boxes = tab.bounding_boxes(css(".glass-phone text"))
+  expect boxes.size >= alphabets.size
+  for i, line in tab.texts(css(".glass-phone text")) {
+    expect is_near(boxes[i].width, F64(style.font.width_of(line)) * unit)
+  }
 }
