@@ -40,20 +40,93 @@ const sans_latin: List<Int> = [
   500,
 ]
 
+// From Ā to ž.
+const serif_extended: List<Int> = [
+  722, 444, 722, 444, 722, 444, 667, 444, 667, 444, 667, 444, 667, 444, 722, 646, 722, 500, 611,
+  444, 611, 444, 611, 444, 611, 444, 611, 444, 722, 500, 722, 500, 722, 500, 722, 500, 722, 500,
+  722, 500, 333, 278, 333, 278, 333, 278, 333, 278, 333, 278, 708, 552, 389, 278, 722, 500, 500,
+  611, 278, 611, 278, 611, 406, 611, 344, 611, 278, 722, 500, 722, 500, 722, 500, 604, 702, 495,
+  722, 500, 722, 500, 722, 500, 889, 722, 667, 333, 667, 333, 667, 333, 556, 389, 556, 389, 556,
+  389, 556, 389, 611, 278, 611, 427, 611, 278, 722, 500, 722, 500, 722, 500, 722, 500, 722, 500,
+  722, 500, 944, 722, 722, 500, 722, 611, 444, 611, 444, 611, 444,
+]
+
+const sans_extended: List<Int> = [
+  667, 556, 667, 556, 667, 556, 722, 500, 722, 500, 722, 500, 722, 500, 722, 615, 722, 556, 667,
+  556, 667, 556, 667, 556, 667, 556, 667, 556, 778, 556, 778, 556, 778, 556, 778, 556, 722, 556,
+  722, 556, 278, 278, 278, 278, 278, 278, 278, 222, 278, 278, 735, 444, 500, 222, 667, 500, 500,
+  556, 222, 556, 222, 556, 292, 556, 334, 556, 222, 722, 556, 722, 556, 722, 556, 604, 723, 556,
+  778, 556, 778, 556, 778, 556, 1000, 944, 722, 333, 722, 333, 722, 333, 667, 500, 667, 500, 667,
+  500, 667, 500, 611, 278, 611, 375, 611, 278, 722, 556, 722, 556, 722, 556, 722, 556, 722, 556,
+  722, 556, 944, 722, 667, 500, 667, 611, 500, 611, 500, 611, 500,
+]
+
+// From Ά to ώ.
+const serif_greek: List<Int> = [
+  722, 278, 694, 808, 411, 365, 722, 365, 816, 743, 269, 722, 667, 578, 643, 611, 611, 722, 722,
+  333, 722, 725, 889, 722, 643, 722, 722, 556, 365, 582, 611, 722, 731, 722, 738, 743, 333, 722,
+  524, 420, 523, 269, 495, 524, 509, 442, 471, 420, 414, 523, 479, 269, 504, 485, 536, 452, 446,
+  500, 505, 499, 396, 539, 402, 495, 577, 444, 626, 658, 269, 495, 500, 495, 658,
+]
+
+const sans_greek: List<Int> = [
+  667, 278, 784, 838, 384, 365, 774, 365, 855, 752, 222, 667, 667, 551, 668, 667, 611, 722, 778,
+  278, 667, 668, 833, 722, 650, 778, 722, 667, 365, 618, 611, 667, 798, 667, 835, 748, 278, 667,
+  578, 446, 556, 222, 547, 578, 575, 500, 557, 446, 441, 556, 556, 222, 500, 500, 576, 500, 448,
+  556, 690, 569, 482, 617, 395, 547, 648, 525, 713, 781, 222, 547, 556, 547, 781,
+]
+
+// From Ѐ to џ.
+const serif_cyrillic: List<Int> = [
+  611, 611, 752, 578, 660, 556, 333, 333, 389, 872, 872, 741, 667, 722, 708, 722, 722, 574, 667,
+  578, 682, 611, 896, 501, 722, 722, 667, 678, 889, 722, 722, 722, 556, 667, 611, 708, 790, 722,
+  722, 650, 1009, 1009, 706, 872, 574, 660, 1028, 667, 444, 509, 472, 410, 509, 444, 691, 395, 535,
+  535, 486, 499, 633, 535, 500, 535, 500, 444, 437, 500, 648, 500, 535, 503, 770, 770, 517, 672,
+  456, 429, 747, 460, 444, 444, 483, 410, 429, 389, 278, 278, 278, 727, 723, 500, 486, 535, 500,
+  535,
+]
+
+const sans_cyrillic: List<Int> = [
+  667, 667, 865, 542, 719, 667, 278, 278, 500, 1057, 1010, 854, 583, 722, 635, 719, 667, 656, 667,
+  542, 677, 667, 923, 604, 719, 719, 583, 656, 833, 722, 778, 719, 667, 722, 611, 635, 760, 667,
+  740, 667, 917, 938, 792, 885, 656, 719, 1010, 722, 556, 573, 531, 365, 583, 556, 669, 458, 559,
+  559, 438, 583, 688, 552, 556, 542, 556, 500, 458, 500, 823, 500, 573, 521, 802, 823, 625, 719,
+  521, 510, 750, 542, 556, 556, 556, 365, 510, 500, 222, 278, 222, 906, 813, 556, 438, 559, 500,
+  552,
+]
+
+// From the en dash to the ellipsis.
+const serif_marks: List<Int> = [
+  500, 1000, 1000, 500, 500, 333, 333, 333, 333, 444, 444, 444, 518, 500, 500, 350, 590, 334, 667,
+  1000,
+]
+
+const sans_marks: List<Int> = [
+  556, 1000, 1000, 500, 552, 222, 222, 222, 222, 333, 333, 333, 518, 556, 556, 350, 590, 334, 667,
+  1000,
+]
+
 pub fn Font.width_of(self, text: Str) -> Int {
   var total = 0
   for letter in text.chars { total += advance(self, Int(letter)) }
   total
 }
 
-// The last three rows are generous guesses: for accented letters, for other alphabets, and for
-// dashes, ideographs and emoji.
+// The last three rows are guesses: for rarer Latin letters, for other alphabets, and for symbols,
+// ideographs and emoji.
 table advance(font: Font, code: Int) -> Int {
   :serif | 32..=126        => serif_ascii[code - 32]
   :sans  | 32..=126        => sans_ascii[code - 32]
   :serif | 160..=255       => serif_latin[code - 160]
   :sans  | 160..=255       => sans_latin[code - 160]
-  _      | 0x2018..=0x201f => 333  // These are the curly quotes.
+  :serif | 0x100..=0x17e   => serif_extended[code - 0x100]
+  :sans  | 0x100..=0x17e   => sans_extended[code - 0x100]
+  :serif | 0x386..=0x3ce   => serif_greek[code - 0x386]
+  :sans  | 0x386..=0x3ce   => sans_greek[code - 0x386]
+  :serif | 0x400..=0x45f   => serif_cyrillic[code - 0x400]
+  :sans  | 0x400..=0x45f   => sans_cyrillic[code - 0x400]
+  :serif | 0x2013..=0x2026 => serif_marks[code - 0x2013]
+  :sans  | 0x2013..=0x2026 => sans_marks[code - 0x2013]
   _      | 0..=0x24f       => 560
   _      | 0..=0x1fff      => 660
   _      | _               => 1100

@@ -125,7 +125,11 @@ fn place(block: Block, slot: Slot, ground: Ground) -> Placed {
     content: block.content,
     extent: measure(block.content, ground.screen),
     slot,
-    effects: block.effects.map(effect => Timed { effect, range: ground.range_of(effect, slot), shortfall: ground.shortfall_of(effect, slot) }),
+    effects: block.effects.map(effect => Timed {
+      effect,
+      range: ground.range_of(effect, slot),
+      shortfall: ground.shortfall_of(effect, slot),
+    }),
   }
 }
 

@@ -69,12 +69,24 @@ view BlockBars(placed: Placed, page: Layout, axis: Axis) {
   // Tab stops at the selected block's bars to show their tooltips, and skips all the others'.
   live tab_stop: Int? = if editor.selection == Subject.block(placed.id) { 0 } else { none }
 
-  <Stretch bar={:passage} start={@on_screen.start} end={@on_screen.end} axis={axis} tabindex={@tab_stop}/>
+  <Stretch
+    bar={:passage}
+    start={@on_screen.start}
+    end={@on_screen.end}
+    axis={axis}
+    tabindex={@tab_stop}
+  />
   for i, span in @spans key i {
     <Stretch bar={:visible} start={span.start} end={span.end} axis={axis} tabindex={@tab_stop}/>
   }
   if placed.slot.pin_distance > 0 {
-    <Stretch bar={:pin} start={placed.slot.pin_start} end={placed.slot.pin_end()} axis={axis} tabindex={@tab_stop}/>
+    <Stretch
+      bar={:pin}
+      start={placed.slot.pin_start}
+      end={placed.slot.pin_end()}
+      axis={axis}
+      tabindex={@tab_stop}
+    />
   }
 }
 
