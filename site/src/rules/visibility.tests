@@ -40,3 +40,7 @@ test "text that's wiped, pushed aside or enlarged past an edge isn't fully visib
   expect spans_with([holding(Pose { scale: 200 })]) == [(602, 1082)]
   expect spans_with([holding(Pose { scale: 210 })]) == []
 }
+
+test "text that's moved up is marked from when it arrives, though its slot hasn't" {
+  expect spans_with([holding(Pose { y: -20 })]) == [(452, 992)]
+}
