@@ -82,6 +82,13 @@ pub fn visible_spans(layout: Layout, placed: Placed) -> List<Range> {
     every scroll in span.start..=span.end { is_fully_visible(layout, placed, scroll) }
   }
 
+  // It marks every position at which the block is.
+  claim every scroll in 0..=layout.max_scroll {
+    if is_fully_visible(layout, placed, scroll) {
+      any span in result { span.start <= scroll <= span.end }
+    }
+  }
+
   var spans = List<Range>()
   within = passage(layout, placed)
   for scroll in within.start..=within.end {
