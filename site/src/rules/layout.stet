@@ -169,6 +169,9 @@ pub fn Placed.appearance(self, screen: Screen, scroll: Int) -> Appearance {
   claim result.top - @slot.top_at(scroll)
     == @effects.sum(timed => timed.look_at(scroll).y) * screen.height / whole
 
+  claim (result.top - @slot.edge_at(:top, scroll)).abs()
+    <= @effects.sum(timed => timed.effect.track.furthest_move()) * screen.height / whole
+
   // While its effects are at rest, it's in its slot at its own size.
   claim if every timed in @effects { timed.look_at(scroll) == Look {} } {
     result.left == @extent.left and result.top == @slot.top_at(scroll) and result.scale == whole
@@ -179,6 +182,7 @@ pub fn Placed.appearance(self, screen: Screen, scroll: Int) -> Appearance {
     invariant look.is_possible()
     invariant look.x == @effects[..at].sum(done => done.look_at(scroll).x)
     invariant look.y == @effects[..at].sum(done => done.look_at(scroll).y)
+    invariant look.y.abs() <= @effects[..at].sum(done => done.effect.track.furthest_move())
     invariant (look.opacity == whole)
       == every done in @effects[..at] { done.look_at(scroll).opacity == whole }
     invariant (look.cover == 0) == every done in @effects[..at] { done.look_at(scroll).cover == 0 }

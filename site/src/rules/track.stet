@@ -21,8 +21,17 @@ pub fn Track.last_pose(self) -> Pose { @keyframes[@keyframes.size - 1].pose }
 // Only the keyframes between the two ends can be moved or removed.
 pub fn Track.is_inner(self, index: Int) -> Bool { 0 < index < @keyframes.size - 1 }
 
+// How far up or down the effect ever moves its block, in parts of the screen's height.
+pub fn Track.furthest_move(self) -> Int {
+  claim result >= 0 and every keyframe in @keyframes { keyframe.pose.look().y.abs() <= result }
+
+  var most = 0
+  for keyframe in @keyframes { most = max(most, keyframe.pose.look().y.abs()) }
+  most
+}
+
 pub fn Track.look_at(self, progress: Share, easing: Easing) -> Look {
-  claim result.is_possible()
+  claim result.is_possible() and result.y.abs() <= @furthest_move()
   claim every keyframe in @keyframes {
     if progress == keyframe.at * 100 { result == keyframe.pose.look() }
   }

@@ -75,7 +75,23 @@ pub fn passage(layout: Layout, placed: Placed) -> Range {
   }
 }
 
-// The parts of a block's passage in which it's fully visible. Each includes both of its ends.
+// The part of the page in which a block could be fully visible, wherever its effects move it.
+fn widest_passage(layout: Layout, placed: Placed) -> Range {
+  claim 0 <= result.start and result.end <= layout.max_scroll
+  claim every scroll in 0..=layout.max_scroll {
+    if placed.appearance(layout.screen, scroll) returns seen {
+      if is_on_screen(layout, placed, seen) returns true { result.start <= scroll <= result.end }
+    }
+  }
+
+  leeway =
+    placed.effects.sum(timed => timed.effect.track.furthest_move()) * layout.screen.height / whole
+  first = placed.slot.top - layout.screen.height - leeway
+  last = placed.slot.top + placed.slot.pin_distance + placed.extent.height + leeway
+  Range { start: first.clamp(0, layout.max_scroll), end: last.clamp(0, layout.max_scroll) }
+}
+
+// The parts of the page in which a block is fully visible. Each includes both of its ends.
 pub fn visible_spans(layout: Layout, placed: Placed) -> List<Range> {
   // The timeline never marks a position at which the block isn't fully visible.
   claim every span in result {
@@ -84,13 +100,13 @@ pub fn visible_spans(layout: Layout, placed: Placed) -> List<Range> {
 
   // It marks every position at which the block is.
   claim every scroll in 0..=layout.max_scroll {
-    if is_fully_visible(layout, placed, scroll) {
+    if is_fully_visible(layout, placed, scroll) returns true {
       any span in result { span.start <= scroll <= span.end }
     }
   }
 
   var spans = List<Range>()
-  within = passage(layout, placed)
+  within = widest_passage(layout, placed)
   for scroll in within.start..=within.end {
     if not is_fully_visible(layout, placed, scroll) { continue }
     if edit spans.last() is some(span) and span.end == scroll - 1 {
