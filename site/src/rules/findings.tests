@@ -1,7 +1,7 @@
 import ./fixtures { fade, large, paragraph, small, space }
 import ./look { Pose }
 import ./screens { Amount, Screen, Screens, px }
-import ./story { Anchor, Block, Effect, Pin }
+import ./story { Anchor, Block, Effect, Picture, Pin }
 import ./track { Track }
 
 const sizes = Screens { phone: small, tablet: Screen { ..small, height: 800 }, desktop: large }
@@ -52,3 +52,14 @@ test "a report says what hides the text" {
 }
 
 expect problems([]) == [[], [], []]
+
+// A line of text, and then a picture that's always in this pose.
+fn under_picture(pose: Pose) -> List<Block> {
+  effects: List<Effect> = [Effect { ..playing(0, 100), track: Track(pose, pose) }]
+  picture = Picture { name: "", source: :scene(:dawn), shape: :full }
+  [space(1, 1200), paragraph(2, 1), Block { id: 3, content: :picture(picture), effects }]
+}
+
+test "text that a picture always covers is reported" {
+  for found in problems(under_picture(Pose { y: -20 })) { expect found is [:unreadable(_)] }
+}
