@@ -11,13 +11,15 @@ pub fn is_fully_visible(layout: Layout, placed: Placed, scroll: Int) -> Bool {
 
   claim result
     == (is_clear
+      and is_uncovered(layout, placed, scroll)
       and has_every_edge_on_screen(layout, placed, placed.appearance(layout.screen, scroll)))
 
   // The same in plain pixels, for a block whose effects are at rest.
   claim if every timed in placed.effects { timed.look_at(scroll) == Look {} } {
     result
       == (0 <= placed.slot.top_at(scroll) <= layout.screen.height - placed.extent.height
-        and 0 <= placed.extent.left <= layout.screen.width - placed.extent.width)
+        and 0 <= placed.extent.left <= layout.screen.width - placed.extent.width
+        and is_uncovered(layout, placed, scroll))
   }
 
   seen = placed.appearance(layout.screen, scroll)
@@ -30,6 +32,43 @@ spec fn has_every_edge_on_screen(layout: Layout, placed: Placed, seen: Appearanc
   below = layout.screen.height - seen.top - placed.extent.height
   placed.extent.width * (seen.scale - whole) <= 2 * whole * min(seen.left, right)
     and placed.extent.height * (seen.scale - whole) <= 2 * whole * min(seen.top, below)
+}
+
+// A block is drawn over those above it on the page. No picture is drawn over any point of this one.
+spec fn is_uncovered(layout: Layout, placed: Placed, scroll: Int) -> Bool {
+  every other in layout.blocks {
+    if other.content is :picture(_) and other.slot.top > placed.slot.top {
+      not share_a_point(
+        placed,
+        placed.appearance(layout.screen, scroll),
+        other,
+        other.appearance(layout.screen, scroll),
+      )
+    }
+  }
+}
+
+spec fn share_a_point(
+  one: Placed,
+  seen: Appearance,
+  other: Placed,
+  other_seen: Appearance,
+) -> Bool {
+  any x: Int {
+    any y: Int {
+      is_drawn_at(one, seen, x, y) and is_drawn_at(other, other_seen, x, y)
+    }
+  }
+}
+
+// The point is in half pixels, counted in parts of `whole`.
+spec fn is_drawn_at(placed: Placed, seen: Appearance, x: Int, y: Int) -> Bool {
+  (half_width, half_height) = (placed.extent.width * seen.scale, placed.extent.height * seen.scale)
+  across = x - (2 * seen.left + placed.extent.width) * whole
+  down = y - (2 * seen.top + placed.extent.height) * whole
+  seen.opacity > 0
+    and -half_width <= across < half_width - 2 * half_width * seen.cover / whole
+    and -half_height <= down < half_height
 }
 
 pub fn is_on_screen(layout: Layout, placed: Placed, seen: Appearance) -> Bool {
