@@ -1,5 +1,6 @@
 // Finds what goes wrong with a story on each screen.
 import ./layout { Layout, Placed, Timed, lay_out }
+import ./look { whole }
 import ./screens { Device }
 import ./story { Story }
 import ./visibility { is_ever_fully_visible, is_fully_visible, is_on_screen }
@@ -25,7 +26,7 @@ pub type Problem =
   | stuck(excess: Int)       // A pin ends this far beyond the bottom.
   | unreadable(Obstacle)     // Text is never fully visible.
 
-pub type Obstacle = too_tall(excess: Int) | faded | cut_off
+pub type Obstacle = too_tall(excess: Int) | faded | cut_off | covered
 
 pub data Finding { subject: Subject, problem: Problem }
 
@@ -200,9 +201,13 @@ fn obstacle_to(page: Layout, placed: Placed) -> Obstacle {
   excess = placed.extent.height - page.screen.height
   if excess > 0 { return :too_tall(excess) }
 
+  var obstacle = Obstacle.cut_off
   for scroll in 0..=page.max_scroll {
-    if is_on_screen(page, placed, placed.appearance(page.screen, scroll)) { return :faded }
+    seen = placed.appearance(page.screen, scroll)
+    if not is_on_screen(page, placed, seen) { continue }
+    if seen.opacity == whole and seen.cover == 0 { return :covered }
+    obstacle = :faded
   }
 
-  :cut_off
+  obstacle
 }

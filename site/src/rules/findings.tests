@@ -61,5 +61,22 @@ fn under_picture(pose: Pose) -> List<Block> {
 }
 
 test "text that a picture always covers is reported" {
-  for found in problems(under_picture(Pose { y: -20 })) { expect found is [:unreadable(_)] }
+  for found in problems(under_picture(Pose { y: -20 })) { expect found == [:unreadable(:covered)] }
+}
+
+// The gap is 56 pixels on the phone, which is 9.3% of its height. The text starts 24 from the left.
+test "a picture covers text only where it's drawn" {
+  for pose in [Pose { y: -10 }, Pose { scale: 119 }, Pose { y: -20, cover: 93 }] {
+    expect problems(under_picture(pose))[0] == [:unreadable(:covered)]
+  }
+
+  for pose in [
+    Pose { y: -9 },
+    Pose { scale: 118 },
+    Pose { y: -20, cover: 94 },
+    Pose { y: -20, opacity: 0 },
+    Pose { y: -20, x: 19 },
+  ] {
+    expect problems(under_picture(pose))[0] == []
+  }
 }

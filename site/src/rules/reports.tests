@@ -6,4 +6,5 @@ test describe {
   :unreadable(:too_tall(30)) => "Never fully visible: it's 30 px taller than the screen."
   :unreadable(:faded)        => "Never fully visible: it's faded or wiped whenever it's all on screen."
   :unreadable(:cut_off)      => "Never fully visible: part of it is always off screen."
+  :unreadable(:covered)      => "Never fully visible: a picture is drawn over it."
 }

@@ -3,7 +3,7 @@ import ./anchors { Range }
 import ./layout { Appearance, Layout, Placed }
 import ./look { Look, whole }
 
-// The block is opaque, none of it is wiped away, and it's wholly on the screen.
+// The block is opaque, none of it is wiped away or under a picture, and it's wholly on the screen.
 pub fn is_fully_visible(layout: Layout, placed: Placed, scroll: Int) -> Bool {
   spec is_clear = every timed in placed.effects {
     timed.look_at(scroll).opacity == whole and timed.look_at(scroll).cover == 0
@@ -23,7 +23,7 @@ pub fn is_fully_visible(layout: Layout, placed: Placed, scroll: Int) -> Bool {
   }
 
   seen = placed.appearance(layout.screen, scroll)
-  seen.opacity == whole and seen.cover == 0 and is_on_screen(layout, placed, seen)
+  seen.opacity == whole and seen.cover == 0 and is_on_screen(layout, placed, seen) and not is_covered(layout, placed, scroll)
 }
 
 // Scaling moves each edge out by half of what the block grows, and each has that much room.
@@ -69,6 +69,44 @@ spec fn is_drawn_at(placed: Placed, seen: Appearance, x: Int, y: Int) -> Bool {
   seen.opacity > 0
     and -half_width <= across < half_width - 2 * half_width * seen.cover / whole
     and -half_height <= down < half_height
+}
+
+fn is_covered(layout: Layout, placed: Placed, scroll: Int) -> Bool {
+  claim result == not is_uncovered(layout, placed, scroll)
+
+  own = drawn_area(placed, placed.appearance(layout.screen, scroll))
+  layout.blocks.any(
+    other => other.content is :picture(_)
+      and other.slot.top > placed.slot.top
+      and own.overlaps(drawn_area(other, other.appearance(layout.screen, scroll)))
+  )
+}
+
+// A part of the screen, in the units of `is_drawn_at`.
+type Area { left: Int = 0, right: Int = 0, top: Int = 0, bottom: Int = 0 }
+
+fn Area.has(self, x: Int, y: Int) -> Bool { @left <= x < @right and @top <= y < @bottom }
+
+fn Area.overlaps(self, other: Area) -> Bool {
+  claim result == any x: Int { any y: Int { @has(x, y) and other.has(x, y) } }
+
+  (left, top) = (max(@left, other.left), max(@top, other.top))
+  prove if @has(left, top) and other.has(left, top) {
+    any y: Int { @has(left, y) and other.has(left, y) }
+  }
+
+  @has(left, top) and other.has(left, top)
+}
+
+fn drawn_area(placed: Placed, seen: Appearance) -> Area {
+  claim every x: Int { every y: Int { result.has(x, y) == is_drawn_at(placed, seen, x, y) } }
+
+  if seen.opacity <= 0 { return Area {} }
+
+  (width, height) = (2 * placed.extent.width * seen.scale, 2 * placed.extent.height * seen.scale)
+  left = 2 * seen.left * whole + placed.extent.width * (whole - seen.scale)
+  top = 2 * seen.top * whole + placed.extent.height * (whole - seen.scale)
+  Area { left, right: left + width - width * seen.cover / whole, top, bottom: top + height }
 }
 
 pub fn is_on_screen(layout: Layout, placed: Placed, seen: Appearance) -> Bool {
