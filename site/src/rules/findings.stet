@@ -3,7 +3,7 @@ import ./layout { Layout, Placed, Timed, lay_out }
 import ./look { whole }
 import ./screens { Device }
 import ./story { Story }
-import ./visibility { is_ever_fully_visible, is_fully_visible, is_on_screen }
+import ./visibility { is_ever_fully_visible, is_fully_visible, is_on_screen, widest_passage }
 
 pub type Subject = block(id: Int) | effect(id: Int)
 
@@ -202,7 +202,8 @@ fn obstacle_to(page: Layout, placed: Placed) -> Obstacle {
   if excess > 0 { return :too_tall(excess) }
 
   var obstacle = Obstacle.cut_off
-  for scroll in 0..=page.max_scroll {
+  within = widest_passage(page, placed)
+  for scroll in within.start..=within.end {
     seen = placed.appearance(page.screen, scroll)
     if not is_on_screen(page, placed, seen) { continue }
     if seen.opacity == whole and seen.cover == 0 { return :covered }

@@ -153,7 +153,7 @@ pub fn passage(layout: Layout, placed: Placed) -> Range {
 }
 
 // The part of the page in which a block could be fully visible, wherever its effects move it.
-fn widest_passage(layout: Layout, placed: Placed) -> Range {
+pub fn widest_passage(layout: Layout, placed: Placed) -> Range {
   claim 0 <= result.start and result.end <= layout.max_scroll
   claim every scroll in 0..=layout.max_scroll {
     if placed.appearance(layout.screen, scroll) returns seen {
