@@ -1,8 +1,9 @@
 import ./fixtures { fade, paragraph, space }
+import ./presets { Preset }
 import ./sample
 import ./screens { px }
 import ./sketches { Sketch, story_of }
-import ./story { Block, Pin }
+import ./story { Block, Content, Picture, Pin }
 
 test "an effect that runs out of page gets room for its worst screen" {
   // The tablet is 47 pixels short, which is 4.6% of its height.
@@ -65,4 +66,12 @@ test "a fix keeps every block, pin and keyframe" (sketch: Sketch) {
       expect after.blocks[i].effects.map(it => it.track) == block.effects.map(it => it.track)
     }
   }
+}
+
+const dawn = Content.picture(Picture { name: "", source: :scene(:dawn) })
+
+test "a fix doesn't fade a picture away before anyone has scrolled to it" {
+  late = Effect { ..Preset.fade_away.effect(9), start: Anchor { event: :page_bottom } }
+  page = Story { blocks: [space(1, 3000), Block { id: 2, content: dawn, effects: [late] }] }
+  expect find_fix(page, :effect(9))?.summary == none
 }
