@@ -5,6 +5,7 @@ import ./findings { Finding, Outcome, Problem, Subject, try_everywhere }
 import ./presets { reaching }
 import ./screens { Device, max_amount, vh }
 import ./story { Anchor, Effect, Story }
+import ./visibility { sights }
 
 pub data Fix { summary: Text, change: Change }
 
@@ -13,8 +14,11 @@ pub fn find_fix(story: Story, subject: Subject) -> Fix? {
     is_cure(subject, try_everywhere(story), try_everywhere(fix.change.applied_to(story)))
   }
 
-  // No problem is solved by deleting what had it.
+  // No problem is solved by deleting what had it, or by putting anything out of sight.
   claim if result is some(fix) { is_small(fix.change, story) }
+  claim if result is some(fix) {
+    hides_nothing(fix.change, try_everywhere(story), try_everywhere(fix.change.applied_to(story)))
+  }
 
   // It only gives up once every guess has failed.
   claim if result is none {
@@ -42,6 +46,18 @@ spec fn is_cure(subject: Subject, before: [Outcome], after: [Outcome]) -> Bool {
         }
       }
     }
+  }
+}
+
+// On each screen, a reader sees all that they saw before, and the effect that was moved.
+spec fn hides_nothing(change: Change, before: [Outcome], after: [Outcome]) -> Bool {
+  every outcome in after {
+    (if change is :set_effect(moved) { sights(outcome.layout).has(moved.id) })
+      and every earlier in before {
+        if earlier.device == outcome.device {
+          every id in sights(earlier.layout) { sights(outcome.layout).has(id) }
+        }
+      }
   }
 }
 

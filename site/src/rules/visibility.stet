@@ -23,7 +23,10 @@ pub fn is_fully_visible(layout: Layout, placed: Placed, scroll: Int) -> Bool {
   }
 
   seen = placed.appearance(layout.screen, scroll)
-  seen.opacity == whole and seen.cover == 0 and is_on_screen(layout, placed, seen) and not is_covered(layout, placed, scroll)
+  seen.opacity == whole
+    and seen.cover == 0
+    and is_on_screen(layout, placed, seen)
+    and not is_covered(layout, placed, scroll)
 }
 
 // Scaling moves each edge out by half of what the block grows, and each has that much room.
@@ -88,7 +91,9 @@ type Area { left: Int = 0, right: Int = 0, top: Int = 0, bottom: Int = 0 }
 fn Area.has(self, x: Int, y: Int) -> Bool { @left <= x < @right and @top <= y < @bottom }
 
 fn Area.overlaps(self, other: Area) -> Bool {
-  claim result == any x: Int { any y: Int { @has(x, y) and other.has(x, y) } }
+  claim result == any x: Int {
+    any y: Int { @has(x, y) and other.has(x, y) }
+  }
 
   (left, top) = (max(@left, other.left), max(@top, other.top))
   prove if @has(left, top) and other.has(left, top) {
@@ -99,7 +104,9 @@ fn Area.overlaps(self, other: Area) -> Bool {
 }
 
 fn drawn_area(placed: Placed, seen: Appearance) -> Area {
-  claim every x: Int { every y: Int { result.has(x, y) == is_drawn_at(placed, seen, x, y) } }
+  claim every x: Int {
+    every y: Int { result.has(x, y) == is_drawn_at(placed, seen, x, y) }
+  }
 
   if seen.opacity <= 0 { return Area {} }
 
@@ -134,6 +141,37 @@ pub fn is_ever_fully_visible(layout: Layout, placed: Placed) -> Bool {
 
   for scroll in reverse 0..centered {
     if is_fully_visible(layout, placed, scroll) { return true }
+  }
+
+  false
+}
+
+// Some of the block is drawn on the screen, however faintly.
+fn is_in_sight(layout: Layout, placed: Placed, scroll: Int) -> Bool {
+  glass = Area { right: 2 * layout.screen.width * whole, bottom: 2 * layout.screen.height * whole }
+  glass.overlaps(drawn_area(placed, placed.appearance(layout.screen, scroll)))
+}
+
+// The ids of what a reader gets to see: each picture that's ever fully visible, and each effect
+// whose block is in sight at some point while it plays.
+pub fn sights(layout: Layout) -> List<Int> {
+  var seen = List<Int>()
+  for placed in layout.blocks {
+    if placed.content is :picture(_) and is_ever_fully_visible(layout, placed) {
+      seen.push(placed.id)
+    }
+
+    for timed in placed.effects {
+      if is_in_sight_during(layout, placed, timed.range) { seen.push(timed.effect.id) }
+    }
+  }
+
+  seen
+}
+
+fn is_in_sight_during(layout: Layout, placed: Placed, range: Range) -> Bool {
+  for scroll in max(range.start, 0)..=min(range.end, layout.max_scroll) {
+    if is_in_sight(layout, placed, scroll) { return true }
   }
 
   false

@@ -2,7 +2,7 @@ import ./fixtures { fade, paragraph, small, space }
 import ./layout { lay_out }
 import ./look { Pose }
 import ./screens { px }
-import ./story { Anchor, Block, Effect }
+import ./story { Anchor, Block, Effect, Picture }
 import ./track { Track }
 
 const fade_in = fade(9, Anchor { event: :page_top }, :after(px(1000)))
@@ -44,3 +44,24 @@ test "text that's wiped, pushed aside or enlarged past an edge isn't fully visib
 test "text that's moved up is marked from when it arrives, though its slot hasn't" {
   expect spans_with([holding(Pose { y: -20 })]) == [(452, 992)]
 }
+
+// The block is at 1112 and 183 tall, so some of it is on screen from 513 to 1294.
+fn sights_with(effect: Effect) -> List<Int> {
+  picture = Picture { name: "", source: :scene(:dawn) }
+  block = Block { id: 2, content: :picture(picture), effects: [effect] }
+  sights(lay_out([space(1, 1000), block, space(3, 1000)], small))
+}
+
+test "an effect is seen if a pixel of its block is on screen while it plays" {
+  expect sights_with(Effect { ..fade_in, end: :after(px(512)) }) == [2]
+  expect sights_with(Effect { ..fade_in, end: :after(px(513)) }) == [2, 9]
+  for (start, wanted) in [(1294, true), (1295, false)] {
+    late = Effect { ..holding(Pose {}), start: Anchor { event: :page_top, offset: px(start) } }
+    expect sights_with(late).has(9) == wanted
+  }
+}
+
+expect sights_with(holding(Pose { opacity: 1 })) == [9]
+expect sights_with(holding(Pose { opacity: 0 })) == []
+expect sights_with(holding(Pose { cover: 100 })) == []
+expect sights_with(holding(Pose { x: 100 })) == []
