@@ -23,14 +23,17 @@ pub fn find_fix(story: Story, subject: Subject) -> Fix? {
   // It only gives up once every guess has failed.
   claim if result is none {
     every guess in guesses(story, subject, try_everywhere(story)) {
-      not is_cure(subject, try_everywhere(story), try_everywhere(guess.change.applied_to(story)))
+      after = try_everywhere(guess.change.applied_to(story))
+      not is_cure(subject, try_everywhere(story), after)
+        or not hides_nothing(guess.change, try_everywhere(story), after)
     }
   }
 
   before = try_everywhere(story)
-  guesses(story, subject, before).first_where(
-    guess => solves(subject, before, try_everywhere(guess.change.applied_to(copy story)))
-  )
+  guesses(story, subject, before).first_where(guess => {
+    after = try_everywhere(guess.change.applied_to(copy story))
+    solves(subject, before, after) and after.all(it => keeps_sights(guess.change, before, it))
+  })
 }
 
 // The subject has no problem left on any screen. On each, a pin that ended still ends, text that
@@ -81,6 +84,13 @@ fn solves(subject: Subject, before: [Outcome], after: [Outcome]) -> Bool {
       finding => finding.subject != subject and was_troubled(before, outcome.device, finding)
     )
   )
+}
+
+fn keeps_sights(change: Change, before: [Outcome], after: Outcome) -> Bool {
+  seen = sights(after.layout)
+  if change is :set_effect(moved) and not seen.has(moved.id) { return false }
+
+  before.all(it => it.device != after.device or sights(it.layout).all(id => seen.has(id)))
 }
 
 fn was_troubled(before: [Outcome], device: Device, finding: Finding) -> Bool {
