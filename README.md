@@ -10,6 +10,16 @@ It's written in Stet, whose pages are experimental. It has only been tried in Ch
     stet test --scripts # also plays the exported CSS
     stet release        # writes the site to site/dist
 
+## Open questions
+
+The spec doesn't settle these. Each says what the page does today.
+
+- **Should a replaced story be kept?** There's one story for all tabs. After starting an empty one, loading the sample or opening a file, only that tab's Undo has the old one, until a reload. The page could ask first, or keep a list of stories.
+- **Should more be reported?** It doesn't report an effect that plays while its block is off screen, a picture that's never visible, or text that's drawn over other text.
+- **Should a faint or transparent picture count as covering text?** It does, so a deliberate overlay is reported.
+- **Should the export match the preview on a page that's too short to scroll?** A browser shows its blocks with no effects, while the preview shows them as they are at 0. Every effect is reported there. The CSS could freeze that look, but it may be of hidden text.
+- **Which other scripts matter?** Letter widths are known for most European languages, including Greek and Russian, and guessed for the rest. Text in those may have the wrong number of lines, or overflow with no report.
+
 ## Using it
 
 It opens on a sample that works on a desktop and fails on the other two.
@@ -20,7 +30,7 @@ It opens on a sample that works on a desktop and fails on the other two.
 4. **Pick a problem** to see it happen. Fix tries a few small changes, and makes the first that solves it on all three screens without troubling anything that worked.
 5. **Export** the ranges as CSV, JSON or scroll-driven CSS.
 
-The story is kept in the browser, and Story saves it to a file with its pictures. Press `?` for the shortcuts.
+The story is kept in the browser, and Story saves it to a file with its pictures. Press `?` for the shortcuts. Once a block is picked, Tab goes through its bars in the timeline.
 
 ## The rules that it keeps
 
@@ -28,28 +38,28 @@ The proofs cover every story and screen size. They say nothing of a call that pa
 
 | Rule | Proved | Only tested |
 |-|-|-|
-| A scroll position looks the same from above and from below. | Two scrolls of a preview that end at one position leave the same playhead, wherever they began. | That the previews are drawn from just the story and that playhead. |
-| The three previews scroll together. | None goes up while another goes down, even as one takes over from another, and none leaves its page. Scrolling one to its top or bottom takes the others to theirs. While one is partway through a pin and short of its bottom, the others are in that pin too, or at their bottom if it never starts there. That leaves out pins whose starts and ends come in different orders on two screens. | That they move in proportion in between, that blocks with no pin are centered together, and which of two such pins is shared. |
+| A scroll position looks the same from above and from below. | Two scrolls of a preview that end at one position leave the same playhead, wherever they began. That leaves out a scroll of no distance, and a page that's too short to scroll. | That the previews are drawn from just the story and that playhead. |
+| The three previews scroll together. | None goes up while another goes down, even as one takes over from another, and none leaves its page. One goes as far as it's scrolled, and no other goes the opposite way. If one can scroll, taking it to its top or bottom takes the others to theirs. While one is partway through a pin and short of its bottom, the others are in that pin too, or at their bottom if it never starts there. That leaves out pins whose starts and ends come in different orders on two screens. | That they move in proportion in between, that blocks with no pin are centered together, and which of two such pins is shared. |
 | A pin pushes later content down by exactly its distance. | Each block's top, and the page's end, is where it would be with no pins, plus the distances of the pins above it. A block gets the height that it was measured at. Its pin begins as its chosen edge meets the screen's, or at once if the page opens past there. Before its effects are applied, it stands still for just its pin, otherwise moves with the page, and never runs into the next block. | Measuring text, pictures and the gap between blocks. |
 | Anchors are worked out for each screen. | Each effect starts and ends where its anchor's event first happens, plus its offset. So a block's middle is at the screen's middle, to within a pixel, where that anchor falls. An end "after a distance" is that far from its start. An end that would come before its start is put at the start. | How far an effect has got between its ends. |
 | An effect that ends beyond the bottom is reported for each screen where it does. | All three screens are inspected, with every effect. One is reported as unable to finish exactly when it ends beyond the bottom, with the right distance. If a screen has no reports, every effect there is at its last keyframe at the bottom. | |
-| Text that's never fully visible is reported. | Text is reported exactly when it's fully visible at no whole-pixel scroll position. It's fully visible exactly when none of its effects fades or wipes it, and all four edges are on screen once it's moved and scaled. Its effects' moves add up. | The look between two keyframes, how much several effects fade, wipe or scale together, and which reason a report gives. |
-| The list has every problem. | Whatever is found is listed under its block or effect and its screen, and nothing else is. That includes every pin that outlasts the page and every effect that nobody sees playing, and no pin or effect that works. | The words and their order, and whether such an effect "jumps" or "never plays". |
-| Fix solves a problem and troubles nothing that worked. | After a fix, that block or effect has no problem on any screen, and no pin, text or effect has one on a screen where it had none. The change only adds space at the end, or moves one effect's start and end. Fix gives up only when none of its guesses would do. | That the guesses are any good, and that making the change alters nothing else. |
+| Text that's never fully visible is reported. | Text is reported exactly when it's fully visible at no whole-pixel scroll position. It's fully visible exactly when none of its effects fades or wipes it, no picture is drawn over any of it, and all four edges are on screen once it's moved and scaled. Its effects' moves add up. | The look between two keyframes, how much several effects fade, wipe or scale together, and which reason a report gives. |
+| The list has every problem. | Whatever is found is listed under its block or effect and its screen, and nothing else is. That includes every pin that outlasts the page and every effect that has no distance to play in or is over as the page opens, and no pin or effect that works. | The words and their order, and whether such an effect "jumps" or "never plays". |
+| Fix solves a problem and troubles nothing that worked. | After a fix, that block or effect has no problem on any screen, and no pin, text or effect has one on a screen where it had none. Each picture that was found to be fully visible, and each effect that was found to play in sight, still is. An effect that's moved plays in sight on every screen. The change only adds space at the end, or moves one effect's start and end. Fix gives up only when none of its guesses would do. | Finding which pictures and effects can be seen, that the guesses are any good, and that making the change alters nothing else. |
 | The exports have the previews' ranges. | The rows behind the table, the CSV and the JSON have each pin and effect on each screen, with that preview's numbers, and there are no more rows than that. The CSS has one section for each screen, and a window of a preview's size gets the section for that size. | That no two blocks or effects share an id, writing the rows as text, the JSON's keyframes, and all of the CSS's text. |
 
-It's also proved that keyframes stay in order with one at each end, that an effect shows each keyframe exactly at its place, and that the timeline's "fully visible" spans hold only positions where the block is.
+It's also proved that keyframes stay in order with one at each end, that an effect shows each keyframe exactly at its place, and that the timeline's "fully visible" spans hold every position where the block is, and no others.
 
-site/test/exported_css.mjs exports four stories from the built page, plays their CSS in Chromium at all three sizes, and compares the page's length and every block with the previews. Line breaking, editing, dragging, Undo and saving are only tested. A stored or opened story's ids, limits and keyframes are checked as it's read.
+site/test/exported_css.mjs exports four stories from the built page, plays their CSS in Chromium at all three sizes, and compares the page's length and every block with the previews. It also checks that no block's letters are cut off above or below. Line breaking, editing, dragging, Undo and saving are only tested. A stored or opened story's ids, limits and keyframes are checked as it's read.
 
 ## Decisions and limits
 
 - **Scrolling together** means showing the same moment of the story. The previews are matched at each pin, and then at each block where there's room, so their pixel positions differ. If one screen opens or ends in a pin, the others skip ahead to stay with it. If two pins overlap in different orders on two screens, the upper one is shared.
-- **Fully visible** means opaque, not wiped and wholly on screen, all at once. One block that's moved over another isn't noticed. The timeline marks it only while the block would be on screen without its effects.
+- **Fully visible** means opaque, not wiped, not under a picture and wholly on screen, all at once. A block is drawn over those above it. The timeline's "on screen" bar ignores effects, so it may not line up with "fully visible".
 - It also reports a pin that outlasts the page, an effect that's over when the page opens, and one whose end doesn't come after its start. That last kind jumps at its start.
 - A block that opens above its pin's line is held where it is. An effect whose anchor's block is deleted follows its own block.
-- **The ranges are for this editor's layout,** at the three sizes. A page with other fonts, gaps or sizes has other ranges. Lines are broken by the letter widths of Times and Helvetica, which are guessed outside Latin-1.
-- On a screen where the page is too short to scroll, a browser shows the exported blocks with no effects. Every effect is reported there.
+- **The ranges are for this editor's layout,** at the three sizes. A page with other fonts, gaps or sizes has other ranges. Lines are broken by the letter widths of Times and Helvetica.
+- If a change can't be stored, the page says so, and the browser asks before leaving. If the stored story can't be read, the page shows the sample, and the next change sets the old text aside in storage as `story.unread`.
 - Your pictures are shrunk to 1,400 pixels, and stay in the browser's storage after their blocks are deleted. A change in another tab clears this tab's Undo.
 
 ## The code
