@@ -53,3 +53,16 @@ test "the browser asks before closing on changes that couldn't be saved" {
   expect tab.browser_messages().has("Leave site?") == is_still_full
   expect row_names(tab).has("A new heading") == not is_still_full
 }
+
+test "Undo and Redo work whether or not the story can be saved" {
+  tab = open_tab("/")
+  before = row_names(tab)
+  tab.set_storage_full(each(true, false))
+  for kind in ["Heading", "Picture"] { pick(tab, "Add block", kind) }
+  for keys in ["ctrl+z", "ctrl+z", "ctrl+shift+z"] { tab.press(keys) }
+  expect row_names(tab) == before + ["A new heading"]
+  tab.set_storage_full(false)
+  tab.click("Undo")
+  tab.reload()
+  expect row_names(tab) == before
+}
