@@ -1,5 +1,6 @@
+import json
 import test_tabs { BrowserTab, becomes_true, css, open_tab, wait }
-import ../driving { comes_to_show_photo, drop_photo, open_story, positions, row_names }
+import ../driving { comes_to_show_photo, drop_photo, open_story, pick, positions, row_names }
 import ../rules/fixtures { pinned_story }
 import ../rules/story { Block, Picture }
 
@@ -10,6 +11,8 @@ fn open_file(tab: BrowserTab, contents: [u8]) {
   tab.click("Story")
   tab.type(css(".choices input[type=file]"), "story.json")
 }
+
+fn file_of(saved: Story) -> Text { "\{\"story\":{json.encode(saved)}}" }
 
 test "a story goes to another browser in a file, with its photo" {
   tab = open_tab("/")
@@ -80,4 +83,55 @@ test "saving says how many photos the file is missing" {
   } else {
     expect tab.texts(css(".toast")).any(words => words.contains("without {missing} of its photos"))
   }
+}
+
+const question = "Replace this story?"
+
+fn choose(tab: BrowserTab, item: Str) {
+  tab.click("Story")
+  tab.click(item)
+}
+
+fn is_asking(tab: BrowserTab) -> Bool { tab.count(css("dialog"), showing: question) == 1 }
+
+test "a story that's been worked on is only replaced once its designer says so" {
+  tab = open_tab("/")
+  pick(tab, "Add block", "Heading")
+  choose(tab, "Start an empty story")
+  expect is_asking(tab)
+  expect tab.texts(css("dialog footer button")) == ["Cancel", "Save to a file", "Replace"]
+  tab.press("escape")
+  expect not is_asking(tab)
+  tab.reload()
+  expect row_names(tab).has("A new heading")
+
+  choose(tab, "Start an empty story")
+  tab.click("Save to a file")
+  expect tab.downloads()[0].text().contains("A new heading") and is_asking(tab)
+  tab.click("Replace")
+  expect row_names(tab).is_empty() and not is_asking(tab)
+  tab.click("Undo")
+  expect row_names(tab).has("A new heading")
+}
+
+test "nothing is asked when nothing would be lost, and Cancel keeps the story and its Undo" {
+  tab = open_tab("/")
+  untouched = row_names(tab)
+  choose(tab, "Start an empty story")
+  expect row_names(tab).is_empty() and not is_asking(tab)
+  choose(tab, "Load the sample")
+  expect row_names(tab) == untouched and not is_asking(tab)
+
+  pick(tab, "Add block", "Heading")
+  open_file(tab, "\{}")
+  expect becomes_true(5s, () => tab.has_text(css(".toasts"), "That isn't a story"))
+  expect not is_asking(tab)
+  open_file(tab, file_of(pinned_story()))
+  expect becomes_true(5s, () => is_asking(tab))
+  tab.click("Cancel")
+  expect row_names(tab) == untouched + ["A new heading"] and not is_asking(tab)
+  tab.click("Undo")
+  expect row_names(tab) == untouched
+  tab.click("Undo")
+  expect row_names(tab).is_empty()
 }
