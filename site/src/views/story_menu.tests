@@ -1,7 +1,8 @@
 import json
 import test_tabs { BrowserTab, becomes_true, css, open_tab, wait }
 import ../driving { comes_to_show_photo, drop_photo, open_story, pick, positions, row_names }
-import ../rules/fixtures { pinned_story }
+import ../rules/changes { Change }
+import ../rules/fixtures { pinned_story, small, space }
 import ../rules/story { Block, Picture }
 
 with test_tabs
@@ -134,4 +135,83 @@ test "nothing is asked when nothing would be lost, and Cancel keeps the story an
   expect row_names(tab) == untouched
   tab.click("Undo")
   expect row_names(tab).is_empty()
+}
+
+type Way = empty | sample | file
+
+// Replaces the story from the menu, and gives the story that was asked for.
+fn replace_by(tab: BrowserTab, way: Way, open: Story) -> Story {
+  match way {
+    :empty => {
+      choose(tab, "Start an empty story")
+      Story { screens: open.screens }
+    }
+    :sample => {
+      choose(tab, "Load the sample")
+      sample.lighthouse()
+    }
+    :file => {
+      open_file(tab, file_of(pinned_story()))
+      wait(1s)
+      pinned_story()
+    }
+  }
+}
+
+fn kept(tab: BrowserTab) -> Story? { Story.read(try tab.stored(:unsent, "story")) }
+
+// Each story, and the ways of replacing it that have to ask.
+const starting_points: List<(Story, List<Way>)> = [
+  (Story { screens: pinned_story().screens }, []),
+  (sample.lighthouse(), []),
+  (pinned_story(), [:empty, :sample]),
+  (Story { blocks: [space(1, 0)] }, Way.all),
+  (Change.set_pin(2, none).applied_to(sample.lighthouse()), Way.all),
+  (Change.set_screen(:phone, small).applied_to(sample.lighthouse()), Way.all),
+]
+
+test "every way of replacing a story asks exactly when work would be lost" {
+  set_time_limit(120s)
+  (open, asking) = starting_points[each(0..starting_points.size)]
+  way = Way.all[each(0..Way.all.size)]
+  tab = open_story(open)
+  wanted = replace_by(tab, way, open)
+  expect is_asking(tab) == asking.has(way)
+  if asking.has(way) {
+    expect kept(tab) == open
+    tab.click("Replace")
+  }
+
+  expect kept(tab) == wanted
+}
+
+// A tab that's frozen in the background doesn't hear what other tabs save.
+test "work that only another tab has seen is asked about, and saved" {
+  tab = open_tab("/")
+  work = Story { blocks: [space(1, 5)] }
+  tab.store(:unsent, "story", json.encode(work), is_heard: false)
+  _ = replace_by(tab, Way.all[each(0..Way.all.size)], work)
+  expect is_asking(tab) and kept(tab) == work
+  tab.click("Save to a file")
+  expect tab.downloads()[0].text().contains(json.encode(work))
+}
+
+test "work that couldn't be stored is asked about, and saved" {
+  tab = open_tab("/")
+  tab.set_storage_full(true)
+  pick(tab, "Add block", "Heading")
+  _ = replace_by(tab, Way.all[each(0..Way.all.size)], sample.lighthouse())
+  expect is_asking(tab) and row_names(tab).has("A new heading")
+  tab.click("Save to a file")
+  expect tab.downloads()[0].text().contains("A new heading")
+}
+
+test "no key but Replace's changes the story while the question is open" {
+  tab = open_tab("/")
+  pick(tab, "Add block", "Heading")
+  before = kept(tab)
+  choose(tab, "Load the sample")
+  expect is_asking(tab)
+  tab.press(each("enter", "space", "escape", "delete", "ctrl+z"))
+  expect kept(tab) == before
 }
