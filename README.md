@@ -14,7 +14,6 @@ It's written in Stet, whose pages are experimental. It has only been tried in Ch
 
 The spec doesn't settle these. Each says what the page does today.
 
-- **Should a replaced story be kept?** There's one story for all tabs. After starting an empty one, loading the sample or opening a file, only that tab's Undo has the old one, until a reload. The page could ask first, or keep a list of stories.
 - **Should more be reported?** It doesn't report an effect that plays while its block is off screen, a picture that's never visible, or text that's drawn over other text.
 - **Should a faint or transparent picture count as covering text?** It does, so a deliberate overlay is reported.
 - **Should the export match the preview on a page that's too short to scroll?** A browser shows its blocks with no effects, while the preview shows them as they are at 0. Every effect is reported there. The CSS could freeze that look, but it may be of hidden text.
@@ -46,6 +45,7 @@ The proofs cover every story and screen size. They say nothing of a call that pa
 | Text that's never fully visible is reported. | Text is reported exactly when it's fully visible at no whole-pixel scroll position. It's fully visible exactly when none of its effects fades or wipes it, no picture is drawn over any of it, and all four edges are on screen once it's moved and scaled. Its effects' moves add up. | The look between two keyframes, how much several effects fade, wipe or scale together, and which reason a report gives. |
 | The list has every problem. | Whatever is found is listed under its block or effect and its screen, and nothing else is. That includes every pin that outlasts the page and every effect that has no distance to play in or is over as the page opens, and no pin or effect that works. | The words and their order, and whether such an effect "jumps" or "never plays". |
 | Fix solves a problem and troubles nothing that worked. | After a fix, that block or effect has no problem on any screen, and no pin, text or effect has one on a screen where it had none. Each picture that was found to be fully visible, and each effect that was found to play in sight, still is. An effect that's moved plays in sight on every screen. The change only adds space at the end, or moves one effect's start and end. Fix gives up only when none of its guesses would do. | Finding which pictures and effects can be seen, that the guesses are any good, and that making the change alters nothing else. |
+| A story that you've worked on is only replaced from the Story menu if you say so. | | All of it: each way of replacing it, each answer, and work that's in another tab or couldn't be stored. |
 | The exports have the previews' ranges. | The rows behind the table, the CSV and the JSON have each pin and effect on each screen, with that preview's numbers, and there are no more rows than that. The CSS has one section for each screen, and a window of a preview's size gets the section for that size. | That no two blocks or effects share an id, writing the rows as text, the JSON's keyframes, and all of the CSS's text. |
 
 It's also proved that keyframes stay in order with one at each end, that an effect shows each keyframe exactly at its place, and that the timeline's "fully visible" spans hold every position where the block is, and no others.
@@ -59,6 +59,7 @@ site/test/exported_css.mjs exports four stories from the built page, plays their
 - It also reports a pin that outlasts the page, an effect that's over when the page opens, and one whose end doesn't come after its start. That last kind jumps at its start.
 - A block that opens above its pin's line is held where it is. An effect whose anchor's block is deleted follows its own block.
 - **The ranges are for this editor's layout,** at the three sizes. A page with other fonts, gaps or sizes has other ranges. Lines are broken by the letter widths of Times and Helvetica.
+- **Replacing a story** by an empty one, the sample or a file asks first, unless the open story has no blocks, is the untouched sample or equals the new one. A sample with another screen size counts as touched. There's one story for all tabs, and only that tab's Undo has the old one, until a reload.
 - If a change can't be stored, the page says so, and the browser asks before leaving. If the stored story can't be read, the page shows the sample, and the next change sets the old text aside in storage as `story.unread`.
 - Your pictures are shrunk to 1,400 pixels, and stay in the browser's storage after their blocks are deleted. A change in another tab clears this tab's Undo.
 

@@ -66,6 +66,9 @@ pub fn select(subject: Subject?, keyframe: Size = 0) {
   @burst = none
 }
 
+// A tab that was frozen in the background may have missed another's save.
+pub fn catch_up() { @saved.read_again() }
+
 // A field or a slider names itself as the `control`, since it makes many changes in a row.
 pub fn make(change: Change, control: Str = "") {
   @draft = none

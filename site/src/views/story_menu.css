@@ -1,2 +1,3 @@
 .choices { display: grid }
 .choice { justify-content: start }
+.question { white-space: normal }

@@ -1,5 +1,6 @@
 import icons { Icon }
 import uploads
+import widgets/dialog
 import widgets/menus
 import ../rules/sample
 import ../rules/story { Story }
@@ -30,11 +31,28 @@ pub view StoryMenu() {
       </button>
     </div>
   </menus.Popover>
+  if story_files.is_asking { <ReplaceQuestion/> }
+}
+
+view ReplaceQuestion() {
+  <dialog.AlertDialog
+    class="question"
+    aria-label="Replace this story?"
+    on.close={story_files.decline_offer()}
+  >
+    <h2>"Replace this story?"</h2>
+    <p>"Undo can bring it back until you reload or leave. To keep it, save it to a file first."</p>
+    <footer>
+      <button autofocus on.click={story_files.decline_offer()}>"Cancel"</button>
+      <button on.click={story_files.save()}>"Save to a file"</button>
+      <button class="danger" on.click={story_files.accept_offer()}>"Replace"</button>
+    </footer>
+  </dialog.AlertDialog>
 }
 
 fn start(other: Story) {
   menus.close_popover()
-  story_files.switch_to(other)
+  story_files.offer(other)
 }
 
 fn open(files: [File]) {

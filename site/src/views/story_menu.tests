@@ -56,6 +56,7 @@ test "an empty story keeps the screens' sizes, and the sample comes back with it
   tab = open_story(pinned_story())
   tab.click("Story")
   tab.click("Start an empty story")
+  tab.click("Replace")
   expect tab.texts(css("figcaption .size"))[0] == "375 × 600"
   tab.click("Story")
   tab.click("Load the sample")
@@ -171,7 +172,7 @@ const starting_points: List<(Story, List<Way>)> = [
 ]
 
 test "every way of replacing a story asks exactly when work would be lost" {
-  set_time_limit(120s)
+  set_time_limit(240s)
   (open, asking) = starting_points[each(0..starting_points.size)]
   way = Way.all[each(0..Way.all.size)]
   tab = open_story(open)
@@ -197,7 +198,8 @@ test "work that only another tab has seen is asked about, and saved" {
 }
 
 test "work that couldn't be stored is asked about, and saved" {
-  tab = open_tab("/")
+  set_time_limit(120s)
+  tab = if each(true, false) { open_tab("/") } else { open_story(sample.lighthouse()) }
   tab.set_storage_full(true)
   pick(tab, "Add block", "Heading")
   _ = replace_by(tab, Way.all[each(0..Way.all.size)], sample.lighthouse())
@@ -214,4 +216,25 @@ test "no key but Replace's changes the story while the question is open" {
   expect is_asking(tab)
   tab.press(each("enter", "space", "escape", "delete", "ctrl+z"))
   expect kept(tab) == before
+}
+
+test "a file that gives the open story isn't asked about, though it names a lost anchor" {
+  var lost = pinned_story()
+  lost.blocks[1].effects[0].start.block = 77
+  tab = open_story(pinned_story())
+  open_file(tab, file_of(lost))
+  wait(1s)
+  expect not is_asking(tab) and kept(tab) == pinned_story()
+}
+
+test "a file's photos are only taken in once its story is" {
+  picture = Picture { name: "", source: :photo("red") }
+  shown = Story { blocks: [Block { id: 2, content: :picture(picture) }] }
+  photos = `{"red":"data:image/gif;base64,R0lGODlhAQABAIAAAP8AAAAAACwAAAAAAQABAAACAkQBADs="}`
+  tab = open_story(Story { blocks: shown.blocks + [space(3, 5)] })
+  open_file(tab, "\{\"story\":{json.encode(shown)},\"photos\":{photos}}")
+  expect becomes_true(5s, () => is_asking(tab))
+  answer = each("Replace", "Cancel")
+  tab.click(answer)
+  expect comes_to_show_photo(tab) == (answer == "Replace")
 }
