@@ -37,3 +37,14 @@ pub fn pinned_story() -> Story {
     screens: Screens { phone: small, tablet: large, desktop: large },
   }
 }
+
+pub fn heading(id: Int, text: Str) -> Block {
+  Block { id, content: :words(Words { text, style: :heading }) }
+}
+
+pub fn space_in_vh(id: Int, height: Amount) -> Block { Block { id, content: :space(vh(height)) } }
+
+// An effect that starts when the page is at its top.
+pub fn from_the_top(id: Int, from: Pose, to: Pose, end: Ending) -> Effect {
+  Effect { ..fade(id, Anchor { event: :page_top }, end), track: Track(from, to) }
+}

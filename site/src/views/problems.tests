@@ -1,8 +1,11 @@
-import test_tabs { css, open_tab }
+import test_tabs { css, open_tab, role }
 import ../driving { bar, bottoms, open_story, positions, scrolls }
-import ../rules/fixtures { fade, large, paragraph, pinned_story, small, space }
+import ../rules/fixtures {
+  fade, from_the_top, heading, large, paragraph, pinned_story, small, space, space_in_vh,
+}
+import ../rules/look { Pose, Shift }
 import ../rules/screens { Screens, px }
-import ../rules/story { Anchor, Block, Pin, Story }
+import ../rules/story { Anchor, Block, Effect, Pin, Story }
 
 with test_tabs
 
@@ -91,4 +94,42 @@ test "when nothing fixes a problem, Fix says so and changes nothing" {
   tab.click(css(".report header button"))
   expect tab.has_text(css(".toast"), "No small change solves this")
   expect tab.is_disabled("Undo") and tab.value("Style") == "paragraph"
+}
+
+const all_devices = ["Phone", "Tablet", "Desktop"]
+
+fn two_headings(down: Shift) -> Story {
+  moved = Pose { y: down }
+  effects: List<Effect> = [from_the_top(9, moved, moved, :at(Anchor { event: :page_bottom }))]
+  Story {
+    blocks: [
+      space_in_vh(1, 100),
+      heading(2, "First"),
+      Block { ..heading(3, "Second"), effects },
+      space_in_vh(4, 100),
+    ],
+  }
+}
+
+const collisions: List<(Shift, List<Text>)> = [
+  (-10, ["Phone", "Tablet"]),
+  (-8, ["Tablet"]),
+  (-7, []),
+]
+
+test "headings that collide are both reported, and have no bar, on just those screens" {
+  (down, devices) = collisions[each(0..collisions.size)]
+  tab = open_story(two_headings(down))
+  lines = devices.map(device => "{device} Never fully visible: it overlaps other text.")
+  expect tab.texts(css(".problem")) == lines + lines
+  expect tab.texts(css(".report h2")).is_empty() == tab.is_visible("It works on all three screens")
+  if not devices.is_empty() { expect tab.texts(css(".report h2")) == ["First", "Second"] }
+
+  for device in all_devices {
+    tab.click(role(:tab, device))
+    for block in [2, 3] {
+      bars = tab.count(css("[data-rows='{block}'] .bar-visible"))
+      expect bars == if devices.has(device) { 0 } else { 1 }
+    }
+  }
 }
