@@ -12,6 +12,7 @@ pub fn is_fully_visible(layout: Layout, placed: Placed, scroll: Int) -> Bool {
   claim result
     == (is_clear
       and is_uncovered(layout, placed, scroll)
+      and is_clear_of_text(layout, placed, scroll)
       and has_every_edge_on_screen(layout, placed, placed.appearance(layout.screen, scroll)))
 
   // The same in plain pixels, for a block whose effects are at rest.
@@ -19,7 +20,8 @@ pub fn is_fully_visible(layout: Layout, placed: Placed, scroll: Int) -> Bool {
     result
       == (0 <= placed.slot.top_at(scroll) <= layout.screen.height - placed.extent.height
         and 0 <= placed.extent.left <= layout.screen.width - placed.extent.width
-        and is_uncovered(layout, placed, scroll))
+        and is_uncovered(layout, placed, scroll)
+        and is_clear_of_text(layout, placed, scroll))
   }
 
   seen = placed.appearance(layout.screen, scroll)
@@ -41,6 +43,20 @@ spec fn has_every_edge_on_screen(layout: Layout, placed: Placed, seen: Appearanc
 spec fn is_uncovered(layout: Layout, placed: Placed, scroll: Int) -> Bool {
   every other in layout.blocks {
     if other.content is :picture(_) and other.slot.top > placed.slot.top {
+      not share_a_point(
+        placed,
+        placed.appearance(layout.screen, scroll),
+        other,
+        other.appearance(layout.screen, scroll),
+      )
+    }
+  }
+}
+
+// If this is text, no other text is drawn at any point of it, whichever of the two is on top.
+spec fn is_clear_of_text(layout: Layout, placed: Placed, scroll: Int) -> Bool {
+  every other in layout.blocks {
+    if placed.content is :words(_) and other.content is :words(_) and other.id != placed.id {
       not share_a_point(
         placed,
         placed.appearance(layout.screen, scroll),
