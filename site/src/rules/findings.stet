@@ -3,7 +3,10 @@ import ./layout { Layout, Placed, Timed, lay_out }
 import ./look { whole }
 import ./screens { Device }
 import ./story { Story }
-import ./visibility { is_ever_fully_visible, is_fully_visible, is_on_screen, widest_passage }
+import ./visibility {
+  is_ever_fully_visible, is_ever_shown_whole, is_fully_visible, is_on_screen, is_never_shown_whole,
+  widest_passage,
+}
 
 pub type Subject = block(id: Int) | effect(id: Int)
 
@@ -26,7 +29,7 @@ pub type Problem =
   | stuck(excess: Int)       // A pin ends this far beyond the bottom.
   | unreadable(Obstacle)     // Text is never fully visible.
 
-pub type Obstacle = too_tall(excess: Int) | faded | cut_off | covered
+pub type Obstacle = too_tall(excess: Int) | faded | cut_off | covered | overlapped
 
 pub data Finding { subject: Subject, problem: Problem }
 
@@ -73,9 +76,7 @@ pub fn inspect(page: Layout) -> List<Finding> {
   // All text can be read somewhere, unless it's reported.
   claim every placed in page.blocks {
     if is_lost_text(page, placed) {
-      any finding in result {
-        finding.subject == :block(placed.id) and finding.problem is :unreadable(_)
-      }
+      any finding in result { reports_lost_text(finding, placed, page) }
     }
   }
 
@@ -91,7 +92,7 @@ pub fn inspect(page: Layout) -> List<Finding> {
   claim every finding in result {
     if finding.problem is :unreadable(_) {
       any placed in page.blocks {
-        finding.subject == :block(placed.id) and is_lost_text(page, placed)
+        reports_lost_text(finding, placed, page) and is_lost_text(page, placed)
       }
     }
   }
@@ -124,6 +125,13 @@ spec fn reports_overrun(finding: Finding, timed: Timed, page: Layout) -> Bool {
     and finding.problem is :unfinished(excess)
     and excess > 0
     and excess == timed.range.end - page.max_scroll
+}
+
+// Other text gets the blame exactly when this text could be read without it.
+spec fn reports_lost_text(finding: Finding, placed: Placed, page: Layout) -> Bool {
+  finding.subject == :block(placed.id)
+    and finding.problem is :unreadable(obstacle)
+    and (obstacle == :overlapped) == not is_never_shown_whole(page, placed)
 }
 
 spec fn is_stuck(page: Layout, placed: Placed) -> Bool {
@@ -198,6 +206,10 @@ fn inspect_effect(page: Layout, timed: Timed) -> Finding? {
 }
 
 fn obstacle_to(page: Layout, placed: Placed) -> Obstacle {
+  claim (result == :overlapped) == not is_never_shown_whole(page, placed)
+
+  if is_ever_shown_whole(page, placed) { return :overlapped }
+
   excess = placed.extent.height - page.screen.height
   if excess > 0 { return :too_tall(excess) }
 

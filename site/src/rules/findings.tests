@@ -80,3 +80,53 @@ test "a picture covers text only where it's drawn" {
     expect problems(under_picture(pose))[0] == []
   }
 }
+
+fn holding(pose: Pose) -> List<Effect> { [Effect { ..playing(0, 1500), track: Track(pose, pose) }] }
+
+// The phone's problems with two lines of text, when the lower is always in this pose. They're 45
+// pixels wide and 56 apart, and a percent of this phone is 3 pixels across and 7 down.
+fn two_lines(pose: Pose) -> List<(Int, Problem)> {
+  lower = Block { ..paragraph(3, 1), effects: holding(pose) }
+  page = lay_out([space(1, 1200), paragraph(2, 1), lower, space(4, 1200)], Screen {
+    width: 300,
+    height: 700,
+  })
+
+  inspect(page)
+    .filter(finding => finding.problem is :unreadable(_))
+    .map(finding => (finding.subject.id(), finding.problem))
+}
+
+const overlapped = Problem.unreadable(:overlapped)
+
+test "text overlaps whichever is on top, but not if it only touches" {
+  for pose in [Pose { y: -9 }, Pose { y: -9, x: 14 }, Pose { y: -8, scale: 101 }] {
+    expect two_lines(pose) == [(2, overlapped), (3, overlapped)]
+  }
+
+  for pose in [Pose { y: -8 }, Pose { y: -9, x: 15 }, Pose { y: -17 }] {
+    expect two_lines(pose) == []
+  }
+}
+
+test "faint text overlaps and keeps its own reason, and text that isn't drawn overlaps nothing" {
+  faded = (3, Problem.unreadable(:faded))
+  for pose in [Pose { y: -9, opacity: 1 }, Pose { y: -9, cover: 99 }] {
+    expect two_lines(pose) == [(2, overlapped), faded]
+  }
+
+  for pose in [
+    Pose { y: -9, opacity: 0 },
+    Pose { y: -9, cover: 100 },
+    Pose { y: -9, x: -8, cover: 50 },
+  ] {
+    expect two_lines(pose) == [faded]
+  }
+}
+
+test "tall text that's shrunk to fit, and then overlaps, is reported for the overlap" {
+  tall = Block { ..paragraph(2, 22), effects: holding(Pose { scale: 90 }) }
+  line = Block { ..paragraph(3, 1), effects: holding(Pose { y: -20 }) }
+  expect problems([space(1, 1200), tall, space(4, 1200)])[0] == []
+  expect problems([space(1, 1200), tall, line, space(4, 1200)])[0] == [overlapped, overlapped]
+}

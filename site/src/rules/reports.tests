@@ -7,4 +7,5 @@ test describe {
   :unreadable(:faded)        => "Never fully visible: it's faded or wiped whenever it's all on screen."
   :unreadable(:cut_off)      => "Never fully visible: part of it is always off screen."
   :unreadable(:covered)      => "Never fully visible: a picture is drawn over it."
+  :unreadable(:overlapped)   => "Never fully visible: it overlaps other text."
 }

@@ -3,8 +3,16 @@ import ./anchors { Range }
 import ./layout { Appearance, Layout, Placed }
 import ./look { Look, whole }
 
-// The block is opaque, none of it is wiped away or under a picture, and it's wholly on the screen.
+// The block is shown whole, and if it's text, it overlaps no other text.
 pub fn is_fully_visible(layout: Layout, placed: Placed, scroll: Int) -> Bool {
+  claim result
+    == (is_shown_whole(layout, placed, scroll) and is_clear_of_text(layout, placed, scroll))
+
+  is_shown_whole(layout, placed, scroll) and not overlaps_text(layout, placed, scroll)
+}
+
+// The block is opaque, none of it is wiped away or under a picture, and it's wholly on the screen.
+pub fn is_shown_whole(layout: Layout, placed: Placed, scroll: Int) -> Bool {
   spec is_clear = every timed in placed.effects {
     timed.look_at(scroll).opacity == whole and timed.look_at(scroll).cover == 0
   }
@@ -12,7 +20,6 @@ pub fn is_fully_visible(layout: Layout, placed: Placed, scroll: Int) -> Bool {
   claim result
     == (is_clear
       and is_uncovered(layout, placed, scroll)
-      and is_clear_of_text(layout, placed, scroll)
       and has_every_edge_on_screen(layout, placed, placed.appearance(layout.screen, scroll)))
 
   // The same in plain pixels, for a block whose effects are at rest.
@@ -20,8 +27,7 @@ pub fn is_fully_visible(layout: Layout, placed: Placed, scroll: Int) -> Bool {
     result
       == (0 <= placed.slot.top_at(scroll) <= layout.screen.height - placed.extent.height
         and 0 <= placed.extent.left <= layout.screen.width - placed.extent.width
-        and is_uncovered(layout, placed, scroll)
-        and is_clear_of_text(layout, placed, scroll))
+        and is_uncovered(layout, placed, scroll))
   }
 
   seen = placed.appearance(layout.screen, scroll)
@@ -101,6 +107,19 @@ fn is_covered(layout: Layout, placed: Placed, scroll: Int) -> Bool {
   )
 }
 
+fn overlaps_text(layout: Layout, placed: Placed, scroll: Int) -> Bool {
+  claim result == not is_clear_of_text(layout, placed, scroll)
+
+  if placed.content is not :words(_) { return false }
+
+  own = drawn_area(placed, placed.appearance(layout.screen, scroll))
+  layout.blocks.any(
+    other => other.content is :words(_)
+      and other.id != placed.id
+      and own.overlaps(drawn_area(other, other.appearance(layout.screen, scroll)))
+  )
+}
+
 // A part of the screen, in the units of `is_drawn_at`.
 type Area { left: Int = 0, right: Int = 0, top: Int = 0, bottom: Int = 0 }
 
@@ -157,6 +176,23 @@ pub fn is_ever_fully_visible(layout: Layout, placed: Placed) -> Bool {
 
   for scroll in reverse 0..centered {
     if is_fully_visible(layout, placed, scroll) { return true }
+  }
+
+  false
+}
+
+pub spec fn is_never_shown_whole(layout: Layout, placed: Placed) -> Bool {
+  every scroll in 0..=layout.max_scroll {
+    if is_shown_whole(layout, placed, scroll) returns is_shown { not is_shown }
+  }
+}
+
+pub fn is_ever_shown_whole(layout: Layout, placed: Placed) -> Bool {
+  claim result == not is_never_shown_whole(layout, placed)
+
+  within = widest_passage(layout, placed)
+  for scroll in within.start..=within.end {
+    if is_shown_whole(layout, placed, scroll) { return true }
   }
 
   false

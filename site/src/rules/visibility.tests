@@ -45,6 +45,23 @@ test "text that's moved up is marked from when it arrives, though its slot hasn'
   expect spans_with([holding(Pose { y: -20 })]) == [(452, 992)]
 }
 
+// The lower line rises through the upper by 600 pixels, from 600 to 1200. They touch at 656.
+test "text isn't marked while other text passes through it, and a picture under text still is" {
+  rising = Effect {
+    ..fade(9, Anchor { event: :page_top, offset: px(600) }, :after(px(600))),
+    track: Track(Pose {}, Pose { y: -100 }),
+  }
+
+  line = Block { ..paragraph(3, 1), effects: [rising] }
+  page = lay_out([space(1, 1000), paragraph(2, 1), line, space(4, 1000)], small)
+  expect visible_spans(page, page.blocks[1]).map(span => (span.start, span.end))
+    == [(542, 656), (717, 1112)]
+
+  picture = Block { id: 2, content: :picture(Picture { name: "", source: :scene(:dawn) }) }
+  backdrop = lay_out([space(1, 1000), picture, line, space(4, 1000)], small)
+  expect visible_spans(backdrop, backdrop.blocks[1]) == [Range { start: 695, end: 1112 }]
+}
+
 // The block is at 1112 and 183 tall, so some of it is on screen from 513 to 1294.
 fn sights_with(effect: Effect) -> List<Int> {
   picture = Picture { name: "", source: :scene(:dawn) }
