@@ -4,8 +4,8 @@ import ../rules/fixtures {
   fade, from_the_top, heading, large, paragraph, pinned_story, small, space, space_in_vh,
 }
 import ../rules/look { Pose, Shift }
-import ../rules/screens { Screens, px }
-import ../rules/story { Anchor, Block, Effect, Pin, Story }
+import ../rules/screens { Amount, Screens, px }
+import ../rules/story { Anchor, Block, Effect, Picture, Pin, Story }
 
 with test_tabs
 
@@ -132,4 +132,58 @@ test "headings that collide are both reported, and have no bar, on just those sc
       expect bars == if devices.has(device) { 0 } else { 1 }
     }
   }
+}
+
+const plays_unseen = "Plays unseen: its block is out of sight the whole time."
+
+fn far_down(later: Block) -> Story {
+  Story { blocks: [heading(1, "Title"), space_in_vh(2, 200), later, space_in_vh(4, 100)] }
+}
+
+fn early_reveal(length: Amount) -> Story {
+  effects: List<Effect> = [from_the_top(9, Pose { opacity: 0 }, Pose {}, :after(px(length)))]
+  far_down(Block { ..heading(3, "Later"), effects })
+}
+
+const reveals: List<(Amount, List<Text>)> = [
+  (890, ["Phone", "Tablet", "Desktop"]),
+  (891, ["Tablet", "Desktop"]),
+  (1333, ["Tablet", "Desktop"]),
+  (1334, ["Desktop"]),
+  (1362, ["Desktop"]),
+  (1363, []),
+]
+
+test "a reveal that's over before its block arrives is reported on just those screens" {
+  set_time_limit(120s)
+  (length, devices) = reveals[each(0..reveals.size)]
+  tab = open_story(early_reveal(length))
+  expect tab.texts(css(".problem")) == devices.map(device => "{device} {plays_unseen}")
+}
+
+test "an unseen effect is counted, picked and fixed" {
+  tab = open_story(early_reveal(890))
+  expect tab.texts(css(".verdict")) == ["1 problem", "1 problem", "1 problem"]
+  expect tab.texts(css("aside .badge")) == ["3"]
+  tab.click(css(".problem", showing: "Tablet"))
+  expect scrolls(tab)[1] == 445 and tab.texts(css(".track.selected .name")) == ["Fade"]
+  tab.click("Fix Fade · Later")
+  expect tab.is_visible("It works on all three screens")
+}
+
+test "a picture that has vanished before it arrives is reported, picked and fixed" {
+  picture = Picture { name: "Dawn", source: :scene(:dawn), shape: :wide }
+  effects: List<Effect> = [from_the_top(9, Pose {}, Pose { opacity: 0 }, :after(px(1000)))]
+  tab = open_story(far_down(Block { id: 3, content: :picture(picture), effects }))
+  expect tab.texts(css(".problem")) == [
+    "Tablet {plays_unseen}",
+    "Desktop {plays_unseen}",
+    "Tablet Never seen: it's always hidden or off screen.",
+    "Desktop Never seen: it's always hidden or off screen.",
+  ]
+  expect tab.texts(css(".verdict")) == ["Works", "2 problems", "2 problems"]
+  tab.click(css(".problem", showing: "Desktop Never seen"))
+  expect tab.texts(css(".track.selected .name")) == ["Dawn"]
+  tab.click("Fix Dawn")
+  expect tab.is_visible("It works on all three screens")
 }
