@@ -4,8 +4,8 @@ import ./look { whole }
 import ./screens { Device }
 import ./story { Story }
 import ./visibility {
-  is_ever_fully_visible, is_ever_shown_whole, is_fully_visible, is_on_screen, is_never_shown_whole,
-  widest_passage,
+  is_ever_fully_visible, is_ever_shown_whole, is_fully_visible, is_on_screen, is_out_of_sight,
+  is_never_shown_whole, widest_passage,
 }
 
 pub type Subject = block(id: Int) | effect(id: Int)
@@ -106,8 +106,17 @@ pub fn inspect(page: Layout) -> List<Finding> {
 
   claim every placed in page.blocks {
     every timed in placed.effects {
-      if not plays(page, timed) {
+      if not plays(page, timed) or is_out_of_sight_for(page, placed, timed) {
         any finding in result { finding.subject == :effect(timed.effect.id) }
+      }
+    }
+  }
+
+  // Every picture can be seen somewhere, unless it's reported.
+  claim every placed in page.blocks {
+    if is_lost_picture(page, placed) {
+      any finding in result {
+        finding.subject == :block(placed.id) and finding.problem is not :stuck(_)
       }
     }
   }
@@ -148,6 +157,16 @@ spec fn reports_stuck(finding: Finding, placed: Placed, page: Layout) -> Bool {
 // A reader who scrolls down sees the effect move, and sees it end.
 spec fn plays(page: Layout, timed: Timed) -> Bool {
   max(timed.range.start, 0) < timed.range.end <= page.max_scroll
+}
+
+// Empty space has nothing to show, so nobody misses its effects.
+spec fn is_out_of_sight_for(page: Layout, placed: Placed, timed: Timed) -> Bool {
+  placed.content is not :space(_)
+    and is_out_of_sight(page, placed, timed.range.start, timed.range.end)
+}
+
+spec fn is_lost_picture(page: Layout, placed: Placed) -> Bool {
+  placed.content is :picture(_) and is_out_of_sight(page, placed, 0, page.max_scroll)
 }
 
 spec fn is_about_a_fault(finding: Finding, placed: Placed, page: Layout) -> Bool {

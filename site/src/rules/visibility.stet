@@ -198,8 +198,14 @@ pub fn is_ever_shown_whole(layout: Layout, placed: Placed) -> Bool {
   false
 }
 
-// Some of the block is drawn on the screen, however faintly.
+// Some of the block is drawn on the screen, however faintly, even under another block.
 fn is_in_sight(layout: Layout, placed: Placed, scroll: Int) -> Bool {
+  claim result == any x in 0..2 * layout.screen.width * whole {
+    any y in 0..2 * layout.screen.height * whole {
+      is_drawn_at(placed, placed.appearance(layout.screen, scroll), x, y)
+    }
+  }
+
   glass = Area { right: 2 * layout.screen.width * whole, bottom: 2 * layout.screen.height * whole }
   glass.overlaps(drawn_area(placed, placed.appearance(layout.screen, scroll)))
 }
@@ -221,7 +227,18 @@ pub fn sights(layout: Layout) -> List<Int> {
   seen
 }
 
+// The block is in sight at no position that a reader can reach, from `start` to `end` inclusive.
+pub spec fn is_out_of_sight(layout: Layout, placed: Placed, start: Int, end: Int) -> Bool {
+  every scroll in 0..=layout.max_scroll {
+    if start <= scroll <= end and is_in_sight(layout, placed, scroll) returns is_seen {
+      not is_seen
+    }
+  }
+}
+
 fn is_in_sight_during(layout: Layout, placed: Placed, range: Range) -> Bool {
+  claim result == not is_out_of_sight(layout, placed, range.start, range.end)
+
   for scroll in max(range.start, 0)..=min(range.end, layout.max_scroll) {
     if is_in_sight(layout, placed, scroll) { return true }
   }
