@@ -1,11 +1,12 @@
 // Finds what goes wrong with a story on each screen.
+import ./anchors { Range }
 import ./layout { Layout, Placed, Timed, lay_out }
 import ./look { whole }
 import ./screens { Device }
 import ./story { Story }
 import ./visibility {
-  is_ever_fully_visible, is_ever_shown_whole, is_fully_visible, is_on_screen, is_out_of_sight,
-  is_never_shown_whole, widest_passage,
+  is_ever_fully_visible, is_ever_shown_whole, is_fully_visible, is_in_sight_during, is_on_screen,
+  is_out_of_sight, is_never_shown_whole, widest_passage,
 }
 
 pub type Subject = block(id: Int) | effect(id: Int)
@@ -26,8 +27,10 @@ pub type Problem =
   | unfinished(excess: Int)  // An effect ends this far beyond the bottom.
   | already_over             // An effect has ended when the page opens.
   | instant                  // An effect has no distance to play in.
+  | plays_unseen             // An effect's block is out of sight while it plays.
   | stuck(excess: Int)       // A pin ends this far beyond the bottom.
   | unreadable(Obstacle)     // Text is never fully visible.
+  | never_seen               // A picture is never in sight.
 
 pub type Obstacle = too_tall(excess: Int) | faded | cut_off | covered | overlapped
 
@@ -97,7 +100,7 @@ pub fn inspect(page: Layout) -> List<Finding> {
     }
   }
 
-  // Every pin that outlasts the page is reported, and every effect that nobody sees playing.
+  // Every pin that outlasts the page is reported, and every effect that doesn't play.
   claim every placed in page.blocks {
     if is_stuck(page, placed) {
       any finding in result { reports_stuck(finding, placed, page) }
@@ -106,18 +109,24 @@ pub fn inspect(page: Layout) -> List<Finding> {
 
   claim every placed in page.blocks {
     every timed in placed.effects {
-      if not plays(page, timed) or is_out_of_sight_for(page, placed, timed) {
+      if not plays(page, timed) {
         any finding in result { finding.subject == :effect(timed.effect.id) }
       }
     }
   }
 
-  // Every picture can be seen somewhere, unless it's reported.
+  // So is every effect that plays out of sight, and every picture that's never in sight.
+  claim every placed in page.blocks {
+    every timed in placed.effects {
+      if plays_unseen(page, placed, timed) {
+        result.has(Finding { subject: :effect(timed.effect.id), problem: :plays_unseen })
+      }
+    }
+  }
+
   claim every placed in page.blocks {
     if is_lost_picture(page, placed) {
-      any finding in result {
-        finding.subject == :block(placed.id) and finding.problem is not :stuck(_)
-      }
+      result.has(Finding { subject: :block(placed.id), problem: :never_seen })
     }
   }
 
@@ -154,14 +163,15 @@ spec fn reports_stuck(finding: Finding, placed: Placed, page: Layout) -> Bool {
     and page.max_scroll + excess == placed.slot.pin_start + placed.slot.pin_distance
 }
 
-// A reader who scrolls down sees the effect move, and sees it end.
+// The effect moves as a reader scrolls down, and ends by the bottom.
 spec fn plays(page: Layout, timed: Timed) -> Bool {
   max(timed.range.start, 0) < timed.range.end <= page.max_scroll
 }
 
 // Empty space has nothing to show, so nobody misses its effects.
-spec fn is_out_of_sight_for(page: Layout, placed: Placed, timed: Timed) -> Bool {
-  placed.content is not :space(_)
+spec fn plays_unseen(page: Layout, placed: Placed, timed: Timed) -> Bool {
+  plays(page, timed)
+    and placed.content is not :space(_)
     and is_out_of_sight(page, placed, timed.range.start, timed.range.end)
 }
 
@@ -170,14 +180,16 @@ spec fn is_lost_picture(page: Layout, placed: Placed) -> Bool {
 }
 
 spec fn is_about_a_fault(finding: Finding, placed: Placed, page: Layout) -> Bool {
-  match finding.subject {
-    :block(id) => id == placed.id
-      and if finding.problem is :stuck(_) {
-        is_stuck(page, placed)
-      } else {
-        finding.problem is :unreadable(_)
-      }
-    :effect(id) => any timed in placed.effects { id == timed.effect.id and not plays(page, timed) }
+  match finding.problem {
+    :stuck(_) => finding.subject == :block(placed.id) and is_stuck(page, placed)
+    :unreadable(_) => finding.subject == :block(placed.id)
+    :never_seen => finding.subject == :block(placed.id) and is_lost_picture(page, placed)
+    :plays_unseen => any timed in placed.effects {
+      finding.subject == :effect(timed.effect.id) and plays_unseen(page, placed, timed)
+    }
+    :unfinished(_) | :already_over | :instant => any timed in placed.effects {
+      finding.subject == :effect(timed.effect.id) and not plays(page, timed)
+    }
   }
 }
 
@@ -203,20 +215,27 @@ fn inspect_block(page: Layout, placed: Placed) -> List<Finding> {
     found.push(Finding { subject, problem: :unreadable(obstacle_to(page, placed)) })
   }
 
+  whole_page = Range { start: 0, end: page.max_scroll }
+  if placed.content is :picture(_) and not is_in_sight_during(page, placed, whole_page) {
+    found.push(Finding { subject, problem: :never_seen })
+  }
+
   if placed.slot.pin_distance > 0 and placed.slot.pin_end() > page.max_scroll {
     found.push(Finding { subject, problem: :stuck(placed.slot.pin_end() - page.max_scroll) })
   }
 
-  found + placed.effects.filter_map(timed => inspect_effect(page, timed))
+  found + placed.effects.filter_map(timed => inspect_effect(page, placed, timed))
 }
 
-fn inspect_effect(page: Layout, timed: Timed) -> Finding? {
+fn inspect_effect(page: Layout, placed: Placed, timed: Timed) -> Finding? {
   problem: Problem = if timed.range.end > page.max_scroll {
     :unfinished(timed.range.end - page.max_scroll)
   } else if timed.range.length() == 0 {
     :instant
   } else if timed.range.end <= 0 {
     :already_over
+  } else if placed.content is not :space(_) and not is_in_sight_during(page, placed, timed.range) {
+    :plays_unseen
   } else {
     return none
   }

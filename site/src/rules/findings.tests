@@ -1,4 +1,4 @@
-import ./fixtures { fade, large, paragraph, small, space }
+import ./fixtures { fade, from_the_top, heading, large, paragraph, small, space }
 import ./look { Pose }
 import ./screens { Amount, Screen, Screens, px }
 import ./story { Anchor, Block, Effect, Picture, Pin }
@@ -26,7 +26,7 @@ test "an effect is reported on just the screens where it ends beyond the bottom"
     == [[:unfinished(88)], [:unfinished(288)], [:unfinished(376)]]
 }
 
-test "an effect that nobody sees playing is reported" {
+test "an effect that's over at once is reported" {
   expect problems(long_page(playing(-50, 50)))[0] == [:already_over]
   expect problems(long_page(playing(-50, 51)))[0] == []
   expect problems(long_page(playing(70, 0)))[0] == [:instant]
@@ -53,11 +53,21 @@ test "a report says what hides the text" {
 
 expect problems([]) == [[], [], []]
 
+fn holding(pose: Pose) -> List<Effect> {
+  [from_the_top(9, pose, pose, :at(Anchor { event: :page_bottom }))]
+}
+
+fn full_picture(id: Int, effects: List<Effect>) -> Block {
+  Block {
+    id,
+    content: :picture(Picture { name: "", source: :scene(:dawn), shape: :full }),
+    effects,
+  }
+}
+
 // A line of text, and then a picture that's always in this pose.
 fn under_picture(pose: Pose) -> List<Block> {
-  effects: List<Effect> = [Effect { ..playing(0, 100), track: Track(pose, pose) }]
-  picture = Picture { name: "", source: :scene(:dawn), shape: :full }
-  [space(1, 1200), paragraph(2, 1), Block { id: 3, content: :picture(picture), effects }]
+  [space(1, 1200), paragraph(2, 1), full_picture(3, holding(pose))]
 }
 
 test "text that a picture always covers is reported" {
@@ -74,14 +84,13 @@ test "a picture covers text only where it's drawn" {
     Pose { y: -9 },
     Pose { scale: 118 },
     Pose { y: -20, cover: 94 },
-    Pose { y: -20, opacity: 0 },
     Pose { y: -20, x: 19 },
   ] {
     expect problems(under_picture(pose))[0] == []
   }
-}
 
-fn holding(pose: Pose) -> List<Effect> { [Effect { ..playing(0, 1500), track: Track(pose, pose) }] }
+  expect problems(under_picture(Pose { y: -20, opacity: 0 }))[0] == [:never_seen, :plays_unseen]
+}
 
 // The phone's problems with two lines of text, when the lower is always in this pose. They're 45
 // pixels wide and 56 apart, and a percent of this phone is 3 pixels across and 7 down.
@@ -129,4 +138,58 @@ test "tall text that's shrunk to fit, and then overlaps, is reported for the ove
   line = Block { ..paragraph(3, 1), effects: holding(Pose { y: -20 }) }
   expect problems([space(1, 1200), tall, space(4, 1200)])[0] == []
   expect problems([space(1, 1200), tall, line, space(4, 1200)])[0] == [overlapped, overlapped]
+}
+
+// On the phone, some of this line is on screen from 713 to 1341, and the bottom is at 2054.
+fn line_with(effect: Effect) -> List<Problem> {
+  still = Effect { ..effect, track: Track(Pose {}, Pose {}) }
+  problems([space(1, 1200), Block { ..paragraph(2, 1), effects: [still] }, space(3, 1200)])[0]
+}
+
+test "an effect is seen if its block is in sight at just its start or just its end" {
+  expect line_with(playing(0, 712)) == [:plays_unseen]
+  expect line_with(playing(0, 713)) == []
+  expect line_with(playing(1341, 50)) == []
+  expect line_with(playing(1342, 50)) == [:plays_unseen]
+}
+
+test "an unseen effect that has another problem is only reported for that" {
+  expect line_with(playing(-50, 50)) == [:already_over]
+  expect line_with(playing(70, 0)) == [:instant]
+  expect line_with(playing(2054, 1)) == [:unfinished(1)]
+}
+
+test "a picture is seen if any of it is drawn on the screen" {
+  for pose in [
+    Pose { opacity: 1 },
+    Pose { cover: 99 },
+    Pose { x: 99 },
+    Pose { x: 100, scale: 101 },
+  ] {
+    expect problems([full_picture(1, holding(pose))]) == [[], [], []]
+  }
+
+  for pose in [
+    Pose { opacity: 0 },
+    Pose { cover: 100 },
+    Pose { x: -100 },
+    Pose { x: -50, cover: 50 },
+  ] {
+    expect problems([full_picture(1, holding(pose))])[2] == [:never_seen, :plays_unseen]
+  }
+}
+
+test "a picture that's always under another is still seen" {
+  small_one = full_picture(1, holding(Pose { scale: 10 }))
+  large_one = full_picture(2, holding(Pose { scale: 300, y: -100 }))
+  expect problems([small_one, large_one]) == [[], [], []]
+}
+
+test "empty space and its effects are never called unseen, but the effects of empty text are" {
+  expect problems([Block { ..space(1, 2000), effects: holding(Pose { opacity: 0 }) }])
+    == [[], [], []]
+  expect problems([space(1, 2000), Block { ..space(2, 0), effects: [playing(0, 10)] }])
+    == [[], [], []]
+  expect problems([Block { ..heading(1, ""), effects: holding(Pose {}) }, space(2, 2000)])[0]
+    == [:plays_unseen]
 }

@@ -37,7 +37,7 @@ pub fn find_fix(story: Story, subject: Subject) -> Fix? {
 }
 
 // The subject has no problem left on any screen. On each, a pin that ended still ends, text that
-// could be read still can, and an effect that played still does.
+// could be read still can, a picture that was seen still is, and an effect that worked still does.
 spec fn is_cure(subject: Subject, before: [Outcome], after: [Outcome]) -> Bool {
   every outcome in after {
     every finding in outcome.findings {
@@ -46,6 +46,7 @@ spec fn is_cure(subject: Subject, before: [Outcome], after: [Outcome]) -> Bool {
           known.subject == finding.subject
             and (known.problem is :stuck(_)) == (finding.problem is :stuck(_))
             and (known.problem is :unreadable(_)) == (finding.problem is :unreadable(_))
+            and (known.problem is :never_seen) == (finding.problem is :never_seen)
         }
       }
     }
@@ -103,14 +104,15 @@ fn was_troubled(before: [Outcome], device: Device, finding: Finding) -> Bool {
   )
 }
 
-// A block's pin may fail while its text works, or the other way round.
-type Part = pin | text | effect
+// A block's pin may fail while its text or picture works, or the other way round.
+type Part = pin | text | picture | effect
 
 fn part_with(problem: Problem) -> Part {
   match problem {
     :stuck(_) => :pin
     :unreadable(_) => :text
-    :unfinished(_) | :already_over | :instant => :effect
+    :never_seen => :picture
+    :unfinished(_) | :already_over | :instant | :plays_unseen => :effect
   }
 }
 

@@ -106,6 +106,7 @@ pub fn describe(problem: Problem) -> Text {
     :unfinished(excess) => "Can't finish: it ends {excess.with_commas()} px past the bottom."
     :already_over => "Never plays: it's over when the page opens."
     :instant => "Jumps: its end doesn't come after its start."
+    :plays_unseen => "Plays unseen: its block is out of sight the whole time."
     :stuck(excess) => "Stays pinned: the pin ends {excess.with_commas()} px past the bottom."
     :unreadable(:too_tall(excess)) =>
       "Never fully visible: it's {excess.with_commas()} px taller than the screen."
@@ -113,5 +114,6 @@ pub fn describe(problem: Problem) -> Text {
     :unreadable(:cut_off) => "Never fully visible: part of it is always off screen."
     :unreadable(:covered) => "Never fully visible: a picture is drawn over it."
     :unreadable(:overlapped) => "Never fully visible: it overlaps other text."
+    :never_seen => "Never seen: it's always hidden or off screen."
   }
 }

@@ -236,7 +236,7 @@ pub spec fn is_out_of_sight(layout: Layout, placed: Placed, start: Int, end: Int
   }
 }
 
-fn is_in_sight_during(layout: Layout, placed: Placed, range: Range) -> Bool {
+pub fn is_in_sight_during(layout: Layout, placed: Placed, range: Range) -> Bool {
   claim result == not is_out_of_sight(layout, placed, range.start, range.end)
 
   for scroll in max(range.start, 0)..=min(range.end, layout.max_scroll) {

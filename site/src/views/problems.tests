@@ -182,7 +182,7 @@ test "a picture that has vanished before it arrives is reported, picked and fixe
     "Desktop Never seen: it's always hidden or off screen.",
   ]
   expect tab.texts(css(".verdict")) == ["Works", "2 problems", "2 problems"]
-  tab.click(css(".problem", showing: "Desktop Never seen"))
+  tab.click(css(".report:last-child .problem", showing: "Desktop"))
   expect tab.texts(css(".track.selected .name")) == ["Dawn"]
   tab.click("Fix Dawn")
   expect tab.is_visible("It works on all three screens")
