@@ -5,8 +5,8 @@ import ./look { whole }
 import ./screens { Device }
 import ./story { Story }
 import ./visibility {
-  is_ever_fully_visible, is_ever_shown_whole, is_fully_visible, is_in_sight_during, is_on_screen,
-  is_out_of_sight, is_never_shown_whole, widest_passage,
+  is_ever_fully_visible, is_ever_shown_whole, is_never_fully_visible, is_in_sight_during,
+  is_on_screen, is_out_of_sight, is_never_shown_whole, widest_passage,
 }
 
 pub type Subject = block(id: Int) | effect(id: Int)
@@ -194,8 +194,7 @@ spec fn is_about_a_fault(finding: Finding, placed: Placed, page: Layout) -> Bool
 }
 
 spec fn is_lost_text(page: Layout, placed: Placed) -> Bool {
-  placed.content is :words(_)
-    and every scroll in 0..=page.max_scroll { not is_fully_visible(page, placed, scroll) }
+  placed.content is :words(_) and is_never_fully_visible(page, placed)
 }
 
 // If nothing is reported, a reader who scrolls to the bottom leaves no effect half done.

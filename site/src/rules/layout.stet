@@ -7,9 +7,25 @@ import ./stacking { Piece, Pixels, Slot, room_for, stack }
 import ./story { Anchor, Block, Content, Effect }
 import ./typeset { fluid }
 
-pub data Layout { screen: Screen, blocks: List<Placed>, height: Int, max_scroll: Pixels }
+pub type Layout {
+  pub readonly screen: Screen,
+  pub readonly blocks: List<Placed>,
+  pub readonly height: Int,
+  pub readonly max_scroll: Pixels,
+}
+  claim every placed in @blocks {
+    sweep_of(placed.slot, placed.extent, placed.effects, @screen) returns _
+      and placed.sweep == sweep_of(placed.slot, placed.extent, placed.effects, @screen)
+  }
 
-pub data Placed { key id: Int, content: Content, extent: Extent, slot: Slot, effects: List<Timed> }
+pub data Placed {
+  key id: Int,
+  content: Content,
+  extent: Extent,
+  slot: Slot,
+  effects: List<Timed>,
+  sweep: Range,
+}
 
 // `shortfall` is how far the range's end was moved on, so as not to come before its start.
 pub data Timed { effect: Effect, range: Range, shortfall: Pixels = 0 }
@@ -120,16 +136,32 @@ fn piece_of(block: Block, screen: Screen) -> Piece {
 fn place(block: Block, slot: Slot, ground: Ground) -> Placed {
   claim every timed in result.effects { ground.is_range_of(timed.effect, slot, timed.range) }
 
-  Placed {
-    id: block.id,
-    content: block.content,
-    extent: measure(block.content, ground.screen),
-    slot,
-    effects: block.effects.map(effect => Timed {
-      effect,
-      range: ground.range_of(effect, slot),
-      shortfall: ground.shortfall_of(effect, slot),
-    }),
+  extent = measure(block.content, ground.screen)
+  effects = block.effects.map(effect => Timed {
+    effect,
+    range: ground.range_of(effect, slot),
+    shortfall: ground.shortfall_of(effect, slot),
+  })
+
+  sweep = sweep_of(slot, extent, effects, ground.screen)
+  Placed { id: block.id, content: block.content, extent, slot, effects, sweep }
+}
+
+// A stretch of the page that a block is never drawn outside, whatever its pin and effects do. It
+// lets a search pass over a distant block without working out how that looks.
+pub fn sweep_of(slot: Slot, extent: Extent, effects: [Timed], screen: Screen) -> Range {
+  moved = effects.sum(timed => timed.effect.track.furthest_move()) * screen.height / whole
+  leeway = moved + overhang(effects) * extent.height
+  Range { start: slot.top - leeway, end: slot.top + slot.pin_distance + extent.height + leeway }
+}
+
+// By how many of its own heights a block can grow at each edge. One effect can triple its size, and
+// several stop at a hundred times.
+pub fn overhang(effects: [Timed]) -> Int {
+  match effects.count(timed => timed.effect.track.ever_enlarges()) {
+    0 => 0
+    1 => 1
+    else => 50
   }
 }
 
@@ -161,7 +193,7 @@ pub fn Placed.appearance(self, screen: Screen, scroll: Int) -> Appearance {
   claim (result.opacity == whole)
     == every timed in @effects { timed.look_at(scroll).opacity == whole }
   claim (result.cover == 0) == every timed in @effects { timed.look_at(scroll).cover == 0 }
-  claim result.scale >= 0
+  claim 0 <= result.scale <= (2 * overhang(@effects) + 1) * whole
 
   // Its effects' moves add up, as shares of the screen.
   claim result.left - @extent.left
@@ -183,6 +215,7 @@ pub fn Placed.appearance(self, screen: Screen, scroll: Int) -> Appearance {
     invariant look.x == @effects[..at].sum(done => done.look_at(scroll).x)
     invariant look.y == @effects[..at].sum(done => done.look_at(scroll).y)
     invariant look.y.abs() <= @effects[..at].sum(done => done.effect.track.furthest_move())
+    invariant look.scale <= (2 * overhang(@effects[..at]) + 1) * whole
     invariant (look.opacity == whole)
       == every done in @effects[..at] { done.look_at(scroll).opacity == whole }
     invariant (look.cover == 0) == every done in @effects[..at] { done.look_at(scroll).cover == 0 }

@@ -30,8 +30,11 @@ pub fn Track.furthest_move(self) -> Int {
   most
 }
 
+pub fn Track.ever_enlarges(self) -> Bool { @keyframes.any(keyframe => keyframe.pose.scale > 100) }
+
 pub fn Track.look_at(self, progress: Share, easing: Easing) -> Look {
   claim result.is_possible() and result.y.abs() <= @furthest_move()
+  claim result.scale <= if @ever_enlarges() { 3 * whole } else { whole }
   claim every keyframe in @keyframes {
     if progress == keyframe.at * 100 { result == keyframe.pose.look() }
   }

@@ -1,6 +1,6 @@
 // When all of a block can be seen.
 import ./anchors { Range }
-import ./layout { Appearance, Layout, Placed }
+import ./layout { Appearance, Layout, Placed, sweep_of }
 import ./look { Look, whole }
 
 // The block is shown whole, and if it's text, it overlaps no other text.
@@ -49,12 +49,7 @@ spec fn has_every_edge_on_screen(layout: Layout, placed: Placed, seen: Appearanc
 spec fn is_uncovered(layout: Layout, placed: Placed, scroll: Int) -> Bool {
   every other in layout.blocks {
     if other.content is :picture(_) and other.slot.top > placed.slot.top {
-      not share_a_point(
-        placed,
-        placed.appearance(layout.screen, scroll),
-        other,
-        other.appearance(layout.screen, scroll),
-      )
+      is_apart_from(layout, placed, other, scroll)
     }
   }
 }
@@ -63,13 +58,14 @@ spec fn is_uncovered(layout: Layout, placed: Placed, scroll: Int) -> Bool {
 spec fn is_clear_of_text(layout: Layout, placed: Placed, scroll: Int) -> Bool {
   every other in layout.blocks {
     if placed.content is :words(_) and other.content is :words(_) and other.id != placed.id {
-      not share_a_point(
-        placed,
-        placed.appearance(layout.screen, scroll),
-        other,
-        other.appearance(layout.screen, scroll),
-      )
+      is_apart_from(layout, placed, other, scroll)
     }
+  }
+}
+
+spec fn is_apart_from(layout: Layout, placed: Placed, other: Placed, scroll: Int) -> Bool {
+  if other.appearance(layout.screen, scroll) returns other_seen {
+    not share_a_point(placed, placed.appearance(layout.screen, scroll), other, other_seen)
   }
 }
 
@@ -96,12 +92,30 @@ spec fn is_drawn_at(placed: Placed, seen: Appearance, x: Int, y: Int) -> Bool {
     and -half_height <= down < half_height
 }
 
+proof fn blocks_stay_in_their_sweeps(layout: Layout, scroll: Int) {
+  claim every placed in layout.blocks {
+    if placed.appearance(layout.screen, scroll) returns seen {
+      every x: Int {
+        every y: Int {
+          if is_drawn_at(placed, seen, x, y) {
+            2 * whole * (placed.sweep.start - scroll) <= y < 2 * whole * (placed.sweep.end - scroll)
+          }
+        }
+      }
+    }
+  }
+}
+
 fn is_covered(layout: Layout, placed: Placed, scroll: Int) -> Bool {
   claim result == not is_uncovered(layout, placed, scroll)
 
   own = drawn_area(placed, placed.appearance(layout.screen, scroll))
+  (top, bottom) = own.on_the_page(scroll)
+  proof blocks_stay_in_their_sweeps(layout, scroll)
   layout.blocks.any(
-    other => other.content is :picture(_)
+    other => other.sweep.start < bottom
+      and other.sweep.end > top
+      and other.content is :picture(_)
       and other.slot.top > placed.slot.top
       and own.overlaps(drawn_area(other, other.appearance(layout.screen, scroll)))
   )
@@ -113,8 +127,12 @@ fn overlaps_text(layout: Layout, placed: Placed, scroll: Int) -> Bool {
   if placed.content is not :words(_) { return false }
 
   own = drawn_area(placed, placed.appearance(layout.screen, scroll))
+  (top, bottom) = own.on_the_page(scroll)
+  proof blocks_stay_in_their_sweeps(layout, scroll)
   layout.blocks.any(
-    other => other.content is :words(_)
+    other => other.sweep.start < bottom
+      and other.sweep.end > top
+      and other.content is :words(_)
       and other.id != placed.id
       and own.overlaps(drawn_area(other, other.appearance(layout.screen, scroll)))
   )
@@ -124,6 +142,11 @@ fn overlaps_text(layout: Layout, placed: Placed, scroll: Int) -> Bool {
 type Area { left: Int = 0, right: Int = 0, top: Int = 0, bottom: Int = 0 }
 
 fn Area.has(self, x: Int, y: Int) -> Bool { @left <= x < @right and @top <= y < @bottom }
+
+// How far down the page its top and bottom are, rounded out to whole pixels.
+fn Area.on_the_page(self, scroll: Int) -> (Int, Int) {
+  (scroll + @top.floor_div(2 * whole), scroll + @bottom.ceil_div(2 * whole))
+}
 
 fn Area.overlaps(self, other: Area) -> Bool {
   claim result == any x: Int {
@@ -165,16 +188,23 @@ fn fits(from: Int, length: Int, scale: Int, room: Int) -> Bool {
   center - length * scale >= 0 and center + length * scale <= 2 * room * whole
 }
 
+pub spec fn is_never_fully_visible(layout: Layout, placed: Placed) -> Bool {
+  every scroll in 0..=layout.max_scroll {
+    if is_fully_visible(layout, placed, scroll) returns is_visible { not is_visible }
+  }
+}
+
 pub fn is_ever_fully_visible(layout: Layout, placed: Placed) -> Bool {
-  claim result == any scroll in 0..=layout.max_scroll { is_fully_visible(layout, placed, scroll) }
+  claim result == not is_never_fully_visible(layout, placed)
 
   // Most blocks can be seen when they're centered, so the search begins there.
   centered = centering_scroll(layout, placed)
-  for scroll in centered..=layout.max_scroll {
+  within = widest_passage(layout, placed)
+  for scroll in centered..=within.end {
     if is_fully_visible(layout, placed, scroll) { return true }
   }
 
-  for scroll in reverse 0..centered {
+  for scroll in reverse within.start..centered {
     if is_fully_visible(layout, placed, scroll) { return true }
   }
 
@@ -239,7 +269,10 @@ pub spec fn is_out_of_sight(layout: Layout, placed: Placed, start: Int, end: Int
 pub fn is_in_sight_during(layout: Layout, placed: Placed, range: Range) -> Bool {
   claim result == not is_out_of_sight(layout, placed, range.start, range.end)
 
-  for scroll in max(range.start, 0)..=min(range.end, layout.max_scroll) {
+  sweep = sweep_of(placed.slot, placed.extent, placed.effects, layout.screen)
+  first = max(range.start, sweep.start - layout.screen.height)
+  last = min(range.end, sweep.end)
+  for scroll in max(first, 0)..=min(last, layout.max_scroll) {
     if is_in_sight(layout, placed, scroll) { return true }
   }
 
