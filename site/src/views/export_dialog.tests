@@ -1,4 +1,4 @@
-import test_tabs { css, open_tab, role }
+import test_tabs { css, open_tab, role, wait }
 import ../driving { open_story }
 import ../rules/findings { try_everywhere }
 import ../rules/fixtures { pinned_story }
@@ -63,4 +63,24 @@ test "each download is the whole export of the open story" {
   outcomes = try_everywhere(pinned_story())
   expect tab.downloads().map(file => file.text())
     == [to_csv(outcomes), to_json(pinned_story(), outcomes), to_css(pinned_story(), outcomes)]
+}
+
+test "Download can be clicked straight after two fixes" {
+  tab = open_tab("/")
+  tab.resize(1280, 800)
+  expect tab.texts(css("aside .badge")) == ["6"]
+  for _ in 0..2 {
+    wait(1s)
+    tab.click(css(".report:first-child header button"))
+  }
+
+  expect tab.is_visible("It works on all three screens")
+  tab.click("Export")
+  expect tab.count(css(".toast")) == 2
+
+  button = tab.bounding_box("Download CSV")
+  tab.point_at("Download CSV", button.width / 2.0, button.height / 2.0)
+  tab.pointer_down()
+  tab.pointer_up()
+  expect tab.downloads().map(file => file.name) == ["scroll-ranges.csv"]
 }
