@@ -1,6 +1,7 @@
-import test_tabs { BrowserTab, css, open_tab }
-import ./driving { drawn, positions, select_row }
+import test_tabs { BrowserTab, css, open_tab, wait }
+import ./driving { drawn, open_story, pick, positions, select_row }
 import ./rules/sample
+import ./rules/story { Block, Picture }
 
 with test_tabs
 
@@ -72,5 +73,50 @@ test "whatever has a tooltip can take the focus, at least once its row is picked
   for id in sample.lighthouse().ids() {
     select_row(tab, id)
     expect tab.count(css(mouse_only)) == tab.count(css(".track:not(.selected) {mouse_only}"))
+  }
+}
+
+const windows = [
+  (1920, 1080), (1280, 800), (1024, 600), (768, 1024), (390, 700), (320, 568), (700, 390),
+]
+
+// The sample has a photo that's missing, so each save to a file leaves a notice that stays.
+fn open_with_many_notices() -> BrowserTab {
+  var shown = sample.lighthouse()
+  shown.blocks.push(Block {
+    id: 20,
+    content: :picture(Picture { name: "", source: :photo("gone") }),
+  })
+
+  tab = open_story(shown)
+  tab.set_storage_full(true)
+  pick(tab, "Add block", "Heading")
+  for _ in 0..5 {
+    tab.click("Story")
+    tab.click("Save to a file")
+  }
+
+  tab
+}
+
+test "no notice covers any part of a dialog, and the newest can still be read" {
+  set_time_limit(120s)
+  tab = open_with_many_notices()
+  for control in each<List<Str>>(["Export"], ["Help"], ["Story", "Load the sample"]) {
+    tab.click(control)
+  }
+
+  expect tab.count(css(".toast")) == 5
+
+  for (width, height) in windows {
+    tab.resize(width, height)
+    wait(1s)
+    (opened, toasts) = (tab.bounding_box(css("dialog")), tab.bounding_box(css(".toasts")))
+    expect opened.y >= 0.0 and not opened.overlaps(toasts)
+    expect not opened.overlaps(tab.bounding_box(css("#notices")))
+
+    newest = tab.bounding_box(css(".toast:last-child"))
+    expect toasts.y <= newest.y and newest.y + newest.height <= toasts.y + toasts.height + 1.0
+    expect toasts.y + toasts.height <= F64(height)
   }
 }
