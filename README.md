@@ -61,6 +61,7 @@ site/test/exported_css.mjs exports four stories from the built page, plays their
 - A block that opens above its pin's line is held where it is. An effect whose anchor's block is deleted follows its own block.
 - **The ranges are for this editor's layout,** at the three sizes. A page with other fonts, gaps or sizes has other ranges. Lines are broken by the letter widths of Times and Helvetica.
 - **Replacing a story** by an empty one, the sample or a file asks first, unless the open story has no blocks, is the untouched sample or equals the new one. A sample with another screen size counts as touched. There's one story for all tabs, and only that tab's Undo has the old one, until a reload.
+- While a dialog is open, notices stay in a strip below it, with the newest first. Scroll the strip for the rest.
 - If a change can't be stored, the page says so, and the browser asks before leaving. If the stored story can't be read, the page shows the sample, and the next change sets the old text aside in storage as `story.unread`.
 - Your pictures are shrunk to 1,400 pixels, and stay in the browser's storage after their blocks are deleted. A change in another tab clears this tab's Undo.
 

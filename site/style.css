@@ -6,6 +6,7 @@
   --font-size: 14px;
   --spacing: 3.5px;
   --radius: 7px;
+  --notice-room: 6.5rem;
 
   --stage: #0c0d14;
   --panel: #151722;
@@ -19,3 +20,24 @@
 }
 
 body { background: var(--panel) }
+
+/* A dialog leaves the foot of the window to the notices, which scroll there, newest first. It does
+   so even when there are none, so that no button moves as they come and go. */
+@media screen {
+  dialog:modal {
+    bottom: var(--notice-room);
+    max-height: calc(100% - var(--notice-room) - 1rem);
+  }
+
+  dialog:modal #notices { max-height: calc(var(--notice-room) - 1rem) }
+
+  dialog:modal .toasts:popover-open {
+    --toasts-inset: auto 1rem 0 auto;
+    display: grid;
+    max-height: var(--notice-room) !important; /* The widget's own limit is inline. */
+    padding-bottom: 1rem;
+    overflow: auto;
+  }
+
+  dialog:modal .toast:last-child { order: -1 }
+}

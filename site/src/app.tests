@@ -99,7 +99,7 @@ fn open_with_many_notices() -> BrowserTab {
   tab
 }
 
-test "no notice covers any part of a dialog, and the newest can still be read" {
+test "no notice covers any part of a dialog, and the newest isn't scrolled away" {
   set_time_limit(120s)
   tab = open_with_many_notices()
   for control in each<List<Str>>(["Export"], ["Help"], ["Story", "Load the sample"]) {

@@ -3,8 +3,9 @@
 header { display: flex; align-items: center; gap: 0.75rem }
 
 .output {
-  --code-max-height: calc(58dvh - 5.5rem);
-  height: 58dvh;
+  --output-height: clamp(9rem, 100dvh - var(--notice-room) - 12.5rem, 58dvh);
+  --code-max-height: calc(var(--output-height) - 5.5rem);
+  height: var(--output-height);
   overflow: auto;
 }
 
