@@ -23,10 +23,12 @@ export async function withChromium(work) {
   const stdio = ["ignore", "ignore", "ignore", "pipe", "pipe"]
   const child = spawn(findChromium(), flags, { stdio })
   const exit = once(child, "exit")
+  const browser = connect(child)
   try {
-    await work(await openTab(connect(child)))
+    await work(await openTab(browser))
   } finally {
-    child.kill()
+    // If it were killed, its helpers might still be writing to the profile as that's removed.
+    browser.send("Browser.close").catch(() => child.kill())
     await exit
     rmSync(profile, { recursive: true, force: true, maxRetries: 10 })
   }

@@ -2,28 +2,13 @@
 // Exports each story's CSS from the built editor, and plays it on a page of plain boxes at each
 // screen's size. At every position tried, each box has to look as the editor's preview drew it.
 import assert from "node:assert/strict"
-import { once } from "node:events"
-import { readFile } from "node:fs/promises"
-import { createServer } from "node:http"
-import { extname, join } from "node:path"
 import { withChromium } from "./chromium.mjs"
+import { openEditor } from "./editor.mjs"
 import { stories } from "./stories.mjs"
 
 // The previews cut a move to a whole pixel, and the CSS gives its curves to three places.
 const tolerances = { left: 1.5, top: 1.5, scale: 0.002, opacity: 0.002, cover: 0.002 }
 
-const types = { ".html": "text/html", ".js": "text/javascript", ".css": "text/css" }
-
-const server = createServer((request, response) => {
-  const path = new URL(request.url, "http://127.0.0.1").pathname.replace(/\/$/, "/index.html")
-  const headers = { "content-type": types[extname(path)] ?? "text/plain" }
-  readFile(join(process.env.SITE, path)).then(
-    body => response.writeHead(200, headers).end(body),
-    () => response.writeHead(404).end(),
-  )
-})
-
-await once(server.listen(0, "127.0.0.1").unref(), "listening")
 await withChromium(async tab => {
   for (const [name, story] of Object.entries(stories)) {
     await openEditor(tab, story)
@@ -45,21 +30,6 @@ await withChromium(async tab => {
     }
   }
 })
-
-async function openEditor(tab, story) {
-  const load = async () => {
-    await tab.visit(`http://127.0.0.1:${server.address().port}/`)
-    await tab.run(async () => {
-      while (!document.querySelector(".glass")) await new Promise(requestAnimationFrame)
-    })
-  }
-
-  await tab.resize(1280, 800)
-  await load()
-  await tab.run(() => localStorage.clear())
-  if (story) await tab.run(saved => localStorage.setItem("story", saved), JSON.stringify(story))
-  await load()
-}
 
 function differences(preview, played) {
   const faults = []
