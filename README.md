@@ -7,7 +7,7 @@ It's written in Stet, whose pages are experimental. It has only been tried in Ch
     stet run --watch    # serves the page, and needs Node 22.15 or later
     stet prove          # proves the claims
     stet test           # runs the tests, some of them in Chromium
-    stet test --scripts # also plays the exported CSS
+    stet test --scripts # also plays the exported CSS, and tries Ctrl with the wheel
     stet release        # writes the site to site/dist
 
 ## Open questions

@@ -80,6 +80,15 @@ async function openTab({ send, next }) {
   return {
     run,
     visit: url => Promise.all([next("Page.loadEventFired"), command("Page.navigate", { url })]),
+    turnWheel: ({ x, y }, deltaY, withCtrl) =>
+      command("Input.dispatchMouseEvent", {
+        type: "mouseWheel",
+        x,
+        y,
+        deltaX: 0,
+        deltaY,
+        modifiers: withCtrl ? 2 : 0,
+      }),
     resize: (width, height) =>
       command("Emulation.setDeviceMetricsOverride", {
         width,
