@@ -36,7 +36,7 @@ The proofs cover every story and screen size. They say nothing of a call that pa
 
 | Rule | Proved | Only tested |
 |-|-|-|
-| A scroll position looks the same from above and from below. | Two scrolls of a preview that end at one position leave the same playhead, wherever they began. That leaves out a scroll of no distance, and a page that's too short to scroll. | That the previews are drawn from just the story and that playhead. |
+| A scroll position looks the same from above and from below. | Two scrolls of a preview that end at one position leave the same playhead, wherever they began. The exceptions are a scroll of no distance, and a scroll of a page that's too short for it, and neither moves any preview. | That the previews are drawn from just the story and that playhead. |
 | The three previews scroll together. | None goes up while another goes down, even as one takes over from another, and none leaves its page. One goes as far as it's scrolled, and no other goes the opposite way. If one can scroll, taking it to its top or bottom takes the others to theirs. While one is partway through a pin and short of its bottom, the others are in that pin too, or at their bottom if it never starts there. That leaves out pins whose starts and ends come in different orders on two screens. | That they move in proportion in between, that blocks with no pin are centered together, and which of two such pins is shared. |
 | A pin pushes later content down by exactly its distance. | Each block's top, and the page's end, is where it would be with no pins, plus the distances of the pins above it. A block gets the height that it was measured at. Its pin begins as its chosen edge meets the screen's, or at once if the page opens past there. Before its effects are applied, it stands still for just its pin, otherwise moves with the page, and never runs into the next block. | Measuring text, pictures and the gap between blocks. |
 | Anchors are worked out for each screen. | Each effect starts and ends where its anchor's event first happens, plus its offset. So a block's middle is at the screen's middle, to within a pixel, where that anchor falls. An end "after a distance" is that far from its start. An end that would come before its start is put at the start. | How far an effect has got between its ends. |

@@ -90,6 +90,23 @@ pub proof fn direction_makes_no_difference(
   }
 }
 
+// That leaves out a page that's too short to scroll, and a scroll of no distance. Neither moves any
+// preview, in either direction.
+pub proof fn an_idle_scroll_moves_no_preview(
+  outcomes: [Outcome],
+  from: Playhead,
+  device: Device,
+  distance: Int,
+) {
+  require outcomes.map(outcome => outcome.device) == Device.all
+  require outcomes[Int(device)].layout.max_scroll == 0 or distance == 0
+
+  claim from.moved(outcomes, device, distance) == from
+  claim if from.scrolls(outcomes) returns before {
+    from.moved(outcomes, device, distance).scrolls(outcomes) == before
+  }
+}
+
 // Between any two playheads, no preview goes up while another goes down. That holds even as one
 // preview takes over from another.
 pub proof fn previews_move_one_way(
