@@ -10,14 +10,6 @@ It's written in Stet, whose pages are experimental. It has only been tried in Ch
     stet test --scripts # also plays the exported CSS, and tries Ctrl with the wheel
     stet release        # writes the site to site/dist
 
-## Open questions
-
-The spec doesn't settle these. Each says what the page does today.
-
-- **Should a faint or transparent picture count as covering text?** It does, so a deliberate overlay is reported.
-- **Should the export match the preview on a page that's too short to scroll?** A browser shows its blocks with no effects, while the preview shows them as they are at 0. Every effect is reported there. The CSS could freeze that look, but it may be of hidden text.
-- **Which other scripts matter?** Letter widths are known for most European languages, including Greek and Russian, and guessed for the rest. Text in those may have the wrong number of lines, or overflow with no report.
-
 ## Using it
 
 It opens on a sample that works on a desktop and fails on the other two.
@@ -41,7 +33,7 @@ The proofs cover every story and screen size. They say nothing of a call that pa
 | A pin pushes later content down by exactly its distance. | Each block's top, and the page's end, is where it would be with no pins, plus the distances of the pins above it. A block gets the height that it was measured at. Its pin begins as its chosen edge meets the screen's, or at once if the page opens past there. Before its effects are applied, it stands still for just its pin, otherwise moves with the page, and never runs into the next block. | Measuring text, pictures and the gap between blocks. |
 | Anchors are worked out for each screen. | Each effect starts and ends where its anchor's event first happens, plus its offset. So a block's middle is at the screen's middle, to within a pixel, where that anchor falls. An end "after a distance" is that far from its start. An end that would come before its start is put at the start. | How far an effect has got between its ends. |
 | An effect that ends beyond the bottom is reported for each screen where it does. | All three screens are inspected, with every effect. One is reported as unable to finish exactly when it ends beyond the bottom, with the right distance. If a screen has no reports, every effect there is at its last keyframe at the bottom. | |
-| Text that's never fully visible is reported. | Text is reported exactly when it's fully visible at no whole-pixel scroll position. It's fully visible exactly when none of its effects fades or wipes it, no picture is drawn over any of it, no other text is drawn at any point of its box, and all four edges are on screen once it's moved and scaled. Its effects' moves add up. It's said to overlap other text exactly when it would be fully visible somewhere without that text. | The look between two keyframes, how much several effects fade, wipe or scale together, and which of the other reasons a report gives. |
+| Text that's never fully visible is reported. | Text is reported exactly when it's fully visible at no whole-pixel scroll position. It's fully visible exactly when none of its effects fades or wipes it, no picture is drawn over any of it, no other text is drawn at any point of its box, and all four edges are on screen once it's moved and scaled. Its effects' moves add up. It's said to overlap other text exactly when it would be fully visible somewhere if there were no other text. | The look between two keyframes, how much several effects fade, wipe or scale together, and which of the other reasons a report gives. |
 | An effect or a picture that nobody sees is reported for each screen where that happens. | A block is in sight exactly when some point of it is drawn on the screen. An effect is said to play unseen exactly when it has no other problem, isn't on empty space, and its block is in sight at no whole-pixel position from its start to its end. A picture is said to be never seen exactly when it's in sight at no position. | The look between two keyframes, and how much several effects fade, wipe or scale together. |
 | The list has every problem. | Whatever is found is listed under its block or effect and its screen, and nothing else is. That includes every pin that outlasts the page and every effect that has no distance to play in or is over as the page opens, and no pin or effect that works. | The words and their order, and whether such an effect "jumps" or "never plays". |
 | Fix solves a problem and troubles nothing that worked. | After a fix, that block or effect has no problem on any screen, and no pin, text, picture or effect has one on a screen where it had none. Each picture that was found to be fully visible, and each effect that was found to play in sight, still is. An effect that's moved plays in sight on every screen. The change only adds space at the end, or moves one effect's start and end. Fix gives up only when none of its guesses would do. | Finding which pictures and effects can be seen, that the guesses are any good, and that making the change alters nothing else. |
@@ -50,16 +42,19 @@ The proofs cover every story and screen size. They say nothing of a call that pa
 
 It's also proved that keyframes stay in order with one at each end, that an effect shows each keyframe exactly at its place, and that the timeline's "fully visible" spans hold every position where the block is, and no others.
 
-site/test/exported_css.mjs exports four stories from the built page, plays their CSS in Chromium at all three sizes, and compares the page's length and every block with the previews. It also checks that no block's letters are cut off above or below. Line breaking, editing, dragging, Undo and saving are only tested. A stored or opened story's ids, limits and keyframes are checked as it's read.
+site/test/exported_css.mjs exports four stories from the built page, plays their CSS in Chromium at all three sizes, and compares the page's length and every block with the previews. It also checks that no block's letters are cut off above or below. Line breaking, editing, dragging, Undo, saving and where notices go are only tested. A stored or opened story's ids, limits and keyframes are checked as it's read.
 
 ## Decisions and limits
 
 - **Scrolling together** means showing the same moment of the story. The previews are matched at each pin, and then at each block where there's room, so their pixel positions differ. If one screen opens or ends in a pin, the others skip ahead to stay with it. If two pins overlap in different orders on two screens, the upper one is shared.
-- **Fully visible** means opaque, not wiped, not under a picture and wholly on screen, all at once. A block is drawn over those above it. Text also mustn't overlap any drawn part of another text's box, however faint, whichever is on top. Boxes that only touch don't overlap, and what's wiped away or has no opacity isn't drawn. Text over a picture takes nothing from the picture's bar. The timeline's "on screen" bar ignores effects, so it may not line up with "fully visible".
-- **In sight** means that some of a block is drawn on the screen, however faintly, even under another block. Empty space and its effects are never reported as unseen. Text with no letters draws nothing, so its effects are.
+- **Fully visible** means opaque, not wiped, not under a picture and wholly on screen, all at once. A block is drawn over those above it, and a faint or transparent picture still covers text, so a deliberate overlay is reported. The timeline's "on screen" bar ignores effects, so it may not line up with "fully visible".
+- **Text on text** isn't fully visible either. It mustn't overlap any drawn part of another text's box, however faint, whichever is on top. Boxes that only touch don't overlap, and what's wiped away or has no opacity isn't drawn. Text over a picture takes nothing from the picture's bar.
+- **In sight** means that some of a block is drawn on the screen, however faintly, even under another block. As in the previews, an opacity below 0.01% counts as none. Empty space and its effects are never reported as unseen. Text with no letters draws nothing, so its effects are.
 - It also reports a pin that outlasts the page, an effect that's over when the page opens, and one whose end doesn't come after its start. That last kind jumps at its start.
+- **Fix** may pass over a guess that would hide something. It only adds space or retimes the troubled block's own effects, so for two texts that collide, it may offer nothing.
 - A block that opens above its pin's line is held where it is. An effect whose anchor's block is deleted follows its own block.
-- **The ranges are for this editor's layout,** at the three sizes. A page with other fonts, gaps or sizes has other ranges. Lines are broken by the letter widths of Times and Helvetica.
+- **The ranges are for this editor's layout,** at the three sizes. A page with other fonts, gaps or sizes has other ranges. Lines are broken by the letter widths of Times and Helvetica. Those are known for most European languages, including Greek and Russian, and guessed for other scripts, whose text may have the wrong number of lines, or overflow with no report.
+- **On a page that's too short to scroll,** the exported CSS applies no effects, which is better than freezing hidden text. The preview shows them as they are at 0, and every one is reported.
 - **Replacing a story** by an empty one, the sample or a file asks first, unless the open story has no blocks, is the untouched sample or equals the new one. A sample with another screen size counts as touched. There's one story for all tabs, and only that tab's Undo has the old one, until a reload.
 - While a dialog is open, notices stay in a strip below it, with the newest first. Scroll the strip for the rest.
 - If a change can't be stored, the page says so, and the browser asks before leaving. If the stored story can't be read, the page shows the sample, and the next change sets the old text aside in storage as `story.unread`.
