@@ -52,6 +52,9 @@ site/test/exported_css.mjs exports four stories from the built page, plays their
 - **In sight** means that some of a block is drawn on the screen, however faintly, even under another block. As in the previews, an opacity below 0.01% counts as none. Empty space and its effects are never reported as unseen. Text with no letters draws nothing, so its effects are.
 - It also reports a pin that outlasts the page, an effect that's over when the page opens, and one whose end doesn't come after its start. That last kind jumps at its start.
 - **Fix** may pass over a guess that would hide something. It only adds space or retimes the troubled block's own effects, so for two texts that collide, it may offer nothing.
+- **The checked sizes** are the three previews' and the story's list, which has up to 24, with no repeats. A listed size that a preview has is only counted under that preview. The rest are under "Other sizes", which says "Checking…" from any change until it has the answer for the story as it then is. The story is only said to work when neither has a problem, and Export counts both.
+- **Fix** takes the first change that solves a problem on every checked size. Failing that, if a preview has the problem, it takes the first that solves it on the previews, and says on how many sizes it remains. Neither may trouble or hide anything on any checked size.
+- **The downloaded page** is one file that fetches nothing, and shows what a preview of its window's size would, leaving out any scrollbar. It applies no effects where it's too short to scroll, and no pins or effects with reduced motion or with scripts off. A missing photo refuses the download, and a problem doesn't.
 - A block that opens above its pin's line is held where it is. An effect whose anchor's block is deleted follows its own block.
 - **The ranges are for this editor's layout,** at the three sizes. A page with other fonts, gaps or sizes has other ranges. Lines are broken by the letter widths of Times and Helvetica. Those are known for most European languages, including Greek and Russian, and guessed for other scripts, whose text may have the wrong number of lines, or overflow with no report.
 - **On a page that's too short to scroll,** the exported CSS applies no effects, which is better than freezing hidden text. The preview shows them as they are at 0, and every one is reported.
