@@ -1,5 +1,6 @@
 // Everything that a designer can do to a story.
 import ./screens { Device, Screen }
+import ./sizes { Sizes }
 import ./story { Block, Content, Effect, Pin, Story }
 
 pub type Change =
@@ -13,6 +14,7 @@ pub type Change =
   | set_effect(Effect)
   | remove_effect(id: Int)
   | set_screen(Device, Screen)
+  | set_sizes(Sizes)
   | open(Story)
 
 // Whatever is added gets the story's `next_id`. A change to something that has gone does nothing.
@@ -31,6 +33,7 @@ pub fn Change.applied_to(self, take story: Story) -> Story {
       block.effects.retain(effect => effect.id != id)
     }
     :set_screen(device, screen) => story.screens.of(device) = screen
+    :set_sizes(sizes) => story.sizes = sizes
     :open(other) => story = other
   }
 

@@ -2,11 +2,12 @@
 import json { Json }
 import ./look { Easing, Percent }
 import ./screens { Length, Screens }
+import ./sizes { Sizes, usual_sizes }
 import ./stacking { Edge }
 import ./track { Track }
 import ./typeset { Style }
 
-pub data Story { blocks: List<Block> = [], screens: Screens = Screens {} }
+pub data Story { blocks: List<Block> = [], screens: Screens = Screens {}, sizes: Sizes = usual_sizes }
 pub Story is Json
 
 pub data Block { key id: Int, content: Content, pin: Pin? = none, effects: List<Effect> = [] }

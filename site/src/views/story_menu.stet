@@ -12,7 +12,7 @@ pub view StoryMenu() {
   <menus.Popover class="ghost" popup_label="Story">
     view label() { "Story"<Icon name={icons.chevron_down}/> }
     <div class="choices">
-      <button class="ghost choice" on.click={start(Story { screens: editor.current.screens })}>
+      <button class="ghost choice" on.click={start(Story { ..editor.current, blocks: [] })}>
         <Icon name={icons.file_plus}/>"Start an empty story"
       </button>
       <button class="ghost choice" on.click={start(sample.lighthouse())}>

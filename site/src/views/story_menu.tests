@@ -145,7 +145,7 @@ fn replace_by(tab: BrowserTab, way: Way, open: Story) -> Story {
   match way {
     :empty => {
       choose(tab, "Start an empty story")
-      Story { screens: open.screens }
+      Story { screens: open.screens, sizes: open.sizes }
     }
     :sample => {
       choose(tab, "Load the sample")
@@ -169,6 +169,7 @@ const starting_points: List<(Story, List<Way>)> = [
   (Story { blocks: [space(1, 0)] }, Way.all),
   (Change.set_pin(2, none).applied_to(sample.lighthouse()), Way.all),
   (Change.set_screen(:phone, small).applied_to(sample.lighthouse()), Way.all),
+  (Change.set_sizes([small]).applied_to(sample.lighthouse()), Way.all),
 ]
 
 test "every way of replacing a story asks exactly when work would be lost" {
