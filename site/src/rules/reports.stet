@@ -1,49 +1,57 @@
 // Findings as a designer reads them: gathered by what they're about, and put into words.
-import ./findings { Finding, Outcome, Problem, Subject, is_part_of, try_everywhere }
-import ./screens { Device }
+import ./checks { Check, check_other_sizes, is_previewed, preview_checks }
+import ./findings { Finding, Problem, Subject, inspect, is_part_of, try_everywhere }
+import ./layout { lay_out }
+import ./screens { Screen }
 import ./story { Block, Story }
 
-pub data Report { key subject: Subject, title: Text, lines: List<(Device, Problem)> }
+pub data Report<Place> { key subject: Subject, title: Text, lines: List<(Place, Problem)> }
 
 // The reports are in the story's order.
-pub fn reports_on(story: Story, outcomes: [Outcome]) -> List<Report> {
-  claim every outcome in outcomes {
-    every finding in outcome.findings {
-      if is_part_of(story, finding.subject) { is_listed(result, outcome.device, finding) }
+pub fn reports_on<Place: Equal + Copy>(
+  story: Story,
+  checks: [Check<Place>],
+) -> List<Report<Place>> {
+  claim every check in checks {
+    every finding in check.findings {
+      if is_part_of(story, finding.subject) { is_listed(result, check.place, finding) }
     }
   }
 
   // Nothing is listed that wasn't found, and no report is empty.
   claim every report in result {
     not report.lines.is_empty()
-      and every line in report.lines { was_found(outcomes, report.subject, line) }
+      and every line in report.lines { was_found(checks, report.subject, line) }
   }
 
-  all = story.blocks.flat_map(block => reports_on_block(block, outcomes))
+  all = story.blocks.flat_map(block => reports_on_block(block, checks))
   prove every subject: Subject {
     if is_part_of(story, subject) {
-      any report in all { report.subject == subject and is_faithful(report, outcomes) }
+      any report in all { report.subject == subject and is_faithful(report, checks) }
     }
   }
 
   all.filter(report => not report.lines.is_empty())
 }
 
-fn reports_on_block(block: Block, outcomes: [Outcome]) -> List<Report> {
-  claim every report in result { is_faithful(report, outcomes) }
+fn reports_on_block<Place: Equal + Copy>(
+  block: Block,
+  checks: [Check<Place>],
+) -> List<Report<Place>> {
+  claim every report in result { is_faithful(report, checks) }
   claim result.size == block.effects.size + 1
   claim every i, effect in block.effects { result[i].subject == :effect(effect.id) }
   claim result[block.effects.size].subject == :block(block.id)
 
   title = block.content.title()
-  block.effects.map(effect => report_on(:effect(effect.id), "{effect.title()} · {title}", outcomes))
-    + [report_on(:block(block.id), title, outcomes)]
+  block.effects.map(effect => report_on(:effect(effect.id), "{effect.title()} · {title}", checks))
+    + [report_on(:block(block.id), title, checks)]
 }
 
-// Whatever is found on any screen reaches the list, under that screen's name.
+// Whatever is found on any preview reaches the list, under that preview's name.
 pub proof fn every_finding_is_listed(story: Story) {
   claim if try_everywhere(story) returns outcomes {
-    if reports_on(story, outcomes) returns reports {
+    if reports_on(story, preview_checks(outcomes)) returns reports {
       every outcome in outcomes {
         every finding in outcome.findings { is_listed(reports, outcome.device, finding) }
       }
@@ -51,50 +59,77 @@ pub proof fn every_finding_is_listed(story: Story) {
   }
 }
 
-spec fn is_listed(reports: [Report], device: Device, finding: Finding) -> Bool {
-  any report in reports {
-    report.subject == finding.subject and report.lines.has((device, finding.problem))
+// A problem is listed under another size exactly when that's on the story's list, no preview has
+// it, and the problem happens there.
+pub proof fn other_sizes_are_listed_exactly(story: Story, size: Screen, finding: Finding) {
+  claim if check_other_sizes(story) returns checks {
+    if reports_on(story, checks) returns reports {
+      is_listed(reports, size, finding)
+        == (story.sizes.has(size)
+          and not is_previewed(story, size)
+          and inspect(lay_out(story.blocks, size)).has(finding))
+    }
   }
 }
 
-spec fn was_found(outcomes: [Outcome], subject: Subject, line: (Device, Problem)) -> Bool {
-  any outcome in outcomes {
-    outcome.device == line.0 and any finding in outcome.findings {
-      finding.subject == subject and finding.problem == line.1
-    }
+spec fn is_listed<Place: Equal + Copy>(
+  reports: [Report<Place>],
+  place: Place,
+  finding: Finding,
+) -> Bool {
+  any report in reports {
+    report.subject == finding.subject and report.lines.has((place, finding.problem))
+  }
+}
+
+spec fn was_found<Place: Equal + Copy>(
+  checks: [Check<Place>],
+  subject: Subject,
+  line: (Place, Problem),
+) -> Bool {
+  any check in checks {
+    check.place == line.0
+      and any finding in check.findings { finding.subject == subject and finding.problem == line.1 }
   }
 }
 
 // The report has all that was found about its subject, and nothing else.
-spec fn is_faithful(report: Report, outcomes: [Outcome]) -> Bool {
-  (every line in report.lines { was_found(outcomes, report.subject, line) })
-    and every outcome in outcomes {
-      every finding in outcome.findings {
-        if finding.subject == report.subject { report.lines.has((outcome.device, finding.problem)) }
+spec fn is_faithful<Place: Equal + Copy>(report: Report<Place>, checks: [Check<Place>]) -> Bool {
+  (every line in report.lines { was_found(checks, report.subject, line) })
+    and every check in checks {
+      every finding in check.findings {
+        if finding.subject == report.subject { report.lines.has((check.place, finding.problem)) }
       }
     }
 }
 
-fn report_on(subject: Subject, title: Str, outcomes: [Outcome]) -> Report {
-  claim result.subject == subject and is_faithful(result, outcomes)
+fn report_on<Place: Equal + Copy>(
+  subject: Subject,
+  title: Str,
+  checks: [Check<Place>],
+) -> Report<Place> {
+  claim result.subject == subject and is_faithful(result, checks)
 
-  Report { subject, title, lines: problems_of(subject, outcomes) }
+  Report { subject, title, lines: problems_of(subject, checks) }
 }
 
-pub fn problems_of(subject: Subject, outcomes: [Outcome]) -> List<(Device, Problem)> {
-  claim every outcome in outcomes {
-    every finding in outcome.findings {
-      if finding.subject == subject { result.has((outcome.device, finding.problem)) }
+pub fn problems_of<Place: Equal + Copy>(
+  subject: Subject,
+  checks: [Check<Place>],
+) -> List<(Place, Problem)> {
+  claim every check in checks {
+    every finding in check.findings {
+      if finding.subject == subject { result.has((check.place, finding.problem)) }
     }
   }
 
-  claim every line in result { was_found(outcomes, subject, line) }
-  claim result.size == outcomes.sum(outcome => outcome.findings.count(it => it.subject == subject))
+  claim every line in result { was_found(checks, subject, line) }
+  claim result.size == checks.sum(check => check.findings.count(it => it.subject == subject))
 
-  var lines = List<(Device, Problem)>()
-  for outcome in outcomes {
-    for finding in outcome.findings {
-      if finding.subject == subject { lines.push((outcome.device, finding.problem)) }
+  var lines = List<(Place, Problem)>()
+  for check in checks {
+    for finding in check.findings {
+      if finding.subject == subject { lines.push((check.place, finding.problem)) }
     }
   }
 

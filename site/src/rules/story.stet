@@ -7,7 +7,12 @@ import ./stacking { Edge }
 import ./track { Track }
 import ./typeset { Style }
 
-pub data Story { blocks: List<Block> = [], screens: Screens = Screens {}, sizes: Sizes = usual_sizes }
+pub data Story {
+  blocks: List<Block> = [],
+  screens: Screens = Screens {},
+  sizes: Sizes = usual_sizes,
+}
+
 pub Story is Json
 
 pub data Block { key id: Int, content: Content, pin: Pin? = none, effects: List<Effect> = [] }

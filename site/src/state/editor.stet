@@ -2,6 +2,7 @@
 import storage
 import extra/undo { History }
 import ../rules/changes { Change }
+import ../rules/checks { preview_checks }
 import ../rules/findings { Subject, try_everywhere }
 import ../rules/sample
 import ../rules/story { Block, Effect, Story }
@@ -34,6 +35,7 @@ var draft: Change? = none
 pub live settled = @saved.value
 pub live current = if @draft is some(change) { change.applied_to(@settled) } else { @settled }
 pub live outcomes = try_everywhere(@current)
+pub live checks = preview_checks(@outcomes)
 pub live problem_count = @outcomes.sum(outcome => outcome.findings.size)
 pub live is_unreadable = @saved.is_unreadable or (@saved.found is none and @inherited.is_unreadable)
 pub live is_unsaved = @saved.has_failed

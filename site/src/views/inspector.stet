@@ -27,7 +27,7 @@ pub view Inspector() {
 
 // These go below the form, so that no field moves as they come and go.
 view Warnings(subject: Subject) {
-  live lines = problems_of(subject, editor.outcomes)
+  live lines = problems_of(subject, editor.checks)
 
   if not @lines.is_empty() {
     <div class="warnings"><ProblemLines subject={subject} lines={@lines}/></div>

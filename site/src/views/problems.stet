@@ -9,7 +9,7 @@ import ../state/editor
 import ../state/navigation
 
 pub view Problems() {
-  live all = reports_on(editor.current, editor.outcomes)
+  live all = reports_on(editor.current, editor.checks)
 
   if @all.is_empty() {
     <div class="empty all-clear">
@@ -37,7 +37,7 @@ fn fix(subject: Subject) {
   toasts.show(found.summary, kind: :success)
 }
 
-view Card(report: Report) {
+view Card(report: Report<Device>) {
   <li class="report">
     <header>
       <h2>{report.title}</h2>

@@ -1,0 +1,66 @@
+// The sizes that a story is checked at, and what's found on those that no preview has.
+import ./findings { Finding, Outcome, inspect, is_part_of }
+import ./layout { lay_out }
+import ./screens { Device, Screen, Screens }
+import ./story { Story }
+
+// What was found in one place, which is either a preview or a size.
+pub data Check<Place> { place: Place, findings: List<Finding> }
+
+pub fn preview_checks(outcomes: [Outcome]) -> List<Check<Device>> {
+  outcomes.map(outcome => Check { place: outcome.device, findings: outcome.findings })
+}
+
+pub spec fn is_previewed(story: Story, size: Screen) -> Bool {
+  size == story.screens.phone or size == story.screens.tablet or size == story.screens.desktop
+}
+
+pub spec fn is_checked(story: Story, size: Screen) -> Bool {
+  is_previewed(story, size) or story.sizes.has(size)
+}
+
+pub fn preview_sizes(story: Story) -> List<Screen> {
+  claim every size: Screen { result.has(size) == is_previewed(story, size) }
+
+  [story.screens.phone, story.screens.tablet, story.screens.desktop]
+}
+
+pub fn other_sizes(story: Story) -> List<Screen> {
+  claim every size: Screen {
+    result.has(size) == (story.sizes.has(size) and not is_previewed(story, size))
+  }
+
+  previewed = preview_sizes(story)
+  story.sizes.filter(size => not previewed.has(size))
+}
+
+pub fn check_other_sizes(story: Story) -> List<Check<Screen>> {
+  claim result.map(check => check.place) == other_sizes(story)
+  claim every check in result {
+    check.findings == inspect(lay_out(story.blocks, check.place))
+  }
+
+  claim every check in result {
+    every finding in check.findings { is_part_of(story, finding.subject) }
+  }
+
+  other_sizes(story).map(size => check_at(story, size))
+}
+
+fn check_at(story: Story, size: Screen) -> Check<Screen> {
+  claim every finding in result.findings { is_part_of(story, finding.subject) }
+
+  Check { place: size, findings: inspect(lay_out(story.blocks, size)) }
+}
+
+// The preview that takes a size when one of its problems is picked.
+pub fn nearest_preview(screens: Screens, size: Screen) -> Device {
+  claim every device: Device {
+    own = (screens.of(result).width - size.width).abs()
+    other = (screens.of(device).width - size.width).abs()
+    own < other or (own == other and Int(result) <= Int(device))
+  }
+
+  Device.all.min_by(device => (screens.of(device).width - size.width).abs())
+    else panic("there are three previews")
+}

@@ -1,0 +1,32 @@
+import ./findings { try_everywhere }
+import ./fixtures { large, small }
+import ./sample
+import ./sketches { Sketch, story_of }
+
+test "the sample has 23 problems on its nine other sizes" {
+  checks = check_other_sizes(sample.lighthouse())
+  expect checks.size == 9 and checks.sum(check => check.findings.size) == 23
+  expect checks.filter(check => check.findings.is_empty()).map(check => check.place)
+    == [Screen { width: 1280, height: 720 }]
+}
+
+test "a listed size is left to the preview that has it" {
+  screens = Screens { tablet: small }
+  expect other_sizes(Story { screens, sizes: [large, small, screens.desktop] }) == [large]
+}
+
+test "a listed size has just the problems that a preview of that size would" (sketch: Sketch) {
+  previewed = story_of(sketch)
+  for outcome in try_everywhere(previewed) {
+    listed = Story { blocks: previewed.blocks, sizes: [outcome.layout.screen] }
+    for check in check_other_sizes(listed) { expect check.findings == outcome.findings }
+  }
+}
+
+test "a size goes to the preview that's nearest in width, or the first in a tie" {
+  for (width, device) in [(571, Device.phone), (572, :tablet), (1104, :tablet), (1105, :desktop)] {
+    expect nearest_preview(Screens {}, Screen { width, height: 240 }) == device
+  }
+
+  expect nearest_preview(Screens { phone: large, tablet: small, desktop: small }, small) == :tablet
+}
