@@ -72,3 +72,19 @@ pub fn drop_photo(tab: BrowserTab) {
 pub fn comes_to_show_photo(tab: BrowserTab) -> Bool {
   becomes_true(5s, () => tab.count(css("[data-block='2'] image[href^='data:image/']")) == 3)
 }
+
+// The count under "Other sizes", once they've been checked.
+pub fn other_count(tab: BrowserTab) -> Text {
+  expect becomes_true(5s, () => tab.texts(css(".other-sizes .count")) != ["Checking…"])
+  tab.texts(css(".other-sizes .count")).join("")
+}
+
+pub fn other_problems(tab: BrowserTab) -> List<Text> {
+  _ = other_count(tab)
+  tab.texts(css(".size-problem"))
+}
+
+pub fn is_said_to_work(tab: BrowserTab) -> Bool {
+  _ = other_count(tab)
+  tab.has_text(css("aside"), "It works")
+}

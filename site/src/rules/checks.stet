@@ -53,6 +53,20 @@ fn check_at(story: Story, size: Screen) -> Check<Screen> {
   Check { place: size, findings: inspect(lay_out(story.blocks, size)) }
 }
 
+// What was found on a story's other sizes. It takes a while, so the story may have changed since.
+pub type Survey { story: Story, checks: List<Check<Screen>> }
+  claim check_other_sizes(@story) returns _ and @checks == check_other_sizes(@story)
+
+pub fn Survey.of(story: Story) -> Survey { Survey { story, checks: check_other_sizes(story) } }
+
+// An outdated answer is never given.
+pub fn Survey.answer_for(self, story: Story) -> List<Check<Screen>>? {
+  claim (result is none) == (story != @story)
+  claim if result is some(checks) { checks == check_other_sizes(story) }
+
+  if story == @story { @checks } else { none }
+}
+
 // The preview that takes a size when one of its problems is picked.
 pub fn nearest_preview(screens: Screens, size: Screen) -> Device {
   claim every device: Device {

@@ -152,3 +152,17 @@ pub fn describe(problem: Problem) -> Text {
     :never_seen => "Never seen: it's always hidden or off screen."
   }
 }
+
+// A problem in two parts, for listing many sizes at once: what's wrong, and by how much if that
+// depends on the size.
+pub fn summarize(problem: Problem) -> (Text, Text?) {
+  match problem {
+    :unfinished(excess) => ("Can't finish: it ends past the bottom.", in_pixels(excess))
+    :stuck(excess) => ("Stays pinned: the pin ends past the bottom.", in_pixels(excess))
+    :unreadable(:too_tall(excess)) =>
+      ("Never fully visible: it's taller than the screen.", in_pixels(excess))
+    else => (describe(problem), none)
+  }
+}
+
+fn in_pixels(excess: Int) -> Text { "by {excess.with_commas()} px" }

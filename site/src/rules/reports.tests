@@ -11,3 +11,10 @@ test describe {
   :unreadable(:overlapped)   => "Never fully visible: it overlaps other text."
   :never_seen                => "Never seen: it's always hidden or off screen."
 }
+
+test summarize {
+  :unfinished(1200)          => ("Can't finish: it ends past the bottom.", "by 1,200 px")
+  :stuck(7)                  => ("Stays pinned: the pin ends past the bottom.", "by 7 px")
+  :unreadable(:too_tall(30)) => ("Never fully visible: it's taller than the screen.", "by 30 px")
+  :instant                   => ("Jumps: its end doesn't come after its start.", none)
+}

@@ -13,6 +13,8 @@ pub type ScreenSide = Int where min_side <= it <= max_side
 
 pub data Screen { width: ScreenSide, height: ScreenSide }
 
+pub fn Screen.label(self) -> Text { "{@width} × {@height}" }
+
 pub data Screens {
   phone: Screen = Screen { width: 375, height: 667 },
   tablet: Screen = Screen { width: 768, height: 1024 },

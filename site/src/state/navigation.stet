@@ -1,5 +1,6 @@
 import ../rules/changes { Change }
-import ../rules/screens { Device }
+import ../rules/checks { nearest_preview }
+import ../rules/screens { Device, Screen }
 import ../rules/findings { Problem, Subject }
 import ../rules/visibility { centering_scroll }
 import ./editor
@@ -52,6 +53,12 @@ pub fn show_problem(subject: Subject, device: Device, problem: Problem) {
   if problem is :unfinished(_) | :stuck(_) {
     transport.seek(device, editor.outcomes[Int(device)].layout.max_scroll)
   }
+}
+
+pub fn show_problem_at(subject: Subject, size: Screen, problem: Problem) {
+  device = nearest_preview(editor.current.screens, size)
+  editor.make(:set_screen(device, size))
+  show_problem(subject, device, problem)
 }
 
 // Selects a block or an effect, and brings it into view in the previews and the timeline.

@@ -7,6 +7,7 @@ import widgets/tabs
 import ../rules/stylesheet { to_css }
 import ../rules/ranges { RangeRow, range_rows, to_csv, to_json }
 import ../state/editor
+import ../state/survey
 
 table Format | label: Str | hint: Str {
   csv        | "Table"    | "Each pin and effect, in pixels scrolled from the top of the page."
@@ -29,9 +30,11 @@ pub view ExportDialog(on.close) {
   <dialog.Dialog class="export" aria-label="Export scroll ranges" on.close={on.close()}>
     <header>
       <h2>"Scroll ranges"</h2>
-      if editor.problem_count > 0 {
-        <span class="badge danger">
-          "{editor.problem_count.with_noun("problem", "problems")} left"
+      match survey.problem_count.map(others => others + editor.problem_count) {
+        none => <span class="badge">"Checking…"</span>
+        some(0) => {}
+        some(left) => <span class="badge danger">
+          "{left.with_noun("problem", "problems")} left"
         </span>
       }
     </header>

@@ -1,16 +1,18 @@
 import test_tabs { css, open_tab, role, wait }
-import ../driving { open_story }
+import ../driving { open_story, other_count }
 import ../rules/findings { try_everywhere }
 import ../rules/fixtures { pinned_story }
 import ../rules/ranges { to_csv, to_json }
+import ../rules/story { Story }
 import ../rules/stylesheet { to_css }
 
 with test_tabs
 
 test "the table and the downloads have the same ranges as the timeline" {
   tab = open_tab("/")
+  expect other_count(tab) == "23 problems"
   tab.click("Export")
-  expect tab.is_visible("6 problems left")
+  expect tab.is_visible("29 problems left")
   expect tab.texts(css("tbody tr", showing: "Fade away"))[0]
     == "Fade away The Last Lighthouse Phone 23 166 0"
   tab.click("Download CSV")
@@ -36,7 +38,8 @@ test "the stylesheet is downloaded" {
 }
 
 test "the table has each pin and effect once for each screen" {
-  tab = open_story(pinned_story())
+  tab = open_story(Story { ..pinned_story(), sizes: [] })
+  expect other_count(tab) == "No problems"
   tab.click("Export")
   expect tab.is_visible("1 problem left")
   expect tab.texts(css("thead th"))
@@ -74,7 +77,7 @@ test "Download can be clicked straight after two fixes" {
     tab.click(css(".report:first-child header button"))
   }
 
-  expect tab.is_visible("It works on all three screens")
+  expect other_count(tab) == "5 problems"
   tab.click("Export")
   expect tab.count(css(".toast")) == 2
 

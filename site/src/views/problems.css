@@ -12,7 +12,7 @@
   list-style: none;
 }
 
-.report {
+.report, .size-report {
   margin: 0;
   padding: 0.35rem;
   border: 1px solid var(--line);
@@ -28,7 +28,7 @@ header {
   padding: 0.25rem 0.4rem;
 }
 
-h2 { margin: 0; font-size: 0.82rem }
+h2, h3 { margin: 0; font-size: 0.82rem }
 
 .problem {
   display: grid;
@@ -44,8 +44,37 @@ h2 { margin: 0; font-size: 0.82rem }
   white-space: normal;
 }
 
-.problem:hover { background: #ff7b7b1a }
-.problem strong { color: var(--problem) }
+.problem:hover, .size-problem:hover { background: #ff7b7b1a }
+.problem strong, .size-problem strong, .count.troubled { color: var(--problem) }
 
 .all-clear { margin: 0.75rem }
 .all-clear :global(svg) { color: var(--visible) }
+
+.other-sizes { margin: 0; padding: 0; border-top: 1px solid var(--line) }
+.other-sizes > header { min-height: 2.75rem; padding: 0.4rem 0.9rem }
+
+.count {
+  margin-right: auto;
+  color: var(--muted-foreground);
+  font-size: 0.78rem;
+}
+
+.size-report p {
+  margin: 0.2rem 0.4rem;
+  color: #c3c6d6;
+  font-size: 0.78rem;
+  line-height: 1.35;
+}
+
+.sizes { display: flex; flex-wrap: wrap; gap: 0.25rem; padding: 0.15rem 0.4rem 0.35rem }
+
+.size-problem {
+  display: block;
+  width: auto;
+  padding: 0.2rem 0.4rem;
+  border: 1px solid var(--line);
+  border-radius: var(--radius);
+  color: #c3c6d6;
+  font-size: 0.75rem;
+  font-variant-numeric: tabular-nums;
+}

@@ -1,22 +1,20 @@
 // The list of what goes wrong, and where.
 import icons { Icon }
 import widgets/toasts
+import ../rules/checks { other_sizes }
 import ../rules/fixes { find_fix }
 import ../rules/findings { Problem, Subject }
-import ../rules/reports { Report, describe, reports_on }
-import ../rules/screens { Device }
+import ../rules/reports { Report, describe, reports_on, summarize }
+import ../rules/screens { Device, Screen }
 import ../state/editor
 import ../state/navigation
+import ../state/survey
 
 pub view Problems() {
   live all = reports_on(editor.current, editor.checks)
 
   if @all.is_empty() {
-    <div class="empty all-clear">
-      <Icon name={icons.circle_check}/>
-      <strong>"It works on all three screens"</strong>
-      <p>"Every effect finishes, and all of the text can be read."</p>
-    </div>
+    <AllClear/>
   } else {
     <p class="intro muted">
       "Scroll any preview to play the story. Pick a problem to see it happen."
@@ -25,6 +23,45 @@ pub view Problems() {
       for report in @all { <Card report={report}/> }
     </ul>
   }
+  <OtherSizes/>
+}
+
+// The previews have no problems, but the story only works if the other sizes have none either.
+view AllClear() {
+  live others = other_sizes(editor.current).size
+
+  if survey.problem_count == 0 {
+    <div class="empty all-clear">
+      <Icon name={icons.circle_check}/>
+      <strong>
+        "It works on all three screens"
+        if @others > 0 { " and {@others.with_noun("other size", "other sizes")}" }
+      </strong>
+      <p>"Every effect finishes, and all of the text can be read."</p>
+    </div>
+  } else {
+    <p class="intro muted">"The three previews have no problems."</p>
+  }
+}
+
+view OtherSizes() {
+  <section class="other-sizes" aria-label="Other sizes">
+    <header>
+      <h2>"Other sizes"</h2>
+      <span class="count" class.troubled={survey.problem_count is some(count) and count > 0}>
+        match survey.problem_count {
+          none => "Checking…"
+          some(0) => "No problems"
+          some(count) => "{count.with_noun("problem", "problems")}"
+        }
+      </span>
+    </header>
+    if survey.checks is some(checks) {
+      <ul class="reports" tabindex="-1">
+        for report in reports_on(editor.current, checks) { <SizeCard report={report}/> }
+      </ul>
+    }
+  </section>
 }
 
 fn fix(subject: Subject) {
@@ -56,4 +93,39 @@ pub view ProblemLines(subject: Subject, lines: [(Device, Problem)]) {
       <span>{describe(problem)}</span>
     </button>
   }
+}
+
+// Each kind of problem is said once, above the sizes that have it.
+view SizeCard(report: Report<Screen>) {
+  live kinds = Set.of(report.lines.map(line => summarize(line.1).0))
+
+  <li class="size-report">
+    <header>
+      <h3>{report.title}</h3>
+      <button
+        class="small"
+        aria-label="Fix {report.title} on other sizes"
+        on.click={fix(report.subject)}
+      >
+        <Icon name={icons.wand_sparkles}/>"Fix"
+      </button>
+    </header>
+    for kind in @kinds {
+      <p>{kind}</p>
+      <div class="sizes">
+        for i, (size, problem) in report.lines key i {
+          (its_kind, amount) = summarize(problem)
+          if its_kind != kind { continue }
+          <button
+            class="plain size-problem"
+            aria-label="{size.label()} {describe(problem)}"
+            on.click={navigation.show_problem_at(report.subject, size, problem)}
+          >
+            <strong>{size.label()}</strong>
+            if amount is some(words) { " {words}" }
+          </button>
+        }
+      </div>
+    }
+  </li>
 }

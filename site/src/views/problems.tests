@@ -1,5 +1,5 @@
 import test_tabs { css, open_tab, role }
-import ../driving { bar, bottoms, open_story, positions, scrolls }
+import ../driving { bar, bottoms, is_said_to_work, open_story, other_count, positions, scrolls }
 import ../rules/fixtures {
   fade, from_the_top, heading, large, paragraph, pinned_story, small, space, space_in_vh,
 }
@@ -37,13 +37,13 @@ test "picking a problem shows it on its screen" {
   expect tab.texts(css(".track.selected .name")) == ["Last call"]
 }
 
-test "two fixes make the sample work everywhere" {
+test "two fixes make the sample work on the previews" {
   tab = open_tab("/")
   tab.double_click(css(".report:first-child header button"))
   expect tab.texts(css(".verdict")) == ["2 problems", "3 problems", "Works"]
   tab.click("Fix Come and go · Then, morning")
   expect tab.texts(css(".verdict")) == ["Works", "Works", "Works"]
-  expect tab.is_visible("It works on all three screens")
+  expect other_count(tab) == "5 problems" and not is_said_to_work(tab)
   tab.click("Undo")
   expect tab.texts(css("aside .badge")) == ["5"]
 }
@@ -108,6 +108,7 @@ fn two_headings(down: Shift) -> Story {
       Block { ..heading(3, "Second"), effects },
       space_in_vh(4, 100),
     ],
+    sizes: [],
   }
 }
 
@@ -122,7 +123,7 @@ test "headings that collide are both reported, and have no bar, on just those sc
   tab = open_story(two_headings(down))
   lines = devices.map(device => "{device} Never fully visible: it overlaps other text.")
   expect tab.texts(css(".problem")) == lines + lines
-  expect tab.texts(css(".report h2")).is_empty() == tab.is_visible("It works on all three screens")
+  expect tab.texts(css(".report h2")).is_empty() == is_said_to_work(tab)
   if not devices.is_empty() { expect tab.texts(css(".report h2")) == ["First", "Second"] }
 
   for device in all_devices {
@@ -168,7 +169,7 @@ test "an unseen effect is counted, picked and fixed" {
   tab.click(css(".problem", showing: "Tablet"))
   expect scrolls(tab)[1] == 445 and tab.texts(css(".track.selected .name")) == ["Fade"]
   tab.click("Fix Fade · Later")
-  expect tab.is_visible("It works on all three screens")
+  expect is_said_to_work(tab)
 }
 
 test "a picture that has vanished before it arrives is reported, picked and fixed" {
@@ -185,5 +186,5 @@ test "a picture that has vanished before it arrives is reported, picked and fixe
   tab.click(css(".report:last-child .problem", showing: "Desktop"))
   expect tab.texts(css(".track.selected .name")) == ["Dawn"]
   tab.click("Fix Dawn")
-  expect tab.is_visible("It works on all three screens")
+  expect is_said_to_work(tab)
 }

@@ -23,7 +23,7 @@ pub view ScreenPicker(device: Device, screen: Screen) {
     popup_label="{device.label} size"
   >
     view label() {
-      "{screen.width} × {screen.height}"<Icon name={icons.chevron_down}/>
+      {screen.label()}<Icon name={icons.chevron_down}/>
     }
     <Choices device={device} screen={screen}/>
   </menus.Popover>

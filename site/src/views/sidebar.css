@@ -12,3 +12,5 @@ aside {
   padding: 0;
   overflow: auto;
 }
+
+.others:not(.muted) { color: var(--problem) }

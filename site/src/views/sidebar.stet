@@ -2,6 +2,7 @@ import widgets/tabs
 import ./inspector { Inspector }
 import ../state/editor
 import ../state/navigation { Panel }
+import ../state/survey
 import ./problems { Problems }
 
 pub view Sidebar() {
@@ -23,6 +24,13 @@ pub view Sidebar() {
           <span class="badge" class.danger={editor.problem_count > 0}>
             "{editor.problem_count}"
           </span>
+          match survey.problem_count {
+            none => <small class="others muted">"…"</small>
+            some(0) => {}
+            some(count) => <small class="others">
+              " + {count}"<span class="sr-only">" on other sizes"</span>
+            </small>
+          }
         }
       }
     </tabs.Tabs>
