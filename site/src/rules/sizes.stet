@@ -1,5 +1,5 @@
 // The list of sizes that a story is checked at, beside its previews'.
-import ./screens { Screen }
+import ./screens { Screen, ScreenSide }
 
 pub const max_sizes = 24
 
@@ -24,3 +24,30 @@ pub const usual_sizes: Sizes = [
   Screen { width: 1920, height: 1080 },
   Screen { width: 2560, height: 1440 },
 ]
+
+// Reads a size such as "390 × 844" or "390x844". It gives none beyond the previews' limits.
+fn read_size(entry: Str) -> Screen? {
+  plain = entry.lower_ascii().replace("×", "x")
+  (width, height) = plain.cut('x')
+  Screen {
+    width: try ScreenSide.of(try width.trim().to_int()),
+    height: try ScreenSide.of(try (try height).trim().to_int()),
+  }
+}
+
+pub type Refusal = not_a_size(entry: Text) | repeated(Screen) | too_many
+
+// The list that these entries make, and why the first that was left out of it was.
+pub fn read_sizes(entries: [Text]) -> (Sizes, Refusal?) {
+  var sizes = List<Screen>(), refusals = List<Refusal>()
+  for entry in entries {
+    match read_size(entry) {
+      none => refusals.push(:not_a_size(entry))
+      some(size) if sizes.has(size) => refusals.push(:repeated(size))
+      some(_) if sizes.size >= max_sizes => refusals.push(:too_many)
+      some(size) => sizes.push(size)
+    }
+  }
+
+  (sizes, refusals.first())
+}

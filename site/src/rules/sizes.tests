@@ -23,3 +23,26 @@ test "a saved list with a repeat, a size beyond the limits or too many sizes isn
   expect Story.read(saved_with([300, 400, 300])) is none
   expect Story.read(saved_with([239])) is none
 }
+
+test read_size {
+  "390 × 844"  => Screen { width: 390, height: 844 }
+  " 240X3840 " => Screen { width: 240, height: 3840 }
+  "239x500"    => none
+  "500x3841"   => none
+  "500"        => none
+  "500x500x5"  => none
+  "500.5x500"  => none
+}
+
+test "a list's own labels make that list" (sizes: Sizes) {
+  expect read_sizes(sizes.map(size => size.label())) == (sizes, none)
+}
+
+test "a repeat, a size beyond the limits and a twenty-fifth are left out" {
+  first = Screen { width: 300, height: 500 }
+  expect read_sizes(["300 × 500", "300x500"]) == ([first], :repeated(first))
+  expect read_sizes(["200x500", "300x500"]) == ([first], :not_a_size("200x500"))
+
+  (sizes, refusal) = read_sizes(List.filled_by(25, i => "{300 + i}x500"))
+  expect sizes.size == 24 and sizes[0] == first and refusal == :too_many
+}

@@ -32,7 +32,7 @@ test "picking a problem gives its size to the nearest preview, and Undo takes it
   expect tab.texts(css("aside .badge")) == ["7"] and other_count(tab) == "22 problems"
   expect other_problems(tab).count(line => line.starts_with("375 × 667")) == 3
 
-  tab.click("Undo")
+  tab.press("ctrl+z")
   expect tab.texts(css("aside .badge")) == ["6"] and other_count(tab) == "23 problems"
 }
 

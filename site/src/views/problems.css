@@ -47,11 +47,15 @@ h2, h3 { margin: 0; font-size: 0.82rem }
 .problem:hover, .size-problem:hover { background: #ff7b7b1a }
 .problem strong, .size-problem strong, .count.troubled { color: var(--problem) }
 
-.all-clear { margin: 0.75rem }
+/* Its height doesn't depend on its words, so that what's below stays put as sizes are checked. */
+.summary { align-content: center; justify-content: center; min-height: 11rem; margin: 0.75rem; padding-block: 0 }
 .all-clear :global(svg) { color: var(--visible) }
 
 .other-sizes { margin: 0; padding: 0; border-top: 1px solid var(--line) }
 .other-sizes > header { min-height: 2.75rem; padding: 0.4rem 0.9rem }
+
+/* The list of sizes hangs from this header, which mustn't scroll away as its problems come and go. */
+.other-sizes:has(:global([aria-expanded="true"])) { min-height: 100% }
 
 .count {
   margin-right: auto;

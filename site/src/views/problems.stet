@@ -9,6 +9,7 @@ import ../rules/screens { Device, Screen }
 import ../state/editor
 import ../state/navigation
 import ../state/survey
+import ./size_list { SizeList }
 
 pub view Problems() {
   live all = reports_on(editor.current, editor.checks)
@@ -30,22 +31,24 @@ pub view Problems() {
 view AllClear() {
   live others = other_sizes(editor.current).size
 
-  if survey.problem_count == 0 {
-    <div class="empty all-clear">
+  <div class="empty summary" class.all-clear={survey.problem_count == 0}>
+    if survey.problem_count == 0 {
       <Icon name={icons.circle_check}/>
       <strong>
         "It works on all three screens"
         if @others > 0 { " and {@others.with_noun("other size", "other sizes")}" }
       </strong>
       <p>"Every effect finishes, and all of the text can be read."</p>
-    </div>
-  } else {
-    <p class="intro muted">"The three previews have no problems."</p>
-  }
+    } else {
+      <Icon name={icons.monitor_smartphone}/>
+      <strong>"The three previews have no problems"</strong>
+      <p>if survey.problem_count is none { "Checking the other sizes…" } else { "Some other sizes do." }</p>
+    }
+  </div>
 }
 
 view OtherSizes() {
-  <section class="other-sizes" aria-label="Other sizes">
+  <section class="other-sizes" aria-label="Other sizes" tabindex="-1">
     <header>
       <h2>"Other sizes"</h2>
       <span class="count" class.troubled={survey.problem_count is some(count) and count > 0}>
@@ -55,9 +58,10 @@ view OtherSizes() {
           some(count) => "{count.with_noun("problem", "problems")}"
         }
       </span>
+      <SizeList/>
     </header>
     if survey.checks is some(checks) {
-      <ul class="reports" tabindex="-1">
+      <ul class="reports">
         for report in reports_on(editor.current, checks) { <SizeCard report={report}/> }
       </ul>
     }
