@@ -1,67 +1,114 @@
 // Looks for one small change that solves a problem. The guesses needn't be good, since each is
-// tried on all three screens before it's offered.
+// tried on every checked size before it's offered.
 import ./changes { Change }
-import ./findings { Finding, Outcome, Problem, Subject, try_everywhere }
+import ./checks { is_checked, is_previewed, other_sizes, preview_sizes }
+import ./findings { Finding, Problem, Subject, inspect }
+import ./layout { lay_out }
 import ./presets { reaching }
-import ./screens { Device, max_amount, vh }
+import ./screens { Screen, max_amount, vh }
 import ./story { Anchor, Effect, Story }
 import ./visibility { sights }
 
-pub data Fix { summary: Text, change: Change }
+// `remaining` is how many of the other sizes will still have the problem.
+pub data Fix { summary: Text, change: Change, remaining: Size = 0 }
 
 pub fn find_fix(story: Story, subject: Subject) -> Fix? {
+  spec tried = guesses(story, subject, try_each_size(story))
+
+  // Whichever change it takes, that troubles and hides nothing on any checked size. No problem is
+  // solved by deleting what had it.
   claim if result is some(fix) {
-    is_cure(subject, try_everywhere(story), try_everywhere(fix.change.applied_to(story)))
+    is_small(fix.change, story) and is_harmless(story, fix.change.applied_to(story))
   }
 
-  // No problem is solved by deleting what had it, or by putting anything out of sight.
-  claim if result is some(fix) { is_small(fix.change, story) }
+  // The previews are always rid of the problem, and it counts the sizes that aren't.
   claim if result is some(fix) {
-    hides_nothing(fix.change, try_everywhere(story), try_everywhere(fix.change.applied_to(story)))
+    cures_previews(story, subject, fix.change)
+      and fix.remaining == other_sizes(story)
+        .count(size => has_problem(fix.change.applied_to(story), subject, size))
   }
 
-  // It only gives up once every guess has failed.
-  claim if result is none {
-    every guess in guesses(story, subject, try_everywhere(story)) {
-      after = try_everywhere(guess.change.applied_to(story))
-      not is_cure(subject, try_everywhere(story), after)
-        or not hides_nothing(guess.change, try_everywhere(story), after)
+  // It takes the first guess that works on every checked size.
+  claim every i, guess in tried {
+    if works_everywhere(story, subject, guess.change) {
+      result is some(fix)
+        and works_everywhere(story, subject, fix.change)
+        and tried[..i + 1].any(earlier => earlier.change == fix.change)
     }
   }
 
-  before = try_everywhere(story)
-  guesses(story, subject, before).first_where(guess => {
-    after = try_everywhere(guess.change.applied_to(copy story))
-    solves(subject, before, after) and after.all(it => keeps_sights(guess.change, before, it))
-  })
+  // Failing that, it takes the first that works on the previews, but only if one has the problem.
+  claim if result is some(fix) and not is_on_a_preview(story, subject) {
+    works_everywhere(story, subject, fix.change)
+  }
+
+  claim every i, guess in tried {
+    if is_on_a_preview(story, subject) and works_on_previews(story, subject, guess.change) {
+      result is some(fix)
+        and (works_everywhere(story, subject, fix.change)
+          or tried[..i + 1].any(earlier => earlier.change == fix.change))
+    }
+  }
+
+  before = try_each_size(story)
+  all = guesses(story, subject, before)
+  if all.first_where(guess => works(story, subject, guess.change, before, :everywhere))
+      is some(fix) {
+    return fix
+  }
+
+  if not before.any(trial => trial.is_preview and trial.troubles(subject)) { return none }
+  fix = try all.first_where(guess => works(story, subject, guess.change, before, :previews))
+  fixed = fix.change.applied_to(copy story)
+  Fix { ..fix, remaining: other_sizes(story).count(size => has_problem(fixed, subject, size)) }
 }
 
-// The subject has no problem left on any screen. On each, a pin that ended still ends, text that
-// could be read still can, a picture that was seen still is, and an effect that worked still does.
-spec fn is_cure(subject: Subject, before: [Outcome], after: [Outcome]) -> Bool {
-  every outcome in after {
-    every finding in outcome.findings {
-      finding.subject != subject and any earlier in before {
-        earlier.device == outcome.device and any known in earlier.findings {
-          known.subject == finding.subject
-            and (known.problem is :stuck(_)) == (finding.problem is :stuck(_))
-            and (known.problem is :unreadable(_)) == (finding.problem is :unreadable(_))
-            and (known.problem is :never_seen) == (finding.problem is :never_seen)
-        }
-      }
-    }
+spec fn works_everywhere(story: Story, subject: Subject, change: Change) -> Bool {
+  is_harmless(story, change.applied_to(story)) and every size: Screen {
+    if is_checked(story, size) { cures_at(story, subject, change, size) }
   }
 }
 
-// On each screen, a reader sees all that they saw before, and the effect that was moved.
-spec fn hides_nothing(change: Change, before: [Outcome], after: [Outcome]) -> Bool {
-  every outcome in after {
-    (if change is :set_effect(moved) { sights(outcome.layout).has(moved.id) })
-      and every earlier in before {
-        if earlier.device == outcome.device {
-          every id in sights(earlier.layout) { sights(outcome.layout).has(id) }
-        }
-      }
+spec fn works_on_previews(story: Story, subject: Subject, change: Change) -> Bool {
+  is_harmless(story, change.applied_to(story)) and cures_previews(story, subject, change)
+}
+
+spec fn cures_previews(story: Story, subject: Subject, change: Change) -> Bool {
+  every size: Screen {
+    if is_previewed(story, size) { cures_at(story, subject, change, size) }
+  }
+}
+
+spec fn is_on_a_preview(story: Story, subject: Subject) -> Bool {
+  any size: Screen {
+    is_previewed(story, size) and has_problem(story, subject, size)
+  }
+}
+
+// The subject has no problem left at this size, and an effect that was moved plays in sight.
+spec fn cures_at(story: Story, subject: Subject, change: Change, size: Screen) -> Bool {
+  after = lay_out(change.applied_to(story).blocks, size)
+  (every finding in inspect(after) { finding.subject != subject })
+    and if change is :set_effect(moved) { sights(after).has(moved.id) }
+}
+
+spec fn is_harmless(story: Story, changed: Story) -> Bool {
+  every size: Screen {
+    if is_checked(story, size) { is_harmless_at(story, changed, size) }
+  }
+}
+
+// A pin that ended still ends, text that could be read still can, a picture that was seen still is,
+// and an effect that worked still does. A reader sees all that they saw before.
+spec fn is_harmless_at(story: Story, changed: Story, size: Screen) -> Bool {
+  (before, after) = (lay_out(story.blocks, size), lay_out(changed.blocks, size))
+  (every id in sights(before) { sights(after).has(id) }) and every finding in inspect(after) {
+    any known in inspect(before) {
+      known.subject == finding.subject
+        and (known.problem is :stuck(_)) == (finding.problem is :stuck(_))
+        and (known.problem is :unreadable(_)) == (finding.problem is :unreadable(_))
+        and (known.problem is :never_seen) == (finding.problem is :never_seen)
+    }
   }
 }
 
@@ -77,30 +124,66 @@ spec fn retimes(change: Change, effect: Effect) -> Bool {
     and Effect { ..changed, start: effect.start, end: effect.end } == effect
 }
 
-fn solves(subject: Subject, before: [Outcome], after: [Outcome]) -> Bool {
-  claim result == is_cure(subject, before, after)
-
-  after.all(
-    outcome => outcome.findings.all(
-      finding => finding.subject != subject and was_troubled(before, outcome.device, finding)
-    )
-  )
+fn has_problem(story: Story, subject: Subject, size: Screen) -> Bool {
+  inspect(lay_out(story.blocks, size)).any(finding => finding.subject == subject)
 }
 
-fn keeps_sights(change: Change, before: [Outcome], after: Outcome) -> Bool {
-  seen = sights(after.layout)
-  if change is :set_effect(moved) and not seen.has(moved.id) { return false }
-
-  before.all(it => it.device != after.device or sights(it.layout).all(id => seen.has(id)))
+// A story as it turns out at one size.
+type Trial {
+  size: Screen,
+  is_preview: Bool,
+  page_height: Int,
+  findings: List<Finding>,
+  sights: List<Int>,
 }
 
-fn was_troubled(before: [Outcome], device: Device, finding: Finding) -> Bool {
-  before.any(
-    outcome => outcome.device == device
-      and outcome.findings.any(
-        known => known.subject == finding.subject
-          and part_with(known.problem) == part_with(finding.problem)
-      )
+fn Trial.troubles(self, subject: Subject) -> Bool {
+  @findings.any(finding => finding.subject == subject)
+}
+
+fn try_each_size(story: Story) -> List<Trial> {
+  preview_sizes(story).map(size => try_at(story, size, true))
+    + other_sizes(story).map(size => try_at(story, size, false))
+}
+
+fn try_at(story: Story, size: Screen, is_preview: Bool) -> Trial {
+  page = lay_out(story.blocks, size)
+  Trial {
+    size,
+    is_preview,
+    page_height: page.height,
+    findings: inspect(page),
+    sights: sights(page),
+  }
+}
+
+// Where a change has to solve the problem.
+type Goal = everywhere | previews
+
+fn works(story: Story, subject: Subject, change: Change, before: [Trial], goal: Goal) -> Bool {
+  changed = change.applied_to(copy story)
+  before.all(earlier => {
+    after = try_at(changed, earlier.size, earlier.is_preview)
+    does_no_harm(earlier, after)
+      and ((goal == :previews and not earlier.is_preview) or cures(subject, change, after))
+  })
+}
+
+fn cures(subject: Subject, change: Change, after: Trial) -> Bool {
+  if change is :set_effect(moved) and not after.sights.has(moved.id) { return false }
+
+  not after.troubles(subject)
+}
+
+fn does_no_harm(before: Trial, after: Trial) -> Bool {
+  before.sights.all(id => after.sights.has(id))
+    and after.findings.all(finding => was_troubled(before, finding))
+}
+
+fn was_troubled(before: Trial, finding: Finding) -> Bool {
+  before.findings.any(
+    known => known.subject == finding.subject
+      and part_with(known.problem) == part_with(finding.problem)
   )
 }
 
@@ -116,8 +199,8 @@ fn part_with(problem: Problem) -> Part {
   }
 }
 
-fn guesses(story: Story, subject: Subject, outcomes: [Outcome]) -> List<Fix> {
-  claim every guess in result { is_small(guess.change, story) }
+fn guesses(story: Story, subject: Subject, trials: [Trial]) -> List<Fix> {
+  claim every guess in result { is_small(guess.change, story) and guess.remaining == 0 }
 
   suspects = story.blocks.flat_map(
     block => block.effects.filter(
@@ -125,27 +208,35 @@ fn guesses(story: Story, subject: Subject, outcomes: [Outcome]) -> List<Fix> {
     )
   )
 
+  // Room for every size may harm something, where room for just the previews doesn't.
+  subjects = [subject] + suspects.map(effect => Subject.effect(effect.id))
+  for_all = room_needed(subjects, trials)
+  for_previews = room_needed(subjects, trials.filter(trial => trial.is_preview))
+
   var found = List<Fix>()
-  room = room_needed([subject] + suspects.map(effect => Subject.effect(effect.id)), outcomes)
-  if 0 < room <= max_amount {
-    found.push(Fix {
-      summary: "Added {room} vh of space at the end.",
-      change: :add_block(:space(vh(room)), none),
-    })
+  if 0 < for_all <= max_amount { found.push(more_room(for_all)) }
+  if 0 < for_previews <= max_amount and for_previews < for_all {
+    found.push(more_room(for_previews))
   }
 
   found + suspects.flat_map(retimings)
 }
 
-// How many vh longer the page has to be, for these to end within it on every screen.
-fn room_needed(subjects: [Subject], outcomes: [Outcome]) -> Int {
+fn more_room(room: Int) -> Fix {
+  Fix {
+    summary: "Added {room} vh of space at the end.",
+    change: :add_block(:space(vh(room)), none),
+  }
+}
+
+// How many vh longer the page has to be, for these to end within it at each of these sizes.
+fn room_needed(subjects: [Subject], trials: [Trial]) -> Int {
   var most = 0
-  for outcome in outcomes {
-    page = outcome.layout
-    unfilled = max(page.screen.height - page.height, 0)
-    for finding in outcome.findings {
+  for trial in trials {
+    unfilled = max(trial.size.height - trial.page_height, 0)
+    for finding in trial.findings {
       if subjects.has(finding.subject) and finding.problem is :unfinished(excess) | :stuck(excess) {
-        most = max(most, (100 * (excess + unfilled)).ceil_div(page.screen.height))
+        most = max(most, (100 * (excess + unfilled)).ceil_div(trial.size.height))
       }
     }
   }
@@ -154,7 +245,7 @@ fn room_needed(subjects: [Subject], outcomes: [Outcome]) -> Int {
 }
 
 fn retimings(effect: Effect) -> List<Fix> {
-  claim every guess in result { retimes(guess.change, effect) }
+  claim every guess in result { retimes(guess.change, effect) and guess.remaining == 0 }
 
   name = "“{effect.title()}”"
   [

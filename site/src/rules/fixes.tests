@@ -1,13 +1,19 @@
-import ./fixtures { fade, paragraph, space }
+import ./findings { try_everywhere }
+import ./fixtures { fade, paragraph, small, space }
 import ./presets { Preset }
 import ./sample
-import ./screens { px }
+import ./screens { Screens, px }
+import ./sizes { Sizes }
 import ./sketches { Sketch, story_of }
 import ./story { Block, Content, Picture, Pin }
 
 test "an effect that runs out of page gets room for its worst screen" {
   // The tablet is 47 pixels short, which is 4.6% of its height.
-  expect find_fix(sample.lighthouse(), :effect(18))?.change == Change.add_block(:space(vh(5)), none)
+  previews_only = Story { ..sample.lighthouse(), sizes: [] }
+  expect find_fix(previews_only, :effect(18))?.change == Change.add_block(:space(vh(5)), none)
+
+  // At 430 × 932 it's 54 pixels short, which is 5.8%.
+  expect find_fix(sample.lighthouse(), :effect(18))?.change == Change.add_block(:space(vh(6)), none)
 }
 
 test "a page that's shorter than the screen gets enough room too" {
@@ -74,4 +80,51 @@ test "a fix doesn't fade a picture away before anyone has scrolled to it" {
   late = Effect { ..Preset.fade_away.effect(9), start: Anchor { event: :page_bottom } }
   page = Story { blocks: [space(1, 3000), Block { id: 2, content: dawn, effects: [late] }] }
   expect find_fix(page, :effect(9))?.summary == none
+}
+
+const only_small = Screens { phone: small, tablet: small, desktop: small }
+
+// The text fades in until the page's bottom, so it can only be read if it's still on screen there.
+// The pin is above it, and has no effect to retime, so only space can end it.
+fn pin_and_late_text(sizes: Sizes) -> Story {
+  late = fade(8, Anchor { event: :page_top }, :at(Anchor { event: :page_bottom }))
+  pinned = Block { ..space(2, 0), pin: Pin { distance: px(1) } }
+  blocks: List<Block> = [space(1, 3000), pinned, Block { ..paragraph(3, 1), effects: [late] }]
+  Story { blocks, screens: only_small, sizes }
+}
+
+test "a change that troubles only another size is passed over" {
+  // The pin is 158 pixels short on the small screen. On one that's 240 tall, 27 vh of space and a
+  // gap would take the top of the text off the screen.
+  expect find_fix(pin_and_late_text([]), :block(2))?.summary == "Added 27 vh of space at the end."
+  low = Screen { width: 1440, height: 240 }
+  expect find_fix(pin_and_late_text([low]), :block(2)) is none
+}
+
+test "if room for every size would hide text, the previews get theirs" {
+  // The pin needs 45 vh on the tall screen. The text can stand 32 on the short one.
+  (short, tall) = (Screen { width: 1440, height: 400 }, Screen { width: 375, height: 2600 })
+  expect find_fix(pin_and_late_text([tall]), :block(2))?.summary
+    == "Added 45 vh of space at the end."
+  fix = find_fix(pin_and_late_text([short, tall]), :block(2)) else panic("there's a fix")
+  expect fix.summary == "Added 27 vh of space at the end." and fix.remaining == 1
+}
+
+fn troubled_parts(story: Story, size: Screen) -> List<(Subject, Bool)> {
+  seen_there = Story { ..story, screens: Screens { phone: size, tablet: size, desktop: size } }
+  try_everywhere(seen_there)[0].findings.map(it => (it.subject, it.problem is :stuck(_)))
+}
+
+test "a fix troubles nothing on a listed size, and says if the problem remains there" (
+  sketch: Sketch,
+  size: Screen,
+) {
+  before = Story { ..story_of(sketch), sizes: [size] }
+  known = troubled_parts(before, size)
+  for (subject, _) in known {
+    fix = find_fix(before, subject) else continue
+    left = troubled_parts(fix.change.applied_to(before), size)
+    expect left.all(part => known.has(part))
+    expect fix.remaining == if left.any(part => part.0 == subject) { 1 } else { 0 }
+  }
 }

@@ -42,7 +42,13 @@ view AllClear() {
     } else {
       <Icon name={icons.monitor_smartphone}/>
       <strong>"The three previews have no problems"</strong>
-      <p>if survey.problem_count is none { "Checking the other sizes…" } else { "Some other sizes do." }</p>
+      <p>
+        if survey.problem_count is none {
+          "Checking the other sizes…"
+        } else {
+          "Some other sizes do."
+        }
+      </p>
     }
   </div>
 }
@@ -70,12 +76,20 @@ view OtherSizes() {
 
 fn fix(subject: Subject) {
   found = find_fix(editor.current, subject) else {
-    toasts.show("No small change solves this on every screen.", kind: :warning)
+    toasts.show(
+      "No small change solves this on every screen, so nothing was changed.",
+      kind: :warning,
+    )
     return navigation.inspect(subject)
   }
 
   editor.make(found.change)
-  toasts.show(found.summary, kind: :success)
+  if found.remaining == 0 {
+    toasts.show(found.summary, kind: :success)
+  } else {
+    sizes = found.remaining.with_noun("size", "sizes")
+    toasts.show("{found.summary} The problem remains on {sizes}.", kind: :warning)
+  }
 }
 
 view Card(report: Report<Device>) {

@@ -1,11 +1,14 @@
-import test_tabs { css, open_tab, role }
-import ../driving { bar, bottoms, is_said_to_work, open_story, other_count, positions, scrolls }
+import test_tabs { BrowserTab, css, open_tab, role, wait }
+import ../driving {
+  bar, bottoms, is_said_to_work, open_story, other_count, other_problems, select_row, positions,
+  scrolls,
+}
 import ../rules/fixtures {
   fade, from_the_top, heading, large, paragraph, pinned_story, small, space, space_in_vh,
 }
 import ../rules/look { Pose, Shift }
 import ../rules/screens { Amount, Screens, px }
-import ../rules/story { Anchor, Block, Effect, Picture, Pin, Story }
+import ../rules/story { Anchor, Block, Effect, Picture, Pin, Story, Words }
 
 with test_tabs
 
@@ -37,13 +40,13 @@ test "picking a problem shows it on its screen" {
   expect tab.texts(css(".track.selected .name")) == ["Last call"]
 }
 
-test "two fixes make the sample work on the previews" {
+test "two fixes make the sample work everywhere" {
   tab = open_tab("/")
   tab.double_click(css(".report:first-child header button"))
   expect tab.texts(css(".verdict")) == ["2 problems", "3 problems", "Works"]
   tab.click("Fix Come and go · Then, morning")
   expect tab.texts(css(".verdict")) == ["Works", "Works", "Works"]
-  expect other_count(tab) == "5 problems" and not is_said_to_work(tab)
+  expect is_said_to_work(tab) and tab.is_visible("It works on all three screens and 9 other sizes")
   tab.click("Undo")
   expect tab.texts(css("aside .badge")) == ["5"]
 }
@@ -51,6 +54,7 @@ test "two fixes make the sample work on the previews" {
 test "a problem on the desktop alone is listed, counted and fixed" {
   tab = open_story(Story {
     ..pinned_story(),
+    sizes: [],
     screens: Screens { phone: large, tablet: large, desktop: small },
   })
 
@@ -187,4 +191,78 @@ test "a picture that has vanished before it arrives is reported, picked and fixe
   expect tab.texts(css(".track.selected .name")) == ["Dawn"]
   tab.click("Fix Dawn")
   expect is_said_to_work(tab)
+}
+
+// Presses the first Fix in a list, and gives the newest notice.
+fn fix_first(tab: BrowserTab, list: Literal) -> Text {
+  wait(1s)
+  tab.click(css("{list}:first-child header button"))
+  tab.texts(css(".toast"))[0]
+}
+
+test "the sample gets room for every size, and isn't said to work with less" {
+  set_time_limit(120s)
+  tab = open_tab("/")
+  expect fix_first(tab, ".report")
+    .starts_with("“Slide in” now ends when its block is in the middle")
+  expect fix_first(tab, ".report").starts_with("Added 27 vh of space at the end.")
+  expect other_count(tab) == "No problems" and is_said_to_work(tab)
+
+  select_row(tab, 19)
+  tab.type("Height", "7")
+  tab.click(css("aside [role=tab]", showing: "Problems"))
+  expect tab.texts(css(".verdict")) == ["Works", "Works", "Works"] and not is_said_to_work(tab)
+  expect tab.texts(css(".size-report h3")) == ["Come and go · Then, morning"]
+  expect other_problems(tab) == [
+    "360 × 800 by 28 px",
+    "390 × 844 by 41 px",
+    "430 × 932 by 121 px",
+    "820 × 1180 by 47 px",
+    "2560 × 1440 by 125 px",
+  ]
+  tab.click("Export")
+  expect tab.is_visible("5 problems left")
+
+  tab.click("Close")
+  expect fix_first(tab, ".size-report").starts_with("Added 13 vh") and is_said_to_work(tab)
+}
+
+const entering = Anchor { event: :top_reaches, line: 100 }
+
+test "a change that fails on one listed size is taken once that size is removed" {
+  set_time_limit(120s)
+  jumping = Block { ..heading(2, "End"), effects: [fade(9, entering, :after(px(0)))] }
+  tab = open_story(Story { blocks: [space_in_vh(1, 100), jumping, space(3, 400)] })
+  expect tab.count(css(".problem")) == 3 and other_count(tab) == "9 problems"
+  expect fix_first(tab, ".report").starts_with("“Fade” now lasts for a quarter of a screen.")
+  expect is_said_to_work(tab)
+
+  for control in ["Undo", "Edit sizes", "Remove: 2560 × 1440"] { tab.click(control) }
+  tab.press("escape")
+  expect fix_first(tab, ".report").starts_with("“Fade” now ends when its block is in the middle")
+  expect is_said_to_work(tab)
+  tab.reload()
+  tab.click("Edit sizes")
+  expect tab.count(css(".chip")) == 11
+}
+
+test "a problem that can't be solved on one size is solved on the rest, and Fix says so" {
+  set_time_limit(120s)
+  lines = Block {
+    id: 2,
+    content: :words(Words { text: "Line\n".repeat(14), style: :paragraph }),
+    effects: [fade(9, entering, :at(Anchor { event: :bottom_reaches, line: 50 }))],
+  }
+
+  tab = open_story(Story { blocks: [space_in_vh(1, 100), lines, space_in_vh(3, 100)] })
+  expect tab.texts(css(".problem strong")) == ["Phone", "Desktop"]
+  expect other_count(tab) == "5 problems"
+  expect fix_first(tab, ".report").starts_with(
+    "“Fade” now ends when its block is in the middle of the screen. The problem remains on 1 size."
+  )
+  expect other_problems(tab) == ["844 × 390 by 114 px"] and tab.count(css(".problem")) == 0
+
+  fixed = tab.stored(:unsent, "story")
+  expect fix_first(tab, ".size-report").contains("so nothing was changed")
+  expect tab.stored(:unsent, "story") == fixed
 }
