@@ -1,10 +1,10 @@
 <svg xmlns="http://www.w3.org/2000/svg" width="1600" height="1000" viewBox="0 0 1600 1000" preserveAspectRatio="xMidYMid slice">
-  <linearGradient id="sky" x2="0" y2="1"><stop offset="0" stop-color="#081722"/><stop offset="1" stop-color="#2f6470"/></linearGradient>
-  <linearGradient id="beam" x2="1" y2="0"><stop offset="0" stop-color="#ffe9a3d0"/><stop offset="1" stop-color="#ffe9a300"/></linearGradient>
-  <path d="M0 0h1600v800H0z" fill="url(#sky)"/>
+  <linearGradient id="storm-sky" x2="0" y2="1"><stop offset="0" stop-color="#081722"/><stop offset="1" stop-color="#2f6470"/></linearGradient>
+  <linearGradient id="storm-beam" x2="1" y2="0"><stop offset="0" stop-color="#ffe9a3d0"/><stop offset="1" stop-color="#ffe9a300"/></linearGradient>
+  <path d="M0 0h1600v800H0z" fill="url(#storm-sky)"/>
   <g fill="#071019" opacity=".5"><ellipse cx="0" cy="83" rx="171" ry="113"/><ellipse cx="200" cy="15" rx="228" ry="100"/><ellipse cx="400" cy="56" rx="216" ry="108"/><ellipse cx="600" cy="83" rx="182" ry="118"/><ellipse cx="800" cy="36" rx="224" ry="103"/><ellipse cx="1000" cy="24" rx="177" ry="93"/><ellipse cx="1200" cy="17" rx="191" ry="128"/><ellipse cx="1400" cy="29" rx="247" ry="92"/><ellipse cx="1600" cy="79" rx="232" ry="127"/></g>
   <path d="M420 150l-70 190h56l-76 240 150-286h-60l56-144z" fill="#e8f6f4"/>
-  <path d="M700 366l900-170v400z" fill="url(#beam)"/>
+  <path d="M700 366l900-170v400z" fill="url(#storm-beam)"/>
   <g transform="translate(700 610) scale(0.66)"><path d="M-58 0l22-330h72l22 330z" fill="#cfdcd8"/><path d="M-54-60l4-62h100l4 62zM-45-190l4-62h82l4 62z" fill="#a83c36"/><path d="M14-330h22l22 330h-36z" fill="#071019" opacity=".25"/><path d="M-27-398h54v54h-54z" fill="#ffe9a3"/><path d="M-52-346h104v18h-104zM-40-396l40-42 40 42zM-12 0v-32a12 12 0 0 1 24 0v32z" fill="#071019"/></g>
   <path d="M540 760l90-152h140l120 152z" fill="#071019"/>
   <path d="M-40 700q90 25 140 -50q8 45 60 50q90 25 140 -50q8 45 60 50q90 25 140 -50q8 45 60 50q90 25 140 -50q8 45 60 50q90 25 140 -50q8 45 60 50q90 25 140 -50q8 45 60 50q90 25 140 -50q8 45 60 50q90 25 140 -50q8 45 60 50q90 25 140 -50q8 45 60 50V1010H-40z" fill="#24606c" stroke="#bfe3e0" stroke-opacity=".35" stroke-width="3"/>

@@ -53,7 +53,7 @@ pub view Help() {
         <li>"Pick a block to pin it or give it an effect."</li>
         <li>"Anchor the effect to events, then drag its bar and keyframes to adjust it."</li>
         <li>"Scroll any preview, or drag along the ruler. The others keep up."</li>
-        <li>"Clear the problems, and export the ranges."</li>
+        <li>"Clear the problems, and export the page or its ranges."</li>
       </ol>
       <shortcuts.Sheet commands={commands}/>
       <footer><button on.click={@shows_help = false}>"Close"</button></footer>

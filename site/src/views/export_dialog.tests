@@ -1,9 +1,10 @@
-import test_tabs { css, open_tab, role, wait }
-import ../driving { is_said_to_work, open_story, other_count }
+import test_tabs { BrowserTab, css, open_tab, role, wait }
+import ../driving { comes_to_show_photo, drop_photo, is_said_to_work, open_story, other_count }
 import ../rules/findings { try_everywhere }
 import ../rules/fixtures { pinned_story }
 import ../rules/ranges { to_csv, to_json }
-import ../rules/story { Story }
+import ../rules/sample
+import ../rules/story { Block, Picture, Story }
 import ../rules/stylesheet { to_css }
 
 with test_tabs
@@ -86,4 +87,35 @@ test "Download can be clicked straight after two fixes" {
   tab.pointer_down()
   tab.pointer_up()
   expect tab.downloads().map(file => file.name) == ["scroll-ranges.csv"]
+}
+
+fn download_page(tab: BrowserTab) {
+  tab.click("Export")
+  tab.click(role(:tab, "Page"))
+  tab.click("Download page")
+}
+
+test "the page is downloaded, whatever problems are left" {
+  tab = open_tab("/")
+  download_page(tab)
+  expect tab.downloads().map(file => (file.name, file.text()))
+    == [("story.html", to_page(sample.lighthouse(), Map()))]
+}
+
+test "the page holds a photo of the designer's own" {
+  tab = open_tab("/")
+  drop_photo(tab)
+  expect comes_to_show_photo(tab)
+  tab.type("Name", "Harbor")
+  download_page(tab)
+  expect tab.downloads()[0].text().contains("alt='Harbor' src='data:image/")
+  expect tab.count(css("dialog .alert")) == 0
+}
+
+test "a missing photo refuses the page, and its block is named" {
+  harbor = Block { id: 1, content: :picture(Picture { name: "Harbor", source: :photo("gone") }) }
+  tab = open_story(Story { blocks: [harbor] })
+  download_page(tab)
+  expect tab.downloads().is_empty()
+  expect tab.has_text(css("dialog .alert"), "doesn't have the photo for “Harbor”.")
 }
