@@ -1,8 +1,11 @@
 // Serves the built editor until the script ends, and opens it in a tab.
 import { once } from "node:events"
-import { readFile } from "node:fs/promises"
+import { rmSync } from "node:fs"
+import { mkdtemp, readFile, writeFile } from "node:fs/promises"
 import { createServer } from "node:http"
+import { tmpdir } from "node:os"
 import { extname, join } from "node:path"
+import { pathToFileURL } from "node:url"
 
 const types = { ".html": "text/html", ".js": "text/javascript", ".css": "text/css" }
 
@@ -31,4 +34,90 @@ export async function openEditor(tab, story) {
   await tab.run(() => localStorage.clear())
   if (story) await tab.run(saved => localStorage.setItem("story", saved), JSON.stringify(story))
   await load()
+}
+
+// Downloads the open story's page, and gives its address on disk.
+export async function savePage(tab) {
+  const folder = await mkdtemp(join(tmpdir(), "story-"))
+  process.on("exit", () => rmSync(folder, { recursive: true })).setMaxListeners(0)
+  await writeFile(join(folder, "story.html"), await tab.run(download, "Page", "Download page"))
+  return pathToFileURL(join(folder, "story.html")).href
+}
+
+// The rest of these run in the browser.
+
+export async function download(format, button) {
+  const click = async text => {
+    const controls = Array.from(document.querySelectorAll("button, [role=tab]"))
+    controls.find(it => it.textContent === text).click()
+    await new Promise(requestAnimationFrame)
+  }
+
+  const file = new Promise(resolve => {
+    const create = URL.createObjectURL
+    URL.createObjectURL = blob => (resolve(blob), create(blob))
+  })
+
+  for (const text of ["Export", format, button, "Close"]) await click(text)
+  return (await file).text()
+}
+
+export async function watchPreview(device) {
+  const all = (selector, within = document) => Array.from(within.querySelectorAll(selector))
+  const numbers = text => text.replaceAll(",", "").match(/-?[\d.]+/g).map(Number)
+  const drawn = () => new Promise(resolve => setTimeout(resolve))
+  const glass = document.querySelector(`[aria-label="${device} preview"]`)
+  async function scrollTo(scroll) {
+    const deltaY = scroll - glass.ariaValueNow
+    glass.dispatchEvent(new WheelEvent("wheel", { deltaY, bubbles: true, cancelable: true }))
+    await drawn()
+    if (Number(glass.ariaValueNow) !== scroll) throw new Error(`It didn't scroll to ${scroll}.`)
+  }
+
+  // getBBox would also count the tip of an f, which reaches past its line's end.
+  function measureLine(line) {
+    const [x, middle] = ["x", "y"].map(name => Number(line.getAttribute(name)))
+    const width = line.getComputedTextLength()
+    const left = line.getAttribute("text-anchor") === "middle" ? x - width / 2 : x
+    return { text: line.textContent, left, width, middle }
+  }
+
+  all("[role=tab]").find(it => it.textContent === device).click()
+  const [, , width, height] = numbers(glass.querySelector("svg").getAttribute("viewBox"))
+  const boxes = []
+  for (const rows of all("[data-rows]")) {
+    rows.querySelector(".name").click()
+    await drawn()
+    await scrollTo(0)
+    const outline = glass.querySelector(".outline").style
+    const pixels = (side, whole) => Math.round((parseFloat(outline[side]) * whole) / 100)
+    boxes.push({
+      id: Number(rows.dataset.rows),
+      isPinned: rows.querySelector(".bar-pin") !== null,
+      left: pixels("left", width),
+      top: pixels("top", height),
+      width: pixels("width", width),
+      height: pixels("height", height),
+      lines: all(`[data-block="${rows.dataset.rows}"] text`, glass).map(measureLine),
+    })
+  }
+
+  // It tries even steps down the page, and the pixels around each end of a pin or an effect.
+  const bottom = Number(glass.ariaValueMax)
+  const steps = Array.from({ length: 41 }, (_, i) => Math.round((bottom * i) / 40))
+  const ends = all(".bar, .bar-pin").flatMap(bar => numbers(bar.ariaLabel))
+  const frames = []
+  for (const scroll of new Set([...steps, ...ends.flatMap(end => [end - 1, end, end + 1])])) {
+    if (scroll < 0 || scroll > bottom) continue
+    await scrollTo(scroll)
+    const looks = all("[data-block]", glass).map(block => {
+      const [left, top, scale] = numbers(block.getAttribute("transform"))
+      const cover = numbers(block.style.clipPath)[1] / 100
+      return { left, top, scale, opacity: Number(block.getAttribute("opacity")), cover }
+    })
+
+    frames.push({ scroll, looks })
+  }
+
+  return { device, width, height, bottom, boxes, frames }
 }

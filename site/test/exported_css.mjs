@@ -3,7 +3,7 @@
 // screen's size. At every position tried, each box has to look as the editor's preview drew it.
 import assert from "node:assert/strict"
 import { withChromium } from "./chromium.mjs"
-import { openEditor } from "./editor.mjs"
+import { download, openEditor, watchPreview } from "./editor.mjs"
 import { stories } from "./stories.mjs"
 
 // The previews cut a move to a whole pixel, and the CSS gives its curves to three places.
@@ -12,7 +12,7 @@ const tolerances = { left: 1.5, top: 1.5, scale: 0.002, opacity: 0.002, cover: 0
 await withChromium(async tab => {
   for (const [name, story] of Object.entries(stories)) {
     await openEditor(tab, story)
-    const css = await tab.run(downloadCss)
+    const css = await tab.run(download, "CSS", "Download CSS")
     const previews = []
     for (const device of ["Phone", "Tablet", "Desktop"]) {
       previews.push(await tab.run(watchPreview, device))
@@ -54,76 +54,7 @@ function differences(preview, played) {
   return faults
 }
 
-// The rest of these run in the browser.
-
-async function downloadCss() {
-  const click = async text => {
-    const controls = Array.from(document.querySelectorAll("button, [role=tab]"))
-    controls.find(it => it.textContent === text).click()
-    await new Promise(requestAnimationFrame)
-  }
-
-  const file = new Promise(resolve => {
-    const create = URL.createObjectURL
-    URL.createObjectURL = blob => (resolve(blob), create(blob))
-  })
-
-  for (const text of ["Export", "CSS", "Download CSS", "Close"]) await click(text)
-  return (await file).text()
-}
-
-async function watchPreview(device) {
-  const all = (selector, within = document) => Array.from(within.querySelectorAll(selector))
-  const numbers = text => text.replaceAll(",", "").match(/-?[\d.]+/g).map(Number)
-  const drawn = () => new Promise(resolve => setTimeout(resolve))
-  const glass = document.querySelector(`[aria-label="${device} preview"]`)
-  async function scrollTo(scroll) {
-    const deltaY = scroll - glass.ariaValueNow
-    glass.dispatchEvent(new WheelEvent("wheel", { deltaY, bubbles: true, cancelable: true }))
-    await drawn()
-    if (Number(glass.ariaValueNow) !== scroll) throw new Error(`It didn't scroll to ${scroll}.`)
-  }
-
-  all("[role=tab]").find(it => it.textContent === device).click()
-  const [, , width, height] = numbers(glass.querySelector("svg").getAttribute("viewBox"))
-  const boxes = []
-  for (const rows of all("[data-rows]")) {
-    rows.querySelector(".name").click()
-    await drawn()
-    await scrollTo(0)
-    const outline = glass.querySelector(".outline").style
-    const pixels = (side, whole) => Math.round((parseFloat(outline[side]) * whole) / 100)
-    boxes.push({
-      id: Number(rows.dataset.rows),
-      isPinned: rows.querySelector(".bar-pin") !== null,
-      left: pixels("left", width),
-      top: pixels("top", height),
-      width: pixels("width", width),
-      height: pixels("height", height),
-    })
-  }
-
-  // It tries even steps down the page, and the pixels around each end of a pin or an effect.
-  const bottom = Number(glass.ariaValueMax)
-  const steps = Array.from({ length: 41 }, (_, i) => Math.round((bottom * i) / 40))
-  const ends = all(".bar, .bar-pin").flatMap(bar => numbers(bar.ariaLabel))
-  const frames = []
-  for (const scroll of new Set([...steps, ...ends.flatMap(end => [end - 1, end, end + 1])])) {
-    if (scroll < 0 || scroll > bottom) continue
-    await scrollTo(scroll)
-    const looks = all("[data-block]", glass).map(block => {
-      const [left, top, scale] = numbers(block.getAttribute("transform"))
-      const cover = numbers(block.style.clipPath)[1] / 100
-      return { left, top, scale, opacity: Number(block.getAttribute("opacity")), cover }
-    })
-
-    frames.push({ scroll, looks })
-  }
-
-  return { device, width, height, bottom, boxes, frames }
-}
-
-// The page gets only the blocks' sizes and the gap between them. The browser stacks them.
+// This runs in the browser. It gets only the blocks' sizes and the gap between them, to stack.
 async function play(css, { boxes, frames }) {
   const markup = boxes.map(({ id, isPinned, left, width, height }) => {
     const style = `margin-left: ${left}px; width: ${width}px; height: ${height}px`

@@ -1,8 +1,11 @@
 // A story as one HTML file, which holds all that it needs.
 import markup
 import ../rules/story { Block, Picture, Scene, Story }
+import ./script { describe_blocks }
 
 const styles: Html = embed "style.html"
+const layout_script: Html = embed "layout.html"
+const player_script: Html = embed "player.html"
 
 // These end up in one document, so no two of them may use the same id for a gradient.
 const lighthouse: Html = embed "../../public/scenes/lighthouse.svg"
@@ -39,7 +42,9 @@ pub fn to_page(story: Story, photos: Map<Text, Text>) -> Text {
     {styles}
     <main>
     {slots}</main>
-
+    <div class="ruler"></div>
+    {markup.json_script("blocks", describe_blocks(story.blocks))}
+    {layout_script}{player_script}
     """
   page.into_text()
 }
@@ -69,8 +74,8 @@ fn slot_for(block: Block, is_title: Bool, photos: Map<Text, Text>) -> Html {
     }
     :picture(picture) => image_of(picture, photos)
     :space(height) => match height.unit {
-      :px => "<div class='space' style='height: {height.amount}px'></div>"
-      :vh => "<div class='space' style='height: {height.amount}vh'></div>"
+      :px => "<div class='space' style='--space: {height.amount}px'></div>"
+      :vh => "<div class='space' style='--space: {height.amount}vh'></div>"
     }
   }
 

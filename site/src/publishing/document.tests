@@ -25,7 +25,11 @@ test "no text or name adds a tag or an attribute" (words: Text) {
     )
   )
 
-  for mark in ["<", ">", "'"] { expect page_with[0].count(mark) == page_with[1].count(mark) }
+  for mark in ["<", ">"] { expect page_with[0].count(mark) == page_with[1].count(mark) }
+
+  // The script's data comes after the story, and may hold quotes.
+  quotes = page_with.map(page => page.cut_text("</main>").0.count("'"))
+  expect quotes[0] == quotes[1]
 }
 
 test "each block whose photo is missing, or is no picture, is named" {

@@ -2,7 +2,8 @@
 /* The downloaded page. With no script, it's a plain column whose sizes follow rules/typeset.stet. */
 html {
   /* A scrollbar that came and went would change the size that the story is laid out for. */
-  overflow-y: scroll;
+  overflow: hidden scroll;
+  overflow-anchor: none;
   background: #f7f1e6;
   color: #1c1838;
   -webkit-text-size-adjust: none;
@@ -65,5 +66,39 @@ svg { position: absolute; width: 100%; height: 100% }
 .square { width: min(var(--column), 620px); aspect-ratio: 1 }
 .tall { width: min(var(--column), 520px); aspect-ratio: 3 / 4 }
 .full { width: 100%; height: 100vh }
-.space { pointer-events: none }
+.space { height: var(--space) }
+.ruler { position: fixed; top: 0 }
+
+/* The script sets these variables. On paper, the page stays a plain column. */
+@media screen {
+  .playing { box-sizing: border-box; align-content: start; min-height: var(--least) }
+  .playing .slot { height: var(--room) }
+
+  .playing .slot > * {
+    position: sticky;
+    top: var(--top);
+    width: var(--width);
+    height: var(--height);
+    margin: 0;
+    transform: var(--transform);
+    transform-origin: 0 0;
+    opacity: var(--opacity);
+    clip-path: var(--clip);
+    pointer-events: var(--pointer);
+  }
+
+  .playing .slot > :is(.heading, .paragraph, .quote) {
+    width: min-content;
+    font-size: var(--font-size);
+    line-height: var(--line-height);
+  }
+
+  .playing span {
+    display: inline-block;
+    width: 100%;
+    height: var(--line-height);
+    vertical-align: top;
+    white-space: pre;
+  }
+}
 </style>

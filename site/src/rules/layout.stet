@@ -1,4 +1,5 @@
-// A story laid out on one screen, and how it looks at each scroll position.
+// A story laid out on one screen, and how it looks at each scroll position. The downloaded page
+// has its own copy of these rules, in publishing/layout.html, which has to change with them.
 import ./anchors { Ground, Range }
 import ./look { Look, whole }
 import ./screens { Screen }

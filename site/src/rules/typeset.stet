@@ -44,9 +44,12 @@ pub fn set(text: Str, style: Style, screen: Screen) -> Setting {
   Setting { lines, font_size, line_height: percent_of(font_size, style.leading), left, width }
 }
 
-// `room` is in the font's own units. The text's own line breaks are kept.
+// The text's own line breaks are kept.
+pub fn passages_of(text: Str) -> List<Str> { text.trim().split('\n').list() }
+
+// `room` is in the font's own units.
 fn wrap(text: Str, font: Font, room: Int) -> List<Text> {
-  text.trim().split('\n').list().flat_map(passage => wrap_passage(passage, font, room))
+  passages_of(text).flat_map(passage => wrap_passage(passage, font, room))
 }
 
 fn wrap_passage(passage: Str, font: Font, room: Int) -> List<Text> {
