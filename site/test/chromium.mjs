@@ -12,9 +12,10 @@ function findChromium() {
   return found
 }
 
-export async function withChromium(work) {
+export async function withChromium(work, { hasScrollbars = false } = {}) {
   const profile = mkdtempSync(join(tmpdir(), "chromium-"))
-  const flags = ["--headless", "--remote-debugging-pipe", "--hide-scrollbars"]
+  const flags = ["--headless", "--remote-debugging-pipe"]
+  if (!hasScrollbars) flags.push("--hide-scrollbars")
   flags.push("--disable-background-networking", `--user-data-dir=${profile}`)
 
   // Root can't have Chromium's sandbox. Only this project's own pages are opened.
@@ -79,6 +80,7 @@ async function openTab({ send, next }) {
 
   return {
     run,
+    command,
     visit: url => Promise.all([next("Page.loadEventFired"), command("Page.navigate", { url })]),
     turnWheel: ({ x, y }, deltaY, withCtrl) =>
       command("Input.dispatchMouseEvent", {

@@ -85,7 +85,10 @@ fn slot_for(block: Block, is_title: Bool, photos: Map<Text, Text>) -> Html {
 fn image_of(picture: Picture, photos: Map<Text, Text>) -> Html {
   (shape, name) = (picture.shape.name, picture.name)
   match picture.source {
-    :scene(scene) => "<div class='{shape}' role='img' aria-label='{name}'>{drawing_of(scene)}</div>"
+    :scene(scene) => {
+      drawing: Html = "<div aria-hidden='true'>{drawing_of(scene)}</div>"
+      "<div class='{shape}' role='img' aria-label='{name}'>{drawing}</div>"
+    }
     :photo(key) => {
       photo = photo_at(key, photos) else panic("a story with a missing photo is refused")
       "<img class='{shape}' alt='{name}' src='{photo}'>"
