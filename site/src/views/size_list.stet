@@ -9,7 +9,7 @@ import ../state/editor
 pub view SizeList() {
   <menus.Popover class="ghost small" popup_label="Sizes to check">
     view label() { "Edit sizes"<Icon name={icons.chevron_down}/> }
-    <Chips/>
+    <div class="size-list"><Chips/></div>
   </menus.Popover>
 }
 
