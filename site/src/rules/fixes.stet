@@ -9,98 +9,112 @@ import ./screens { Screen, max_amount, vh }
 import ./story { Anchor, Effect, Story }
 import ./visibility { sights }
 
-// `remaining` is how many of the other sizes will still have the problem.
-pub data Fix { summary: Text, change: Change, remaining: Size = 0 }
+// `remaining` has the sizes that will still have the problem.
+pub data Fix { summary: Text, change: Change, remaining: List<Screen> = [] }
+
+// Where a change has to solve the problem.
+type Goal = everywhere | previews
 
 pub fn find_fix(story: Story, subject: Subject) -> Fix? {
+  // No problem is solved by deleting what had it.
+  claim if result is some(fix) { is_small(fix.change, story) }
+
+  // On every checked size, it troubles and hides nothing, and either solves the problem or says
+  // that it remains. It never remains on a preview.
+  claim if result is some(fix) {
+    changed = fix.change.applied_to(story)
+    every size: Screen {
+      if is_checked(story, size) {
+        is_harmless_at(story, changed, size)
+          and fix.remaining.has(size) == is_troubled_at(changed, subject, size)
+          and if is_previewed(story, size) { cures_at(changed, subject, fix.change, size) }
+      } else {
+        not fix.remaining.has(size)
+      }
+    }
+  }
+
+  // It takes the first guess that works on every checked size. Failing that, if a preview has the
+  // problem, it takes the first that works on the previews.
   spec tried = guesses(story, subject, try_each_size(story))
-
-  // Whichever change it takes, that troubles and hides nothing on any checked size. No problem is
-  // solved by deleting what had it.
   claim if result is some(fix) {
-    is_small(fix.change, story) and is_harmless(story, fix.change.applied_to(story))
+    is_first_to_work(tried, story, subject, fix.change, :everywhere)
+      or (none_works(tried, story, subject, :everywhere)
+        and is_on_a_preview(story, subject)
+        and is_first_to_work(tried, story, subject, fix.change, :previews))
   }
 
-  // The previews are always rid of the problem, and it counts the sizes that aren't.
-  claim if result is some(fix) {
-    cures_previews(story, subject, fix.change)
-      and fix.remaining == other_sizes(story)
-        .count(size => has_problem(fix.change.applied_to(story), subject, size))
-  }
-
-  // It takes the first guess that works on every checked size.
-  claim every i, guess in tried {
-    if works_everywhere(story, subject, guess.change) {
-      result is some(fix)
-        and works_everywhere(story, subject, fix.change)
-        and tried[..i + 1].any(earlier => earlier.change == fix.change)
-    }
-  }
-
-  // Failing that, it takes the first that works on the previews, but only if one has the problem.
-  claim if result is some(fix) and not is_on_a_preview(story, subject) {
-    works_everywhere(story, subject, fix.change)
-  }
-
-  claim every i, guess in tried {
-    if is_on_a_preview(story, subject) and works_on_previews(story, subject, guess.change) {
-      result is some(fix)
-        and (works_everywhere(story, subject, fix.change)
-          or tried[..i + 1].any(earlier => earlier.change == fix.change))
-    }
+  // It only gives up once every guess has failed.
+  claim if result is none {
+    none_works(tried, story, subject, :everywhere)
+      and (not is_on_a_preview(story, subject) or none_works(tried, story, subject, :previews))
   }
 
   before = try_each_size(story)
   all = guesses(story, subject, before)
-  if all.first_where(guess => works(story, subject, guess.change, before, :everywhere))
-      is some(fix) {
-    return fix
+  if first_to_work(all, story, subject, before, :everywhere) is some(fix) { return fix }
+  if not troubles_a_preview(story, subject, before) { return none }
+
+  fix = try first_to_work(all, story, subject, before, :previews)
+  changed = fix.change.applied_to(copy story)
+  Fix { ..fix, remaining: other_sizes(story).filter(size => has_problem(changed, subject, size)) }
+}
+
+spec fn is_first_to_work(
+  tried: [Fix],
+  story: Story,
+  subject: Subject,
+  change: Change,
+  goal: Goal,
+) -> Bool {
+  any i, guess in tried {
+    guess.change == change
+      and meets(goal, story, subject, change)
+      and every j in 0..i { not meets(goal, story, subject, tried[j].change) }
   }
-
-  if not before.any(trial => trial.is_preview and trial.troubles(subject)) { return none }
-  fix = try all.first_where(guess => works(story, subject, guess.change, before, :previews))
-  fixed = fix.change.applied_to(copy story)
-  Fix { ..fix, remaining: other_sizes(story).count(size => has_problem(fixed, subject, size)) }
 }
 
-spec fn works_everywhere(story: Story, subject: Subject, change: Change) -> Bool {
-  is_harmless(story, change.applied_to(story)) and every size: Screen {
-    if is_checked(story, size) { cures_at(story, subject, change, size) }
-  }
+spec fn none_works(tried: [Fix], story: Story, subject: Subject, goal: Goal) -> Bool {
+  every guess in tried { not meets(goal, story, subject, guess.change) }
 }
 
-spec fn works_on_previews(story: Story, subject: Subject, change: Change) -> Bool {
-  is_harmless(story, change.applied_to(story)) and cures_previews(story, subject, change)
-}
+// The change solves the problem where it has to, and does no harm on any checked size.
+spec fn meets(goal: Goal, story: Story, subject: Subject, change: Change) -> Bool {
+  opaque
 
-spec fn cures_previews(story: Story, subject: Subject, change: Change) -> Bool {
+  changed = change.applied_to(story)
   every size: Screen {
-    if is_previewed(story, size) { cures_at(story, subject, change, size) }
+    if is_checked(story, size) {
+      can_be_tried(changed, size)
+        and is_harmless_at(story, changed, size)
+        and if goal == :everywhere or is_previewed(story, size) {
+          cures_at(changed, subject, change, size)
+        }
+    }
   }
 }
 
 spec fn is_on_a_preview(story: Story, subject: Subject) -> Bool {
   any size: Screen {
-    is_previewed(story, size) and has_problem(story, subject, size)
+    is_previewed(story, size) and is_troubled_at(story, subject, size)
   }
+}
+
+spec fn is_troubled_at(story: Story, subject: Subject, size: Screen) -> Bool {
+  any finding in inspect(lay_out(story.blocks, size)) { finding.subject == subject }
 }
 
 // The subject has no problem left at this size, and an effect that was moved plays in sight.
-spec fn cures_at(story: Story, subject: Subject, change: Change, size: Screen) -> Bool {
-  after = lay_out(change.applied_to(story).blocks, size)
-  (every finding in inspect(after) { finding.subject != subject })
-    and if change is :set_effect(moved) { sights(after).has(moved.id) }
-}
-
-spec fn is_harmless(story: Story, changed: Story) -> Bool {
-  every size: Screen {
-    if is_checked(story, size) { is_harmless_at(story, changed, size) }
-  }
+spec fn cures_at(changed: Story, subject: Subject, change: Change, size: Screen) -> Bool {
+  not is_troubled_at(changed, subject, size)
+    and if change is :set_effect(moved) { sights(lay_out(changed.blocks, size)).has(moved.id) }
 }
 
 // A pin that ended still ends, text that could be read still can, a picture that was seen still is,
 // and an effect that worked still does. A reader sees all that they saw before.
 spec fn is_harmless_at(story: Story, changed: Story, size: Screen) -> Bool {
+  opaque
+
   (before, after) = (lay_out(story.blocks, size), lay_out(changed.blocks, size))
   (every id in sights(before) { sights(after).has(id) }) and every finding in inspect(after) {
     any known in inspect(before) {
@@ -141,12 +155,43 @@ fn Trial.troubles(self, subject: Subject) -> Bool {
   @findings.any(finding => finding.subject == subject)
 }
 
+// None of the numbers overflows.
+spec fn can_be_tried(story: Story, size: Screen) -> Bool {
+  lay_out(story.blocks, size) returns _
+    and inspect(lay_out(story.blocks, size)) returns _
+    and sights(lay_out(story.blocks, size)) returns _
+}
+
+spec fn Trial.is_of(self, story: Story) -> Bool {
+  can_be_tried(story, @size)
+    and @findings == inspect(lay_out(story.blocks, @size))
+    and @sights == sights(lay_out(story.blocks, @size))
+}
+
+// There's a trial for each checked size, and for no other.
+spec fn are_trials_of(trials: [Trial], story: Story) -> Bool {
+  (every trial in trials {
+    trial.is_of(story)
+      and is_checked(story, trial.size)
+      and trial.is_preview == is_previewed(story, trial.size)
+  })
+    and every size: Screen {
+      if is_checked(story, size) {
+        any trial in trials { trial.size == size }
+      }
+    }
+}
+
 fn try_each_size(story: Story) -> List<Trial> {
+  claim are_trials_of(result, story)
+
   preview_sizes(story).map(size => try_at(story, size, true))
     + other_sizes(story).map(size => try_at(story, size, false))
 }
 
 fn try_at(story: Story, size: Screen, is_preview: Bool) -> Trial {
+  claim result.is_of(story) and result.size == size and result.is_preview == is_preview
+
   page = lay_out(story.blocks, size)
   Trial {
     size,
@@ -157,14 +202,32 @@ fn try_at(story: Story, size: Screen, is_preview: Bool) -> Trial {
   }
 }
 
-// Where a change has to solve the problem.
-type Goal = everywhere | previews
+fn troubles_a_preview(story: Story, subject: Subject, trials: [Trial]) -> Bool {
+  proved require are_trials_of(trials, story)
+  claim result == is_on_a_preview(story, subject)
+
+  trials.any(trial => trial.is_preview and trial.troubles(subject))
+}
+
+fn first_to_work(all: [Fix], story: Story, subject: Subject, before: [Trial], goal: Goal) -> Fix? {
+  proved require are_trials_of(before, story)
+  claim if result is some(fix) {
+    all.has(fix) and is_first_to_work(all, story, subject, fix.change, goal)
+  } else {
+    none_works(all, story, subject, goal)
+  }
+
+  all.first_where(guess => works(story, subject, guess.change, before, goal))
+}
 
 fn works(story: Story, subject: Subject, change: Change, before: [Trial], goal: Goal) -> Bool {
+  proved require are_trials_of(before, story)
+  claim result == meets(goal, story, subject, change)
+
   changed = change.applied_to(copy story)
   before.all(earlier => {
     after = try_at(changed, earlier.size, earlier.is_preview)
-    does_no_harm(earlier, after)
+    does_no_harm(story, changed, earlier, after)
       and ((goal == :previews and not earlier.is_preview) or cures(subject, change, after))
   })
 }
@@ -175,7 +238,10 @@ fn cures(subject: Subject, change: Change, after: Trial) -> Bool {
   not after.troubles(subject)
 }
 
-fn does_no_harm(before: Trial, after: Trial) -> Bool {
+fn does_no_harm(story: Story, changed: Story, before: Trial, after: Trial) -> Bool {
+  proved require before.is_of(story) and after.is_of(changed) and before.size == after.size
+  claim result == is_harmless_at(story, changed, before.size)
+
   before.sights.all(id => after.sights.has(id))
     and after.findings.all(finding => was_troubled(before, finding))
 }
@@ -200,7 +266,7 @@ fn part_with(problem: Problem) -> Part {
 }
 
 fn guesses(story: Story, subject: Subject, trials: [Trial]) -> List<Fix> {
-  claim every guess in result { is_small(guess.change, story) and guess.remaining == 0 }
+  claim every guess in result { is_small(guess.change, story) and guess.remaining.is_empty() }
 
   suspects = story.blocks.flat_map(
     block => block.effects.filter(
@@ -245,7 +311,7 @@ fn room_needed(subjects: [Subject], trials: [Trial]) -> Int {
 }
 
 fn retimings(effect: Effect) -> List<Fix> {
-  claim every guess in result { retimes(guess.change, effect) and guess.remaining == 0 }
+  claim every guess in result { retimes(guess.change, effect) and guess.remaining.is_empty() }
 
   name = "“{effect.title()}”"
   [

@@ -107,7 +107,7 @@ test "if room for every size would hide text, the previews get theirs" {
   expect find_fix(pin_and_late_text([tall]), :block(2))?.summary
     == "Added 45 vh of space at the end."
   fix = find_fix(pin_and_late_text([short, tall]), :block(2)) else panic("there's a fix")
-  expect fix.summary == "Added 27 vh of space at the end." and fix.remaining == 1
+  expect fix.summary == "Added 27 vh of space at the end." and fix.remaining == [tall]
 }
 
 fn troubled_parts(story: Story, size: Screen) -> List<(Subject, Bool)> {
@@ -125,6 +125,6 @@ test "a fix troubles nothing on a listed size, and says if the problem remains t
     fix = find_fix(before, subject) else continue
     left = troubled_parts(fix.change.applied_to(before), size)
     expect left.all(part => known.has(part))
-    expect fix.remaining == if left.any(part => part.0 == subject) { 1 } else { 0 }
+    expect fix.remaining.size == if left.any(part => part.0 == subject) { 1 } else { 0 }
   }
 }

@@ -84,10 +84,10 @@ fn fix(subject: Subject) {
   }
 
   editor.make(found.change)
-  if found.remaining == 0 {
+  if found.remaining.is_empty() {
     toasts.show(found.summary, kind: :success)
   } else {
-    sizes = found.remaining.with_noun("size", "sizes")
+    sizes = found.remaining.size.with_noun("size", "sizes")
     toasts.show("{found.summary} The problem remains on {sizes}.", kind: :warning)
   }
 }
