@@ -38,6 +38,4 @@ body { background: var(--panel) }
     padding-bottom: 1rem;
     overflow: auto;
   }
-
-  dialog:modal .toast:last-child { order: -1 }
 }

@@ -115,7 +115,7 @@ test "no notice covers any part of a dialog, and the newest isn't scrolled away"
     expect opened.y >= 0.0 and not opened.overlaps(toasts)
     expect not opened.overlaps(tab.bounding_box(css("#notices")))
 
-    newest = tab.bounding_box(css(".toast:last-child"))
+    newest = tab.bounding_box(css(".toast:first-child"))
     expect toasts.y <= newest.y and newest.y + newest.height <= toasts.y + toasts.height + 1.0
     expect toasts.y + toasts.height <= F64(height)
   }

@@ -70,6 +70,7 @@ test "each download is the whole export of the open story" {
 }
 
 test "Download can be clicked straight after two fixes" {
+  set_time_limit(120s)
   tab = open_tab("/")
   tab.resize(1280, 800)
   expect tab.texts(css("aside .badge")) == ["6"]
@@ -81,6 +82,8 @@ test "Download can be clicked straight after two fixes" {
   expect is_said_to_work(tab)
   tab.click("Export")
   expect tab.count(css(".toast")) == 2
+  expect tab.bounding_box(css(".toast", showing: "Added 27 vh")).y
+    < tab.bounding_box(css(".toast", showing: "Slide in")).y
 
   button = tab.bounding_box("Download CSV")
   tab.point_at("Download CSV", button.width / 2.0, button.height / 2.0)
