@@ -1,13 +1,13 @@
 # Scroll Story Timeline
 
-A keyframe editor whose playhead is the scroll position. It plays a scrolling page on a phone, a tablet and a desktop at once, finds what breaks on each, and exports the scroll ranges. It runs in the browser, with no server.
+A keyframe editor whose playhead is the scroll position. It plays a scrolling page on a phone, a tablet and a desktop at once, finds what breaks on those and on a list of other sizes, and exports the page or its scroll ranges. It runs in the browser, with no server.
 
 It's written in Stet, whose pages are experimental. It has only been tried in Chromium.
 
     stet run --watch    # serves the page, and needs Node 22.15 or later
     stet prove          # proves the claims
     stet test           # runs the tests, some of them in Chromium
-    stet test --scripts # also plays the exported CSS, and tries Ctrl with the wheel
+    stet test --scripts # also plays the exported CSS and page, and tries Ctrl with the wheel
     stet release        # writes the site to site/dist
 
 ## Using it
@@ -17,8 +17,9 @@ It opens on a sample that works on a desktop and fails on the other two.
 1. **Scroll** any preview by the wheel, a drag or the keys, or scrub the ruler. A preview's size opens a choice of others.
 2. **Add blocks** of text, pictures or space, and order them by their handles. Pick one to edit it, pin it or give it an effect.
 3. **Anchor** an effect's start and end to events, such as a heading's middle reaching the middle of the screen. Drag its bar and keyframes in the timeline. Escape cancels a drag.
-4. **Pick a problem** to see it happen. Fix tries a few small changes, and makes the first that solves it on all three screens without troubling anything that worked.
-5. **Export** the ranges as CSV, JSON or scroll-driven CSS.
+4. **Pick a problem** to see it happen. Fix tries a few small changes, and makes the first that solves it on every checked size, or else on the previews, without troubling anything that worked.
+5. **Check other sizes** below the previews' problems. Picking one of theirs gives that size to a preview. Under "Edit sizes", type or paste more, such as 412 x 915.
+6. **Export** the page as one HTML file, or the previews' ranges as CSV, JSON or scroll-driven CSS.
 
 The story is kept in the browser, and Story saves it to a file with its pictures. Press `?` for the shortcuts. Once a block is picked, Tab goes through its bars in the timeline.
 
@@ -36,13 +37,19 @@ The proofs cover every story and screen size. They say nothing of a call that pa
 | Text that's never fully visible is reported. | Text is reported exactly when it's fully visible at no whole-pixel scroll position. It's fully visible exactly when none of its effects fades or wipes it, no picture is drawn over any of it, no other text is drawn at any point of its box, and all four edges are on screen once it's moved and scaled. Its effects' moves add up. It's said to overlap other text exactly when it would be fully visible somewhere if there were no other text. | The look between two keyframes, how much several effects fade, wipe or scale together, and which of the other reasons a report gives. |
 | An effect or a picture that nobody sees is reported for each screen where that happens. | A block is in sight exactly when some point of it is drawn on the screen. An effect is said to play unseen exactly when it has no other problem, isn't on empty space, and its block is in sight at no whole-pixel position from its start to its end. A picture is said to be never seen exactly when it's in sight at no position. | The look between two keyframes, and how much several effects fade, wipe or scale together. |
 | The list has every problem. | Whatever is found is listed under its block or effect and its screen, and nothing else is. That includes every pin that outlasts the page and every effect that has no distance to play in or is over as the page opens, and no pin or effect that works. | The words and their order, and whether such an effect "jumps" or "never plays". |
-| Fix solves a problem and troubles nothing that worked. | After a fix, that block or effect has no problem on any screen, and no pin, text, picture or effect has one on a screen where it had none. Each picture that was found to be fully visible, and each effect that was found to play in sight, still is. An effect that's moved plays in sight on every screen. The change only adds space at the end, or moves one effect's start and end. Fix gives up only when none of its guesses would do. | Finding which pictures and effects can be seen, that the guesses are any good, and that making the change alters nothing else. |
+| A problem is reported for exactly the checked sizes where it happens. | The rows above hold at any size. A problem is listed under "Other sizes" exactly when its size is on the list, no preview has that size, and the problem happens there. An answer is only given for the very story that was checked. A picked size goes to the preview nearest in width, or the first in a tie. | The counts, when the story is said to work, waiting for a pause, and editing the list. |
+| Fix solves a problem and troubles nothing that worked. | After a fix, no pin, text, picture or effect has a problem on a checked size where it had none. On each, every picture that was found to be fully visible, and every effect that was found to play in sight, still is. Fix takes the first of its guesses that does that and leaves the block or effect with no problem on any checked size. Failing that, and only if a preview has the problem, it takes the first that leaves none on the previews, and knows exactly the sizes where it remains. An effect that's moved plays in sight on those sizes that it had to solve. The change only adds space at the end, or moves one effect's start and end. Fix gives up only when none of its guesses would do. | Finding which pictures and effects can be seen, that the guesses are any good, including how much space they add, and that making the change alters nothing else. |
+| The downloaded page shows what a preview of its size does. | The download is refused exactly when a block's photo is missing or isn't a picture. | All the rest. The page's script is a second copy of the rules, in JavaScript, and no proof covers it. |
 | A story that you've worked on is only replaced from the Story menu if you say so. | | All of it: each way of replacing it, each answer, and work that's in another tab or couldn't be stored. |
 | The exports have the previews' ranges. | The rows behind the table, the CSV and the JSON have each pin and effect on each screen, with that preview's numbers, and there are no more rows than that. The CSS has one section for each screen, and a window of a preview's size gets the section for that size. | That no two blocks or effects share an id, writing the rows as text, the JSON's keyframes, and all of the CSS's text. |
 
 It's also proved that keyframes stay in order with one at each end, that an effect shows each keyframe exactly at its place, and that the timeline's "fully visible" spans hold every position where the block is, and no others.
 
-site/test/exported_css.mjs exports four stories from the built page, plays their CSS in Chromium at all three sizes, and compares the page's length and every block with the previews. It also checks that no block's letters are cut off above or below. Line breaking, editing, dragging, Undo, saving and where notices go are only tested. A stored or opened story's ids, limits and keyframes are checked as it's read.
+site/test/exported_css.mjs exports four stories from the built page, plays their CSS in Chromium at all three sizes, and compares the page's length and every block with the previews. It also checks that no block's letters are cut off above or below.
+
+site/test/published_page.mjs downloads the pages of twelve stories, eight of them random, and opens each from disk at its previews' sizes. Going down and coming up, it compares the length, the lines and every block's place, opacity and wipe with the previews. Set STORIES for more random ones. site/test/reading.mjs tries resizing, scrollbars, address bars, reduced motion, scripts off, copying text and what a screen reader is told.
+
+Line breaking, editing, dragging, Undo, saving and where notices go are only tested. A stored or opened story's ids, limits, sizes and keyframes are checked as it's read.
 
 ## Decisions and limits
 
@@ -52,13 +59,14 @@ site/test/exported_css.mjs exports four stories from the built page, plays their
 - **In sight** means that some of a block is drawn on the screen, however faintly, even under another block. As in the previews, an opacity below 0.01% counts as none. Empty space and its effects are never reported as unseen. Text with no letters draws nothing, so its effects are.
 - It also reports a pin that outlasts the page, an effect that's over when the page opens, and one whose end doesn't come after its start. That last kind jumps at its start.
 - **Fix** may pass over a guess that would hide something. It only adds space or retimes the troubled block's own effects, so for two texts that collide, it may offer nothing.
-- **The checked sizes** are the three previews' and the story's list, which has up to 24, with no repeats. A listed size that a preview has is only counted under that preview. The rest are under "Other sizes", which says "Checking…" from any change until it has the answer for the story as it then is. The story is only said to work when neither has a problem, and Export counts both.
-- **Fix** takes the first change that solves a problem on every checked size. Failing that, if a preview has the problem, it takes the first that solves it on the previews, and says on how many sizes it remains. Neither may trouble or hide anything on any checked size.
-- **The downloaded page** is one file that fetches nothing, and shows what a preview of its window's size would, leaving out any scrollbar. It applies no effects where it's too short to scroll, and no pins or effects with reduced motion or with scripts off. A missing photo refuses the download, and a problem doesn't.
+- **The checked sizes** are the three previews' and the story's list, which has up to 24, with no repeats. A listed size that a preview has is only counted under that preview. The rest are under "Other sizes", which says "Checking…" from any change until it has the answer for the story as it then is. The story is only said to work when neither has a problem, and Export counts both. The Problems tab shows both counts, as in "6 + 23". The timeline's flags and the warnings in Edit are about the previews alone.
+- **Fix is for a block or an effect,** so both of its buttons do the same, and a problem "remains" wherever that still has any. It first tries enough space for every size. If that would harm something, it may add just what the previews need. With 64 blocks, it takes about a quarter of a second, and up to 3 seconds if all of them collide and 24 sizes are listed.
+- **The downloaded page** is one file that fetches nothing, and shows what a preview of its window's size would, leaving out any scrollbar. It applies no effects where it's too short to scroll, and no pins or effects with reduced motion or with scripts off. With scripts off, or on paper, the browser breaks the lines. A missing photo refuses the download, and a problem doesn't. A heading with no words is passed over for the title. The browser's Find doesn't match a phrase that runs over the end of a line.
+- **On a phone,** the page is laid out for the window as it is with the address bar away. Some browsers, such as those inside apps, really resize the page as their bars slide. On a touch screen in those, a change of up to 120 px in height alone is taken for a bar, and moves no anchor. That's only been tried in Chromium's emulation.
 - A block that opens above its pin's line is held where it is. An effect whose anchor's block is deleted follows its own block.
 - **The ranges are for this editor's layout,** at the three sizes. A page with other fonts, gaps or sizes has other ranges. Lines are broken by the letter widths of Times and Helvetica. Those are known for most European languages, including Greek and Russian, and guessed for other scripts, whose text may have the wrong number of lines, or overflow with no report.
 - **On a page that's too short to scroll,** the exported CSS applies no effects, which is better than freezing hidden text. The preview shows them as they are at 0, and every one is reported.
-- **Replacing a story** by an empty one, the sample or a file asks first, unless the open story has no blocks, is the untouched sample or equals the new one. A sample with another screen size counts as touched. There's one story for all tabs, and only that tab's Undo has the old one, until a reload.
+- **Replacing a story** by an empty one, the sample or a file asks first, unless the open story has no blocks, is the untouched sample or equals the new one. A sample with another screen size or list of sizes counts as touched. An empty story keeps both, and the sample or a file brings its own. There's one story for all tabs, and only that tab's Undo has the old one, until a reload.
 - While a dialog is open, notices stay in a strip below it, with the newest first. Scroll the strip for the rest.
 - If a change can't be stored, the page says so, and the browser asks before leaving. If the stored story can't be read, the page shows the sample, and the next change sets the old text aside in storage as `story.unread`.
 - Your pictures are shrunk to 1,400 pixels, and stay in the browser's storage after their blocks are deleted. A change in another tab clears this tab's Undo.
@@ -66,11 +74,11 @@ site/test/exported_css.mjs exports four stories from the built page, plays their
 ## The code
 
 - site/src/rules has the rules and their claims, with no vars or views. Start with story.stet, layout.stet and findings.stet.
-- site/src/state has the open story, the selection and the playhead.
+- site/src/state has the open story, the selection, the playhead and the check of other sizes, which runs in a worker.
+- site/src/publishing writes the downloaded page. Its layout.html and style.html repeat rules and numbers from site/src/rules, so change them together.
 - site/src/views has the views, each beside its styles and page tests.
 
-It uses Stet's look, sortable, panes, data_table, code_view, undo, uploads, icons, dialog, toasts, tabs, menus, tooltips and shortcuts. Three parts that might fit were left:
+It uses Stet's look, sortable, panes, data_table, code_view, undo, uploads, icons, dialog, toasts, tabs, menus, tooltips, shortcuts and combobox's MultiSelect. Two parts that might fit were left:
 
 - extra/zoomable scales a picture both ways and pans by dragging, where the timeline stretches one way and its drags move keyframes.
 - range_slider has two thumbs and fixed limits, where an effect has any number of keyframes and may run past the page.
-- combobox is for picking by typing, and the lists here are short enough for a select.
