@@ -19,7 +19,8 @@ It opens on a sample that works on a desktop and fails on the other two.
 3. **Anchor** an effect's start and end to events, such as a heading's middle reaching the middle of the screen. Drag its bar and keyframes in the timeline. Escape cancels a drag.
 4. **Pick a problem** to see it happen. Fix tries a few small changes, and makes the first that solves it on every checked size, or else on the previews, without troubling anything that worked.
 5. **Check other sizes** below the previews' problems. Picking one of theirs gives that size to a preview. Under "Edit sizes", type or paste more, such as 412 x 915.
-6. **Export** the page as one HTML file, or the previews' ranges as CSV, JSON or scroll-driven CSS.
+6. **Mark a block** "As intended" in Edit, if what's reported about it is your design. The Problems tab names the marked blocks, below the other sizes.
+7. **Export** the page as one HTML file, or the previews' ranges as CSV, JSON or scroll-driven CSS.
 
 The story is kept in the browser, and Story saves it to a file with its pictures. Press `?` for the shortcuts. Once a block is picked, Tab goes through its bars in the timeline.
 
@@ -60,13 +61,15 @@ Line breaking, editing, dragging, Undo, saving and where notices go are only tes
 - It also reports a pin that outlasts the page, an effect that's over when the page opens, and one whose end doesn't come after its start. That last kind jumps at its start.
 - **Fix** may pass over a guess that would hide something. It only adds space or retimes the troubled block's own effects, so for two texts that collide, it may offer nothing.
 - **The checked sizes** are the three previews' and the story's list, which has up to 24, with no repeats. A listed size that a preview has is only counted under that preview. The rest are under "Other sizes", which says "Checking…" from any change until it has the answer for the story as it then is. The story is only said to work when neither has a problem, and Export counts both. The Problems tab shows both counts, as in "6 + 23". The timeline's flags and the warnings in Edit are about the previews alone.
+- **"As intended"** sets aside every problem of a block, its pin and its effects, on every checked size, including any that a later edit brings. They leave the lists, the counts, the flags, the red of an effect's bar and ranges, and the warnings in Edit. The mark changes nothing that a reader sees, no export, and nothing that's reported about another block, so text under a marked block is still reported. Taking it off gives the problems that the story would have had without it. Fix isn't offered for a marked block, and spares it as it does any other.
+- **A story with marked blocks** is said to work once no other block has a problem, along with how many are marked, whether or not those have any. It's then not said that every effect finishes or that all of the text can be read. The mark is off for new blocks and in older stories, is saved with the story, stays through edits and moves, and goes to a duplicate.
 - **Fix is for a block or an effect,** so both of its buttons do the same, and a problem "remains" wherever that still has any. It first tries enough space for every size. If that would harm something, it may add just what the previews need. With 64 blocks, it takes about a quarter of a second, and up to 3 seconds if all of them collide and 24 sizes are listed.
 - **The downloaded page** is one file that fetches nothing, and shows what a preview of its window's size would, leaving out any scrollbar. It applies no effects where it's too short to scroll, and no pins or effects with reduced motion or with scripts off. With scripts off, or on paper, the browser breaks the lines. A missing photo refuses the download, and a problem doesn't. A heading with no words is passed over for the title. The browser's Find doesn't match a phrase that runs over the end of a line.
 - **On a phone,** the page is laid out for the window as it is with the address bar away. Some browsers, such as those inside apps, really resize the page as their bars slide. On a touch screen in those, a change of up to 120 px in height alone is taken for a bar, and moves no anchor. That's only been tried in Chromium's emulation.
 - A block that opens above its pin's line is held where it is. An effect whose anchor's block is deleted follows its own block.
 - **The ranges are for this editor's layout,** at the three sizes. A page with other fonts, gaps or sizes has other ranges. Lines are broken by the letter widths of Times and Helvetica. Those are known for most European languages, including Greek and Russian, and guessed for other scripts, whose text may have the wrong number of lines, or overflow with no report.
 - **On a page that's too short to scroll,** the exported CSS applies no effects, which is better than freezing hidden text. The preview shows them as they are at 0, and every one is reported.
-- **Replacing a story** by an empty one, the sample or a file asks first, unless the open story has no blocks, is the untouched sample or equals the new one. A sample with another screen size or list of sizes counts as touched. An empty story keeps both, and the sample or a file brings its own. There's one story for all tabs, and only that tab's Undo has the old one, until a reload.
+- **Replacing a story** by an empty one, the sample or a file asks first, unless the open story has no blocks, is the untouched sample or equals the new one. A sample with another screen size, another list of sizes or a marked block counts as touched. An empty story keeps both, and the sample or a file brings its own. There's one story for all tabs, and only that tab's Undo has the old one, until a reload.
 - While a dialog is open, notices stay in a strip below it, with the newest first. Scroll the strip for the rest.
 - If a change can't be stored, the page says so, and the browser asks before leaving. If the stored story can't be read, the page shows the sample, and the next change sets the old text aside in storage as `story.unread`.
 - Your pictures are shrunk to 1,400 pixels, and stay in the browser's storage after their blocks are deleted. A change in another tab clears this tab's Undo.
