@@ -46,6 +46,15 @@ pub fn pick(tab: BrowserTab, menu: Str, item: Str) {
 // Selects a block or an effect, by its row in the timeline.
 pub fn select_row(tab: BrowserTab, id: Int) { tab.click(css("#row-{id} .name")) }
 
+// Turns a block's "As intended" on or off.
+pub fn switch_mark(tab: BrowserTab, id: Int) {
+  select_row(tab, id)
+  tab.click("As intended")
+}
+
+// The names of the timeline's rows that have the sign of a marked block.
+pub fn signed_rows(tab: BrowserTab) -> List<Text> { tab.texts(css(".name:has(.intended) span")) }
+
 // How far each preview can scroll.
 pub fn bottoms(tab: BrowserTab) -> List<Int> { of_each_preview(tab, "aria-valuemax") }
 

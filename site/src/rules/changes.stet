@@ -10,6 +10,7 @@ pub type Change =
   | remove_block(id: Int)
   | set_content(id: Int, content: Content)
   | set_pin(id: Int, pin: Pin?)
+  | set_intended(id: Int, is_intended: Bool)
   | add_effect(block: Int, effect: Effect)
   | set_effect(Effect)
   | remove_effect(id: Int)
@@ -27,6 +28,9 @@ pub fn Change.applied_to(self, take story: Story) -> Story {
     :remove_block(id) => story.blocks.retain(block => block.id != id)
     :set_content(id, content) => if edit story.block(id) is some(block) { block.content = content }
     :set_pin(id, pin) => if edit story.block(id) is some(block) { block.pin = pin }
+    :set_intended(id, is_intended) => if edit story.block(id) is some(block) {
+      block.is_intended = is_intended
+    }
     :add_effect(id, effect) => add_effect(edit story, id, effect)
     :set_effect(changed) => if edit story.effect(changed.id) is some(effect) { effect = changed }
     :remove_effect(id) => if edit story.owner(id) is some(block) {

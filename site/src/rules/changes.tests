@@ -29,7 +29,41 @@ test "an effect follows its own block once its anchor's has gone" {
   expect after([:remove_block(3)]).effect(7) == follower
 }
 
-type Step = add | duplicate | move | remove | animate
+fn marked_ids(story: Story) -> List<Int> {
+  story.blocks.filter(block => block.is_intended).map(block => block.id)
+}
+
+test "a mark stays through edits and moves, and a duplicate has it too" {
+  edited = after([
+    :set_intended(2, true),
+    :set_content(2, :space(px(5))),
+    :set_pin(2, Pin { distance: px(5) }),
+    :add_effect(2, follower),
+    :remove_effect(7),
+    :move_block(2, 1),
+    :duplicate_block(2),
+  ])
+
+  expect edited.ids() == [2, 8, 9, 10, 1, 3] and marked_ids(edited) == [2, 9]
+}
+
+test "a new block doesn't get the mark of a deleted one whose id it takes" {
+  edited = after([
+    :remove_effect(7),
+    :set_intended(3, true),
+    :remove_block(3),
+    :add_block(:space(px(5)), none),
+  ])
+
+  expect edited.ids() == [1, 2, 3] and marked_ids(edited).is_empty()
+}
+
+test "a story from before there were marks has none" {
+  older = `{"blocks":[{"id":1,"content":{"space":{"amount":5,"unit":"px"}},"effects":[]}]}`
+  expect Story.read(older)?.block(1)?.is_intended == false
+}
+
+type Step = add | duplicate | move | remove | animate | mark
 type SmallId = Int where 1 <= it <= 10
 
 fn change_for(step: Step, id: Int, other: Int) -> Change {
@@ -39,6 +73,7 @@ fn change_for(step: Step, id: Int, other: Int) -> Change {
     :move => :move_block(id, other)
     :remove => :remove_block(id)
     :animate => :add_effect(id, follower)
+    :mark => :set_intended(id, other % 2 == 0)
   }
 }
 

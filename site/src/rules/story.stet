@@ -15,7 +15,14 @@ pub data Story {
 
 pub Story is Json
 
-pub data Block { key id: Int, content: Content, pin: Pin? = none, effects: List<Effect> = [] }
+// A block `is_intended` if its designer has said that whatever is found about it is her design.
+pub data Block {
+  key id: Int,
+  content: Content,
+  pin: Pin? = none,
+  effects: List<Effect> = [],
+  is_intended: Bool = false,
+}
 
 pub type Distance = Length where it.amount >= 0
 

@@ -33,6 +33,18 @@ pub view BlockForm(block: Block) {
   </section>
   <PinFields id={block.id} pin={block.pin}/>
   <section>
+    <label>
+      <input
+        type="checkbox"
+        role="switch"
+        checked={block.is_intended}
+        on.change={editor.make(:set_intended(block.id, checked))}
+      />
+      "As intended"
+    </label>
+    <p class="hint">"Sets aside the problems of this block, its pin and its effects."</p>
+  </section>
+  <section>
     <h2>"Add an effect"</h2>
     <div class="presets">
       for preset in Preset.all {

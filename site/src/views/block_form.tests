@@ -1,5 +1,5 @@
 import test_tabs { BrowserTab, css, open_tab, role, wait }
-import ../driving { bar, bottoms, drawn, pick, row_names, select_row }
+import ../driving { bar, bottoms, drawn, pick, row_names, select_row, signed_rows, switch_mark }
 
 with test_tabs
 
@@ -132,4 +132,24 @@ test "a block gets the effect that was asked for" {
   select_row(tab, 7)
   tab.click("Add Wipe in")
   expect tab.value("Effect name") == "Wipe in" and tab.value("Wiped") == "100"
+}
+
+test "each switch of As intended is one step of Undo, and the mark is kept" {
+  tab = open_tab("/")
+  for id in [2, 1, 1] { switch_mark(tab, id) }
+  expect signed_rows(tab) == ["Skerry Point"] and not tab.is_checked("As intended")
+  tab.click("Undo")
+  expect signed_rows(tab) == ["The Last Lighthouse", "Skerry Point"]
+  expect tab.is_checked("As intended")
+  tab.reload()
+  expect signed_rows(tab) == ["The Last Lighthouse", "Skerry Point"]
+}
+
+test "a new block of any kind isn't marked, even after one that is, and can be" {
+  tab = open_tab("/")
+  switch_mark(tab, 1)
+  pick(tab, "Add block", each("Heading", "Picture", "Empty space"))
+  expect not tab.is_checked("As intended") and signed_rows(tab).size == 1
+  tab.click("As intended")
+  expect signed_rows(tab).size == 2
 }

@@ -39,11 +39,9 @@
   color: var(--effect);
 }
 
-.flag {
-  display: flex;
-  margin-left: auto;
-  color: var(--problem);
-}
+.flag, .intended { display: flex; margin-left: auto }
+.flag { color: var(--problem) }
+.intended { color: var(--muted-foreground) }
 
 .lane {
   position: relative;

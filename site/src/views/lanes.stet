@@ -11,10 +11,17 @@ import ./effect_bar { EffectBar }
 import ./numbers { place_on, ratio, span_text }
 
 pub view BlockRows(placed: Placed, outcome: Outcome, axis: Axis) {
+  live is_intended = editor.current.block(placed.id)?.is_intended == true
+
   <div class="rows" data-rows={placed.id}>
     <Row subject={:block(placed.id)} outcome={outcome}>
       view name() {
         <ContentIcon content={placed.content}/><span>{placed.content.title()}</span>
+        if @is_intended {
+          <i class="intended" role="img" aria-label="marked as intended">
+            <Icon name={icons.check}/>
+          </i>
+        }
       }
       <BlockBars placed={placed} page={outcome.layout} axis={axis}/>
     </Row>
