@@ -1,10 +1,10 @@
 // The sizes that a story is checked at, and what's found on those that no preview has.
-import ./findings { Finding, Outcome, inspect, is_part_of }
+import ./findings { Finding, Outcome, inspect, is_part_of, left_to_mend }
 import ./layout { lay_out }
 import ./screens { Device, Screen, Screens }
 import ./story { Story }
 
-// What was found in one place, which is either a preview or a size.
+// What's left to mend in one place, which is either a preview or a size.
 pub data Check<Place> { place: Place, findings: List<Finding> }
 
 pub fn preview_checks(outcomes: [Outcome]) -> List<Check<Device>> {
@@ -37,7 +37,7 @@ pub fn other_sizes(story: Story) -> List<Screen> {
 pub fn check_other_sizes(story: Story) -> List<Check<Screen>> {
   claim result.map(check => check.place) == other_sizes(story)
   claim every check in result {
-    check.findings == inspect(lay_out(story.blocks, check.place))
+    check.findings == left_to_mend(story, inspect(lay_out(story.blocks, check.place)))
   }
 
   claim every check in result {
@@ -50,7 +50,7 @@ pub fn check_other_sizes(story: Story) -> List<Check<Screen>> {
 fn check_at(story: Story, size: Screen) -> Check<Screen> {
   claim every finding in result.findings { is_part_of(story, finding.subject) }
 
-  Check { place: size, findings: inspect(lay_out(story.blocks, size)) }
+  Check { place: size, findings: left_to_mend(story, inspect(lay_out(story.blocks, size))) }
 }
 
 // What was found on a story's other sizes. It takes a while, so the story may have changed since.

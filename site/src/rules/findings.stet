@@ -3,7 +3,7 @@ import ./anchors { Range }
 import ./layout { Layout, Placed, Timed, lay_out }
 import ./look { whole }
 import ./screens { Device }
-import ./story { Story }
+import ./story { Block, Story }
 import ./visibility {
   is_ever_fully_visible, is_ever_shown_whole, is_never_fully_visible, is_in_sight_during,
   is_on_screen, is_out_of_sight, is_never_shown_whole, widest_passage,
@@ -36,7 +36,32 @@ pub type Obstacle = too_tall(excess: Int) | faded | cut_off | covered | overlapp
 
 pub data Finding { subject: Subject, problem: Problem }
 
-// A story as it turns out on one device.
+// The subject is a block that's marked as intended, or one of its effects.
+pub spec fn is_set_aside(story: Story, subject: Subject) -> Bool {
+  any block in story.blocks {
+    block.is_intended
+      and (subject == :block(block.id)
+        or any effect in block.effects { subject == :effect(effect.id) })
+  }
+}
+
+// Marks only come in once a whole page has been inspected, so a marked block still troubles others.
+pub fn left_to_mend(story: Story, found: [Finding]) -> List<Finding> {
+  claim result == found.filter(finding => not is_set_aside(story, finding.subject))
+
+  found.filter(
+    finding => not story.blocks.any(block => block.is_intended and includes(block, finding.subject))
+  )
+}
+
+fn includes(block: Block, subject: Subject) -> Bool {
+  match subject {
+    :block(id) => block.id == id
+    :effect(id) => block.effects.any(effect => effect.id == id)
+  }
+}
+
+// A story as it turns out on one device. The findings are those that are left to mend.
 pub data Outcome { key device: Device, layout: Layout, findings: List<Finding> }
 
 pub fn Outcome.is_troubled(self, subject: Subject) -> Bool {
@@ -48,7 +73,7 @@ pub fn try_everywhere(story: Story) -> List<Outcome> {
   claim result.map(outcome => outcome.device) == Device.all
   claim every outcome in result {
     outcome.layout == lay_out(story.blocks, story.screens.of(outcome.device))
-      and outcome.findings == inspect(outcome.layout)
+      and outcome.findings == left_to_mend(story, inspect(outcome.layout))
   }
 
   claim every outcome in result {
@@ -63,7 +88,7 @@ fn try_on(story: Story, device: Device) -> Outcome {
 
   page = lay_out(story.blocks, story.screens.of(device))
 
-  Outcome { device, findings: inspect(page), layout: page }
+  Outcome { device, findings: left_to_mend(story, inspect(page)), layout: page }
 }
 
 pub fn inspect(page: Layout) -> List<Finding> {

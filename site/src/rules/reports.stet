@@ -1,6 +1,6 @@
 // Findings as a designer reads them: gathered by what they're about, and put into words.
 import ./checks { Check, check_other_sizes, is_previewed, preview_checks }
-import ./findings { Finding, Problem, Subject, inspect, is_part_of, try_everywhere }
+import ./findings { Finding, Problem, Subject, inspect, is_part_of, is_set_aside, try_everywhere }
 import ./layout { lay_out }
 import ./screens { Screen }
 import ./story { Block, Story }
@@ -60,14 +60,15 @@ pub proof fn every_finding_is_listed(story: Story) {
 }
 
 // A problem is listed under another size exactly when that's on the story's list, no preview has
-// it, and the problem happens there.
+// it, the problem happens there, and its block isn't marked as intended.
 pub proof fn other_sizes_are_listed_exactly(story: Story, size: Screen, finding: Finding) {
   claim if check_other_sizes(story) returns checks {
     if reports_on(story, checks) returns reports {
       is_listed(reports, size, finding)
         == (story.sizes.has(size)
           and not is_previewed(story, size)
-          and inspect(lay_out(story.blocks, size)).has(finding))
+          and inspect(lay_out(story.blocks, size)).has(finding)
+          and not is_set_aside(story, finding.subject))
     }
   }
 }

@@ -30,6 +30,7 @@ pub view Problems() {
 // The previews have no problems, but the story only works if the other sizes have none either.
 view AllClear() {
   live others = other_sizes(editor.current).size
+  live marked = editor.current.blocks.count(block => block.is_intended)
 
   <div class="empty summary" class.all-clear={survey.problem_count == 0}>
     if survey.problem_count == 0 {
@@ -38,7 +39,11 @@ view AllClear() {
         "It works on all three screens"
         if @others > 0 { " and {@others.with_noun("other size", "other sizes")}" }
       </strong>
-      <p>"Every effect finishes, and all of the text can be read."</p>
+      if @marked == 0 {
+        <p>"Every effect finishes, and all of the text can be read."</p>
+      } else {
+        <p>"{@marked.with_noun("block is", "blocks are")} marked as intended."</p>
+      }
     } else {
       <Icon name={icons.monitor_smartphone}/>
       <strong>"The three previews have no problems"</strong>

@@ -1,0 +1,165 @@
+// Marking a block as intended, as it shows across the editor.
+import test_tabs { BrowserTab, becomes_true, css, open_tab, role }
+import ../driving { open_story, other_count, other_problems, select_row, signed_rows, switch_mark }
+import ../rules/fixtures { fade, heading, space_in_vh }
+import ../rules/look { Pose }
+import ../rules/presets { reaching }
+import ../rules/screens { px, vh }
+import ../rules/story { Block, Effect, Story, Words }
+import ../rules/track { Track }
+
+with test_tabs
+
+fn between_spaces(blocks: [Block]) -> Story {
+  Story { blocks: [space_in_vh(1, 100)] + blocks + [space_in_vh(9, 100)] }
+}
+
+fn lines(count: Size) -> Text { "Line\n".repeat(count) }
+
+const long = Block { id: 3, content: :words(Words { text: lines(24), style: :paragraph }) }
+const long_title = "Line Line Line Line Line Line Li…"
+
+// Opens the Problems tab, and gives the counts for the previews and for other sizes.
+fn counts(tab: BrowserTab) -> (Int, Int) {
+  tab.click(css("aside [role=tab]", showing: "Problems"))
+  (previews, others) = (tab.count(css(".problem")), other_problems(tab).size)
+  expect tab.texts(css("aside .badge")) == ["{previews}"]
+  expect other_count(tab)
+    == if others == 0 { "No problems" } else { others.with_noun("problem", "problems") }
+  (previews, others)
+}
+
+fn cards(tab: BrowserTab) -> List<Text> { tab.texts(css(".report h2, .size-report h3")) }
+
+fn expect_to_work(tab: BrowserTab, note: Str) {
+  expect counts(tab) == (0, 0) and cards(tab).is_empty()
+  expect tab.texts(css(".verdict")) == ["Works", "Works", "Works"]
+  expect tab.texts(css(".all-clear strong, .all-clear p"))
+    == ["It works on all three screens and 9 other sizes", note]
+}
+
+const one_marked = "1 block is marked as intended."
+
+test "a marked paragraph may be too tall, through Undo, Redo and a reload" {
+  set_time_limit(120s)
+  tab = open_story(between_spaces([long]))
+  expect counts(tab) == (2, 3) and tab.texts(css(".problem strong")) == ["Phone", "Desktop"]
+  expect tab.texts(css(".size-problem strong")) == ["320 × 568", "844 × 390", "1280 × 720"]
+  select_row(tab, 3)
+  expect tab.count(css(".warnings .problem")) == 2 and tab.count(css(".flag")) == 1
+
+  tab.click("As intended")
+  expect tab.count(css(".warnings, .flag")) == 0 and signed_rows(tab) == [long_title]
+  expect_to_work(tab, one_marked)
+  tab.click("Export")
+  expect tab.is_visible("Scroll ranges") and tab.count(css("dialog header .badge")) == 0
+  tab.press("escape")
+
+  tab.click("Undo")
+  expect counts(tab) == (2, 3) and tab.is_disabled("Undo")
+  tab.click("Redo")
+  tab.reload()
+  expect_to_work(tab, one_marked)
+}
+
+test "a marked block's new problems are set aside too, until the mark comes off" {
+  set_time_limit(120s)
+  tab = open_story(between_spaces([long]))
+  switch_mark(tab, 3)
+  tab.type("Text", lines(30))
+  expect tab.is_checked("As intended")
+  expect_to_work(tab, one_marked)
+
+  switch_mark(tab, 3)
+  expect counts(tab) == (3, 6)
+  expect tab.texts(css(".problem"))[0]
+    == "Phone Never fully visible: it's 233 px taller than the screen."
+}
+
+test "a marked block's effects are set aside, and no other block's problems are" {
+  set_time_limit(120s)
+  cut = Block {
+    ..heading(2, "Cut"),
+    effects: [fade(7, reaching(:middle_reaches, 50), :after(px(0)))],
+  }
+
+  tab = open_story(between_spaces([cut, long]))
+  select_row(tab, 7)
+  expect tab.count(css(".ranges .troubled")) == 3 and tab.count(css(".warnings .problem")) == 3
+  expect tab.count(css("#row-7 .flag, #row-7 .troubled")) == 2
+  expect counts(tab) == (5, 12)
+
+  switch_mark(tab, 2)
+  select_row(tab, 7)
+  expect tab.count(css(".ranges .troubled, .warnings, #row-7 .flag, #row-7 .troubled")) == 0
+  expect counts(tab) == (2, 3) and cards(tab) == [long_title, long_title]
+  switch_mark(tab, 3)
+  expect_to_work(tab, "2 blocks are marked as intended.")
+
+  switch_mark(tab, 2)
+  expect counts(tab) == (3, 9) and cards(tab) == ["Fade · Cut", "Fade · Cut"]
+  expect tab.count(css(".problem", showing: "Jumps")) == 3
+  expect tab.texts(css(".size-report p")) == ["Jumps: its end doesn't come after its start."]
+}
+
+test "text under a marked heading is still said to overlap it" {
+  set_time_limit(120s)
+  raised = Effect {
+    ..fade(7, reaching(:top_reaches, 100), :after(vh(25))),
+    track: Track(Pose { y: -15 }, Pose { y: -15 }),
+  }
+
+  over = Block { ..heading(3, "Over"), effects: [raised] }
+  tab = open_story(between_spaces([heading(2, "Under"), over]))
+  expect counts(tab) == (6, 16)
+  switch_mark(tab, 3)
+  expect counts(tab) == (3, 8) and cards(tab) == ["Under", "Under"]
+  expect tab.texts(css(".problem span, .size-report p"))
+    == List.filled(4, "Never fully visible: it overlaps other text.")
+}
+
+test "only a story with no marks is said to have text that can all be read" {
+  tab = open_story(between_spaces([heading(2, "Fine")]))
+  expect_to_work(tab, "Every effect finishes, and all of the text can be read.")
+  switch_mark(tab, 2)
+  expect_to_work(tab, one_marked)
+}
+
+fn every_export(tab: BrowserTab) -> List<Text> {
+  earlier = tab.downloads().size
+  tab.click("Export")
+  for (format, file) in [("Table", "CSV"), ("JSON", "JSON"), ("CSS", "CSS"), ("Page", "page")] {
+    tab.click(role(:tab, format))
+    tab.click("Download {file}")
+  }
+
+  tab.press("escape")
+  tab.downloads()[earlier..].map(file => file.text())
+}
+
+test "the sample's marked quote changes no export, counts as work, and goes in its file" {
+  set_time_limit(120s)
+  tab = open_tab("/")
+  expect counts(tab) == (6, 23)
+  before = every_export(tab)
+  switch_mark(tab, 5)
+  expect counts(tab) == (5, 19)
+  expect before.size == 4 and every_export(tab) == before
+
+  for control in ["Story", "Start an empty story"] { tab.click(control) }
+  expect tab.is_visible("Replace this story?")
+  tab.click("Cancel")
+  tab.click(css(".report:first-child header button"))
+  expect tab.has_text(css(".toast"), "Added 27 vh of space at the end.")
+  expect_to_work(tab, one_marked)
+  for control in ["Story", "Save to a file"] { tab.click(control) }
+
+  other = open_tab("/", browser: "laptop")
+  other.add_file("story.json", "application/json", tab.downloads()[8].body)
+  other.click("Story")
+  other.type(css(".choices input[type=file]"), "story.json")
+  expect becomes_true(5s, () => signed_rows(other) == ["“The night of the great storm, t…"])
+  expect_to_work(other, one_marked)
+  switch_mark(other, 5)
+  expect counts(other) == (1, 4)
+}
