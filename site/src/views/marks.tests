@@ -76,6 +76,34 @@ test "a marked block's new problems are set aside too, until the mark comes off"
     == "Phone Never fully visible: it's 233 px taller than the screen."
 }
 
+test "a duplicate is marked too, and is picked from the Problems tab" {
+  set_time_limit(120s)
+  tab = open_story(between_spaces([long]))
+  switch_mark(tab, 3)
+  tab.click("Duplicate block")
+  expect_to_work(tab, "2 blocks are marked as intended.")
+  expect tab.texts(css(".marked-block")) == [long_title, long_title]
+
+  // The original is selected, so that it's the pick that opens its duplicate.
+  select_row(tab, 3)
+  _ = counts(tab)
+  tab.click(css(".marked li:nth-child(2) button"))
+  tab.click("As intended")
+  expect counts(tab) == (2, 3) and cards(tab) == [long_title, long_title]
+  expect tab.count(css(".flag")) == 1 and tab.count(css("#row-10 .flag, #row-3 .intended")) == 2
+}
+
+test "the marked blocks are named in the story's order, while other blocks have problems" {
+  blocks: List<Block> = [heading(5, "First"), long, heading(2, "Last")]
+  tab = open_story(between_spaces(blocks))
+  expect tab.count(css(".marked")) == 0
+  for id in [2, 9, 5] { switch_mark(tab, id) }
+  expect counts(tab) == (2, 3)
+    and tab.texts(css(".marked .marked-block")) == ["First", "Last", "Space"]
+  tab.click(css(".marked-block", text: "Last"))
+  expect tab.value("Text") == "Last" and tab.is_checked("As intended")
+}
+
 test "a marked block's effects are set aside, and no other block's problems are" {
   set_time_limit(120s)
   cut = Block {

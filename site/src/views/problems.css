@@ -12,6 +12,8 @@
   list-style: none;
 }
 
+.reports:empty { padding: 0 }
+
 .report, .size-report {
   margin: 0;
   padding: 0.35rem;
@@ -51,8 +53,8 @@ h2, h3 { margin: 0; font-size: 0.82rem }
 .summary { align-content: center; justify-content: center; min-height: 11rem; margin: 0.75rem; padding-block: 0 }
 .all-clear :global(svg) { color: var(--visible) }
 
-.other-sizes { margin: 0; padding: 0; border-top: 1px solid var(--line) }
-.other-sizes > header { min-height: 2.75rem; padding: 0.4rem 0.9rem }
+.other-sizes, .marked { margin: 0; padding: 0; border-top: 1px solid var(--line) }
+.other-sizes > header, .marked > header { min-height: 2.75rem; padding: 0.4rem 0.9rem }
 
 /* The list of sizes hangs from this header, which mustn't scroll away as its problems come and go. */
 .other-sizes:has(:global([aria-expanded="true"])) { min-height: 100% }
@@ -82,3 +84,20 @@ h2, h3 { margin: 0; font-size: 0.82rem }
   font-size: 0.75rem;
   font-variant-numeric: tabular-nums;
 }
+
+.marked ul { margin: 0; padding: 0 0.5rem 0.75rem; list-style: none }
+.marked li { margin: 0 }
+
+.marked-block {
+  display: flex;
+  align-items: center;
+  justify-content: start;
+  gap: 0.4rem;
+  width: 100%;
+  padding: 0.3rem 0.4rem;
+  color: #c3c6d6;
+  font-size: 0.78rem;
+}
+
+.marked-block:hover { background: #1b1e2c }
+.marked-block span { overflow: hidden; text-overflow: ellipsis; white-space: nowrap }

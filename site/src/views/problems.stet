@@ -25,6 +25,7 @@ pub view Problems() {
     </ul>
   }
   <OtherSizes/>
+  <MarkedBlocks/>
 }
 
 // The previews have no problems, but the story only works if the other sizes have none either.
@@ -77,6 +78,26 @@ view OtherSizes() {
       </ul>
     }
   </section>
+}
+
+// These come last, so that they never push a problem out of sight.
+view MarkedBlocks() {
+  live marked = editor.current.blocks.filter(block => block.is_intended)
+
+  if not @marked.is_empty() {
+    <section class="marked" aria-label="Marked as intended">
+      <header><h2>"Marked as intended"</h2></header>
+      <ul>
+        for block in @marked {
+          <li>
+            <button class="plain marked-block" on.click={navigation.inspect(:block(block.id))}>
+              <Icon name={icons.check}/><span>{block.content.title()}</span>
+            </button>
+          </li>
+        }
+      </ul>
+    </section>
+  }
 }
 
 fn fix(subject: Subject) {
