@@ -50,7 +50,10 @@ pub fn check_other_sizes(story: Story) -> List<Check<Screen>> {
 fn check_at(story: Story, size: Screen) -> Check<Screen> {
   claim every finding in result.findings { is_part_of(story, finding.subject) }
 
-  Check { place: size, findings: left_to_mend(story, inspect(lay_out(story.blocks, size))) }
+  found = inspect(lay_out(story.blocks, size))
+  prove every finding in found { is_part_of(story, finding.subject) }
+
+  Check { place: size, findings: left_to_mend(story, found) }
 }
 
 // What was found on a story's other sizes. It takes a while, so the story may have changed since.

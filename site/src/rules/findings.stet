@@ -1,8 +1,8 @@
 // Finds what goes wrong with a story on each screen.
 import ./anchors { Range }
-import ./layout { Layout, Placed, Timed, lay_out }
+import ./layout { Layout, Placed, Timed, differ_only_in_marks, lay_out, marks_change_no_layout }
 import ./look { whole }
-import ./screens { Device }
+import ./screens { Device, Screen }
 import ./story { Block, Story }
 import ./visibility {
   is_ever_fully_visible, is_ever_shown_whole, is_never_fully_visible, is_in_sight_during,
@@ -38,6 +38,8 @@ pub data Finding { subject: Subject, problem: Problem }
 
 // The subject is a block that's marked as intended, or one of its effects.
 pub spec fn is_set_aside(story: Story, subject: Subject) -> Bool {
+  opaque
+
   any block in story.blocks {
     block.is_intended
       and (subject == :block(block.id)
@@ -48,6 +50,11 @@ pub spec fn is_set_aside(story: Story, subject: Subject) -> Bool {
 // Marks only come in once a whole page has been inspected, so a marked block still troubles others.
 pub fn left_to_mend(story: Story, found: [Finding]) -> List<Finding> {
   claim result == found.filter(finding => not is_set_aside(story, finding.subject))
+  claim every finding: Finding {
+    result.has(finding) == (found.has(finding) and not is_set_aside(story, finding.subject))
+  }
+
+  claim if every block in story.blocks { not block.is_intended } { result == found }
 
   found.filter(
     finding => not story.blocks.any(block => block.is_intended and includes(block, finding.subject))
@@ -87,8 +94,10 @@ fn try_on(story: Story, device: Device) -> Outcome {
   claim every finding in result.findings { is_part_of(story, finding.subject) }
 
   page = lay_out(story.blocks, story.screens.of(device))
+  found = inspect(page)
+  prove every finding in found { is_part_of(story, finding.subject) }
 
-  Outcome { device, findings: left_to_mend(story, inspect(page)), layout: page }
+  Outcome { device, findings: left_to_mend(story, found), layout: page }
 }
 
 pub fn inspect(page: Layout) -> List<Finding> {
@@ -222,12 +231,45 @@ spec fn is_lost_text(page: Layout, placed: Placed) -> Bool {
   placed.content is :words(_) and is_never_fully_visible(page, placed)
 }
 
-// If nothing is reported, a reader who scrolls to the bottom leaves no effect half done.
+// If nothing is found, a reader who scrolls to the bottom leaves no effect half done.
 pub proof fn a_clean_page_finishes(page: Layout) {
   require inspect(page).is_empty()
   claim every placed in page.blocks {
     every timed in placed.effects {
       timed.look_at(page.max_scroll) == timed.effect.track.last_pose().look()
+    }
+  }
+}
+
+// Marks hide nothing about the other blocks, and add nothing. So a block whose mark has come off
+// has just the problems that it would have in a story with no marks.
+pub proof fn marks_leave_other_blocks_alone(
+  one: Story,
+  other: Story,
+  size: Screen,
+  finding: Finding,
+) {
+  require differ_only_in_marks(one.blocks, other.blocks)
+  require lay_out(one.blocks, size) returns _ and lay_out(other.blocks, size) returns _
+  require not is_set_aside(one, finding.subject) and not is_set_aside(other, finding.subject)
+  claim left_to_mend(one, inspect(lay_out(one.blocks, size))).has(finding)
+    == left_to_mend(other, inspect(lay_out(other.blocks, size))).has(finding)
+
+  marks_change_no_layout(one.blocks, other.blocks, size)
+}
+
+// Where nothing is left to mend, a reader only loses text or the end of an effect in a marked
+// block.
+pub proof fn only_marked_blocks_go_wrong_unreported(story: Story, page: Layout) {
+  require left_to_mend(story, inspect(page)).is_empty()
+  claim every placed in page.blocks {
+    if is_lost_text(page, placed) { is_set_aside(story, :block(placed.id)) }
+  }
+
+  claim every placed in page.blocks {
+    every timed in placed.effects {
+      is_set_aside(story, :effect(timed.effect.id))
+        or timed.look_at(page.max_scroll) == timed.effect.track.last_pose().look()
     }
   }
 }

@@ -126,6 +126,25 @@ pub proof fn blocks_never_collide(blocks: [Block], screen: Screen, i: Size, scro
   }
 }
 
+pub spec fn differ_only_in_marks(one: [Block], other: [Block]) -> Bool {
+  one.size == other.size and every i, block in one {
+    block.id == other[i].id
+      and block.content == other[i].content
+      and block.pin == other[i].pin
+      and block.effects == other[i].effects
+  }
+}
+
+// All that a preview draws, and all that's found in it, comes from its layout.
+pub proof fn marks_change_no_layout(one: [Block], other: [Block], screen: Screen) {
+  require differ_only_in_marks(one, other)
+  require lay_out(one, screen) returns _ and lay_out(other, screen) returns _
+  claim lay_out(one, screen) == lay_out(other, screen)
+
+  prove one.map(block => block.id) == other.map(block => block.id)
+  prove one.map(block => piece_of(block, screen)) == other.map(block => piece_of(block, screen))
+}
+
 pub fn gap_on(screen: Screen) -> Pixels { fluid(56, 112, screen) }
 
 fn piece_of(block: Block, screen: Screen) -> Piece {

@@ -71,6 +71,19 @@ pub proof fn other_sizes_are_listed_exactly(story: Story, size: Screen, finding:
           and not is_set_aside(story, finding.subject))
     }
   }
+
+  prove if check_other_sizes(story) returns checks {
+    every check in checks {
+      check.findings.has(finding)
+        == (inspect(lay_out(story.blocks, check.place)).has(finding)
+          and not is_set_aside(story, finding.subject))
+    }
+  }
+
+  prove if check_other_sizes(story) returns checks {
+    (any check in checks { check.place == size })
+      == (story.sizes.has(size) and not is_previewed(story, size))
+  }
 }
 
 spec fn is_listed<Place: Equal + Copy>(
