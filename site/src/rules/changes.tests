@@ -137,3 +137,11 @@ fn named_blocks(story: Story) -> List<Int> {
 
   named
 }
+
+test "taking the marks off gives the story that the same edits make without them" (
+  steps: List<(Step, SmallId, SmallId)>,
+) {
+  changes = steps.map(((step, id, other)) => change_for(step, id, other))
+  unmarking = marked_ids(after(changes)).map(id => Change.set_intended(id, false))
+  expect after(changes + unmarking) == after(changes.filter(it => it is not :set_intended(_, _)))
+}

@@ -1,7 +1,8 @@
+import ./changes { Change }
 import ./findings { try_everywhere }
 import ./fixtures { large, small }
 import ./sample
-import ./sketches { Sketch, story_of }
+import ./sketches { Sketch, story_of, with_marks }
 
 test "the sample has 23 problems on its nine other sizes" {
   checks = check_other_sizes(sample.lighthouse())
@@ -29,4 +30,22 @@ test "a size goes to the preview that's nearest in width, or the first in a tie"
   }
 
   expect nearest_preview(Screens { phone: large, tablet: small, desktop: small }, small) == :tablet
+}
+
+fn everywhere(story: Story) -> List<List<Finding>> {
+  try_everywhere(story).map(it => it.findings) + check_other_sizes(story).map(it => it.findings)
+}
+
+test "marking a block takes away its own problems on every size, and no others" (
+  sketch: Sketch,
+  marks: u8,
+  size: Screen,
+) {
+  before = with_marks(Story { ..story_of(sketch), sizes: [size] }, marks)
+  known = everywhere(before)
+  for block in before.blocks {
+    own = [block.id] + block.effects.map(effect => effect.id)
+    expect everywhere(Change.set_intended(block.id, true).applied_to(before))
+      == known.map(found => found.filter(finding => not own.has(finding.subject.id())))
+  }
 }

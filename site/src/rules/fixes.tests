@@ -4,7 +4,7 @@ import ./presets { Preset }
 import ./sample
 import ./screens { Screens, px }
 import ./sizes { Sizes }
-import ./sketches { Sketch, story_of }
+import ./sketches { Sketch, story_of, with_marks }
 import ./story { Block, Content, Picture, Pin }
 
 test "an effect that runs out of page gets room for its worst screen" {
@@ -99,6 +99,20 @@ test "a change that troubles only another size is passed over" {
   expect find_fix(pin_and_late_text([]), :block(2))?.summary == "Added 27 vh of space at the end."
   low = Screen { width: 1440, height: 240 }
   expect find_fix(pin_and_late_text([low]), :block(2)) is none
+}
+
+test "a change that troubles only a marked block is passed over" {
+  low = Screen { width: 1440, height: 240 }
+  marked = Change.set_intended(3, true).applied_to(pin_and_late_text([low]))
+  expect find_fix(marked, :block(2)) is none
+}
+
+test "Fix does the same whichever other blocks are marked" (sketch: Sketch, marks: u8) {
+  plain = story_of(sketch)
+  marked = with_marks(plain, marks)
+  for finding in try_everywhere(marked)[0].findings {
+    expect find_fix(marked, finding.subject) == find_fix(plain, finding.subject)
+  }
 }
 
 test "if room for every size would hide text, the previews get theirs" {

@@ -30,6 +30,12 @@ pub fn story_of(sketch: Sketch) -> Story {
   }
 }
 
+// Marks each block whose place in the story has its bit set.
+pub fn with_marks(take story: Story, bits: u8) -> Story {
+  for i in 0..min(story.blocks.size, 8) { story.blocks[i].is_intended = (bits >> i) & 1 == 1 }
+  story
+}
+
 fn block_of(sketch: BlockSketch, id: Int, block_count: Int) -> Block {
   size = Int(sketch.size)
   plain = if sketch.is_text { paragraph(id, size % 25 + 1) } else { space(id, size * 5) }

@@ -146,6 +146,16 @@ test "text under a marked heading is still said to overlap it" {
     == List.filled(4, "Never fully visible: it overlaps other text.")
 }
 
+test "a block that's marked in another tab is set aside here, and stays marked through an edit" {
+  set_time_limit(120s)
+  tab = open_story(between_spaces([long]))
+  select_row(tab, 3)
+  switch_mark(open_tab("/"), 3)
+  expect becomes_true(5s, () => tab.is_checked("As intended"))
+  tab.type("Text", lines(30))
+  expect_to_work(tab, one_marked)
+}
+
 test "only a story with no marks is said to have text that can all be read" {
   tab = open_story(between_spaces([heading(2, "Fine")]))
   expect_to_work(tab, "Every effect finishes, and all of the text can be read.")
