@@ -35,6 +35,7 @@ pub view BlockForm(block: Block) {
   <section>
     <label>
       <input
+        id="as-intended"
         type="checkbox"
         role="switch"
         checked={block.is_intended}

@@ -104,6 +104,16 @@ test "the marked blocks are named in the story's order, while other blocks have 
   expect tab.value("Text") == "Last" and tab.is_checked("As intended")
 }
 
+test "the keys alone pick a marked block, take its mark off and undo that" {
+  tab = open_story(between_spaces([Block { ..long, is_intended: true }]))
+  tab.press_in(css(".marked-block"), "enter")
+  expect tab.is_focused("As intended")
+  tab.press("space")
+  expect signed_rows(tab).is_empty() and tab.count(css(".warnings .problem")) == 2
+  tab.press("ctrl+z")
+  expect tab.is_checked("As intended") and tab.count(css(".warnings .problem")) == 0
+}
+
 test "a marked block's effects are set aside, and no other block's problems are" {
   set_time_limit(120s)
   cut = Block {

@@ -90,7 +90,7 @@ view MarkedBlocks() {
       <ul>
         for block in @marked {
           <li>
-            <button class="plain marked-block" on.click={navigation.inspect(:block(block.id))}>
+            <button class="plain marked-block" on.click={open_marked(block.id)}>
               <Icon name={icons.check}/><span>{block.content.title()}</span>
             </button>
           </li>
@@ -98,6 +98,12 @@ view MarkedBlocks() {
       </ul>
     </section>
   }
+}
+
+// The list goes as Edit opens, so the focus moves on to the block's switch.
+fn open_marked(id: Int) {
+  navigation.inspect(:block(id))
+  Window.focus("as-intended")
 }
 
 fn fix(subject: Subject) {
