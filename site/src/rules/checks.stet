@@ -1,14 +1,23 @@
 // The sizes that a story is checked at, and what's found on those that no preview has.
-import ./findings { Finding, Outcome, inspect, is_part_of, left_to_mend }
+import ./findings { Finding, Outcome, inspect, is_part_of, left_to_mend, left_to_note }
 import ./layout { lay_out }
 import ./screens { Device, Screen, Screens }
 import ./story { Story }
 
-// What's left to mend in one place, which is either a preview or a size.
-pub data Check<Place> { place: Place, findings: List<Finding> }
+// What's left to mend and to note in one place, which is either a preview or a size.
+pub data Check<Place> { place: Place, findings: List<Finding>, notes: List<Finding> }
 
 pub fn preview_checks(outcomes: [Outcome]) -> List<Check<Device>> {
-  outcomes.map(outcome => Check { place: outcome.device, findings: outcome.findings })
+  claim result.size == outcomes.size
+  claim every i, check in result {
+    check.place == outcomes[i].device and check.notes == outcomes[i].notes
+  }
+
+  outcomes.map(outcome => Check {
+    place: outcome.device,
+    findings: outcome.findings,
+    notes: outcome.notes,
+  })
 }
 
 pub spec fn is_previewed(story: Story, size: Screen) -> Bool {
@@ -38,6 +47,7 @@ pub fn check_other_sizes(story: Story) -> List<Check<Screen>> {
   claim result.map(check => check.place) == other_sizes(story)
   claim every check in result {
     check.findings == left_to_mend(story, inspect(lay_out(story.blocks, check.place)))
+      and check.notes == left_to_note(story, inspect(lay_out(story.blocks, check.place)))
   }
 
   claim every check in result {
@@ -53,7 +63,7 @@ fn check_at(story: Story, size: Screen) -> Check<Screen> {
   found = inspect(lay_out(story.blocks, size))
   prove every finding in found { is_part_of(story, finding.subject) }
 
-  Check { place: size, findings: left_to_mend(story, found) }
+  Check { place: size, findings: left_to_mend(story, found), notes: left_to_note(story, found) }
 }
 
 // What was found on a story's other sizes. It takes a while, so the story may have changed since.

@@ -56,9 +56,25 @@ pub fn left_to_mend(story: Story, found: [Finding]) -> List<Finding> {
 
   claim if every block in story.blocks { not block.is_intended } { result == found }
 
-  found.filter(
-    finding => not story.blocks.any(block => block.is_intended and includes(block, finding.subject))
-  )
+  found.filter(finding => not is_marked(story, finding.subject))
+}
+
+// An effect that ends beyond the bottom is always reported. In a marked block, that's as a note.
+pub fn left_to_note(story: Story, found: [Finding]) -> List<Finding> {
+  claim every finding: Finding {
+    result.has(finding)
+      == (found.has(finding)
+        and finding.problem is :unfinished(_)
+        and is_set_aside(story, finding.subject))
+  }
+
+  found.filter(finding => finding.problem is :unfinished(_) and is_marked(story, finding.subject))
+}
+
+fn is_marked(story: Story, subject: Subject) -> Bool {
+  claim result == is_set_aside(story, subject)
+
+  story.blocks.any(block => block.is_intended and includes(block, subject))
 }
 
 fn includes(block: Block, subject: Subject) -> Bool {
@@ -68,8 +84,14 @@ fn includes(block: Block, subject: Subject) -> Bool {
   }
 }
 
-// A story as it turns out on one device. The findings are those that are left to mend.
-pub data Outcome { key device: Device, layout: Layout, findings: List<Finding> }
+// A story as it turns out on one device. The findings are those that are left to mend, and the
+// notes are those that are set aside but still reported.
+pub data Outcome {
+  key device: Device,
+  layout: Layout,
+  findings: List<Finding>,
+  notes: List<Finding>,
+}
 
 pub fn Outcome.is_troubled(self, subject: Subject) -> Bool {
   @findings.any(finding => finding.subject == subject)
@@ -81,6 +103,7 @@ pub fn try_everywhere(story: Story) -> List<Outcome> {
   claim every outcome in result {
     outcome.layout == lay_out(story.blocks, story.screens.of(outcome.device))
       and outcome.findings == left_to_mend(story, inspect(outcome.layout))
+      and outcome.notes == left_to_note(story, inspect(outcome.layout))
   }
 
   claim every outcome in result {
@@ -97,7 +120,12 @@ fn try_on(story: Story, device: Device) -> Outcome {
   found = inspect(page)
   prove every finding in found { is_part_of(story, finding.subject) }
 
-  Outcome { device, findings: left_to_mend(story, found), layout: page }
+  Outcome {
+    device,
+    findings: left_to_mend(story, found),
+    notes: left_to_note(story, found),
+    layout: page,
+  }
 }
 
 pub fn inspect(page: Layout) -> List<Finding> {
@@ -256,6 +284,19 @@ pub proof fn marks_leave_other_blocks_alone(
     == left_to_mend(other, inspect(lay_out(other.blocks, size))).has(finding)
 
   marks_change_no_layout(one.blocks, other.blocks, size)
+}
+
+// No mark keeps an effect that ends beyond the bottom from being reported.
+pub proof fn an_overrun_is_always_reported(story: Story, page: Layout) {
+  claim every placed in page.blocks {
+    every timed in placed.effects {
+      if timed.range.end > page.max_scroll {
+        (any finding in left_to_mend(story, inspect(page)) {
+          reports_overrun(finding, timed, page)
+        }) or any note in left_to_note(story, inspect(page)) { reports_overrun(note, timed, page) }
+      }
+    }
+  }
 }
 
 // Where nothing is left to mend, a reader only loses text or the end of an effect in a marked

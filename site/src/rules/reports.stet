@@ -150,6 +150,23 @@ pub fn problems_of<Place: Equal + Copy>(
   lines
 }
 
+// Where a marked block's effect ends beyond the bottom, and by how much.
+pub fn overruns_of<Place: Equal + Copy>(effect: Int, checks: [Check<Place>]) -> List<(Place, Int)> {
+  claim every place: Place {
+    every excess: Int {
+      result.has((place, excess)) == any check in checks {
+        check.place == place
+          and check.notes.has(Finding { subject: :effect(effect), problem: :unfinished(excess) })
+      }
+    }
+  }
+
+  checks.flat_map(check => check.notes.filter_map(note => {
+    :unfinished(excess) = note.problem else return none
+    if note.subject == :effect(effect) { (check.place, excess) } else { none }
+  }))
+}
+
 pub fn describe(problem: Problem) -> Text {
   match problem {
     :unfinished(excess) => "Can't finish: it ends {excess.with_commas()} px past the bottom."
@@ -179,4 +196,4 @@ pub fn summarize(problem: Problem) -> (Text, Text?) {
   }
 }
 
-fn in_pixels(excess: Int) -> Text { "by {excess.with_commas()} px" }
+pub fn in_pixels(excess: Int) -> Text { "by {excess.with_commas()} px" }

@@ -1,11 +1,11 @@
 // Marking a block as intended, as it shows across the editor.
 import test_tabs { BrowserTab, becomes_true, css, open_tab, role }
 import ../driving { open_story, other_count, other_problems, select_row, signed_rows, switch_mark }
-import ../rules/fixtures { fade, heading, space_in_vh }
+import ../rules/fixtures { fade, heading, large, pinned_story, small, space_in_vh }
 import ../rules/look { Pose }
 import ../rules/presets { reaching }
-import ../rules/screens { px, vh }
-import ../rules/story { Block, Effect, Story, Words }
+import ../rules/screens { Screens, px, vh }
+import ../rules/story { Block, Effect, Pin, Story, Words }
 import ../rules/track { Track }
 
 with test_tabs
@@ -38,7 +38,7 @@ fn expect_to_work(tab: BrowserTab, note: Str) {
     == ["It works on all three screens and 9 other sizes", note]
 }
 
-const one_marked = "1 block is marked as intended."
+const one_marked = "Every effect finishes. 1 block is marked as intended."
 
 test "a marked paragraph may be too tall, through Undo, Redo and a reload" {
   set_time_limit(120s)
@@ -81,7 +81,7 @@ test "a duplicate is marked too, and is picked from the Problems tab" {
   tab = open_story(between_spaces([long]))
   switch_mark(tab, 3)
   tab.click("Duplicate block")
-  expect_to_work(tab, "2 blocks are marked as intended.")
+  expect_to_work(tab, "Every effect finishes. 2 blocks are marked as intended.")
   expect tab.texts(css(".marked-block")) == [long_title, long_title]
 
   // The original is selected, so that it's the pick that opens its duplicate.
@@ -132,7 +132,7 @@ test "a marked block's effects are set aside, and no other block's problems are"
   expect tab.count(css(".ranges .troubled, .warnings, #row-7 .flag, #row-7 .troubled")) == 0
   expect counts(tab) == (2, 3) and cards(tab) == [long_title, long_title]
   switch_mark(tab, 3)
-  expect_to_work(tab, "2 blocks are marked as intended.")
+  expect_to_work(tab, "Every effect finishes. 2 blocks are marked as intended.")
 
   switch_mark(tab, 2)
   expect counts(tab) == (3, 9) and cards(tab) == ["Fade · Cut", "Fade · Cut"]
@@ -163,6 +163,30 @@ test "a block that's marked in another tab is set aside here, and stays marked t
   switch_mark(open_tab("/"), 3)
   expect becomes_true(5s, () => tab.is_checked("As intended"))
   tab.type("Text", lines(30))
+  expect_to_work(tab, one_marked)
+}
+
+test "a marked block's effect that can't finish is still reported, for just the screens where it can't" {
+  set_time_limit(120s)
+  (phone, place, before) = each((small, "Phone", (1, 0)), (large, "375 × 600", (0, 1)))
+  screens = Screens { phone, tablet: large, desktop: large }
+  tab = open_story(Story { ..pinned_story(), screens, sizes: [small, large] })
+  expect counts(tab) == before
+  switch_mark(tab, 1)
+  expect counts(tab) == before and tab.count(css(".overruns")) == 0
+
+  switch_mark(tab, 2)
+  expect counts(tab) == (0, 0) and cards(tab).is_empty() and tab.count(css(".flag")) == 0
+  expect tab.texts(css(".all-clear p")) == ["2 blocks are marked as intended."]
+  expect tab.texts(css(".marked li:nth-child(2) .overruns"))
+    == ["“Fade” can't finish. It ends past the bottom on {place} by 88 px."]
+}
+
+test "a marked block's stuck pin is set aside" {
+  last = Block { ..heading(2, "Last"), pin: Pin { distance: px(900) } }
+  tab = open_story(Story { blocks: [space_in_vh(1, 200), last] })
+  expect tab.count(css(".problem", showing: "Stays pinned")) == 3
+  switch_mark(tab, 2)
   expect_to_work(tab, one_marked)
 }
 

@@ -101,3 +101,5 @@ h2, h3 { margin: 0; font-size: 0.82rem }
 
 .marked-block:hover { background: #1b1e2c }
 .marked-block span { overflow: hidden; text-overflow: ellipsis; white-space: nowrap }
+.overruns { margin: 0 0.4rem 0.4rem 1.8rem; font-size: 0.75rem; line-height: 1.35 }
+.overruns span { white-space: nowrap }

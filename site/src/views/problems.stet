@@ -4,8 +4,9 @@ import widgets/toasts
 import ../rules/checks { other_sizes }
 import ../rules/fixes { find_fix }
 import ../rules/findings { Problem, Subject }
-import ../rules/reports { Report, describe, reports_on, summarize }
+import ../rules/reports { Report, describe, in_pixels, overruns_of, reports_on, summarize }
 import ../rules/screens { Device, Screen }
+import ../rules/story { Effect }
 import ../state/editor
 import ../state/navigation
 import ../state/survey
@@ -32,6 +33,9 @@ pub view Problems() {
 view AllClear() {
   live others = other_sizes(editor.current).size
   live marked = editor.current.blocks.count(block => block.is_intended)
+  live all_finish = editor.checks.all(check => check.notes.is_empty())
+    and survey.checks is some(checks)
+    and checks.all(check => check.notes.is_empty())
 
   <div class="empty summary" class.all-clear={survey.problem_count == 0}>
     if survey.problem_count == 0 {
@@ -43,7 +47,10 @@ view AllClear() {
       if @marked == 0 {
         <p>"Every effect finishes, and all of the text can be read."</p>
       } else {
-        <p>"{@marked.with_noun("block is", "blocks are")} marked as intended."</p>
+        <p>
+          if @all_finish { "Every effect finishes. " }
+          "{@marked.with_noun("block is", "blocks are")} marked as intended."
+        </p>
       }
     } else {
       <Icon name={icons.monitor_smartphone}/>
@@ -93,10 +100,31 @@ view MarkedBlocks() {
             <button class="plain marked-block" on.click={open_marked(block.id)}>
               <Icon name={icons.check}/><span>{block.content.title()}</span>
             </button>
+            for effect in block.effects { <Overruns effect={effect}/> }
           </li>
         }
       </ul>
     </section>
+  }
+}
+
+view Overruns(effect: Effect) {
+  live on_previews = overruns_of(effect.id, editor.checks)
+    .map(((device, excess)) => "{device.label} {in_pixels(excess)}")
+  live on_others = overruns_of(effect.id, survey.checks else [])
+    .map(((size, excess)) => "{size.label()} {in_pixels(excess)}")
+  live places = @on_previews + @on_others
+
+  if not @places.is_empty() {
+    <p class="overruns muted">
+      "“{effect.title()}” can't finish. It ends past the bottom on"
+      for i, place in @places key i {
+        " "
+        <span>
+          {place}{if i + 1 < @places.size { "," } else { "." }}
+        </span>
+      }
+    </p>
   }
 }
 
