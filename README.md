@@ -26,32 +26,43 @@ The story is kept in the browser, and Story saves it to a file with its pictures
 
 ## The rules that it keeps
 
-The proofs cover every story and screen size. They say nothing of a call that panics, as on a number beyond 64 bits, and nothing of what the views draw or pass to the rules. Page tests check that. Where a row says that a problem is reported or listed, it leaves out blocks that are marked as intended, unless it names them.
+The proofs cover every story, at every size that a preview can have. They all stop at the same places, and what lies beyond is only tested:
+
+- **Measuring.** The rules trust the size that's worked out for each block and gap, and where lines break. Text that's wider than it was measured can run off the screen with no report.
+- **How an effect looks partway.** That's how far it has got between its ends, the look between two keyframes, and how much a block is faded, wiped or scaled, even by one effect.
+- **The editor around the rules.** That's what it passes to them, all that it draws and says, editing, dragging, Undo and saving.
+
+The proofs also say nothing of a calculation that stops with an error, as on a number beyond 64 bits. Below, "reported" and "listed" leave out blocks that are marked as intended, unless a row names them.
 
 | Rule | Proved | Only tested |
 |-|-|-|
-| A scroll position looks the same from above and from below. | Two scrolls of a preview that end at one position leave the same playhead, wherever they began. The exceptions are a scroll of no distance, and a scroll of a page that's too short for it, and neither moves any preview. | That the previews are drawn from just the story and that playhead. |
-| The three previews scroll together. | None goes up while another goes down, even as one takes over from another, and none leaves its page. One goes as far as it's scrolled, and no other goes the opposite way. If one can scroll, taking it to its top or bottom takes the others to theirs. While one is partway through a pin and short of its bottom, the others are in that pin too, or at their bottom if it never starts there. That leaves out pins whose starts and ends come in different orders on two screens. | That they move in proportion in between, that blocks with no pin are centered together, and which of two such pins is shared. |
-| A pin pushes later content down by exactly its distance. | Each block's top, and the page's end, is where it would be with no pins, plus the distances of the pins above it. A block gets the height that it was measured at. Its pin begins as its chosen edge meets the screen's, or at once if the page opens past there. Before its effects are applied, it stands still for just its pin, otherwise moves with the page, and never runs into the next block. | Measuring text, pictures and the gap between blocks. |
-| Anchors are worked out for each screen. | Each effect starts and ends where its anchor's event first happens, plus its offset. So a block's middle is at the screen's middle, to within a pixel, where that anchor falls. An end "after a distance" is that far from its start. An end that would come before its start is put at the start. | How far an effect has got between its ends. |
-| An effect that ends beyond the bottom is reported for each screen where it does. | All three screens are inspected, with every effect. One is reported as unable to finish exactly when it ends beyond the bottom, with the right distance. That includes a marked block's effects, which are reported as notes. If a screen has no problems to mend, every effect of an unmarked block is at its last keyframe at the bottom. | The notes' words, and showing them under the right block. |
-| Text that's never fully visible is reported. | Text is reported exactly when it's fully visible at no whole-pixel scroll position. It's fully visible exactly when none of its effects fades or wipes it, no picture is drawn over any of it, no other text is drawn at any point of its box, and all four edges are on screen once it's moved and scaled. Its effects' moves add up. It's said to overlap other text exactly when it would be fully visible somewhere if there were no other text. | The look between two keyframes, how much several effects fade, wipe or scale together, and which of the other reasons a report gives. |
-| An effect or a picture that nobody sees is reported for each screen where that happens. | A block is in sight exactly when some point of it is drawn on the screen. An effect is said to play unseen exactly when it has no other problem, isn't on empty space, and its block is in sight at no whole-pixel position from its start to its end. A picture is said to be never seen exactly when it's in sight at no position. | The look between two keyframes, and how much several effects fade, wipe or scale together. |
-| The list has every problem. | Whatever is found is listed under its block or effect and its screen, and nothing else is. That includes every pin that outlasts the page and every effect that has no distance to play in or is over as the page opens, and no pin or effect that works. | The words and their order, and whether such an effect "jumps" or "never plays". |
-| A problem is reported for exactly the checked sizes where it happens. | The rows above hold at any size. A problem is listed under "Other sizes" exactly when its size is on the list, no preview has that size, and the problem happens there. An answer is only given for the very story that was checked. A picked size goes to the preview nearest in width, or the first in a tie. | The counts, when the story is said to work, waiting for a pause, and editing the list. |
-| Marking a block changes nothing that a reader sees or that's reported about another block, and taking the mark off gives the problems that there would have been. | Two stories that differ only in their marks have the same layout at every size, which is what a preview plays. A block that's marked in neither has the same problems in both. On every checked size, the problems to mend are exactly those found, less those of marked blocks and their effects. With no marks, nothing is set aside. | That the switch changes only the mark, that edits and duplicates keep it and don't depend on it, that the exports and the page ignore it, and the list of marked blocks. |
-| Fix solves a problem and troubles nothing that worked. | After a fix, no pin, text, picture or effect, marked or not, has a problem on a checked size where it had none. On each, every picture that was found to be fully visible, and every effect that was found to play in sight, still is. Fix takes the first of its guesses that does that and leaves the block or effect with no problem on any checked size. Failing that, and only if a preview has the problem, it takes the first that leaves none on the previews, and knows exactly the sizes where it remains. An effect that's moved plays in sight on those sizes that it had to solve. The change only adds space at the end, or moves one effect's start and end. Fix gives up only when none of its guesses would do. | Finding which pictures and effects can be seen, that the guesses are any good, including how much space they add, that marks don't change them, and that making the change alters nothing else. |
-| The downloaded page shows what a preview of its size does. | The download is refused exactly when a block's photo is missing or isn't a picture. | All the rest. The page's script is a second copy of the rules, in JavaScript, and no proof covers it. |
-| A story that you've worked on is only replaced from the Story menu if you say so. | | All of it: each way of replacing it, each answer, and work that's in another tab or couldn't be stored. |
-| The exports have the previews' ranges. | The rows behind the table, the CSV and the JSON have each pin and effect on each screen, with that preview's numbers, and there are no more rows than that. The CSS has one section for each screen, and a window of a preview's size gets the section for that size. | That no two blocks or effects share an id, writing the rows as text, the JSON's keyframes, and all of the CSS's text. |
+| A scroll position looks the same from above and from below. | Scrolling a preview to a position puts all three in the same places, wherever it came from. A scroll of no distance moves no preview, and nor does scrolling a page that's too short. | That what's drawn depends only on the story and those places. |
+| The three previews scroll together. | A preview goes as far as it's scrolled, within its page. None goes up while another goes down. Taking one to its top or bottom takes the others to theirs, if it can scroll. While one is partway through a pin and short of its bottom, the others are in that pin too, or at their bottom if the pin never starts there. That isn't so for two pins whose starts and ends come in different orders on two screens. | Which of two such pins is shared, that blocks with no pin are centered together, and moving in proportion in between. |
+| A pin pushes later content down by exactly its distance. | Each block, and the page's end, moves down by exactly the distances of the pins above it. A pin begins as its chosen edge meets the screen's, or at once if the page opens past there. Effects aside, a block stands still only for its pin, and never runs into the next block. | |
+| Anchors are worked out for each screen. | An effect starts and ends where its anchors' events first happen, plus their offsets. An end "after a distance" is that far from the start. An end that would come before the start is put at the start. | |
+| An effect that ends beyond the bottom is reported for each screen where it does. | Exactly those effects are reported as unable to finish, with the right distance. A marked block's are reported too, as notes. On a screen with no problems, every effect of an unmarked block has reached its last keyframe by the bottom. | |
+| Text that's never fully visible is reported. | Text is reported exactly when it's fully visible at no scroll position, counting in whole pixels. Fully visible means that its box is all on screen, isn't faded or wiped, isn't under a picture, and overlaps no other text. One such position is enough, however small the text is there. It's said to overlap other text exactly when it would be fully visible somewhere without that text. | Which of the other reasons is given. |
+| An effect or a picture that nobody sees is reported. | A picture is said to be never seen exactly when no part of it is ever drawn on the screen. An effect is said to play unseen exactly when no part of its block is drawn there while it plays, unless it has another problem or is on empty space. | |
+| The list has every problem, and no others. | Every problem that's found is listed under its block or effect and its screen. That includes each pin that outlasts the page, and each effect that has no distance to play in or is over as the page opens. No problem is found in a pin or an effect that works. | That the previews' list adds nothing to what was found, its order, and whether an effect "jumps" or "never plays". |
+| A problem is reported for exactly the checked sizes where it happens. | A problem is listed under "Other sizes" exactly when it happens at a size that's on the list and that no preview has. An answer is never given for an earlier version of the story. A picked size goes to the preview nearest in width, or the first in a tie. | The counts, when the story is said to work, and waiting for a pause. |
+| Marking a block changes nothing that a reader sees or that's reported about another block. Taking the mark off gives the problems that there would have been. | Marks change no layout, and no problem of an unmarked block. Exactly the problems of marked blocks, their pins and their effects are set aside, on every checked size. | That the switch changes only the mark, that edits and duplicates keep it, and that Fix's guesses, the exports and the page ignore it. |
+| Fix solves a problem and troubles nothing that worked. | On every checked size, a pin, text, picture or effect that had no problem still has none, marked or not. One that had a problem may get a worse one. Fix takes the first of its guesses that solves the problem on every checked size. Failing that, if a preview has the problem, it takes the first that solves it on the previews, and knows exactly where it remains. It gives up only when no guess would do. A guess only adds space at the end, or moves one effect's start and end. | That the guesses are any good, and that making one alters nothing else. |
+| Fix hides nothing that a reader saw. | Each picture that was found to be fully visible, and each effect that was found to play in sight, still is. An effect that Fix moves is found to play in sight on the sizes that it had to solve. | Finding those pictures and effects. |
+| The downloaded page shows what a preview of its size does. | Only that the download is refused exactly when a photo is missing or isn't labeled as a picture. A damaged photo isn't noticed. | All the rest. The page's script is a second copy of the rules, in JavaScript, and no proof covers it. |
+| A story that you've worked on is only replaced from the Story menu if you say so. | Nothing. | Each way of replacing it, each answer, and work that's in another tab or couldn't be stored. |
+| The exports have the previews' ranges. | The table, the CSV and the JSON are made from one row for each pin and effect on each screen, with that preview's numbers. The CSS is made from one section for each screen, and a window of a preview's size falls in that size's section. | Writing the files, which includes the JSON's keyframes and every number in the CSS, and that no two blocks or effects share an id. |
 
-It's also proved that keyframes stay in order with one at each end, that an effect shows each keyframe exactly at its place, and that the timeline's "fully visible" spans hold every position where the block is, and no others.
+It's also proved that:
+
+- Keyframes stay in order, with one at each end. An effect that has got as far as a keyframe has exactly that keyframe's look.
+- The moves of a block's effects add up.
+- A block's "Fully visible" bars in the timeline cover exactly the positions where it's fully visible.
 
 site/test/exported_css.mjs exports four stories from the built page, plays their CSS in Chromium at all three sizes, and compares the page's length and every block with the previews. It also checks that no block's letters are cut off above or below.
 
 site/test/published_page.mjs downloads the pages of twelve stories, eight of them random, and opens each from disk at its previews' sizes. Going down and coming up, it compares the length, the lines and every block's place, opacity and wipe with the previews. Set STORIES for more random ones. site/test/reading.mjs tries resizing, scrollbars, address bars, reduced motion, scripts off, copying text and what a screen reader is told.
 
-Line breaking, editing, dragging, Undo, saving and where notices go are only tested. A stored or opened story's ids, limits, sizes and keyframes are checked as it's read.
+A stored or opened story's ids, limits, sizes and keyframes are checked as it's read.
 
 ## Decisions and limits
 
