@@ -1,6 +1,7 @@
 import ./findings { try_everywhere }
-import ./fixtures { fade, paragraph, small, space }
+import ./fixtures { fade, long_read, paragraph, small, space }
 import ./presets { Preset }
+import ./reader { lines_read }
 import ./sample
 import ./screens { Screens, px }
 import ./sizes { Sizes }
@@ -140,5 +141,14 @@ test "a fix troubles nothing on a listed size, and says if the problem remains t
     left = troubled_parts(fix.change.applied_to(before), size)
     expect left.all(part => known.has(part))
     expect fix.remaining.size == if left.any(part => part.0 == subject) { 1 } else { 0 }
+  }
+}
+
+test "a fix leaves every line of a paragraph that's too tall to be read, marked or not" {
+  before = with_marks(long_read(true), each(u8(0), u8(1)))
+  after = find_fix(before, :effect(8)).map(fix => fix.change.applied_to(before)) else before
+  for size in before.sizes {
+    expect lines_read(before, size).count(line => line.0 == 1) == 60
+    expect lines_read(after, size).count(line => line.0 == 1) == 60
   }
 }

@@ -1,6 +1,7 @@
 // Small stories whose numbers are easy to work out by hand. The gap between blocks is 56 pixels on
 // `small` and 112 on `large`.
 import ./look { Pose }
+import ./presets { Preset, reaching }
 import ./screens { Amount, Screen, Screens, px, vh }
 import ./story { Anchor, Block, Effect, Ending, Pin, Story, Words }
 import ./track { Track }
@@ -47,4 +48,22 @@ pub fn space_in_vh(id: Int, height: Amount) -> Block { Block { id, content: :spa
 // An effect that starts when the page is at its top.
 pub fn from_the_top(id: Int, from: Pose, to: Pose, end: Ending) -> Effect {
   Effect { ..fade(id, Anchor { event: :page_top }, end), track: Track(from, to) }
+}
+
+// A paragraph of 60 lines, which fades once its last line is near the top, and then a heading.
+pub fn long_read(is_end_revealed: Bool) -> Story {
+  text = List.filled_by(60, i => "Line {i + 1}").join("\n")
+  fade_away = Effect { ..Preset.fade_away.effect(8), start: reaching(:bottom_reaches, 5) }
+  fade_up = Effect {
+    ..Preset.fade_up.effect(9),
+    start: Anchor { event: :page_bottom, offset: px(-100) },
+    end: :at(Anchor { event: :page_bottom }),
+  }
+
+  Story {
+    blocks: [
+      Block { id: 1, content: :words(Words { text, style: :paragraph }), effects: [fade_away] },
+      Block { ..heading(2, "The end"), effects: if is_end_revealed { [fade_up] } else { [] } },
+    ],
+  }
 }

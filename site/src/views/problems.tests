@@ -4,7 +4,7 @@ import ../driving {
   scrolls,
 }
 import ../rules/fixtures {
-  fade, from_the_top, heading, large, paragraph, pinned_story, small, space, space_in_vh,
+  fade, from_the_top, heading, large, long_read, paragraph, pinned_story, small, space, space_in_vh,
 }
 import ../rules/look { Pose, Shift }
 import ../rules/screens { Amount, Screens, px }
@@ -265,4 +265,20 @@ test "a problem that can't be solved on one size is solved on the rest, and Fix 
   fixed = tab.stored(:unsent, "story")
   expect fix_first(tab, ".size-report").contains("so nothing was changed")
   expect tab.stored(:unsent, "story") == fixed
+}
+
+fn counts(tab: BrowserTab) -> (Int, Int) { (tab.count(css(".problem")), other_problems(tab).size) }
+
+test "Fix gives up rather than fade a long paragraph before it's read" {
+  set_time_limit(120s)
+  tab = open_story(long_read(true))
+  expect counts(tab) == (6, 18)
+  expect fix_first(tab, ".report").contains("so nothing was changed") and tab.is_disabled("Undo")
+}
+
+test "Fix still makes room for a long paragraph's fade" {
+  set_time_limit(120s)
+  tab = open_story(long_read(false))
+  expect fix_first(tab, ".report").starts_with("Added 82 vh of space at the end.")
+  expect counts(tab) == (3, 9)
 }
