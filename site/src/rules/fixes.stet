@@ -8,7 +8,7 @@ import ./layout { lay_out }
 import ./presets { reaching }
 import ./screens { Screen, max_amount, vh }
 import ./story { Anchor, Effect, Story }
-import ./visibility { sights }
+import ./visibility { can_read_line, sights }
 
 // `remaining` has the sizes that will still have the problem.
 pub data Fix { summary: Text, change: Change, remaining: List<Screen> = [] }
@@ -32,6 +32,13 @@ pub fn find_fix(story: Story, subject: Subject) -> Fix? {
       } else {
         not fix.remaining.has(size)
       }
+    }
+  }
+
+  // It never takes away a line that a reader could read, whatever else is wrong with its text.
+  claim if result is some(fix) {
+    every size: Screen {
+      if is_checked(story, size) { keeps_lines_at(story, fix.change.applied_to(story), size) }
     }
   }
 
@@ -123,6 +130,23 @@ spec fn is_harmless_at(story: Story, changed: Story, size: Screen) -> Bool {
         and (known.problem is :stuck(_)) == (finding.problem is :stuck(_))
         and (known.problem is :unreadable(_)) == (finding.problem is :unreadable(_))
         and (known.problem is :never_seen) == (finding.problem is :never_seen)
+    }
+  }
+}
+
+// Each block still has the same lines, and each of those that could be read still can.
+spec fn keeps_lines_at(story: Story, changed: Story, size: Screen) -> Bool {
+  opaque
+
+  (before, after) = (lay_out(story.blocks, size), lay_out(changed.blocks, size))
+  every placed in before.blocks {
+    any later in after.blocks {
+      later.id == placed.id
+        and later.content == placed.content
+        and later.extent == placed.extent
+        and every line: Size {
+          if can_read_line(before, placed, line) { can_read_line(after, later, line) }
+        }
     }
   }
 }

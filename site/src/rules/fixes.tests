@@ -152,3 +152,21 @@ test "a fix leaves every line of a paragraph that's too tall to be read, marked 
     expect lines_read(after, size).count(line => line.0 == 1) == 60
   }
 }
+
+// Most of a sketch's paragraphs are taller than this.
+const low_phone = Screen { width: 375, height: 240 }
+
+test "no fix takes away a line that could be read" (sketch: Sketch, marks: u8) {
+  set_time_limit(120s)
+  screens = Screens { phone: small, tablet: small, desktop: small }
+  before = with_marks(Story { ..story_of(sketch), screens, sizes: [low_phone] }, marks)
+  for size in [small, low_phone] {
+    readable = lines_read(before, size)
+    for id in before.ids() {
+      subject = if before.block(id) is none { Subject.effect(id) } else { Subject.block(id) }
+      fix = find_fix(before, subject) else continue
+      still_readable = lines_read(fix.change.applied_to(before), size)
+      expect readable.filter(line => not still_readable.has(line)) == []
+    }
+  }
+}

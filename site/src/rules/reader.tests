@@ -36,7 +36,7 @@ fn lines_of(placed: Placed) -> List<(Int, Box)> {
   setting = placed.extent.setting else panic("words have a setting")
   var lines = List<(Int, Box)>()
   for i, line in setting.lines {
-    width = (words.style.font.width_of(line) * setting.font_size).ceil_div(1000)
+    width = (words.style.font.width_of(line.text) * setting.font_size).ceil_div(1000)
     left = if words.style == :paragraph { -setting.width } else { -width }
     top = 2 * i * setting.line_height - placed.extent.height
     part = Box { left, right: left + 2 * width, top, bottom: top + 2 * setting.line_height }

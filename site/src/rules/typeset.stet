@@ -11,9 +11,11 @@ pub table Style | label: Str  | font: Font | small: Int | large: Int | leading: 
   quote         | "Quote"     | :serif     | 38         | 62         | 118          | 17
 }
 
+pub data Line { text: Text, width: Pixels }
+
 // `width` is the longest line's, and `left` is how far that line is from the screen's left edge.
 pub data Setting {
-  lines: List<Text>,
+  lines: List<Line>,
   font_size: Pixels,
   line_height: Pixels,
   left: Int,
@@ -38,8 +40,8 @@ pub fn set(text: Str, style: Style, screen: Screen) -> Setting {
   font_size = fluid(style.small, style.large, screen)
   column = min(content_width(screen), font_size * style.measure)
   lines = wrap(text, style.font, column * 1000 / font_size)
-  longest = lines.map(line => style.font.width_of(line)).max() else 0
-  width = (longest * font_size).ceil_div(1000)
+    .map(line => Line { text: line, width: (style.font.width_of(line) * font_size).ceil_div(1000) })
+  width = lines.map(line => line.width).max() else 0
   left = (screen.width - if style.is_centered() { width } else { column }) / 2
   Setting { lines, font_size, line_height: percent_of(font_size, style.leading), left, width }
 }

@@ -8,9 +8,11 @@ expect wrap("1234567", :sans, 1700) == ["123", "456", "7"]
 expect wrap("1\n\n2\n", :sans, 9000) == ["1", "", "2"]
 expect wrap("", :sans, 9000) == [""]
 
+fn texts(setting: Setting) -> List<Text> { setting.lines.map(line => line.text) }
+
 test "the same words take more lines on a phone" {
-  expect set("The Last Lighthouse", :heading, desktop).lines == ["The Last Lighthouse"]
-  expect set("The Last Lighthouse", :heading, phone).lines == ["The Last", "Lighthouse"]
+  expect texts(set("The Last Lighthouse", :heading, desktop)) == ["The Last Lighthouse"]
+  expect texts(set("The Last Lighthouse", :heading, phone)) == ["The Last", "Lighthouse"]
 }
 
 test "a heading is centered, and a paragraph starts at its column's edge" {
@@ -22,6 +24,6 @@ test "a heading is centered, and a paragraph starts at its column's edge" {
 
 test "no letter is lost, and no line leaves the screen" (text: Text, style: Style, screen: Screen) {
   setting = set(text.repeat(5), style, screen)
-  expect setting.lines.join("").words().list().join("") == text.repeat(5).words().list().join("")
+  expect texts(setting).join("").words().list().join("") == text.repeat(5).words().list().join("")
   expect 0 <= setting.left and setting.left + setting.width <= screen.width
 }

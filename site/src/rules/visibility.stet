@@ -143,6 +143,14 @@ type Area { left: Int = 0, right: Int = 0, top: Int = 0, bottom: Int = 0 }
 
 fn Area.has(self, x: Int, y: Int) -> Bool { @left <= x < @right and @top <= y < @bottom }
 
+fn Area.is_within(self, other: Area) -> Bool {
+  other.left <= @left and @right <= other.right and other.top <= @top and @bottom <= other.bottom
+}
+
+fn glass_of(layout: Layout) -> Area {
+  Area { right: 2 * layout.screen.width * whole, bottom: 2 * layout.screen.height * whole }
+}
+
 // How far down the page its top and bottom are, rounded out to whole pixels.
 fn Area.on_the_page(self, scroll: Int) -> (Int, Int) {
   (scroll + @top.floor_div(2 * whole), scroll + @bottom.ceil_div(2 * whole))
@@ -236,8 +244,7 @@ fn is_in_sight(layout: Layout, placed: Placed, scroll: Int) -> Bool {
     }
   }
 
-  glass = Area { right: 2 * layout.screen.width * whole, bottom: 2 * layout.screen.height * whole }
-  glass.overlaps(drawn_area(placed, placed.appearance(layout.screen, scroll)))
+  glass_of(layout).overlaps(drawn_area(placed, placed.appearance(layout.screen, scroll)))
 }
 
 // The ids of what a reader gets to see: each picture that's ever fully visible, and each effect
@@ -334,4 +341,64 @@ pub fn visible_spans(layout: Layout, placed: Placed) -> List<Range> {
   }
 
   spans
+}
+
+// Taken alone, this line of a text is fully visible. It's opaque, wholly on the screen, not reached
+// by a wipe, under no picture and clear of other text.
+pub fn is_line_visible(layout: Layout, placed: Placed, line: Size, scroll: Int) -> Bool {
+  seen = placed.appearance(layout.screen, scroll)
+  own = line_area(placed, line, seen) else return false
+  seen.opacity == whole
+    and own.is_within(glass_of(layout))
+    and own.is_within(drawn_area(placed, seen))
+    and not is_obscured(layout, placed, own, scroll)
+}
+
+pub spec fn can_read_line(layout: Layout, placed: Placed, line: Size) -> Bool {
+  not every scroll in 0..=layout.max_scroll {
+    if is_line_visible(layout, placed, line, scroll) returns is_visible { not is_visible }
+  }
+}
+
+// Gives none for a blank line, which has nothing to read.
+fn line_area(placed: Placed, line: Size, seen: Appearance) -> Area? {
+  :words(words) = placed.content else return none
+  setting = try placed.extent.setting
+  width = (try setting.lines.get(line)).width
+  if width == 0 { return none }
+
+  block = drawn_area(placed, seen)
+  indent = if words.style.is_centered() { placed.extent.width - width } else { 0 }
+  left = block.left + indent * seen.scale
+  pitch = 2 * setting.line_height * seen.scale
+  top = block.top + line * pitch
+  Area { left, right: left + 2 * width * seen.scale, top, bottom: top + pitch }
+}
+
+// A later picture or any other text is drawn at some point of this part of a text.
+fn is_obscured(layout: Layout, placed: Placed, part: Area, scroll: Int) -> Bool {
+  claim result == not every other in layout.blocks {
+    if can_obscure(other, placed) and other.appearance(layout.screen, scroll) returns seen {
+      not any x: Int {
+        any y: Int { part.has(x, y) and is_drawn_at(other, seen, x, y) }
+      }
+    }
+  }
+
+  (top, bottom) = part.on_the_page(scroll)
+  proof blocks_stay_in_their_sweeps(layout, scroll)
+  layout.blocks.any(
+    other => other.sweep.start < bottom
+      and other.sweep.end > top
+      and can_obscure(other, placed)
+      and part.overlaps(drawn_area(other, other.appearance(layout.screen, scroll)))
+  )
+}
+
+fn can_obscure(other: Placed, text: Placed) -> Bool {
+  match other.content {
+    :words(_) => other.id != text.id
+    :picture(_) => other.slot.top > text.slot.top
+    :space(_) => false
+  }
 }

@@ -46,7 +46,7 @@ view Lines(setting: Setting, kind: Style) {
       font-size={setting.font_size}
       text-anchor={if kind.is_centered() { "middle" } else { "start" }}
     >
-      {line}
+      {line.text}
     </text>
   }
 }
