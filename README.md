@@ -48,6 +48,7 @@ The proofs also say nothing of a calculation that stops with an error, as on a n
 | Marking a block changes nothing that a reader sees or that's reported about another block. Taking the mark off gives the problems that there would have been. | Marks change no layout, and no problem of an unmarked block. Exactly the problems of marked blocks, their pins and their effects are set aside, on every checked size. | That the switch changes only the mark, that edits and duplicates keep it, and that Fix's guesses, the exports and the page ignore it. |
 | Fix solves a problem and troubles nothing that worked. | On every checked size, a pin, text, picture or effect that had no problem still has none, marked or not. One that had a problem may get a worse one. Fix takes the first of its guesses that solves the problem on every checked size. Failing that, if a preview has the problem, it takes the first that solves it on the previews, and knows exactly where it remains. It gives up only when no guess would do. A guess only adds space at the end, or moves one effect's start and end. | That the guesses are any good, and that making one alters nothing else. |
 | Fix hides nothing that a reader saw. | Each picture that was found to be fully visible, and each effect that was found to play in sight, still is. An effect that Fix moves is found to play in sight on the sizes that it had to solve. | Finding those pictures and effects. |
+| Fix never takes away a line that a reader could read. | On every checked size, each line that was fully visible at some scroll position, taken alone, still is, even if its text had a problem or is marked. No line is changed. | Where a line lies within its block. |
 | The downloaded page shows what a preview of its size does. | Only that the download is refused exactly when a photo is missing or isn't labeled as a picture. A damaged photo isn't noticed. | All the rest. The page's script is a second copy of the rules, in JavaScript, and no proof covers it. |
 | A story that you've worked on is only replaced from the Story menu if you say so. | Nothing. | Each way of replacing it, each answer, and work that's in another tab or couldn't be stored. |
 | The exports have the previews' ranges. | The table, the CSV and the JSON are made from one row for each pin and effect on each screen, with that preview's numbers. The CSS is made from one section for each screen, and a window of a preview's size falls in that size's section. | Writing the files, which includes the JSON's keyframes and every number in the CSS, and that no two blocks or effects share an id. |
@@ -71,7 +72,8 @@ A stored or opened story's ids, limits, sizes and keyframes are checked as it's 
 - **Text on text** isn't fully visible either. It mustn't overlap any drawn part of another text's box, however faint, whichever is on top. Boxes that only touch don't overlap, and what's wiped away or has no opacity isn't drawn. Text over a picture takes nothing from the picture's bar.
 - **In sight** means that some of a block is drawn on the screen, however faintly, even under another block. As in the previews, an opacity below 0.01% counts as none. Empty space and its effects are never reported as unseen. Text with no letters draws nothing, so its effects are.
 - It also reports a pin that outlasts the page, an effect that's over when the page opens, and one whose end doesn't come after its start. That last kind jumps at its start.
-- **Fix** may pass over a guess that would hide something. It only adds space or retimes the troubled block's own effects, so for two texts that collide, it may offer nothing.
+- **A line can be read** if its own box, as wide as its letters, is fully visible at some scroll position in a preview. A wipe that doesn't reach it leaves it readable, and a blank line has nothing to read.
+- **Fix** passes over a guess that would take away such a line, and may pass over one that would hide something else. It only adds space or retimes the troubled block's own effects, so for two texts that collide, it may offer nothing.
 - **The checked sizes** are the three previews' and the story's list, which has up to 24, with no repeats. A listed size that a preview has is only counted under that preview. The rest are under "Other sizes", which says "Checking…" from any change until it has the answer for the story as it then is. The story is only said to work when neither has a problem, and Export counts both. The Problems tab shows both counts, as in "6 + 23". The timeline's flags and the warnings in Edit are about the previews alone.
 - **"As intended"** sets aside every problem of a block, its pin and its effects, on every checked size, including any that a later edit brings. They leave the lists, the counts, the flags, the red of an effect's bar and ranges, and the warnings in Edit. The mark changes nothing that a reader sees, no export, and nothing that's reported about another block, so text under a marked block is still reported. Taking it off gives the problems that the story would have had without it. Fix isn't offered for a marked block, and spares it as it does any other.
 - **A marked block's effect that ends beyond the bottom** is still reported, since SPEC.md says that every such effect is. It's a gray note under the block's name in the Problems tab, with each screen and distance. It isn't counted or flagged, and has no Fix.

@@ -4,11 +4,11 @@
 import ./changes { Change }
 import ./checks { is_checked, is_previewed, other_sizes, preview_sizes }
 import ./findings { Finding, Problem, Subject, inspect }
-import ./layout { lay_out }
+import ./layout { Layout, Placed, lay_out }
 import ./presets { reaching }
 import ./screens { Screen, max_amount, vh }
 import ./story { Anchor, Effect, Story }
-import ./visibility { can_read_line, sights }
+import ./visibility { can_read_line, lost_lines, sights }
 
 // `remaining` has the sizes that will still have the problem.
 pub data Fix { summary: Text, change: Change, remaining: List<Screen> = [] }
@@ -95,6 +95,7 @@ spec fn meets(goal: Goal, story: Story, subject: Subject, change: Change) -> Boo
     if is_checked(story, size) {
       can_be_tried(changed, size)
         and is_harmless_at(story, changed, size)
+        and keeps_lines_at(story, changed, size)
         and if goal == :everywhere or is_previewed(story, size) {
           cures_at(changed, subject, change, size)
         }
@@ -255,6 +256,35 @@ fn works(story: Story, subject: Subject, change: Change, before: [Trial], goal: 
     does_no_harm(story, changed, earlier, after)
       and ((goal == :previews and not earlier.is_preview) or cures(subject, change, after))
   })
+    // This takes longest, so it's left for the few guesses that get so far.
+    and before.all(earlier => keeps_lines(story, changed, earlier.size))
+}
+
+fn keeps_lines(story: Story, changed: Story, size: Screen) -> Bool {
+  claim result == keeps_lines_at(story, changed, size)
+
+  (before, after) = (lay_out(story.blocks, size), lay_out(changed.blocks, size))
+  before.blocks.all(
+    placed => after.blocks.any(
+      later => later.id == placed.id
+        and later.content == placed.content
+        and later.extent == placed.extent
+        and loses_no_more_lines(before, placed, after, later)
+    )
+  )
+}
+
+fn loses_no_more_lines(before: Layout, placed: Placed, after: Layout, later: Placed) -> Bool {
+  proved require later.extent == placed.extent
+  claim result == every line: Size {
+    if can_read_line(before, placed, line) { can_read_line(after, later, line) }
+  }
+
+  lost = lost_lines(after, later)
+  if lost.is_empty() { return true }
+
+  already_lost = lost_lines(before, placed)
+  lost.all(line => already_lost.has(line))
 }
 
 fn cures(subject: Subject, change: Change, after: Trial) -> Bool {

@@ -21,7 +21,13 @@ fn on_the_screen(placed: Placed, seen: Appearance, part: Box) -> Box {
 
 fn unwiped(placed: Placed, seen: Appearance) -> Box {
   (width, height) = (placed.extent.width, placed.extent.height)
-  all = on_the_screen(placed, seen, Box { left: -width, right: width, top: -height, bottom: height })
+  all = on_the_screen(placed, seen, Box {
+    left: -width,
+    right: width,
+    top: -height,
+    bottom: height,
+  })
+
   Box { ..all, right: all.right - (all.right - all.left) * seen.cover / whole }
 }
 
@@ -63,8 +69,8 @@ pub fn lines_read(story: Story, size: Screen) -> List<(Int, Int)> {
 
         var is_clear = true
         for j, other in page.blocks {
-          can_hide = (other.content is :words(_) and j != i)
-            or (other.content is :picture(_) and j > i)
+          can_hide =
+            (other.content is :words(_) and j != i) or (other.content is :picture(_) and j > i)
           if can_hide and looks[j].opacity > 0 and meet(line, unwiped(other, looks[j])) {
             is_clear = false
           }

@@ -7,6 +7,12 @@ import ./typeset { Setting, content_width }
 // Only words have a `setting`.
 pub data Extent { left: Int, width: Pixels, height: Pixels, setting: Setting? = none }
 
+pub fn Extent.line_count(self) -> Size { @setting?.lines.size else 0 }
+
+pub fn Extent.has_letters(self, line: Size) -> Bool {
+  @setting?.lines.get(line) is some(found) and found.width > 0
+}
+
 pub fn measure(content: Content, screen: Screen) -> Extent {
   match content {
     :words(words) => {
