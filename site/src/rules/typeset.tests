@@ -27,3 +27,23 @@ test "no letter is lost, and no line leaves the screen" (text: Text, style: Styl
   expect texts(setting).join("").words().list().join("") == text.repeat(5).words().list().join("")
   expect 0 <= setting.left and setting.left + setting.width <= screen.width
 }
+
+const family = "👨\u{200d}👩\u{200d}👧\u{200d}👦"
+
+test "a heading that fits on a phone has one line" {
+  text = each(
+    "🇫🇷🇩🇪🇮🇹",
+    "👏🏽👏🏽👏🏽",
+    "€125,000,000",
+    "Félicitations\u{202f}!",
+    "Ver\u{ad}bin\u{ad}dun\u{ad}gen",
+    "E\u{301}ve\u{301}nements",
+  )
+
+  expect texts(set(text, :heading, phone)) == [text]
+}
+
+test "a family and a flag stay whole" {
+  expect texts(set("Our family {family}", :heading, phone)) == ["Our family {family}"]
+  expect texts(set("🇮🇹".repeat(12), :heading, phone)) == [5, 5, 2].map(count => "🇮🇹".repeat(count))
+}
