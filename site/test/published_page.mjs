@@ -5,11 +5,18 @@
 import assert from "node:assert/strict"
 import { withChromium } from "./chromium.mjs"
 import { openEditor, savePage, watchPreview } from "./editor.mjs"
-import { randomStory } from "./random_stories.mjs"
+import { randomStory, words } from "./random_stories.mjs"
 import { stories } from "./stories.mjs"
 
 const all = {
   ...stories,
+  "every kind of word": {
+    blocks: ["heading", "paragraph"].map((style, i) => ({
+      id: i + 1,
+      // A stray accent or skin tone could be taken to join the space before it.
+      content: { words: { text: `${words.join(" ")} \u0301a 🏽 ${"कि".repeat(12)}`, style } },
+    })),
+  },
   "the smallest and largest screens": {
     ...randomStory(3),
     screens: {
@@ -63,6 +70,7 @@ function differences({ bottom, boxes }, { scroll, looks }, played) {
     check(`block ${box.id}'s top`, look.top, block.top, 0.1)
     check(`block ${box.id}'s height`, box.height * look.scale, block.height, 0.1)
     check(`block ${box.id}'s count of lines`, box.lines.length, block.lines.length)
+    check(`block ${box.id}'s count of split characters`, 0, block.splits)
 
     // Text's box is that of its letters, which is also what a wipe is a share of.
     const letters = box.lines.filter(line => line.text !== "")
@@ -102,8 +110,17 @@ async function play(scrolls) {
         return { text: line.textContent, left: letters.getBoundingClientRect().left, middle }
       })
 
+      // A line that has no space or line break before it goes on with a word.
+      const characters = new Intl.Segmenter().segment(block.textContent)
+      let [at, splits] = [0, 0]
+      for (const { nodeName, textContent, previousSibling } of block.childNodes) {
+        const goesOn = nodeName === "SPAN" && textContent !== "" && !previousSibling?.textContent
+        if (goesOn && characters.containing(at).index !== at) splits++
+        at += textContent.length
+      }
+
       const cover = Number(style.clipPath.match(/([\d.]+)%/)?.[1] ?? 0) / 100
-      return { left, right, top, height, lines, cover, opacity: Number(style.opacity) }
+      return { left, right, top, height, lines, splits, cover, opacity: Number(style.opacity) }
     })
 
     const bottom = root.scrollHeight - root.clientHeight

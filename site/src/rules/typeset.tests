@@ -1,3 +1,5 @@
+import ./fixtures { characters_for }
+
 const phone = Screen { width: 375, height: 667 }
 const desktop = Screen { width: 1440, height: 900 }
 
@@ -46,4 +48,22 @@ test "a heading that fits on a phone has one line" {
 test "a family and a flag stay whole" {
   expect texts(set("Our family {family}", :heading, phone)) == ["Our family {family}"]
   expect texts(set("🇮🇹".repeat(12), :heading, phone)) == [5, 5, 2].map(count => "🇮🇹".repeat(count))
+}
+
+test "a line only breaks between characters" (picks: List<u8>, style: Style, screen: Screen) {
+  var text = "", boundaries = Set.of([0])
+  for _ in 0..5 {
+    for character in characters_for(picks) {
+      text.add(character)
+      boundaries.add(text.size)
+    }
+  }
+
+  var at = 0
+  for line in texts(set(text, style, screen)) {
+    at += line.size
+    expect boundaries.has(at)
+  }
+
+  expect at == text.size
 }

@@ -1,4 +1,5 @@
 import test_tabs { css, open_tab }
+import unicode
 import ../driving { expect_box, is_near, open_story }
 import ../rules/screens { Screens }
 import ../rules/story { Block, Picture, Story, Words }
@@ -32,16 +33,28 @@ test "Russian capitals stay on a phone's screen" {
 }
 
 const alphabets: List<Text> = [
-  "ABCDEFGHIJKLMNOPQRSTUVWXYZ", "abcdefghijklmnopqrstuvwxyz", "ÀÂÄÅÆÇÉÈÑÖØÜàâäåæçéèñöøüß",
-  "ĄĆČĎĘĚĞİŁŃŇŐŒŘŚŞŠŤŮŰŹŻŽ", "ąćčďęěğıłńňőœřśşšťůűźżž",
-  "ΑΒΓΔΕΖΗΘΙΚΛΜΝΞΟΠΡΣΤΥΦΧΨΩ", "αβγδεζηθικλμνξοπρςστυφχψωάέήίόύώ",
-  "АБВГДЕЁЖЗИЙКЛМНОПРСТУФХЦЧШЩЪЫЬЭЮЯЄІЇЉЊ", "абвгдеёжзийклмнопрстуфхцчшщъыьэюяєіїљњ",
+  "ABCDEFGHIJKLMNOPQRSTUVWXYZ",
+  "abcdefghijklmnopqrstuvwxyz",
+  "ÀÂÄÅÆÇÉÈÑÖØÜàâäåæçéèñöøüß",
+  "ĄĆČĎĘĚĞİŁŃŇŐŒŘŚŞŠŤŮŰŹŻŽ",
+  "ąćčďęěğıłńňőœřśşšťůűźżž",
+  "ΑΒΓΔΕΖΗΘΙΚΛΜΝΞΟΠΡΣΤΥΦΧΨΩ",
+  "αβγδεζηθικλμνξοπρςστυφχψωάέήίόύώ",
+  "АБВГДЕЁЖЗИЙКЛМНОПРСТУФХЦЧШЩЪЫЬЭЮЯЄІЇЉЊ",
+  "абвгдеёжзийклмнопрстуфхцчшщъыьэюяєіїљњ",
   "0123456789.,;:!?–—‘’‚“”„•…",
+  "€1 €22 €333",
+  "a\u{2000}b\u{2001}c\u{2002}d\u{2003}e\u{2004}f\u{2005}g\u{2006}h\u{2007}i\u{2008}j",
+  "a\u{2009}b\u{2009}c\u{200a}d\u{200a}e\u{202f}f\u{202f}g\u{205f}h\u{a0}i",
+  "a\u{ad}b\u{ad}c\u{200b}d\u{200c}e\u{200d}f\u{200e}g\u{2060}h\u{feff}i\u{fe0e}j",
 ]
 
 test "the browser draws each alphabet as wide as the rules measure it" {
   style = each(Style.paragraph, Style.quote)
-  words = Words { text: alphabets.join("\n"), style }
+  text = alphabets.join("\n")
+
+  // The second has its accents as separate characters.
+  words = Words { text: each(text, unicode.nfd(text)), style }
   tab = open_story(Story { blocks: [Block { id: 1, content: :words(words) }] })
   unit = F64(style.small) / 1000.0 * tab.bounding_box(css(".glass-phone svg")).width / 375.0
   boxes = tab.bounding_boxes(css(".glass-phone text"))
