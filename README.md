@@ -82,7 +82,8 @@ A stored or opened story's ids, limits, sizes and keyframes are checked as it's 
 - **The downloaded page** is one file that fetches nothing, and shows what a preview of its window's size would, leaving out any scrollbar. It applies no effects where it's too short to scroll, and no pins or effects with reduced motion or with scripts off. With scripts off, or on paper, the browser breaks the lines. A missing photo refuses the download, and a problem doesn't. A heading with no words is passed over for the title. The browser's Find doesn't match a phrase that runs over the end of a line.
 - **On a phone,** the page is laid out for the window as it is with the address bar away. Some browsers, such as those inside apps, really resize the page as their bars slide. On a touch screen in those, a change of up to 120 px in height alone is taken for a bar, and moves no anchor. That's only been tried in Chromium's emulation.
 - A block that opens above its pin's line is held where it is. An effect whose anchor's block is deleted follows its own block.
-- **The ranges are for this editor's layout,** at the three sizes. A page with other fonts, gaps or sizes has other ranges. Lines are broken by the letter widths of Times and Helvetica. Those are known for most European languages, including Greek and Russian, and guessed for other scripts, whose text may have the wrong number of lines, or overflow with no report.
+- **The ranges are for this editor's layout,** at the three sizes. A page with other fonts, gaps or sizes has other ranges. Lines are broken by the letter widths of Times and Helvetica. Those are known for most European languages, including Greek and Russian, and for the euro sign and thin spaces. Soft hyphens, separate accents and invisible characters take no room of their own. Widths are guessed for other scripts and symbols, whose text may have the wrong number of lines, or overflow with no report.
+- **An emoji counts as one character,** however many parts it has, and its width is a guess: 1.1 times the text's size. A device may draw it wider, or as several pictures if it doesn't know that emoji. Neither a line nor a shortened title ever breaks inside an emoji, or between a letter and its accent.
 - **On a page that's too short to scroll,** the exported CSS applies no effects, which is better than freezing hidden text. The preview shows them as they are at 0, and every one is reported.
 - **Replacing a story** by an empty one, the sample or a file asks first, unless the open story has no blocks, is the untouched sample or equals the new one. A sample with another screen size, another list of sizes or a marked block counts as touched. An empty story keeps both, and the sample or a file brings its own. There's one story for all tabs, and only that tab's Undo has the old one, until a reload.
 - While a dialog is open, notices stay in a strip below it, with the newest first. Scroll the strip for the rest.

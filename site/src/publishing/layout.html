@@ -16,16 +16,17 @@ const fluid = (small, large, screen) =>
 const contentWidth = screen => screen.width - 2 * fluid(24, 96, screen)
 
 // Each line has what comes `before` it in the text: a line break, a space, or nothing.
-function wrap(passages, widthOf, room) {
+function wrap(passages, widths, room) {
   const lines = []
   for (const words of passages) {
-    let line = { before: lines.length > 0 ? "\n" : "", text: "" }
+    let line = { before: lines.length > 0 ? "\n" : "", text: "", width: 0 }
     lines.push(line)
     for (const word of words) {
-      for (const [i, part] of breakWord(word, widthOf, room).entries()) {
-        if (line.text === "") line.text = part
-        else if (widthOf(`${line.text} ${part}`) <= room) line.text += ` ${part}`
-        else lines.push((line = { before: i === 0 ? " " : "", text: part }))
+      for (const [i, part] of breakWord(word, widths, room).entries()) {
+        const width = line.width + widths[" "] + part.width
+        if (line.text === "") Object.assign(line, part)
+        else if (width <= room) Object.assign(line, { text: `${line.text} ${part.text}`, width })
+        else lines.push((line = { before: i === 0 ? " " : "", ...part }))
       }
     }
   }
@@ -33,22 +34,24 @@ function wrap(passages, widthOf, room) {
   return lines
 }
 
-function breakWord(word, widthOf, room) {
-  const parts = [""]
-  for (const letter of word) {
-    if (widthOf(parts[parts.length - 1] + letter) > room) parts.push("")
-    parts[parts.length - 1] += letter
+// The editor has split the word into its characters, so that every browser agrees on those.
+function breakWord(word, widths, room) {
+  const parts = []
+  let part
+  for (const character of word) {
+    if (!part || part.width + widths[character] > room) parts.push((part = { text: "", width: 0 }))
+    part.text += character
+    part.width += widths[character]
   }
 
   return parts
 }
 
 function set(words, screen) {
-  const widthOf = text => Array.from(text).reduce((sum, letter) => sum + words.widths[letter], 0)
   const fontSize = fluid(words.small, words.large, screen)
   const column = Math.min(contentWidth(screen), fontSize * words.measure)
-  const lines = wrap(words.passages, widthOf, divide(column * 1000, fontSize))
-  const longest = lines.reduce((most, line) => Math.max(most, widthOf(line.text)), 0)
+  const lines = wrap(words.passages, words.widths, divide(column * 1000, fontSize))
+  const longest = lines.reduce((most, line) => Math.max(most, line.width), 0)
   const width = Math.ceil((longest * fontSize) / 1000)
   const left = divide(screen.width - (words.is_centered ? width : column), 2)
   const lineHeight = percentOf(fontSize, words.leading)

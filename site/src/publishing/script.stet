@@ -1,6 +1,7 @@
 // What the downloaded page's script is told about each block, so that it can lay it out at any
 // size.
 import json { Json }
+import ../rules/fonts { characters_of }
 import ../rules/story { Block, Content, Distance, Effect, Pin, Shape, Words }
 import ../rules/typeset
 
@@ -9,9 +10,9 @@ ScriptBlock is Json
 
 type ScriptContent = words(ScriptText) | picture(Shape) | space(Distance)
 
-// Text as its words, with its style's numbers, and the width of each letter that it uses.
+// Text as the characters of its words, with its style's numbers, and the width of each character.
 data ScriptText {
-  passages: List<List<Text>>,
+  passages: List<List<List<Text>>>,
   widths: Map<Text, Int>,
   small: Int,
   large: Int,
@@ -39,12 +40,19 @@ fn content_of(content: Content) -> ScriptContent {
 
 fn text_of(words: Words) -> ScriptText {
   style = words.style
+  passages = typeset.passages_of(words.text)
+    .map(passage => passage.words().list().map(word => characters_of(word).map(it => Text(it))))
+
   var widths = Map<Text, Int>()
-  for letter in " {words.text}".chars { widths["{letter}"] = style.font.width_of("{letter}") }
+  widths[" "] = style.font.width_of(" ")
+  for passage in passages {
+    for word in passage {
+      for character in word { widths[character] = style.font.width_of(character) }
+    }
+  }
 
   ScriptText {
-    passages: typeset.passages_of(words.text)
-      .map(passage => passage.words().list().map(word => Text(word))),
+    passages,
     widths,
     small: style.small,
     large: style.large,

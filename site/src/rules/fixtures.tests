@@ -70,9 +70,25 @@ pub fn long_read(is_end_revealed: Bool) -> Story {
 
 // A reader sees each of these as one character.
 pub const characters: List<Text> = [
-  "a", "W", "€", "ж", "灯", "e\u{301}", "d\u{30c}", "o\u{323}\u{302}", "か\u{3099}", "कि", "น้",
-  "\u{1112}\u{1161}\u{11ab}", "🌊", "🇮🇹", "👏🏽", "❤\u{fe0f}", "1\u{fe0f}\u{20e3}",
-  "👨\u{200d}👩\u{200d}👧\u{200d}👦", "🏴\u{e0067}\u{e0062}\u{e0077}\u{e006c}\u{e0073}\u{e007f}",
+  "a",
+  "W",
+  "€",
+  "ж",
+  "灯",
+  "e\u{301}",
+  "d\u{30c}",
+  "o\u{323}\u{302}",
+  "か\u{3099}",
+  "कि",
+  "น้",
+  "\u{1112}\u{1161}\u{11ab}",
+  "🌊",
+  "🇮🇹",
+  "👏🏽",
+  "❤\u{fe0f}",
+  "1\u{fe0f}\u{20e3}",
+  "👨\u{200d}👩\u{200d}👧\u{200d}👦",
+  "🏴\u{e0067}\u{e0062}\u{e0077}\u{e006c}\u{e0073}\u{e007f}",
 ]
 
 pub fn characters_for(picks: [u8]) -> List<Text> {

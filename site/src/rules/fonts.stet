@@ -1,5 +1,6 @@
 // How wide letters are, in thousandths of the font's size. Having them here lets the rules break
 // lines without a browser.
+import unicode
 
 // These stand for Times and Helvetica. Times New Roman, Arial and Liberation have the same widths.
 pub type Font = serif | sans
@@ -106,17 +107,85 @@ const sans_marks: List<Int> = [
   1000,
 ]
 
+// From the en quad to the hair space.
+const serif_spaces: List<Int> = [500, 1000, 500, 1000, 333, 250, 167, 500, 250, 200, 63]
+const sans_spaces: List<Int> = [500, 1000, 500, 1000, 333, 250, 167, 556, 278, 200, 63]
+
+// Each word is measured by itself, so that a stray accent never joins the space before it.
 pub fn Font.width_of(self, text: Str) -> Int {
-  var total = 0
-  for letter in text.chars { total += advance(self, Int(letter)) }
+  var total = text.count(" ") * advance(self, ' ')
+  for word in text.split(' ') {
+    total += known_width(self, word) else width_by_characters(self, word)
+  }
+
   total
 }
 
-// The last three rows are guesses: for rarer Latin letters, for other alphabets, and for symbols,
-// ideographs and emoji.
-table advance(font: Font, code: Int) -> Int {
+// What a reader sees as one character each, such as an emoji or a letter with its accents.
+pub fn characters_of(text: Str) -> List<Str> {
+  var characters = List<Str>()
+  for character in unicode.graphemes(text) { characters.push(character) }
+  characters
+}
+
+// Most words have only letters that are in the tables, each of which is a whole character.
+fn known_width(font: Font, word: Str) -> Int? {
+  var total = 0
+  for letter in word.chars { total += try known_advance(font, Int(letter)) }
+  total
+}
+
+fn width_by_characters(font: Font, word: Str) -> Int {
+  characters_of(word).sum(character => character_width(font, character))
+}
+
+fn character_width(font: Font, character: Str) -> Int {
+  if is_emoji(character) { return symbol_width }
+
+  // A browser draws a letter and its accents as one, if the font has that. A ď is wider than a d.
+  if known_width(font, unicode.nfc(character)) is some(width) { return width }
+
+  var total = 0
+  for part in character.chars { total += advance(font, part) }
+  total
+}
+
+// The first and last code of each run of them.
+const emoji_ranges = unicode.property_ranges("Emoji") else panic("Unicode has that property")
+
+// Digits and signs such as © and ™ are only emoji if a selector or a keycap asks for that.
+fn is_emoji(character: Str) -> Bool {
+  is_asked_for = character.contains("\u{fe0f}") or character.contains("\u{20e3}")
+  for part in character.chars {
+    if (part > '™' or is_asked_for) and can_be_emoji(Int(part)) { return true }
+  }
+
+  false
+}
+
+fn can_be_emoji(code: Int) -> Bool {
+  next = emoji_ranges.partition_point(edge => edge < code)
+  next % 2 == 1 or emoji_ranges.get(next) == code
+}
+
+fn advance(font: Font, part: Char) -> Int {
+  known_advance(font, Int(part)) else if takes_no_room(part) { 0 } else { guess(Int(part)) }
+}
+
+// An accent is drawn over its letter, and a joiner or a mark of direction isn't drawn at all.
+fn takes_no_room(part: Char) -> Bool {
+  match unicode.category(part) {
+    :nonspacing_mark | :enclosing_mark => true
+    :format => unicode.is_default_ignorable(part)
+    else => false
+  }
+}
+
+// Lines are never broken at a soft hyphen, which is U+00AD, so it's never drawn.
+table known_advance(font: Font, code: Int) -> Int? {
   :serif | 32..=126        => serif_ascii[code - 32]
   :sans  | 32..=126        => sans_ascii[code - 32]
+  _      | 0xad            => 0
   :serif | 160..=255       => serif_latin[code - 160]
   :sans  | 160..=255       => sans_latin[code - 160]
   :serif | 0x100..=0x17e   => serif_extended[code - 0x100]
@@ -125,9 +194,23 @@ table advance(font: Font, code: Int) -> Int {
   :sans  | 0x386..=0x3ce   => sans_greek[code - 0x386]
   :serif | 0x400..=0x45f   => serif_cyrillic[code - 0x400]
   :sans  | 0x400..=0x45f   => sans_cyrillic[code - 0x400]
+  :serif | 0x2000..=0x200a => serif_spaces[code - 0x2000]
+  :sans  | 0x2000..=0x200a => sans_spaces[code - 0x2000]
   :serif | 0x2013..=0x2026 => serif_marks[code - 0x2013]
   :sans  | 0x2013..=0x2026 => sans_marks[code - 0x2013]
-  _      | 0..=0x24f       => 560
-  _      | 0..=0x1fff      => 660
-  _      | _               => 1100
+  :serif | 0x202f          => 125  // The narrow no-break space.
+  :sans  | 0x202f          => 139
+  _      | 0x205f          => 222  // The mathematical space.
+  :serif | 0x20ac          => 500  // The euro sign.
+  :sans  | 0x20ac          => 556
+  _      | _               => none
+}
+
+const symbol_width = 1100
+
+// These are for rarer Latin letters, for other alphabets, and for symbols and ideographs.
+table guess(code: Int) -> Int {
+  0..=0x24f  => 560
+  0..=0x1fff => 660
+  _          => symbol_width
 }

@@ -1,5 +1,6 @@
 // A story as its designer describes it. Nothing here depends on a screen's size.
 import json { Json }
+import unicode
 import ./look { Easing, Percent }
 import ./screens { Length, Screens }
 import ./sizes { Sizes, usual_sizes }
@@ -154,11 +155,7 @@ pub fn Effect.title(self) -> Text { shortened(@name, "Effect") }
 fn shortened(text: Str, if_blank: Str) -> Text {
   if text.is_blank() { return if_blank }
 
-  var title = ""
-  for letter in text.words().list().join(" ").chars {
-    if title.char_count() == title_letters { return "{title.trim()}…" }
-    title.push_char(letter)
-  }
-
-  title
+  all = text.words().list().join(" ")
+  title = unicode.first_graphemes(all, title_letters)
+  if title.size < all.size { "{title.trim()}…" } else { all }
 }

@@ -1,5 +1,5 @@
 // Breaks text into lines for a screen.
-import ./fonts { Font }
+import ./fonts { Font, characters_of }
 import ./screens { Screen, percent_of }
 import ./stacking { Pixels }
 
@@ -70,14 +70,20 @@ fn wrap_passage(passage: Str, font: Font, room: Int) -> List<Text> {
   lines
 }
 
-// A word that's too long for a line is cut into parts that fit.
+// A word that's too long for a line is cut into parts that fit, but never inside a character.
 fn break_word(word: Str, font: Font, room: Int) -> List<Text> {
   if font.width_of(word) <= room { return [word] }
 
-  var parts = List<Text>(), part = ""
-  for letter in word.chars {
-    if font.width_of("{part}{letter}") > room { parts.push(replace(edit part, "")) }
-    part.push_char(letter)
+  var parts = List<Text>(), part = "", used = 0
+  for character in characters_of(word) {
+    width = font.width_of(character)
+    if used + width > room and not part.is_empty() {
+      parts.push(replace(edit part, ""))
+      used = 0
+    }
+
+    part.add(character)
+    used += width
   }
 
   parts.push(part)

@@ -67,3 +67,15 @@ test "a line only breaks between characters" (picks: List<u8>, style: Style, scr
 
   expect at == text.size
 }
+
+test "an emoji is as wide as any other, and a sign that could be one is text" (font: Font) {
+  for emoji in ["🇮🇹", "👏🏽", family, "1\u{fe0f}\u{20e3}", "©\u{fe0f}", "❤\u{fe0f}"] {
+    expect font.width_of(emoji) == font.width_of("🌊")
+  }
+
+  expect font.width_of("1\u{301}©\u{301}a\u{fe0f}") == font.width_of("1©a")
+}
+
+test "a character that's wider than a line has one to itself" {
+  expect wrap("🇮🇹🇮🇹", :sans, 1000) == ["🇮🇹", "🇮🇹"]
+}

@@ -3,6 +3,7 @@ import unicode
 import ../driving { expect_box, is_near, open_story }
 import ../rules/screens { Screens }
 import ../rules/story { Block, Picture, Story, Words }
+import ../rules/typeset
 
 with test_tabs
 
@@ -58,8 +59,11 @@ test "the browser draws each alphabet as wide as the rules measure it" {
   tab = open_story(Story { blocks: [Block { id: 1, content: :words(words) }] })
   unit = F64(style.small) / 1000.0 * tab.bounding_box(css(".glass-phone svg")).width / 375.0
   boxes = tab.bounding_boxes(css(".glass-phone text"))
-  expect boxes.size >= alphabets.size
-  for i, line in tab.texts(css(".glass-phone text")) {
-    expect is_near(boxes[i].width, F64(style.font.width_of(line)) * unit)
+
+  // The tab's own texts would have plain spaces in place of the thin ones.
+  lines = typeset.set(words.text, style, Screens {}.phone).lines
+  expect boxes.size == lines.size and boxes.size >= alphabets.size
+  for i, line in lines {
+    expect is_near(boxes[i].width, F64(style.font.width_of(line.text)) * unit)
   }
 }
