@@ -1,6 +1,6 @@
 import test_tabs { BrowserTab, css, open_tab, role, wait }
 import ../driving {
-  bar, bottoms, is_said_to_work, open_story, other_count, other_problems, select_row, positions,
+  bar, bottoms, counts, is_said_to_work, open_story, other_count, other_problems, select_row, positions,
   scrolls,
 }
 import ../rules/fixtures {
@@ -266,8 +266,6 @@ test "a problem that can't be solved on one size is solved on the rest, and Fix 
   expect fix_first(tab, ".size-report").contains("so nothing was changed")
   expect tab.stored(:unsent, "story") == fixed
 }
-
-fn counts(tab: BrowserTab) -> (Int, Int) { (tab.count(css(".problem")), other_problems(tab).size) }
 
 test "Fix gives up rather than fade a long paragraph before it's read" {
   set_time_limit(120s)
