@@ -4,6 +4,7 @@ import ./layout { Layout, Placed, Timed, differ_only_in_marks, lay_out, marks_ch
 import ./look { whole }
 import ./screens { Device, Screen }
 import ./story { Block, Story }
+import ./typeset { first_cut_word }
 import ./visibility {
   is_ever_fully_visible, is_ever_shown_whole, is_never_fully_visible, is_in_sight_during,
   is_on_screen, is_out_of_sight, is_never_shown_whole, widest_passage,
@@ -30,6 +31,7 @@ pub type Problem =
   | plays_unseen             // An effect's block is out of sight while it plays.
   | stuck(excess: Int)       // A pin ends this far beyond the bottom.
   | unreadable(Obstacle)     // Text is never fully visible.
+  | word_cut(word: Text)     // This is the first word of a text that's too long for a line.
   | never_seen               // A picture is never in sight.
 
 pub type Obstacle = too_tall(excess: Int) | faded | cut_off | covered | overlapped
@@ -192,6 +194,13 @@ pub fn inspect(page: Layout) -> List<Finding> {
     }
   }
 
+  // Each text's first cut word is reported, whatever else is.
+  claim every placed in page.blocks {
+    if cut_word_in(page, placed) is some(word) {
+      result.has(Finding { subject: :block(placed.id), problem: :word_cut(word) })
+    }
+  }
+
   // Every finding is about something on the page that doesn't work.
   claim every finding in result {
     any placed in page.blocks { is_about_a_fault(finding, placed, page) }
@@ -245,6 +254,7 @@ spec fn is_about_a_fault(finding: Finding, placed: Placed, page: Layout) -> Bool
   match finding.problem {
     :stuck(_) => finding.subject == :block(placed.id) and is_stuck(page, placed)
     :unreadable(_) => finding.subject == :block(placed.id)
+    :word_cut(word) => finding.subject == :block(placed.id) and cut_word_in(page, placed) == word
     :never_seen => finding.subject == :block(placed.id) and is_lost_picture(page, placed)
     :plays_unseen => any timed in placed.effects {
       finding.subject == :effect(timed.effect.id) and plays_unseen(page, placed, timed)
@@ -299,12 +309,14 @@ pub proof fn an_overrun_is_always_reported(story: Story, page: Layout) {
   }
 }
 
-// Where nothing is left to mend, a reader only loses text or the end of an effect in a marked
-// block.
+// Where nothing is left to mend, a reader only loses text or the end of an effect, or meets a cut
+// word, in a marked block.
 pub proof fn only_marked_blocks_go_wrong_unreported(story: Story, page: Layout) {
   require left_to_mend(story, inspect(page)).is_empty()
   claim every placed in page.blocks {
-    if is_lost_text(page, placed) { is_set_aside(story, :block(placed.id)) }
+    if is_lost_text(page, placed) or cut_word_in(page, placed) is not none {
+      is_set_aside(story, :block(placed.id))
+    }
   }
 
   claim every placed in page.blocks {
@@ -332,6 +344,11 @@ fn inspect_block(page: Layout, placed: Placed) -> List<Finding> {
   }
 
   found + placed.effects.filter_map(timed => inspect_effect(page, placed, timed))
+}
+
+fn cut_word_in(page: Layout, placed: Placed) -> Text? {
+  :words(words) = placed.content else return none
+  first_cut_word(words.text, words.style, page.screen)
 }
 
 fn inspect_effect(page: Layout, placed: Placed, timed: Timed) -> Finding? {

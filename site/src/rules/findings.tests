@@ -1,8 +1,9 @@
 import ./fixtures { fade, from_the_top, heading, large, paragraph, small, space }
 import ./look { Pose }
 import ./screens { Amount, Screen, Screens, px }
-import ./story { Anchor, Block, Effect, Picture, Pin }
+import ./story { Anchor, Block, Effect, Picture, Pin, Words }
 import ./track { Track }
+import ./typeset { Style }
 
 const sizes = Screens { phone: small, tablet: Screen { ..small, height: 800 }, desktop: large }
 
@@ -192,4 +193,36 @@ test "empty space and its effects are never called unseen, but the effects of em
     == [[], [], []]
   expect problems([Block { ..heading(1, ""), effects: holding(Pose {}) }, space(2, 2000)])[0]
     == [:plays_unseen]
+}
+
+// What words are made of, and whether a word that holds it is still reported.
+const syllables: List<(Text, Bool)> = [
+  ("Wa", true), ("il", true), ("€0", true), ("ще", true), ("φά", true), ("ș", true), ("ґ", true),
+  ("e\u{301}", true), ("m\u{ad}", true), ("\u{202f}!", true), ("©™", true), ("🇮🇹", false),
+  ("1\u{fe0f}\u{20e3}", false), ("❤", false), ("灯", false), ("של", false),
+]
+
+type Spelling { syllable: u8, count: u8, last: u8 }
+
+test "the one word that's reported is the first that no line has whole" (
+  spellings: List<Spelling>,
+  style: Style,
+  screen: Screen,
+) {
+  var all = List<Text>(), measured = List<Text>()
+  for i, spelling in spellings {
+    (body, last) = (syllables[spelling.syllable % 16], syllables[spelling.last % 16])
+
+    // The brackets keep a part of one word from passing for another word.
+    word = "[{body.0.repeat(spelling.count % 32)}{last.0}{i}]"
+    if last.1 and (body.1 or spelling.count % 32 == 0) { measured.push(copy word) }
+    all.push(word)
+  }
+
+  text = all.chunks(3).map(passage => passage.join(" ")).join("\n")
+  page = lay_out([Block { id: 1, content: :words(Words { text, style }) }], screen)
+  lines = page.blocks[0].extent.setting?.lines else panic("words have a setting")
+  cut = measured.filter(word => not lines.any(line => line.text.contains(word)))
+  expect inspect(page).map(finding => finding.problem).filter(problem => problem is :word_cut(_))
+    == cut[..min(cut.size, 1)].map(word => Problem.word_cut(word))
 }

@@ -314,7 +314,7 @@ type Part = pin | text | picture | effect
 fn part_with(problem: Problem) -> Part {
   match problem {
     :stuck(_) => :pin
-    :unreadable(_) => :text
+    :unreadable(_) | :word_cut(_) => :text
     :never_seen => :picture
     :unfinished(_) | :already_over | :instant | :plays_unseen => :effect
   }

@@ -128,6 +128,18 @@ pub fn characters_of(text: Str) -> List<Str> {
   characters
 }
 
+// The Latin, Greek and Cyrillic alphabets end here, and Armenian begins.
+const last_measured_letter = '\u{52f}'
+
+// The word holds no emoji, and no letter of a script whose widths are guessed.
+pub fn is_measured(word: Str) -> Bool {
+  for part in word.chars {
+    if part > last_measured_letter and unicode.is_letter(part) { return false }
+  }
+
+  not characters_of(word).any(is_emoji)
+}
+
 // Most words have only letters that are in the tables, each of which is a whole character.
 fn known_width(font: Font, word: Str) -> Int? {
   var total = 0

@@ -180,6 +180,7 @@ pub fn describe(problem: Problem) -> Text {
     :unreadable(:cut_off) => "Never fully visible: part of it is always off screen."
     :unreadable(:covered) => "Never fully visible: a picture is drawn over it."
     :unreadable(:overlapped) => "Never fully visible: it overlaps other text."
+    :word_cut(word) => "Word is cut: “{word}” doesn't fit on a line."
     :never_seen => "Never seen: it's always hidden or off screen."
   }
 }

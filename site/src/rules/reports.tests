@@ -9,6 +9,7 @@ test describe {
   :unreadable(:cut_off)      => "Never fully visible: part of it is always off screen."
   :unreadable(:covered)      => "Never fully visible: a picture is drawn over it."
   :unreadable(:overlapped)   => "Never fully visible: it overlaps other text."
+  :word_cut("Wow")           => "Word is cut: “Wow” doesn't fit on a line."
   :never_seen                => "Never seen: it's always hidden or off screen."
 }
 

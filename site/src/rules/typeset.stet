@@ -1,5 +1,5 @@
 // Breaks text into lines for a screen.
-import ./fonts { Font, characters_of }
+import ./fonts { Font, characters_of, is_measured }
 import ./screens { Screen, percent_of }
 import ./stacking { Pixels }
 
@@ -36,14 +36,32 @@ pub fn content_width(screen: Screen) -> Int { screen.width - 2 * fluid(24, 96, s
 
 pub fn Style.is_centered(self) -> Bool { self != :paragraph }
 
+fn Style.font_size(self, screen: Screen) -> Int { fluid(@small, @large, screen) }
+
+fn Style.column(self, screen: Screen) -> Int {
+  min(content_width(screen), @font_size(screen) * @measure)
+}
+
+// The column's width in the font's own units.
+fn Style.room(self, screen: Screen) -> Int { @column(screen) * 1000 / @font_size(screen) }
+
 pub fn set(text: Str, style: Style, screen: Screen) -> Setting {
-  font_size = fluid(style.small, style.large, screen)
-  column = min(content_width(screen), font_size * style.measure)
-  lines = wrap(text, style.font, column * 1000 / font_size)
+  (font_size, column) = (style.font_size(screen), style.column(screen))
+  lines = wrap(text, style.font, style.room(screen))
     .map(line => Line { text: line, width: (style.font.width_of(line) * font_size).ceil_div(1000) })
   width = lines.map(line => line.width).max() else 0
   left = (screen.width - if style.is_centered() { width } else { column }) / 2
   Setting { lines, font_size, line_height: percent_of(font_size, style.leading), left, width }
+}
+
+// The first word that's cut, leaving aside those with an emoji or a script whose widths are guessed.
+pub fn first_cut_word(text: Str, style: Style, screen: Screen) -> Text? {
+  room = style.room(screen)
+  for word in text.words() {
+    if break_word(word, style.font, room).size > 1 and is_measured(word) { return word }
+  }
+
+  none
 }
 
 // The text's own line breaks are kept.
