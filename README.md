@@ -42,11 +42,12 @@ The proofs also say nothing of a calculation that stops with an error, as on a n
 | Anchors are worked out for each screen. | An effect starts and ends where its anchors' events first happen, plus their offsets. An end "after a distance" is that far from the start. An end that would come before the start is put at the start. | |
 | An effect that ends beyond the bottom is reported for each screen where it does. | Exactly those effects are reported as unable to finish, with the right distance. A marked block's are reported too, as notes. On a screen with no problems, every effect of an unmarked block has reached its last keyframe by the bottom. | |
 | Text that's never fully visible is reported. | Text is reported exactly when it's fully visible at no scroll position, counting in whole pixels. Fully visible means that its box is all on screen, isn't faded or wiped, isn't under a picture, and overlaps no other text. One such position is enough, however small the text is there. It's said to overlap other text exactly when it would be fully visible somewhere without that text. | Which of the other reasons is given. |
+| A word that's cut is reported. | A text has "Word is cut" exactly when one of its words is broken into parts and is found to have known widths, and that names the first. Fix goes by every other problem, and never by this one. | Which words have known widths, and that the parts are those that are drawn. |
 | An effect or a picture that nobody sees is reported. | A picture is said to be never seen exactly when no part of it is ever drawn on the screen. An effect is said to play unseen exactly when no part of its block is drawn there while it plays, unless it has another problem or is on empty space. | |
 | The list has every problem, and no others. | Every problem that's found is listed under its block or effect and its screen. That includes each pin that outlasts the page, and each effect that has no distance to play in or is over as the page opens. No problem is found in a pin or an effect that works. | That the previews' list adds nothing to what was found, its order, and whether an effect "jumps" or "never plays". |
 | A problem is reported for exactly the checked sizes where it happens. | A problem is listed under "Other sizes" exactly when it happens at a size that's on the list and that no preview has. An answer is never given for an earlier version of the story. A picked size goes to the preview nearest in width, or the first in a tie. | The counts, when the story is said to work, and waiting for a pause. |
 | Marking a block changes nothing that a reader sees or that's reported about another block. Taking the mark off gives the problems that there would have been. | Marks change no layout, and no problem of an unmarked block. Exactly the problems of marked blocks, their pins and their effects are set aside, on every checked size. | That the switch changes only the mark, that edits and duplicates keep it, and that Fix's guesses, the exports and the page ignore it. |
-| Fix solves a problem and troubles nothing that worked. | On every checked size, a pin, text, picture or effect that had no problem still has none, marked or not. One that had a problem may get a worse one. Fix takes the first of its guesses that solves the problem on every checked size. Failing that, if a preview has the problem, it takes the first that solves it on the previews, and knows exactly where it remains. It gives up only when no guess would do. A guess only adds space at the end, or moves one effect's start and end. | That the guesses are any good, and that making one alters nothing else. |
+| Fix solves a problem and troubles nothing that worked. | This row leaves out cut words. On every checked size, a pin, text, picture or effect that had no problem still has none, marked or not. One that had a problem may get a worse one. Fix takes the first of its guesses that solves the problem on every checked size. Failing that, if a preview has the problem, it takes the first that solves it on the previews, and knows exactly where it remains. It gives up only when no guess would do. A guess only adds space at the end, or moves one effect's start and end. | That the guesses are any good, and that making one alters nothing else. |
 | Fix hides nothing that a reader saw. | Each picture that was found to be fully visible, and each effect that was found to play in sight, still is. An effect that Fix moves is found to play in sight on the sizes that it had to solve. | Finding those pictures and effects. |
 | Fix never takes away a line that a reader could read. | On every checked size, each line that was fully visible at some scroll position, taken alone, still is, even if its text had a problem or is marked. No line is changed. | Where a line lies within its block. |
 | The downloaded page shows what a preview of its size does. | Only that the download is refused exactly when a photo is missing or isn't labeled as a picture. A damaged photo isn't noticed. | All the rest. The page's script is a second copy of the rules, in JavaScript, and no proof covers it. |
@@ -72,6 +73,7 @@ A stored or opened story's ids, limits, sizes and keyframes are checked as it's 
 - **Text on text** isn't fully visible either. It mustn't overlap any drawn part of another text's box, however faint, whichever is on top. Boxes that only touch don't overlap, and what's wiped away or has no opacity isn't drawn. Text over a picture takes nothing from the picture's bar.
 - **In sight** means that some of a block is drawn on the screen, however faintly, even under another block. As in the previews, an opacity below 0.01% counts as none. Empty space and its effects are never reported as unseen. Text with no letters draws nothing, so its effects are.
 - It also reports a pin that outlasts the page, an effect that's over when the page opens, and one whose end doesn't come after its start. That last kind jumps at its start.
+- **A word that's too long for a line** is cut with no hyphen, and is a problem beside any others that its block has. A word is whatever lies between plain spaces or line breaks. One that holds an emoji, or a letter of a script whose widths are guessed, isn't reported. That leaves Latin, Greek and Cyrillic, apart from the letters that Vietnamese and classical Greek add. A guessed symbol, such as ™, doesn't excuse a word. Fix isn't offered for a cut word alone, and doesn't count one, so it can succeed while a word is still cut.
 - **A line can be read** if its own box, as wide as its letters, is fully visible at some scroll position in a preview. A wipe that doesn't reach it leaves it readable, and a blank line has nothing to read.
 - **Fix** passes over a guess that would take away such a line, and may pass over one that would hide something else. It only adds space or retimes the troubled block's own effects, so for two texts that collide, it may offer nothing.
 - **The checked sizes** are the three previews' and the story's list, which has up to 24, with no repeats. A listed size that a preview has is only counted under that preview. The rest are under "Other sizes", which says "Checking…" from any change until it has the answer for the story as it then is. The story is only said to work when neither has a problem, and Export counts both. The Problems tab shows both counts, as in "6 + 23". The timeline's flags and the warnings in Edit are about the previews alone.

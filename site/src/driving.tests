@@ -94,7 +94,9 @@ pub fn other_problems(tab: BrowserTab) -> List<Text> {
 }
 
 // How many problems are listed on the previews, and how many on other sizes.
-pub fn counts(tab: BrowserTab) -> (Int, Int) { (tab.count(css(".problem")), other_problems(tab).size) }
+pub fn counts(tab: BrowserTab) -> (Int, Int) {
+  (tab.count(css(".problem")), other_problems(tab).size)
+}
 
 pub fn is_said_to_work(tab: BrowserTab) -> Bool {
   _ = other_count(tab)

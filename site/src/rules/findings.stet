@@ -36,6 +36,9 @@ pub type Problem =
 
 pub type Obstacle = too_tall(excess: Int) | faded | cut_off | covered | overlapped
 
+// No space or timing mends a cut word.
+pub fn Problem.is_for_fix(self) -> Bool { self is not :word_cut(_) }
+
 pub data Finding { subject: Subject, problem: Problem }
 
 // The subject is a block that's marked as intended, or one of its effects.
@@ -330,6 +333,10 @@ pub proof fn only_marked_blocks_go_wrong_unreported(story: Story, page: Layout) 
 fn inspect_block(page: Layout, placed: Placed) -> List<Finding> {
   var found = List<Finding>()
   subject = Subject.block(placed.id)
+  if cut_word_in(page, placed) is some(word) {
+    found.push(Finding { subject, problem: :word_cut(word) })
+  }
+
   if placed.content is :words(_) and not is_ever_fully_visible(page, placed) {
     found.push(Finding { subject, problem: :unreadable(obstacle_to(page, placed)) })
   }

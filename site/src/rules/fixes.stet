@@ -110,7 +110,7 @@ spec fn is_on_a_preview(story: Story, subject: Subject) -> Bool {
 }
 
 spec fn is_troubled_at(story: Story, subject: Subject, size: Screen) -> Bool {
-  any finding in inspect(lay_out(story.blocks, size)) { finding.subject == subject }
+  any finding in faults(lay_out(story.blocks, size)) { finding.subject == subject }
 }
 
 // The subject has no problem left at this size, and an effect that was moved plays in sight.
@@ -125,8 +125,8 @@ spec fn is_harmless_at(story: Story, changed: Story, size: Screen) -> Bool {
   opaque
 
   (before, after) = (lay_out(story.blocks, size), lay_out(changed.blocks, size))
-  (every id in sights(before) { sights(after).has(id) }) and every finding in inspect(after) {
-    any known in inspect(before) {
+  (every id in sights(before) { sights(after).has(id) }) and every finding in faults(after) {
+    any known in faults(before) {
       known.subject == finding.subject
         and (known.problem is :stuck(_)) == (finding.problem is :stuck(_))
         and (known.problem is :unreadable(_)) == (finding.problem is :unreadable(_))
@@ -164,8 +164,19 @@ spec fn retimes(change: Change, effect: Effect) -> Bool {
     and Effect { ..changed, start: effect.start, end: effect.end } == effect
 }
 
+// Fix goes by these, so a cut word changes nothing about what it does.
+fn faults(page: Layout) -> List<Finding> {
+  claim every finding: Finding {
+    result.has(finding) == (inspect(page).has(finding) and finding.problem is not :word_cut(_))
+  }
+
+  claim every finding in result { finding.problem is not :word_cut(_) }
+
+  inspect(page).filter(finding => finding.problem.is_for_fix())
+}
+
 fn has_problem(story: Story, subject: Subject, size: Screen) -> Bool {
-  inspect(lay_out(story.blocks, size)).any(finding => finding.subject == subject)
+  faults(lay_out(story.blocks, size)).any(finding => finding.subject == subject)
 }
 
 // A story as it turns out at one size.
@@ -184,13 +195,13 @@ fn Trial.troubles(self, subject: Subject) -> Bool {
 // None of the numbers overflows.
 spec fn can_be_tried(story: Story, size: Screen) -> Bool {
   lay_out(story.blocks, size) returns _
-    and inspect(lay_out(story.blocks, size)) returns _
+    and faults(lay_out(story.blocks, size)) returns _
     and sights(lay_out(story.blocks, size)) returns _
 }
 
 spec fn Trial.is_of(self, story: Story) -> Bool {
   can_be_tried(story, @size)
-    and @findings == inspect(lay_out(story.blocks, @size))
+    and @findings == faults(lay_out(story.blocks, @size))
     and @sights == sights(lay_out(story.blocks, @size))
 }
 
@@ -219,13 +230,7 @@ fn try_at(story: Story, size: Screen, is_preview: Bool) -> Trial {
   claim result.is_of(story) and result.size == size and result.is_preview == is_preview
 
   page = lay_out(story.blocks, size)
-  Trial {
-    size,
-    is_preview,
-    page_height: page.height,
-    findings: inspect(page),
-    sights: sights(page),
-  }
+  Trial { size, is_preview, page_height: page.height, findings: faults(page), sights: sights(page) }
 }
 
 fn troubles_a_preview(story: Story, subject: Subject, trials: [Trial]) -> Bool {

@@ -170,3 +170,19 @@ test "no fix takes away a line that could be read" (sketch: Sketch, marks: u8) {
     }
   }
 }
+
+test "Fix does the same whether or not a word is cut" (sketch: Sketch) {
+  set_time_limit(120s)
+
+  // These two words are cut in the same places, and only the first is reported.
+  fixes = ["→", "灯"].map(letter => {
+    var story = Story { ..story_of(sketch), sizes: [small] }
+    for edit block in story.blocks {
+      if edit block.content is :words(words) { words.text.add(letter.repeat(20)) }
+    }
+
+    story.blocks.map(block => find_fix(story, :block(block.id)))
+  })
+
+  expect fixes[0] == fixes[1]
+}

@@ -7,6 +7,8 @@ import ./story { Block, Story }
 
 pub data Report<Place> { key subject: Subject, title: Text, lines: List<(Place, Problem)> }
 
+pub fn Report.offers_fix<Place>(self) -> Bool { @lines.any(line => line.1.is_for_fix()) }
+
 // The reports are in the story's order.
 pub fn reports_on<Place: Equal + Copy>(
   story: Story,

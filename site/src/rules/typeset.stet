@@ -54,14 +54,25 @@ pub fn set(text: Str, style: Style, screen: Screen) -> Setting {
   Setting { lines, font_size, line_height: percent_of(font_size, style.leading), left, width }
 }
 
-// The first word that's cut, leaving aside those with an emoji or a script whose widths are guessed.
+// The first word that's cut, leaving aside those with an emoji or a script whose widths are
+// guessed.
 pub fn first_cut_word(text: Str, style: Style, screen: Screen) -> Text? {
-  room = style.room(screen)
-  for word in text.words() {
-    if break_word(word, style.font, room).size > 1 and is_measured(word) { return word }
+  spec all = text.words().list()
+  claim if result is some(found) {
+    any i, word in all {
+      word == found
+        and is_cut(word, style, screen)
+        and every j in 0..i { not is_cut(all[j], style, screen) }
+    }
+  } else {
+    every word in all { not is_cut(word, style, screen) }
   }
 
-  none
+  Text(try text.words().list().first_where(word => is_cut(word, style, screen)))
+}
+
+fn is_cut(word: Str, style: Style, screen: Screen) -> Bool {
+  break_word(word, style.font, style.room(screen)).size > 1 and is_measured(word)
 }
 
 // The text's own line breaks are kept.

@@ -46,6 +46,9 @@ h2, h3 { margin: 0; font-size: 0.82rem }
   white-space: normal;
 }
 
+/* A cut word is named in full, and may be too long for these lines too. */
+.problem span, .size-report p, h2, h3 { overflow-wrap: anywhere }
+
 .problem:hover, .size-problem:hover { background: #ff7b7b1a }
 .problem strong, .size-problem strong, .count.troubled { color: var(--problem) }
 

@@ -156,9 +156,11 @@ view Card(report: Report<Device>) {
   <li class="report">
     <header>
       <h2>{report.title}</h2>
-      <button class="small" aria-label="Fix {report.title}" on.click={fix(report.subject)}>
-        <Icon name={icons.wand_sparkles}/>"Fix"
-      </button>
+      if report.offers_fix() {
+        <button class="small" aria-label="Fix {report.title}" on.click={fix(report.subject)}>
+          <Icon name={icons.wand_sparkles}/>"Fix"
+        </button>
+      }
     </header>
     <ProblemLines subject={report.subject} lines={report.lines}/>
   </li>
@@ -180,13 +182,15 @@ view SizeCard(report: Report<Screen>) {
   <li class="size-report">
     <header>
       <h3>{report.title}</h3>
-      <button
-        class="small"
-        aria-label="Fix {report.title} on other sizes"
-        on.click={fix(report.subject)}
-      >
-        <Icon name={icons.wand_sparkles}/>"Fix"
-      </button>
+      if report.offers_fix() {
+        <button
+          class="small"
+          aria-label="Fix {report.title} on other sizes"
+          on.click={fix(report.subject)}
+        >
+          <Icon name={icons.wand_sparkles}/>"Fix"
+        </button>
+      }
     </header>
     for kind in @kinds {
       <p>{kind}</p>

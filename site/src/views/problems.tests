@@ -1,7 +1,7 @@
 import test_tabs { BrowserTab, css, open_tab, role, wait }
 import ../driving {
-  bar, bottoms, counts, is_said_to_work, open_story, other_count, other_problems, select_row, positions,
-  scrolls,
+  bar, bottoms, counts, is_said_to_work, open_story, other_count, other_problems, select_row,
+  positions, scrolls,
 }
 import ../rules/fixtures {
   fade, from_the_top, heading, large, long_read, paragraph, pinned_story, small, space, space_in_vh,
