@@ -75,6 +75,13 @@ fn is_cut(word: Str, style: Style, screen: Screen) -> Bool {
   break_word(word, style.font, style.room(screen)).size > 1 and is_measured(word)
 }
 
+// The number of the line on which one of the text's words begins.
+pub fn line_of(word: Str, text: Str, style: Style, screen: Screen) -> Int {
+  room = style.room(screen)
+  (before, _) = text.cut_text(word)
+  wrap("{before}{word}", style.font, room).size - break_word(word, style.font, room).size
+}
+
 // The text's own line breaks are kept.
 pub fn passages_of(text: Str) -> List<Str> { text.trim().split('\n').list() }
 

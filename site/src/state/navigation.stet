@@ -2,7 +2,8 @@ import ../rules/changes { Change }
 import ../rules/checks { nearest_preview }
 import ../rules/screens { Device, Screen }
 import ../rules/findings { Problem, Subject }
-import ../rules/visibility { centering_scroll }
+import ../rules/typeset { line_of }
+import ../rules/visibility { centering_scroll, scroll_to_break }
 import ./editor
 import ./transport
 
@@ -52,7 +53,17 @@ pub fn show_problem(subject: Subject, device: Device, problem: Problem) {
   go_to(subject)
   if problem is :unfinished(_) | :stuck(_) {
     transport.seek(device, editor.outcomes[Int(device)].layout.max_scroll)
+  } else if problem is :word_cut(word) {
+    show_cut(subject.id(), device, word)
   }
+}
+
+fn show_cut(id: Int, device: Device, word: Str) {
+  page = editor.outcomes[Int(device)].layout
+  placed = page.block(id) else return
+  :words(words) = placed.content else return
+  line = line_of(word, words.text, words.style, page.screen)
+  transport.seek(device, scroll_to_break(page, placed, line))
 }
 
 pub fn show_problem_at(subject: Subject, size: Screen, problem: Problem) {
