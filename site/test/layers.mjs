@@ -1,0 +1,100 @@
+#!/usr/bin/env node
+// Wherever two blocks overlap, the later one is on top: in the previews, in the downloaded page and
+// with the exported CSS.
+import assert from "node:assert/strict"
+import { withChromium } from "./chromium.mjs"
+import { download, openEditor, savePage, watchPreview } from "./editor.mjs"
+
+const vh = amount => ({ amount, unit: "vh" })
+const space = id => ({ id, content: { space: vh(100) } })
+const heading = id => ({ id, content: { words: { text: "Hello", style: "heading" } } })
+const picture = id => ({ id, content: { picture: { name: "", source: { scene: "dawn" } } } })
+
+const moving = (id, y) => ({
+  id,
+  name: "Move",
+  start: { event: "top_reaches", line: 100 },
+  end: { after: vh(50) },
+  track: { keyframes: [{ at: 0, pose: {} }, { at: 100, pose: { y } }] },
+})
+
+const stories = {
+  "a picture that moves behind a heading": [
+    space(1),
+    { ...picture(2), effects: [moving(12, 25)] },
+    heading(3),
+    space(4),
+  ],
+}
+
+await withChromium(async tab => {
+  for (const [name, blocks] of Object.entries(stories)) {
+    await openEditor(tab, { blocks, sizes: [] })
+    const [css, address] = [await tab.run(download, "CSS", "Download CSS"), await savePage(tab)]
+    const { width, height, bottom, boxes } = await tab.run(watchPreview, "Phone")
+    const drawn = blocks.flatMap((block, i) => (block.content.space ? [] : [i]))
+
+    async function expectOrder(where, selector) {
+      const { overlaps, faults } = await tab.run(checkOrder, selector, drawn, bottom)
+      console.log(`${name}, ${where}: ${overlaps} overlaps, ${faults.length} faults`)
+      for (const fault of faults.slice(0, 3)) console.log(`  ${fault}`)
+      assert(overlaps > 0, "nothing overlapped")
+      if (faults.length > 0) process.exitCode = 1
+    }
+
+    await expectOrder("the preview", ".glass-phone [data-block]")
+    await tab.resize(width, height)
+    await tab.visit(address)
+    await expectOrder("the page", ".slot > *")
+    await tab.visit("about:blank")
+    await tab.run(stackBoxes, css, boxes)
+    await expectOrder("the CSS", ".story [id]")
+  }
+})
+
+// The rest of these run in the browser.
+
+function stackBoxes(css, boxes) {
+  const markup = boxes.map(({ id, isPinned, left, width, height }) => {
+    const style = `margin-left: ${left}px; width: ${width}px; height: ${height}px`
+    const box = `<div id="${id}" class="block-${id}" style="${style}"></div>`
+    return isPinned ? `<div class="block-${id}-pin">${box}</div>` : box
+  })
+
+  const gap = boxes[0].top
+  document.write(`<!doctype html><style>${css}</style><body style="margin: 0">
+    <main class="story" style="display: grid; gap: ${gap}px; padding: ${gap}px 0">
+      ${markup.join("")}
+    </main>`)
+  document.close()
+}
+
+// Going down the page, this asks which blocks are at the middle of each overlap, from the top down.
+async function checkOrder(selector, drawn, bottom) {
+  const blocks = document.querySelectorAll(selector)
+  const glass = document.querySelector(".glass-phone")
+  if (glass) glass.querySelector("svg").style.pointerEvents = "auto"
+
+  let overlaps = 0
+  const faults = []
+  for (let scroll = 0; scroll <= bottom; scroll += 100) {
+    const wheel = { deltaY: scroll - glass?.ariaValueNow, bubbles: true, cancelable: true }
+    if (glass) glass.dispatchEvent(new WheelEvent("wheel", wheel))
+    else scrollTo(0, scroll)
+    await new Promise(requestAnimationFrame)
+    await new Promise(resolve => setTimeout(resolve))
+
+    for (const [upper, lower] of drawn.flatMap(i => drawn.filter(j => j > i).map(j => [i, j]))) {
+      const [one, other] = [upper, lower].map(i => blocks[i].getBoundingClientRect())
+      const x = (Math.max(one.left, other.left) + Math.min(one.right, other.right)) / 2
+      const y = (Math.max(one.top, other.top) + Math.min(one.bottom, other.bottom)) / 2
+      const found = document.elementsFromPoint(x, y)
+      const depths = [upper, lower].map(i => found.findIndex(it => blocks[i].contains(it)))
+      if (depths.includes(-1)) continue
+      overlaps++
+      if (depths[0] < depths[1]) faults.push(`at ${scroll}, block ${upper + 1} is over ${lower + 1}`)
+    }
+  }
+
+  return { overlaps, faults }
+}
