@@ -3,7 +3,7 @@
 // screen's size. At every position tried, each box has to look as the editor's preview drew it.
 import assert from "node:assert/strict"
 import { withChromium } from "./chromium.mjs"
-import { download, openEditor, watchPreview } from "./editor.mjs"
+import { download, openEditor, stackBoxes, watchPreview } from "./editor.mjs"
 import { stories } from "./stories.mjs"
 
 // The previews cut a move to a whole pixel, and the CSS gives its curves to three places.
@@ -22,7 +22,8 @@ await withChromium(async tab => {
       if (story) assert.equal(preview.boxes.length, story.blocks.length, `${name} didn't open`)
       await tab.visit("about:blank")
       await tab.resize(preview.width, preview.height)
-      const faults = differences(preview, await tab.run(play, css, preview))
+      await tab.run(stackBoxes, css, preview.boxes)
+      const faults = differences(preview, await tab.run(play, preview))
       const summary = `${preview.frames.length} positions, ${faults.length} faults`
       console.log(`${name}, ${preview.device}: ${summary}`)
       for (const fault of faults.slice(0, 5)) console.log(`  ${fault}`)
@@ -54,23 +55,13 @@ function differences(preview, played) {
   return faults
 }
 
-// This runs in the browser. It gets only the blocks' sizes and the gap between them, to stack.
-async function play(css, { boxes, frames }) {
-  const markup = boxes.map(({ id, isPinned, left, width, height }) => {
-    const style = `margin-left: ${left}px; width: ${width}px; height: ${height}px`
-
-    // This stands for a heading's accents and tails, which stick out of its lines.
+// This runs in the browser.
+async function play({ boxes, frames }) {
+  // This stands for a heading's accents and tails, which stick out of its lines.
+  for (const { id, height } of boxes) {
     const ink = `<div style="position: relative; top: -10px; height: ${height + 20}px"></div>`
-    const box = `<div class="block-${id}" style="${style}">${ink}</div>`
-    return isPinned ? `<div class="block-${id}-pin">${box}</div>` : box
-  })
-
-  const gap = boxes[0].top
-  document.write(`<!doctype html><style>${css}</style><body style="margin: 0">
-    <main class="story" style="display: grid; gap: ${gap}px; padding: ${gap}px 0">
-      ${markup.join("")}
-    </main>`)
-  document.close()
+    document.querySelector(`.block-${id}`).innerHTML = ink
+  }
 
   const played = []
   let bottom = 0

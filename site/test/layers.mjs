@@ -3,7 +3,7 @@
 // with the exported CSS.
 import assert from "node:assert/strict"
 import { withChromium } from "./chromium.mjs"
-import { download, openEditor, savePage, watchPreview } from "./editor.mjs"
+import { download, openEditor, savePage, stackBoxes, watchPreview } from "./editor.mjs"
 
 const vh = amount => ({ amount, unit: "vh" })
 const space = id => ({ id, content: { space: vh(100) } })
@@ -27,6 +27,22 @@ const stories = {
   ],
 }
 
+// Blocks only overlap if an effect moves one of them. These try every such pair, with a picture
+// on text and text on a picture by turns.
+const ways = ["plain", "pinned", "moving", "pinned and moving"]
+const made = (way, block, y) => ({
+  ...block,
+  pin: way.includes("pinned") ? { edge: "middle", distance: vh(20) } : null,
+  effects: way.includes("moving") ? [moving(block.id + 10, y)] : [],
+})
+
+const pairs = ways.flatMap(upper => ways.map(lower => [upper, lower]))
+for (const [i, [upper, lower]] of pairs.filter(pair => pair.join().includes("moving")).entries()) {
+  const [first, second] = i % 2 === 0 ? [heading, picture] : [picture, heading]
+  const name = `a ${upper} ${first.name}, then a ${lower} ${second.name}`
+  stories[name] = [space(1), made(upper, first(2), 15), made(lower, second(3), -15), space(4)]
+}
+
 await withChromium(async tab => {
   for (const [name, blocks] of Object.entries(stories)) {
     await openEditor(tab, { blocks, sizes: [] })
@@ -48,28 +64,12 @@ await withChromium(async tab => {
     await expectOrder("the page", ".slot > *")
     await tab.visit("about:blank")
     await tab.run(stackBoxes, css, boxes)
-    await expectOrder("the CSS", ".story [id]")
+    await expectOrder("the CSS", ".story [style]")
   }
 })
 
-// The rest of these run in the browser.
-
-function stackBoxes(css, boxes) {
-  const markup = boxes.map(({ id, isPinned, left, width, height }) => {
-    const style = `margin-left: ${left}px; width: ${width}px; height: ${height}px`
-    const box = `<div id="${id}" class="block-${id}" style="${style}"></div>`
-    return isPinned ? `<div class="block-${id}-pin">${box}</div>` : box
-  })
-
-  const gap = boxes[0].top
-  document.write(`<!doctype html><style>${css}</style><body style="margin: 0">
-    <main class="story" style="display: grid; gap: ${gap}px; padding: ${gap}px 0">
-      ${markup.join("")}
-    </main>`)
-  document.close()
-}
-
-// Going down the page, this asks which blocks are at the middle of each overlap, from the top down.
+// This runs in the browser. Going down the page, it asks which block is on top in the middle of each
+// overlap.
 async function checkOrder(selector, drawn, bottom) {
   const blocks = document.querySelectorAll(selector)
   const glass = document.querySelector(".glass-phone")
