@@ -53,6 +53,7 @@ The proofs also say nothing of a calculation that stops with an error, as on a n
 | The downloaded page shows what a preview of its size does. | Only that the download is refused exactly when a photo is missing or isn't labeled as a picture. A damaged photo isn't noticed. | All the rest. The page's script is a second copy of the rules, in JavaScript, and no proof covers it. |
 | A story that you've worked on is only replaced from the Story menu if you say so. | Nothing. | Each way of replacing it, each answer, and work that's in another tab or couldn't be stored. |
 | The exports have the previews' ranges. | The table, the CSV and the JSON are made from one row for each pin and effect on each screen, with that preview's numbers. The CSS is made from one section for each screen, and a window of a preview's size falls in that size's section. | Writing the files, which includes the JSON's keyframes and every number in the CSS, and that no two blocks or effects share an id. |
+| The previews, the downloaded page and the exported CSS agree on which block is on top. | Nothing. | Every mix of pins and effects on two blocks that overlap, in site/test/layers.mjs. |
 
 It's also proved that:
 

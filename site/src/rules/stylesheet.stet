@@ -18,8 +18,7 @@ const preamble = """
 pub fn to_css(story: Story, outcomes: [Outcome]) -> Text {
   var parts: List<Text> = [preamble]
   for block in story.blocks {
-    if block.effects.is_empty() { continue }
-    parts.push(animation_rule(block))
+    parts.push(block_rule(block))
     parts.append(block.effects.map(keyframes_rule))
   }
 
@@ -76,17 +75,26 @@ fn section_for(outcome: Outcome, all: [Outcome]) -> Section {
   Section { outcome, least_width, least_height }
 }
 
+// A pin or an effect makes its block a layer, which a browser draws over everything that isn't one.
+// So every block is made a layer, and then they're drawn in the page's order.
+fn block_rule(block: Block) -> Text {
+  comment(block.content.title())
+    + rule(".block-{block.id}", [Text("isolation: isolate;")] + animation_of(block.effects))
+}
+
 // Adding animations up is what makes several effects combine as `Look.combined` has them do. It's
 // also why opacity is a filter, since filters multiply where opacities would add. Wipes are added
 // to a clip that leaves room above and below, for the parts of letters that stick out of a line.
-fn animation_rule(block: Block) -> Text {
-  animations = block.effects.map(effect => "effect-{effect.id} {curve(effect.easing)} both")
-  comment(block.content.title()) + rule(".block-{block.id}", [
+fn animation_of(effects: [Effect]) -> List<Text> {
+  if effects.is_empty() { return [] }
+
+  animations = effects.map(effect => "effect-{effect.id} {curve(effect.easing)} both")
+  [
     "clip-path: inset(-50vh 0);",
     "animation: {animations.join(", ")};",
     "animation-composition: add;",
     "animation-timeline: scroll(root);",
-  ])
+  ]
 }
 
 // These are the polynomials of `Easing.apply`.

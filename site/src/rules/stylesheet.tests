@@ -15,6 +15,10 @@ test "a pin is sticky inside a taller wrapper, and an effect has its range" {
   expect sheet.contains(`@keyframes effect-9 { 0% { filter: opacity(0%);`)
 }
 
+test "a block with no pin or effect is named too, and is a layer like the rest" {
+  expect on_one_line(pinned_story()).contains(`/* Space */ .block-3 { isolation: isolate; }`)
+}
+
 test "the screens go from narrow to wide, whatever they're called" {
   var rotated = pinned_story()
   rotated.screens.tablet = Screen { width: 301, height: 900 }
