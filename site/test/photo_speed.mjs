@@ -4,25 +4,75 @@ import assert from "node:assert/strict"
 import { withChromium } from "./chromium.mjs"
 import { openEditor } from "./editor.mjs"
 
-const steps = 20
+const steps = 12
 const frame = 17
-const wheel = (tab, { x, y }) => () => tab.turnWheel({ x, y }, 100, false)
+
+// Each gesture begins with the previews at the top.
+const gestures = {
+  "the wheel": async tab => {
+    const place = await tab.run(middleOf, ".glass-phone")
+    return typicalTime(tab, () => tab.turnWheel(place, 100, false))
+  },
+  "a drag of a preview": tab => timeDrag(tab, ".glass-phone", 0, -8),
+  "the ruler": tab => timeDrag(tab, ".ruler", 8, 0),
+  "a drag of an effect": tab => timeDrag(tab, ".bar", -1, 0),
+  Play: async tab => {
+    await tab.run(() => document.querySelector(".play").click())
+    const time = await typicalTime(tab, () => {})
+    await tab.run(() => document.querySelector(".play").click())
+    return time
+  },
+}
 
 await withChromium(async tab => {
   await tab.command("Performance.enable")
   await openEditor(tab, { blocks: [{ id: 1, content: { space: {} } }] })
-  for (const count of [20]) {
-    const times = []
-    for (const hasPhotos of [false, true]) {
-      await tab.run(openEssay, count, hasPhotos)
-      times.push(await typicalTime(tab, wheel(tab, await tab.run(middleOf, ".glass-phone"))))
+  for (const count of [20, 40]) {
+    const withDrawings = await timeGestures(tab, count, false)
+    const withPhotos = await timeGestures(tab, count, true)
+    for (const name of Object.keys(gestures)) {
+      const [drawings, photos] = [withDrawings[name], withPhotos[name]].map(Math.round)
+      console.log(`${name}: ${drawings} ms with ${count} drawings, and ${photos} ms with photos`)
+      if (photos > 2 * drawings) process.exitCode = 1
     }
-
-    const [drawings, photos] = times.map(Math.round)
-    console.log(`the wheel takes ${drawings} ms with ${count} drawings, and ${photos} ms with photos`)
-    if (photos > 2 * drawings) process.exitCode = 1
   }
 })
+
+async function timeGestures(tab, count, hasPhotos) {
+  await tab.run(openEssay, count, hasPhotos)
+  const times = {}
+  for (const [name, gesture] of Object.entries(gestures)) {
+    await tab.turnWheel(await tab.run(middleOf, ".glass-phone"), -100_000, false)
+    await tab.run(async () => {
+      const glass = document.querySelector(".glass-phone")
+      while (glass.ariaValueNow !== "0") await new Promise(requestAnimationFrame)
+    })
+
+    times[name] = await gesture(tab)
+  }
+
+  return times
+}
+
+async function timeDrag(tab, selector, across, down) {
+  const { x, y } = await tab.run(middleOf, selector)
+  const mouse = (type, i) =>
+    tab.command("Input.dispatchMouseEvent", {
+      type,
+      x: x + i * across,
+      y: y + i * down,
+      button: "left",
+      clickCount: 1,
+    })
+
+  // A drag only begins once the pointer has gone some way.
+  const head = 8
+  await mouse("mousePressed", 0)
+  await mouse("mouseMoved", head)
+  const time = await typicalTime(tab, i => mouse("mouseMoved", head + i))
+  await mouse("mouseReleased", head + steps)
+  return time
+}
 
 // The median time that the page is busy for a step, each of which has to change what's drawn. No
 // step shows in less than a frame.
@@ -72,7 +122,16 @@ async function openEssay(count, hasPhotos) {
 
   const canvas = Object.assign(document.createElement("canvas"), { width: 1400, height: 933 })
   const pen = canvas.getContext("2d")
-  const blocks = [{ id: 1, content: { words: { text: "An essay", style: "heading" } } }]
+  const fade = {
+    id: 100,
+    name: "Fade",
+    start: { event: "page_top" },
+    end: { after: { amount: 2000 } },
+    track: { keyframes: [{ at: 0, pose: {} }, { at: 100, pose: { opacity: 0 } }] },
+  }
+
+  const words = { text: "An essay", style: "heading" }
+  const blocks = [{ id: 1, content: { words }, effects: [fade] }]
   const photos = {}
   for (let id = 2; id < count + 2; id++) {
     const source = hasPhotos ? { photo: `${id} of ${count}` } : { scene: "dawn" }
@@ -97,5 +156,6 @@ async function openEssay(count, hasPhotos) {
   button("Replace").click()
   const images = `.glass image[href^="${hasPhotos ? "data:" : "/scenes/"}"]`
   await until(() => document.querySelectorAll(images).length === 3 * count)
-  await until(() => document.querySelector(".other-sizes .count").textContent !== "Checking…")
+  document.querySelector("aside [role=tab]").click()
+  await until(() => /problem/.test(document.querySelector(".other-sizes .count")?.textContent))
 }
