@@ -7,7 +7,7 @@ It's written in Stet, whose pages are experimental. It has only been tried in Ch
     stet run --watch    # serves the page, and needs Node 22.15 or later
     stet prove          # proves the claims
     stet test           # runs the tests, some of them in Chromium
-    stet test --scripts # also plays the exported CSS and page, and tries Ctrl with the wheel
+    stet test --scripts # also plays the exported CSS and page, times photos, and tries Ctrl with the wheel
     stet release        # writes the site to site/dist
 
 ## Using it
@@ -64,6 +64,8 @@ It's also proved that:
 site/test/exported_css.mjs exports four stories from the built page, plays their CSS in Chromium at all three sizes, and compares the page's length and every block with the previews. It also checks that no block's letters are cut off above or below.
 
 site/test/published_page.mjs downloads the pages of twelve stories, eight of them random, and opens each from disk at its previews' sizes. Going down and coming up, it compares the length, the lines and every block's place, opacity and wipe with the previews. Set STORIES for more random ones. site/test/reading.mjs tries resizing, scrollbars, address bars, reduced motion, scripts off, copying text and what a screen reader is told.
+
+site/test/photo_speed.mjs times the wheel, drags, the ruler and Play with 20 and 40 large photos. None may keep the page busy for more than twice as long as with drawings, or than two frames.
 
 A stored or opened story's ids, limits, sizes and keyframes are checked as it's read.
 

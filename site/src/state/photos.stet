@@ -4,17 +4,33 @@ import codec
 import page
 import storage
 import ../rules/story { Source, Story }
+import ./editor
 
 // This is plenty for a preview, and keeps a story's file small.
 const longest_side = 1400
 
 live stored = storage.records<Text>("photos")
 
+// Making a Url reads all of a photo, which is too slow for each scroll or edit. So that's only done
+// when the open story's photos change.
+live shown = keys_in(editor.current).sorted()
+
+live addresses =
+  Map.of(@shown.filter_map(key => (key, try Url.picture(try @stored.all.get(key)))), entry => entry)
+
+fn keys_in(story: Story) -> List<Text> {
+  story.blocks.filter_map(block => {
+    :picture(picture) = block.content else return none
+    :photo(key) = picture.source else return none
+    key
+  })
+}
+
 // Gives none for a photo that hasn't loaded yet, or that this browser doesn't have.
 pub fn url_of(source: Source) -> Url? {
   match source {
     :scene(scene) => "/scenes/{scene.name}.svg"
-    :photo(key) => Url.picture(try @stored.all.get(key))
+    :photo(key) => @addresses.get(key)
   }
 }
 
@@ -43,10 +59,8 @@ fn shrunk(bitmap: ImageBitmap) -> Text {
 // The photos that a story shows, by their keys, and the keys of those that aren't here.
 pub fn used_in(story: Story) -> (Map<Text, Text>, Set<Text>) {
   var used = Map<Text, Text>(), missing = Set<Text>()
-  for block in story.blocks {
-    if block.content is :picture(picture) and picture.source is :photo(key) {
-      if @stored.all.get(key) is some(photo) { used[key] = photo } else { missing.add(key) }
-    }
+  for key in keys_in(story) {
+    if @stored.all.get(key) is some(photo) { used[key] = photo } else { missing.add(key) }
   }
 
   (used, missing)
