@@ -83,7 +83,7 @@ A stored or opened story's ids, limits, sizes and keyframes are checked as it's 
 - **"As intended"** sets aside every problem of a block, its pin and its effects, on every checked size, including any that a later edit brings. They leave the lists, the counts, the flags, the red of an effect's bar and ranges, and the warnings in Edit. The mark changes nothing that a reader sees, no export, and nothing that's reported about another block, so text under a marked block is still reported. Taking it off gives the problems that the story would have had without it. Fix isn't offered for a marked block, and spares it as it does any other.
 - **A marked block's effect that ends beyond the bottom** is still reported, since SPEC.md says that every such effect is. It's a gray note under the block's name in the Problems tab, with each screen and distance. It isn't counted or flagged, and has no Fix.
 - **A story with marked blocks** is said to work once no other block has a problem, along with how many are marked, whether or not those have any. It's then not said that all of the text can be read, and only said that every effect finishes if there's no such note. The mark is off for new blocks and in older stories, is saved with the story, stays through edits and moves, and goes to a duplicate.
-- **Fix is for a block or an effect,** so both of its buttons do the same, and a problem "remains" wherever that still has any. It first tries enough space for every size. If that would harm something, it may add just what the previews need. With 64 blocks, it takes about a quarter of a second, and up to 3 seconds if all of them collide and 24 sizes are listed.
+- **Fix is for a block or an effect,** so both of its buttons do the same, and a problem "remains" wherever that still has any. It first tries enough space for every size. If that would harm something, it may add just what the previews need. With 64 blocks, it takes about a quarter of a second, and about 5 seconds if all of them collide and 24 sizes are listed.
 - **The downloaded page** is one file that fetches nothing, and shows what a preview of its window's size would, leaving out any scrollbar. It applies no effects where it's too short to scroll, and no pins or effects with reduced motion or with scripts off. With scripts off, or on paper, the browser breaks the lines. A missing photo refuses the download, and a problem doesn't. A heading with no words is passed over for the title. The browser's Find doesn't match a phrase that runs over the end of a line.
 - **On a phone,** the page is laid out for the window as it is with the address bar away. Some browsers, such as those inside apps, really resize the page as their bars slide. On a touch screen in those, a change of up to 120 px in height alone is taken for a bar, and moves no anchor. That's only been tried in Chromium's emulation.
 - A block that opens above its pin's line is held where it is. An effect whose anchor's block is deleted follows its own block.

@@ -47,7 +47,7 @@ fn text_of(words: Words) -> ScriptText {
   widths[" "] = style.font.width_of(" ")
   for passage in passages {
     for word in passage {
-      for character in word { widths[character] = style.font.width_of(character) }
+      for character in word { widths[character] = style.font.character_width(character) }
     }
   }
 

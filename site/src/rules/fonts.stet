@@ -111,14 +111,8 @@ const sans_marks: List<Int> = [
 const serif_spaces: List<Int> = [500, 1000, 500, 1000, 333, 250, 167, 500, 250, 200, 63]
 const sans_spaces: List<Int> = [500, 1000, 500, 1000, 333, 250, 167, 556, 278, 200, 63]
 
-// Each word is measured by itself, so that a stray accent never joins the space before it.
 pub fn Font.width_of(self, text: Str) -> Int {
-  var total = text.count(" ") * advance(self, ' ')
-  for word in text.split(' ') {
-    total += known_width(self, word) else width_by_characters(self, word)
-  }
-
-  total
+  characters_of(text).sum(character => @character_width(character))
 }
 
 // What a reader sees as one character each, such as an emoji or a letter with its accents.
@@ -133,32 +127,35 @@ const last_measured_letter = '\u{52f}'
 
 // The word holds no emoji, and no letter of a script whose widths are guessed.
 pub fn is_measured(word: Str) -> Bool {
+  var is_plain = true
   for part in word.chars {
-    if part > last_measured_letter and unicode.is_letter(part) { return false }
+    if part <= last_measured_letter { continue }
+    if unicode.is_letter(part) { return false }
+    is_plain = false
   }
 
-  not characters_of(word).any(is_emoji)
+  is_plain or not characters_of(word).any(is_emoji)
 }
 
-// Most words have only letters that are in the tables, each of which is a whole character.
-fn known_width(font: Font, word: Str) -> Int? {
+// Most words have only letters that are in the tables. Each of those is a whole character, so this
+// is a quick way to their width. It gives none for any other word.
+pub fn Font.plain_width(self, word: Str) -> Int? {
   var total = 0
-  for letter in word.chars { total += try known_advance(font, Int(letter)) }
+  for letter in word.chars { total += try known_advance(self, Int(letter)) }
   total
 }
 
-fn width_by_characters(font: Font, word: Str) -> Int {
-  characters_of(word).sum(character => character_width(font, character))
-}
-
-fn character_width(font: Font, character: Str) -> Int {
+pub fn Font.character_width(self, character: Str) -> Int {
+  if @plain_width(character) is some(width) { return width }
   if is_emoji(character) { return symbol_width }
 
   // A browser draws a letter and its accents as one, if the font has that. A ď is wider than a d.
-  if known_width(font, unicode.nfc(character)) is some(width) { return width }
+  if character.char_count() > 1 and @plain_width(unicode.nfc(character)) is some(width) {
+    return width
+  }
 
   var total = 0
-  for part in character.chars { total += advance(font, part) }
+  for part in character.chars { total += advance(self, part) }
   total
 }
 

@@ -48,7 +48,7 @@ fn Style.room(self, screen: Screen) -> Int { @column(screen) * 1000 / @font_size
 pub fn set(text: Str, style: Style, screen: Screen) -> Setting {
   (font_size, column) = (style.font_size(screen), style.column(screen))
   lines = wrap(text, style.font, style.room(screen))
-    .map(line => Line { text: line, width: (style.font.width_of(line) * font_size).ceil_div(1000) })
+    .map(line => Line { text: line.text, width: (line.width * font_size).ceil_div(1000) })
   width = lines.map(line => line.width).max() else 0
   left = (screen.width - if style.is_centered() { width } else { column }) / 2
   Setting { lines, font_size, line_height: percent_of(font_size, style.leading), left, width }
@@ -72,7 +72,7 @@ pub fn first_cut_word(text: Str, style: Style, screen: Screen) -> Text? {
 }
 
 fn is_cut(word: Str, style: Style, screen: Screen) -> Bool {
-  break_word(word, style.font, style.room(screen)).size > 1 and is_measured(word)
+  is_measured(word) and break_word(word, style.font, style.room(screen)).size > 1
 }
 
 // The number of the line on which one of the text's words begins.
@@ -85,18 +85,26 @@ pub fn line_of(word: Str, text: Str, style: Style, screen: Screen) -> Int {
 // The text's own line breaks are kept.
 pub fn passages_of(text: Str) -> List<Str> { text.trim().split('\n').list() }
 
-// `room` is in the font's own units.
-fn wrap(text: Str, font: Font, room: Int) -> List<Text> {
+// Some text and its width. That's in the font's own units, and so is every `room` below.
+type Run { text: Text = "", width: Int = 0 }
+
+fn Run.add(edit self, text: Str, width: Int) {
+  @text.add(text)
+  @width += width
+}
+
+fn wrap(text: Str, font: Font, room: Int) -> List<Run> {
   passages_of(text).flat_map(passage => wrap_passage(passage, font, room))
 }
 
-fn wrap_passage(passage: Str, font: Font, room: Int) -> List<Text> {
-  var lines = List<Text>(), line = ""
+fn wrap_passage(passage: Str, font: Font, room: Int) -> List<Run> {
+  space = font.width_of(" ")
+  var lines = List<Run>(), line = Run {}
   for word in passage.words().list().flat_map(word => break_word(word, font, room)) {
-    if line.is_empty() {
+    if line.text.is_empty() {
       line = word
-    } else if font.width_of("{line} {word}") <= room {
-      line.add(" {word}")
+    } else if line.width + space + word.width <= room {
+      line.add(" {word.text}", space + word.width)
     } else {
       lines.push(replace(edit line, word))
     }
@@ -107,19 +115,17 @@ fn wrap_passage(passage: Str, font: Font, room: Int) -> List<Text> {
 }
 
 // A word that's too long for a line is cut into parts that fit, but never inside a character.
-fn break_word(word: Str, font: Font, room: Int) -> List<Text> {
-  if font.width_of(word) <= room { return [word] }
+fn break_word(word: Str, font: Font, room: Int) -> List<Run> {
+  if font.plain_width(word) is some(width) and width <= room { return [Run { text: word, width }] }
 
-  var parts = List<Text>(), part = "", used = 0
+  var parts = List<Run>(), part = Run {}
   for character in characters_of(word) {
-    width = font.width_of(character)
-    if used + width > room and not part.is_empty() {
-      parts.push(replace(edit part, ""))
-      used = 0
+    width = font.character_width(character)
+    if part.width + width > room and not part.text.is_empty() {
+      parts.push(replace(edit part, Run {}))
     }
 
-    part.add(character)
-    used += width
+    part.add(character, width)
   }
 
   parts.push(part)

@@ -3,12 +3,16 @@ import ./fixtures { characters_for }
 const phone = Screen { width: 375, height: 667 }
 const desktop = Screen { width: 1440, height: 900 }
 
+fn wrapped(text: Str, font: Font, room: Int) -> List<Text> {
+  wrap(text, font, room).map(line => line.text)
+}
+
 // In Helvetica a digit is 556 wide, and a space is 278.
-expect wrap("12 34 5", :sans, 2502) == ["12 34", "5"]
-expect wrap("12 34 5", :sans, 2501) == ["12", "34 5"]
-expect wrap("1234567", :sans, 1700) == ["123", "456", "7"]
-expect wrap("1\n\n2\n", :sans, 9000) == ["1", "", "2"]
-expect wrap("", :sans, 9000) == [""]
+expect wrapped("12 34 5", :sans, 2502) == ["12 34", "5"]
+expect wrapped("12 34 5", :sans, 2501) == ["12", "34 5"]
+expect wrapped("1234567", :sans, 1700) == ["123", "456", "7"]
+expect wrapped("1\n\n2\n", :sans, 9000) == ["1", "", "2"]
+expect wrapped("", :sans, 9000) == [""]
 
 fn texts(setting: Setting) -> List<Text> { setting.lines.map(line => line.text) }
 
@@ -77,5 +81,5 @@ test "an emoji is as wide as any other, and a sign that could be one is text" (f
 }
 
 test "a character that's wider than a line has one to itself" {
-  expect wrap("🇮🇹🇮🇹", :sans, 1000) == ["🇮🇹", "🇮🇹"]
+  expect wrapped("🇮🇹🇮🇹", :sans, 1000) == ["🇮🇹", "🇮🇹"]
 }
