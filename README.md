@@ -42,7 +42,8 @@ The proofs also say nothing of a calculation that stops with an error, as on a n
 | Anchors are worked out for each screen. | An effect starts and ends where its anchors' events first happen, plus their offsets. An end "after a distance" is that far from the start. An end that would come before the start is put at the start. | |
 | An effect that ends beyond the bottom is reported for each screen where it does. | Exactly those effects are reported as unable to finish, with the right distance. A marked block's are reported too, as notes. On a screen with no problems, every effect of an unmarked block has reached its last keyframe by the bottom. | |
 | Text that's never fully visible is reported. | Text is reported exactly when it's fully visible at no scroll position, counting in whole pixels. Fully visible means that its box is all on screen, isn't faded or wiped, isn't under a picture, and overlaps no other text. One such position is enough, however small the text is there. It's said to overlap other text exactly when it would be fully visible somewhere without that text. | Which of the other reasons is given. |
-| A word that's cut is reported. | A text has "Word is cut" exactly when one of its words is broken into parts and is found to have known widths, and that names the first. Fix goes by every other problem, and never by this one. | Which words have known widths, and that the parts are those that are drawn. |
+| A word that's cut is reported. | A text has "Word is cut" exactly when one of its words is broken into parts and is found to have known widths, and that names the first. Fix goes by every other problem, and never by this one. | Which words have known widths, that the parts are those that are drawn, and that a text has just one such problem on each screen. |
+| No character is ever split. | Nothing. | Lines and titles, on generated words of emoji, accents and several scripts. |
 | An effect or a picture that nobody sees is reported. | A picture is said to be never seen exactly when no part of it is ever drawn on the screen. An effect is said to play unseen exactly when no part of its block is drawn there while it plays, unless it has another problem or is on empty space. | |
 | The list has every problem, and no others. | Every problem that's found is listed under its block or effect and its screen. That includes each pin that outlasts the page, and each effect that has no distance to play in or is over as the page opens. No problem is found in a pin or an effect that works. | That the previews' list adds nothing to what was found, its order, and whether an effect "jumps" or "never plays". |
 | A problem is reported for exactly the checked sizes where it happens. | A problem is listed under "Other sizes" exactly when it happens at a size that's on the list and that no preview has. An answer is never given for an earlier version of the story. A picked size goes to the preview nearest in width, or the first in a tie. | The counts, when the story is said to work, and waiting for a pause. |
@@ -63,7 +64,7 @@ It's also proved that:
 
 site/test/exported_css.mjs exports four stories from the built page, plays their CSS in Chromium at all three sizes, and compares the page's length and every block with the previews. It also checks that no block's letters are cut off above or below.
 
-site/test/published_page.mjs downloads the pages of twelve stories, eight of them random, and opens each from disk at its previews' sizes. Going down and coming up, it compares the length, the lines and every block's place, opacity and wipe with the previews. Set STORIES for more random ones. site/test/reading.mjs tries resizing, scrollbars, address bars, reduced motion, scripts off, copying text and what a screen reader is told.
+site/test/published_page.mjs downloads the pages of thirteen stories, eight of them random, and opens each from disk at its previews' sizes. Going down and coming up, it compares the length, the lines and every block's place, opacity and wipe with the previews, and checks that no line breaks inside a character. Set STORIES for more random ones. site/test/reading.mjs tries resizing, scrollbars, address bars, reduced motion, scripts off, copying text and what a screen reader is told.
 
 site/test/photo_speed.mjs times the wheel, drags, the ruler and Play with 20 and 40 large photos. None may keep the page busy for more than twice as long as with drawings, or than two frames.
 
@@ -77,7 +78,7 @@ A stored or opened story's ids, limits, sizes and keyframes are checked as it's 
 - **In sight** means that some of a block is drawn on the screen, however faintly, even under another block. As in the previews, an opacity below 0.01% counts as none. Empty space and its effects are never reported as unseen. Text with no letters draws nothing, so its effects are.
 - It also reports a pin that outlasts the page, an effect that's over when the page opens, and one whose end doesn't come after its start. That last kind jumps at its start.
 - **A word that's too long for a line** is cut with no hyphen, and is a problem beside any others that its block has. A word is whatever lies between plain spaces or line breaks. One that holds an emoji, or a letter of a script whose widths are guessed, isn't reported. That leaves Latin, Greek and Cyrillic, apart from the letters that Vietnamese and classical Greek add. A guessed symbol, such as ™, doesn't excuse a word. Fix isn't offered for a cut word alone, and doesn't count one, so it can succeed while a word is still cut.
-- **A line can be read** if its own box, as wide as its letters, is fully visible at some scroll position in a preview. A wipe that doesn't reach it leaves it readable, and a blank line has nothing to read.
+- **A line can be read** if its own box, as wide as its letters, is fully visible at some scroll position in a preview. A wipe that doesn't reach it leaves it readable, and a blank line has nothing to read. On a page that's too short to scroll, that goes by the preview, which shows the effects as they are at 0, though the exports apply none.
 - **Fix** passes over a guess that would take away such a line, and may pass over one that would hide something else. It only adds space or retimes the troubled block's own effects, so for two texts that collide, it may offer nothing.
 - **The checked sizes** are the three previews' and the story's list, which has up to 24, with no repeats. A listed size that a preview has is only counted under that preview. The rest are under "Other sizes", which says "Checking…" from any change until it has the answer for the story as it then is. The story is only said to work when neither has a problem, and Export counts both. The Problems tab shows both counts, as in "6 + 23". The timeline's flags and the warnings in Edit are about the previews alone.
 - **"As intended"** sets aside every problem of a block, its pin and its effects, on every checked size, including any that a later edit brings. They leave the lists, the counts, the flags, the red of an effect's bar and ranges, and the warnings in Edit. The mark changes nothing that a reader sees, no export, and nothing that's reported about another block, so text under a marked block is still reported. Taking it off gives the problems that the story would have had without it. Fix isn't offered for a marked block, and spares it as it does any other.
@@ -87,7 +88,7 @@ A stored or opened story's ids, limits, sizes and keyframes are checked as it's 
 - **The downloaded page** is one file that fetches nothing, and shows what a preview of its window's size would, leaving out any scrollbar. It applies no effects where it's too short to scroll, and no pins or effects with reduced motion or with scripts off. With scripts off, or on paper, the browser breaks the lines. A missing photo refuses the download, and a problem doesn't. A heading with no words is passed over for the title. The browser's Find doesn't match a phrase that runs over the end of a line.
 - **On a phone,** the page is laid out for the window as it is with the address bar away. Some browsers, such as those inside apps, really resize the page as their bars slide. On a touch screen in those, a change of up to 120 px in height alone is taken for a bar, and moves no anchor. That's only been tried in Chromium's emulation.
 - A block that opens above its pin's line is held where it is. An effect whose anchor's block is deleted follows its own block.
-- **The ranges are for this editor's layout,** at the three sizes. A page with other fonts, gaps or sizes has other ranges. Lines are broken by the letter widths of Times and Helvetica. Those are known for most European languages, including Greek and Russian, and for the euro sign and thin spaces. Soft hyphens, separate accents and invisible characters take no room of their own. Widths are guessed for other scripts and symbols, whose text may have the wrong number of lines, or overflow with no report.
+- **The ranges are for this editor's layout,** at the three sizes. A page with other fonts, gaps or sizes has other ranges. Lines are broken by the letter widths of Times and Helvetica. Those are known for most European languages, including Greek and Russian, and for the euro sign and thin spaces. Soft hyphens and invisible characters take no room, and a letter with separate accents is as wide as the accented letter, or else as the plain one. A line never breaks at a soft hyphen or a thin space, unless that's where a word is cut. Widths are guessed for other scripts and symbols, whose text may have the wrong number of lines, or overflow with no report.
 - **An emoji counts as one character,** however many parts it has, and its width is a guess: 1.1 times the text's size. A device may draw it wider, or as several pictures if it doesn't know that emoji. Neither a line nor a shortened title ever breaks inside an emoji, or between a letter and its accent.
 - **On a page that's too short to scroll,** the exported CSS applies no effects, which is better than freezing hidden text. The preview shows them as they are at 0, and every one is reported.
 - **Replacing a story** by an empty one, the sample or a file asks first, unless the open story has no blocks, is the untouched sample or equals the new one. A sample with another screen size, another list of sizes or a marked block counts as touched. An empty story keeps both, and the sample or a file brings its own. There's one story for all tabs, and only that tab's Undo has the old one, until a reload.

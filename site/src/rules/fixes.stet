@@ -1,6 +1,6 @@
 // Looks for one small change that solves a problem. The guesses needn't be good, since each is
-// tried on every checked size before it's offered. A trial has all that's found, whatever is marked
-// as intended, so that a marked block is spared like any other.
+// tried on every checked size before it's offered. A trial has every fault, whatever is marked as
+// intended, so that a marked block is spared like any other.
 import ./changes { Change }
 import ./checks { is_checked, is_previewed, other_sizes, preview_sizes }
 import ./findings { Finding, Problem, Subject, inspect }
