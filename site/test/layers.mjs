@@ -68,8 +68,8 @@ await withChromium(async tab => {
   }
 })
 
-// This runs in the browser. Going down the page, it asks which block is on top in the middle of each
-// overlap.
+// This runs in the browser. Going down the page, it asks which block is on top in the middle of
+// each overlap.
 async function checkOrder(selector, drawn, bottom) {
   const blocks = document.querySelectorAll(selector)
   const glass = document.querySelector(".glass-phone")
@@ -92,7 +92,7 @@ async function checkOrder(selector, drawn, bottom) {
       const depths = [upper, lower].map(i => found.findIndex(it => blocks[i].contains(it)))
       if (depths.includes(-1)) continue
       overlaps++
-      if (depths[0] < depths[1]) faults.push(`at ${scroll}, block ${upper + 1} is over ${lower + 1}`)
+      if (depths[0] < depths[1]) faults.push(`at ${scroll}, ${upper + 1} is over ${lower + 1}`)
     }
   }
 

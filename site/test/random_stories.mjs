@@ -3,7 +3,8 @@
 export const words = [
   ..."a I of the sea lamp storm keeper WWWW lighthouse extraordinary “Well—” it's <b> &amp;".split(" "),
   ..."Ångström Łódź φάρος маяк 灯台守の物語 🌊 מגדלור no\u00a0break".split(" "),
-  ..."€125,000,000 Félicitations\u202f! Ver\u00adbin\u00addun\u00adgen E\u0301ve\u0301nements".split(" "),
+  ..."€125,000,000 Félicitations\u202f!".split(" "),
+  ..."Ver\u00adbin\u00addun\u00adgen E\u0301ve\u0301nements".split(" "),
   "🇫🇷🇩🇪🇮🇹".repeat(4),
   "👏🏽👨\u200d👩\u200d👧\u200d👦1\ufe0f\u20e3".repeat(4),
   "Llanfairpwllgwyngyllgogerychwyrndrobwllllantysiliogogogoch",
