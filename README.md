@@ -91,10 +91,17 @@ A stored or opened story's ids, limits, sizes and keyframes are checked as it's 
 - **The ranges are for this editor's layout,** at the three sizes. A page with other fonts, gaps or sizes has other ranges. Lines are broken by the letter widths of Times and Helvetica. Those are known for most European languages, including Greek and Russian, and for the euro sign and thin spaces. Soft hyphens and invisible characters take no room, and a letter with separate accents is as wide as the accented letter, or else as the plain one. A line never breaks at a soft hyphen or a thin space, unless that's where a word is cut. Widths are guessed for other scripts and symbols, whose text may have the wrong number of lines, or overflow with no report.
 - **An emoji counts as one character,** however many parts it has, and its width is a guess: 1.1 times the text's size. A device may draw it wider, or as several pictures if it doesn't know that emoji. Neither a line nor a shortened title ever breaks inside an emoji, or between a letter and its accent.
 - **On a page that's too short to scroll,** the exported CSS applies no effects, which is better than freezing hidden text. The preview shows them as they are at 0, and every one is reported.
-- **Replacing a story** by an empty one, the sample or a file asks first, unless the open story has no blocks, is the untouched sample or equals the new one. A sample with another screen size, another list of sizes or a marked block counts as touched. An empty story keeps both, and the sample or a file brings its own. There's one story for all tabs, and only that tab's Undo has the old one, until a reload.
+- **Replacing a story** by an empty one, the sample or a file asks first, unless the open story has no blocks, is the untouched sample or equals the new one. A sample with another screen size, another list of sizes or a marked block counts as touched. An empty story keeps both, and the sample or a file brings its own. There's one story for all tabs, and only that tab's Undo has the old one. Undo holds 200 steps, so the old story can be lost even before a reload.
 - While a dialog is open, notices stay in a strip below it, with the newest first. Scroll the strip for the rest.
 - If a change can't be stored, the page says so, and the browser asks before leaving. If the stored story can't be read, the page shows the sample, and the next change sets the old text aside in storage as `story.unread`.
 - Your pictures are shrunk to 1,400 pixels, and stay in the browser's storage after their blocks are deleted. A change in another tab clears this tab's Undo.
+- A missing or damaged photo isn't listed as a problem, and opening a good file doesn't replace a damaged one. Photos are shrunk by their longest side, and don't stay animated.
+- Typing "1,366 x 768" as a size adds 366 × 768. Typing a number that's too large leaves its first digits.
+- Another program's JSON can open as an empty story, if it has a "story" object.
+- Zoomed far out, the downloaded page can miss a hard cut at its very bottom.
+- Picking another size's problem drops the preview's old size, unless that's on the list.
+- Text over a picture counts as readable, and lines run from the left in every script.
+- The CSV has no byte-order mark, and Delete works behind an open menu.
 
 ## The code
 
