@@ -1,7 +1,7 @@
 import test_tabs { BrowserTab, css, open_tab, wait }
 import ./driving { drawn, open_story, pick, positions, select_row }
+import ./rules/fixtures { photo }
 import ./rules/sample
-import ./rules/story { Block, Picture }
 
 with test_tabs
 
@@ -83,11 +83,7 @@ const windows = [
 // The sample has a photo that's missing, so each save to a file leaves a notice that stays.
 fn open_with_many_notices() -> BrowserTab {
   var shown = sample.lighthouse()
-  shown.blocks.push(Block {
-    id: 20,
-    content: :picture(Picture { name: "", source: :photo("gone") }),
-  })
-
+  shown.blocks.push(photo(20, "gone"))
   tab = open_story(shown)
   tab.set_storage_full(true)
   pick(tab, "Add block", "Heading")

@@ -2,6 +2,7 @@
 import codec
 import json
 import test_tabs { BrowserTab, becomes_true, css, open_tab, role }
+import ./rules/fixtures { gif_in_base64 }
 import ./rules/screens { Screen }
 import ./rules/story { Story }
 
@@ -71,8 +72,7 @@ pub fn ranges(tab: BrowserTab) -> List<Text> { tab.texts(css(".ranges dd")) }
 
 // Gives the first picture a photo, which is a GIF of one pixel.
 pub fn drop_photo(tab: BrowserTab) {
-  gif = codec.from_base64("R0lGODlhAQABAIAAAP8AAAAAACwAAAAAAQABAAACAkQBADs=")
-    else panic("it's base64")
+  gif = codec.from_base64(gif_in_base64) else panic("it's base64")
   tab.add_file("red.gif", "image/gif", gif)
   select_row(tab, 2)
   tab.drop_files(css(".drop"), ["red.gif"])

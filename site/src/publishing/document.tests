@@ -1,13 +1,7 @@
-import ../rules/fixtures { heading, paragraph }
+import ../rules/fixtures { gif_url, heading, paragraph, photo }
 import ../rules/sample
 
 fn page_of(blocks: List<Block>) -> Text { to_page(Story { blocks }, Map()) }
-
-fn photo(id: Int, name: Str, key: Str) -> Block {
-  Block { id, content: :picture(Picture { name, source: :photo(key) }) }
-}
-
-const gif = "data:image/gif;base64,R0lGODlhAQABAIAAAP8AAAAAACwAAAAAAQABAAACAkQBADs="
 
 test "the title is the first heading that has any words, or else Story" {
   page = page_of([paragraph(1, 1), heading(2, " "), heading(3, "One\n two"), heading(4, "Three")])
@@ -20,8 +14,8 @@ test "the title is the first heading that has any words, or else Story" {
 test "no text or name adds a tag or an attribute" (words: Text) {
   page_with = [words + `'"></title></script><b>`, ""].map(
     text => to_page(
-      Story { blocks: [heading(1, "A{text}"), photo(2, text, "red")] },
-      Map.of(["red"], key => (key, Text(gif))),
+      Story { blocks: [heading(1, "A{text}"), photo(2, "red", name: text)] },
+      Map.of(["red"], key => (key, Text(gif_url))),
     )
   )
 
@@ -33,9 +27,13 @@ test "no text or name adds a tag or an attribute" (words: Text) {
 }
 
 test "each block whose photo is missing, or is no picture, is named" {
-  blocks: List<Block> = [photo(1, "Harbor", "gone"), photo(2, "Red", "red"), photo(3, "", "far")]
+  blocks: List<Block> = [
+    photo(1, "gone", name: "Harbor"),
+    photo(2, "red", name: "Red"),
+    photo(3, "far"),
+  ]
   photos =
-    Map.of([("red", gif), ("far", "https://example.com/a.png")], it => (Text(it.0), Text(it.1)))
+    Map.of([("red", gif_url), ("far", "https://example.com/a.png")], it => (Text(it.0), Text(it.1)))
   expect to_page(Story { blocks }, photos) fails MissingPhotos { blocks: ["Harbor", "Picture"] }
 }
 

@@ -1,7 +1,7 @@
-import ./fixtures { fade, from_the_top, heading, large, paragraph, small, space }
+import ./fixtures { fade, heading, holding, large, paragraph, picture, small, space, text_block }
 import ./look { Pose }
 import ./screens { Amount, Screen, Screens, px }
-import ./story { Anchor, Block, Effect, Picture, Pin, Words }
+import ./story { Anchor, Block, Effect, Pin }
 import ./track { Track }
 import ./typeset { Style }
 
@@ -54,21 +54,13 @@ test "a report says what hides the text" {
 
 expect problems([]) == [[], [], []]
 
-fn holding(pose: Pose) -> List<Effect> {
-  [from_the_top(9, pose, pose, :at(Anchor { event: :page_bottom }))]
-}
-
-fn full_picture(id: Int, effects: List<Effect>) -> Block {
-  Block {
-    id,
-    content: :picture(Picture { name: "", source: :scene(:dawn), shape: :full }),
-    effects,
-  }
+fn full_picture(id: Int, pose: Pose) -> Block {
+  Block { ..picture(id, shape: :full), effects: [holding(9, pose)] }
 }
 
 // A line of text, and then a picture that's always in this pose.
 fn under_picture(pose: Pose) -> List<Block> {
-  [space(1, 1200), paragraph(2, 1), full_picture(3, holding(pose))]
+  [space(1, 1200), paragraph(2, 1), full_picture(3, pose)]
 }
 
 test "text that a picture always covers is reported" {
@@ -96,7 +88,7 @@ test "a picture covers text only where it's drawn" {
 // The phone's problems with two lines of text, when the lower is always in this pose. They're 45
 // pixels wide and 56 apart, and a percent of this phone is 3 pixels across and 7 down.
 fn two_lines(pose: Pose) -> List<(Int, Problem)> {
-  lower = Block { ..paragraph(3, 1), effects: holding(pose) }
+  lower = Block { ..paragraph(3, 1), effects: [holding(9, pose)] }
   page = lay_out([space(1, 1200), paragraph(2, 1), lower, space(4, 1200)], Screen {
     width: 300,
     height: 700,
@@ -135,8 +127,8 @@ test "faint text overlaps and keeps its own reason, and text that isn't drawn ov
 }
 
 test "tall text that's shrunk to fit, and then overlaps, is reported for the overlap" {
-  tall = Block { ..paragraph(2, 22), effects: holding(Pose { scale: 90 }) }
-  line = Block { ..paragraph(3, 1), effects: holding(Pose { y: -20 }) }
+  tall = Block { ..paragraph(2, 22), effects: [holding(9, Pose { scale: 90 })] }
+  line = Block { ..paragraph(3, 1), effects: [holding(9, Pose { y: -20 })] }
   expect problems([space(1, 1200), tall, space(4, 1200)])[0] == []
   expect problems([space(1, 1200), tall, line, space(4, 1200)])[0] == [overlapped, overlapped]
 }
@@ -167,7 +159,7 @@ test "a picture is seen if any of it is drawn on the screen" {
     Pose { x: 99 },
     Pose { x: 100, scale: 101 },
   ] {
-    expect problems([full_picture(1, holding(pose))]) == [[], [], []]
+    expect problems([full_picture(1, pose)]) == [[], [], []]
   }
 
   for pose in [
@@ -176,22 +168,22 @@ test "a picture is seen if any of it is drawn on the screen" {
     Pose { x: -100 },
     Pose { x: -50, cover: 50 },
   ] {
-    expect problems([full_picture(1, holding(pose))])[2] == [:never_seen, :plays_unseen]
+    expect problems([full_picture(1, pose)])[2] == [:never_seen, :plays_unseen]
   }
 }
 
 test "a picture that's always under another is still seen" {
-  small_one = full_picture(1, holding(Pose { scale: 10 }))
-  large_one = full_picture(2, holding(Pose { scale: 300, y: -100 }))
+  small_one = full_picture(1, Pose { scale: 10 })
+  large_one = full_picture(2, Pose { scale: 300, y: -100 })
   expect problems([small_one, large_one]) == [[], [], []]
 }
 
 test "empty space and its effects are never called unseen, but the effects of empty text are" {
-  expect problems([Block { ..space(1, 2000), effects: holding(Pose { opacity: 0 }) }])
+  expect problems([Block { ..space(1, 2000), effects: [holding(9, Pose { opacity: 0 })] }])
     == [[], [], []]
   expect problems([space(1, 2000), Block { ..space(2, 0), effects: [playing(0, 10)] }])
     == [[], [], []]
-  expect problems([Block { ..heading(1, ""), effects: holding(Pose {}) }, space(2, 2000)])[0]
+  expect problems([Block { ..heading(1, ""), effects: [holding(9, Pose {})] }, space(2, 2000)])[0]
     == [:plays_unseen]
 }
 
@@ -220,7 +212,7 @@ test "the one word that's reported is the first that no line has whole" (
   }
 
   text = all.chunks(3).map(passage => passage.join(" ")).join("\n")
-  page = lay_out([Block { id: 1, content: :words(Words { text, style }) }], screen)
+  page = lay_out([text_block(1, style, text)], screen)
   lines = page.blocks[0].extent.setting?.lines else panic("words have a setting")
   cut = measured.filter(word => not lines.any(line => line.text.contains(word)))
   expect inspect(page).map(finding => finding.problem).filter(problem => problem is :word_cut(_))

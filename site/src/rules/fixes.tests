@@ -1,12 +1,12 @@
 import ./findings { try_everywhere }
-import ./fixtures { fade, long_read, paragraph, small, space }
+import ./fixtures { fade, long_read, paragraph, picture, small, space }
 import ./presets { Preset }
 import ./reader { lines_read }
 import ./sample
 import ./screens { Screens, px }
 import ./sizes { Sizes }
 import ./sketches { Sketch, story_of, with_marks }
-import ./story { Block, Content, Picture, Pin }
+import ./story { Block, Pin }
 
 test "an effect that runs out of page gets room for its worst screen" {
   // The tablet is 47 pixels short, which is 4.6% of its height.
@@ -75,11 +75,9 @@ test "a fix keeps every block, pin and keyframe" (sketch: Sketch) {
   }
 }
 
-const dawn = Content.picture(Picture { name: "", source: :scene(:dawn) })
-
 test "a fix doesn't fade a picture away before anyone has scrolled to it" {
   late = Effect { ..Preset.fade_away.effect(9), start: Anchor { event: :page_bottom } }
-  page = Story { blocks: [space(1, 3000), Block { id: 2, content: dawn, effects: [late] }] }
+  page = Story { blocks: [space(1, 3000), Block { ..picture(2), effects: [late] }] }
   expect find_fix(page, :effect(9))?.summary == none
 }
 

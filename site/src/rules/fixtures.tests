@@ -3,8 +3,9 @@
 import ./look { Pose }
 import ./presets { Preset, reaching }
 import ./screens { Amount, Screen, Screens, px, vh }
-import ./story { Anchor, Block, Effect, Ending, Pin, Story, Words }
+import ./story { Anchor, Block, Effect, Ending, Picture, Pin, Shape, Source, Story, Words }
 import ./track { Track }
+import ./typeset { Style }
 
 pub const small = Screen { width: 375, height: 600 }
 pub const large = Screen { width: 1440, height: 1000 }
@@ -22,9 +23,13 @@ pub fn fade(id: Int, start: Anchor, end: Ending) -> Effect {
   }
 }
 
+pub fn text_block(id: Int, style: Style, text: Str) -> Block {
+  Block { id, content: :words(Words { text, style }) }
+}
+
 // Each line is 30 pixels tall on the small screen, where it's 45 wide and 24 from the left edge.
 pub fn paragraph(id: Int, lines: Size) -> Block {
-  Block { id, content: :words(Words { text: "1000\n".repeat(lines), style: :paragraph }) }
+  text_block(id, :paragraph, "1000\n".repeat(lines))
 }
 
 // The middle block fades in from when it's pinned, for 1,300 pixels. It's pinned from 912 to 1212
@@ -39,15 +44,38 @@ pub fn pinned_story() -> Story {
   }
 }
 
-pub fn heading(id: Int, text: Str) -> Block {
-  Block { id, content: :words(Words { text, style: :heading }) }
+pub fn heading(id: Int, text: Str) -> Block { text_block(id, :heading, text) }
+
+pub fn picture(
+  id: Int,
+  name: Str = "",
+  source: Source = :scene(:dawn),
+  shape: Shape = :wide,
+) -> Block {
+  Block { id, content: :picture(Picture { name, source, shape }) }
 }
 
+pub fn photo(id: Int, key: Str, name: Str = "") -> Block { picture(id, name, source: :photo(key)) }
+
+// A GIF of one red pixel.
+pub const gif_in_base64 = "R0lGODlhAQABAIAAAP8AAAAAACwAAAAAAQABAAACAkQBADs="
+pub const gif_url = "data:image/gif;base64,{gif_in_base64}"
+
 pub fn space_in_vh(id: Int, height: Amount) -> Block { Block { id, content: :space(vh(height)) } }
+
+// Each space is a screen tall, and their ids are 1 and 9.
+pub fn between_spaces(blocks: [Block]) -> Story {
+  Story { blocks: [space_in_vh(1, 100)] + blocks + [space_in_vh(9, 100)] }
+}
 
 // An effect that starts when the page is at its top.
 pub fn from_the_top(id: Int, from: Pose, to: Pose, end: Ending) -> Effect {
   Effect { ..fade(id, Anchor { event: :page_top }, end), track: Track(from, to) }
+}
+
+// An effect that holds its block in one pose, from the page's top to its bottom.
+pub fn holding(id: Int, pose: Pose) -> Effect {
+  from_the_top(id, pose, pose, :at(Anchor { event: :page_bottom }))
 }
 
 // A paragraph of 60 lines, which fades once its last line is near the top, and then a heading.
@@ -62,7 +90,7 @@ pub fn long_read(is_end_revealed: Bool) -> Story {
 
   Story {
     blocks: [
-      Block { id: 1, content: :words(Words { text, style: :paragraph }), effects: [fade_away] },
+      Block { ..text_block(1, :paragraph, text), effects: [fade_away] },
       Block { ..heading(2, "The end"), effects: if is_end_revealed { [fade_up] } else { [] } },
     ],
   }

@@ -1,7 +1,7 @@
-import ./fixtures { fade, large, small, space }
+import ./fixtures { fade, large, picture, small, space }
 import ./look { Pose }
 import ./screens { px, vh }
-import ./story { Anchor, Picture, Pin, Shape }
+import ./story { Anchor, Pin, Shape }
 import ./track { Track }
 
 // On the small screen, the second block is at 1112, and is pinned from 912 to 1212.
@@ -54,11 +54,7 @@ test "an effect moves its block by shares of the screen" {
 }
 
 test "pictures keep their shapes" {
-  blocks = Shape.all.map(shape => Block {
-    id: 1,
-    content: :picture(Picture { name: "", source: :scene(:dawn), shape }),
-  })
-
+  blocks = Shape.all.map(shape => picture(1, shape: shape))
   sizes = lay_out(blocks, small).blocks.map(placed => (placed.extent.width, placed.extent.height))
   expect sizes == [(327, 183), (327, 327), (327, 436), (375, 600)]
 }

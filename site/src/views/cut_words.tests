@@ -2,7 +2,7 @@ import test_tabs { BrowserTab, css }
 import ../driving {
   counts, is_said_to_work, open_story, other_problems, scrolls, select_row, switch_mark,
 }
-import ../rules/fixtures { from_the_top, heading, space_in_vh }
+import ../rules/fixtures { between_spaces, from_the_top, heading, space_in_vh }
 import ../rules/look { Pose }
 import ../rules/presets { Preset }
 import ../rules/screens { px }
@@ -73,12 +73,8 @@ test "a cut word comes on top of other problems, which Fix solves as it would wi
   expect counts(tab) == (1, 3) and fix_buttons(tab) == 0
 }
 
-fn open_between_spaces(text: Block) -> BrowserTab {
-  open_story(Story { blocks: [space_in_vh(1, 100), text, space_in_vh(3, 100)] })
-}
-
 test "picking another size's cut word centers its text at that size" {
-  tab = open_between_spaces(heading(2, "Congratulations"))
+  tab = open_story(between_spaces([heading(2, "Congratulations")]))
   expect counts(tab) == (1, 3)
   tab.click("320 × 568 {is_cut}")
   expect on_phone(tab) == ["Congratulati", "ons"]
@@ -88,7 +84,7 @@ test "picking another size's cut word centers its text at that size" {
 }
 
 test "picking a cut word in a tall text centers the cut" {
-  tab = open_between_spaces(heading(2, "Yes\n".repeat(30) + "Congratulations"))
+  tab = open_story(between_spaces([heading(2, "Yes\n".repeat(30) + "Congratulations")]))
   tab.click(css(".problem", showing: "Word is cut"))
 
   // The text is at 779, the cut is 31 lines of 55 into it, and the middle of the screen is at 334.
@@ -96,8 +92,8 @@ test "picking a cut word in a tall text centers the cut" {
 }
 
 test "picking a cut word waits for its text to appear" {
-  fade_in = from_the_top(9, Pose { opacity: 0 }, Pose {}, :after(px(700)))
-  tab = open_between_spaces(Block { ..heading(2, "Congratulations"), effects: [fade_in] })
+  fade_in = from_the_top(8, Pose { opacity: 0 }, Pose {}, :after(px(700)))
+  tab = open_story(between_spaces([Block { ..heading(2, "Congratulations"), effects: [fade_in] }]))
   tab.click(css(".problem", showing: "Word is cut"))
   expect scrolls(tab)[0] == 700
 }

@@ -1,10 +1,10 @@
 import test_tabs { BrowserTab, css, open_tab, role, wait }
 import ../driving { comes_to_show_photo, drop_photo, is_said_to_work, open_story, other_count }
 import ../rules/findings { try_everywhere }
-import ../rules/fixtures { pinned_story }
+import ../rules/fixtures { photo, pinned_story }
 import ../rules/ranges { to_csv, to_json }
 import ../rules/sample
-import ../rules/story { Block, Picture, Story }
+import ../rules/story { Story }
 import ../rules/stylesheet { to_css }
 
 with test_tabs
@@ -116,8 +116,7 @@ test "the page holds a photo of the designer's own" {
 }
 
 test "a missing photo refuses the page, and its block is named" {
-  harbor = Block { id: 1, content: :picture(Picture { name: "Harbor", source: :photo("gone") }) }
-  tab = open_story(Story { blocks: [harbor] })
+  tab = open_story(Story { blocks: [photo(1, "gone", name: "Harbor")] })
   download_page(tab)
   expect tab.downloads().is_empty()
   expect tab.has_text(css("dialog .alert"), "doesn't have the photo for “Harbor”.")

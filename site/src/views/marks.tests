@@ -1,22 +1,20 @@
 // Marking a block as intended, as it shows across the editor.
 import test_tabs { BrowserTab, becomes_true, css, open_tab, role }
 import ../driving { open_story, other_count, other_problems, select_row, signed_rows, switch_mark }
-import ../rules/fixtures { fade, heading, large, pinned_story, small, space_in_vh }
+import ../rules/fixtures {
+  between_spaces, fade, heading, large, pinned_story, small, space_in_vh, text_block,
+}
 import ../rules/look { Pose }
 import ../rules/presets { reaching }
 import ../rules/screens { Screens, px, vh }
-import ../rules/story { Block, Effect, Pin, Story, Words }
+import ../rules/story { Block, Effect, Pin, Story }
 import ../rules/track { Track }
 
 with test_tabs
 
-fn between_spaces(blocks: [Block]) -> Story {
-  Story { blocks: [space_in_vh(1, 100)] + blocks + [space_in_vh(9, 100)] }
-}
-
 fn lines(count: Size) -> Text { "Line\n".repeat(count) }
 
-const long = Block { id: 3, content: :words(Words { text: lines(24), style: :paragraph }) }
+const long = text_block(3, :paragraph, lines(24))
 const long_title = "Line Line Line Line Line Line Li…"
 
 // Opens the Problems tab, and gives the counts for the previews and for other sizes.

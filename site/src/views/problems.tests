@@ -4,11 +4,12 @@ import ../driving {
   positions, scrolls,
 }
 import ../rules/fixtures {
-  fade, from_the_top, heading, large, long_read, paragraph, pinned_story, small, space, space_in_vh,
+  between_spaces, fade, from_the_top, heading, holding, large, long_read, paragraph, picture,
+  pinned_story, small, space, space_in_vh, text_block,
 }
 import ../rules/look { Pose, Shift }
 import ../rules/screens { Amount, Screens, px }
-import ../rules/story { Anchor, Block, Effect, Picture, Pin, Story, Words }
+import ../rules/story { Anchor, Block, Effect, Pin, Story }
 
 with test_tabs
 
@@ -103,17 +104,8 @@ test "when nothing fixes a problem, Fix says so and changes nothing" {
 const all_devices = ["Phone", "Tablet", "Desktop"]
 
 fn two_headings(down: Shift) -> Story {
-  moved = Pose { y: down }
-  effects: List<Effect> = [from_the_top(9, moved, moved, :at(Anchor { event: :page_bottom }))]
-  Story {
-    blocks: [
-      space_in_vh(1, 100),
-      heading(2, "First"),
-      Block { ..heading(3, "Second"), effects },
-      space_in_vh(4, 100),
-    ],
-    sizes: [],
-  }
+  second = Block { ..heading(3, "Second"), effects: [holding(8, Pose { y: down })] }
+  Story { ..between_spaces([heading(2, "First"), second]), sizes: [] }
 }
 
 const collisions: List<(Shift, List<Text>)> = [
@@ -177,9 +169,8 @@ test "an unseen effect is counted, picked and fixed" {
 }
 
 test "a picture that has vanished before it arrives is reported, picked and fixed" {
-  picture = Picture { name: "Dawn", source: :scene(:dawn), shape: :wide }
   effects: List<Effect> = [from_the_top(9, Pose {}, Pose { opacity: 0 }, :after(px(1000)))]
-  tab = open_story(far_down(Block { id: 3, content: :picture(picture), effects }))
+  tab = open_story(far_down(Block { ..picture(3, name: "Dawn"), effects }))
   expect tab.texts(css(".problem")) == [
     "Tablet {plays_unseen}",
     "Desktop {plays_unseen}",
@@ -249,12 +240,11 @@ test "a change that fails on one listed size is taken once that size is removed"
 test "a problem that can't be solved on one size is solved on the rest, and Fix says so" {
   set_time_limit(120s)
   lines = Block {
-    id: 2,
-    content: :words(Words { text: "Line\n".repeat(14), style: :paragraph }),
-    effects: [fade(9, entering, :at(Anchor { event: :bottom_reaches, line: 50 }))],
+    ..text_block(2, :paragraph, "Line\n".repeat(14)),
+    effects: [fade(8, entering, :at(Anchor { event: :bottom_reaches, line: 50 }))],
   }
 
-  tab = open_story(Story { blocks: [space_in_vh(1, 100), lines, space_in_vh(3, 100)] })
+  tab = open_story(between_spaces([lines]))
   expect tab.texts(css(".problem strong")) == ["Phone", "Desktop"]
   expect other_count(tab) == "5 problems"
   expect fix_first(tab, ".report").starts_with(

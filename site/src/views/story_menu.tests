@@ -2,8 +2,7 @@ import json
 import test_tabs { BrowserTab, becomes_true, css, open_tab, wait }
 import ../driving { comes_to_show_photo, drop_photo, open_story, pick, positions, row_names }
 import ../rules/changes { Change }
-import ../rules/fixtures { pinned_story, small, space }
-import ../rules/story { Block, Picture }
+import ../rules/fixtures { gif_url, photo, pinned_story, small, space }
 
 with test_tabs
 
@@ -67,12 +66,7 @@ test "saving says how many photos the file is missing" {
   set_time_limit(120s)
   missing = each(0, 1, 2)
   var shown = sample.lighthouse()
-  for i in 0..missing {
-    shown.blocks.push(Block {
-      id: 20 + i,
-      content: :picture(Picture { name: "", source: :photo("gone {i}") }),
-    })
-  }
+  for i in 0..missing { shown.blocks.push(photo(20 + i, "gone {i}")) }
 
   tab = open_story(shown)
   drop_photo(tab)
@@ -229,9 +223,8 @@ test "a file that gives the open story isn't asked about, though it names a lost
 }
 
 test "a file's photos are only taken in once its story is" {
-  picture = Picture { name: "", source: :photo("red") }
-  shown = Story { blocks: [Block { id: 2, content: :picture(picture) }] }
-  photos = `{"red":"data:image/gif;base64,R0lGODlhAQABAIAAAP8AAAAAACwAAAAAAQABAAACAkQBADs="}`
+  shown = Story { blocks: [photo(2, "red")] }
+  photos = "\{\"red\":\"{gif_url}\"}"
   tab = open_story(Story { blocks: shown.blocks + [space(3, 5)] })
   open_file(tab, "\{\"story\":{json.encode(shown)},\"photos\":{photos}}")
   expect becomes_true(5s, () => is_asking(tab))

@@ -1,8 +1,9 @@
 import test_tabs { css, open_tab }
 import unicode
 import ../driving { expect_box, is_near, open_story }
+import ../rules/fixtures { photo, picture, text_block }
 import ../rules/screens { Screens }
-import ../rules/story { Block, Picture, Story, Words }
+import ../rules/story { Story }
 import ../rules/typeset
 
 with test_tabs
@@ -19,16 +20,13 @@ test "each line of a heading is centered in its share of the block" {
 }
 
 test "a picture fills its slot, and so does a photo that's missing" {
-  source = each(story.Source.scene(:dawn), story.Source.photo("gone"))
-  picture = Block { id: 1, content: :picture(Picture { name: "", source }) }
-  tab = open_story(Story { blocks: [picture] })
+  tab = open_story(Story { blocks: [each(picture(1), photo(1, "gone"))] })
   expect_box(tab, "phone", Screens {}.phone, "[data-block] > *", [24, 56, 327, 183])
   expect_box(tab, "desktop", Screens {}.desktop, "[data-block] > *", [200, 112, 1040, 585])
 }
 
 test "Russian capitals stay on a phone's screen" {
-  quote = Words { text: "ШУМЯЩИМ ЮЖНЫМ", style: :quote }
-  tab = open_story(Story { blocks: [Block { id: 1, content: :words(quote) }] })
+  tab = open_story(Story { blocks: [text_block(1, :quote, "ШУМЯЩИМ ЮЖНЫМ")] })
   expect tab.bounding_box(css(".glass-phone [data-block]")).width
     < tab.bounding_box("Phone preview").width
 }
@@ -55,13 +53,13 @@ test "the browser draws each alphabet as wide as the rules measure it" {
   text = alphabets.join("\n")
 
   // The second has its accents as separate characters.
-  words = Words { text: each(text, unicode.nfd(text)), style }
-  tab = open_story(Story { blocks: [Block { id: 1, content: :words(words) }] })
+  spelled = each(text, unicode.nfd(text))
+  tab = open_story(Story { blocks: [text_block(1, style, spelled)] })
   unit = F64(style.small) / 1000.0 * tab.bounding_box(css(".glass-phone svg")).width / 375.0
   boxes = tab.bounding_boxes(css(".glass-phone text"))
 
   // The tab's own texts would have plain spaces in place of the thin ones.
-  lines = typeset.set(words.text, style, Screens {}.phone).lines
+  lines = typeset.set(spelled, style, Screens {}.phone).lines
   expect boxes.size == lines.size and boxes.size >= alphabets.size
   for i, line in lines {
     expect is_near(boxes[i].width, F64(style.font.width_of(line.text)) * unit)
