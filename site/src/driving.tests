@@ -1,7 +1,7 @@
 // What the page tests share.
 import codec
 import json
-import test_tabs { BrowserTab, becomes_true, css, open_tab, role }
+import test_tabs { BrowserTab, becomes_true, css, open_tab, role, wait }
 import ./rules/fixtures { gif_in_base64 }
 import ./rules/screens { Screen }
 import ./rules/story { Story }
@@ -44,6 +44,13 @@ pub fn pick(tab: BrowserTab, menu: Str, item: Str) {
   tab.click(role(:menuitem, item))
 }
 
+// Opens a story's file from the Story menu.
+pub fn open_file(tab: BrowserTab, contents: [u8]) {
+  tab.add_file("story.json", "application/json", contents)
+  tab.click("Story")
+  tab.type(css(".choices input[type=file]"), "story.json")
+}
+
 // Selects a block or an effect, by its row in the timeline.
 pub fn select_row(tab: BrowserTab, id: Int) { tab.click(css("#row-{id} .name")) }
 
@@ -82,6 +89,8 @@ pub fn comes_to_show_photo(tab: BrowserTab) -> Bool {
   becomes_true(5s, () => tab.count(css("[data-block='2'] image[href^='data:image/']")) == 3)
 }
 
+pub fn open_problems(tab: BrowserTab) { tab.click(css("aside [role=tab]", showing: "Problems")) }
+
 // The count under "Other sizes", once they've been checked.
 pub fn other_count(tab: BrowserTab) -> Text {
   expect becomes_true(5s, () => tab.texts(css(".other-sizes .count")) != ["Checking…"])
@@ -93,9 +102,23 @@ pub fn other_problems(tab: BrowserTab) -> List<Text> {
   tab.texts(css(".size-problem"))
 }
 
-// How many problems are listed on the previews, and how many on other sizes.
+// How many problems are listed on the previews, and how many on other sizes. The counts that
+// the page shows have to agree with its lists.
 pub fn counts(tab: BrowserTab) -> (Int, Int) {
-  (tab.count(css(".problem")), other_problems(tab).size)
+  (previews, others) = (tab.count(css(".problem")), other_problems(tab).size)
+  expect tab.texts(css("aside .badge")) == ["{previews}"]
+  expect other_count(tab)
+    == if others == 0 { "No problems" } else { others.with_noun("problem", "problems") }
+  (previews, others)
+}
+
+pub fn cards(tab: BrowserTab) -> List<Text> { tab.texts(css(".report h2, .size-report h3")) }
+
+// Presses the first Fix in a list, and gives the newest notice.
+pub fn fix_first(tab: BrowserTab, list: Literal) -> Text {
+  wait(1s)
+  tab.click(css("{list}:first-child header button"))
+  tab.texts(css(".toast"))[0]
 }
 
 pub fn is_said_to_work(tab: BrowserTab) -> Bool {

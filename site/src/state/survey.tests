@@ -1,7 +1,8 @@
 import json
 import test_tabs { BrowserTab, css, open_tab, wait }
 import ../driving {
-  bottoms, is_said_to_work, open_story, other_count, other_problems, scrolls, select_row,
+  bottoms, is_said_to_work, open_problems, open_story, other_count, other_problems, scrolls,
+  select_row,
 }
 import ../rules/fixtures { paragraph }
 import ../rules/story { Story }
@@ -64,7 +65,7 @@ test "the other sizes wait for a pause in the typing, and show no earlier answer
     expect tab.texts(css("aside .others")) == ["…"]
   }
 
-  tab.click(css("aside [role=tab]", showing: "Problems"))
+  open_problems(tab)
   expect shows_no_answer(tab)
   tab.click("Export")
   expect tab.texts(css("dialog header .badge")) == ["Checking…"]

@@ -1,6 +1,7 @@
 import test_tabs { BrowserTab, css }
 import ../driving {
-  counts, is_said_to_work, open_story, other_problems, scrolls, select_row, switch_mark,
+  counts, is_said_to_work, open_problems, open_story, other_problems, scrolls, select_row,
+  switch_mark,
 }
 import ../rules/fixtures { between_spaces, from_the_top, heading, space_in_vh }
 import ../rules/look { Pose }
@@ -46,7 +47,7 @@ test "marking a cut heading makes the story work, and so does making it a quote"
     tab.type("Style", "quote")
   }
 
-  tab.click(css("aside [role=tab]", showing: "Problems"))
+  open_problems(tab)
   expect is_said_to_work(tab) and tab.count(css(".flag")) == 0
 }
 

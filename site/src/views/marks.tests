@@ -1,6 +1,8 @@
 // Marking a block as intended, as it shows across the editor.
 import test_tabs { BrowserTab, becomes_true, css, open_tab, role }
-import ../driving { open_story, other_count, other_problems, select_row, signed_rows, switch_mark }
+import ../driving {
+  cards, counts, open_file, open_problems, open_story, select_row, signed_rows, switch_mark,
+}
 import ../rules/fixtures {
   between_spaces, fade, heading, large, pinned_story, small, space_in_vh, text_block,
 }
@@ -17,19 +19,8 @@ fn lines(count: Size) -> Text { "Line\n".repeat(count) }
 const long = text_block(3, :paragraph, lines(24))
 const long_title = "Line Line Line Line Line Line Li…"
 
-// Opens the Problems tab, and gives the counts for the previews and for other sizes.
-fn counts(tab: BrowserTab) -> (Int, Int) {
-  tab.click(css("aside [role=tab]", showing: "Problems"))
-  (previews, others) = (tab.count(css(".problem")), other_problems(tab).size)
-  expect tab.texts(css("aside .badge")) == ["{previews}"]
-  expect other_count(tab)
-    == if others == 0 { "No problems" } else { others.with_noun("problem", "problems") }
-  (previews, others)
-}
-
-fn cards(tab: BrowserTab) -> List<Text> { tab.texts(css(".report h2, .size-report h3")) }
-
 fn expect_to_work(tab: BrowserTab, note: Str) {
+  open_problems(tab)
   expect counts(tab) == (0, 0) and cards(tab).is_empty()
   expect tab.texts(css(".verdict")) == ["Works", "Works", "Works"]
   expect tab.texts(css(".all-clear strong, .all-clear p"))
@@ -69,6 +60,7 @@ test "a marked block's new problems are set aside too, until the mark comes off"
   expect_to_work(tab, one_marked)
 
   switch_mark(tab, 3)
+  open_problems(tab)
   expect counts(tab) == (3, 6)
   expect tab.texts(css(".problem"))[0]
     == "Phone Never fully visible: it's 233 px taller than the screen."
@@ -84,9 +76,11 @@ test "a duplicate is marked too, and is picked from the Problems tab" {
 
   // The original is selected, so that it's the pick that opens its duplicate.
   select_row(tab, 3)
+  open_problems(tab)
   _ = counts(tab)
   tab.click(css(".marked li:nth-child(2) button"))
   tab.click("As intended")
+  open_problems(tab)
   expect counts(tab) == (2, 3) and cards(tab) == [long_title, long_title]
   expect tab.count(css(".flag")) == 1 and tab.count(css("#row-10 .flag, #row-3 .intended")) == 2
 }
@@ -96,6 +90,7 @@ test "the marked blocks are named in the story's order, while other blocks have 
   tab = open_story(between_spaces(blocks))
   expect tab.count(css(".marked")) == 0
   for id in [2, 9, 5] { switch_mark(tab, id) }
+  open_problems(tab)
   expect counts(tab) == (2, 3)
     and tab.texts(css(".marked .marked-block")) == ["First", "Last", "Space"]
   tab.click(css(".marked-block", text: "Last"))
@@ -123,16 +118,19 @@ test "a marked block's effects are set aside, and no other block's problems are"
   select_row(tab, 7)
   expect tab.count(css(".ranges .troubled")) == 3 and tab.count(css(".warnings .problem")) == 3
   expect tab.count(css("#row-7 .flag, #row-7 .troubled")) == 2
+  open_problems(tab)
   expect counts(tab) == (5, 12)
 
   switch_mark(tab, 2)
   select_row(tab, 7)
   expect tab.count(css(".ranges .troubled, .warnings, #row-7 .flag, #row-7 .troubled")) == 0
+  open_problems(tab)
   expect counts(tab) == (2, 3) and cards(tab) == [long_title, long_title]
   switch_mark(tab, 3)
   expect_to_work(tab, "Every effect finishes. 2 blocks are marked as intended.")
 
   switch_mark(tab, 2)
+  open_problems(tab)
   expect counts(tab) == (3, 9) and cards(tab) == ["Fade · Cut", "Fade · Cut"]
   expect tab.count(css(".problem", showing: "Jumps")) == 3
   expect tab.texts(css(".size-report p")) == ["Jumps: its end doesn't come after its start."]
@@ -149,6 +147,7 @@ test "text under a marked heading is still said to overlap it" {
   tab = open_story(between_spaces([heading(2, "Under"), over]))
   expect counts(tab) == (6, 16)
   switch_mark(tab, 3)
+  open_problems(tab)
   expect counts(tab) == (3, 8) and cards(tab) == ["Under", "Under"]
   expect tab.texts(css(".problem span, .size-report p"))
     == List.filled(4, "Never fully visible: it overlaps other text.")
@@ -171,9 +170,11 @@ test "a marked block's effect that can't finish is still reported, for just the 
   tab = open_story(Story { ..pinned_story(), screens, sizes: [small, large] })
   expect counts(tab) == before
   switch_mark(tab, 1)
+  open_problems(tab)
   expect counts(tab) == before and tab.count(css(".overruns")) == 0
 
   switch_mark(tab, 2)
+  open_problems(tab)
   expect counts(tab) == (0, 0) and cards(tab).is_empty() and tab.count(css(".flag")) == 0
   expect tab.texts(css(".all-clear p")) == ["2 blocks are marked as intended."]
   expect tab.texts(css(".marked li:nth-child(2) .overruns"))
@@ -213,6 +214,7 @@ test "the sample's marked quote changes no export, counts as work, and goes in i
   expect counts(tab) == (6, 23)
   before = every_export(tab)
   switch_mark(tab, 5)
+  open_problems(tab)
   expect counts(tab) == (5, 19)
   expect before.size == 4 and every_export(tab) == before
 
@@ -225,11 +227,10 @@ test "the sample's marked quote changes no export, counts as work, and goes in i
   for control in ["Story", "Save to a file"] { tab.click(control) }
 
   other = open_tab("/", browser: "laptop")
-  other.add_file("story.json", "application/json", tab.downloads()[8].body)
-  other.click("Story")
-  other.type(css(".choices input[type=file]"), "story.json")
+  open_file(other, tab.downloads()[8].body)
   expect becomes_true(5s, () => signed_rows(other) == ["“The night of the great storm, t…"])
   expect_to_work(other, one_marked)
   switch_mark(other, 5)
+  open_problems(other)
   expect counts(other) == (1, 4)
 }

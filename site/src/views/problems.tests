@@ -1,7 +1,7 @@
-import test_tabs { BrowserTab, css, open_tab, role, wait }
+import test_tabs { BrowserTab, css, open_tab, role }
 import ../driving {
-  bar, bottoms, counts, is_said_to_work, open_story, other_count, other_problems, select_row,
-  positions, scrolls,
+  bar, bottoms, counts, fix_first, is_said_to_work, open_problems, open_story, other_count,
+  other_problems, select_row, positions, scrolls,
 }
 import ../rules/fixtures {
   between_spaces, fade, from_the_top, heading, holding, large, long_read, paragraph, picture,
@@ -184,13 +184,6 @@ test "a picture that has vanished before it arrives is reported, picked and fixe
   expect is_said_to_work(tab)
 }
 
-// Presses the first Fix in a list, and gives the newest notice.
-fn fix_first(tab: BrowserTab, list: Literal) -> Text {
-  wait(1s)
-  tab.click(css("{list}:first-child header button"))
-  tab.texts(css(".toast"))[0]
-}
-
 test "the sample gets room for every size, and isn't said to work with less" {
   set_time_limit(120s)
   tab = open_tab("/")
@@ -201,7 +194,7 @@ test "the sample gets room for every size, and isn't said to work with less" {
 
   select_row(tab, 19)
   tab.type("Height", "7")
-  tab.click(css("aside [role=tab]", showing: "Problems"))
+  open_problems(tab)
   expect tab.texts(css(".verdict")) == ["Works", "Works", "Works"] and not is_said_to_work(tab)
   expect tab.texts(css(".size-report h3")) == ["Come and go · Then, morning"]
   expect other_problems(tab) == [

@@ -1,16 +1,12 @@
 import json
 import test_tabs { BrowserTab, becomes_true, css, open_tab, wait }
-import ../driving { comes_to_show_photo, drop_photo, open_story, pick, positions, row_names }
+import ../driving {
+  comes_to_show_photo, drop_photo, open_file, open_story, pick, positions, row_names,
+}
 import ../rules/changes { Change }
 import ../rules/fixtures { gif_url, photo, pinned_story, small, space }
 
 with test_tabs
-
-fn open_file(tab: BrowserTab, contents: [u8]) {
-  tab.add_file("story.json", "application/json", contents)
-  tab.click("Story")
-  tab.type(css(".choices input[type=file]"), "story.json")
-}
 
 fn file_of(saved: Story) -> Text { "\{\"story\":{json.encode(saved)}}" }
 
