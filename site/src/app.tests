@@ -1,9 +1,27 @@
 import test_tabs { BrowserTab, css, open_tab, wait }
-import ./driving { drawn, open_story, pick, positions, select_row }
+import ./driving { counts, drawn, fix_first, open_story, pick, positions, select_row }
 import ./rules/fixtures { photo }
 import ./rules/sample
 
 with test_tabs
+
+test "README.md's example runs as it's shown" {
+  set_time_limit(120s)
+  tab = open_tab("/")
+  expect counts(tab) == (6, 23)
+  expect fix_first(tab, ".report")
+    .starts_with("“Slide in” now ends when its block is in the middle of the screen.")
+  expect counts(tab) == (5, 19)
+  expect fix_first(tab, ".report").starts_with("Added 27 vh of space at the end.")
+  expect counts(tab) == (0, 0) and tab.is_visible("It works on all three screens and 9 other sizes")
+
+  for control in ["Export", "Download CSV"] { tab.click(control) }
+  expect tab.downloads()[0].text().lines().filter(line => line.contains("Slide in")) == [
+    `Phone,5,"“The night of the great storm, t…",15,Slide in,1474,2032,0`,
+    `Tablet,5,"“The night of the great storm, t…",15,Slide in,2175,2849,0`,
+    `Desktop,5,"“The night of the great storm, t…",15,Slide in,2296,2929,0`,
+  ]
+}
 
 fn everything_drawn(tab: BrowserTab) -> List<Text> {
   var found = List<Text>()

@@ -6,7 +6,7 @@ import ../driving {
 import ../rules/fixtures { between_spaces, from_the_top, heading, space_in_vh }
 import ../rules/look { Pose }
 import ../rules/presets { Preset }
-import ../rules/screens { px }
+import ../rules/screens { Screens, px }
 import ../rules/story { Block, Story }
 
 with test_tabs
@@ -35,6 +35,29 @@ test "a cut word is listed, counted and flagged, and has no Fix" {
   expect tab.texts(css(".warnings .problem")) == ["Phone {is_cut}"]
   tab.click("Export")
   expect tab.is_visible("4 problems left")
+}
+
+test "one card names each size's own cut word" {
+  tab = open_heading("Sustainability Congratulations")
+  expect counts(tab) == (1, 3) and fix_buttons(tab) == 0
+  expect tab.texts(css(".problem")) == ["Phone {is_cut}"] and tab.count(css(".size-report")) == 1
+  expect tab.texts(css(".size-report p, .size-problem")) == [
+    "Word is cut: “Sustainability” doesn't fit on a line.",
+    "320 × 568",
+    is_cut,
+    "360 × 800",
+    "390 × 844",
+  ]
+}
+
+test "two previews of one size each have the problem, and the first takes a picked size" {
+  blocks: List<Block> = [heading(1, "Congratulations"), space_in_vh(2, 100)]
+  tab = open_story(Story { blocks, screens: Screens { tablet: Screens {}.phone } })
+  expect counts(tab) == (2, 3)
+  expect tab.texts(css(".problem")) == ["Phone {is_cut}", "Tablet {is_cut}"]
+  tab.click("390 × 844 {is_cut}")
+  expect tab.texts(css("figcaption .size")) == ["390 × 844", "375 × 667", "1440 × 900"]
+  expect counts(tab) == (2, 2)
 }
 
 test "marking a cut heading makes the story work, and so does making it a quote" {

@@ -181,6 +181,25 @@ test "a marked block's effect that can't finish is still reported, for just the 
     == ["“Fade” can't finish. It ends past the bottom on {place} by 88 px."]
 }
 
+test "a note names the previews and then the other sizes, and goes once there's room" {
+  set_time_limit(120s)
+  tab = open_tab("/")
+  switch_mark(tab, 8)
+  open_problems(tab)
+  expect counts(tab) == (2, 9)
+  places = [
+    "Phone by 24 px", "Tablet by 47 px", "320 × 568 by 12 px", "360 × 800 by 40 px",
+    "390 × 844 by 45 px", "430 × 932 by 54 px", "820 × 1180 by 63 px", "1920 × 1080 by 18 px",
+    "2560 × 1440 by 61 px",
+  ]
+  expect tab.texts(css(".overruns"))
+    == ["“Last call” can't finish. It ends past the bottom on {places.join(", ")}."]
+
+  tab.click("Fix Come and go · Then, morning")
+  expect tab.has_text(css(".toast"), "Added 27 vh of space at the end.")
+  expect counts(tab) == (1, 4) and tab.count(css(".overruns")) == 0
+}
+
 test "a marked block's stuck pin is set aside" {
   last = Block { ..heading(2, "Last"), pin: Pin { distance: px(900) } }
   tab = open_story(Story { blocks: [space_in_vh(1, 200), last] })

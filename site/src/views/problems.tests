@@ -131,6 +131,24 @@ test "headings that collide are both reported, and have no bar, on just those sc
   }
 }
 
+test "text that's under a picture and overlaps other text is said to be under the picture" {
+  tab = open_story(between_spaces([
+    heading(2, "Under"),
+    Block { ..heading(3, "Over"), effects: [holding(7, Pose { y: -15 })] },
+    Block { ..picture(4), effects: [holding(8, Pose { y: -30 })] },
+  ]))
+
+  covered = "Never fully visible: a picture is drawn over it."
+  expect counts(tab) == (6, 16) and tab.texts(css(".report h2")) == ["Under", "Over"]
+  expect tab.texts(css(".report:nth-child(1) .problem")) == [
+    "Phone {covered}",
+    "Tablet {covered}",
+    "Desktop Never fully visible: it overlaps other text.",
+  ]
+  expect tab.texts(css(".report:nth-child(2) .problem"))
+    == all_devices.map(device => "{device} {covered}")
+}
+
 const plays_unseen = "Plays unseen: its block is out of sight the whole time."
 
 fn far_down(later: Block) -> Story {
