@@ -4,6 +4,7 @@
 import assert from "node:assert/strict"
 import { withChromium } from "./chromium.mjs"
 import { download, openEditor, stackBoxes, watchPreview } from "./editor.mjs"
+import { reportFaults } from "./faults.mjs"
 import { stories } from "./stories.mjs"
 
 // The previews cut a move to a whole pixel, and the CSS gives its curves to three places.
@@ -24,10 +25,7 @@ await withChromium(async tab => {
       await tab.resize(preview.width, preview.height)
       await tab.run(stackBoxes, css, preview.boxes)
       const faults = differences(preview, await tab.run(play, preview))
-      const summary = `${preview.frames.length} positions, ${faults.length} faults`
-      console.log(`${name}, ${preview.device}: ${summary}`)
-      for (const fault of faults.slice(0, 5)) console.log(`  ${fault}`)
-      if (faults.length > 0) process.exitCode = 1
+      reportFaults(`${name}, ${preview.device}, ${preview.frames.length} positions`, faults)
     }
   }
 })

@@ -4,27 +4,18 @@
 import assert from "node:assert/strict"
 import { withChromium } from "./chromium.mjs"
 import { download, openEditor, savePage, stackBoxes, watchPreview } from "./editor.mjs"
+import { reportFaults } from "./faults.mjs"
+import { effect, entering, picture, space, text, vh } from "./parts.mjs"
 
-const vh = amount => ({ amount, unit: "vh" })
-const space = id => ({ id, content: { space: vh(100) } })
-const heading = id => ({ id, content: { words: { text: "Hello", style: "heading" } } })
-const picture = id => ({ id, content: { picture: { name: "", source: { scene: "dawn" } } } })
-
-const moving = (id, y) => ({
-  id,
-  name: "Move",
-  start: { event: "top_reaches", line: 100 },
-  end: { after: vh(50) },
-  track: { keyframes: [{ at: 0, pose: {} }, { at: 100, pose: { y } }] },
-})
+const heading = id => text(id, "heading", "Hello")
+const moving = (id, y) => effect(id, entering, vh(50), { 0: {}, 100: { y } })
+const betweenSpaces = (upper, lower) => [space(1, vh(100)), upper, lower, space(4, vh(100))]
 
 const stories = {
-  "a picture that moves behind a heading": [
-    space(1),
+  "a picture that moves behind a heading": betweenSpaces(
     { ...picture(2), effects: [moving(12, 25)] },
     heading(3),
-    space(4),
-  ],
+  ),
 }
 
 // Blocks only overlap if an effect moves one of them. These try every such pair, with a picture
@@ -40,7 +31,7 @@ const pairs = ways.flatMap(upper => ways.map(lower => [upper, lower]))
 for (const [i, [upper, lower]] of pairs.filter(pair => pair.join().includes("moving")).entries()) {
   const [first, second] = i % 2 === 0 ? [heading, picture] : [picture, heading]
   const name = `a ${upper} ${first.name}, then a ${lower} ${second.name}`
-  stories[name] = [space(1), made(upper, first(2), 15), made(lower, second(3), -15), space(4)]
+  stories[name] = betweenSpaces(made(upper, first(2), 15), made(lower, second(3), -15))
 }
 
 await withChromium(async tab => {
@@ -52,10 +43,8 @@ await withChromium(async tab => {
 
     async function expectOrder(where, selector) {
       const { overlaps, faults } = await tab.run(checkOrder, selector, drawn, bottom)
-      console.log(`${name}, ${where}: ${overlaps} overlaps, ${faults.length} faults`)
-      for (const fault of faults.slice(0, 3)) console.log(`  ${fault}`)
+      reportFaults(`${name}, ${where}, ${overlaps} overlaps`, faults)
       assert(overlaps > 0, "nothing overlapped")
-      if (faults.length > 0) process.exitCode = 1
     }
 
     await expectOrder("the preview", ".glass-phone [data-block]")

@@ -3,6 +3,7 @@
 import assert from "node:assert/strict"
 import { withChromium } from "./chromium.mjs"
 import { openEditor } from "./editor.mjs"
+import { atTheTop, effect, picture, px, space, text } from "./parts.mjs"
 
 const steps = 12
 const frame = 17
@@ -26,7 +27,7 @@ const gestures = {
 
 await withChromium(async tab => {
   await tab.command("Performance.enable")
-  await openEditor(tab, { blocks: [{ id: 1, content: { space: {} } }] })
+  await openEditor(tab, { blocks: [space(1, px(0))] })
   for (const count of [20, 40]) {
     const withDrawings = await timeGestures(tab, count, false)
     const withPhotos = await timeGestures(tab, count, true)
@@ -38,8 +39,19 @@ await withChromium(async tab => {
   }
 })
 
+// A heading that fades away, and then some pictures.
+function essay(count, hasPhotos) {
+  const fade = effect(100, atTheTop, px(2000), { 0: {}, 100: { opacity: 0 } })
+  const blocks = [{ ...text(1, "heading", "An essay"), effects: [fade] }]
+  for (let id = 2; id < count + 2; id++) {
+    blocks.push(hasPhotos ? picture(id, { source: { photo: `${id} of ${count}` } }) : picture(id))
+  }
+
+  return { blocks }
+}
+
 async function timeGestures(tab, count, hasPhotos) {
-  await tab.run(openEssay, count, hasPhotos)
+  await tab.run(openEssay, essay(count, hasPhotos), count, hasPhotos)
   const times = {}
   for (const [name, gesture] of Object.entries(gestures)) {
     await tab.turnWheel(await tab.run(middleOf, ".glass-phone"), -100_000, false)
@@ -111,8 +123,8 @@ function middleOf(selector) {
   return { x: box.x + box.width / 2, y: box.y + box.height / 2 }
 }
 
-// Opens a file with a heading and some pictures. Each photo is different, and is at least 270 KB.
-async function openEssay(count, hasPhotos) {
+// Opens a file with the story and its photos. Each photo is different, and is at least 270 KB.
+async function openEssay(story, count, hasPhotos) {
   const until = async isDone => {
     while (!isDone()) await new Promise(requestAnimationFrame)
   }
@@ -122,32 +134,21 @@ async function openEssay(count, hasPhotos) {
 
   const canvas = Object.assign(document.createElement("canvas"), { width: 1400, height: 933 })
   const pen = canvas.getContext("2d")
-  const fade = {
-    id: 100,
-    name: "Fade",
-    start: { event: "page_top" },
-    end: { after: { amount: 2000 } },
-    track: { keyframes: [{ at: 0, pose: {} }, { at: 100, pose: { opacity: 0 } }] },
-  }
-
-  const words = { text: "An essay", style: "heading" }
-  const blocks = [{ id: 1, content: { words }, effects: [fade] }]
   const photos = {}
-  for (let id = 2; id < count + 2; id++) {
-    const source = hasPhotos ? { photo: `${id} of ${count}` } : { scene: "dawn" }
-    blocks.push({ id, content: { picture: { name: "", source } } })
-    if (!hasPhotos) continue
+  for (const { id, content } of story.blocks) {
+    const key = content.picture?.source.photo
+    if (!key) continue
     for (let i = 0; i < 6000; i++) {
       pen.fillStyle = `hsl(${i * 47 + id * 13} 50% ${30 + (i % 40)}%)`
       pen.fillRect((i * 383) % 1400, (i * 577) % 933, 16, 16)
     }
 
-    photos[source.photo] = canvas.toDataURL("image/jpeg", 0.85)
-    if (photos[source.photo].length < 270_000) throw new Error("The photo is too small.")
+    photos[key] = canvas.toDataURL("image/jpeg", 0.85)
+    if (photos[key].length < 270_000) throw new Error("The photo is too small.")
   }
 
   const files = new DataTransfer()
-  files.items.add(new File([JSON.stringify({ story: { blocks }, photos })], "story.json"))
+  files.items.add(new File([JSON.stringify({ story, photos })], "story.json"))
   button("Story").click()
   await until(() => document.querySelector("input[type=file]"))
   const field = Object.assign(document.querySelector("input[type=file]"), { files: files.files })

@@ -5,17 +5,18 @@
 import assert from "node:assert/strict"
 import { withChromium } from "./chromium.mjs"
 import { openEditor, savePage, watchPreview } from "./editor.mjs"
+import { reportFaults } from "./faults.mjs"
+import { text } from "./parts.mjs"
 import { randomStory, words } from "./random_stories.mjs"
 import { stories } from "./stories.mjs"
+
+// A stray accent or skin tone could be taken to join the space before it.
+const everyWord = `${words.join(" ")} \u0301a 🏽 ${"कि".repeat(12)}`
 
 const all = {
   ...stories,
   "every kind of word": {
-    blocks: ["heading", "paragraph"].map((style, i) => ({
-      id: i + 1,
-      // A stray accent or skin tone could be taken to join the space before it.
-      content: { words: { text: `${words.join(" ")} \u0301a 🏽 ${"कि".repeat(12)}`, style } },
-    })),
+    blocks: [text(1, "heading", everyWord), text(2, "paragraph", everyWord)],
   },
   "the smallest and largest screens": {
     ...randomStory(3),
@@ -46,9 +47,7 @@ await withChromium(async tab => {
       const frames = [...preview.frames, ...preview.frames.toReversed()]
       const played = await tab.run(play, frames.map(frame => frame.scroll))
       const faults = frames.flatMap((frame, i) => differences(preview, frame, played[i]))
-      console.log(`${name}, ${preview.width} × ${preview.height}: ${faults.length} faults`)
-      for (const fault of faults.slice(0, 5)) console.log(`  ${fault}`)
-      if (faults.length > 0) process.exitCode = 1
+      reportFaults(`${name}, ${preview.width} × ${preview.height}`, faults)
     }
   }
 })

@@ -3,27 +3,16 @@
 import assert from "node:assert/strict"
 import { withChromium } from "./chromium.mjs"
 import { openEditor, savePage } from "./editor.mjs"
+import { atTheTop, effect, fadeIn, picture, px, text } from "./parts.mjs"
 
 const markup = "</script><b>A & B"
-const fadeIn = {
-  id: 9,
-  name: "Fade",
-  start: { event: "page_top" },
-  end: { after: { amount: 100 } },
-  track: { keyframes: [{ at: 0, pose: { opacity: 0 } }, { at: 100, pose: {} }] },
-}
-
-const words = (id, style, text) => ({ id, content: { words: { text, style } } })
 const passage = `Two lines\n\nand a ${"very".repeat(20)} long word, <!-- <script>`
 const stories = {
   sample: null,
-  short: { blocks: [{ ...words(1, "heading", markup), effects: [fadeIn] }] },
-  harbor: {
-    blocks: [
-      { id: 1, content: { picture: { name: "Harbor", source: { scene: "dawn" } } } },
-      words(2, "paragraph", passage),
-    ],
+  short: {
+    blocks: [{ ...text(1, "heading", markup), effects: [effect(9, atTheTop, px(100), fadeIn)] }],
   },
+  harbor: { blocks: [picture(1, { name: "Harbor" }), text(2, "paragraph", passage)] },
 }
 
 const pages = {}

@@ -1,51 +1,45 @@
 // The stories whose CSS is played, as the editor saves them.
-const px = amount => ({ amount, unit: "px" })
-const vh = amount => ({ amount, unit: "vh" })
-const space = (id, height) => ({ id, content: { space: px(height) } })
-const picture = (id, shape) => ({
-  id,
-  content: { picture: { name: "*/ }", source: { scene: "dawn" }, shape } },
-})
+import { atTheTop, effect, entering, fadeIn, picture, px, space, vh } from "./parts.mjs"
 
-function effect(id, easing, start, length, poses) {
-  const keyframes = Object.entries(poses).map(([at, pose]) => ({ at: Number(at), pose }))
-  return { id, name: "Effect", easing, start, end: { after: length }, track: { keyframes } }
+const early = { ...atTheTop, offset: px(-100) }
+
+// This would end a comment and a rule, if the CSS had it as it is.
+const name = "*/ }"
+
+const swelling = {
+  0: { opacity: 20, x: -30, y: 10, scale: 50, cover: 30 },
+  40: { opacity: 90, x: 10, scale: 150 },
+  100: { y: -5, cover: 10 },
 }
 
-const early = { event: "page_top", offset: px(-100) }
-const entering = { event: "top_reaches", line: 100 }
-const fadeIn = { 0: { opacity: 0 }, 100: {} }
+const shrinking = {
+  0: { opacity: 50, x: 20, y: -20, scale: 120, cover: 80 },
+  100: { opacity: 80, scale: 90 },
+}
 
 const awkward = [
   {
     // This opens already pinned, and partway through its effect.
-    ...space(1, 100),
+    ...space(1, px(100)),
     pin: { edge: "bottom", distance: px(150) },
-    effects: [effect(11, "linear", early, px(300), fadeIn)],
+    effects: [effect(11, early, px(300), fadeIn, "linear")],
   },
-  space(2, 900),
+  space(2, px(900)),
   {
     // These effects overlap, and both change everything.
-    ...picture(3, "tall"),
+    ...picture(3, { name, shape: "tall" }),
     pin: { edge: "top", distance: vh(40) },
     effects: [
-      effect(31, "ease_in", entering, vh(120), {
-        0: { opacity: 20, x: -30, y: 10, scale: 50, cover: 30 },
-        40: { opacity: 90, x: 10, scale: 150 },
-        100: { y: -5, cover: 10 },
-      }),
-      effect(32, "ease_in_out", { event: "middle_reaches", line: 80 }, px(500), {
-        0: { opacity: 50, x: 20, y: -20, scale: 120, cover: 80 },
-        100: { opacity: 80, scale: 90 },
-      }),
+      effect(31, entering, vh(120), swelling, "ease_in"),
+      effect(32, { event: "middle_reaches", line: 80 }, px(500), shrinking, "ease_in_out"),
     ],
   },
   // One effect jumps, and the other ends past the bottom, as its block's pin does.
-  { ...picture(4, "wide"), effects: [effect(41, "linear", entering, px(0), fadeIn)] },
+  { ...picture(4, { name }), effects: [effect(41, entering, px(0), fadeIn, "linear")] },
   {
-    ...space(5, 100),
+    ...space(5, px(100)),
     pin: { edge: "middle", distance: px(600) },
-    effects: [effect(51, "ease_out", entering, px(2000), fadeIn)],
+    effects: [effect(51, entering, px(2000), fadeIn, "ease_out")],
   },
 ]
 
@@ -61,6 +55,6 @@ export const stories = {
     },
   },
   "a page that only a phone can scroll": {
-    blocks: [{ ...space(1, 650), effects: [effect(11, "linear", early, px(150), fadeIn)] }],
+    blocks: [{ ...space(1, px(650)), effects: [effect(11, early, px(150), fadeIn, "linear")] }],
   },
 }
