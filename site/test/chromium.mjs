@@ -4,6 +4,9 @@ import { once } from "node:events"
 import { mkdtempSync, rmSync } from "node:fs"
 import { tmpdir } from "node:os"
 import { join } from "node:path"
+import * as inBrowser from "./in_browser.mjs"
+
+const helpers = Object.entries(inBrowser).map(([name, helper]) => `const ${name} = ${helper};`)
 
 function findChromium() {
   const names = [process.env.CHROME_PATH, "chromium", "chromium-browser", "google-chrome"]
@@ -69,9 +72,10 @@ async function openTab({ send, next }) {
   const command = (method, params) => send(method, params, sessionId)
   await command("Page.enable")
 
-  // The function is sent as text, so it can use only its arguments and the page's globals.
+  // The function is sent as text, so it can use only its arguments, the page's globals and the
+  // helpers of in_browser.mjs.
   async function run(inPage, ...args) {
-    const expression = `(${inPage})(...${JSON.stringify(args)})`
+    const expression = `{ ${helpers.join("\n")} (${inPage})(...${JSON.stringify(args)}) }`
     const request = { expression, awaitPromise: true, returnByValue: true }
     const reply = await command("Runtime.evaluate", request)
     if (reply.exceptionDetails) throw new Error(reply.exceptionDetails.exception.description)

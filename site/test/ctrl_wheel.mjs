@@ -4,6 +4,7 @@
 import assert from "node:assert/strict"
 import { withChromium } from "./chromium.mjs"
 import { openEditor } from "./editor.mjs"
+import { all, middleOf, nextFrame } from "./in_browser.mjs"
 
 await withChromium(async tab => {
   for (const device of ["Phone", "Tablet", "Desktop"]) {
@@ -21,20 +22,17 @@ await withChromium(async tab => {
 
 // This runs in the browser, and gives the middle of a preview once that has been drawn.
 async function listenOver(device) {
-  const nextFrame = () => new Promise(requestAnimationFrame)
   const heard = new Promise(resolve => addEventListener("wheel", resolve))
   window.wheelOutcome = heard.then(async event => {
     await nextFrame()
-    const previews = Array.from(document.querySelectorAll(".glass"))
     return {
       hasCtrl: event.ctrlKey,
       isPrevented: event.defaultPrevented,
-      hasMoved: previews.map(preview => preview.ariaValueNow !== "0"),
+      hasMoved: all(".glass").map(preview => preview.ariaValueNow !== "0"),
     }
   })
 
   await nextFrame()
   await nextFrame()
-  const box = document.querySelector(`[aria-label="${device} preview"]`).getBoundingClientRect()
-  return { x: box.x + box.width / 2, y: box.y + box.height / 2 }
+  return middleOf(`[aria-label="${device} preview"]`)
 }

@@ -6,6 +6,7 @@ import { createServer } from "node:http"
 import { tmpdir } from "node:os"
 import { extname, join } from "node:path"
 import { pathToFileURL } from "node:url"
+import { all, nextTask, press, waitFor, wheelTo } from "./in_browser.mjs"
 
 const types = { ".html": "text/html", ".js": "text/javascript", ".css": "text/css" }
 
@@ -24,9 +25,7 @@ await once(server.listen(0, "127.0.0.1").unref(), "listening")
 export async function openEditor(tab, story) {
   const load = async () => {
     await tab.visit(`http://127.0.0.1:${server.address().port}/`)
-    await tab.run(async () => {
-      while (!document.querySelector(".glass")) await new Promise(requestAnimationFrame)
-    })
+    await tab.run(waitFor, ".glass")
   }
 
   await tab.resize(1280, 800)
@@ -47,18 +46,12 @@ export async function savePage(tab) {
 // The rest of these run in the browser.
 
 export async function download(format, button) {
-  const click = async text => {
-    const controls = Array.from(document.querySelectorAll("button, [role=tab]"))
-    controls.find(it => it.textContent === text).click()
-    await new Promise(requestAnimationFrame)
-  }
-
   const file = new Promise(resolve => {
     const create = URL.createObjectURL
     URL.createObjectURL = blob => (resolve(blob), create(blob))
   })
 
-  for (const text of ["Export", format, button, "Close"]) await click(text)
+  for (const text of ["Export", format, button, "Close"]) await press(text)
   return (await file).text()
 }
 
@@ -80,14 +73,11 @@ export function stackBoxes(css, boxes) {
 }
 
 export async function watchPreview(device) {
-  const all = (selector, within = document) => Array.from(within.querySelectorAll(selector))
   const numbers = text => text.replaceAll(",", "").match(/-?[\d.]+/g).map(Number)
-  const drawn = () => new Promise(resolve => setTimeout(resolve))
   const glass = document.querySelector(`[aria-label="${device} preview"]`)
   async function scrollTo(scroll) {
-    const deltaY = scroll - glass.ariaValueNow
-    glass.dispatchEvent(new WheelEvent("wheel", { deltaY, bubbles: true, cancelable: true }))
-    await drawn()
+    wheelTo(glass, scroll)
+    await nextTask()
     if (Number(glass.ariaValueNow) !== scroll) throw new Error(`It didn't scroll to ${scroll}.`)
   }
 
@@ -99,12 +89,12 @@ export async function watchPreview(device) {
     return { text: line.textContent, left, width, middle }
   }
 
-  all("[role=tab]").find(it => it.textContent === device).click()
+  await press(device)
   const [, , width, height] = numbers(glass.querySelector("svg").getAttribute("viewBox"))
   const boxes = []
   for (const rows of all("[data-rows]")) {
     rows.querySelector(".name").click()
-    await drawn()
+    await nextTask()
     await scrollTo(0)
     const outline = glass.querySelector(".outline").style
     const pixels = (side, whole) => Math.round((parseFloat(outline[side]) * whole) / 100)

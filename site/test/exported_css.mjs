@@ -5,6 +5,7 @@ import assert from "node:assert/strict"
 import { withChromium } from "./chromium.mjs"
 import { download, openEditor, stackBoxes, watchPreview } from "./editor.mjs"
 import { reportFaults } from "./faults.mjs"
+import { nextFrame, nextTask } from "./in_browser.mjs"
 import { stories } from "./stories.mjs"
 
 // The previews cut a move to a whole pixel, and the CSS gives its curves to three places.
@@ -65,8 +66,8 @@ async function play({ boxes, frames }) {
   let bottom = 0
   for (const { scroll } of frames) {
     scrollTo(0, scroll)
-    await new Promise(requestAnimationFrame)
-    await new Promise(resolve => setTimeout(resolve))
+    await nextFrame()
+    await nextTask()
     bottom = Math.max(bottom, document.documentElement.scrollHeight - innerHeight)
     played.push(boxes.map(({ id, width }) => {
       const block = document.querySelector(`.block-${id}`)

@@ -5,6 +5,7 @@ import assert from "node:assert/strict"
 import { withChromium } from "./chromium.mjs"
 import { download, openEditor, savePage, stackBoxes, watchPreview } from "./editor.mjs"
 import { reportFaults } from "./faults.mjs"
+import { nextFrame, nextTask, wheelTo } from "./in_browser.mjs"
 import { effect, entering, picture, space, text, vh } from "./parts.mjs"
 
 const heading = id => text(id, "heading", "Hello")
@@ -67,11 +68,10 @@ async function checkOrder(selector, drawn, bottom) {
   let overlaps = 0
   const faults = []
   for (let scroll = 0; scroll <= bottom; scroll += 100) {
-    const wheel = { deltaY: scroll - glass?.ariaValueNow, bubbles: true, cancelable: true }
-    if (glass) glass.dispatchEvent(new WheelEvent("wheel", wheel))
+    if (glass) wheelTo(glass, scroll)
     else scrollTo(0, scroll)
-    await new Promise(requestAnimationFrame)
-    await new Promise(resolve => setTimeout(resolve))
+    await nextFrame()
+    await nextTask()
 
     for (const [upper, lower] of drawn.flatMap(i => drawn.filter(j => j > i).map(j => [i, j]))) {
       const [one, other] = [upper, lower].map(i => blocks[i].getBoundingClientRect())

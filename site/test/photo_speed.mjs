@@ -3,6 +3,7 @@
 import assert from "node:assert/strict"
 import { withChromium } from "./chromium.mjs"
 import { openEditor } from "./editor.mjs"
+import { all, middleOf, nextFrame, press, until, waitFor } from "./in_browser.mjs"
 import { atTheTop, effect, picture, px, space, text } from "./parts.mjs"
 
 const steps = 12
@@ -55,11 +56,7 @@ async function timeGestures(tab, count, hasPhotos) {
   const times = {}
   for (const [name, gesture] of Object.entries(gestures)) {
     await tab.turnWheel(await tab.run(middleOf, ".glass-phone"), -100_000, false)
-    await tab.run(async () => {
-      const glass = document.querySelector(".glass-phone")
-      while (glass.ariaValueNow !== "0") await new Promise(requestAnimationFrame)
-    })
-
+    await tab.run(waitFor, ".glass-phone[aria-valuenow='0']")
     times[name] = await gesture(tab)
   }
 
@@ -95,14 +92,14 @@ async function typicalTime(tab, step) {
   }
 
   const times = []
-  let shown = await tab.run(nextFrame)
+  let shown = await tab.run(nextLook)
   for (let i = 1; i <= steps; i++) {
     const start = await busyTime()
     await step(i)
     const before = shown
     for (let frames = 0; shown === before; frames++) {
       assert(frames < 60, "the step changed nothing")
-      shown = await tab.run(nextFrame)
+      shown = await tab.run(nextLook)
     }
 
     times.push((await busyTime()) - start)
@@ -113,25 +110,13 @@ async function typicalTime(tab, step) {
 
 // The rest of these run in the browser.
 
-async function nextFrame() {
-  await new Promise(requestAnimationFrame)
+async function nextLook() {
+  await nextFrame()
   return document.querySelector(".glass-phone [data-block]").outerHTML
-}
-
-function middleOf(selector) {
-  const box = document.querySelector(selector).getBoundingClientRect()
-  return { x: box.x + box.width / 2, y: box.y + box.height / 2 }
 }
 
 // Opens a file with the story and its photos. Each photo is different, and is at least 270 KB.
 async function openEssay(story, count, hasPhotos) {
-  const until = async isDone => {
-    while (!isDone()) await new Promise(requestAnimationFrame)
-  }
-
-  const button = text =>
-    Array.from(document.querySelectorAll("button")).find(it => it.textContent === text)
-
   const canvas = Object.assign(document.createElement("canvas"), { width: 1400, height: 933 })
   const pen = canvas.getContext("2d")
   const photos = {}
@@ -149,14 +134,12 @@ async function openEssay(story, count, hasPhotos) {
 
   const files = new DataTransfer()
   files.items.add(new File([JSON.stringify({ story, photos })], "story.json"))
-  button("Story").click()
-  await until(() => document.querySelector("input[type=file]"))
-  const field = Object.assign(document.querySelector("input[type=file]"), { files: files.files })
+  await press("Story")
+  const field = Object.assign(await waitFor("input[type=file]"), { files: files.files })
   field.dispatchEvent(new Event("change", { bubbles: true }))
-  await until(() => button("Replace"))
-  button("Replace").click()
+  await press("Replace")
   const images = `.glass image[href^="${hasPhotos ? "data:" : "/scenes/"}"]`
-  await until(() => document.querySelectorAll(images).length === 3 * count)
+  await until(() => all(images).length === 3 * count)
   document.querySelector("aside [role=tab]").click()
   await until(() => /problem/.test(document.querySelector(".other-sizes .count")?.textContent))
 }

@@ -6,6 +6,7 @@ import assert from "node:assert/strict"
 import { withChromium } from "./chromium.mjs"
 import { openEditor, savePage, watchPreview } from "./editor.mjs"
 import { reportFaults } from "./faults.mjs"
+import { nextFrame } from "./in_browser.mjs"
 import { text } from "./parts.mjs"
 import { randomStory, words } from "./random_stories.mjs"
 import { stories } from "./stories.mjs"
@@ -94,7 +95,7 @@ function differences({ bottom, boxes }, { scroll, looks }, played) {
 
 // This runs in the browser. To save time, it doesn't wait for a frame to bring each scroll's event.
 async function play(scrolls) {
-  await new Promise(requestAnimationFrame)
+  await nextFrame()
   const root = document.documentElement
   return scrolls.map(scroll => {
     scrollTo(0, scroll)

@@ -3,6 +3,7 @@
 import assert from "node:assert/strict"
 import { withChromium } from "./chromium.mjs"
 import { openEditor, savePage } from "./editor.mjs"
+import { nextFrame, until, waitFor } from "./in_browser.mjs"
 import { atTheTop, effect, fadeIn, picture, px, text } from "./parts.mjs"
 
 const markup = "</script><b>A & B"
@@ -70,9 +71,7 @@ async function resizing(tab) {
 
   await tab.run(scrollAndWait, 0)
   await tab.turnWheel({ x: 200, y: 200 }, 120, false)
-  await tab.run(async () => {
-    while (scrollY !== 120) await new Promise(requestAnimationFrame)
-  })
+  await tab.run(() => until(() => scrollY === 120))
 
   assert.equal(await tab.run(() => document.title), "The Last Lighthouse")
   assert.deepEqual(await namesOf(tab, "heading"), ["The Last Lighthouse", "Then, morning"])
@@ -172,25 +171,20 @@ async function addressBar(tab) {
 // The rest of these run in the browser.
 
 async function dropPhoto() {
-  const until = async selector => {
-    while (!document.querySelector(selector)) await new Promise(requestAnimationFrame)
-    return document.querySelector(selector)
-  }
-
   const canvas = new OffscreenCanvas(30, 20)
   canvas.getContext("2d").fillRect(0, 0, 30, 20)
   const dataTransfer = new DataTransfer()
   dataTransfer.items.add(new File([await canvas.convertToBlob()], "a.png", { type: "image/png" }))
   document.querySelector("#row-1 .name").click()
   const drop = new DragEvent("drop", { dataTransfer, bubbles: true, cancelable: true })
-  ;(await until(".drop")).dispatchEvent(drop)
-  await until("image[href^='data:']")
+  ;(await waitFor(".drop")).dispatchEvent(drop)
+  await waitFor("image[href^='data:']")
 }
 
 async function scrollAndWait(scroll) {
-  await new Promise(requestAnimationFrame)
+  await nextFrame()
   scrollTo(0, scroll)
-  await new Promise(requestAnimationFrame)
+  await nextFrame()
 }
 
 function look() {
