@@ -1,30 +1,16 @@
-// Serves the built editor until the script ends, and opens it in a tab.
-import { once } from "node:events"
+// Opens the built editor in a tab, and works it.
 import { rmSync } from "node:fs"
-import { mkdtemp, readFile, writeFile } from "node:fs/promises"
-import { createServer } from "node:http"
+import { mkdtemp, writeFile } from "node:fs/promises"
 import { tmpdir } from "node:os"
-import { extname, join } from "node:path"
+import { join } from "node:path"
 import { pathToFileURL } from "node:url"
 import { all, nextTask, press, waitFor, wheelTo } from "./in_browser.mjs"
-
-const types = { ".html": "text/html", ".js": "text/javascript", ".css": "text/css" }
-
-const server = createServer((request, response) => {
-  const path = new URL(request.url, "http://127.0.0.1").pathname.replace(/\/$/, "/index.html")
-  const headers = { "content-type": types[extname(path)] ?? "text/plain" }
-  readFile(join(process.env.SITE, path)).then(
-    body => response.writeHead(200, headers).end(body),
-    () => response.writeHead(404).end(),
-  )
-})
-
-await once(server.listen(0, "127.0.0.1").unref(), "listening")
+import { editorAddress } from "./server.mjs"
 
 // With no story, it shows the sample.
 export async function openEditor(tab, story) {
   const load = async () => {
-    await tab.visit(`http://127.0.0.1:${server.address().port}/`)
+    await tab.visit(editorAddress)
     await tab.run(waitFor, ".glass")
   }
 
@@ -33,6 +19,7 @@ export async function openEditor(tab, story) {
   await tab.run(() => localStorage.clear())
   if (story) await tab.run(saved => localStorage.setItem("story", saved), JSON.stringify(story))
   await load()
+  await tab.run(expectPictures)
 }
 
 // Downloads the open story's page, and gives its address on disk.
@@ -45,6 +32,14 @@ export async function savePage(tab) {
 
 // The rest of these run in the browser.
 
+async function expectPictures() {
+  for (const src of new Set(all(".glass image").map(image => image.getAttribute("href")))) {
+    await Object.assign(new Image(), { src }).decode().catch(() => {
+      throw new Error(`The picture at ${src} is broken.`)
+    })
+  }
+}
+
 export async function download(format, button) {
   const file = new Promise(resolve => {
     const create = URL.createObjectURL
@@ -55,23 +50,7 @@ export async function download(format, button) {
   return (await file).text()
 }
 
-// Makes a page of plain boxes as the exported CSS's comment says. It takes only the blocks' sizes
-// and the gap between them from the preview.
-export function stackBoxes(css, boxes) {
-  const markup = boxes.map(({ id, isPinned, left, width, height }) => {
-    const style = `margin-left: ${left}px; width: ${width}px; height: ${height}px`
-    const box = `<div class="block-${id}" style="${style}"></div>`
-    return isPinned ? `<div class="block-${id}-pin">${box}</div>` : box
-  })
-
-  const gap = boxes[0].top
-  document.write(`<!doctype html><style>${css}</style><body style="margin: 0">
-    <main class="story" style="display: grid; gap: ${gap}px; padding: ${gap}px 0">
-      ${markup.join("")}
-    </main>`)
-  document.close()
-}
-
+// What a preview draws: each block's box and lines, and its look at many scroll positions.
 export async function watchPreview(device) {
   const numbers = text => text.replaceAll(",", "").match(/-?[\d.]+/g).map(Number)
   const glass = document.querySelector(`[aria-label="${device} preview"]`)

@@ -2,8 +2,9 @@
 // Exports each story's CSS from the built editor, and plays it on a page of plain boxes at each
 // screen's size. At every position tried, each box has to look as the editor's preview drew it.
 import assert from "node:assert/strict"
+import { stackBoxes } from "./boxes.mjs"
 import { withChromium } from "./chromium.mjs"
-import { download, openEditor, stackBoxes, watchPreview } from "./editor.mjs"
+import { download, openEditor, watchPreview } from "./editor.mjs"
 import { reportFaults } from "./faults.mjs"
 import { nextFrame, nextTask } from "./in_browser.mjs"
 import { stories } from "./stories.mjs"

@@ -2,8 +2,9 @@
 // Wherever two blocks overlap, the later one is on top: in the previews, in the downloaded page and
 // with the exported CSS.
 import assert from "node:assert/strict"
+import { stackBoxes } from "./boxes.mjs"
 import { withChromium } from "./chromium.mjs"
-import { download, openEditor, savePage, stackBoxes, watchPreview } from "./editor.mjs"
+import { download, openEditor, savePage, watchPreview } from "./editor.mjs"
 import { reportFaults } from "./faults.mjs"
 import { nextFrame, nextTask, wheelTo } from "./in_browser.mjs"
 import { effect, entering, picture, space, text, vh } from "./parts.mjs"
