@@ -1,5 +1,5 @@
 import json
-import ./findings { try_everywhere }
+import ./previews { try_everywhere }
 import ./fixtures { fade, space }
 import ./screens { px }
 import ./story { Anchor, max_id }

@@ -1,6 +1,8 @@
 // The sizes that a story is checked at, and what's found on those that no preview has.
-import ./findings { Finding, Outcome, inspect, is_part_of, left_to_mend, left_to_note }
+import ./findings { Finding, inspect, is_part_of }
 import ./layout { lay_out }
+import ./marks { left_to_mend, left_to_note }
+import ./previews { Outcome }
 import ./screens { Device, Screen, Screens }
 import ./story { Story }
 

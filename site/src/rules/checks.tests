@@ -1,5 +1,5 @@
 import ./changes { Change }
-import ./findings { try_everywhere }
+import ./previews { try_everywhere }
 import ./fixtures { large, small }
 import ./sample
 import ./sketches { Sketch, story_of, with_marks }

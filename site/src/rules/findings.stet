@@ -1,9 +1,8 @@
-// Finds what goes wrong with a story on each screen.
+// Finds what goes wrong on one page, whatever is marked as intended.
 import ./anchors { Range }
-import ./layout { Layout, Placed, Timed, differ_only_in_marks, lay_out, marks_change_no_layout }
+import ./layout { Layout, Placed, Timed }
 import ./look { whole }
-import ./screens { Device, Screen }
-import ./story { Block, Story }
+import ./story { Story }
 import ./typeset { first_cut_word }
 import ./visibility {
   is_ever_fully_visible, is_ever_shown_whole, is_never_fully_visible, is_in_sight_during,
@@ -40,98 +39,6 @@ pub type Obstacle = too_tall(excess: Int) | faded | cut_off | covered | overlapp
 pub fn Problem.is_for_fix(self) -> Bool { self is not :word_cut(_) }
 
 pub data Finding { subject: Subject, problem: Problem }
-
-// The subject is a block that's marked as intended, or one of its effects.
-pub spec fn is_set_aside(story: Story, subject: Subject) -> Bool {
-  opaque
-
-  any block in story.blocks {
-    block.is_intended
-      and (subject == :block(block.id)
-        or any effect in block.effects { subject == :effect(effect.id) })
-  }
-}
-
-// Marks only come in once a whole page has been inspected, so a marked block still troubles others.
-pub fn left_to_mend(story: Story, found: [Finding]) -> List<Finding> {
-  claim result == found.filter(finding => not is_set_aside(story, finding.subject))
-  claim every finding: Finding {
-    result.has(finding) == (found.has(finding) and not is_set_aside(story, finding.subject))
-  }
-
-  claim if every block in story.blocks { not block.is_intended } { result == found }
-
-  found.filter(finding => not is_marked(story, finding.subject))
-}
-
-// An effect that ends beyond the bottom is always reported. In a marked block, that's as a note.
-pub fn left_to_note(story: Story, found: [Finding]) -> List<Finding> {
-  claim every finding: Finding {
-    result.has(finding)
-      == (found.has(finding)
-        and finding.problem is :unfinished(_)
-        and is_set_aside(story, finding.subject))
-  }
-
-  found.filter(finding => finding.problem is :unfinished(_) and is_marked(story, finding.subject))
-}
-
-fn is_marked(story: Story, subject: Subject) -> Bool {
-  claim result == is_set_aside(story, subject)
-
-  story.blocks.any(block => block.is_intended and includes(block, subject))
-}
-
-fn includes(block: Block, subject: Subject) -> Bool {
-  match subject {
-    :block(id) => block.id == id
-    :effect(id) => block.effects.any(effect => effect.id == id)
-  }
-}
-
-// A story as it turns out on one device. The findings are those that are left to mend, and the
-// notes are those that are set aside but still reported.
-pub data Outcome {
-  key device: Device,
-  layout: Layout,
-  findings: List<Finding>,
-  notes: List<Finding>,
-}
-
-pub fn Outcome.is_troubled(self, subject: Subject) -> Bool {
-  @findings.any(finding => finding.subject == subject)
-}
-
-// The outcomes are in the order of `Device.all`.
-pub fn try_everywhere(story: Story) -> List<Outcome> {
-  claim result.map(outcome => outcome.device) == Device.all
-  claim every outcome in result {
-    outcome.layout == lay_out(story.blocks, story.screens.of(outcome.device))
-      and outcome.findings == left_to_mend(story, inspect(outcome.layout))
-      and outcome.notes == left_to_note(story, inspect(outcome.layout))
-  }
-
-  claim every outcome in result {
-    every finding in outcome.findings { is_part_of(story, finding.subject) }
-  }
-
-  Device.all.map(device => try_on(story, device))
-}
-
-fn try_on(story: Story, device: Device) -> Outcome {
-  claim every finding in result.findings { is_part_of(story, finding.subject) }
-
-  page = lay_out(story.blocks, story.screens.of(device))
-  found = inspect(page)
-  prove every finding in found { is_part_of(story, finding.subject) }
-
-  Outcome {
-    device,
-    findings: left_to_mend(story, found),
-    notes: left_to_note(story, found),
-    layout: page,
-  }
-}
 
 pub fn inspect(page: Layout) -> List<Finding> {
   // Every effect whose end lies beyond the bottom is reported.
@@ -212,7 +119,7 @@ pub fn inspect(page: Layout) -> List<Finding> {
   page.blocks.flat_map(placed => inspect_block(page, placed))
 }
 
-spec fn reports_overrun(finding: Finding, timed: Timed, page: Layout) -> Bool {
+pub spec fn reports_overrun(finding: Finding, timed: Timed, page: Layout) -> Bool {
   finding.subject == :effect(timed.effect.id)
     and finding.problem is :unfinished(excess)
     and excess > 0
@@ -268,7 +175,7 @@ spec fn is_about_a_fault(finding: Finding, placed: Placed, page: Layout) -> Bool
   }
 }
 
-spec fn is_lost_text(page: Layout, placed: Placed) -> Bool {
+pub spec fn is_lost_text(page: Layout, placed: Placed) -> Bool {
   placed.content is :words(_) and is_never_fully_visible(page, placed)
 }
 
@@ -278,54 +185,6 @@ pub proof fn a_clean_page_finishes(page: Layout) {
   claim every placed in page.blocks {
     every timed in placed.effects {
       timed.look_at(page.max_scroll) == timed.effect.track.last_pose().look()
-    }
-  }
-}
-
-// Marks hide nothing about the other blocks, and add nothing. So a block whose mark has come off
-// has just the problems that it would have in a story with no marks.
-pub proof fn marks_leave_other_blocks_alone(
-  one: Story,
-  other: Story,
-  size: Screen,
-  finding: Finding,
-) {
-  require differ_only_in_marks(one.blocks, other.blocks)
-  require lay_out(one.blocks, size) returns _ and lay_out(other.blocks, size) returns _
-  require not is_set_aside(one, finding.subject) and not is_set_aside(other, finding.subject)
-  claim left_to_mend(one, inspect(lay_out(one.blocks, size))).has(finding)
-    == left_to_mend(other, inspect(lay_out(other.blocks, size))).has(finding)
-
-  marks_change_no_layout(one.blocks, other.blocks, size)
-}
-
-// No mark keeps an effect that ends beyond the bottom from being reported.
-pub proof fn an_overrun_is_always_reported(story: Story, page: Layout) {
-  claim every placed in page.blocks {
-    every timed in placed.effects {
-      if timed.range.end > page.max_scroll {
-        (any finding in left_to_mend(story, inspect(page)) {
-          reports_overrun(finding, timed, page)
-        }) or any note in left_to_note(story, inspect(page)) { reports_overrun(note, timed, page) }
-      }
-    }
-  }
-}
-
-// Where nothing is left to mend, a reader only loses text or the end of an effect, or meets a cut
-// word, in a marked block.
-pub proof fn only_marked_blocks_go_wrong_unreported(story: Story, page: Layout) {
-  require left_to_mend(story, inspect(page)).is_empty()
-  claim every placed in page.blocks {
-    if is_lost_text(page, placed) or cut_word_in(page, placed) is not none {
-      is_set_aside(story, :block(placed.id))
-    }
-  }
-
-  claim every placed in page.blocks {
-    every timed in placed.effects {
-      is_set_aside(story, :effect(timed.effect.id))
-        or timed.look_at(page.max_scroll) == timed.effect.track.last_pose().look()
     }
   }
 }
@@ -353,7 +212,7 @@ fn inspect_block(page: Layout, placed: Placed) -> List<Finding> {
   found + placed.effects.filter_map(timed => inspect_effect(page, placed, timed))
 }
 
-fn cut_word_in(page: Layout, placed: Placed) -> Text? {
+pub fn cut_word_in(page: Layout, placed: Placed) -> Text? {
   :words(words) = placed.content else return none
   first_cut_word(words.text, words.style, page.screen)
 }

@@ -1,5 +1,7 @@
 import ./fixtures { fade, heading, holding, large, paragraph, picture, small, space, text_block }
 import ./look { Pose }
+import ./layout { lay_out }
+import ./previews { try_everywhere }
 import ./screens { Amount, Screen, Screens, px }
 import ./story { Anchor, Block, Effect, Pin }
 import ./track { Track }

@@ -1,4 +1,4 @@
-import ./findings { try_everywhere }
+import ./previews { try_everywhere }
 import ./fixtures { fade, long_read, paragraph, picture, small, space }
 import ./presets { Preset }
 import ./reader { lines_read }

@@ -1,6 +1,6 @@
 // Which scroll positions are the same moment of a story, on its three screens.
 import ./anchors { Range }
-import ./findings { Outcome }
+import ./previews { Outcome }
 import ./layout { Layout }
 import ./route { Route, Scrolls, are_in_step, fits_in }
 

@@ -1,5 +1,5 @@
 // The one scroll position that all three previews follow.
-import ./findings { Outcome }
+import ./previews { Outcome }
 import ./matching { is_one_story, keeps_its_turn, pin_at, route_through }
 import ./route { Scrolls, stays_in_step }
 import ./screens { Device }

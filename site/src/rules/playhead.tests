@@ -1,4 +1,4 @@
-import ./findings { try_everywhere }
+import ./previews { try_everywhere }
 import ./fixtures { large, small, space }
 import ./screens { Screen, Screens, px, vh }
 import ./stacking { Edge }

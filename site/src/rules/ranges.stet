@@ -3,7 +3,7 @@ import csv
 import fields
 import json { Json }
 import ./story { Story }
-import ./findings { Outcome }
+import ./previews { Outcome }
 import ./layout { Placed }
 import ./look { Easing }
 import ./screens { Device }

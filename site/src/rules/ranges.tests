@@ -1,4 +1,4 @@
-import ./findings { try_everywhere }
+import ./previews { try_everywhere }
 import ./fixtures { pinned_story }
 import ./screens { px }
 import ./sketches { Sketch, story_of }

@@ -1,7 +1,9 @@
 // Findings as a designer reads them: gathered by what they're about, and put into words.
 import ./checks { Check, check_other_sizes, is_previewed, preview_checks }
-import ./findings { Finding, Problem, Subject, inspect, is_part_of, is_set_aside, try_everywhere }
+import ./findings { Finding, Problem, Subject, inspect, is_part_of }
 import ./layout { lay_out }
+import ./marks { is_set_aside }
+import ./previews { try_everywhere }
 import ./screens { Screen }
 import ./story { Block, Story }
 

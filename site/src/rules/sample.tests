@@ -1,4 +1,5 @@
-import ./findings { Subject, try_everywhere }
+import ./findings { Subject }
+import ./previews { try_everywhere }
 import ./fixtures { paragraph, space }
 
 test "the sample works on a desktop, and not on the smaller screens" {

@@ -1,5 +1,5 @@
 // The scroll ranges as CSS scroll-driven animations.
-import ./findings { Outcome }
+import ./previews { Outcome }
 import ./layout { Placed }
 import ./look { Easing, Pose }
 import ./screens { Screen }

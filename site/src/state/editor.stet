@@ -3,7 +3,8 @@ import storage
 import extra/undo { History }
 import ../rules/changes { Change }
 import ../rules/checks { preview_checks }
-import ../rules/findings { Subject, try_everywhere }
+import ../rules/findings { Subject }
+import ../rules/previews { try_everywhere }
 import ../rules/sample
 import ../rules/story { Block, Effect, Story }
 

@@ -2,7 +2,7 @@
 import page
 import extra/sortable/dragging
 import ../rules/axis { Axis }
-import ../rules/findings { Outcome }
+import ../rules/previews { Outcome }
 import ../rules/layout { Timed }
 import ../rules/retiming { Handle, dragged, nudge_size }
 import ../state/editor

@@ -1,5 +1,5 @@
 // One preview's screen. The wheel, a drag or the keys scroll it, and a click selects a block.
-import ../rules/findings { Outcome }
+import ../rules/previews { Outcome }
 import ../state/navigation
 import ../state/transport
 import ./guides { Guides }

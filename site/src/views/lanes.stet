@@ -2,7 +2,8 @@
 import icons { Icon }
 import ../state/navigation
 import ../rules/axis { Axis }
-import ../rules/findings { Outcome, Subject }
+import ../rules/findings { Subject }
+import ../rules/previews { Outcome }
 import ../rules/layout { Layout, Placed }
 import ../rules/story { Content }
 import ../rules/visibility { passage, visible_spans }

@@ -1,4 +1,4 @@
-import ../rules/findings { Outcome }
+import ../rules/previews { Outcome }
 import ../state/transport
 
 // Scrolls as a browser's keys do. With Shift, an arrow moves by one pixel.

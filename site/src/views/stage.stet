@@ -1,7 +1,7 @@
 // The three previews, side by side.
 import ./screen_picker { ScreenPicker }
 import ../state/navigation
-import ../rules/findings { Outcome }
+import ../rules/previews { Outcome }
 import ../rules/screens { Screen }
 import ../state/editor
 import ../state/transport

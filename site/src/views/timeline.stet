@@ -4,7 +4,7 @@ import extra/sortable { Sortable }
 import widgets/tabs
 import ../rules/layout { lay_out }
 import ../rules/axis { Axis }
-import ../rules/findings { Outcome }
+import ../rules/previews { Outcome }
 import ../rules/screens { Device }
 import ../state/editor
 import ../state/transport
