@@ -1,5 +1,5 @@
 import json
-import ./previews { try_everywhere }
+import ./previews { previews_of }
 import ./fixtures { fade, space }
 import ./screens { px }
 import ./story { Anchor, max_id }
@@ -81,7 +81,7 @@ test "no id is ever used twice" (steps: List<(Step, SmallId, SmallId)>) {
   changes = steps.map(((step, id, other)) => change_for(step, id, other))
   ids = after(changes).ids()
   expect Set.of(ids).size == ids.size
-  expect try_everywhere(after(changes)).size == 3
+  expect previews_of(after(changes)).size == 3
 }
 
 test "a story with the highest id is still read after a block is added" {
@@ -109,8 +109,8 @@ test "an anchor whose block is missing from a file doesn't latch on to a new blo
   file = json.encode(Story { blocks: [Block { ..space(1, 2000), effects: [lost] }] })
   opened = Story.read(file) else panic("it opens")
   changed = Change.add_block(:space(px(5)), none).applied_to(opened)
-  expect try_everywhere(changed)[0].layout.effect(2)?.range
-    == try_everywhere(opened)[0].layout.effect(2)?.range
+  expect previews_of(changed)[0].layout.effect(2)?.range
+    == previews_of(opened)[0].layout.effect(2)?.range
 }
 
 test "once a story is read, its anchors only ever name its blocks" (

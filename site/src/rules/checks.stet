@@ -2,23 +2,23 @@
 import ./findings { Finding, inspect, is_part_of }
 import ./layout { lay_out }
 import ./marks { left_to_mend, left_to_note }
-import ./previews { Outcome }
+import ./previews { Preview }
 import ./screens { Device, Screen, Screens }
 import ./story { Story }
 
 // What's left to mend and to note in one place, which is either a preview or a size.
 pub data Check<Place> { place: Place, findings: List<Finding>, notes: List<Finding> }
 
-pub fn preview_checks(outcomes: [Outcome]) -> List<Check<Device>> {
-  claim result.size == outcomes.size
+pub fn preview_checks(previews: [Preview]) -> List<Check<Device>> {
+  claim result.size == previews.size
   claim every i, check in result {
-    check.place == outcomes[i].device and check.notes == outcomes[i].notes
+    check.place == previews[i].device and check.notes == previews[i].notes
   }
 
-  outcomes.map(outcome => Check {
-    place: outcome.device,
-    findings: outcome.findings,
-    notes: outcome.notes,
+  previews.map(preview => Check {
+    place: preview.device,
+    findings: preview.findings,
+    notes: preview.notes,
   })
 }
 

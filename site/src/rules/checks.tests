@@ -1,5 +1,5 @@
 import ./changes { Change }
-import ./previews { try_everywhere }
+import ./previews { previews_of }
 import ./fixtures { large, small }
 import ./sample
 import ./sketches { Sketch, story_of, with_marks }
@@ -18,9 +18,9 @@ test "a listed size is left to the preview that has it" {
 
 test "a listed size has just the problems that a preview of that size would" (sketch: Sketch) {
   previewed = story_of(sketch)
-  for outcome in try_everywhere(previewed) {
-    listed = Story { blocks: previewed.blocks, sizes: [outcome.layout.screen] }
-    for check in check_other_sizes(listed) { expect check.findings == outcome.findings }
+  for preview in previews_of(previewed) {
+    listed = Story { blocks: previewed.blocks, sizes: [preview.layout.screen] }
+    for check in check_other_sizes(listed) { expect check.findings == preview.findings }
   }
 }
 
@@ -33,7 +33,7 @@ test "a size goes to the preview that's nearest in width, or the first in a tie"
 }
 
 fn everywhere(story: Story) -> List<List<Finding>> {
-  try_everywhere(story).map(it => it.findings) + check_other_sizes(story).map(it => it.findings)
+  previews_of(story).map(it => it.findings) + check_other_sizes(story).map(it => it.findings)
 }
 
 test "marking a block takes away its own problems on every size, and no others" (

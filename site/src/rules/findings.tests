@@ -1,7 +1,7 @@
 import ./fixtures { fade, heading, holding, large, paragraph, picture, small, space, text_block }
 import ./look { Pose }
 import ./layout { lay_out }
-import ./previews { try_everywhere }
+import ./previews { previews_of }
 import ./screens { Amount, Screen, Screens, px }
 import ./story { Anchor, Block, Effect, Pin }
 import ./track { Track }
@@ -10,8 +10,8 @@ import ./typeset { Style }
 const sizes = Screens { phone: small, tablet: Screen { ..small, height: 800 }, desktop: large }
 
 fn problems(blocks: List<Block>) -> List<List<Problem>> {
-  try_everywhere(Story { blocks, screens: sizes })
-    .map(outcome => outcome.findings.map(it => it.problem))
+  previews_of(Story { blocks, screens: sizes })
+    .map(preview => preview.findings.map(it => it.problem))
 }
 
 fn playing(start: Amount, length: Amount) -> Effect {

@@ -1,30 +1,30 @@
 // Which scroll positions are the same moment of a story, on its three screens.
 import ./anchors { Range }
-import ./previews { Outcome }
+import ./previews { Preview }
 import ./layout { Layout }
 import ./route { Route, Scrolls, are_in_step, fits_in }
 
 // The previews are matched at both ends of each pin, and then, where there's room, as each other
 // block is centered.
-pub fn route_through(outcomes: [Outcome]) -> Route {
-  claim every i in 0..outcomes[0].layout.blocks.size {
-    if is_one_story(outcomes) and is_pinned(outcomes, i) and keeps_its_turn(outcomes, i) {
+pub fn route_through(previews: [Preview]) -> Route {
+  claim every i in 0..previews[0].layout.blocks.size {
+    if is_one_story(previews) and is_pinned(previews, i) and keeps_its_turn(previews, i) {
       every side: Side {
-        any stop in result.stops { is_at_pin(stop, outcomes, i, side) }
+        any stop in result.stops { is_at_pin(stop, previews, i, side) }
       }
     }
   }
 
-  holds = holds_in(outcomes)
+  holds = holds_in(previews)
   bottom = Scrolls {
-    phone: outcomes[0].layout.max_scroll,
-    tablet: outcomes[1].layout.max_scroll,
-    desktop: outcomes[2].layout.max_scroll,
+    phone: previews[0].layout.max_scroll,
+    tablet: previews[1].layout.max_scroll,
+    desktop: previews[2].layout.max_scroll,
   }
 
   needed = pin_stops(holds)
   prove every i, hold in holds {
-    if is_one_story(outcomes) and keeps_its_turn(outcomes, i) {
+    if is_one_story(previews) and keeps_its_turn(previews, i) {
       every other in holds {
         if other.is_pinned {
           are_in_step(other.start, hold.start)
@@ -37,7 +37,7 @@ pub fn route_through(outcomes: [Outcome]) -> Route {
   }
 
   prove every i, hold in holds {
-    if is_one_story(outcomes) and keeps_its_turn(outcomes, i) {
+    if is_one_story(previews) and keeps_its_turn(previews, i) {
       fits_in(hold.start, needed, bottom) and fits_in(hold.end, needed, bottom)
     }
   }
@@ -49,27 +49,27 @@ pub fn route_through(outcomes: [Outcome]) -> Route {
 // where it's centered.
 type Hold { is_pinned: Bool, start: Scrolls, end: Scrolls }
 
-fn holds_in(outcomes: [Outcome]) -> List<Hold> {
-  List.filled_by(outcomes[0].layout.blocks.size, i => hold_of(outcomes, i))
+fn holds_in(previews: [Preview]) -> List<Hold> {
+  List.filled_by(previews[0].layout.blocks.size, i => hold_of(previews, i))
 }
 
-fn hold_of(outcomes: [Outcome], i: Size) -> Hold {
-  claim if is_one_story(outcomes) {
-    result.is_pinned == is_pinned(outcomes, i)
-      and is_at_pin(result.start, outcomes, i, :start)
-      and is_at_pin(result.end, outcomes, i, :end)
+fn hold_of(previews: [Preview], i: Size) -> Hold {
+  claim if is_one_story(previews) {
+    result.is_pinned == is_pinned(previews, i)
+      and is_at_pin(result.start, previews, i, :start)
+      and is_at_pin(result.end, previews, i, :end)
   }
 
-  (phone, tablet, desktop) = (held(outcomes[0], i), held(outcomes[1], i), held(outcomes[2], i))
+  (phone, tablet, desktop) = (held(previews[0], i), held(previews[1], i), held(previews[2], i))
   Hold {
-    is_pinned: outcomes.any(outcome => outcome.layout.blocks[i].slot.pin_distance > 0),
+    is_pinned: previews.any(preview => preview.layout.blocks[i].slot.pin_distance > 0),
     start: Scrolls { phone: phone.start, tablet: tablet.start, desktop: desktop.start },
     end: Scrolls { phone: phone.end, tablet: tablet.end, desktop: desktop.end },
   }
 }
 
-fn held(outcome: Outcome, i: Size) -> Range {
-  (slot, bottom) = (outcome.layout.blocks[i].slot, outcome.layout.max_scroll)
+fn held(preview: Preview, i: Size) -> Range {
+  (slot, bottom) = (preview.layout.blocks[i].slot, preview.layout.max_scroll)
   Range { start: min(slot.pin_start, bottom), end: min(slot.pin_end(), bottom) }
 }
 
@@ -97,36 +97,36 @@ pub spec fn pin_at(page: Layout, i: Int, side: Side) -> Int {
 
 // No other pin starts or ends before this one's start or end on one screen, and after it on
 // another. The previews couldn't share both without one of them going back.
-pub spec fn keeps_its_turn(outcomes: [Outcome], i: Int) -> Bool {
-  require is_one_story(outcomes) and 0 <= i < outcomes[0].layout.blocks.size
+pub spec fn keeps_its_turn(previews: [Preview], i: Int) -> Bool {
+  require is_one_story(previews) and 0 <= i < previews[0].layout.blocks.size
 
-  every j in 0..outcomes[0].layout.blocks.size {
-    if is_pinned(outcomes, j) {
+  every j in 0..previews[0].layout.blocks.size {
+    if is_pinned(previews, j) {
       every mine: Side {
         every theirs: Side {
-          (every it in outcomes { pin_at(it.layout, i, mine) <= pin_at(it.layout, j, theirs) })
-            or (every it in outcomes { pin_at(it.layout, i, mine) >= pin_at(it.layout, j, theirs) })
+          (every it in previews { pin_at(it.layout, i, mine) <= pin_at(it.layout, j, theirs) })
+            or (every it in previews { pin_at(it.layout, i, mine) >= pin_at(it.layout, j, theirs) })
         }
       }
     }
   }
 }
 
-pub spec fn is_one_story(outcomes: [Outcome]) -> Bool {
-  outcomes.size == 3
-    and every outcome in outcomes { outcome.layout.blocks.size == outcomes[0].layout.blocks.size }
+pub spec fn is_one_story(previews: [Preview]) -> Bool {
+  previews.size == 3
+    and every preview in previews { preview.layout.blocks.size == previews[0].layout.blocks.size }
 }
 
-spec fn is_pinned(outcomes: [Outcome], i: Int) -> Bool {
-  require is_one_story(outcomes) and 0 <= i < outcomes[0].layout.blocks.size
+spec fn is_pinned(previews: [Preview], i: Int) -> Bool {
+  require is_one_story(previews) and 0 <= i < previews[0].layout.blocks.size
 
-  any outcome in outcomes { outcome.layout.blocks[i].slot.pin_distance > 0 }
+  any preview in previews { preview.layout.blocks[i].slot.pin_distance > 0 }
 }
 
-spec fn is_at_pin(stop: Scrolls, outcomes: [Outcome], i: Int, side: Side) -> Bool {
-  require is_one_story(outcomes) and 0 <= i < outcomes[0].layout.blocks.size
+spec fn is_at_pin(stop: Scrolls, previews: [Preview], i: Int, side: Side) -> Bool {
+  require is_one_story(previews) and 0 <= i < previews[0].layout.blocks.size
 
-  stop.phone == pin_at(outcomes[0].layout, i, side)
-    and stop.tablet == pin_at(outcomes[1].layout, i, side)
-    and stop.desktop == pin_at(outcomes[2].layout, i, side)
+  stop.phone == pin_at(previews[0].layout, i, side)
+    and stop.tablet == pin_at(previews[1].layout, i, side)
+    and stop.desktop == pin_at(previews[2].layout, i, side)
 }

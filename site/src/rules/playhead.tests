@@ -1,12 +1,12 @@
-import ./previews { try_everywhere }
+import ./previews { previews_of }
 import ./fixtures { large, small, space }
 import ./screens { Screen, Screens, px, vh }
 import ./stacking { Edge }
 import ./story { Block, Pin, Story }
 
 // The pin runs from 912 to 1212 of 2124 on the phone, and from 824 to 1324 of 2148 on the desktop.
-fn pinned_page() -> List<Outcome> {
-  try_everywhere(Story {
+fn pinned_page() -> List<Preview> {
+  previews_of(Story {
     blocks: [space(1, 1000), pinned(space(2, 200), :middle), space(3, 1000)],
     screens: Screens { phone: small, desktop: large },
   })
@@ -41,15 +41,15 @@ test "a preview never goes up while another goes down" (
     pin: Pin { edge, distance: vh(held) },
   })
 
-  outcomes = try_everywhere(Story { blocks, screens: Screens { phone: one, tablet: other } })
-  way = route_through(outcomes)
+  previews = previews_of(Story { blocks, screens: Screens { phone: one, tablet: other } })
+  way = route_through(previews)
   for scroll in way.stops.map(stop => stop.phone) + [Int(at) % (way.bottom().phone + 1)] {
     expect way.at(:phone, scroll).is_up_to(way.at(:phone, scroll + 1))
   }
 }
 
-fn scrolls(playhead: Playhead, outcomes: [Outcome]) -> List<Int> {
-  Device.all.map(device => playhead.scroll_on(outcomes, device))
+fn scrolls(playhead: Playhead, previews: [Preview]) -> List<Int> {
+  Device.all.map(device => playhead.scroll_on(previews, device))
 }
 
 fn pinned(block: Block, edge: Edge) -> Block {
@@ -58,11 +58,11 @@ fn pinned(block: Block, edge: Edge) -> Block {
 
 // Whichever preview is scrolled through this block's pin, the others show it pinned too.
 fn expect_pinned_together(blocks: List<Block>, index: Size) {
-  outcomes = try_everywhere(Story { blocks })
-  slots = outcomes.map(outcome => outcome.layout.blocks[index].slot)
+  previews = previews_of(Story { blocks })
+  slots = previews.map(preview => preview.layout.blocks[index].slot)
   for device in Device.all {
     for scroll in slots[Int(device)].pin_start + 1..slots[Int(device)].pin_end() {
-      for i, shown in scrolls(Playhead { device, scroll }, outcomes) {
+      for i, shown in scrolls(Playhead { device, scroll }, previews) {
         expect slots[i].pin_start <= shown <= slots[i].pin_end()
       }
     }
@@ -85,13 +85,13 @@ test "a pin is shared though one screen opens with it already held" {
 
 type Parts = List<(u8, (Edge, u8)?)> where it.size <= 8
 
-fn outcomes_of(parts: Parts, screens: Screens) -> List<Outcome> {
+fn previews_for(parts: Parts, screens: Screens) -> List<Preview> {
   blocks = parts.map(((height, held)) => Block {
     ..space(1, Int(height) * 5),
     pin: held.map(((edge, distance)) => Pin { edge, distance: vh(distance) }),
   })
 
-  try_everywhere(Story { blocks, screens })
+  previews_of(Story { blocks, screens })
 }
 
 test "no preview goes back as another takes over" (
@@ -100,10 +100,10 @@ test "no preview goes back as another takes over" (
   device: Device,
   other: Device,
 ) {
-  outcomes = outcomes_of(parts, screens)
-  for scroll in 0..outcomes[Int(device)].layout.max_scroll by 37 {
+  previews = previews_for(parts, screens)
+  for scroll in 0..previews[Int(device)].layout.max_scroll by 37 {
     before = Playhead { device, scroll }
-    (was, now) = (scrolls(before, outcomes), scrolls(before.moved(outcomes, other, 1), outcomes))
+    (was, now) = (scrolls(before, previews), scrolls(before.moved(previews, other, 1), previews))
     if now[Int(other)] > was[Int(other)] {
       for i in 0..3 { expect was[i] <= now[i] }
     }
@@ -111,19 +111,19 @@ test "no preview goes back as another takes over" (
 }
 
 test "the tablet doesn't go up when the desktop takes over and goes down" {
-  outcomes = try_everywhere(Story { blocks: opens_pinned })
+  previews = previews_of(Story { blocks: opens_pinned })
   before = Playhead { device: :phone, scroll: 78 }
-  expect scrolls(before, outcomes) == [78, 0, 74]
-  expect scrolls(before.moved(outcomes, :desktop, 1), outcomes) == [78, 1, 75]
+  expect scrolls(before, previews) == [78, 0, 74]
+  expect scrolls(before.moved(previews, :desktop, 1), previews) == [78, 1, 75]
 }
 
 test "a block with no pin is centered on every screen at once" {
-  outcomes = try_everywhere(Story {
+  previews = previews_of(Story {
     blocks: [space(1, 1000), space(2, 200), space(3, 3000)],
     screens: Screens { phone: small, tablet: small, desktop: large },
   })
 
-  expect scrolls(Playhead { device: :desktop, scroll: 824 }, outcomes) == [912, 912, 824]
+  expect scrolls(Playhead { device: :desktop, scroll: 824 }, previews) == [912, 912, 824]
 }
 
 test "if two pins come in different orders on two screens, the upper one is shared" {
@@ -131,20 +131,20 @@ test "if two pins come in different orders on two screens, the upper one is shar
   blocks = [
     space(1, 1500), pinned(space(2, 175), :top), pinned(space(3, 175), :bottom), space(4, 1500),
   ]
-  starts = try_everywhere(Story { blocks })
-    .map(it => it.layout.blocks.map(placed => placed.slot.pin_start))
+  starts =
+    previews_of(Story { blocks }).map(it => it.layout.blocks.map(placed => placed.slot.pin_start))
   expect starts[0][1] < starts[0][2] and starts[1][1] > starts[1][2]
   expect_pinned_together(blocks, 1)
 }
 
 test "scrolling down on a page that's too short to scroll leaves the others where they are" {
-  outcomes = try_everywhere(Story { blocks: [space(1, 750)] })
+  previews = previews_of(Story { blocks: [space(1, 750)] })
   before = Playhead { device: :phone, scroll: 100 }
-  expect scrolls(before.moved(outcomes, :tablet, 40), outcomes) == [100, 0, 37]
+  expect scrolls(before.moved(previews, :tablet, 40), previews) == [100, 0, 37]
 }
 
 test "a sideways swipe on a preview that's waiting moves nothing" {
-  outcomes = try_everywhere(Story { blocks: opens_pinned })
+  previews = previews_of(Story { blocks: opens_pinned })
   before = Playhead { device: :phone, scroll: 78 }
-  expect scrolls(before.moved(outcomes, :tablet, 0), outcomes) == [78, 0, 74]
+  expect scrolls(before.moved(previews, :tablet, 0), previews) == [78, 0, 74]
 }

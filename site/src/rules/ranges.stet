@@ -3,7 +3,7 @@ import csv
 import fields
 import json { Json }
 import ./story { Story }
-import ./previews { Outcome }
+import ./previews { Preview }
 import ./layout { Placed }
 import ./look { Easing }
 import ./screens { Device }
@@ -25,37 +25,37 @@ pub RangeRow is fields.Fields
 RangeRow is csv.Csv
 
 // Each pin and effect on this screen has a row, with the numbers that its preview plays.
-spec fn has_every_range(rows: [RangeRow], outcome: Outcome) -> Bool {
-  every placed in outcome.layout.blocks { has_ranges_of(rows, outcome, placed) }
+spec fn has_every_range(rows: [RangeRow], preview: Preview) -> Bool {
+  every placed in preview.layout.blocks { has_ranges_of(rows, preview, placed) }
 }
 
-spec fn has_ranges_of(rows: [RangeRow], outcome: Outcome, placed: Placed) -> Bool {
+spec fn has_ranges_of(rows: [RangeRow], preview: Preview, placed: Placed) -> Bool {
   slot = placed.slot
   (slot.pin_distance == 0 or any it in rows {
-    says(it, outcome, placed, none, slot.pin_start, slot.pin_start + slot.pin_distance)
+    says(it, preview, placed, none, slot.pin_start, slot.pin_start + slot.pin_distance)
   })
     and every timed in placed.effects {
       any it in rows {
-        says(it, outcome, placed, timed.effect.id, timed.range.start, timed.range.end)
+        says(it, preview, placed, timed.effect.id, timed.range.start, timed.range.end)
       }
     }
 }
 
 spec fn says(
   it: RangeRow,
-  outcome: Outcome,
+  preview: Preview,
   placed: Placed,
   effect_id: Int?,
   start: Int,
   end: Int,
 ) -> Bool {
-  it.screen == outcome.device.label
+  it.screen == preview.device.label
     and it.block_id == placed.id
     and it.effect_id == effect_id
     and it.start == start
     and it.end == end
     and it.past_bottom
-      == if end > outcome.layout.max_scroll { end - outcome.layout.max_scroll } else { 0 }
+      == if end > preview.layout.max_scroll { end - preview.layout.max_scroll } else { 0 }
 }
 
 spec fn range_count(placed: Placed) -> Int {
@@ -63,31 +63,31 @@ spec fn range_count(placed: Placed) -> Int {
 }
 
 // There's a row for each pin and each effect, on each screen. A pin has no `effect_id`.
-pub fn range_rows(outcomes: [Outcome]) -> List<RangeRow> {
-  claim every outcome in outcomes { has_every_range(result, outcome) }
-  claim result.size == outcomes.sum(outcome => outcome.layout.blocks.sum(range_count))
+pub fn range_rows(previews: [Preview]) -> List<RangeRow> {
+  claim every preview in previews { has_every_range(result, preview) }
+  claim result.size == previews.sum(preview => preview.layout.blocks.sum(range_count))
 
-  outcomes.flat_map(rows_on)
+  previews.flat_map(rows_on)
 }
 
-fn rows_on(outcome: Outcome) -> List<RangeRow> {
-  claim has_every_range(result, outcome) and result.size == outcome.layout.blocks.sum(range_count)
+fn rows_on(preview: Preview) -> List<RangeRow> {
+  claim has_every_range(result, preview) and result.size == preview.layout.blocks.sum(range_count)
 
-  outcome.layout.blocks.flat_map(placed => rows_of(outcome, placed))
+  preview.layout.blocks.flat_map(placed => rows_of(preview, placed))
 }
 
-fn rows_of(outcome: Outcome, placed: Placed) -> List<RangeRow> {
-  claim has_ranges_of(result, outcome, placed) and result.size == range_count(placed)
+fn rows_of(preview: Preview, placed: Placed) -> List<RangeRow> {
+  claim has_ranges_of(result, preview, placed) and result.size == range_count(placed)
 
   var rows = List<RangeRow>()
   if placed.slot.pin_distance > 0 {
-    rows.push(row(outcome, placed, none, "Pin", placed.slot.pin_start, placed.slot.pin_end()))
+    rows.push(row(preview, placed, none, "Pin", placed.slot.pin_start, placed.slot.pin_end()))
   }
 
   for timed in placed.effects {
     rows.push(
       row(
-        outcome,
+        preview,
         placed,
         timed.effect.id,
         timed.effect.title(),
@@ -101,7 +101,7 @@ fn rows_of(outcome: Outcome, placed: Placed) -> List<RangeRow> {
 }
 
 fn row(
-  outcome: Outcome,
+  preview: Preview,
   placed: Placed,
   effect_id: Int?,
   name: Str,
@@ -109,21 +109,21 @@ fn row(
   end: Int,
 ) -> RangeRow {
   RangeRow {
-    screen: outcome.device.label,
+    screen: preview.device.label,
     block_id: placed.id,
     block: placed.content.title(),
     effect_id,
     name,
     start,
     end,
-    past_bottom: max(end - outcome.layout.max_scroll, 0),
+    past_bottom: max(end - preview.layout.max_scroll, 0),
   }
 }
 
-pub fn to_csv(outcomes: [Outcome]) -> Text {
+pub fn to_csv(previews: [Preview]) -> Text {
   var out = csv.Writer.for_people(',')
   out.write_header<RangeRow>()
-  for range in range_rows(outcomes) {
+  for range in range_rows(previews) {
     out.write_record(range) catch _ { panic("a row has only numbers and text") }
   }
 
@@ -143,27 +143,27 @@ data ScreenRanges {
 
 data Motion { id: Int, easing: Easing, keyframes: List<Keyframe> }
 
-pub fn to_json(story: Story, outcomes: [Outcome]) -> Text {
-  json.pretty(json.encode(export_of(story, outcomes)))
+pub fn to_json(story: Story, previews: [Preview]) -> Text {
+  json.pretty(json.encode(export_of(story, previews)))
 }
 
-fn export_of(story: Story, outcomes: [Outcome]) -> Export {
-  claim result.screens.size == outcomes.size
-  claim every i, outcome in outcomes {
-    (it, page) = (result.screens[i], outcome.layout)
-    it.device == outcome.device
+fn export_of(story: Story, previews: [Preview]) -> Export {
+  claim result.screens.size == previews.size
+  claim every i, preview in previews {
+    (it, page) = (result.screens[i], preview.layout)
+    it.device == preview.device
       and (it.width, it.height, it.max_scroll)
         == (page.screen.width, page.screen.height, page.max_scroll)
-      and has_every_range(it.ranges, outcome)
+      and has_every_range(it.ranges, preview)
       and it.ranges.size == page.blocks.sum(range_count)
   }
 
-  measured = outcomes.map(outcome => ScreenRanges {
-    device: outcome.device,
-    width: outcome.layout.screen.width,
-    height: outcome.layout.screen.height,
-    max_scroll: outcome.layout.max_scroll,
-    ranges: rows_on(outcome),
+  measured = previews.map(preview => ScreenRanges {
+    device: preview.device,
+    width: preview.layout.screen.width,
+    height: preview.layout.screen.height,
+    max_scroll: preview.layout.max_scroll,
+    ranges: rows_on(preview),
   })
 
   effects = story.blocks.flat_map(block => block.effects).map(effect => Motion {

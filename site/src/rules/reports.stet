@@ -3,7 +3,7 @@ import ./checks { Check, check_other_sizes, is_previewed, preview_checks }
 import ./findings { Finding, Problem, Subject, inspect, is_part_of }
 import ./layout { lay_out }
 import ./marks { is_set_aside }
-import ./previews { try_everywhere }
+import ./previews { previews_of }
 import ./screens { Screen }
 import ./story { Block, Story }
 
@@ -54,10 +54,10 @@ fn reports_on_block<Place: Equal + Copy>(
 
 // Whatever is found on any preview reaches the list, under that preview's name.
 pub proof fn every_finding_is_listed(story: Story) {
-  claim if try_everywhere(story) returns outcomes {
-    if reports_on(story, preview_checks(outcomes)) returns reports {
-      every outcome in outcomes {
-        every finding in outcome.findings { is_listed(reports, outcome.device, finding) }
+  claim if previews_of(story) returns previews {
+    if reports_on(story, preview_checks(previews)) returns reports {
+      every preview in previews {
+        every finding in preview.findings { is_listed(reports, preview.device, finding) }
       }
     }
   }

@@ -1,9 +1,9 @@
 import ./findings { Subject }
-import ./previews { try_everywhere }
+import ./previews { previews_of }
 import ./fixtures { paragraph, space }
 
 test "the sample works on a desktop, and not on the smaller screens" {
-  subjects = try_everywhere(lighthouse()).map(outcome => outcome.findings.map(it => it.subject))
+  subjects = previews_of(lighthouse()).map(preview => preview.findings.map(it => it.subject))
 
   // The last block's fade never finishes, so its text is reported too.
   expect subjects[0] == [Subject.block(5), :block(8), :effect(18)]
@@ -14,7 +14,7 @@ test "the sample works on a desktop, and not on the smaller screens" {
 test "every preset works on every screen, in the middle of a page" {
   for preset in Preset.all {
     text = Block { ..paragraph(2, 3), effects: [preset.effect(9)] }
-    outcomes = try_everywhere(Story { blocks: [space(1, 1200), text, space(3, 1200)] })
-    expect outcomes.all(outcome => outcome.findings.is_empty())
+    previews = previews_of(Story { blocks: [space(1, 1200), text, space(3, 1200)] })
+    expect previews.all(preview => preview.findings.is_empty())
   }
 }

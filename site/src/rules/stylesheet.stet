@@ -1,5 +1,5 @@
 // The scroll ranges as CSS scroll-driven animations.
-import ./previews { Outcome }
+import ./previews { Preview }
 import ./layout { Placed }
 import ./look { Easing, Pose }
 import ./screens { Screen }
@@ -15,53 +15,53 @@ const preamble = """
   }
   """
 
-pub fn to_css(story: Story, outcomes: [Outcome]) -> Text {
+pub fn to_css(story: Story, previews: [Preview]) -> Text {
   var parts: List<Text> = [preamble]
   for block in story.blocks {
     parts.push(block_rule(block))
     parts.append(block.effects.map(keyframes_rule))
   }
 
-  parts.append(sections_for(outcomes).map(media_rule))
+  parts.append(sections_for(previews).map(media_rule))
   parts.join("\n\n") + "\n"
 }
 
 // One screen's ranges, and the smallest window that they apply to.
-type Section { outcome: Outcome, least_width: Int, least_height: Int }
+type Section { preview: Preview, least_width: Int, least_height: Int }
 
 spec fn Section.applies_to(self, screen: Screen) -> Bool {
   screen.width >= @least_width and screen.height >= @least_height
 }
 
-fn sections_for(outcomes: [Outcome]) -> List<Section> {
-  claim is_permutation(result.map(section => section.outcome), outcomes)
+fn sections_for(previews: [Preview]) -> List<Section> {
+  claim is_permutation(result.map(section => section.preview), previews)
 
   // A window of a preview's size gets that preview's ranges, and no other size's override them.
   claim every i, section in result {
-    screen = section.outcome.layout.screen
+    screen = section.preview.layout.screen
     section.applies_to(screen) and every j in i + 1..result.size {
-      if result[j].applies_to(screen) { result[j].outcome.layout.screen == screen }
+      if result[j].applies_to(screen) { result[j].preview.layout.screen == screen }
     }
   }
 
   by_size =
-    outcomes.sorted_by(outcome => (outcome.layout.screen.width, outcome.layout.screen.height))
-  sections = by_size.map(outcome => section_for(outcome, by_size))
-  prove sections.map(section => section.outcome) == by_size
+    previews.sorted_by(preview => (preview.layout.screen.width, preview.layout.screen.height))
+  sections = by_size.map(preview => section_for(preview, by_size))
+  prove sections.map(section => section.preview) == by_size
   sections
 }
 
 // A screen's ranges take over halfway from the next narrower one. Screens of one width are told
 // apart by their heights.
-fn section_for(outcome: Outcome, all: [Outcome]) -> Section {
-  spec own = outcome.layout.screen
-  claim result.outcome == outcome and result.applies_to(own)
+fn section_for(preview: Preview, all: [Preview]) -> Section {
+  spec own = preview.layout.screen
+  claim result.preview == preview and result.applies_to(own)
   claim every other in all {
     it = other.layout.screen
     if (it.width, it.height) < (own.width, own.height) { not result.applies_to(it) }
   }
 
-  screen = outcome.layout.screen
+  screen = preview.layout.screen
   var least_width = 0, least_height = 0
   for other in all {
     it = other.layout.screen
@@ -72,7 +72,7 @@ fn section_for(outcome: Outcome, all: [Outcome]) -> Section {
     }
   }
 
-  Section { outcome, least_width, least_height }
+  Section { preview, least_width, least_height }
 }
 
 // A pin or an effect makes its block a layer, which a browser draws over everything that isn't one.
@@ -121,11 +121,11 @@ fn declarations(pose: Pose) -> List<Text> {
 }
 
 fn media_rule(section: Section) -> Text {
-  (outcome, screen) = (section.outcome, section.outcome.layout.screen)
+  (preview, screen) = (section.preview, section.preview.layout.screen)
   var query = "@media (min-width: {section.least_width}px)"
   if section.least_height > 0 { query.add(" and (min-height: {section.least_height}px)") }
-  comment("{outcome.device.label}, {screen.width} by {screen.height}")
-    + rule(query, outcome.layout.blocks.flat_map(range_rules))
+  comment("{preview.device.label}, {screen.width} by {screen.height}")
+    + rule(query, preview.layout.blocks.flat_map(range_rules))
 }
 
 fn range_rules(placed: Placed) -> List<Text> {

@@ -1,10 +1,8 @@
-import ./previews { try_everywhere }
+import ./previews { previews_of }
 import ./fixtures { pinned_story }
 import ./sketches { Sketch, story_of }
 
-fn on_one_line(story: Story) -> Text {
-  to_css(story, try_everywhere(story)).words().list().join(" ")
-}
+fn on_one_line(story: Story) -> Text { to_css(story, previews_of(story)).words().list().join(" ") }
 
 test "a pin is sticky inside a taller wrapper, and an effect has its range" {
   sheet = on_one_line(pinned_story())
@@ -39,18 +37,18 @@ test "two screens of one width are told apart by their heights" {
 
 test "each screen's section has each pin and effect once" (sketch: Sketch) {
   story = story_of(sketch)
-  outcomes = try_everywhere(story)
-  parts = to_css(story, outcomes).split_text("\n\n")
-  for outcome in outcomes {
-    sections = parts.filter(part => part.starts_with("/* {outcome.device.label}, "))
+  previews = previews_of(story)
+  parts = to_css(story, previews).split_text("\n\n")
+  for preview in previews {
+    sections = parts.filter(part => part.starts_with("/* {preview.device.label}, "))
     expect sections.size == 1
 
     lines = sections[0].lines().map(line => "{line.trim()}")
-    pinned = outcome.layout.blocks.filter(placed => placed.slot.pin_distance > 0)
+    pinned = preview.layout.blocks.filter(placed => placed.slot.pin_distance > 0)
     expect lines.filter(line => line.starts_with("height: "))
       == pinned.map(placed => "height: {placed.extent.height + placed.slot.pin_distance}px;")
 
-    ranges = outcome.layout.blocks.flat_map(placed => placed.effects.map(timed => timed.range))
+    ranges = preview.layout.blocks.flat_map(placed => placed.effects.map(timed => timed.range))
     expect lines
         .filter_map(line => line.strip_prefix("animation-range: ")?.strip_suffix(";"))
         .join(", ")

@@ -4,7 +4,7 @@ import extra/undo { History }
 import ../rules/changes { Change }
 import ../rules/checks { preview_checks }
 import ../rules/findings { Subject }
-import ../rules/previews { try_everywhere }
+import ../rules/previews { previews_of }
 import ../rules/sample
 import ../rules/story { Block, Effect, Story }
 
@@ -35,9 +35,9 @@ var draft: Change? = none
 
 pub live settled = @saved.value
 pub live current = if @draft is some(change) { change.applied_to(@settled) } else { @settled }
-pub live outcomes = try_everywhere(@current)
-pub live checks = preview_checks(@outcomes)
-pub live problem_count = @outcomes.sum(outcome => outcome.findings.size)
+pub live previews = previews_of(@current)
+pub live checks = preview_checks(@previews)
+pub live problem_count = @previews.sum(preview => preview.findings.size)
 pub live is_unreadable = @saved.is_unreadable or (@saved.found is none and @inherited.is_unreadable)
 pub live is_unsaved = @saved.has_failed
 pub live can_undo = @history.can_undo()

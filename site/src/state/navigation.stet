@@ -52,14 +52,14 @@ pub fn show_problem(subject: Subject, device: Device, problem: Problem) {
   transport.follow(device)
   go_to(subject)
   if problem is :unfinished(_) | :stuck(_) {
-    transport.seek(device, editor.outcomes[Int(device)].layout.max_scroll)
+    transport.seek(device, editor.previews[Int(device)].layout.max_scroll)
   } else if problem is :word_cut(word) {
     show_cut(subject.id(), device, word)
   }
 }
 
 fn show_cut(id: Int, device: Device, word: Str) {
-  page = editor.outcomes[Int(device)].layout
+  page = editor.previews[Int(device)].layout
   placed = page.block(id) else return
   :words(words) = placed.content else return
   line = line_of(word, words.text, words.style, page.screen)

@@ -10,20 +10,20 @@ pub var is_playing = false
 
 // The device whose pixels the timeline measures.
 pub var lead = Device.phone
-pub live page = editor.outcomes[Int(@lead)].layout
+pub live page = editor.previews[Int(@lead)].layout
 
-live scrolls = @position.scrolls(editor.outcomes)
+live scrolls = @position.scrolls(editor.previews)
 
 pub fn scroll_on(device: Device) -> Int { @scrolls.on(device) }
 
 pub fn seek(device: Device, scroll: Int) {
   @is_playing = false
-  @position = Playhead.at(editor.outcomes[Int(device)], scroll)
+  @position = Playhead.at(editor.previews[Int(device)], scroll)
 }
 
 pub fn scroll_by(device: Device, distance: Int) {
   @is_playing = false
-  @position = @position.moved(editor.outcomes, device, distance)
+  @position = @position.moved(editor.previews, device, distance)
 }
 
 pub fn follow(device: Device) { @lead = device }
@@ -48,7 +48,7 @@ task play {
     owed += seconds * screens_a_second * F64(@page.screen.height)
     step = owed.floor().to_int() else panic("a frame's distance is finite")
     owed -= F64(step)
-    @position = @position.moved(editor.outcomes, @lead, step)
+    @position = @position.moved(editor.previews, @lead, step)
   }
 
   @is_playing = false

@@ -2,7 +2,7 @@
 import page
 import extra/sortable/dragging
 import ../rules/axis { Axis }
-import ../rules/previews { Outcome }
+import ../rules/previews { Preview }
 import ../rules/layout { Timed }
 import ../rules/retiming { Handle, dragged, nudge_size }
 import ../state/editor
@@ -12,7 +12,7 @@ import ./numbers { nearest, place_on, ratio, span_text }
 // How things stood when a drag began.
 type Grab { timed: Timed, handle: Handle, x: F64, lane_width: F64 }
 
-pub view EffectBar(timed: Timed, outcome: Outcome, axis: Axis) {
+pub view EffectBar(timed: Timed, preview: Preview, axis: Axis) {
   var grab: Grab? = none
   live drag = dragging.drag<Handle>(
     on.lift: lift(value),
@@ -43,12 +43,12 @@ pub view EffectBar(timed: Timed, outcome: Outcome, axis: Axis) {
     from = @grab else return
     distance = nearest((@drag.pointer.x - from.x) / from.lane_width * F64(axis.length()))
     editor.revise_draft(
-      :set_effect(dragged(from.timed, from.handle, distance, outcome.layout.screen))
+      :set_effect(dragged(from.timed, from.handle, distance, preview.layout.screen))
     )
   }
 
   fn nudge(handle: Handle, direction: Int) {
-    screen = outcome.layout.screen
+    screen = preview.layout.screen
     editor.make(
       :set_effect(dragged(timed, handle, direction * nudge_size(timed, screen), screen)),
       control: "nudge",
@@ -57,7 +57,7 @@ pub view EffectBar(timed: Timed, outcome: Outcome, axis: Axis) {
 
   <div
     class="effect"
-    class.troubled={outcome.is_troubled(:effect(timed.effect.id))}
+    class.troubled={preview.is_troubled(:effect(timed.effect.id))}
     style.left="{place_on(axis, timed.range.start)}%"
     style.width="{ratio(100 * timed.range.length(), axis.length())}%"
   >

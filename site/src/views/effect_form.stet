@@ -57,10 +57,10 @@ pub view EffectForm(block: Block, effect: Effect) {
 // Where the effect's anchors fall on each screen.
 view Ranges(id: Int) {
   <dl class="ranges">
-    for outcome in editor.outcomes {
-      timed = outcome.layout.effect(id) else continue
-      <div class.troubled={outcome.is_troubled(:effect(id))}>
-        <dt>{outcome.device.label}</dt>
+    for preview in editor.previews {
+      timed = preview.layout.effect(id) else continue
+      <div class.troubled={preview.is_troubled(:effect(id))}>
+        <dt>{preview.device.label}</dt>
         <dd>"{timed.range.start.with_commas()} → {timed.range.end.with_commas()}"</dd>
       </div>
     }

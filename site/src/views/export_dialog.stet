@@ -20,9 +20,9 @@ table Format | label: Str | hint: Str {
 
 fn exported(format: Format) -> Text {
   match format {
-    :csv => to_csv(editor.outcomes)
-    :json => to_json(editor.current, editor.outcomes)
-    :css => to_css(editor.current, editor.outcomes)
+    :csv => to_csv(editor.previews)
+    :json => to_json(editor.current, editor.previews)
+    :css => to_css(editor.current, editor.previews)
     :page => to_page(editor.current, photos.used_in(editor.current).0)
   }
 }
@@ -70,10 +70,10 @@ pub view ExportDialog(on.close) {
       match @format {
         :csv => <RangeTable/>
         :json => <code_view.Code
-          text={to_json(editor.current, editor.outcomes)}
+          text={to_json(editor.current, editor.previews)}
           title={@file_name}
         />
-        :css => <code_view.Code text={to_css(editor.current, editor.outcomes)} title={@file_name}/>
+        :css => <code_view.Code text={to_css(editor.current, editor.previews)} title={@file_name}/>
         :page => <AboutThePage lacking_photos={@lacking_photos}/>
       }
     </tabs.Panel>
@@ -113,7 +113,7 @@ view RangeTable() {
     column("end", "End", numeric: true),
     column("past_bottom", "Past the bottom", numeric: true),
   ]
-  live rows = data_table.table(range_rows(editor.outcomes), row_id, @columns, is_paged: false)
+  live rows = data_table.table(range_rows(editor.previews), row_id, @columns, is_paged: false)
 
   <DataTable table={@rows} label="Ranges" empty="There are no pins or effects to show."/>
 }

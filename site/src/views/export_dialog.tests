@@ -1,6 +1,6 @@
 import test_tabs { BrowserTab, css, open_tab, role, wait }
 import ../driving { comes_to_show_photo, drop_photo, is_said_to_work, open_story, other_count }
-import ../rules/previews { try_everywhere }
+import ../rules/previews { previews_of }
 import ../rules/fixtures { photo, pinned_story }
 import ../rules/ranges { to_csv, to_json }
 import ../rules/sample
@@ -64,9 +64,9 @@ test "each download is the whole export of the open story" {
     tab.click("Download {format}")
   }
 
-  outcomes = try_everywhere(pinned_story())
+  previews = previews_of(pinned_story())
   expect tab.downloads().map(file => file.text())
-    == [to_csv(outcomes), to_json(pinned_story(), outcomes), to_css(pinned_story(), outcomes)]
+    == [to_csv(previews), to_json(pinned_story(), previews), to_css(pinned_story(), previews)]
 }
 
 test "Download can be clicked straight after two fixes" {

@@ -1,5 +1,5 @@
 // One preview's screen. The wheel, a drag or the keys scroll it, and a click selects a block.
-import ../rules/previews { Outcome }
+import ../rules/previews { Preview }
 import ../state/navigation
 import ../state/transport
 import ./guides { Guides }
@@ -10,10 +10,10 @@ import ./viewport { Viewport }
 // Where a drag began.
 type Grip { pointer: Int, y: F64, scroll: Int, has_moved: Bool = false }
 
-pub view Glass(outcome: Outcome, scroll: Int) {
+pub view Glass(preview: Preview, scroll: Int) {
   var grip: Grip? = none
-  live screen_height = outcome.layout.screen.height
-  live page_height = outcome.layout.max_scroll + @screen_height
+  live screen_height = preview.layout.screen.height
+  live page_height = preview.layout.max_scroll + @screen_height
 
   fn in_page_pixels(distance: F64, event: PointerEvent) -> Int {
     nearest(distance * F64(@screen_height) / event.height)
@@ -25,39 +25,39 @@ pub view Glass(outcome: Outcome, scroll: Int) {
     if not held.has_moved and (held.y - event.y).abs() < click_slack { return }
     @grip = Grip { ..held, has_moved: true }
     goal = held.scroll + in_page_pixels(held.y - event.y, event)
-    transport.scroll_by(outcome.device, goal - transport.scroll_on(outcome.device))
+    transport.scroll_by(preview.device, goal - transport.scroll_on(preview.device))
   }
 
   fn let_go(event: PointerEvent) {
     held = @grip.take() else return
     if held.has_moved { return }
-    id = outcome.layout.block_at(scroll, in_page_pixels(event.y, event)) else return
+    id = preview.layout.block_at(scroll, in_page_pixels(event.y, event)) else return
     navigation.inspect_in_place(:block(id))
   }
 
   <div
-    class="glass glass-{outcome.device.name}"
+    class="glass glass-{preview.device.name}"
     role="slider"
     tabindex="0"
-    aria-label="{outcome.device.label} preview"
+    aria-label="{preview.device.label} preview"
     aria-orientation="vertical"
     aria-valuemin="0"
-    aria-valuemax={outcome.layout.max_scroll}
+    aria-valuemax={preview.layout.max_scroll}
     aria-valuenow={scroll}
     on.wheel={
       // With Ctrl, the wheel is the browser's zoom.
       if event.ctrl { return }
       event.prevent_default()
-      transport.scroll_by(outcome.device, nearest(event.dy))
+      transport.scroll_by(preview.device, nearest(event.dy))
     }
-    on.keydown={scroll_by_key(event, outcome)}
+    on.keydown={scroll_by_key(event, preview)}
     on.pointerdown={if event.button == 0 { @grip = Grip { pointer: event.id, y: event.y, scroll } }}
     on.pointermove={follow(event)}
     on.pointerup={let_go(event)}
     on.pointercancel={@grip = none}
   >
-    <Viewport page={outcome.layout} scroll={scroll}/>
-    <Guides page={outcome.layout} scroll={scroll}/>
+    <Viewport page={preview.layout} scroll={scroll}/>
+    <Guides page={preview.layout} scroll={scroll}/>
     <div
       class="thumb"
       style.top="{ratio(100 * scroll, @page_height)}%"

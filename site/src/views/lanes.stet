@@ -3,7 +3,7 @@ import icons { Icon }
 import ../state/navigation
 import ../rules/axis { Axis }
 import ../rules/findings { Subject }
-import ../rules/previews { Outcome }
+import ../rules/previews { Preview }
 import ../rules/layout { Layout, Placed }
 import ../rules/story { Content }
 import ../rules/visibility { passage, visible_spans }
@@ -11,11 +11,11 @@ import ../state/editor
 import ./effect_bar { EffectBar }
 import ./numbers { place_on, ratio, span_text }
 
-pub view BlockRows(placed: Placed, outcome: Outcome, axis: Axis) {
+pub view BlockRows(placed: Placed, preview: Preview, axis: Axis) {
   live is_intended = editor.current.block(placed.id)?.is_intended == true
 
   <div class="rows" data-rows={placed.id}>
-    <Row subject={:block(placed.id)} outcome={outcome}>
+    <Row subject={:block(placed.id)} preview={preview}>
       view name() {
         <ContentIcon content={placed.content}/><span>{placed.content.title()}</span>
         if @is_intended {
@@ -24,18 +24,18 @@ pub view BlockRows(placed: Placed, outcome: Outcome, axis: Axis) {
           </i>
         }
       }
-      <BlockBars placed={placed} page={outcome.layout} axis={axis}/>
+      <BlockBars placed={placed} page={preview.layout} axis={axis}/>
     </Row>
     for timed in placed.effects key timed.effect.id {
-      <Row subject={:effect(timed.effect.id)} outcome={outcome}>
+      <Row subject={:effect(timed.effect.id)} preview={preview}>
         view name() { <span>{timed.effect.title()}</span> }
-        <EffectBar timed={timed} outcome={outcome} axis={axis}/>
+        <EffectBar timed={timed} preview={preview} axis={axis}/>
       </Row>
     }
   </div>
 }
 
-view Row(subject: Subject, outcome: Outcome, name: view(), children: view()) {
+view Row(subject: Subject, preview: Preview, name: view(), children: view()) {
   live is_selected = editor.selection == subject
 
   <div
@@ -46,7 +46,7 @@ view Row(subject: Subject, outcome: Outcome, name: view(), children: view()) {
   >
     <button class="plain name" aria-current={@is_selected} on.click={navigation.inspect(subject)}>
       name()
-      if outcome.is_troubled(subject) {
+      if preview.is_troubled(subject) {
         <i class="flag" role="img" aria-label="has a problem">
           <Icon name={icons.triangle_alert}/>
         </i>

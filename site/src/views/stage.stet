@@ -1,7 +1,7 @@
 // The three previews, side by side.
 import ./screen_picker { ScreenPicker }
 import ../state/navigation
-import ../rules/previews { Outcome }
+import ../rules/previews { Preview }
 import ../rules/screens { Screen }
 import ../state/editor
 import ../state/transport
@@ -12,42 +12,42 @@ pub view Stage() {
   <section
     class="stage"
     aria-label="Previews"
-    style.--all-aspects="{total_aspect(editor.outcomes)}"
+    style.--all-aspects="{total_aspect(editor.previews)}"
   >
     <div class="previews">
-      for outcome in editor.outcomes { <Preview outcome={outcome}/> }
+      for preview in editor.previews { <Figure preview={preview}/> }
     </div>
   </section>
 }
 
 fn aspect(screen: Screen) -> F64 { ratio(screen.width, screen.height) }
 
-fn total_aspect(outcomes: [Outcome]) -> F64 {
+fn total_aspect(previews: [Preview]) -> F64 {
   var total = 0.0
-  for outcome in outcomes { total += aspect(outcome.layout.screen) }
+  for preview in previews { total += aspect(preview.layout.screen) }
   total
 }
 
-view Preview(outcome: Outcome) {
-  live screen = outcome.layout.screen
-  live scroll = transport.scroll_on(outcome.device)
+view Figure(preview: Preview) {
+  live screen = preview.layout.screen
+  live scroll = transport.scroll_on(preview.device)
 
-  <figure class="preview-{outcome.device.name}" style.--aspect="{aspect(@screen)}">
+  <figure class="preview-{preview.device.name}" style.--aspect="{aspect(@screen)}">
     <figcaption>
-      <strong>{outcome.device.label}</strong>
-      <ScreenPicker device={outcome.device} screen={@screen}/>
+      <strong>{preview.device.label}</strong>
+      <ScreenPicker device={preview.device} screen={@screen}/>
     </figcaption>
-    <Glass outcome={outcome} scroll={@scroll}/>
+    <Glass preview={preview} scroll={@scroll}/>
     <footer>
       <span class="position">
-        "{@scroll.with_commas()} / {outcome.layout.max_scroll.with_commas()}"
+        "{@scroll.with_commas()} / {preview.layout.max_scroll.with_commas()}"
       </span>
-      if outcome.findings.is_empty() {
+      if preview.findings.is_empty() {
         <span class="verdict badge success">"Works"</span>
       } else {
         <button class="plain" on.click={navigation.open(:problems)}>
           <span class="verdict badge danger">
-            {outcome.findings.size.with_noun("problem", "problems")}
+            {preview.findings.size.with_noun("problem", "problems")}
           </span>
         </button>
       }

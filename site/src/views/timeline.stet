@@ -4,7 +4,7 @@ import extra/sortable { Sortable }
 import widgets/tabs
 import ../rules/layout { lay_out }
 import ../rules/axis { Axis }
-import ../rules/previews { Outcome }
+import ../rules/previews { Preview }
 import ../rules/screens { Device }
 import ../state/editor
 import ../state/transport
@@ -22,7 +22,7 @@ task keep_playhead_in_view {
 }
 
 pub view Timeline() {
-  live outcome = editor.outcomes[Int(transport.lead)]
+  live preview = editor.previews[Int(transport.lead)]
 
   // The axis ignores a drag until the drop, or it would stretch under the pointer.
   live shown =
@@ -32,25 +32,25 @@ pub view Timeline() {
     <Controls/>
     <tabs.Panel id="lead" class="scroller">
       <div class="sheet" style.--zoom="{@zoom}">
-        <Ruler outcome={@outcome} axis={@shown}/>
+        <Ruler preview={@preview} axis={@shown}/>
         <Sortable
           class="blocks"
           label="Blocks"
-          items={@outcome.layout.blocks}
+          items={@preview.layout.blocks}
           id={placed => placed.id}
           name={placed => placed.content.title()}
           by_handle_only
           on.move={editor.make(:move_block(value.id, value.before))}
         >
           view row(placed) {
-            <BlockRows placed={placed} outcome={@outcome} axis={@shown}/>
+            <BlockRows placed={placed} preview={@preview} axis={@shown}/>
           }
         </Sortable>
-        if @outcome.layout.blocks.is_empty() {
+        if @preview.layout.blocks.is_empty() {
           <p class="nothing muted">"This story is empty. Begin with “Add block”."</p>
         }
-        <div class="overlay" hidden={@outcome.layout.blocks.is_empty()}>
-          <div class="beyond" style.left="{place_on(@shown, @outcome.layout.max_scroll)}%">
+        <div class="overlay" hidden={@preview.layout.blocks.is_empty()}>
+          <div class="beyond" style.left="{place_on(@shown, @preview.layout.max_scroll)}%">
             <span>"Past the bottom"</span>
           </div>
           <div
@@ -94,13 +94,13 @@ view Controls() {
   </header>
 }
 
-view Ruler(outcome: Outcome, axis: Axis) {
+view Ruler(preview: Preview, axis: Axis) {
   var is_held = false
-  live scroll = transport.scroll_on(outcome.device)
+  live scroll = transport.scroll_on(preview.device)
 
   fn scrub(event: PointerEvent) {
     if not @is_held { return }
-    transport.seek(outcome.device, axis.from + nearest(event.x / event.width * F64(axis.length())))
+    transport.seek(preview.device, axis.from + nearest(event.x / event.width * F64(axis.length())))
   }
 
   <div class="ruler-row">
@@ -111,9 +111,9 @@ view Ruler(outcome: Outcome, axis: Axis) {
       tabindex="0"
       aria-label="Playhead"
       aria-valuemin="0"
-      aria-valuemax={outcome.layout.max_scroll}
+      aria-valuemax={preview.layout.max_scroll}
       aria-valuenow={@scroll}
-      on.keydown={scroll_by_key(event, outcome)}
+      on.keydown={scroll_by_key(event, preview)}
       on.pointerdown={
         @is_held = event.button == 0
         scrub(event)
