@@ -1,6 +1,6 @@
 import json
-import ./previews { previews_of }
 import ./fixtures { fade, space }
+import ./previews { previews_of }
 import ./screens { px }
 import ./story { Anchor, max_id }
 

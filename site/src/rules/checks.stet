@@ -1,25 +1,30 @@
-// The sizes that a story is checked at, and what's found on those that no preview has.
+// What's found on one screen, and the sizes that a story is checked at.
 import ./findings { Finding, inspect, is_part_of }
-import ./layout { lay_out }
+import ./layout { Layout, lay_out }
 import ./marks { left_to_mend, left_to_note }
-import ./previews { Preview }
 import ./screens { Device, Screen, Screens }
 import ./story { Story }
 
-// What's left to mend and to note in one place, which is either a preview or a size.
-pub data Check<Place> { place: Place, findings: List<Finding>, notes: List<Finding> }
+// What's found in one place, which is either a preview's device or a size. It has no layout, since
+// a worker sends back the checks of other sizes, and their layouts may be large.
+pub data Check<Place> {
+  place: Place,
+  to_mend: List<Finding>,  // The problems of blocks that aren't marked as intended.
+  notes: List<Finding>,    // The marked blocks' effects that end beyond the bottom.
+}
 
-pub fn preview_checks(previews: [Preview]) -> List<Check<Device>> {
-  claim result.size == previews.size
-  claim every i, check in result {
-    check.place == previews[i].device and check.notes == previews[i].notes
-  }
+// The previews, the other sizes and Fix all find out about a screen from this.
+pub fn check_at<Place>(story: Story, take place: Place, size: Screen) -> (Layout, Check<Place>) {
+  claim result.0 == lay_out(story.blocks, size) and identical(result.1.place, place)
+  claim result.1.to_mend == left_to_mend(story, inspect(result.0))
+    and result.1.notes == left_to_note(story, inspect(result.0))
+  claim every finding in result.1.to_mend { is_part_of(story, finding.subject) }
 
-  previews.map(preview => Check {
-    place: preview.device,
-    findings: preview.findings,
-    notes: preview.notes,
-  })
+  page = lay_out(story.blocks, size)
+  found = inspect(page)
+  prove every finding in found { is_part_of(story, finding.subject) }
+
+  (page, Check { place, to_mend: left_to_mend(story, found), notes: left_to_note(story, found) })
 }
 
 pub spec fn is_previewed(story: Story, size: Screen) -> Bool {
@@ -48,24 +53,15 @@ pub fn other_sizes(story: Story) -> List<Screen> {
 pub fn check_other_sizes(story: Story) -> List<Check<Screen>> {
   claim result.map(check => check.place) == other_sizes(story)
   claim every check in result {
-    check.findings == left_to_mend(story, inspect(lay_out(story.blocks, check.place)))
+    check.to_mend == left_to_mend(story, inspect(lay_out(story.blocks, check.place)))
       and check.notes == left_to_note(story, inspect(lay_out(story.blocks, check.place)))
   }
 
   claim every check in result {
-    every finding in check.findings { is_part_of(story, finding.subject) }
+    every finding in check.to_mend { is_part_of(story, finding.subject) }
   }
 
-  other_sizes(story).map(size => check_at(story, size))
-}
-
-fn check_at(story: Story, size: Screen) -> Check<Screen> {
-  claim every finding in result.findings { is_part_of(story, finding.subject) }
-
-  found = inspect(lay_out(story.blocks, size))
-  prove every finding in found { is_part_of(story, finding.subject) }
-
-  Check { place: size, findings: left_to_mend(story, found), notes: left_to_note(story, found) }
+  other_sizes(story).map(size => check_at(story, size, size).1)
 }
 
 // What was found on a story's other sizes. It takes a while, so the story may have changed since.

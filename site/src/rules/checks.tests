@@ -1,13 +1,13 @@
 import ./changes { Change }
-import ./previews { previews_of }
 import ./fixtures { large, small }
+import ./previews { previews_of }
 import ./sample
 import ./sketches { Sketch, story_of, with_marks }
 
 test "the sample has 23 problems on its nine other sizes" {
   checks = check_other_sizes(sample.lighthouse())
-  expect checks.size == 9 and checks.sum(check => check.findings.size) == 23
-  expect checks.filter(check => check.findings.is_empty()).map(check => check.place)
+  expect checks.size == 9 and checks.sum(check => check.to_mend.size) == 23
+  expect checks.filter(check => check.to_mend.is_empty()).map(check => check.place)
     == [Screen { width: 1280, height: 720 }]
 }
 
@@ -20,7 +20,7 @@ test "a listed size has just the problems that a preview of that size would" (sk
   previewed = story_of(sketch)
   for preview in previews_of(previewed) {
     listed = Story { blocks: previewed.blocks, sizes: [preview.layout.screen] }
-    for check in check_other_sizes(listed) { expect check.findings == preview.findings }
+    for check in check_other_sizes(listed) { expect check.to_mend == preview.check.to_mend }
   }
 }
 
@@ -33,7 +33,7 @@ test "a size goes to the preview that's nearest in width, or the first in a tie"
 }
 
 fn everywhere(story: Story) -> List<List<Finding>> {
-  previews_of(story).map(it => it.findings) + check_other_sizes(story).map(it => it.findings)
+  previews_of(story).map(it => it.check.to_mend) + check_other_sizes(story).map(it => it.to_mend)
 }
 
 test "marking a block takes away its own problems on every size, and no others" (

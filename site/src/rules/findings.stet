@@ -40,6 +40,10 @@ pub fn Problem.is_for_fix(self) -> Bool { self is not :word_cut(_) }
 
 pub data Finding { subject: Subject, problem: Problem }
 
+pub fn is_troubled(subject: Subject, findings: [Finding]) -> Bool {
+  findings.any(finding => finding.subject == subject)
+}
+
 pub fn inspect(page: Layout) -> List<Finding> {
   // Every effect whose end lies beyond the bottom is reported.
   claim every placed in page.blocks {

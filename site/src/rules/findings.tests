@@ -1,6 +1,6 @@
 import ./fixtures { fade, heading, holding, large, paragraph, picture, small, space, text_block }
-import ./look { Pose }
 import ./layout { lay_out }
+import ./look { Pose }
 import ./previews { previews_of }
 import ./screens { Amount, Screen, Screens, px }
 import ./story { Anchor, Block, Effect, Pin }
@@ -11,7 +11,7 @@ const sizes = Screens { phone: small, tablet: Screen { ..small, height: 800 }, d
 
 fn problems(blocks: List<Block>) -> List<List<Problem>> {
   previews_of(Story { blocks, screens: sizes })
-    .map(preview => preview.findings.map(it => it.problem))
+    .map(preview => preview.check.to_mend.map(it => it.problem))
 }
 
 fn playing(start: Amount, length: Amount) -> Effect {

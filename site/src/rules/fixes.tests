@@ -1,6 +1,6 @@
-import ./previews { previews_of }
 import ./fixtures { fade, long_read, paragraph, picture, small, space }
 import ./presets { Preset }
+import ./previews { previews_of }
 import ./reader { lines_read }
 import ./sample
 import ./screens { Screens, px }
@@ -21,7 +21,7 @@ test "a page that's shorter than the screen gets enough room too" {
   reveal_text = fade(9, Anchor { event: :page_top }, :after(px(20)))
   short = Story { blocks: [Block { ..paragraph(1, 1), effects: [reveal_text] }] }
   fix = find_fix(short, :effect(9)) else panic("there's a fix")
-  expect previews_of(fix.change.applied_to(short)).all(preview => preview.findings.is_empty())
+  expect previews_of(fix.change.applied_to(short)).all(preview => preview.check.to_mend.is_empty())
 }
 
 test "nothing is offered that doesn't work" {
@@ -44,7 +44,7 @@ test "a fix doesn't hide text just because its pin had a problem" {
 
   fix = find_fix(page, :effect(9)) else panic("there's a fix")
   for preview in previews_of(fix.change.applied_to(page)) {
-    expect preview.findings.map(finding => finding.problem) is [:stuck(_)]
+    expect preview.check.to_mend.map(finding => finding.problem) is [:stuck(_)]
   }
 }
 
@@ -65,7 +65,7 @@ test "each retiming says what it does" {
 
 test "a fix keeps every block, pin and keyframe" (sketch: Sketch) {
   before = story_of(sketch)
-  for finding in previews_of(before)[0].findings {
+  for finding in previews_of(before)[0].check.to_mend {
     fix = find_fix(before, finding.subject) else continue
     after = fix.change.applied_to(before)
     for i, block in before.blocks {
@@ -109,7 +109,7 @@ test "a change that troubles only a marked block is passed over" {
 test "Fix does the same whichever other blocks are marked" (sketch: Sketch, marks: u8) {
   plain = story_of(sketch)
   marked = with_marks(plain, marks)
-  for finding in previews_of(marked)[0].findings {
+  for finding in previews_of(marked)[0].check.to_mend {
     expect find_fix(marked, finding.subject) == find_fix(plain, finding.subject)
   }
 }
@@ -125,7 +125,7 @@ test "if room for every size would hide text, the previews get theirs" {
 
 fn troubled_parts(story: Story, size: Screen) -> List<(Subject, Bool)> {
   seen_there = Story { ..story, screens: Screens { phone: size, tablet: size, desktop: size } }
-  previews_of(seen_there)[0].findings.map(it => (it.subject, it.problem is :stuck(_)))
+  previews_of(seen_there)[0].check.to_mend.map(it => (it.subject, it.problem is :stuck(_)))
 }
 
 test "a fix troubles nothing on a listed size, and says if the problem remains there" (

@@ -1,7 +1,7 @@
 // Which scroll positions are the same moment of a story, on its three screens.
 import ./anchors { Range }
-import ./previews { Preview }
 import ./layout { Layout }
+import ./previews { Preview }
 import ./route { Route, Scrolls, are_in_step, fits_in }
 
 // The previews are matched at both ends of each pin, and then, where there's room, as each other

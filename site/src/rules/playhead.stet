@@ -1,6 +1,6 @@
 // The one scroll position that all three previews follow.
-import ./previews { Preview }
 import ./matching { is_one_story, keeps_its_turn, pin_at, route_through }
+import ./previews { Preview }
 import ./route { Scrolls, stays_in_step }
 import ./screens { Device }
 

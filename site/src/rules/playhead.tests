@@ -1,5 +1,5 @@
-import ./previews { previews_of }
 import ./fixtures { large, small, space }
+import ./previews { previews_of }
 import ./screens { Screen, Screens, px, vh }
 import ./stacking { Edge }
 import ./story { Block, Pin, Story }

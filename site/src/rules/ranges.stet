@@ -2,11 +2,11 @@
 import csv
 import fields
 import json { Json }
-import ./story { Story }
-import ./previews { Preview }
 import ./layout { Placed }
 import ./look { Easing }
+import ./previews { Preview }
 import ./screens { Device }
+import ./story { Story }
 import ./track { Keyframe }
 
 // `past_bottom` is how far the end lies beyond the bottom of the page, or else 0.

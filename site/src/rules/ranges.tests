@@ -1,5 +1,5 @@
-import ./previews { previews_of }
 import ./fixtures { pinned_story }
+import ./previews { previews_of }
 import ./screens { px }
 import ./sketches { Sketch, story_of }
 

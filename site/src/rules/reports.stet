@@ -1,5 +1,5 @@
 // Findings as a designer reads them: gathered by what they're about, and put into words.
-import ./checks { Check, check_other_sizes, is_previewed, preview_checks }
+import ./checks { Check, check_other_sizes, is_previewed }
 import ./findings { Finding, Problem, Subject, inspect, is_part_of }
 import ./layout { lay_out }
 import ./marks { is_set_aside }
@@ -17,7 +17,7 @@ pub fn reports_on<Place: Equal + Copy>(
   checks: [Check<Place>],
 ) -> List<Report<Place>> {
   claim every check in checks {
-    every finding in check.findings {
+    every finding in check.to_mend {
       if is_part_of(story, finding.subject) { is_listed(result, check.place, finding) }
     }
   }
@@ -55,9 +55,9 @@ fn reports_on_block<Place: Equal + Copy>(
 // Whatever is found on any preview reaches the list, under that preview's name.
 pub proof fn every_finding_is_listed(story: Story) {
   claim if previews_of(story) returns previews {
-    if reports_on(story, preview_checks(previews)) returns reports {
+    if reports_on(story, previews.map(preview => preview.check)) returns reports {
       every preview in previews {
-        every finding in preview.findings { is_listed(reports, preview.device, finding) }
+        every finding in preview.check.to_mend { is_listed(reports, preview.device, finding) }
       }
     }
   }
@@ -78,7 +78,7 @@ pub proof fn other_sizes_are_listed_exactly(story: Story, size: Screen, finding:
 
   prove if check_other_sizes(story) returns checks {
     every check in checks {
-      check.findings.has(finding)
+      check.to_mend.has(finding)
         == (inspect(lay_out(story.blocks, check.place)).has(finding)
           and not is_set_aside(story, finding.subject))
     }
@@ -107,7 +107,7 @@ spec fn was_found<Place: Equal + Copy>(
 ) -> Bool {
   any check in checks {
     check.place == line.0
-      and any finding in check.findings { finding.subject == subject and finding.problem == line.1 }
+      and any finding in check.to_mend { finding.subject == subject and finding.problem == line.1 }
   }
 }
 
@@ -115,7 +115,7 @@ spec fn was_found<Place: Equal + Copy>(
 spec fn is_faithful<Place: Equal + Copy>(report: Report<Place>, checks: [Check<Place>]) -> Bool {
   (every line in report.lines { was_found(checks, report.subject, line) })
     and every check in checks {
-      every finding in check.findings {
+      every finding in check.to_mend {
         if finding.subject == report.subject { report.lines.has((check.place, finding.problem)) }
       }
     }
@@ -136,17 +136,17 @@ pub fn problems_of<Place: Equal + Copy>(
   checks: [Check<Place>],
 ) -> List<(Place, Problem)> {
   claim every check in checks {
-    every finding in check.findings {
+    every finding in check.to_mend {
       if finding.subject == subject { result.has((check.place, finding.problem)) }
     }
   }
 
   claim every line in result { was_found(checks, subject, line) }
-  claim result.size == checks.sum(check => check.findings.count(it => it.subject == subject))
+  claim result.size == checks.sum(check => check.to_mend.count(it => it.subject == subject))
 
   var lines = List<(Place, Problem)>()
   for check in checks {
-    for finding in check.findings {
+    for finding in check.to_mend {
       if finding.subject == subject { lines.push((check.place, finding.problem)) }
     }
   }

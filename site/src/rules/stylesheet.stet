@@ -1,7 +1,7 @@
 // The scroll ranges as CSS scroll-driven animations.
-import ./previews { Preview }
 import ./layout { Placed }
 import ./look { Easing, Pose }
+import ./previews { Preview }
 import ./screens { Screen }
 import ./story { Block, Effect, Story }
 

@@ -1,5 +1,5 @@
-import ./previews { previews_of }
 import ./fixtures { pinned_story }
+import ./previews { previews_of }
 import ./sketches { Sketch, story_of }
 
 fn on_one_line(story: Story) -> Text { to_css(story, previews_of(story)).words().list().join(" ") }

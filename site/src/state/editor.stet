@@ -2,7 +2,6 @@
 import storage
 import extra/undo { History }
 import ../rules/changes { Change }
-import ../rules/checks { preview_checks }
 import ../rules/findings { Subject }
 import ../rules/previews { previews_of }
 import ../rules/sample
@@ -36,8 +35,8 @@ var draft: Change? = none
 pub live settled = @saved.value
 pub live current = if @draft is some(change) { change.applied_to(@settled) } else { @settled }
 pub live previews = previews_of(@current)
-pub live checks = preview_checks(@previews)
-pub live problem_count = @previews.sum(preview => preview.findings.size)
+pub live checks = @previews.map(preview => preview.check)
+pub live problem_count = @checks.sum(check => check.to_mend.size)
 pub live is_unreadable = @saved.is_unreadable or (@saved.found is none and @inherited.is_unreadable)
 pub live is_unsaved = @saved.has_failed
 pub live can_undo = @history.can_undo()

@@ -1,7 +1,7 @@
 import ../rules/changes { Change }
 import ../rules/checks { nearest_preview }
-import ../rules/screens { Device, Screen }
 import ../rules/findings { Problem, Subject }
+import ../rules/screens { Device, Screen }
 import ../rules/typeset { line_of }
 import ../rules/visibility { centering_scroll, scroll_to_break }
 import ./editor

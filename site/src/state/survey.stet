@@ -11,7 +11,7 @@ var latest: Survey? = none
 
 // These are none until the story has been checked as it is now.
 pub live checks: List<Check<Screen>>? = @latest?.answer_for(editor.current)
-pub live problem_count: Int? = @checks.map(all => all.sum(check => check.findings.size))
+pub live problem_count: Int? = @checks.map(all => all.sum(check => check.to_mend.size))
 
 task keep_up {
   restart on editor.current

@@ -2,8 +2,9 @@
 import page
 import extra/sortable/dragging
 import ../rules/axis { Axis }
-import ../rules/previews { Preview }
+import ../rules/findings { is_troubled }
 import ../rules/layout { Timed }
+import ../rules/previews { Preview }
 import ../rules/retiming { Handle, dragged, nudge_size }
 import ../state/editor
 import ../state/navigation
@@ -57,7 +58,7 @@ pub view EffectBar(timed: Timed, preview: Preview, axis: Axis) {
 
   <div
     class="effect"
-    class.troubled={preview.is_troubled(:effect(timed.effect.id))}
+    class.troubled={is_troubled(:effect(timed.effect.id), preview.check.to_mend)}
     style.left="{place_on(axis, timed.range.start)}%"
     style.width="{ratio(100 * timed.range.length(), axis.length())}%"
   >

@@ -1,5 +1,6 @@
 import icons { Icon }
 import ./keyframe_form { KeyframeFields }
+import ../rules/findings { is_troubled }
 import ../rules/look { Easing }
 import ../rules/presets { reaching }
 import ../rules/screens { vh }
@@ -59,7 +60,7 @@ view Ranges(id: Int) {
   <dl class="ranges">
     for preview in editor.previews {
       timed = preview.layout.effect(id) else continue
-      <div class.troubled={preview.is_troubled(:effect(id))}>
+      <div class.troubled={is_troubled(:effect(id), preview.check.to_mend)}>
         <dt>{preview.device.label}</dt>
         <dd>"{timed.range.start.with_commas()} → {timed.range.end.with_commas()}"</dd>
       </div>

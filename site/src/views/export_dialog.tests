@@ -1,7 +1,7 @@
 import test_tabs { BrowserTab, css, open_tab, role, wait }
 import ../driving { comes_to_show_photo, drop_photo, is_said_to_work, open_story, other_count }
-import ../rules/previews { previews_of }
 import ../rules/fixtures { photo, pinned_story }
+import ../rules/previews { previews_of }
 import ../rules/ranges { to_csv, to_json }
 import ../rules/sample
 import ../rules/story { Story }

@@ -2,9 +2,9 @@
 import icons { Icon }
 import ../state/navigation
 import ../rules/axis { Axis }
-import ../rules/findings { Subject }
-import ../rules/previews { Preview }
+import ../rules/findings { Subject, is_troubled }
 import ../rules/layout { Layout, Placed }
+import ../rules/previews { Preview }
 import ../rules/story { Content }
 import ../rules/visibility { passage, visible_spans }
 import ../state/editor
@@ -46,7 +46,7 @@ view Row(subject: Subject, preview: Preview, name: view(), children: view()) {
   >
     <button class="plain name" aria-current={@is_selected} on.click={navigation.inspect(subject)}>
       name()
-      if preview.is_troubled(subject) {
+      if is_troubled(subject, preview.check.to_mend) {
         <i class="flag" role="img" aria-label="has a problem">
           <Icon name={icons.triangle_alert}/>
         </i>

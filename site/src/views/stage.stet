@@ -42,12 +42,12 @@ view Figure(preview: Preview) {
       <span class="position">
         "{@scroll.with_commas()} / {preview.layout.max_scroll.with_commas()}"
       </span>
-      if preview.findings.is_empty() {
+      if preview.check.to_mend.is_empty() {
         <span class="verdict badge success">"Works"</span>
       } else {
         <button class="plain" on.click={navigation.open(:problems)}>
           <span class="verdict badge danger">
-            {preview.findings.size.with_noun("problem", "problems")}
+            {preview.check.to_mend.size.with_noun("problem", "problems")}
           </span>
         </button>
       }

@@ -2,8 +2,8 @@
 import icons { Icon }
 import extra/sortable { Sortable }
 import widgets/tabs
-import ../rules/layout { lay_out }
 import ../rules/axis { Axis }
+import ../rules/layout { lay_out }
 import ../rules/previews { Preview }
 import ../rules/screens { Device }
 import ../state/editor
