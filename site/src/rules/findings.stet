@@ -1,12 +1,13 @@
 // Finds what goes wrong on one page, whatever is marked as intended.
 import ./anchors { Range }
+import ./areas { is_on_screen }
 import ./layout { Layout, Placed, Timed }
 import ./look { whole }
 import ./story { Story }
 import ./typeset { first_cut_word }
 import ./visibility {
   is_ever_fully_visible, is_ever_shown_whole, is_never_fully_visible, is_in_sight_during,
-  is_on_screen, is_out_of_sight, is_never_shown_whole, widest_passage,
+  is_out_of_sight, is_never_shown_whole, widest_passage,
 }
 
 pub type Subject = block(id: Int) | effect(id: Int)

@@ -1,5 +1,6 @@
 // When all of a block can be seen.
 import ./anchors { Range }
+import ./areas { Area, Blockers, drawn_area, glass_of, is_drawn_at, is_obscured, is_on_screen }
 import ./layout { Appearance, Layout, Placed, sweep_of }
 import ./look { Look, whole }
 
@@ -8,7 +9,7 @@ pub fn is_fully_visible(layout: Layout, placed: Placed, scroll: Int) -> Bool {
   claim result
     == (is_shown_whole(layout, placed, scroll) and is_clear_of_text(layout, placed, scroll))
 
-  is_shown_whole(layout, placed, scroll) and not overlaps_text(layout, placed, scroll)
+  is_shown_clear_of(:pictures_and_text, layout, placed, scroll)
 }
 
 // The block is opaque, none of it is wiped away or under a picture, and it's wholly on the screen.
@@ -30,11 +31,15 @@ pub fn is_shown_whole(layout: Layout, placed: Placed, scroll: Int) -> Bool {
         and is_uncovered(layout, placed, scroll))
   }
 
+  is_shown_clear_of(:pictures, layout, placed, scroll)
+}
+
+fn is_shown_clear_of(blockers: Blockers, layout: Layout, placed: Placed, scroll: Int) -> Bool {
   seen = placed.appearance(layout.screen, scroll)
   seen.opacity == whole
     and seen.cover == 0
     and is_on_screen(layout, placed, seen)
-    and not is_covered(layout, placed, scroll)
+    and not is_obscured(layout, placed, drawn_area(placed, seen), blockers, scroll)
 }
 
 // Scaling moves each edge out by half of what the block grows, and each has that much room.
@@ -80,120 +85,6 @@ spec fn share_a_point(
       is_drawn_at(one, seen, x, y) and is_drawn_at(other, other_seen, x, y)
     }
   }
-}
-
-// The point is in half pixels, counted in parts of `whole`.
-spec fn is_drawn_at(placed: Placed, seen: Appearance, x: Int, y: Int) -> Bool {
-  (half_width, half_height) = (placed.extent.width * seen.scale, placed.extent.height * seen.scale)
-  across = x - (2 * seen.left + placed.extent.width) * whole
-  down = y - (2 * seen.top + placed.extent.height) * whole
-  seen.opacity > 0
-    and -half_width <= across < half_width - 2 * half_width * seen.cover / whole
-    and -half_height <= down < half_height
-}
-
-proof fn blocks_stay_in_their_sweeps(layout: Layout, scroll: Int) {
-  claim every placed in layout.blocks {
-    if placed.appearance(layout.screen, scroll) returns seen {
-      every x: Int {
-        every y: Int {
-          if is_drawn_at(placed, seen, x, y) {
-            2 * whole * (placed.sweep.start - scroll) <= y < 2 * whole * (placed.sweep.end - scroll)
-          }
-        }
-      }
-    }
-  }
-}
-
-fn is_covered(layout: Layout, placed: Placed, scroll: Int) -> Bool {
-  claim result == not is_uncovered(layout, placed, scroll)
-
-  own = drawn_area(placed, placed.appearance(layout.screen, scroll))
-  (top, bottom) = own.on_the_page(scroll)
-  proof blocks_stay_in_their_sweeps(layout, scroll)
-  layout.blocks.any(
-    other => other.sweep.start < bottom
-      and other.sweep.end > top
-      and other.content is :picture(_)
-      and other.slot.top > placed.slot.top
-      and own.overlaps(drawn_area(other, other.appearance(layout.screen, scroll)))
-  )
-}
-
-fn overlaps_text(layout: Layout, placed: Placed, scroll: Int) -> Bool {
-  claim result == not is_clear_of_text(layout, placed, scroll)
-
-  if placed.content is not :words(_) { return false }
-
-  own = drawn_area(placed, placed.appearance(layout.screen, scroll))
-  (top, bottom) = own.on_the_page(scroll)
-  proof blocks_stay_in_their_sweeps(layout, scroll)
-  layout.blocks.any(
-    other => other.sweep.start < bottom
-      and other.sweep.end > top
-      and other.content is :words(_)
-      and other.id != placed.id
-      and own.overlaps(drawn_area(other, other.appearance(layout.screen, scroll)))
-  )
-}
-
-// A part of the screen, in the units of `is_drawn_at`.
-type Area { left: Int = 0, right: Int = 0, top: Int = 0, bottom: Int = 0 }
-
-fn Area.has(self, x: Int, y: Int) -> Bool { @left <= x < @right and @top <= y < @bottom }
-
-fn Area.is_within(self, other: Area) -> Bool {
-  other.left <= @left and @right <= other.right and other.top <= @top and @bottom <= other.bottom
-}
-
-fn glass_of(layout: Layout) -> Area {
-  Area { right: 2 * layout.screen.width * whole, bottom: 2 * layout.screen.height * whole }
-}
-
-// How far down the page its top and bottom are, rounded out to whole pixels.
-fn Area.on_the_page(self, scroll: Int) -> (Int, Int) {
-  (scroll + @top.floor_div(2 * whole), scroll + @bottom.ceil_div(2 * whole))
-}
-
-fn Area.overlaps(self, other: Area) -> Bool {
-  claim result == any x: Int {
-    any y: Int { @has(x, y) and other.has(x, y) }
-  }
-
-  (left, top) = (max(@left, other.left), max(@top, other.top))
-  prove if @has(left, top) and other.has(left, top) {
-    any y: Int { @has(left, y) and other.has(left, y) }
-  }
-
-  @has(left, top) and other.has(left, top)
-}
-
-fn drawn_area(placed: Placed, seen: Appearance) -> Area {
-  claim every x: Int {
-    every y: Int { result.has(x, y) == is_drawn_at(placed, seen, x, y) }
-  }
-
-  if seen.opacity <= 0 { return Area {} }
-
-  (width, height) = (2 * placed.extent.width * seen.scale, 2 * placed.extent.height * seen.scale)
-  left = 2 * seen.left * whole + placed.extent.width * (whole - seen.scale)
-  top = 2 * seen.top * whole + placed.extent.height * (whole - seen.scale)
-  Area { left, right: left + width - width * seen.cover / whole, top, bottom: top + height }
-}
-
-pub fn is_on_screen(layout: Layout, placed: Placed, seen: Appearance) -> Bool {
-  fits(seen.left, placed.extent.width, seen.scale, layout.screen.width)
-    and fits(seen.top, placed.extent.height, seen.scale, layout.screen.height)
-}
-
-// Whether a stretch lies within `room`, once it's scaled about its center. Everything is doubled
-// and counted in parts of `whole`, so that nothing is rounded.
-fn fits(from: Int, length: Int, scale: Int, room: Int) -> Bool {
-  claim if scale == whole { result == (from >= 0 and from + length <= room) }
-
-  center = (2 * from + length) * whole
-  center - length * scale >= 0 and center + length * scale <= 2 * room * whole
 }
 
 pub spec fn is_never_fully_visible(layout: Layout, placed: Placed) -> Bool {
@@ -369,7 +260,7 @@ pub fn is_line_visible(layout: Layout, placed: Placed, line: Size, scroll: Int) 
   seen.opacity == whole
     and own.is_within(glass_of(layout))
     and own.is_within(drawn_area(placed, seen))
-    and not is_obscured(layout, placed, own, scroll)
+    and not is_obscured(layout, placed, own, :pictures_and_text, scroll)
 }
 
 spec fn is_line_hidden(layout: Layout, placed: Placed, line: Size, scroll: Int) -> Bool {
@@ -500,32 +391,4 @@ fn line_area(placed: Placed, line: Size, seen: Appearance) -> Area? {
   pitch = 2 * setting.line_height * seen.scale
   top = block.top + line * pitch
   Area { left, right: left + 2 * width * seen.scale, top, bottom: top + pitch }
-}
-
-// A later picture or any other text is drawn at some point of this part of a text.
-fn is_obscured(layout: Layout, placed: Placed, part: Area, scroll: Int) -> Bool {
-  claim result == not every other in layout.blocks {
-    if can_obscure(other, placed) and other.appearance(layout.screen, scroll) returns seen {
-      not any x: Int {
-        any y: Int { part.has(x, y) and is_drawn_at(other, seen, x, y) }
-      }
-    }
-  }
-
-  (top, bottom) = part.on_the_page(scroll)
-  proof blocks_stay_in_their_sweeps(layout, scroll)
-  layout.blocks.any(
-    other => other.sweep.start < bottom
-      and other.sweep.end > top
-      and can_obscure(other, placed)
-      and part.overlaps(drawn_area(other, other.appearance(layout.screen, scroll)))
-  )
-}
-
-fn can_obscure(other: Placed, text: Placed) -> Bool {
-  match other.content {
-    :words(_) => other.id != text.id
-    :picture(_) => other.slot.top > text.slot.top
-    :space(_) => false
-  }
 }
