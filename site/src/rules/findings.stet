@@ -3,11 +3,12 @@ import ./anchors { Range }
 import ./areas { is_on_screen }
 import ./layout { Layout, Placed, Timed }
 import ./look { whole }
+import ./passages { widest_passage }
+import ./sight { is_in_sight_during, is_out_of_sight }
 import ./story { Story }
 import ./typeset { first_cut_word }
 import ./visibility {
-  is_ever_fully_visible, is_ever_shown_whole, is_never_fully_visible, is_in_sight_during,
-  is_out_of_sight, is_never_shown_whole, widest_passage,
+  is_ever_fully_visible, is_ever_shown_whole, is_never_fully_visible, is_never_shown_whole,
 }
 
 pub type Subject = block(id: Int) | effect(id: Int)
@@ -195,6 +196,8 @@ pub proof fn a_clean_page_finishes(page: Layout) {
 }
 
 fn inspect_block(page: Layout, placed: Placed) -> List<Finding> {
+  proved require page.blocks.has(placed)
+
   var found = List<Finding>()
   subject = Subject.block(placed.id)
   if cut_word_in(page, placed) is some(word) {
@@ -223,6 +226,8 @@ pub fn cut_word_in(page: Layout, placed: Placed) -> Text? {
 }
 
 fn inspect_effect(page: Layout, placed: Placed, timed: Timed) -> Finding? {
+  proved require page.blocks.has(placed)
+
   problem: Problem = if timed.range.end > page.max_scroll {
     :unfinished(timed.range.end - page.max_scroll)
   } else if timed.range.length() == 0 {

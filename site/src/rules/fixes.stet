@@ -5,10 +5,11 @@ import ./changes { Change }
 import ./checks { is_checked, is_previewed, other_sizes, preview_sizes }
 import ./findings { Finding, Problem, Subject, inspect }
 import ./layout { Layout, Placed, lay_out }
+import ./lines { can_read_line, lost_lines }
 import ./presets { reaching }
 import ./screens { Screen, max_amount, vh }
+import ./sight { sights }
 import ./story { Anchor, Effect, Story }
-import ./visibility { can_read_line, lost_lines, sights }
 
 // `remaining` has the sizes that will still have the problem.
 pub data Fix { summary: Text, change: Change, remaining: List<Screen> = [] }
@@ -280,6 +281,7 @@ fn keeps_lines(story: Story, changed: Story, size: Screen) -> Bool {
 }
 
 fn loses_no_more_lines(before: Layout, placed: Placed, after: Layout, later: Placed) -> Bool {
+  proved require before.blocks.has(placed) and after.blocks.has(later)
   proved require later.extent == placed.extent
   claim result == every line: Size {
     if can_read_line(before, placed, line) { can_read_line(after, later, line) }

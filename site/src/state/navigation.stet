@@ -1,9 +1,10 @@
 import ../rules/changes { Change }
 import ../rules/checks { nearest_preview }
 import ../rules/findings { Problem, Subject }
+import ../rules/passages { centering_scroll }
 import ../rules/screens { Device, Screen }
+import ../rules/showing { scroll_to_break }
 import ../rules/typeset { line_of }
-import ../rules/visibility { centering_scroll, scroll_to_break }
 import ./editor
 import ./transport
 

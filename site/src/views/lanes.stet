@@ -4,9 +4,10 @@ import ../state/navigation
 import ../rules/axis { Axis }
 import ../rules/findings { Subject, is_troubled }
 import ../rules/layout { Layout, Placed }
+import ../rules/passages { passage }
 import ../rules/previews { Preview }
 import ../rules/story { Content }
-import ../rules/visibility { passage, visible_spans }
+import ../rules/visibility { visible_spans }
 import ../state/editor
 import ./effect_bar { EffectBar }
 import ./numbers { place_on, ratio, span_text }
