@@ -1,4 +1,5 @@
 // What's found on one screen, and the sizes that a story is checked at.
+import ./faults { faults_among }
 import ./findings { Finding, inspect, is_part_of }
 import ./layout { Layout, lay_out }
 import ./marks { left_to_mend, left_to_note }
@@ -11,6 +12,7 @@ pub data Check<Place> {
   place: Place,
   to_mend: List<Finding>,  // The problems of blocks that aren't marked as intended.
   notes: List<Finding>,    // The marked blocks' effects that end beyond the bottom.
+  faults: List<Finding>,   // What Fix goes by. It spares a marked block like any other.
 }
 
 // The previews, the other sizes and Fix all find out about a screen from this.
@@ -18,13 +20,15 @@ pub fn check_at<Place>(story: Story, take place: Place, size: Screen) -> (Layout
   claim result.0 == lay_out(story.blocks, size) and identical(result.1.place, place)
   claim result.1.to_mend == left_to_mend(story, inspect(result.0))
     and result.1.notes == left_to_note(story, inspect(result.0))
+    and result.1.faults == faults_among(inspect(result.0))
   claim every finding in result.1.to_mend { is_part_of(story, finding.subject) }
 
   page = lay_out(story.blocks, size)
   found = inspect(page)
   prove every finding in found { is_part_of(story, finding.subject) }
 
-  (page, Check { place, to_mend: left_to_mend(story, found), notes: left_to_note(story, found) })
+  (to_mend, notes) = (left_to_mend(story, found), left_to_note(story, found))
+  (page, Check { place, to_mend, notes, faults: faults_among(found) })
 }
 
 pub spec fn is_previewed(story: Story, size: Screen) -> Bool {

@@ -37,9 +37,6 @@ pub type Problem =
 
 pub type Obstacle = too_tall(excess: Int) | faded | cut_off | covered | overlapped
 
-// No space or timing mends a cut word.
-pub fn Problem.is_for_fix(self) -> Bool { self is not :word_cut(_) }
-
 pub data Finding { subject: Subject, problem: Problem }
 
 pub fn is_troubled(subject: Subject, findings: [Finding]) -> Bool {
@@ -119,7 +116,7 @@ pub fn inspect(page: Layout) -> List<Finding> {
 
   // Every finding is about something on the page that doesn't work.
   claim every finding in result {
-    any placed in page.blocks { is_about_a_fault(finding, placed, page) }
+    any placed in page.blocks { is_warranted(finding, placed, page) }
   }
 
   page.blocks.flat_map(placed => inspect_block(page, placed))
@@ -166,7 +163,7 @@ spec fn is_lost_picture(page: Layout, placed: Placed) -> Bool {
   placed.content is :picture(_) and is_out_of_sight(page, placed, 0, page.max_scroll)
 }
 
-spec fn is_about_a_fault(finding: Finding, placed: Placed, page: Layout) -> Bool {
+spec fn is_warranted(finding: Finding, placed: Placed, page: Layout) -> Bool {
   match finding.problem {
     :stuck(_) => finding.subject == :block(placed.id) and is_stuck(page, placed)
     :unreadable(_) => finding.subject == :block(placed.id)

@@ -2,8 +2,9 @@
 // tried on every checked size before it's offered. A trial has every fault, whatever is marked as
 // intended, so that a marked block is spared like any other.
 import ./changes { Change }
-import ./checks { is_checked, is_previewed, other_sizes, preview_sizes }
-import ./findings { Finding, Problem, Subject, inspect }
+import ./checks { Check, check_at, is_checked, is_previewed, other_sizes, preview_sizes }
+import ./faults { faults_among, part_at_fault }
+import ./findings { Finding, Subject, inspect, is_troubled }
 import ./layout { Layout, Placed, lay_out }
 import ./lines { can_read_line, lost_lines }
 import ./presets { reaching }
@@ -165,57 +166,41 @@ spec fn retimes(change: Change, effect: Effect) -> Bool {
     and Effect { ..changed, start: effect.start, end: effect.end } == effect
 }
 
-// Fix goes by these, so a cut word changes nothing about what it does.
-fn faults(page: Layout) -> List<Finding> {
-  claim every finding: Finding {
-    result.has(finding) == (inspect(page).has(finding) and finding.problem is not :word_cut(_))
-  }
-
-  claim every finding in result { finding.problem is not :word_cut(_) }
-
-  inspect(page).filter(finding => finding.problem.is_for_fix())
-}
+spec fn faults(page: Layout) -> List<Finding> { faults_among(inspect(page)) }
 
 fn has_problem(story: Story, subject: Subject, size: Screen) -> Bool {
-  faults(lay_out(story.blocks, size)).any(finding => finding.subject == subject)
+  is_troubled(subject, check_at(story, size, size).1.faults)
 }
 
-// A story as it turns out at one size.
-type Trial {
-  size: Screen,
-  is_preview: Bool,
-  page_height: Int,
-  findings: List<Finding>,
-  sights: List<Int>,
-}
+// A story as it turns out at one size. `sights` has the ids of what a reader gets to see there.
+type Trial { is_preview: Bool, layout: Layout, check: Check<Screen>, sights: List<Int> }
 
-fn Trial.troubles(self, subject: Subject) -> Bool {
-  @findings.any(finding => finding.subject == subject)
-}
+fn Trial.screen(self) -> Screen { @check.place }
 
 // None of the numbers overflows.
 spec fn can_be_tried(story: Story, size: Screen) -> Bool {
   lay_out(story.blocks, size) returns _
-    and faults(lay_out(story.blocks, size)) returns _
+    and faults_among(inspect(lay_out(story.blocks, size))) returns _
     and sights(lay_out(story.blocks, size)) returns _
 }
 
 spec fn Trial.is_of(self, story: Story) -> Bool {
-  can_be_tried(story, @size)
-    and @findings == faults(lay_out(story.blocks, @size))
-    and @sights == sights(lay_out(story.blocks, @size))
+  can_be_tried(story, @screen())
+    and @layout == lay_out(story.blocks, @screen())
+    and @check.faults == faults(lay_out(story.blocks, @screen()))
+    and @sights == sights(lay_out(story.blocks, @screen()))
 }
 
 // There's a trial for each checked size, and for no other.
 spec fn are_trials_of(trials: [Trial], story: Story) -> Bool {
   (every trial in trials {
     trial.is_of(story)
-      and is_checked(story, trial.size)
-      and trial.is_preview == is_previewed(story, trial.size)
+      and is_checked(story, trial.screen())
+      and trial.is_preview == is_previewed(story, trial.screen())
   })
     and every size: Screen {
       if is_checked(story, size) {
-        any trial in trials { trial.size == size }
+        any trial in trials { trial.screen() == size }
       }
     }
 }
@@ -228,17 +213,17 @@ fn try_each_size(story: Story) -> List<Trial> {
 }
 
 fn try_at(story: Story, size: Screen, is_preview: Bool) -> Trial {
-  claim result.is_of(story) and result.size == size and result.is_preview == is_preview
+  claim result.is_of(story) and result.screen() == size and result.is_preview == is_preview
 
-  page = lay_out(story.blocks, size)
-  Trial { size, is_preview, page_height: page.height, findings: faults(page), sights: sights(page) }
+  (page, check) = check_at(story, size, size)
+  Trial { is_preview, sights: sights(page), layout: page, check }
 }
 
 fn troubles_a_preview(story: Story, subject: Subject, trials: [Trial]) -> Bool {
   proved require are_trials_of(trials, story)
   claim result == is_on_a_preview(story, subject)
 
-  trials.any(trial => trial.is_preview and trial.troubles(subject))
+  trials.any(trial => trial.is_preview and is_troubled(subject, trial.check.faults))
 }
 
 fn first_to_work(all: [Fix], story: Story, subject: Subject, before: [Trial], goal: Goal) -> Fix? {
@@ -258,12 +243,12 @@ fn works(story: Story, subject: Subject, change: Change, before: [Trial], goal: 
 
   changed = change.applied_to(copy story)
   before.all(earlier => {
-    after = try_at(changed, earlier.size, earlier.is_preview)
+    after = try_at(changed, earlier.screen(), earlier.is_preview)
     does_no_harm(story, changed, earlier, after)
       and ((goal == :previews and not earlier.is_preview) or cures(subject, change, after))
   })
     // This takes longest, so it's left for the few guesses that get so far.
-    and before.all(earlier => keeps_lines(story, changed, earlier.size))
+    and before.all(earlier => keeps_lines(story, changed, earlier.screen()))
 }
 
 fn keeps_lines(story: Story, changed: Story, size: Screen) -> Bool {
@@ -297,34 +282,22 @@ fn loses_no_more_lines(before: Layout, placed: Placed, after: Layout, later: Pla
 fn cures(subject: Subject, change: Change, after: Trial) -> Bool {
   if change is :set_effect(moved) and not after.sights.has(moved.id) { return false }
 
-  not after.troubles(subject)
+  not is_troubled(subject, after.check.faults)
 }
 
 fn does_no_harm(story: Story, changed: Story, before: Trial, after: Trial) -> Bool {
-  proved require before.is_of(story) and after.is_of(changed) and before.size == after.size
-  claim result == is_harmless_at(story, changed, before.size)
+  proved require before.is_of(story) and after.is_of(changed) and before.screen() == after.screen()
+  claim result == is_harmless_at(story, changed, before.screen())
 
   before.sights.all(id => after.sights.has(id))
-    and after.findings.all(finding => was_troubled(before, finding))
+    and after.check.faults.all(finding => was_troubled(before, finding))
 }
 
 fn was_troubled(before: Trial, finding: Finding) -> Bool {
-  before.findings.any(
+  before.check.faults.any(
     known => known.subject == finding.subject
-      and part_with(known.problem) == part_with(finding.problem)
+      and part_at_fault(known.problem) == part_at_fault(finding.problem)
   )
-}
-
-// A block's pin may fail while its text or picture works, or the other way round.
-type Part = pin | text | picture | effect
-
-fn part_with(problem: Problem) -> Part {
-  match problem {
-    :stuck(_) => :pin
-    :unreadable(_) | :word_cut(_) => :text
-    :never_seen => :picture
-    :unfinished(_) | :already_over | :instant | :plays_unseen => :effect
-  }
 }
 
 fn guesses(story: Story, subject: Subject, trials: [Trial]) -> List<Fix> {
@@ -361,10 +334,10 @@ fn more_room(room: Int) -> Fix {
 fn room_needed(subjects: [Subject], trials: [Trial]) -> Int {
   var most = 0
   for trial in trials {
-    unfilled = max(trial.size.height - trial.page_height, 0)
-    for finding in trial.findings {
+    unfilled = max(trial.screen().height - trial.layout.height, 0)
+    for finding in trial.check.faults {
       if subjects.has(finding.subject) and finding.problem is :unfinished(excess) | :stuck(excess) {
-        most = max(most, (100 * (excess + unfilled)).ceil_div(trial.size.height))
+        most = max(most, (100 * (excess + unfilled)).ceil_div(trial.screen().height))
       }
     }
   }

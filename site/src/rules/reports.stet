@@ -1,5 +1,6 @@
 // Findings as a designer reads them: gathered by what they're about, and put into words.
 import ./checks { Check, check_other_sizes, is_previewed }
+import ./faults { is_fault }
 import ./findings { Finding, Problem, Subject, inspect, is_part_of }
 import ./layout { lay_out }
 import ./marks { is_set_aside }
@@ -9,7 +10,7 @@ import ./story { Block, Story }
 
 pub data Report<Place> { key subject: Subject, title: Text, lines: List<(Place, Problem)> }
 
-pub fn Report.offers_fix<Place>(self) -> Bool { @lines.any(line => line.1.is_for_fix()) }
+pub fn Report.offers_fix<Place>(self) -> Bool { @lines.any(line => is_fault(line.1)) }
 
 // The reports are in the story's order.
 pub fn reports_on<Place: Equal + Copy>(
