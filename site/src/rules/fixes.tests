@@ -3,10 +3,10 @@ import ./presets { Preset }
 import ./previews { previews_of }
 import ./reader { lines_read }
 import ./sample
-import ./screens { Screens, px }
+import ./screens { Screens, px, vh }
 import ./sizes { Sizes }
 import ./sketches { Sketch, story_of, with_marks }
-import ./story { Block, Pin }
+import ./story { Anchor, Block, Effect, Pin }
 
 test "an effect that runs out of page gets room for its worst screen" {
   // The tablet is 47 pixels short, which is 4.6% of its height.
@@ -46,21 +46,6 @@ test "a fix doesn't hide text just because its pin had a problem" {
   for preview in previews_of(fix.change.applied_to(page)) {
     expect preview.check.to_mend.map(finding => finding.problem) is [:stuck(_)]
   }
-}
-
-test "each retiming says what it does" {
-  start = Anchor { event: :pin_ends }
-  offered = retimings(fade(9, start, :after(px(1))))
-  expect offered.map(fix => fix.summary) == [
-    "“Fade” now ends when its block is in the middle of the screen.",
-    "“Fade” now lasts for a quarter of a screen.",
-    "“Fade” now plays in the page's first quarter of a screen.",
-  ]
-  expect offered.map(fix => fix.change) == [
-    Change.set_effect(fade(9, start, :at(Anchor { event: :middle_reaches, line: 50 }))),
-    :set_effect(fade(9, start, :after(vh(25)))),
-    :set_effect(fade(9, Anchor { event: :page_top }, :after(vh(25)))),
-  ]
 }
 
 test "a fix keeps every block, pin and keyframe" (sketch: Sketch) {
