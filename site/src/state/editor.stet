@@ -36,7 +36,6 @@ pub live settled = @saved.value
 pub live current = if @draft is some(change) { change.applied_to(@settled) } else { @settled }
 pub live previews = previews_of(@current)
 pub live checks = @previews.map(preview => preview.check)
-pub live problem_count = @checks.sum(check => check.to_mend.size)
 pub live is_unreadable = @saved.is_unreadable or (@saved.found is none and @inherited.is_unreadable)
 pub live is_unsaved = @saved.has_failed
 pub live can_undo = @history.can_undo()

@@ -1,17 +1,19 @@
 // Checks the open story's other sizes once its designer pauses. A worker does that, so that the
 // next keystroke needn't wait for it.
 import worker
-import ../rules/checks { Check, Survey }
-import ../rules/screens { Screen }
+import ../rules/checks { Survey }
+import ../rules/verdict { Verdict }
 import ./editor
 
 const pause = 250ms
 
 var latest: Survey? = none
 
-// These are none until the story has been checked as it is now.
-pub live checks: List<Check<Screen>>? = @latest?.answer_for(editor.current)
-pub live problem_count: Int? = @checks.map(all => all.sum(check => check.to_mend.size))
+// It has nothing on the other sizes until the story has been checked as it is now.
+pub live verdict = Verdict {
+  on_previews: editor.checks,
+  on_others: @latest?.answer_for(editor.current),
+}
 
 task keep_up {
   restart on editor.current

@@ -48,7 +48,7 @@ pub view ExportDialog(on.close) {
       <h2>
         if @is_page { "The page" } else { "Scroll ranges" }
       </h2>
-      match survey.problem_count.map(others => others + editor.problem_count) {
+      match survey.verdict.total_count() {
         none => <span class="badge">"Checking…"</span>
         some(0) => {}
         some(left) => <span class="badge danger">

@@ -4,7 +4,7 @@ import widgets/toasts
 import ../rules/checks { other_sizes }
 import ../rules/fixes { find_fix }
 import ../rules/findings { Problem, Subject }
-import ../rules/reports { Report, describe, in_pixels, overruns_of, reports_on, summarize }
+import ../rules/reports { Report, describe, reports_on, summarize }
 import ../rules/screens { Device, Screen }
 import ../rules/story { Effect }
 import ../state/editor
@@ -13,17 +13,15 @@ import ../state/survey
 import ./size_list { SizeList }
 
 pub view Problems() {
-  live all = reports_on(editor.current, editor.checks)
-
-  if @all.is_empty() {
-    <AllClear/>
-  } else {
+  if survey.verdict.standing() == :fails_on_previews {
     <p class="intro muted">
       "Scroll any preview to play the story. Pick a problem to see it happen."
     </p>
     <ul class="reports" tabindex="-1">
-      for report in @all { <Card report={report}/> }
+      for report in reports_on(editor.current, editor.checks) { <Card report={report}/> }
     </ul>
+  } else {
+    <AllClear/>
   }
   <OtherSizes/>
   <MarkedBlocks/>
@@ -32,46 +30,34 @@ pub view Problems() {
 // The previews have no problems, but the story only works if the other sizes have none either.
 view AllClear() {
   live others = other_sizes(editor.current).size
-  live marked = editor.current.blocks.count(block => block.is_intended)
-  live all_finish = editor.checks.all(check => check.notes.is_empty())
-    and survey.checks is some(checks)
-    and checks.all(check => check.notes.is_empty())
+  live standing = survey.verdict.standing()
 
-  <div class="empty summary" class.all-clear={survey.problem_count == 0}>
-    if survey.problem_count == 0 {
+  <div class="empty summary" class.all-clear={@standing == :works}>
+    if @standing == :works {
       <Icon name={icons.circle_check}/>
       <strong>
         "It works on all three screens"
         if @others > 0 { " and {@others.with_noun("other size", "other sizes")}" }
       </strong>
-      if @marked == 0 {
-        <p>"Every effect finishes, and all of the text can be read."</p>
-      } else {
-        <p>
-          if @all_finish { "Every effect finishes. " }
-          "{@marked.with_noun("block is", "blocks are")} marked as intended."
-        </p>
-      }
+      <p>{survey.verdict.assurance(editor.current)}</p>
     } else {
       <Icon name={icons.monitor_smartphone}/>
       <strong>"The three previews have no problems"</strong>
       <p>
-        if survey.problem_count is none {
-          "Checking the other sizes…"
-        } else {
-          "Some other sizes do."
-        }
+        if @standing == :checking { "Checking the other sizes…" } else { "Some other sizes do." }
       </p>
     }
   </div>
 }
 
 view OtherSizes() {
+  live count = survey.verdict.other_count()
+
   <section class="other-sizes" aria-label="Other sizes" tabindex="-1">
     <header>
       <h2>"Other sizes"</h2>
-      <span class="count" class.troubled={survey.problem_count is some(count) and count > 0}>
-        match survey.problem_count {
+      <span class="count" class.troubled={@count is some(count) and count > 0}>
+        match @count {
           none => "Checking…"
           some(0) => "No problems"
           some(count) => "{count.with_noun("problem", "problems")}"
@@ -79,7 +65,7 @@ view OtherSizes() {
       </span>
       <SizeList/>
     </header>
-    if survey.checks is some(checks) {
+    if survey.verdict.on_others is some(checks) {
       <ul class="reports">
         for report in reports_on(editor.current, checks) { <SizeCard report={report}/> }
       </ul>
@@ -109,11 +95,7 @@ view MarkedBlocks() {
 }
 
 view Overruns(effect: Effect) {
-  live on_previews = overruns_of(effect.id, editor.checks)
-    .map(((device, excess)) => "{device.label} {in_pixels(excess)}")
-  live on_others = overruns_of(effect.id, survey.checks else [])
-    .map(((size, excess)) => "{size.label()} {in_pixels(excess)}")
-  live places = @on_previews + @on_others
+  live places = survey.verdict.overruns(effect.id)
 
   if not @places.is_empty() {
     <p class="overruns muted">

@@ -7,6 +7,7 @@ import ./problems { Problems }
 
 pub view Sidebar() {
   live inspected = if navigation.panel == :inspector { editor.selection } else { none }
+  live on_previews = survey.verdict.preview_count()
 
   <aside>
     <tabs.Tabs
@@ -21,10 +22,8 @@ pub view Sidebar() {
         {panel.label}
         if panel == :problems {
           " "
-          <span class="badge" class.danger={editor.problem_count > 0}>
-            "{editor.problem_count}"
-          </span>
-          match survey.problem_count {
+          <span class="badge" class.danger={@on_previews > 0}>"{@on_previews}"</span>
+          match survey.verdict.other_count() {
             none => <small class="others muted">"…"</small>
             some(0) => {}
             some(count) => <small class="others">
