@@ -173,32 +173,37 @@ pub fn overruns_of<Place: Equal + Copy>(effect: Int, checks: [Check<Place>]) -> 
 }
 
 pub fn describe(problem: Problem) -> Text {
+  sentence_for(problem, excess_of(problem).map(excess => "{excess.with_commas()} px ") else "")
+}
+
+// A problem in two parts, for listing many sizes at once: what's wrong, and by how much if that
+// depends on the size.
+pub fn summarize(problem: Problem) -> (Text, Text?) {
+  (sentence_for(problem, ""), excess_of(problem).map(in_pixels))
+}
+
+fn excess_of(problem: Problem) -> Int? {
   match problem {
-    :unfinished(excess) => "Can't finish: it ends {excess.with_commas()} px past the bottom."
+    :unfinished(excess) | :stuck(excess) | :unreadable(:too_tall(excess)) => excess
+    else => none
+  }
+}
+
+// `amount` is empty, or else ends with a space.
+fn sentence_for(problem: Problem, amount: Str) -> Text {
+  match problem {
+    :unfinished(_) => "Can't finish: it ends {amount}past the bottom."
     :already_over => "Never plays: it's over when the page opens."
     :instant => "Jumps: its end doesn't come after its start."
     :plays_unseen => "Plays unseen: its block is out of sight the whole time."
-    :stuck(excess) => "Stays pinned: the pin ends {excess.with_commas()} px past the bottom."
-    :unreadable(:too_tall(excess)) =>
-      "Never fully visible: it's {excess.with_commas()} px taller than the screen."
+    :stuck(_) => "Stays pinned: the pin ends {amount}past the bottom."
+    :unreadable(:too_tall(_)) => "Never fully visible: it's {amount}taller than the screen."
     :unreadable(:faded) => "Never fully visible: it's faded or wiped whenever it's all on screen."
     :unreadable(:cut_off) => "Never fully visible: part of it is always off screen."
     :unreadable(:covered) => "Never fully visible: a picture is drawn over it."
     :unreadable(:overlapped) => "Never fully visible: it overlaps other text."
     :word_cut(word) => "Word is cut: “{word}” doesn't fit on a line."
     :never_seen => "Never seen: it's always hidden or off screen."
-  }
-}
-
-// A problem in two parts, for listing many sizes at once: what's wrong, and by how much if that
-// depends on the size.
-pub fn summarize(problem: Problem) -> (Text, Text?) {
-  match problem {
-    :unfinished(excess) => ("Can't finish: it ends past the bottom.", in_pixels(excess))
-    :stuck(excess) => ("Stays pinned: the pin ends past the bottom.", in_pixels(excess))
-    :unreadable(:too_tall(excess)) =>
-      ("Never fully visible: it's taller than the screen.", in_pixels(excess))
-    else => (describe(problem), none)
   }
 }
 

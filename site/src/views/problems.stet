@@ -134,16 +134,23 @@ fn fix(subject: Subject) {
   }
 }
 
+// `name` tells this Fix button from the others, for a screen reader.
+view CardHeader(subject: Subject, offers_fix: Bool, name: Str, children: view()) {
+  <header>
+    children()
+    if offers_fix {
+      <button class="small" aria-label="Fix {name}" on.click={fix(subject)}>
+        <Icon name={icons.wand_sparkles}/>"Fix"
+      </button>
+    }
+  </header>
+}
+
 view Card(report: Report<Device>) {
   <li class="report">
-    <header>
+    <CardHeader subject={report.subject} offers_fix={report.offers_fix()} name={report.title}>
       <h2>{report.title}</h2>
-      if report.offers_fix() {
-        <button class="small" aria-label="Fix {report.title}" on.click={fix(report.subject)}>
-          <Icon name={icons.wand_sparkles}/>"Fix"
-        </button>
-      }
-    </header>
+    </CardHeader>
     <ProblemLines subject={report.subject} lines={report.lines}/>
   </li>
 }
@@ -162,18 +169,13 @@ view SizeCard(report: Report<Screen>) {
   live kinds = Set.of(report.lines.map(line => summarize(line.1).0))
 
   <li class="size-report">
-    <header>
+    <CardHeader
+      subject={report.subject}
+      offers_fix={report.offers_fix()}
+      name="{report.title} on other sizes"
+    >
       <h3>{report.title}</h3>
-      if report.offers_fix() {
-        <button
-          class="small"
-          aria-label="Fix {report.title} on other sizes"
-          on.click={fix(report.subject)}
-        >
-          <Icon name={icons.wand_sparkles}/>"Fix"
-        </button>
-      }
-    </header>
+    </CardHeader>
     for kind in @kinds {
       <p>{kind}</p>
       <div class="sizes">
