@@ -224,6 +224,14 @@ pub fn cut_word_in(page: Layout, placed: Placed) -> Text? {
 
 fn inspect_effect(page: Layout, placed: Placed, timed: Timed) -> Finding? {
   proved require page.blocks.has(placed)
+  claim (result is none) == (plays(page, timed) and not plays_unseen(page, placed, timed))
+  claim if result is some(finding) {
+    finding.subject == :effect(timed.effect.id)
+      and finding.problem is :unfinished(_) | :instant | :already_over | :plays_unseen
+      and (finding.problem is :plays_unseen) == plays(page, timed)
+      and (finding.problem is :unfinished(_)) == (timed.range.end > page.max_scroll)
+      and if finding.problem is :unfinished(_) { reports_overrun(finding, timed, page) }
+  }
 
   problem: Problem = if timed.range.end > page.max_scroll {
     :unfinished(timed.range.end - page.max_scroll)

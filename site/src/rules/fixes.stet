@@ -91,7 +91,8 @@ fn first_to_work(
 ) -> Fix? {
   proved require are_trials_of(before, story)
   claim if result is some(fix) {
-    is_first_to_work(all, story, subject, fix.change, goal)
+    meets(goal, story, subject, fix.change)
+      and is_first_to_work(all, story, subject, fix.change, goal)
   } else {
     none_works(all, story, subject, goal)
   }

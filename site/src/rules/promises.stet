@@ -58,6 +58,8 @@ pub spec fn cures_at(changed: Story, subject: Subject, change: Change, size: Scr
 
 // Whatever worked still does, and a reader sees all that they saw before.
 pub spec fn is_harmless_at(story: Story, changed: Story, size: Screen) -> Bool {
+  opaque
+
   (before, after) = (lay_out(story.blocks, size), lay_out(changed.blocks, size))
   keeps_working(before, after) and keeps_sights(before, after) and keeps_lines(before, after)
 }

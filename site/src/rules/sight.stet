@@ -35,6 +35,8 @@ pub fn sights(layout: Layout) -> List<Int> {
 
 // The block is in sight at no position that a reader can reach, from `start` to `end` inclusive.
 pub spec fn is_out_of_sight(layout: Layout, placed: Placed, start: Int, end: Int) -> Bool {
+  opaque
+
   every scroll in 0..=layout.max_scroll {
     if start <= scroll <= end and is_in_sight(layout, placed, scroll) returns is_seen {
       not is_seen

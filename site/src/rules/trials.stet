@@ -5,7 +5,10 @@ import ./faults { part_at_fault }
 import ./findings { Finding, Subject, is_troubled }
 import ./layout { Layout, Placed, lay_out }
 import ./lines { can_read_line, lost_lines }
-import ./promises { Goal, can_be_tried, faults_on, keeps_lines, keeps_sights, keeps_working, meets }
+import ./promises {
+  Goal, can_be_tried, cures_at, faults_on, is_harmless_at, keeps_lines, keeps_sights, keeps_working,
+  meets,
+}
 import ./screens { Screen }
 import ./sight { sights }
 import ./story { Story }
@@ -68,7 +71,18 @@ pub fn try_change(
 
   changed = change.applied_to(copy story)
   var after = List<Trial>()
-  for earlier in before {
+  for at, earlier in before {
+    invariant after.size == at
+    invariant every i, trial in after {
+      trial.is_of(changed)
+        and trial.screen() == before[i].screen()
+        and keeps_working(before[i].layout, trial.layout)
+        and keeps_sights(before[i].layout, trial.layout)
+        and if goal == :everywhere or before[i].is_preview {
+          cures_at(changed, subject, change, trial.screen())
+        }
+    }
+
     later = try_at(changed, earlier.screen(), earlier.is_preview)
     if not (works_as_well(earlier, later) and shows_as_much(earlier, later)) { return none }
     if (goal == :everywhere or later.is_preview) and not cures(subject, change, later) {
@@ -80,6 +94,8 @@ pub fn try_change(
 
   // Lines take longest, so they're left for the few changes that get so far.
   for i, later in after {
+    invariant every j in 0..i { is_harmless_at(story, changed, before[j].screen()) }
+
     if not reads_as_well(before[i].layout, later.layout) { return none }
   }
 

@@ -24,22 +24,14 @@ import ./passages { centering_scroll, widest_passage }
 
 // The block is shown whole, and if it's text, it overlaps no other text.
 pub fn is_fully_visible(layout: Layout, placed: Placed, scroll: Int) -> Bool {
-  claim result
-    == (is_shown_whole(layout, placed, scroll) and is_clear_of_text(layout, placed, scroll))
+  claim result == (shows_whole(layout, placed, scroll) and is_clear_of_text(layout, placed, scroll))
 
   is_shown_clear_of(:pictures_and_text, layout, placed, scroll)
 }
 
 // The block is opaque, none of it is wiped away or under a picture, and it's wholly on the screen.
 pub fn is_shown_whole(layout: Layout, placed: Placed, scroll: Int) -> Bool {
-  spec is_clear = every timed in placed.effects {
-    timed.look_at(scroll).opacity == whole and timed.look_at(scroll).cover == 0
-  }
-
-  claim result
-    == (is_clear
-      and is_uncovered(layout, placed, scroll)
-      and has_every_edge_on_screen(layout, placed, placed.appearance(layout.screen, scroll)))
+  claim result == shows_whole(layout, placed, scroll)
 
   // The same in plain pixels, for a block whose effects are at rest.
   claim if every timed in placed.effects { timed.look_at(scroll) == Look {} } {
@@ -58,6 +50,14 @@ fn is_shown_clear_of(blockers: Blockers, layout: Layout, placed: Placed, scroll:
     and seen.cover == 0
     and is_on_screen(layout, placed, seen)
     and not is_obscured(layout, placed, drawn_area(placed, seen), blockers, scroll)
+}
+
+spec fn shows_whole(layout: Layout, placed: Placed, scroll: Int) -> Bool {
+  (every timed in placed.effects {
+    timed.look_at(scroll).opacity == whole and timed.look_at(scroll).cover == 0
+  })
+    and is_uncovered(layout, placed, scroll)
+    and has_every_edge_on_screen(layout, placed, placed.appearance(layout.screen, scroll))
 }
 
 // Scaling moves each edge out by half of what the block grows, and each has that much room.
@@ -106,6 +106,8 @@ spec fn share_a_point(
 }
 
 pub spec fn is_never_fully_visible(layout: Layout, placed: Placed) -> Bool {
+  opaque
+
   every scroll in 0..=layout.max_scroll {
     if is_fully_visible(layout, placed, scroll) returns is_visible { not is_visible }
   }
@@ -129,6 +131,8 @@ pub fn is_ever_fully_visible(layout: Layout, placed: Placed) -> Bool {
 }
 
 pub spec fn is_never_shown_whole(layout: Layout, placed: Placed) -> Bool {
+  opaque
+
   every scroll in 0..=layout.max_scroll {
     if is_shown_whole(layout, placed, scroll) returns is_shown { not is_shown }
   }
