@@ -194,6 +194,24 @@ pub proof fn a_clean_page_finishes(page: Layout) {
 
 fn inspect_block(page: Layout, placed: Placed) -> List<Finding> {
   proved require page.blocks.has(placed)
+  claim every timed in placed.effects {
+    if timed.range.end > page.max_scroll {
+      any finding in result { reports_overrun(finding, timed, page) }
+    }
+  }
+
+  claim every timed in placed.effects {
+    if plays_unseen(page, placed, timed) {
+      result.has(Finding { subject: :effect(timed.effect.id), problem: :plays_unseen })
+    }
+  }
+
+  claim every finding in result { is_warranted(finding, placed, page) }
+  claim every finding in result {
+    if finding.problem is :unfinished(_) {
+      any timed in placed.effects { reports_overrun(finding, timed, page) }
+    }
+  }
 
   var found = List<Finding>()
   subject = Subject.block(placed.id)
