@@ -192,11 +192,18 @@ pub proof fn a_clean_page_finishes(page: Layout) {
   }
 }
 
+// Its claims repeat some of those of `inspect` for one block, which makes those quick to prove.
 fn inspect_block(page: Layout, placed: Placed) -> List<Finding> {
   proved require page.blocks.has(placed)
   claim every timed in placed.effects {
     if timed.range.end > page.max_scroll {
       any finding in result { reports_overrun(finding, timed, page) }
+    }
+  }
+
+  claim every timed in placed.effects {
+    if not plays(page, timed) {
+      any finding in result { finding.subject == :effect(timed.effect.id) }
     }
   }
 
