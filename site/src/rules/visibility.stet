@@ -1,7 +1,7 @@
-// When all of a block can be seen. That's one of several ways of being seen, which differ like
-// this.
+// When all of a block can be seen. areas.stet has the geometry, and showing.stet finds where to
+// scroll to a cut word.
 //
-// At one scroll position, from least to most, a block is:
+// There are three ways of being seen at one scroll position. From least to most, a block is:
 // - "in sight" if some of it is drawn on the screen, however faintly, even under another block
 //   (sight.stet);
 // - "shown whole" if it's opaque, unwiped, wholly on the screen and under no picture;
@@ -15,7 +15,7 @@
 //   any other position. That bounds the searches here.
 // - Its "sweep" counts pixels down the page, and not scroll positions. It allows for growing too,
 //   so no part of the block is ever drawn outside it (layout.stet). That bounds the searches for a
-//   part.
+//   line, for a block in sight and for whatever overlaps another.
 import ./anchors { Range }
 import ./areas { Blockers, drawn_area, is_drawn_at, is_obscured, is_on_screen }
 import ./layout { Appearance, Layout, Placed }
